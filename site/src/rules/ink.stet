@@ -1,0 +1,63 @@
+// Inks, and the colors that they make when one is printed over another.
+import ./color { Rgb }
+
+pub type Percent = Int where 0 <= it <= 100
+
+pub data Ink { key id: Int, name: Text, color: Rgb, opacity: Percent, is_in_stock: Bool = true }
+
+// Some of the inks in a list, as one bit for each. Lists of inks are in printing order, so a higher
+// bit is a darker ink, which lands on top.
+pub type InkSet = u16
+
+pub const no_ink: InkSet = 0
+
+// The position of an ink in its list.
+pub type Position = Int where 0 <= it < 16
+
+pub fn only(position: Position) -> InkSet { u16(1) << position }
+
+pub fn has(inks: InkSet, position: Position) -> Bool { (inks & only(position)) != no_ink }
+
+// Numbers the set's darkest ink from 1, and gives 0 for no ink.
+pub fn darkest(inks: InkSet) -> Int { inks.bit_width() }
+
+pub fn members(inks: [Ink], set: InkSet) -> List<Ink> {
+  var found = List<Ink>()
+  for position, ink in inks {
+    if has(set, position) { found.push(ink) }
+  }
+
+  found
+}
+
+// Lighter inks go down first, so that darker ones can hide their edges.
+pub fn in_printing_order(inks: [Ink]) -> List<Ink> {
+  claim is_permutation(result, inks)
+
+  inks.sorted_by(ink => -color.lightness(ink.color))
+}
+
+// A clear ink filters the color under it, as stained glass does, and an opaque one replaces it. A
+// real ink does some of each.
+pub fn Ink.over(self, under: Rgb) -> Rgb {
+  (red, green, blue) = color.channels(@color)
+  (under_red, under_green, under_blue) = color.channels(under)
+  color.rgb(
+    cover(under_red, red, @opacity),
+    cover(under_green, green, @opacity),
+    cover(under_blue, blue, @opacity),
+  )
+}
+
+fn cover(under: u8, ink: u8, opacity: Percent) -> u8 {
+  light = 255 * opacity + Int(under) * (100 - opacity)
+  u8((Int(ink) * light + 12_750) / 25_500)
+}
+
+// The color that each set of these inks prints, at that set's index.
+pub fn overprints(paper: Rgb, inks: [Ink]) -> List<Rgb> {
+  var printed: List<Rgb> = [paper]
+  for ink in inks { printed.append(printed.map(under => ink.over(under))) }
+
+  printed
+}
