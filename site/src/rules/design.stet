@@ -1,0 +1,43 @@
+// The artist's picture, before anything has been done to make it printable.
+import ./color { Rgb }
+import ./grid { Grid }
+
+pub const longest_side = 96
+
+pub type Side = Int where 1 <= it <= longest_side
+
+// A cell that has no paint is left as paper. Protection is a separate layer, so the paint under it
+// comes back when it's lifted, and no brush or fill can remove it by accident.
+pub data Cell { paint: Rgb? = none, is_protected: Bool = false }
+
+pub type Design = Grid<Cell>
+
+// The color that the cell should have on the print, or none for bare paper.
+pub fn Cell.wanted(self) -> Rgb? {
+  if @is_protected { none } else { @paint }
+}
+
+pub fn blank(width: Side, height: Side) -> Design { Grid.new(width, height, (_, _) => Cell {}) }
+
+// Adds or trims cells on the right and at the bottom.
+pub fn resized(design: Design, width: Side, height: Side) -> Design {
+  Grid.new(width, height, (x, y) => if design.has(x, y) { design.at(x, y) } else { Cell {} })
+}
+
+pub fn protected_cells(design: Design) -> Int {
+  design.count((x, y) => design.at(x, y).is_protected)
+}
+
+pub data Swatch { key color: Rgb, cells: Int }
+
+// The colors that are to be printed, starting with the one that covers the most.
+pub fn swatches(design: Design) -> List<Swatch> {
+  var counts = Map<Rgb, Int>()
+  for row in design.rows {
+    for cell in row {
+      if cell.wanted() is some(color) { counts.get_or_insert(color, 0) += 1 }
+    }
+  }
+
+  counts.map((color, cells) => Swatch { color, cells }).sorted_by(swatch => -swatch.cells)
+}
