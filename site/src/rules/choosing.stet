@@ -1,0 +1,62 @@
+// Decides which inks are worth a screen, by trying every choice.
+import ./color { Rgb }
+import ./design { Swatch }
+import ./ink { Ink }
+import ./matching { Tolerance }
+
+pub const most_screens = 6
+pub const most_inks = 12
+
+// This bounds the search. Any further colors cover less of the design, and are still matched.
+const most_colors_weighed = 32
+
+pub type ScreenLimit = Int where 1 <= it <= most_screens
+
+// Lower is better, and an earlier field outweighs a later one. So another screen is only used to
+// help a color that's beyond the tolerance.
+data Cost { beyond_tolerance: Int = 0, screens: Int, error: Int = 0 }
+Cost is Ordered
+
+// `costs` has the cost of each set of `inks`, at that set's index.
+pub type Choices { inks: List<Ink>, costs: List<Cost> }
+
+pub fn Choices.new(shelf: [Ink], paper: Rgb, swatches: [Swatch], tolerance: Tolerance) -> Choices {
+  inks = ink.in_printing_order(shelf.filter(it => it.is_in_stock))
+  looks = ink.overprints(paper, inks).map(color.look_of)
+  var costs = List.filled_by(looks.size, set => Cost { screens: set.count_ones() })
+  for swatch in swatches[..min(swatches.size, most_colors_weighed)] {
+    wanted = color.look_of(swatch.color)
+    var errors = looks.map(look => wanted.difference(look))
+    take_least_of_subsets(edit errors, inks.size)
+    for set, error in errors {
+      costs[set].beyond_tolerance += max(error - tolerance, 0) * swatch.cells
+      costs[set].error += error * swatch.cells
+    }
+  }
+
+  Choices { inks, costs }
+}
+
+// Some screens can print whatever any subset of them can.
+fn take_least_of_subsets(edit errors: List<Int>, ink_count: Int) {
+  for position in 0..ink_count {
+    bit = 1 << position
+    for set in 0..errors.size {
+      if (set & bit) != 0 { errors[set] = min(errors[set], errors[set - bit]) }
+    }
+  }
+}
+
+// The inks to make screens for, in printing order.
+pub fn Choices.best(self, limit: ScreenLimit) -> List<Ink> {
+  claim result.size <= limit
+
+  var chosen = List<Ink>(), least = @costs[0]
+  for set, cost in @costs {
+    if cost >= least { continue }
+    inks = ink.members(@inks, u16(set))
+    if inks.size <= limit { (chosen, least) = (inks, cost) }
+  }
+
+  chosen
+}

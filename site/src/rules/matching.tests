@@ -1,0 +1,29 @@
+import ./grid_text
+
+// These are paper, yellow, cyan, and cyan over yellow.
+const printable: List<Rgb> = [0xffffff, 0xffff00, 0x00ffff, 0x00ff00]
+
+fn match_of(color: Rgb, tolerance: Tolerance) -> Match {
+  match_color(Swatch { color, cells: 1 }, printable, tolerance)
+}
+
+test "green is made by overprinting" {
+  found = match_of(0x10f010, 60)
+  expect found.recipe == 0b11 and found.printed == 0x00ff00 and found.is_close
+}
+
+test "a color that's too far from every overprint is flagged, and takes the nearest" {
+  found = match_of(0xffa000, 60)
+  expect found.recipe == 0b01 and not found.is_close
+}
+
+test "a difference that equals the tolerance is a match" {
+  apart = difference(0xf0f000, 0xffff00)
+  expect match_of(0xf0f000, apart).is_close and not match_of(0xf0f000, apart - 1).is_close
+}
+
+test "paper and protected cells need no ink" {
+  drawn = grid_text.read("yellow lime .\ncyan cyan! !")
+  matches = match_colors(design.swatches(drawn), printable, 60)
+  expect separate(drawn, matches).rows == [[0b01, 0b11, 0], [0b10, 0, 0]]
+}
