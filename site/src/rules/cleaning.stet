@@ -1,0 +1,94 @@
+// The second stage: removing details that are too fine to print. A detail is too fine if a square
+// of the finest size doesn't fit inside it.
+import ./design { Design }
+import ./grid { Grid }
+import ./ink { InkSet, Position, has, no_ink }
+import ./merging { merge_fine_patches }
+import ./plate { Plate, inks_at }
+
+part cleaning_proof
+
+// The side of that square, in cells.
+pub type Finest = Int where 1 <= it <= 4
+
+pub fn clean(matched: Plate, design: Design, finest: Finest) -> Plate {
+  claim result.width == matched.width and result.height() == matched.height()
+  claim every y in 0..result.height() {
+    every x in 0..result.width {
+      if design.at(x, y).is_protected { result.at(x, y) == no_ink }
+    }
+  }
+
+  claim has_no_thin_ink(result, finest)
+
+  merged = merge_fine_patches(matched, design, finest)
+  unprotected = Grid.new(matched.width, matched.height(), (x, y) => {
+    if design.at(x, y).is_protected { no_ink } else { merged.at(x, y) }
+  })
+
+  drop_thin_ink(unprotected, finest)
+}
+
+// Whether this screen inks the whole of a square.
+fn inks_square(plate: Plate, screen: Position, left: Int, top: Int, size: Finest) -> Bool {
+  every y in top..top + size {
+    every x in left..left + size { has(inks_at(plate, x, y), screen) }
+  }
+}
+
+// Whether this screen inks the whole of some square that has the cell in it.
+fn is_broad(plate: Plate, screen: Position, x: Int, y: Int, size: Finest) -> Bool {
+  any top in y - size + 1..y + 1 {
+    any left in x - size + 1..x + 1 { inks_square(plate, screen, left, top, size) }
+  }
+}
+
+pub spec fn has_no_thin_ink(plate: Plate, finest: Finest) -> Bool {
+  every y in 0..plate.height() {
+    every x in 0..plate.width {
+      every screen in 0..16 {
+        if has(plate.at(x, y), screen) { is_broad(plate, screen, x, y, finest) }
+      }
+    }
+  }
+}
+
+// Merging is only a best effort, so this has the last word.
+fn drop_thin_ink(plate: Plate, finest: Finest) -> Plate {
+  claim result.width == plate.width and result.height() == plate.height()
+  claim has_no_thin_ink(result, finest)
+  claim every y in 0..plate.height() {
+    every x in 0..plate.width {
+      if plate.at(x, y) == no_ink { result.at(x, y) == no_ink }
+    }
+  }
+
+  kept = Grid.new(plate.width, plate.height(), (x, y) => broad_inks(plate, x, y, finest))
+  prove every y in 0..kept.height() {
+    every x in 0..kept.width {
+      every screen in 0..16 {
+        if has(kept.at(x, y), screen) { is_broad(kept, screen, x, y, finest) }
+      }
+    }
+  } by {
+    stays_broad(plate, kept, screen, x, y, finest)
+  }
+
+  kept
+}
+
+fn broad_inks(plate: Plate, x: Int, y: Int, finest: Finest) -> InkSet {
+  claim every screen in 0..16 {
+    has(result, screen) == (has(plate.at(x, y), screen) and is_broad(plate, screen, x, y, finest))
+  }
+
+  claim if plate.at(x, y) == no_ink { result == no_ink }
+
+  inks = plate.at(x, y)
+  var kept = no_ink
+  for screen in 0..16 {
+    if has(inks, screen) and is_broad(plate, screen, x, y, finest) { kept |= ink.only(screen) }
+  }
+
+  kept
+}

@@ -1,0 +1,52 @@
+import ./design { Cell }
+import ./helpers { ThreeInks, picture_of, plate_of }
+
+// A ! is a protected cell.
+fn cleaned(picture: Str, finest: Finest) -> Text {
+  rows = picture.words().list()
+  drawn = Grid.new(rows[0].size, rows.size, (x, y) => Cell { is_protected: rows[y][x] == '!' })
+  picture_of(clean(plate_of(picture), drawn, finest))
+}
+
+test "a speck takes the color round it" {
+  expect cleaned("11111 11111 11211 11111 11111", 2) == "11111 11111 11111 11111 11111"
+  expect cleaned("..... ..3.. .....", 2) == "..... ..... ....."
+}
+
+test "a pinhole is filled, unless it's protected" {
+  expect cleaned("11111 11111 11.11 11111 11111", 2) == "11111 11111 11111 11111 11111"
+  expect cleaned("11111 11111 11!11 11111 11111", 2) == "11111 11111 11.11 11111 11111"
+}
+
+test "a hairline between two colors leaves no bare paper" {
+  expect cleaned("11422 11422 11422 11422", 2) == "11122 11122 11122 11122"
+}
+
+test "a detail of just the finest size is kept" {
+  expect cleaned("...... ..22.. ..22.. ......", 2) == "...... ..22.. ..22.. ......"
+  expect cleaned("...... ..22.. ..22.. ......", 3) == "...... ...... ...... ......"
+}
+
+test "a thin margin isn't inked over, since the paper goes on beyond it" {
+  expect cleaned(".... .11. .11. ....", 2) == ".... .11. .11. ...."
+}
+
+test "ink that's squeezed between protected cells is dropped" {
+  expect cleaned("!1! !1! !1!", 2) == "... ... ..."
+}
+
+test "a finest size of one cell keeps everything" (cells: [ThreeInks; 16]) {
+  plate: Plate = Grid.new(4, 4, (x, y) => cells[4 * y + x])
+  expect clean(plate, design.blank(4, 4), 1) == plate
+}
+
+test "a square of one color is never changed" (
+  cells: [ThreeInks; 25],
+  inks: ThreeInks,
+  finest: Finest,
+) {
+  in_square = Grid.new(5, 5, (x, y) => 1 <= x <= finest and y < finest)
+  plate: Plate = Grid.new(5, 5, (x, y) => if in_square.at(x, y) { inks } else { cells[5 * y + x] })
+  kept = clean(plate, design.blank(5, 5), finest)
+  expect kept.count((x, y) => in_square.at(x, y) and kept.at(x, y) != inks) == 0
+}

@@ -1,0 +1,84 @@
+// Gives each patch of color that's too fine to a neighbor. Just removing it would leave a line or a
+// pinhole of bare paper in its place.
+import ./cleaning { Finest }
+import ./design { Design }
+import ./grid { Grid }
+import ./ink { InkSet, no_ink }
+import ./plate { Plate, inks_at }
+
+data Square { left: Int, top: Int, size: Finest }
+
+// A cell is none until its inks have been decided.
+type Settled = Grid<InkSet?>
+
+// A cell that's in a whole square of its own color keeps that color.
+pub fn merge_fine_patches(plate: Plate, design: Design, finest: Finest) -> Plate {
+  var settled: Settled = Grid.new(plate.width, plate.height(), (x, y) => {
+    if design.at(x, y).is_protected or is_in_broad_patch(plate, x, y, finest) {
+      some(plate.at(x, y))
+    } else {
+      none
+    }
+  })
+
+  for y in 0..plate.height() {
+    for x in 0..plate.width {
+      if settled.at(x, y) is none and best_square(settled, x, y, finest) is some((square, inks)) {
+        fill(edit settled, square, inks else plate.at(x, y))
+      }
+    }
+  }
+
+  Grid.new(plate.width, plate.height(), (x, y) => settled.at(x, y) else plate.at(x, y))
+}
+
+fn is_in_broad_patch(plate: Plate, x: Int, y: Int, size: Finest) -> Bool {
+  inks = plate.at(x, y)
+  any top in y - size + 1..=y {
+    any left in x - size + 1..=x {
+      every row in top..top + size {
+        every column in left..left + size { inks_at(plate, column, row) == inks }
+      }
+    }
+  }
+}
+
+// Finds a square round this cell that can all be one color, and which has the most of that color
+// already. The color is none if the square has no settled cells.
+fn best_square(settled: Settled, x: Int, y: Int, size: Finest) -> (Square, InkSet?)? {
+  var best: (Square, InkSet?)? = none, most = -1
+  for top in y - size + 1..=y {
+    for left in x - size + 1..=x {
+      square = Square { left, top, size }
+      found = settled_inks(settled, square)
+      if found.size > most and found.all(inks => inks == found[0]) {
+        (best, most) = ((square, found.first()), found.size)
+      }
+    }
+  }
+
+  best
+}
+
+fn settled_inks(settled: Settled, square: Square) -> List<InkSet> {
+  var found = List<InkSet>()
+  for y in square.top..square.top + square.size {
+    for x in square.left..square.left + square.size {
+      if not settled.has(x, y) {
+        found.push(no_ink)
+      } else if settled.at(x, y) is some(inks) {
+        found.push(inks)
+      }
+    }
+  }
+
+  found
+}
+
+fn fill(edit settled: Settled, square: Square, inks: InkSet) {
+  for y in square.top..square.top + square.size {
+    for x in square.left..square.left + square.size {
+      if settled.has(x, y) { settled.set(x, y, inks) }
+    }
+  }
+}
