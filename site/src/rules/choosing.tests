@@ -1,5 +1,5 @@
-const yellow = Ink { id: 1, name: "Yellow", color: 0xffff00, opacity: 0 }
-const cyan = Ink { id: 2, name: "Cyan", color: 0x00ffff, opacity: 0 }
+import ./helpers { cyan, yellow }
+
 const green = Ink { id: 3, name: "Green", color: 0x00ff00, opacity: 100 }
 
 fn choose(shelf: [Ink], wanted: [(Rgb, Int)], limit: ScreenLimit) -> List<Text> {

@@ -32,6 +32,14 @@ pub data Swatch { key color: Rgb, cells: Int }
 
 // The colors that are to be printed, starting with the one that covers the most.
 pub fn swatches(design: Design) -> List<Swatch> {
+  claim every row in design.rows {
+    every cell in row {
+      if cell.wanted() is some(color) {
+        any swatch in result { swatch.color == color }
+      }
+    }
+  }
+
   var counts = Map<Rgb, Int>()
   for row in design.rows {
     for cell in row {

@@ -1,5 +1,7 @@
 import ./grid { Grid }
-import ./ink { InkSet }
+import ./grid_text
+import ./ink { Ink, InkSet }
+import ./job { Job, Settings }
 import ./plate { Plate }
 
 // Reads a plate from rows such as "12. 33.", where each digit is a set of inks.
@@ -14,3 +16,17 @@ pub fn picture_of(plate: Plate) -> Text {
 
 // With only three inks, neighbors often share one.
 pub type ThreeInks = InkSet where it < 8
+
+pub const yellow = Ink { id: 1, name: "Yellow", color: 0xffff00, opacity: 0 }
+pub const cyan = Ink { id: 2, name: "Cyan", color: 0x00ffff, opacity: 0 }
+pub const navy = Ink { id: 3, name: "Navy", color: 0x000080, opacity: 100 }
+
+// A job on white paper, whose rows are written as in "yc. gn!".
+pub fn job_of(picture: Str, settings: Settings = Settings { finest: 1 }) -> Job {
+  legend = "y = yellow\nc = cyan\ng = lime\nn = navy\nr = red\n"
+  design = grid_text.read(legend + picture.replace(" ", "\n")) catch problem {
+    panic("{problem.explain()}")
+  }
+
+  Job { design, paper: 0xffffff, inks: [navy, cyan, yellow], settings }
+}

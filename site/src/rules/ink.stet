@@ -56,6 +56,8 @@ fn cover(under: u8, ink: u8, opacity: Percent) -> u8 {
 
 // The color that each set of these inks prints, at that set's index.
 pub fn overprints(paper: Rgb, inks: [Ink]) -> List<Rgb> {
+  claim result.first() == paper
+
   var printed: List<Rgb> = [paper]
   for ink in inks { printed.append(printed.map(under => ink.over(under))) }
 

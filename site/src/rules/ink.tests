@@ -1,6 +1,4 @@
-const yellow = Ink { id: 1, name: "Yellow", color: 0xffff00, opacity: 0 }
-const cyan = Ink { id: 2, name: "Cyan", color: 0x00ffff, opacity: 0 }
-const navy = Ink { id: 3, name: "Navy", color: 0x000080, opacity: 100 }
+import ./helpers { cyan, navy, yellow }
 
 test "clear inks make a third color, and an opaque ink hides what's under it" {
   expect overprints(color.white, [yellow, cyan, navy])

@@ -11,17 +11,18 @@ pub data Match { swatch: Swatch, recipe: InkSet, printed: Rgb, is_close: Bool }
 
 pub fn Match.difference(self) -> Int { difference(@swatch.color, @printed) }
 
-// `printable` has the color of each set of inks, as `ink.overprints` gives them.
-pub fn match_color(swatch: Swatch, printable: [Rgb], tolerance: Tolerance) -> Match {
-  claim result.swatch == swatch and printable.get(result.recipe) == result.printed
-  claim every other in printable { result.difference() <= difference(swatch.color, other) }
+// No overprint is nearer than this one. A color that prints badly is never passed as close, and one
+// that some overprint could match is never flagged.
+pub spec fn is_best_match(found: Match, color: Rgb, printable: [Rgb], tolerance: Int) -> Bool {
+  found.swatch.color == color
+    and printable.get(found.recipe) == found.printed
+    and found.is_close == (difference(color, found.printed) <= tolerance)
+    and every other in printable { difference(color, found.printed) <= difference(color, other) }
+}
 
-  // A color that prints badly is never passed as a match, and one that could match is never
-  // flagged.
-  claim result.is_close == (result.difference() <= tolerance)
-  claim if not result.is_close {
-    every other in printable { difference(swatch.color, other) > tolerance }
-  }
+// `printable` has the color of each set of inks, as `ink.overprints` gives them.
+fn match_color(swatch: Swatch, printable: [Rgb], tolerance: Tolerance) -> Match {
+  claim is_best_match(result, swatch.color, printable, tolerance)
 
   var nearest = 0, least = difference(swatch.color, printable[0])
   for recipe, printed in printable {
@@ -37,7 +38,15 @@ pub fn match_color(swatch: Swatch, printable: [Rgb], tolerance: Tolerance) -> Ma
 }
 
 pub fn match_colors(swatches: [Swatch], printable: [Rgb], tolerance: Tolerance) -> Map<Rgb, Match> {
-  Map.of(swatches, swatch => (swatch.color, match_color(swatch, printable, tolerance)))
+  claim every swatch in swatches { result.has(swatch.color) }
+  claim every color, found in result { is_best_match(found, color, printable, tolerance) }
+
+  var matches = Map<Rgb, Match>()
+  for swatch in swatches {
+    matches[swatch.color] = match_color(swatch, printable, tolerance)
+  }
+
+  matches
 }
 
 // The inks that each cell needs.

@@ -1,0 +1,23 @@
+// Everything that the artist decides. The plan is worked out from this alone.
+import ./choosing { ScreenLimit, most_inks }
+import ./cleaning { Finest }
+import ./color { Rgb }
+import ./design { Design }
+import ./ink { Ink }
+import ./matching { Tolerance }
+import ./overlap
+
+pub type Shelf = List<Ink> where it.size <= most_inks
+
+// The side of a cell on paper, in millimeters.
+pub type CellSize = Int where 1 <= it <= 8
+
+pub data Settings {
+  screen_limit: ScreenLimit = 4,
+  tolerance: Tolerance = 60,
+  finest: Finest = 2,
+  overlap: overlap.Width = 1,
+  cell_size: CellSize = 2,
+}
+
+pub data Job { design: Design, paper: Rgb, inks: Shelf, settings: Settings = Settings {} }

@@ -1,0 +1,126 @@
+// Runs a job through every stage. The page's rules are claims on a Plan, so they hold for any plan
+// that it can show or print.
+import ./choosing { Choices }
+import ./cleaning
+import ./color { Rgb, difference }
+import ./design
+import ./grid { Grid }
+import ./ink { Ink, Position, no_ink }
+import ./job { Job }
+import ./matching { Match }
+import ./overlap { cell_of, dots_per_cell, inks_at_dot, is_on_border }
+import ./plate { Plate }
+
+pub type Picture = Grid<Rgb>
+
+pub type Plan {
+  pub readonly job: Job,
+  pub readonly inks: List<Ink>,       // These were chosen for screens, and are in printing order.
+  pub readonly printable: List<Rgb>,  // This has the color of each set of them.
+  pub readonly matches: Map<Rgb, Match>,
+  pub readonly matched: Plate,
+  pub readonly cleaned: Plate,
+  pub readonly film: Plate,  // The stencils are made from this. It's in dots, and has the overlaps.
+}
+  // The plan never exceeds the screen limit.
+  claim @inks.size <= @job.settings.screen_limit
+
+  // Every color that's to be printed has a match, which is flagged just when it isn't close.
+  claim every row in @job.design.rows {
+    every cell in row {
+      if cell.wanted() is some(color) { @matches.has(color) }
+    }
+  }
+  claim every color, found in @matches {
+    matching.is_best_match(found, color, @printable, @job.settings.tolerance)
+  }
+
+  // No screen has ink that's too fine to print.
+  claim cleaning.has_no_thin_ink(@cleaned, @job.settings.finest)
+
+  claim @cleaned.width == @job.design.width and @cleaned.height() == @job.design.height()
+  claim @film.width == @cleaned.width * dots_per_cell
+  claim @film.height() == @cleaned.height() * dots_per_cell
+  claim @printable.first() == @job.paper
+
+  // No stencil is open over protected paper.
+  claim every y in 0..@film.height() {
+    every x in 0..@film.width {
+      if is_protected(@job, x, y) { @film.at(x, y) == no_ink }
+    }
+  }
+
+  // Overlaps change the stencils only within the chosen width of a border between inks.
+  claim every y in 0..@film.height() {
+    every x in 0..@film.width {
+      @film.at(x, y) == inks_at_dot(@cleaned, x, y)
+        or is_on_border(@cleaned, x, y, @job.settings.overlap)
+    }
+  }
+
+pub fn Plan.new(take job: Job) -> Plan {
+  claim identical(result.job, job)
+
+  settings = job.settings
+  swatches = design.swatches(job.design)
+  inks = Choices(job.inks, job.paper, swatches, settings.tolerance).best(settings.screen_limit)
+  printable = ink.overprints(job.paper, inks)
+  matches = matching.match_colors(swatches, printable, settings.tolerance)
+  matched = matching.separate(job.design, matches)
+  cleaned = cleaning.clean(matched, job.design, settings.finest)
+  film = overlap.spread(cleaned, settings.overlap)
+  Plan { job, inks, printable, matches, matched, cleaned, film }
+}
+
+// Whether a dot is in a protected cell.
+pub fn is_protected(job: Job, x: Int, y: Int) -> Bool {
+  job.design.at(cell_of(x), cell_of(y)).is_protected
+}
+
+// The colors that can't be approximated.
+pub fn Plan.misses(self) -> List<Match> {
+  claim every _, found in @matches { result.has(found) == not found.is_close }
+
+  @matches.values().filter(found => not found.is_close)
+}
+
+// `position` is the screen's bit in the plates, and `number` is its turn at the press.
+pub data Screen { key number: Int, position: Position, ink: Ink }
+
+// The screens to make. An ink that was only needed for details that were removed doesn't get one.
+pub fn Plan.screens(self) -> List<Screen> {
+  claim result.size <= @job.settings.screen_limit
+
+  var screens = List<Screen>()
+  for position, chosen in @inks {
+    if @cleaned.rows.any(row => row.any(inks => ink.has(inks, position))) {
+      screens.push(Screen { number: screens.size + 1, position, ink: chosen })
+    }
+  }
+
+  screens
+}
+
+// What one of this plan's plates looks like on paper.
+pub fn Plan.picture(self, plate: Plate) -> Picture {
+  Grid.new(plate.width, plate.height(), (x, y) => @printable[plate.at(x, y)])
+}
+
+// The print with its overlaps, and with every screen perfectly aligned.
+pub fn Plan.preview(self) -> Picture {
+  claim result.width == @film.width and result.height() == @film.height()
+  claim every y in 0..result.height() {
+    every x in 0..result.width {
+      @printable.get(inks_at_dot(@cleaned, x, y)) == result.at(x, y)
+        or is_on_border(@cleaned, x, y, @job.settings.overlap)
+    }
+  }
+
+  claim every y in 0..result.height() {
+    every x in 0..result.width {
+      if is_protected(@job, x, y) { result.at(x, y) == @job.paper }
+    }
+  }
+
+  @picture(@film)
+}

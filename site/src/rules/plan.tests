@@ -1,0 +1,52 @@
+import ./design { Cell }
+import ./helpers { job_of, picture_of }
+import ./job { Settings }
+
+fn names(plan: Plan) -> List<Text> { plan.screens().map(it => "{it.number} {it.ink.name}") }
+
+test "four colors print from three screens, lightest first" {
+  plan = Plan(job_of("yg cn"))
+  expect names(plan) == ["1 Yellow", "2 Cyan", "3 Navy"]
+  expect picture_of(plan.matched) == "13 24"
+  expect plan.misses().is_empty()
+}
+
+test "colors are flagged when they need another screen, or an ink that isn't there" {
+  plan = Plan(job_of("nnnn nnyr", settings: Settings { screen_limit: 1, finest: 1 }))
+  expect names(plan) == ["1 Navy"]
+  expect plan.misses().map(it => it.swatch.color) == [0xffff00, 0xff0000]
+}
+
+test "an ink that's only in a removed speck gets no screen" {
+  plan = Plan(job_of("nnnnn nnnnn nnynn nnnnn nnnnn", settings: Settings { finest: 2 }))
+  expect plan.inks.size == 2 and names(plan) == ["1 Navy"]
+}
+
+test "a design with nothing to print needs no screens" {
+  plan = Plan(job_of(".! .."))
+  expect plan.screens().is_empty() and plan.misses().is_empty()
+  expect plan.preview() == Grid.new(8, 8, (_, _) => color.white)
+}
+
+test "an overlap shows under a clear ink, and is hidden by an opaque one" {
+  (yellow, green, cyan, navy) = (0xffff00, 0x00ff00, 0x00ffff, 0x000080)
+  expect Plan(job_of("yc")).preview().rows[0][3..6] == [yellow, green, cyan]
+  expect Plan(job_of("yn")).preview().rows[0][3..6] == [yellow, navy, navy]
+}
+
+test "any job makes a plan, whose stencils only use its screens" (
+  cells: [Cell; 16],
+  paper: Rgb,
+  inks: [Ink; 4],
+  settings: Settings,
+) {
+  drawn = Grid.new(4, 4, (x, y) => cells[4 * y + x])
+  plan = Plan(Job { design: drawn, paper, inks: inks[..], settings })
+  var made = no_ink, used = no_ink
+  for screen in plan.screens() { made |= ink.only(screen.position) }
+  for row in plan.film.rows {
+    for dot in row { used |= dot }
+  }
+
+  expect used == made
+}
