@@ -35,6 +35,15 @@ pub type Plan {
     matching.is_best_match(found, color, @printable, @job.settings.tolerance)
   }
 
+  // Each cell is given the inks of its color's match.
+  claim every y in 0..@job.design.height() {
+    every x in 0..@job.design.width {
+      if @job.design.at(x, y).wanted() is some(color) {
+        @matched.has(x, y) and @matches.get(color)?.recipe == @matched.at(x, y)
+      }
+    }
+  }
+
   // No screen has ink that's too fine to print.
   claim cleaning.has_no_thin_ink(@cleaned, @job.settings.finest)
 
