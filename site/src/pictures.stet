@@ -1,0 +1,20 @@
+// The pictures that the stages show, apart from the plan's own.
+import ./rules/color { Rgb }
+import ./rules/design { Design }
+import ./rules/grid { Grid }
+import ./rules/overlap { cell_of, dots_per_cell }
+import ./rules/plan { Picture }
+
+const hatch: Rgb = 0x8fb4d9
+
+// The design as it was painted, with hatching over protected paper.
+pub fn of_design(design: Design, paper: Rgb) -> Picture {
+  Grid.new(design.width * dots_per_cell, design.height() * dots_per_cell, (x, y) => {
+    cell = design.at(cell_of(x), cell_of(y))
+    if cell.is_protected and (x + y) % dots_per_cell == 0 {
+      hatch
+    } else {
+      cell.wanted() else paper
+    }
+  })
+}
