@@ -52,6 +52,25 @@
 .print > :first-child { box-shadow: var(--sheet-shadow); border-radius: 0 }
 canvas { display: block; width: 100%; image-rendering: pixelated }
 
+.hint { margin: .75rem 0 .4rem; color: var(--muted-foreground); font-size: .85rem }
+label.inline { display: flex; align-items: center; gap: .75rem; white-space: nowrap }
+label.inline input[type=range] { flex: 1 }
+input[type=color] { flex: none; width: 2.75rem; height: 2.1rem; min-height: 0; padding: 2px; cursor: pointer }
+
+/* Painting */
+
+.surface { position: relative; cursor: crosshair; touch-action: none; user-select: none }
+.cursor { position: absolute; inset: 0; width: 100%; height: 100%; pointer-events: none }
+.cursor rect { fill: none; stroke: #fff; stroke-width: 2px; vector-effect: non-scaling-stroke }
+.cursor { filter: drop-shadow(0 0 1px #000) }
+.tools { display: grid; gap: .6rem }
+.controls .segmented { display: flex; width: 100% }
+.controls .segmented > button { flex: 1 1 0; padding-inline: .4rem }
+.swatches { display: flex; flex-wrap: wrap; gap: .35rem }
+.swatch { width: 2.1rem; height: 2.1rem; min-height: 0; padding: 0; border: 0; box-shadow: inset 0 0 0 1px #8885 }
+.swatches.small .swatch { width: 1.5rem; height: 1.5rem }
+.swatch[aria-pressed=true] { box-shadow: 0 0 0 2px var(--background), 0 0 0 4px var(--foreground) }
+
 @media screen and (max-width: 56rem) {
   .workbench { display: block; height: auto }
   .table { padding: 1rem; container-type: inline-size }

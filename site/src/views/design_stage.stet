@@ -1,27 +1,22 @@
 // The first stage, where the design is painted or brought in.
-import ../pictures
 import ../samples { Sample }
 import ../studio
-import ./canvas { Canvas }
-import ./parts { Print, Workbench }
+import ./painting { Palette, Surface, Tools }
+import ./parts { Workbench }
 
 pub view DesignStage() {
-  live picture = pictures.of_design(studio.job.design, studio.job.paper)
-
   <Workbench
     title="Paint your design"
-    intro="Use any colors you like. The next stages work out how to print them."
+    intro="Use any colors you like, and protect the paper that has to stay bare. The next stages work out how to print it."
   >
-    view table() {
-      <Print picture={@picture} caption="Hatched cells are protected, and stay bare paper.">
-        <Canvas picture={@picture} label="Your design"/>
-      </Print>
-    }
+    view table() { <Surface/> }
     <div class="row">
       for sample in Sample.all {
         <button on.click={open_sample(sample)}>{sample.title}</button>
       }
     </div>
+    <Tools/>
+    <Palette/>
   </Workbench>
 }
 

@@ -1,4 +1,6 @@
 // Small pieces that several stages use.
+import colors
+import ../rules/color { Rgb, from_css, hex }
 import ../rules/plan { Picture }
 
 // A stage has its picture on a table, and its controls beside that.
@@ -18,4 +20,13 @@ pub view Print(picture: Picture, caption: Str, children: view()) {
     children()
     <figcaption>{caption}</figcaption>
   </figure>
+}
+
+pub view ColorField(color: Rgb, on.pick: Rgb, ...input) {
+  <input
+    type="color"
+    value={hex(color)}
+    on.input={if colors.parse(value) is some(picked) { on.pick(from_css(picked)) }}
+    ...
+  />
 }

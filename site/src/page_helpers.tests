@@ -1,0 +1,16 @@
+import test_tabs { BrowserTab, css }
+import ./rules/color { Rgb }
+
+// The color of a picture, at fractions of its width and height.
+pub fn color_in(tab: BrowserTab, picture: Str, across: F64, down: F64) -> Text {
+  canvas = css("canvas[aria-label='{picture}']")
+  box = tab.bounding_box(canvas)
+  found = tab.color_at(canvas, across * box.width, down * box.height)
+  color.hex(color.rgb(u8(found.r), u8(found.g), u8(found.b)))
+}
+
+// Moves the pointer to fractions of the painting surface's width and height.
+pub fn point(tab: BrowserTab, across: F64, down: F64) {
+  box = tab.bounding_box(css(".surface"))
+  tab.point_at(css(".surface"), across * box.width, down * box.height)
+}

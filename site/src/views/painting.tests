@@ -1,0 +1,63 @@
+import test_tabs { BrowserTab, css, open_tab }
+import ../page_helpers { color_in, point }
+
+with test_tabs
+
+const sea = "#52b4d8"
+const green = "#4a9c3c"
+
+// In the lighthouse, this is a stretch of open sea.
+fn sea_color(tab: BrowserTab, across: F64) -> Text { color_in(tab, "Your design", across, 0.99) }
+
+fn start_stroke() -> BrowserTab {
+  tab = open_tab("/")
+  tab.click("Paint with {green}")
+  point(tab, 0.05, 0.99)
+  tab.pointer_down()
+  point(tab, 0.15, 0.99)
+  tab
+}
+
+test "a stroke paints the cells that it crosses, and is undone in one step" {
+  tab = start_stroke()
+  tab.pointer_up()
+  point(tab, 0.35, 0.99)
+  expect [0.02, 0.1, 0.3].map(across => sea_color(tab, across)) == [sea, green, sea]
+  tab.click("Undo")
+  expect sea_color(tab, 0.1) == sea and tab.is_disabled("Undo")
+}
+
+test "Escape calls off a stroke" {
+  tab = start_stroke()
+  expect sea_color(tab, 0.1) == green
+  tab.press("escape")
+  tab.pointer_up()
+  expect sea_color(tab, 0.1) == sea and tab.is_disabled("Undo")
+}
+
+test "a touch that the browser cancels paints nothing, and a second finger is ignored" {
+  tab = test_tabs.open_blank_tab()
+  tab.add_touch_screen()
+  tab.visit("/")
+  box = tab.bounding_box(css(".surface"))
+  tab.finger_down(css(".surface"), 0.05 * box.width, 0.99 * box.height)
+  tab.finger_down(css(".surface"), 0.2 * box.width, 0.99 * box.height, finger: 2)
+  tab.finger_move(css(".surface"), 0.3 * box.width, 0.99 * box.height, finger: 2)
+  tab.finger_up(finger: 2)
+  expect [0.05, 0.25].map(across => sea_color(tab, across)) == ["#fdd530", sea]
+  tab.cancel_touch()
+  expect sea_color(tab, 0.05) == sea and tab.is_disabled("Undo")
+}
+
+test "the keys can draw a box in a new color" {
+  tab = open_tab("/")
+  tab.type("Paint color", "#123456")
+  tab.click("Box")
+  tab.focus(css(".surface"))
+  tab.key_down("space")
+  for key in ["right", "right", "down"] { tab.press(key) }
+  tab.key_up("space")
+  expect tab.is_visible("9 colors")
+  expect color_in(tab, "Your design", 2.5 / 72.0, 1.5 / 72.0) == "#123456"
+  expect color_in(tab, "Your design", 1.5 / 72.0, 2.5 / 72.0) == "#4b5690"
+}
