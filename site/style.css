@@ -71,6 +71,20 @@ input[type=color] { flex: none; width: 2.75rem; height: 2.1rem; min-height: 0; p
 .swatches.small .swatch { width: 1.5rem; height: 1.5rem }
 .swatch[aria-pressed=true] { box-shadow: 0 0 0 2px var(--background), 0 0 0 4px var(--foreground) }
 
+/* Inks */
+
+.color-chip { display: inline-block; flex: none; width: 1.1rem; height: 1.1rem; border-radius: .25rem; box-shadow: inset 0 0 0 1px #8885; vertical-align: -.2rem }
+.shelf { display: grid; gap: .35rem; padding: 0; list-style: none }
+.shelf li { display: grid; grid-template-columns: auto auto minmax(0, 1fr) auto; align-items: center; gap: .3rem .6rem; margin: 0; padding: .5rem .25rem .5rem .7rem; border: 1px solid var(--border); border-radius: var(--radius) }
+.shelf li > :is([type=checkbox], [type=color], button) { grid-row: span 2 }
+.shelf .name { display: flex; align-items: center; gap: .5rem }
+.shelf .name input { flex: 1; min-width: 0; min-height: 0; height: 1.7rem; padding: 0 .35rem; border-color: transparent; background: none; box-shadow: none; font-weight: 600 }
+.shelf .name input:hover { border-color: var(--input) }
+.shelf label { grid-area: 2 / 3; gap: .5rem; padding-inline-start: .35rem; color: var(--muted-foreground); font-size: .8rem; font-weight: 400 }
+.shelf label input { min-width: 0; min-height: 0; height: 1rem }
+.shelf output { width: 2.2rem; text-align: end }
+.shelf .out-of-stock > :not([type=checkbox], button) { opacity: .55 }
+
 @media screen and (max-width: 56rem) {
   .workbench { display: block; height: auto }
   .table { padding: 1rem; container-type: inline-size }

@@ -6,9 +6,11 @@ import widgets/tooltips
 import ./rules/design
 import ./studio
 import ./views/design_stage { DesignStage }
+import ./views/inks_stage { InksStage }
 
 table Stage | title: Str {
   design    | "Design"
+  inks      | "Inks"
 }
 
 var stage = Stage.design
@@ -33,6 +35,7 @@ view Page() {
       <tabs.Panel id="stages">
         match @stage {
           :design => <DesignStage/>
+          :inks => <InksStage/>
         }
       </tabs.Panel>
     </main>
@@ -71,5 +74,6 @@ view Masthead() {
 fn summary(shown: Stage) -> Text {
   match shown {
     :design => design.swatches(studio.job.design).size.with_noun("color", "colors")
+    :inks => "{studio.job.inks.count(ink => ink.is_in_stock)} in stock"
   }
 }

@@ -14,3 +14,8 @@ pub fn point(tab: BrowserTab, across: F64, down: F64) {
   box = tab.bounding_box(css(".surface"))
   tab.point_at(css(".surface"), across * box.width, down * box.height)
 }
+
+pub fn go_to(tab: BrowserTab, stage: Str) { tab.click(css("[role=tab] b", text: stage)) }
+
+// What each stage's tab says under its name.
+pub fn summaries(tab: BrowserTab) -> List<Text> { tab.texts(css("[role=tab] small")) }

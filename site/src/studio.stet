@@ -13,14 +13,30 @@ var history = undo.History<Job>.new(max_steps: 100)
 pub live can_undo = @history.can_undo()
 pub live can_redo = @history.can_redo()
 
+// The control that made the latest change, if it's one that sends a run of them.
+var adjusting: Text? = none
+
 // Makes a change as one step of the history.
-pub fn change(make_change: fn(edit Job)) {
+pub fn change(make_change: fn(edit Job)) { commit(none, make_change) }
+
+// Makes a change that comes from a slider or from typing. A run of them is one step.
+pub fn adjust(control: Str, make_change: fn(edit Job)) { commit(Text(control), make_change) }
+
+fn commit(control: Text?, make_change: fn(edit Job)) {
   var changed = copy @job
   make_change(edit changed)
   if changed == @job { return }
-  @history.record(replace(edit @job, changed))
+  before = replace(edit @job, changed)
+  if control is none or control != @adjusting { @history.record(before) }
+  @adjusting = control
 }
 
-pub fn undo_change() { @history.undo(edit @job) }
+pub fn undo_change() {
+  @adjusting = none
+  @history.undo(edit @job)
+}
 
-pub fn redo_change() { @history.redo(edit @job) }
+pub fn redo_change() {
+  @adjusting = none
+  @history.redo(edit @job)
+}

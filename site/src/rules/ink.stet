@@ -5,6 +5,10 @@ pub type Percent = Int where 0 <= it <= 100
 
 pub data Ink { key id: Int, name: Text, color: Rgb, opacity: Percent, is_in_stock: Bool = true }
 
+pub fn Ink.title(self) -> Text {
+  if @name.is_blank() { "Ink {@id}" } else { @name.trim() }
+}
+
 // Some of the inks in a list, as one bit for each. Lists of inks are in printing order, so a higher
 // bit is a darker ink, which lands on top.
 pub type InkSet = u16

@@ -1,7 +1,9 @@
 // Small pieces that several stages use.
 import colors
-import ../rules/color { Rgb, from_css, hex }
+import extra/zoomable { Zoom, Zoomable }
+import ../rules/color { Rgb, css, from_css, hex }
 import ../rules/plan { Picture }
+import ./canvas { Canvas }
 
 // A stage has its picture on a table, and its controls beside that.
 pub view Workbench(title: Str, intro: Str, table: view(), children: view()) {
@@ -20,6 +22,21 @@ pub view Print(picture: Picture, caption: Str, children: view()) {
     children()
     <figcaption>{caption}</figcaption>
   </figure>
+}
+
+// The stages share this, so that one spot can be followed through them all.
+var zoom = Zoom.new()
+
+pub view ZoomablePrint(picture: Picture, label: Str, caption: Str) {
+  <Print picture={picture} caption={caption}>
+    <Zoomable label="{label}, to zoom" zoom={edit @zoom}>
+      <Canvas picture={picture} label={label}/>
+    </Zoomable>
+  </Print>
+}
+
+pub view Chip(color: Rgb) {
+  <span class="color-chip" style.background-color={css(color)}></span>
 }
 
 pub view ColorField(color: Rgb, on.pick: Rgb, ...input) {
