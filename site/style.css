@@ -32,7 +32,8 @@
   width: 1.7rem; height: 1.7rem; border: 1px solid var(--input); border-radius: 50%; font-size: .85rem;
 }
 .stages [aria-selected=true]::before { border-color: transparent; background: var(--foreground); color: var(--background) }
-.stages small { color: var(--muted-foreground); font-weight: 400 }
+.stages small { font-weight: 400 }
+.stages small:not(.danger) { color: var(--muted-foreground) }
 .app [role=tabpanel] { margin: 0; padding: 0 }
 
 /* A stage */
@@ -50,6 +51,7 @@
 .print { width: min(100cqw, (100cqh - 2.25rem) * var(--aspect)); margin: 0 }
 .print figcaption { margin-top: .6rem; text-align: center; font-size: .85rem; color: var(--foreground) }
 .print > :first-child { box-shadow: var(--sheet-shadow); border-radius: 0 }
+.zoomable-frame canvas { width: 100vw; max-width: 100% }
 canvas { display: block; width: 100%; image-rendering: pixelated }
 
 .hint { margin: .75rem 0 .4rem; color: var(--muted-foreground); font-size: .85rem }
@@ -84,6 +86,25 @@ input[type=color] { flex: none; width: 2.75rem; height: 2.1rem; min-height: 0; p
 .shelf label input { min-width: 0; min-height: 0; height: 1rem }
 .shelf output { width: 2.2rem; text-align: end }
 .shelf .out-of-stock > :not([type=checkbox], button) { opacity: .55 }
+
+/* Matching */
+
+.slider { grid-template-columns: 1fr auto; gap: .2rem }
+.slider > output { grid-area: 1 / 2 }
+.slider > span { grid-area: 1 / 1; font-size: .9rem; font-weight: 600 }
+.slider > :is(input, small) { grid-column: span 2 }
+.ladder { display: grid; grid-template-columns: repeat(6, minmax(0, 1fr)); gap: .15rem; margin-inline: -.25rem }
+.ladder button { display: grid; justify-items: center; gap: 0; padding: .25rem; border-radius: var(--radius); line-height: 1.3 }
+.ladder canvas { aspect-ratio: 1; object-fit: contain; margin-bottom: .2rem; image-rendering: auto }
+.ladder small { font-size: .72rem; white-space: nowrap }
+.ladder [aria-pressed=true] { box-shadow: inset 0 0 0 2px var(--foreground) }
+.controls > .recipes { margin-inline: -.9rem; font-size: .85rem }
+.recipes :is(td, th) { padding: .35rem .4rem; white-space: normal }
+.recipes small { display: block }
+.pair { display: flex; align-items: center }
+.pair .color-chip:first-child { border-radius: .25rem 0 0 .25rem }
+.pair .color-chip + .color-chip { border-radius: 0 .25rem .25rem 0 }
+.pair code { background: none; font-size: .75rem }
 
 @media screen and (max-width: 56rem) {
   .workbench { display: block; height: auto }

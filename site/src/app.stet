@@ -7,10 +7,12 @@ import ./rules/design
 import ./studio
 import ./views/design_stage { DesignStage }
 import ./views/inks_stage { InksStage }
+import ./views/match_stage { MatchStage }
 
 table Stage | title: Str {
   design    | "Design"
   inks      | "Inks"
+  matching  | "Match"
 }
 
 var stage = Stage.design
@@ -29,13 +31,16 @@ view Page() {
       >
         view label(shown) {
           <b>{shown.title}</b>
-          <small>{summary(shown)}</small>
+          <small class.danger={shown == :matching and not studio.misses.is_empty()}>
+            {summary(shown)}
+          </small>
         }
       </tabs.Tabs>
       <tabs.Panel id="stages">
         match @stage {
           :design => <DesignStage/>
           :inks => <InksStage/>
+          :matching => <MatchStage/>
         }
       </tabs.Panel>
     </main>
@@ -75,5 +80,7 @@ fn summary(shown: Stage) -> Text {
   match shown {
     :design => design.swatches(studio.job.design).size.with_noun("color", "colors")
     :inks => "{studio.job.inks.count(ink => ink.is_in_stock)} in stock"
+    :matching if studio.misses.is_empty() => "All matched"
+    :matching => "{studio.misses.size.with_noun("color", "colors")} unmatched"
   }
 }

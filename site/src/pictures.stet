@@ -6,6 +6,7 @@ import ./rules/overlap { cell_of, dots_per_cell }
 import ./rules/plan { Picture }
 
 const hatch: Rgb = 0x8fb4d9
+const marker: Rgb = 0xe0005a
 
 // The design as it was painted, with hatching over protected paper.
 pub fn of_design(design: Design, paper: Rgb) -> Picture {
@@ -17,4 +18,17 @@ pub fn of_design(design: Design, paper: Rgb) -> Picture {
       cell.wanted() else paper
     }
   })
+}
+
+// Washes out all but the marked parts of a picture.
+pub fn spotlight(picture: Picture, is_marked: fn(Int, Int) -> Bool) -> Picture {
+  Grid.new(picture.width, picture.height(), (x, y) => {
+    if is_marked(x, y) { marker } else { washed_out(picture.at(x, y)) }
+  })
+}
+
+fn washed_out(pixel: Rgb) -> Rgb {
+  (red, green, blue) = color.channels(pixel)
+  gray = u8(160 + (3 * Int(red) + 6 * Int(green) + blue) / 28)
+  color.rgb(gray, gray, gray)
 }

@@ -47,3 +47,21 @@ pub view ColorField(color: Rgb, on.pick: Rgb, ...input) {
     ...
   />
 }
+
+// Chooses which of a stage's pictures is on the table.
+pub view PictureChoice<T: Equal + Copy + Owned>(choices: [(T, Text)], edit shown: T) {
+  <div class="segmented" role="group" aria-label="Picture to show">
+    for i, (choice, title) in choices key i {
+      <button aria-pressed={@shown == choice} on.click={@shown = choice}>{title}</button>
+    }
+  </div>
+}
+
+pub view Slider(label: Str, reading: Str, hint: Str, children: view()) {
+  <label class="slider">
+    <span>{label}</span>
+    <output>{reading}</output>
+    children()
+    <small>{hint}</small>
+  </label>
+}

@@ -1,0 +1,33 @@
+// What each extra screen would buy, so that the artist can choose her limit by eye.
+import ./choosing { Choices, ScreenLimit, most_screens }
+import ./color { Rgb }
+import ./design
+import ./grid { Grid }
+import ./ink
+import ./job { Job }
+import ./matching
+import ./plan { Picture }
+
+pub data Rung { key limit: ScreenLimit, screens: Int, missed: List<Rgb>, picture: Picture }
+
+pub fn rungs(job: Job) -> List<Rung> {
+  swatches = design.swatches(job.design)
+  choices = Choices(job.inks, job.paper, swatches, job.settings.tolerance)
+  List.filled_by(most_screens, i => {
+    inks = choices.best(i + 1)
+    printable = ink.overprints(job.paper, inks)
+    matches = matching.match_colors(swatches, printable, job.settings.tolerance)
+    plate = matching.separate(job.design, matches)
+    Rung {
+      limit: i + 1,
+      screens: inks.size,
+      missed: swatches.map(it => it.color).filter(color => not matches[color].is_close),
+      picture: Grid.new(plate.width, plate.height(), (x, y) => printable[plate.at(x, y)]),
+    }
+  })
+}
+
+// The lowest limit above this one at which a color is matched.
+pub fn limit_to_match(ladder: [Rung], color: Rgb, above: ScreenLimit) -> ScreenLimit? {
+  ladder.first_where(rung => rung.limit > above and not rung.missed.has(color))?.limit
+}

@@ -1,0 +1,180 @@
+// The stage that shows how each color will be printed, and which ones can't be.
+import fields
+import extra/data_table
+import ../pictures
+import ../rules/color { Rgb }
+import ../rules/ink
+import ../rules/ladder { Rung }
+import ../rules/matching { Match }
+import ../rules/plan { Picture }
+import ../studio
+import ./canvas { Canvas }
+import ./parts { Chip, PictureChoice, Slider, Workbench, ZoomablePrint }
+
+type Shown = print | design | misses
+
+pub view MatchStage() {
+  var shown = Shown.print
+  live picture = picture_for(@shown)
+  live rungs = ladder.rungs(studio.job)
+  live tolerance = studio.job.settings.tolerance
+
+  <Workbench
+    title="Match colors to inks"
+    intro="Two inks printed over each other make a third color for free. The plan takes the fewest screens that match, up to your limit."
+  >
+    view table() {
+      <ZoomablePrint picture={@picture} label="Matched print" caption={caption_for(@shown)}/>
+    }
+    <PictureChoice
+      choices={[
+        (Shown.print, "As matched"),
+        (Shown.design, "As painted"),
+        (Shown.misses, "Unmatched"),
+      ]}
+      shown={edit @shown}
+    />
+    <div>
+      <h3>"Screen limit"</h3>
+      <div class="ladder" role="group" aria-label="Screen limit">
+        for rung in @rungs { <RungButton rung={rung}/> }
+      </div>
+    </div>
+    <Slider
+      label="Tolerance"
+      reading={percent(@tolerance)}
+      hint="How far off a color may be. Black to white is 100%."
+    >
+      <input
+        type="range"
+        aria-label="Tolerance"
+        min="10"
+        max="200"
+        step="5"
+        value={@tolerance}
+        on.input={studio.adjust("tolerance", job => job.settings.tolerance = value)}
+      />
+    </Slider>
+    <Verdict/>
+    <Recipes rungs={@rungs}/>
+  </Workbench>
+}
+
+fn picture_for(shown: Shown) -> Picture {
+  print = studio.plan.picture(studio.plan.matched)
+  match shown {
+    :print => print
+    :design => pictures.of_design(studio.job.design, studio.job.paper)
+    :misses => pictures.spotlight(print, (x, y) => {
+      studio.job.design.at(x, y).wanted() is some(wanted)
+        and not studio.plan.matches[wanted].is_close
+    })
+  }
+}
+
+table caption_for(shown: Shown) -> Str {
+  :print  => "The nearest that these screens come to your design."
+  :design => "Your design, as you painted it."
+  :misses => "Cells whose color can't be matched are marked in red."
+}
+
+fn percent(difference: Int) -> Text { "{difference / 10}.{difference % 10}%" }
+
+view RungButton(rung: Rung) {
+  outcome: Text = if rung.screens < rung.limit {
+    "Uses {rung.screens}"
+  } else if rung.missed.is_empty() {
+    "Matched"
+  } else {
+    "{rung.missed.size} off"
+  }
+
+  <button
+    class="plain"
+    aria-label="At most {rung.limit.with_noun("screen", "screens")}: {outcome}"
+    aria-pressed={studio.job.settings.screen_limit == rung.limit}
+    on.click={studio.change(job => job.settings.screen_limit = rung.limit)}
+  >
+    <Canvas picture={rung.picture} label="With a limit of {rung.limit}"/>
+    <b>{rung.limit}</b>
+    <small>{outcome}</small>
+  </button>
+}
+
+view Verdict() {
+  colors = studio.plan.matches.size.with_noun("color", "colors")
+  screens = studio.plan.inks.size.with_noun("screen", "screens")
+
+  <p
+    role="status"
+    class="alert"
+    class.warning={not studio.misses.is_empty()}
+    class.success={studio.misses.is_empty()}
+  >
+    if studio.plan.matches.is_empty() {
+      "There's nothing to match until you paint something."
+    } else if studio.misses.is_empty() {
+      "Everything is matched: {colors} from {screens}."
+    } else {
+      "{studio.misses.size} of {colors} can't be matched with {screens}. The nearest mix is printed instead."
+    }
+  </p>
+}
+
+data Recipe { code: Text, wanted: Rgb, printed: Rgb, inks: Text, difference: Int, advice: Text }
+Recipe is fields.Fields
+
+fn recipe_for(found: Match, rungs: [Rung]) -> Recipe {
+  names = ink.members(studio.plan.inks, found.recipe).map(it => it.title())
+  Recipe {
+    code: color.hex(found.swatch.color),
+    wanted: found.swatch.color,
+    printed: found.printed,
+    inks: if names.is_empty() { "Bare paper" } else { names.join(" + ") },
+    difference: found.difference(),
+    advice: if found.is_close { "" } else { advice_for(found.swatch.color, rungs) },
+  }
+}
+
+fn advice_for(wanted: Rgb, rungs: [Rung]) -> Text {
+  match ladder.limit_to_match(rungs, wanted, studio.job.settings.screen_limit) {
+    some(limit) => "Unmatched. A limit of {limit} would match it."
+    none => "Unmatched, and a higher limit won't help."
+  }
+}
+
+// The colors that can't be matched come first.
+view Recipes(rungs: [Rung]) {
+  live recipes =
+    studio.plan.matches.values().sorted_by(it => it.is_close).map(it => recipe_for(it, rungs))
+  live columns = [
+    data_table.column("code", "Wanted, printed", sortable: false),
+    data_table.column("inks", "Printed with"),
+    data_table.column("difference", "Off by", numeric: true),
+  ]
+  live table = data_table.table(@recipes, recipe => recipe.code, @columns)
+
+  <data_table.Table
+    table={@table}
+    label="How each color is printed"
+    empty="No colors yet."
+    cards={false}
+    class="recipes"
+  >
+    view cell(recipe, field) {
+      match field {
+        "code" => <span class="pair">
+          <Chip color={recipe.wanted}/>
+          <Chip color={recipe.printed}/>
+          <code>{recipe.code}</code>
+        </span>
+        "inks" => {
+          <span class="recipe">{recipe.inks}</span>
+          if not recipe.advice.is_empty() { <small class="danger">{recipe.advice}</small> }
+        }
+        else => "{percent(recipe.difference)}"
+      }
+    }
+  </data_table.Table>
+  if @table.page_count > 1 { <data_table.Footer table={@table}/> }
+}
