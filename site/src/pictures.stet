@@ -3,7 +3,7 @@ import ./rules/color { Rgb }
 import ./rules/design { Design }
 import ./rules/grid { Grid }
 import ./rules/overlap { cell_of, dots_per_cell }
-import ./rules/plan { Picture }
+import ./rules/plan { Picture, Plan }
 
 const hatch: Rgb = 0x8fb4d9
 const marker: Rgb = 0xe0005a
@@ -20,8 +20,14 @@ pub fn of_design(design: Design, paper: Rgb) -> Picture {
   })
 }
 
+pub fn of_misses(plan: Plan) -> Picture {
+  spotlight(plan.picture(plan.matched), (x, y) => {
+    plan.job.design.at(x, y).wanted() is some(wanted) and not plan.matches[wanted].is_close
+  })
+}
+
 // Washes out all but the marked parts of a picture.
-pub fn spotlight(picture: Picture, is_marked: fn(Int, Int) -> Bool) -> Picture {
+fn spotlight(picture: Picture, is_marked: fn(Int, Int) -> Bool) -> Picture {
   Grid.new(picture.width, picture.height(), (x, y) => {
     if is_marked(x, y) { marker } else { washed_out(picture.at(x, y)) }
   })

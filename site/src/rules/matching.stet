@@ -1,4 +1,4 @@
-// The first stage: each color of the design gets the overprint that looks most like it.
+// The first stage: each color of the design gets an overprint that looks like it.
 import ./color { Rgb, difference }
 import ./design { Design, Swatch }
 import ./grid { Grid }
@@ -11,30 +11,40 @@ pub data Match { swatch: Swatch, recipe: InkSet, printed: Rgb, is_close: Bool }
 
 pub fn Match.difference(self) -> Int { difference(@swatch.color, @printed) }
 
-// No overprint is nearer than this one. A color that prints badly is never passed as close, and one
-// that some overprint could match is never flagged.
+// A color that prints badly is never passed as close. One that's flagged has the nearest overprint
+// of all, so none of them could have matched it.
 pub spec fn is_best_match(found: Match, color: Rgb, printable: [Rgb], tolerance: Int) -> Bool {
   found.swatch.color == color
     and printable.get(found.recipe) == found.printed
     and found.is_close == (difference(color, found.printed) <= tolerance)
-    and every other in printable { difference(color, found.printed) <= difference(color, other) }
+    and (found.is_close
+      or every other in printable { difference(color, found.printed) <= difference(color, other) })
 }
+
+// Among overprints that are close enough, a further layer of ink has to make a visible difference.
+const cost_of_a_layer = 20
 
 // `printable` has the color of each set of inks, as `ink.overprints` gives them.
 fn match_color(swatch: Swatch, printable: [Rgb], tolerance: Tolerance) -> Match {
   claim is_best_match(result, swatch.color, printable, tolerance)
 
-  var nearest = 0, least = difference(swatch.color, printable[0])
+  var best = 0, least = difference(swatch.color, printable[0])
   for recipe, printed in printable {
-    invariant 0 <= nearest < printable.size
-      and least == difference(swatch.color, printable[nearest])
-    invariant every earlier in printable[..recipe] { least <= difference(swatch.color, earlier) }
+    invariant 0 <= best < printable.size and least == difference(swatch.color, printable[best])
+    invariant least <= tolerance
+      or every earlier in printable[..recipe] { least <= difference(swatch.color, earlier) }
 
     apart = difference(swatch.color, printed)
-    if apart < least { (nearest, least) = (recipe, apart) }
+    is_better = if max(apart, least) <= tolerance {
+      apart + cost_of_a_layer * recipe.count_ones() < least + cost_of_a_layer * best.count_ones()
+    } else {
+      apart < least
+    }
+
+    if is_better { (best, least) = (recipe, apart) }
   }
 
-  Match { swatch, recipe: u16(nearest), printed: printable[nearest], is_close: least <= tolerance }
+  Match { swatch, recipe: u16(best), printed: printable[best], is_close: least <= tolerance }
 }
 
 pub fn match_colors(swatches: [Swatch], printable: [Rgb], tolerance: Tolerance) -> Map<Rgb, Match> {

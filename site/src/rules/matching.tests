@@ -27,3 +27,9 @@ test "paper and protected cells need no ink" {
   matches = match_colors(design.swatches(drawn), printable, 60)
   expect separate(drawn, matches).rows == [[0b01, 0b11, 0], [0b10, 0, 0]]
 }
+
+test "ink isn't piled up for a gain that nobody could see" {
+  shades: List<Rgb> = [0xffffff, 0xffff00, 0x1d274d, 0x1b2448]
+  expect match_color(Swatch { color: 0x1b2449, cells: 1 }, shades, 60).recipe == 0b10
+  expect match_color(Swatch { color: 0x1b2449, cells: 1 }, shades, 10).recipe == 0b11
+}

@@ -61,14 +61,10 @@ pub view MatchStage() {
 }
 
 fn picture_for(shown: Shown) -> Picture {
-  print = studio.plan.picture(studio.plan.matched)
   match shown {
-    :print => print
+    :print => studio.plan.picture(studio.plan.matched)
     :design => pictures.of_design(studio.job.design, studio.job.paper)
-    :misses => pictures.spotlight(print, (x, y) => {
-      studio.job.design.at(x, y).wanted() is some(wanted)
-        and not studio.plan.matches[wanted].is_close
-    })
+    :misses => pictures.of_misses(studio.plan)
   }
 }
 
