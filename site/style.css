@@ -55,6 +55,9 @@
 canvas { display: block; width: 100%; image-rendering: pixelated }
 
 .hint { margin: .75rem 0 .4rem; color: var(--muted-foreground); font-size: .85rem }
+.controls > .hint { margin: 0 }
+.controls .stats { display: grid; grid-template-columns: 1fr 1fr; gap: 1rem }
+.controls .stats dd { font-size: 1.5rem }
 label.inline { display: flex; align-items: center; gap: .75rem; white-space: nowrap }
 label.inline input[type=range] { flex: 1 }
 input[type=color] { flex: none; width: 2.75rem; height: 2.1rem; min-height: 0; padding: 2px; cursor: pointer }
@@ -105,6 +108,12 @@ input[type=color] { flex: none; width: 2.75rem; height: 2.1rem; min-height: 0; p
 .pair .color-chip:first-child { border-radius: .25rem 0 0 .25rem }
 .pair .color-chip + .color-chip { border-radius: 0 .25rem .25rem 0 }
 .pair code { background: none; font-size: .75rem }
+
+/* Details */
+
+.lost { display: flex; flex-wrap: wrap; gap: .3rem .8rem; padding: 0; list-style: none }
+.lost li { margin: 0 }
+.lost code { background: none }
 
 @media screen and (max-width: 56rem) {
   .workbench { display: block; height: auto }

@@ -4,15 +4,20 @@ import widgets/tabs
 import widgets/toasts
 import widgets/tooltips
 import ./rules/design
+import ./rules/measures
 import ./studio
 import ./views/design_stage { DesignStage }
+import ./views/detail_stage { DetailStage }
 import ./views/inks_stage { InksStage }
 import ./views/match_stage { MatchStage }
+import ./views/overlap_stage { OverlapStage }
 
 table Stage | title: Str {
   design    | "Design"
   inks      | "Inks"
   matching  | "Match"
+  detail    | "Detail"
+  overlap   | "Overlap"
 }
 
 var stage = Stage.design
@@ -41,6 +46,8 @@ view Page() {
           :design => <DesignStage/>
           :inks => <InksStage/>
           :matching => <MatchStage/>
+          :detail => <DetailStage/>
+          :overlap => <OverlapStage/>
         }
       </tabs.Panel>
     </main>
@@ -82,5 +89,7 @@ fn summary(shown: Stage) -> Text {
     :inks => "{studio.job.inks.count(ink => ink.is_in_stock)} in stock"
     :matching if studio.misses.is_empty() => "All matched"
     :matching => "{studio.misses.size.with_noun("color", "colors")} unmatched"
+    :detail => "{measures.cells_cleaned(studio.plan).with_noun("cell", "cells")} changed"
+    :overlap => measures.length(studio.job.settings.overlap, studio.job.settings.cell_size)
   }
 }

@@ -2,6 +2,7 @@
 import ./rules/color { Rgb }
 import ./rules/design { Design }
 import ./rules/grid { Grid }
+import ./rules/measures
 import ./rules/overlap { cell_of, dots_per_cell }
 import ./rules/plan { Picture, Plan }
 
@@ -24,6 +25,14 @@ pub fn of_misses(plan: Plan) -> Picture {
   spotlight(plan.picture(plan.matched), (x, y) => {
     plan.job.design.at(x, y).wanted() is some(wanted) and not plan.matches[wanted].is_close
   })
+}
+
+pub fn of_cleaning(plan: Plan) -> Picture {
+  spotlight(plan.picture(plan.cleaned), (x, y) => measures.is_cleaned(plan, x, y))
+}
+
+pub fn of_overlaps(plan: Plan) -> Picture {
+  spotlight(plan.preview(), (x, y) => measures.is_overlap(plan, x, y))
 }
 
 // Washes out all but the marked parts of a picture.

@@ -1,0 +1,57 @@
+// What the stages have changed, and how large that is on paper.
+import ./color
+import ./job { CellSize }
+import ./overlap { dots_per_cell, inks_at_dot }
+import ./plan { Plan }
+
+pub fn is_cleaned(plan: Plan, x: Int, y: Int) -> Bool {
+  plan.cleaned.at(x, y) != plan.matched.at(x, y)
+}
+
+pub fn cells_cleaned(plan: Plan) -> Int { plan.cleaned.count((x, y) => is_cleaned(plan, x, y)) }
+
+// The design's colors that cleaning has removed from every cell that had them.
+pub fn colors_lost(plan: Plan) -> List<color.Rgb> {
+  var kept = Set<color.Rgb>()
+  for y, row in plan.job.design.rows {
+    for x, cell in row {
+      if cell.wanted() is some(wanted) and not is_cleaned(plan, x, y) { kept.add(wanted) }
+    }
+  }
+
+  plan.matches.keys().filter(wanted => not kept.has(wanted))
+}
+
+pub fn is_overlap(plan: Plan, x: Int, y: Int) -> Bool {
+  plan.film.at(x, y) != inks_at_dot(plan.cleaned, x, y)
+}
+
+pub fn dots_overlapped(plan: Plan) -> Int { plan.film.count((x, y) => is_overlap(plan, x, y)) }
+
+// Counts the dots where an overlap changes the color by more than the tolerance.
+pub fn dots_showing_through(plan: Plan) -> Int {
+  looks = plan.printable.map(color.look_of)
+  plan.film.count((x, y) => {
+    (before, after) = (inks_at_dot(plan.cleaned, x, y), plan.film.at(x, y))
+    before != after and looks[before].difference(looks[after]) > plan.job.settings.tolerance
+  })
+}
+
+pub fn millimeters(dots: Int, cell_size: CellSize) -> F64 {
+  F64(dots * cell_size) / F64(dots_per_cell)
+}
+
+pub fn length(dots: Int, cell_size: CellSize) -> Text {
+  "{trimmed(millimeters(dots, cell_size))} mm"
+}
+
+// This rounds up, so that only nothing is shown as 0.
+pub fn area(dots: Int, cell_size: CellSize) -> Text {
+  "{(dots * cell_size * cell_size).ceil_div(dots_per_cell * dots_per_cell).with_commas()} mm²"
+}
+
+// A dot is a whole number of quarter millimeters, so two places are exact.
+fn trimmed(amount: F64) -> Text {
+  digits = amount.to_fixed(2)
+  digits.strip_suffix(".00") else digits.strip_suffix("0") else digits
+}
