@@ -115,9 +115,19 @@ input[type=color] { flex: none; width: 2.75rem; height: 2.1rem; min-height: 0; p
 .lost li { margin: 0 }
 .lost code { background: none }
 
+/* Misalignment */
+
+.side-by-side { display: flex; flex-wrap: wrap; justify-content: center; gap: 1rem }
+.side-by-side .print { width: min(50cqw - .5rem, (100cqh - 2.25rem) * var(--aspect)) }
+.slips { display: grid; gap: .4rem }
+.slips > div { display: grid; grid-template-columns: 6.5rem 1fr 1fr; align-items: center; gap: .75rem }
+.ink { display: flex; align-items: center; gap: .4rem; overflow-wrap: anywhere }
+.offset { display: grid; justify-items: center; color: var(--muted-foreground) }
+.offset input { width: 100%; min-height: 0; height: 1.25rem }
+
 @media screen and (max-width: 56rem) {
   .workbench { display: block; height: auto }
   .table { padding: 1rem; container-type: inline-size }
-  .print { width: min(100cqw, 62dvh * var(--aspect)) }
+  .print, .side-by-side .print { width: min(100cqw, 62dvh * var(--aspect)) }
   .controls { padding-inline: 1rem }
 }

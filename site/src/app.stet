@@ -6,11 +6,13 @@ import widgets/tooltips
 import ./rules/design
 import ./rules/measures
 import ./studio
+import ./trial
 import ./views/design_stage { DesignStage }
 import ./views/detail_stage { DetailStage }
 import ./views/inks_stage { InksStage }
 import ./views/match_stage { MatchStage }
 import ./views/overlap_stage { OverlapStage }
+import ./views/slip_stage { SlipStage }
 
 table Stage | title: Str {
   design    | "Design"
@@ -18,6 +20,7 @@ table Stage | title: Str {
   matching  | "Match"
   detail    | "Detail"
   overlap   | "Overlap"
+  slip      | "Misalign"
 }
 
 var stage = Stage.design
@@ -48,6 +51,7 @@ view Page() {
           :matching => <MatchStage/>
           :detail => <DetailStage/>
           :overlap => <OverlapStage/>
+          :slip => <SlipStage/>
         }
       </tabs.Panel>
     </main>
@@ -91,5 +95,7 @@ fn summary(shown: Stage) -> Text {
     :matching => "{studio.misses.size.with_noun("color", "colors")} unmatched"
     :detail => "{measures.cells_cleaned(studio.plan).with_noun("cell", "cells")} changed"
     :overlap => measures.length(studio.job.settings.overlap, studio.job.settings.cell_size)
+    :slip if trial.slipped == 0 => "In line"
+    :slip => "{trial.slipped} slipped"
   }
 }

@@ -5,6 +5,8 @@ import ./rules/grid { Grid }
 import ./rules/measures
 import ./rules/overlap { cell_of, dots_per_cell }
 import ./rules/plan { Picture, Plan }
+import ./rules/plate { Plate }
+import ./rules/press { Slip }
 
 const hatch: Rgb = 0x8fb4d9
 const marker: Rgb = 0xe0005a
@@ -33,6 +35,22 @@ pub fn of_cleaning(plan: Plan) -> Picture {
 
 pub fn of_overlaps(plan: Plan) -> Picture {
   spotlight(plan.preview(), (x, y) => measures.is_overlap(plan, x, y))
+}
+
+// `gaps` is a number of dots.
+pub data Trial { picture: Picture, gaps: Int }
+
+pub fn of_trial(plan: Plan, film: Plate, slips: [Slip], marks_gaps: Bool) -> Trial {
+  print = press.pull(plan, film, slips)
+  picture = plan.picture(print)
+  Trial {
+    picture: if marks_gaps {
+      spotlight(picture, (x, y) => press.is_gap(plan, print, slips, x, y))
+    } else {
+      picture
+    },
+    gaps: print.count((x, y) => press.is_gap(plan, print, slips, x, y)),
+  }
 }
 
 // Washes out all but the marked parts of a picture.

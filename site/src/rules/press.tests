@@ -1,4 +1,3 @@
-import ./design { Cell }
 import ./helpers { job_of, picture_of }
 import ./job { Job, Settings }
 

@@ -1,0 +1,50 @@
+import test_tabs { BrowserTab, css, open_tab }
+import ../page_helpers { color_in, go_to, summaries }
+
+with test_tabs
+
+const paper = "#fcf8ee"
+
+fn open_slip() -> BrowserTab {
+  tab = open_tab("/")
+  go_to(tab, "Misalign")
+  tab
+}
+
+// This is the first dot of the lighthouse's sea, under its orange sky.
+fn horizon(tab: BrowserTab, picture: Str) -> Text {
+  color_in(tab, "Slipped print {picture} overlaps", 0.1, 184.5 / 288.0)
+}
+
+test "a slip as wide as the border only opens gaps in the print that has no overlaps" {
+  tab = open_slip()
+  expect tab.texts(css(".stats dd")) == ["0 mm²", "0 mm²"]
+  tab.type("Slip Rose down", "1")
+  gaps = tab.texts(css(".stats dd"))
+  expect gaps[0] != "0 mm²" and gaps[1] == "0 mm²"
+  expect tab.is_visible("↓ 0.5 mm") and summaries(tab)[5] == "1 slipped"
+}
+
+test "a gap shows as paper, and can be marked" {
+  tab = open_slip()
+  tab.type("Slip Sky down", "1")
+  expect horizon(tab, "without") == paper and horizon(tab, "with") != paper
+  tab.click("Mark gaps")
+  expect horizon(tab, "without") == "#e0005a" and horizon(tab, "with") != "#e0005a"
+}
+
+test "protected paper stays bare however far a screen slips" {
+  tab = open_slip()
+  tab.type("Slip Rose across", "4")
+  expect color_in(tab, "Slipped print with overlaps", 49.5 / 72.0, 21.5 / 72.0) == paper
+  expect tab.has_text(css(".alert"), "The paper mask")
+}
+
+test "shaking moves every screen, and lining up puts them back" {
+  tab = open_slip()
+  tab.click("Shake")
+  expect summaries(tab)[5] == "4 slipped"
+  tab.click("Line up")
+  expect summaries(tab)[5] == "In line" and tab.texts(css(".stats dd")) == ["0 mm²", "0 mm²"]
+  expect tab.is_disabled("Undo")
+}
