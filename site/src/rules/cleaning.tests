@@ -50,3 +50,8 @@ test "a square of one color is never changed" (
   kept = clean(plate, design.blank(5, 5), finest)
   expect kept.count((x, y) => in_square.at(x, y) and kept.at(x, y) != inks) == 0
 }
+
+test "a sliver at the edge joins the ink beside it, and not the paper" {
+  expect cleaned("122 122", 2) == "222 222"
+  expect cleaned(".122 .122", 2) == ".222 .222"
+}

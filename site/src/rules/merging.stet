@@ -23,9 +23,10 @@ pub fn merge_fine_patches(plate: Plate, design: Design, finest: Finest) -> Plate
 
   for y in 0..plate.height() {
     for x in 0..plate.width {
-      if settled.at(x, y) is none and best_square(settled, x, y, finest) is some((square, inks)) {
-        fill(edit settled, square, inks else plate.at(x, y))
-      }
+      if settled.at(x, y) is not none { continue }
+      own = plate.at(x, y)
+      (square, inks) = best_square(settled, x, y, finest, own != no_ink) else continue
+      fill(edit settled, square, inks else own)
     }
   }
 
@@ -44,15 +45,23 @@ fn is_in_broad_patch(plate: Plate, x: Int, y: Int, size: Finest) -> Bool {
 }
 
 // Finds a square round this cell that can all be one color, and which has the most of that color
-// already. The color is none if the square has no settled cells.
-fn best_square(settled: Settled, x: Int, y: Int, size: Finest) -> (Square, InkSet?)? {
-  var best: (Square, InkSet?)? = none, most = -1
+// already. Ink only gives way to paper as a last resort. The color is none if the square has no
+// settled cells.
+fn best_square(
+  settled: Settled,
+  x: Int,
+  y: Int,
+  size: Finest,
+  is_inked: Bool,
+) -> (Square, InkSet?)? {
+  var best: (Square, InkSet?)? = none, best_rank = (false, -1)
   for top in y - size + 1..=y {
     for left in x - size + 1..=x {
       square = Square { left, top, size }
       found = settled_inks(settled, square)
-      if found.size > most and found.all(inks => inks == found[0]) {
-        (best, most) = ((square, found.first()), found.size)
+      rank = (is_inked and found.any(inks => inks != no_ink), found.size)
+      if rank > best_rank and found.all(inks => inks == found[0]) {
+        (best, best_rank) = ((square, found.first()), rank)
       }
     }
   }

@@ -38,14 +38,14 @@ ppppppppppppppppoooooooooooopppppppppppppnnpnnpprrrrrrrrrrrrpppppppvvvvv
 ppppppppppppoooooooooooooooooooopppppppppppnpppp!!!!!!!!!!!!pppppppppvvv
 ppppppppppoooooooooooooooooooooooopppppppppppppp!!!!!nn!!!!!pppppppppppv
 ppppppppoooooooooooooooooooooooooooopppppppppppp!!!!!nn!!!!!pppppppppppp
-pppppppppooooooooooooooooooooooooooooopppppppppp!!!!!nn!!!!!pppppppppppp
-pppppppppooooooooooooooooooooooooooooooopppppppp!!!!!!!!!!!!pppppppppppp
-pppppppppppppppooooyyyyyyooooooooooooooooppppppprrrrrrrrrrrrpppppppppppp
-ppoppppppppppppoyyyyyyyyyyyyoooooooooooooopppppprrrrrrrrrrrrpppppppppppp
-pooooooooooooooyyyyyyyyyyyyyyooooooooooooooppppprrrrrrrrrrrrppppoooooooo
-ooooooooooooooyyyyyyyyyyyyyyyyoooooooooooooopppprrrrrrrrrrrrppppoooooooo
-oooooooooooooyyyyyyyyyyyyyyyyyyooooooooooooopppp!!!!!!!!!!!!oooooooooppp
-ooooooooooooyyyyyyyyyyyyyyyyyyyyoooooooooooooppp!!!!!!!!!!!!oooooooooppp
+ppppppoooooooooooooooooooooooooooooooopppppppppp!!!!!nn!!!!!pppppppppppp
+ppppoooooooooooooooooooooooooooooooooooopppppppp!!!!!!!!!!!!pppppppppppp
+pppooooooooooooooooyyyyyyooooooooooooooooppppppprrrrrrrrrrrrpppppppppppp
+ppooooooooooooooyyyyyyyyyyyyoooooooooooooopppppprrrrrrrrrrrrpppppppppppp
+pooooooooooooooyyyyyyyyyyyyyyooooooooooooooppppprrrrrrrrrrrrppppppoooooo
+ooooooooooooooyyyyyyyyyyyyyyyyoooooooooooooopppprrrrrrrrrrrrppppppoooooo
+oooooooooooooyyyyyyyyyyyyyyyyyyooooooooooooopppp!!!!!!!!!!!!pppooooooopp
+ooooooooooooyyyyyyyyyyyyyyyyyyyyoooooooooooooppp!!!!!!!!!!!!pppooooooopp
 oooooooooooyyyyyyyyyyyyyyyyyyyyyyoooooooooooopp!!!!!!!!!!!!!!ppppppppppp
 oooooooooooyyyyyyyyyyyyyyyyyyyyyyooooooooooooop!!!!!!!!!!!!!!ppppppppppp
 oooooooooooyyyyyyyyyyyyyyyyyyyyyyooooooooooooop!!!!!!!!!!!!!!ppppppppppp
