@@ -1,0 +1,165 @@
+// The sheets that screens are made from. Black is where ink passes. Lengths are in millimeters.
+import markup
+import ./grid { Grid }
+import ./ink
+import ./measures { millimeters }
+import ./plan { Plan, Screen, is_protected }
+
+const margin = 14.0
+const label_height = 12.0
+const narrowest_sheet = 110.0
+const mark_radius = 2.5
+const ruler_length = 20.0
+
+// Both A4 and US Letter have this much room inside margins of 10 mm.
+const printable_width = 190.0
+const printable_height = 259.0
+
+// This is the same for all of a plan's sheets, which is what lets their marks line up. `left` and
+// `top` give the design's corner.
+pub data Layout {
+  width: F64,
+  height: F64,
+  left: F64,
+  top: F64,
+  design_width: F64,
+  design_height: F64,
+}
+
+// `shapes` and `marks` are SVG paths. The mask has no screen.
+pub data Sheet {
+  key file_name: Text,
+  label: Text,
+  screen: Screen?,
+  layout: Layout,
+  shapes: Text,
+  marks: Text,
+}
+
+pub fn layout_of(plan: Plan) -> Layout {
+  cell_size = plan.job.settings.cell_size
+  design_width = millimeters(plan.film.width, cell_size)
+  design_height = millimeters(plan.film.height(), cell_size)
+  width = max(design_width + 2.0 * margin, narrowest_sheet)
+  height = design_height + 2.0 * margin + label_height
+  Layout {
+    width,
+    height,
+    left: (width - design_width) / 2.0,
+    top: margin,
+    design_width,
+    design_height,
+  }
+}
+
+pub fn Layout.fits_a_page(self) -> Bool {
+  @width <= printable_width and @height <= printable_height
+}
+
+pub fn Layout.label_x(self) -> F64 { margin / 2.0 }
+
+pub fn Layout.label_y(self) -> F64 { @height - label_height / 2.0 }
+
+// The sheets in the order that they're used: the mask, if any paper is protected, and then a
+// stencil for each screen.
+pub fn sheets(plan: Plan) -> List<Sheet> {
+  screens = plan.screens()
+  stencils = screens.map(screen => stencil(plan, screen, screens.size))
+  has_mask =
+    not screens.is_empty() and plan.job.design.rows.any(row => row.any(it => it.is_protected))
+  if has_mask { [mask(plan)] + stencils } else { stencils }
+}
+
+fn stencil(plan: Plan, screen: Screen, screen_count: Int) -> Sheet {
+  open = Grid.new(
+    plan.film.width,
+    plan.film.height(),
+    (x, y) => ink.has(plan.film.at(x, y), screen.position),
+  )
+  label = "Screen {screen.number} of {screen_count}: {screen.ink.title()}"
+  sheet(plan, open, "screen-{screen.number}.svg", label, screen)
+}
+
+fn mask(plan: Plan) -> Sheet {
+  covered = Grid.new(plan.film.width, plan.film.height(), (x, y) => is_protected(plan.job, x, y))
+  sheet(plan, covered, "paper-mask.svg", "Paper mask (not a screen)", none)
+}
+
+fn sheet(plan: Plan, black: Grid<Bool>, file_name: Str, label: Str, screen: Screen?) -> Sheet {
+  layout = layout_of(plan)
+  dot = millimeters(1, plan.job.settings.cell_size)
+  shapes = blocks(black).map(block => block.path(layout, dot)).join("")
+  Sheet { file_name, label, screen, layout, shapes, marks: marks(layout) }
+}
+
+data Block { x: Int, y: Int, width: Int, height: Int }
+
+// Covers the black dots with rectangles. A run that repeats the one above it extends that one.
+fn blocks(black: Grid<Bool>) -> List<Block> {
+  var found = List<Block>(), above = Map<(Int, Int), Int>()
+  for y, row in black.rows {
+    var here = Map<(Int, Int), Int>()
+    for (x, width) in runs(row) {
+      index = above.get((x, width)) else found.size
+      if index == found.size { found.push(Block { x, y, width, height: 0 }) }
+      found[index].height += 1
+      here[(x, width)] = index
+    }
+
+    above = here
+  }
+
+  found
+}
+
+// The start and the length of each stretch of black.
+fn runs(row: [Bool]) -> List<(Int, Int)> {
+  var found = List<(Int, Int)>()
+  for x, is_black in row {
+    if not is_black { continue }
+    if x == 0 or not row[x - 1] { found.push((x, 0)) }
+    found[found.size - 1].1 += 1
+  }
+
+  found
+}
+
+fn Block.path(self, layout: Layout, dot: F64) -> Text {
+  (left, top) = (layout.left + F64(@x) * dot, layout.top + F64(@y) * dot)
+  "M{left} {top}H{left + F64(@width) * dot}V{top + F64(@height) * dot}H{left}Z"
+}
+
+// There's a target off each corner, and a fifth at the top, so that a sheet can't be lined up
+// upside down. The ruler shows whether the printer has scaled the sheet.
+fn marks(layout: Layout) -> Text {
+  (left, right) = (layout.left - margin / 2.0, layout.left + layout.design_width + margin / 2.0)
+  (top, bottom) = (layout.top - margin / 2.0, layout.top + layout.design_height + margin / 2.0)
+  centers = [(left, top), (right, top), (left, bottom), (right, bottom), (layout.width / 2.0, top)]
+  ruler = "M{layout.ruler_x()} {layout.label_y() + 1.0}v2h{ruler_length}v-2"
+  centers.map(((x, y)) => target(x, y)).join("") + ruler
+}
+
+fn Layout.ruler_x(self) -> F64 { @width - margin / 2.0 - ruler_length }
+
+pub fn Layout.ruler_middle(self) -> F64 { @ruler_x() + ruler_length / 2.0 }
+
+pub const ruler_label = "20 mm"
+
+fn target(x: F64, y: F64) -> Text {
+  (r, arm) = (mark_radius, 2.0 * mark_radius)
+  cross = "M{x - arm} {y}H{x + arm}M{x} {y - arm}V{y + arm}"
+  "{cross}M{x - r} {y}a{r} {r} 0 1 0 {2.0 * r} 0a{r} {r} 0 1 0 {-2.0 * r} 0"
+}
+
+pub fn Sheet.svg(self) -> Text {
+  layout = @layout
+  file: Html = """
+    <svg xmlns="http://www.w3.org/2000/svg" width="{layout.width}mm" height="{layout.height}mm" viewBox="0 0 {layout.width} {layout.height}" font-family="sans-serif" font-size="3">
+    <path d="{@shapes}"/>
+    <path d="{@marks}" fill="none" stroke="black" stroke-width="0.3"/>
+    <text x="{layout.label_x()}" y="{layout.label_y()}">{@label}</text>
+    <text x="{layout.ruler_middle()}" y="{layout.label_y()}" text-anchor="middle">{ruler_label}</text>
+    </svg>
+    """
+  file.xml()
+}

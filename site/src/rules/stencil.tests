@@ -1,0 +1,72 @@
+import ./design { Cell }
+import ./helpers { job_of, navy }
+import ./ink { Ink }
+import ./job { Job, Settings }
+
+test "the sheets are the mask and then the screens, at their real size" {
+  made = sheets(Plan(job_of("yn !n", settings: Settings { finest: 1, overlap: 1, cell_size: 4 })))
+  expect made.map(it => it.label)
+    == ["Paper mask (not a screen)", "Screen 1 of 2: Yellow", "Screen 2 of 2: Navy"]
+
+  // The design is 8 mm square, in the middle of a sheet that's 110 mm wide. Yellow spreads 1 mm.
+  expect made[0].shapes == "M51 18H55V22H51Z"
+  expect made[1].shapes == "M51 14H56V18H51ZM55 18H56V19H55Z"
+  expect made[2].shapes == "M55 14H59V22H55Z"
+  expect made.all(it => it.marks == made[0].marks and it.layout == made[0].layout)
+  expect made[0].marks.starts_with("M39 7H49M44 2V12")
+}
+
+expect sheets(Plan(job_of("y."))).map(it => it.file_name) == ["screen-1.svg"]
+expect sheets(Plan(job_of("!."))).is_empty()
+
+test "an ink's name can't break the file" {
+  given = Job { ..job_of("n"), inks: [Ink { ..navy, name: "<b> & co" }] }
+  expect sheets(Plan(given))[0].svg().contains(">Screen 1 of 1: &lt;b&gt; &amp; co</text>")
+}
+
+test "a sheet fits a page if it's at most 190 mm wide and 259 mm high" {
+  expect [(81, 1), (82, 1)].map(((width, height)) => fits(width, height, 2)) == [true, false]
+  expect [(1, 73), (1, 74)].map(((width, height)) => fits(width, height, 3)) == [true, false]
+}
+
+fn fits(width: Int, height: Int, cell_size: Int) -> Bool {
+  given = Job {
+    ..job_of("."),
+    design: design.blank(width, height),
+    settings: Settings { cell_size },
+  }
+
+  layout_of(Plan(given)).fits_a_page()
+}
+
+// Reads a path back, and counts its rectangles that cover a point.
+fn layers_at(shapes: Str, x: F64, y: F64) -> Int {
+  shapes.split('Z').list().count(rectangle => {
+    numbers = rectangle.replace("M", "").replace("H", " ").replace("V", " ").words().list()
+    [left, top, right, bottom, _] = numbers.filter_map(word => word.to_float()) else return false
+    left < x < right and top < y < bottom
+  })
+}
+
+test "each stencil is open at just the dots that have its ink" (
+  cells: [Cell; 6],
+  settings: Settings,
+) {
+  planned =
+    Plan(Job { ..job_of("."), design: Grid.new(3, 2, (x, y) => cells[3 * y + x]), settings })
+  dot = F64(settings.cell_size) / 4.0
+  for made in sheets(planned) {
+    wrong = planned.film.count((x, y) => {
+      is_black = match made.screen {
+        some(screen) => ink.has(planned.film.at(x, y), screen.position)
+        none => cells[3 * (y / 4) + x / 4].is_protected
+      }
+
+      (across, down) =
+        (made.layout.left + (F64(x) + 0.5) * dot, made.layout.top + (F64(y) + 0.5) * dot)
+      layers_at(made.shapes, across, down) != if is_black { 1 } else { 0 }
+    })
+
+    expect wrong == 0
+  }
+}
