@@ -50,7 +50,10 @@
 
 .print { width: min(100cqw, (100cqh - 2.25rem) * var(--aspect)); margin: 0 }
 .print figcaption { margin-top: .6rem; text-align: center; font-size: .85rem; color: var(--foreground) }
-.print > :first-child { box-shadow: var(--sheet-shadow); border-radius: 0 }
+.print :is(.surface, .zoomable-frame) { box-shadow: var(--sheet-shadow); border-radius: 0 }
+.print:has(.zoomable) figcaption { display: flex; align-items: center; min-height: 1.75rem; margin-inline-end: 6.25rem; text-align: start; line-height: 1.2 }
+.print .zoomable-buttons { inset: calc(100% + .6rem) 0 auto auto }
+.print .zoomable-buttons button { width: 1.75rem; height: 1.75rem; min-width: 0; min-height: 0; padding: 0 }
 .zoomable-frame canvas { width: 100vw; max-width: 100% }
 canvas { display: block; width: 100%; image-rendering: pixelated }
 
@@ -125,9 +128,33 @@ input[type=color] { flex: none; width: 2.75rem; height: 2.1rem; min-height: 0; p
 .offset { display: grid; justify-items: center; color: var(--muted-foreground) }
 .offset input { width: 100%; min-height: 0; height: 1.25rem }
 
+/* Stencils */
+
+.steps { display: grid; gap: .6rem; padding: 0; list-style: none }
+.steps li { display: grid; grid-template-columns: 4.25rem 1fr auto; align-items: center; gap: .8rem; margin: 0 }
+.steps canvas { aspect-ratio: 1; object-fit: contain; image-rendering: auto; filter: drop-shadow(0 0 1px #0007) }
+.steps small { display: block; color: var(--muted-foreground); line-height: 1.3 }
+.sheets svg { display: block; background: #fff; fill: #000 }
+
+@media screen {
+  .table:has(.sheets) { align-items: safe center; overflow-y: auto }
+  .sheets { display: flex; flex-wrap: wrap; justify-content: center; gap: 1rem; width: 100% }
+  .sheets svg { width: max(9rem, 33.3% - .7rem); height: auto; box-shadow: var(--sheet-shadow) }
+}
+
+@page { margin: 10mm }
+
+@media print {
+  .masthead, .stages, .workbench:has(.sheets) .controls { display: none }
+  .workbench, .table { display: block; height: auto; min-height: 0; padding: 0; background: none; container-type: normal }
+  .sheets svg { max-width: none; break-inside: avoid }
+  .sheets svg + svg { break-before: page }
+}
+
 @media screen and (max-width: 56rem) {
   .workbench { display: block; height: auto }
   .table { padding: 1rem; container-type: inline-size }
   .print, .side-by-side .print { width: min(100cqw, 62dvh * var(--aspect)) }
   .controls { padding-inline: 1rem }
+  .sheets svg { width: calc(50% - .5rem) }
 }

@@ -12,6 +12,7 @@ import ./views/detail_stage { DetailStage }
 import ./views/inks_stage { InksStage }
 import ./views/match_stage { MatchStage }
 import ./views/overlap_stage { OverlapStage }
+import ./views/print_stage { PrintStage }
 import ./views/slip_stage { SlipStage }
 
 table Stage | title: Str {
@@ -21,6 +22,7 @@ table Stage | title: Str {
   detail    | "Detail"
   overlap   | "Overlap"
   slip      | "Misalign"
+  print     | "Print"
 }
 
 var stage = Stage.design
@@ -52,6 +54,7 @@ view Page() {
           :detail => <DetailStage/>
           :overlap => <OverlapStage/>
           :slip => <SlipStage/>
+          :print => <PrintStage/>
         }
       </tabs.Panel>
     </main>
@@ -97,5 +100,6 @@ fn summary(shown: Stage) -> Text {
     :overlap => measures.length(studio.job.settings.overlap, studio.job.settings.cell_size)
     :slip if trial.slipped == 0 => "In line"
     :slip => "{trial.slipped} slipped"
+    :print => studio.screens.size.with_noun("screen", "screens")
   }
 }

@@ -2,6 +2,7 @@
 import ./rules/color { Rgb }
 import ./rules/design { Design }
 import ./rules/grid { Grid }
+import ./rules/ink { Position }
 import ./rules/measures
 import ./rules/overlap { cell_of, dots_per_cell }
 import ./rules/plan { Picture, Plan }
@@ -51,6 +52,24 @@ pub fn of_trial(plan: Plan, film: Plate, slips: [Slip], marks_gaps: Bool) -> Tri
     },
     gaps: print.count((x, y) => press.is_gap(plan, print, slips, x, y)),
   }
+}
+
+// The print so far, once the screen at this position has been printed.
+pub fn of_progress(plan: Plan, position: Position) -> Picture {
+  so_far = ink.only(position) | (ink.only(position) - 1)
+  Grid.new(
+    plan.film.width,
+    plan.film.height(),
+    (x, y) => plan.printable[plan.film.at(x, y) & so_far],
+  )
+}
+
+pub fn of_mask(design: Design, paper: Rgb) -> Picture {
+  Grid.new(design.width, design.height(), (x, y) => if design.at(x, y).is_protected {
+    hatch
+  } else {
+    paper
+  })
 }
 
 // Washes out all but the marked parts of a picture.

@@ -1,0 +1,65 @@
+import test_tabs { BrowserTab, css, open_tab }
+import ../page_helpers { color_in, go_to, summaries }
+
+with test_tabs
+
+fn open_print() -> BrowserTab {
+  tab = open_tab("/")
+  go_to(tab, "Print")
+  tab
+}
+
+fn path_of(tab: BrowserTab, sheet: Int, part: Str) -> Text {
+  tab.attribute(css(".sheets svg:nth-child({sheet}) .{part}"), "d") else panic("no such path")
+}
+
+test "the sheets are in printing order, and the steps show the print building up" {
+  tab = open_print()
+  expect tab.texts(css(".sheets text:first-of-type")) == [
+    "Paper mask (not a screen)",
+    "Screen 1 of 4: Sunflower",
+    "Screen 2 of 4: Sky",
+    "Screen 3 of 4: Rose",
+    "Screen 4 of 4: Midnight",
+  ]
+  expect tab.is_enabled("Print 5 sheets") and summaries(tab)[6] == "4 screens"
+
+  // The grass is yellow until the blue goes over it.
+  grass = [1, 2].map(number => color_in(tab, "The print after screen {number}", 0.92, 0.68))
+  expect grass == ["#fcd42b", "#519f3a"]
+}
+
+test "a download has the shapes and marks that are shown, and a trial slip isn't in it" {
+  tab = open_print()
+  (shapes, marks) = (path_of(tab, 3, "shapes"), path_of(tab, 3, "marks"))
+  go_to(tab, "Misalign")
+  tab.click("Shake")
+  go_to(tab, "Print")
+  tab.click("Download screen-2.svg")
+  file = tab.downloads()[0]
+  expect file.name == "screen-2.svg" and file.text().contains(`width="172mm" height="184mm"`)
+  expect file.text().contains("d=\"{shapes}\"") and file.text().contains("d=\"{marks}\"")
+}
+
+test "on paper, there are only the sheets, at their real size" {
+  tab = open_print()
+  tab.set_printing(true)
+  expect not tab.is_visible("Print 5 sheets") and not tab.is_visible("Overprint")
+  widths = tab.bounding_boxes(css(".sheets svg")).map(box => (box.width * 25.4 / 96.0).round())
+  expect widths == [172.0, 172.0, 172.0, 172.0, 172.0]
+}
+
+test "a size that won't fit the page is warned of" {
+  tab = open_print()
+  expect tab.is_visible("144 × 144 mm") and not tab.has_text(css("main"), "won't fit")
+  tab.type("Size", "3")
+  expect tab.has_text(css("main"), "each sheet is 244 × 256 mm, which won't fit")
+}
+
+test "a limit of one screen gives one stencil" {
+  tab = open_tab("/")
+  go_to(tab, "Match")
+  tab.click(css(".ladder button:first-child"))
+  go_to(tab, "Print")
+  expect tab.texts(css(".steps b")) == ["Paper mask", "1. Midnight"]
+}
