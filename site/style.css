@@ -78,6 +78,12 @@ input[type=color] { flex: none; width: 2.75rem; height: 2.1rem; min-height: 0; p
 .swatch { width: 2.1rem; height: 2.1rem; min-height: 0; padding: 0; border: 0; box-shadow: inset 0 0 0 1px #8885 }
 .swatches.small .swatch { width: 1.5rem; height: 1.5rem }
 .swatch[aria-pressed=true] { box-shadow: 0 0 0 2px var(--background), 0 0 0 4px var(--foreground) }
+.size { display: grid; grid-template-columns: 1fr 1fr auto; align-items: end; gap: .4rem .6rem }
+.size > * { margin: 0 }
+.size input { width: 100% }
+.size > small { grid-column: span 3 }
+.grid-dialog { width: 36rem }
+.grid-dialog textarea { height: 13rem; field-sizing: fixed; width: 100%; font-family: ui-monospace, monospace; font-size: .85rem }
 
 /* Inks */
 

@@ -3,6 +3,7 @@ import icons { Icon }
 import widgets/tabs
 import widgets/toasts
 import widgets/tooltips
+import ./bringing
 import ./rules/design
 import ./rules/measures
 import ./studio
@@ -28,7 +29,7 @@ table Stage | title: Str {
 var stage = Stage.design
 
 view Page() {
-  <div class="app">
+  <div class="app" on.paste={paste(event)}>
     <Masthead/>
     <main>
       <tabs.Tabs
@@ -61,6 +62,11 @@ view Page() {
     <toasts.ToastList/>
     <tooltips.Tooltips/>
   </div>
+}
+
+fn paste(event: TextEvent) {
+  if event.in_text_field or @stage != :design { return }
+  bringing.paste_grid(event.text)
 }
 
 view Masthead() {

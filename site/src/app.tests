@@ -1,14 +1,31 @@
 import test_tabs { css, open_tab }
+import ./page_helpers { go_to, open_with }
 
 with test_tabs
 
 test "a sample replaces the design, and Undo brings that back" {
   tab = open_tab("/")
   expect tab.is_visible("8 colors") and tab.is_disabled("Undo")
+  tab.click("New")
   tab.click("Moth, on dark paper")
   expect tab.is_visible("6 colors")
   tab.click("Undo")
   expect tab.is_visible("8 colors")
   tab.click("Redo")
   expect tab.is_visible("6 colors") and tab.is_disabled("Redo")
+}
+
+test "the figures of each stage agree with a design that's worked out by hand" {
+  // Yellow meets blue along 5 cells of 2 mm, and the blue has a speck of yellow in it.
+  tab = open_with(
+    "y = #fcd42b\nb = #51b6da\n" + "yybbbbbbb\n".repeat(2) + "yybbbybbb\n" + "yybbbbbbb\n".repeat(2)
+  )
+  go_to(tab, "Detail")
+  expect tab.texts(css(".stats dd")) == ["1", "0"]
+  go_to(tab, "Overlap")
+  tab.type("Border width", "2")
+  expect tab.texts(css(".stats dd")) == ["10 mm²", "10 mm²"]
+  go_to(tab, "Misalign")
+  tab.type("Slip Sky across", "3")
+  expect tab.texts(css(".stats dd")) == ["15 mm²", "5 mm²"]
 }

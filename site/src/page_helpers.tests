@@ -19,3 +19,12 @@ pub fn go_to(tab: BrowserTab, stage: Str) { tab.click(css("[role=tab] b", text: 
 
 // What each stage's tab says under its name.
 pub fn summaries(tab: BrowserTab) -> List<Text> { tab.texts(css("[role=tab] small")) }
+
+// Opens the page with a design that's typed in as a grid.
+pub fn open_with(grid: Str) -> BrowserTab {
+  tab = test_tabs.open_tab("/")
+  tab.click("Paste a grid")
+  tab.type(css("textarea"), grid)
+  tab.click("Use this grid")
+  tab
+}

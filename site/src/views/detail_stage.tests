@@ -18,6 +18,7 @@ test "a small star is removed, until the finest detail is one cell" {
 
 test "a color that's only in a speck is named, and its screen is saved" {
   tab = open_tab("/")
+  tab.click("New")
   tab.click("Pears")
   tab.type("Paint color", "#d42a30")
   tab.type("Brush size", "1")

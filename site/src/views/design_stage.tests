@@ -1,0 +1,51 @@
+import test_tabs { css, open_tab, role }
+import ../page_helpers { color_in, go_to, open_with, summaries }
+
+with test_tabs
+
+test "a typed grid becomes the design" {
+  tab = open_with("red blue\n. red")
+  expect not tab.is_visible(role(:dialog)) and summaries(tab)[0] == "2 colors"
+  corners = [(0.2, 0.2), (0.8, 0.2), (0.2, 0.8)].map(((x, y)) => color_in(tab, "Your design", x, y))
+  expect corners == ["#ff0000", "#0000ff", "#fcf8ee"]
+}
+
+test "a mistake in a grid is explained, and loses neither the text nor the design" {
+  tab = open_with("red blue\nred")
+  expect tab.is_visible("Line 2 has 1 cell, but the first row has 2.")
+  expect tab.value(css("textarea")) == "red blue\nred"
+  tab.click("Cancel")
+  expect summaries(tab)[0] == "8 colors" and tab.is_disabled("Undo")
+}
+
+test "a grid can be pasted straight onto the page, but not from inside a field" {
+  tab = open_tab("/")
+  tab.paste("Cells across", "teal")
+  expect summaries(tab)[0] == "8 colors"
+  tab.paste(css(".surface"), "hello")
+  expect tab.has_text(css(".toasts"), "Line 1: “hello” isn't a color.")
+  tab.paste(css(".surface"), "teal\tgold\tteal")
+  expect summaries(tab)[0] == "2 colors" and tab.value("Cells across") == "3"
+}
+
+test "resizing takes only sizes that are allowed" {
+  tab = open_with("red blue")
+  tab.type("Cells down", each("", "0", "97", "many"))
+  expect tab.is_disabled("Resize") and tab.is_visible("Each side has to be from 1 to 96.")
+  tab.type("Cells down", "2")
+  tab.click("Resize")
+  tab.click("Paste a grid")
+  tab.click("Fill in my design")
+  expect tab.value(css("textarea")) == "#ff0000 #0000ff\n. ."
+}
+
+test "every stage copes with blank paper" {
+  tab = open_tab("/")
+  tab.click("New")
+  tab.click("Blank paper")
+  for stage in ["Inks", "Match", "Detail", "Overlap", "Misalign", "Print"] { go_to(tab, stage) }
+  expect tab.is_disabled("Print 0 sheets")
+  expect summaries(tab) == [
+    "0 colors", "7 in stock", "All matched", "0 cells changed", "0.5 mm", "In line", "0 screens",
+  ]
+}
