@@ -67,6 +67,8 @@ input[type=color] { flex: none; width: 2.75rem; height: 2.1rem; min-height: 0; p
 
 /* Painting */
 
+.table .drop-zone { display: block; padding: 0; border: 0; background: none }
+.drop-zone.dropping .surface { outline: 3px dashed var(--primary); outline-offset: 4px }
 .surface { position: relative; cursor: crosshair; touch-action: none; user-select: none }
 .cursor { position: absolute; inset: 0; width: 100%; height: 100%; pointer-events: none }
 .cursor rect { fill: none; stroke: #fff; stroke-width: 2px; vector-effect: non-scaling-stroke }

@@ -66,7 +66,11 @@ view Page() {
 
 fn paste(event: TextEvent) {
   if event.in_text_field or @stage != :design { return }
-  bringing.paste_grid(event.text)
+  if event.files.is_empty() {
+    bringing.paste_grid(event.text)
+  } else {
+    bringing.open_file(event.files)
+  }
 }
 
 view Masthead() {

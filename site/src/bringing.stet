@@ -1,7 +1,9 @@
 // The ways to replace the design. Each is one step of the history, so none has to ask first.
+import browser
 import widgets/toasts
 import ./rules/design { Design }
 import ./rules/grid_text
+import ./rules/reducing
 import ./samples { Sample }
 import ./studio
 
@@ -19,6 +21,49 @@ pub fn paste_grid(text: Str) {
   use_grid(text) catch problem {
     toasts.show("That isn't a color grid. {problem.explain()}", kind: :error)
   }
+}
+
+// Opens the first of the files that were chosen, dropped or pasted.
+pub action open_file(files: List<File>) {
+  // A pasted file is heard by both the drop zone and the page.
+  skip if running
+
+  file = files.first() else return
+  if Files.content_type(file).starts_with("image/") {
+    await open_picture(file)
+  } else {
+    await open_text(file)
+  }
+}
+
+fn open_picture(file: File) {
+  bitmap = await window.create_image_bitmap(file) catch _ {
+    return refuse(file, "Try a PNG or a JPEG.")
+  }
+
+  (width, height) = reducing.size_for(bitmap.width, bitmap.height)
+  pen = OffscreenCanvas(width, height).get_context("2d") else panic("no canvas")
+
+  // Smoothing would invent new colors along every edge.
+  pen.image_smoothing_enabled = false
+  pen.draw_image(bitmap, 0, 0, width, height)
+  bitmap.close()
+  use_design(
+    reducing.from_pixels(pen.get_image_data(0, 0, width, height).data.list(), width, height)
+  )
+}
+
+// The largest grid is far smaller than this, in bytes.
+const largest_text = 1_000_000
+
+fn open_text(file: File) {
+  if Files.size(file) > largest_text { return refuse(file, "It's too large to be a color grid.") }
+  text = await Files.read_text(file) else return refuse(file, "It isn't a picture or text.")
+  use_grid(text) catch problem { refuse(file, problem.explain()) }
+}
+
+fn refuse(file: File, reason: Str) {
+  toasts.show("{Files.name(file)} couldn't be opened. {reason}", kind: :error)
 }
 
 fn use_design(brought: Design) {

@@ -1,5 +1,6 @@
 // The first stage, where the design is painted or brought in.
 import icons { Icon }
+import uploads
 import widgets/dialog
 import widgets/menus
 import ../bringing
@@ -15,7 +16,9 @@ pub view DesignStage() {
     title="Paint or paste a design"
     intro="Use any colors you like, and protect the paper that has to stay bare. The next stages work out how to print it."
   >
-    view table() { <Surface/> }
+    view table() {
+      <uploads.DropZone on.files={bringing.open_file(value)}><Surface/></uploads.DropZone>
+    }
     <Sources/>
     <Tools/>
     <Palette/>
@@ -37,6 +40,13 @@ view Sources() {
     <button on.click={@is_editing_text = true}>
       <Icon name={icons.clipboard_paste}/>"Paste a grid"
     </button>
+    <uploads.FileButton
+      multiple={false}
+      data-tip="A picture or a text grid"
+      on.files={bringing.open_file(value)}
+    >
+      <Icon name={icons.image_up}/>"Open"
+    </uploads.FileButton>
   </div>
   if @is_editing_text { <GridDialog on.close={@is_editing_text = false}/> }
 }

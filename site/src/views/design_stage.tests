@@ -1,7 +1,11 @@
-import test_tabs { css, open_tab, role }
+import test_tabs { becomes_true, css, open_tab, role }
 import ../page_helpers { color_in, go_to, open_with, summaries }
 
 with test_tabs
+
+// This is 200 × 100 pixels. Its left half is red, and then a quarter is blue and a quarter is
+// clear.
+const stripes: [u8] = embed "stripes.png"
 
 test "a typed grid becomes the design" {
   tab = open_with("red blue\n. red")
@@ -30,8 +34,11 @@ test "a grid can be pasted straight onto the page, but not from inside a field" 
 
 test "resizing takes only sizes that are allowed" {
   tab = open_with("red blue")
-  tab.type("Cells down", each("", "0", "97", "many"))
-  expect tab.is_disabled("Resize") and tab.is_visible("Each side has to be from 1 to 96.")
+  for wrong in ["", "0", "97", "many"] {
+    tab.type("Cells down", wrong)
+    expect tab.is_disabled("Resize") and tab.is_visible("Each side has to be from 1 to 96.")
+  }
+
   tab.type("Cells down", "2")
   tab.click("Resize")
   tab.click("Paste a grid")
@@ -48,4 +55,25 @@ test "every stage copes with blank paper" {
   expect summaries(tab) == [
     "0 colors", "7 in stock", "All matched", "0 cells changed", "0.5 mm", "In line", "0 screens",
   ]
+}
+
+test "a dropped picture is shrunk to a grid, and its clear part is paper" {
+  tab = open_tab("/")
+  tab.add_file("stripes.png", "image/png", stripes)
+  tab.drop_files(css(".surface"), ["stripes.png"])
+  expect becomes_true(10s, () => tab.is_visible("Brought in a design of 72 × 36 cells."))
+  expect summaries(tab)[0] == "2 colors"
+  expect [0.4, 0.6, 0.9].map(x => color_in(tab, "Your design", x, 0.5))
+    == ["#ff0000", "#0000ff", "#fcf8ee"]
+}
+
+test "a file that can't be read changes nothing, and the next one still opens" {
+  tab = open_tab("/")
+  tab.add_file("torn.png", "image/png", stripes[..20])
+  tab.add_file("flag.csv", "text/csv", "red,white,blue")
+  tab.drop_files(css(".surface"), ["torn.png"])
+  expect becomes_true(10s, () => tab.has_text(css(".toasts"), "torn.png couldn't be opened."))
+  expect tab.is_disabled("Undo")
+  tab.drop_files(css(".surface"), ["flag.csv"])
+  expect becomes_true(10s, () => summaries(tab)[0] == "3 colors")
 }

@@ -1,0 +1,78 @@
+// Turns the pixels of a picture into a design with only a few colors.
+import ./color { Rgb }
+import ./design { Cell, Design, Side, Swatch, longest_side }
+import ./grid { Grid }
+
+const most_colors = 12
+
+// A large picture shrinks to this, which fits a page when cells are their usual size.
+const shrunk_side = 72
+
+// A color that's no further than this from one that's kept doesn't need keeping too.
+const hardly_different = 40
+
+// A picture that's small enough gets a cell for each pixel.
+pub fn size_for(width: Int, height: Int) -> (Side, Side) {
+  longest = max(width, height)
+  if longest <= longest_side { return (width, height) }
+  (max(width * shrunk_side / longest, 1), max(height * shrunk_side / longest, 1))
+}
+
+// `rgba` has four bytes for each pixel. One that's mostly transparent is left as paper.
+pub fn from_pixels(rgba: [u8], width: Side, height: Side) -> Design {
+  reduced(Grid.new(width, height, (x, y) => {
+    at = 4 * (y * width + x)
+    if rgba[at + 3] < 128 {
+      Cell {}
+    } else {
+      Cell { paint: color.rgb(rgba[at], rgba[at + 1], rgba[at + 2]) }
+    }
+  }))
+}
+
+fn reduced(full: Design) -> Design {
+  swatches = design.swatches(full)
+  if swatches.size <= most_colors { return full }
+  kept = main_colors(grouped(swatches)).map(it => (it, color.look_of(it)))
+  nearest = Map.of(swatches, swatch => {
+    look = color.look_of(swatch.color)
+    (swatch.color, (kept.min_by(((_, other)) => look.difference(other)) else panic("no colors")).0)
+  })
+
+  Grid.new(full.width, full.height(), (x, y) => Cell {
+    paint: full.at(x, y).paint.map(it => nearest[it]),
+  })
+}
+
+// Counts nearly equal shades as their commonest, so that a photo's sky outweighs a stray pixel.
+fn grouped(swatches: [Swatch]) -> List<Swatch> {
+  var groups = Map<Int, Swatch>()
+  for swatch in swatches {
+    groups.get_or_insert(swatch.color & 0xf0f0f0, Swatch {
+      ..swatch,
+      cells: 0,
+    }).cells += swatch.cells
+  }
+
+  groups.values()
+}
+
+// Keeps taking the color that's most missed, by its area and by how far it is from those taken.
+fn main_colors(swatches: [Swatch]) -> List<Rgb> {
+  var taken = List<Rgb>(), distances = swatches.map(_ => 2000)
+  while taken.size < most_colors {
+    needs = List.filled_by(
+      swatches.size,
+      i => max(distances[i] - hardly_different, 0) * swatches[i].cells,
+    )
+    greatest = needs.max() else break
+    if greatest == 0 { break }
+    next = swatches[needs.find(greatest) else panic("it was just found")].color
+    taken.push(next)
+    for i, swatch in swatches {
+      distances[i] = min(distances[i], color.difference(swatch.color, next))
+    }
+  }
+
+  taken
+}

@@ -1,0 +1,23 @@
+expect [(96, 40), (97, 97), (4000, 3000), (5000, 2)].map(
+  ((width, height)) => size_for(width, height)
+) == [(96, 40), (72, 72), (72, 54), (72, 1)]
+
+test "a few colors are kept exactly, and clear pixels are paper" {
+  rgba: List<u8> = [255, 0, 0, 255, 254, 0, 0, 200, 0, 0, 255, 10]
+  expect from_pixels(rgba, 3, 1).rows
+    == [[Cell { paint: 0xff0000 }, Cell { paint: 0xfe0000 }, Cell {}]]
+}
+
+test "noisy shades merge, but a small patch of another color survives" {
+  noisy = Grid.new(40, 40, (x, y) => Cell {
+    paint: if x + y == 0 { 0x0000ff } else { 0xf00000 + (x * y) % 16 },
+  })
+
+  expect design.swatches(reduced(noisy))
+    == [Swatch { color: 0xf00000, cells: 1599 }, Swatch { color: 0x0000ff, cells: 1 }]
+}
+
+test "any picture comes down to twelve of its own colors" (pixels: [Rgb; 25]) {
+  kept = design.swatches(reduced(Grid.new(5, 5, (x, y) => Cell { paint: pixels[5 * y + x] })))
+  expect kept.size <= 12 and kept.all(it => pixels.has(it.color)) and kept.sum(it => it.cells) == 25
+}
