@@ -5,6 +5,7 @@ import widgets/toasts
 import widgets/tooltips
 import ./bringing
 import ./rules/design
+import ./rules/job_file
 import ./rules/measures
 import ./studio
 import ./trial
@@ -79,7 +80,14 @@ view Masthead() {
     <h1>"Overprint"</h1>
     <p class="muted wide-only">"Turn a color design into as few screens as it needs"</p>
     <button
-      class="ghost icon end"
+      class="ghost end"
+      data-tip="Download the design, inks and settings"
+      on.click={download_job()}
+    >
+      <Icon name={icons.download}/>"Save job"
+    </button>
+    <button
+      class="ghost icon"
       aria-label="Undo"
       data-tip="Undo"
       disabled={not studio.can_undo}
@@ -97,6 +105,12 @@ view Masthead() {
       <Icon name={icons.redo_2}/>
     </button>
   </header>
+}
+
+fn download_job() {
+  Files.download(
+    Files.from_bytes("overprint-job.json", "application/json", job_file.encode(studio.job))
+  )
 }
 
 // How a stage has turned out, in a few words for its tab.

@@ -1,8 +1,10 @@
-// The ways to replace the design. Each is one step of the history, so none has to ask first.
+// The ways to bring in a design or a whole job. Each is one step of the history, so none asks
+// first.
 import browser
 import widgets/toasts
 import ./rules/design { Design }
 import ./rules/grid_text
+import ./rules/job_file
 import ./rules/reducing
 import ./samples { Sample }
 import ./studio
@@ -53,13 +55,24 @@ fn open_picture(file: File) {
   )
 }
 
-// The largest grid is far smaller than this, in bytes.
+// The largest job is far smaller than this, in bytes.
 const largest_text = 1_000_000
 
 fn open_text(file: File) {
-  if Files.size(file) > largest_text { return refuse(file, "It's too large to be a color grid.") }
+  if Files.size(file) > largest_text {
+    return refuse(file, "It's too large to be a color grid or a job.")
+  }
+
   text = await Files.read_text(file) else return refuse(file, "It isn't a picture or text.")
-  use_grid(text) catch problem { refuse(file, problem.explain()) }
+  if not text.trim().starts_with("\{") {
+    use_grid(text) catch problem { refuse(file, problem.explain()) }
+    return
+  }
+
+  opened =
+    job_file.decode(text)?.job() else return refuse(file, "It isn't a job that this page saved.")
+  studio.change(job => job = opened)
+  toasts.show("Opened the job, with its inks and settings.", kind: :success)
 }
 
 fn refuse(file: File, reason: Str) {

@@ -1,10 +1,19 @@
-// The job that's being worked on, and its history.
+// The job that's being worked on, and its history. It's saved in the browser after every change.
+import storage
 import extra/undo
 import ./rules/job { Job }
+import ./rules/job_file { JobFile }
 import ./rules/plan { Plan }
 import ./samples
 
-pub var job = samples.first_job()
+live saved = storage.slot(
+  "job",
+  JobFile.of(samples.first_job()),
+  from_text: job_file.decode,
+  on.outside_change: take_saved_job(),
+)
+
+pub var job = saved_job()
 pub live plan = Plan(@job)
 pub live screens = @plan.screens()
 pub live misses = @plan.misses()
@@ -29,14 +38,27 @@ fn commit(control: Text?, make_change: fn(edit Job)) {
   before = replace(edit @job, changed)
   if control is none or control != @adjusting { @history.record(before) }
   @adjusting = control
+  save()
 }
 
 pub fn undo_change() {
   @adjusting = none
-  @history.undo(edit @job)
+  if @history.undo(edit @job) { save() }
 }
 
 pub fn redo_change() {
   @adjusting = none
-  @history.redo(edit @job)
+  if @history.redo(edit @job) { save() }
+}
+
+fn save() { @saved.set(JobFile.of(@job)) }
+
+fn saved_job() -> Job {
+  @saved.value.job() else panic("the slot only holds a job that can be read")
+}
+
+// Another tab has changed the job. Undoing past that would erase its work.
+fn take_saved_job() {
+  (@job, @adjusting) = (saved_job(), none)
+  @history.clear()
 }

@@ -42,7 +42,7 @@ view Sources() {
     </button>
     <uploads.FileButton
       multiple={false}
-      data-tip="A picture or a text grid"
+      data-tip="A picture, a text grid or a saved job"
       on.files={bringing.open_file(value)}
     >
       <Icon name={icons.image_up}/>"Open"

@@ -1,0 +1,28 @@
+import ./helpers { cyan, job_of, navy, yellow }
+
+test "a job reads back from its file" (paper: Rgb, settings: Settings) {
+  given = Job {
+    ..job_of("yc! .gn"),
+    inks: [yellow, cyan, Ink { ..navy, is_in_stock: false }],
+    paper,
+    settings,
+  }
+
+  expect decode(encode(given))?.job() == given
+}
+
+test "a file that breaks a limit, or whose grid is damaged, isn't read" {
+  text = encode(job_of("yc"))
+  expect decode(text) is not none
+  (from, to) = each(
+    (`"screen_limit":4`, `"screen_limit":9`),
+    (`"opacity":100`, `"opacity":101`),
+    ("#ffff00", "#ffzz00"),
+  )
+  expect decode(text.replace(from, to)) is none
+}
+
+test "two inks never come back with one id" {
+  text = encode(Job { ..job_of("y"), inks: [navy, navy] })
+  expect decode(text)?.job()?.inks.map(it => it.id) == [1, 2]
+}

@@ -1,0 +1,48 @@
+import test_tabs { becomes_true, css, open_tab }
+import ./page_helpers { go_to, open_with, summaries }
+
+with test_tabs
+
+test "the job outlasts a reload, as it was after an Undo" {
+  tab = open_with("teal gold")
+  go_to(tab, "Overlap")
+  tab.type("Border width", "3")
+  go_to(tab, "Inks")
+  tab.click("Remove Fern")
+  tab.click("Undo")
+  before = summaries(tab)
+  tab.reload()
+  expect summaries(tab) == before
+  expect before[0] == "2 colors" and before[1] == "7 in stock" and before[4] == "1.5 mm"
+}
+
+test "two tabs share the job, and neither can undo the other's work" {
+  first = open_with("teal gold")
+  second = open_tab("/")
+  go_to(second, "Inks")
+  second.click("Remove Fern")
+  expect becomes_true(5s, () => summaries(first)[..2] == ["2 colors", "6 in stock"])
+  expect first.is_disabled("Undo")
+}
+
+test "a saved job that's damaged gives way to the sample, and is kept aside" {
+  tab = open_with("teal gold")
+  damaged = (tab.stored(:local, "job") else "").replace("#008080", "#00zz80")
+  tab.store(:local, "job", damaged, is_heard: false)
+  tab.reload()
+  expect summaries(tab)[0] == "8 colors"
+  go_to(tab, "Inks")
+  tab.click("Remove Fern")
+  expect tab.stored(:local, "job.unread") == damaged
+}
+
+test "a job that's saved to a file opens in another browser" {
+  tab = open_with("teal gold")
+  go_to(tab, "Inks")
+  tab.click("Remove Fern")
+  tab.click("Save job")
+  other = open_tab("/", browser: "other")
+  other.add_file("job.json", "application/json", tab.downloads()[0].body)
+  other.drop_files(css(".surface"), ["job.json"])
+  expect becomes_true(10s, () => summaries(other) == summaries(tab))
+}
