@@ -43,8 +43,9 @@
   display: flex; align-items: center; justify-content: center; gap: 1.5rem; padding: 1.5rem 1.5rem 1rem;
   background: var(--table); container-type: size;
 }
-.controls { display: flex; flex-direction: column; gap: 1.25rem; padding: 1.25rem 1.5rem 2rem; overflow-y: auto }
+.controls { display: flex; flex-direction: column; gap: 1.25rem; padding: 1.25rem 1.5rem; overflow-y: auto }
 .controls > * { flex: none; margin: 0 }
+.controls > .next { align-self: end; margin-top: auto }
 .controls h2 { font-size: 1.4rem }
 .controls h3 { margin: 0 0 .5rem; font: 600 .9rem var(--font-sans) }
 

@@ -1,14 +1,15 @@
 // Overprint turns a small color design into one stencil for each ink.
 import icons { Icon }
+import widgets/shortcuts { Command }
 import widgets/tabs
 import widgets/toasts
 import widgets/tooltips
 import ./bringing
-import ./rules/design
+import ./easel
+import ./rules/drawing { Tool }
 import ./rules/job_file
-import ./rules/measures
+import ./stages { Stage }
 import ./studio
-import ./trial
 import ./views/design_stage { DesignStage }
 import ./views/detail_stage { DetailStage }
 import ./views/inks_stage { InksStage }
@@ -17,20 +18,25 @@ import ./views/overlap_stage { OverlapStage }
 import ./views/print_stage { PrintStage }
 import ./views/slip_stage { SlipStage }
 
-table Stage | title: Str {
-  design    | "Design"
-  inks      | "Inks"
-  matching  | "Match"
-  detail    | "Detail"
-  overlap   | "Overlap"
-  slip      | "Misalign"
-  print     | "Print"
-}
+type Shortcut = undo | redo | tool(Tool)
 
-var stage = Stage.design
+const commands: List<Command<Shortcut>> = [
+  Command { id: :undo, label: "Undo", keys: "mod+z" },
+  Command { id: :redo, label: "Redo", keys: "mod+shift+z" },
+  Command { id: :tool(:brush), label: "Brush", keys: "b" },
+  Command { id: :tool(:box), label: "Box", keys: "x" },
+  Command { id: :tool(:oval), label: "Oval", keys: "o" },
+  Command { id: :tool(:fill), label: "Fill", keys: "f" },
+]
 
 view Page() {
-  <div class="app" on.paste={paste(event)}>
+  var listener = shortcuts.Listener()
+
+  <div
+    class="app"
+    on.paste={paste(event)}
+    on.keydown={if @listener.press(event, commands) is some(shortcut) { run(shortcut) }}
+  >
     <Masthead/>
     <main>
       <tabs.Tabs
@@ -38,18 +44,18 @@ view Page() {
         aria-label="Stages"
         class="stages"
         items={Stage.all}
-        selected={@stage}
-        on.select={@stage = value}
+        selected={stages.current}
+        on.select={stages.open(value)}
       >
         view label(shown) {
           <b>{shown.title}</b>
           <small class.danger={shown == :matching and not studio.misses.is_empty()}>
-            {summary(shown)}
+            {stages.summary(shown)}
           </small>
         }
       </tabs.Tabs>
       <tabs.Panel id="stages">
-        match @stage {
+        match stages.current {
           :design => <DesignStage/>
           :inks => <InksStage/>
           :matching => <MatchStage/>
@@ -65,8 +71,17 @@ view Page() {
   </div>
 }
 
+fn run(shortcut: Shortcut) {
+  match shortcut {
+    :undo if easel.is_drawing => easel.cancel()
+    :undo => studio.undo_change()
+    :redo => studio.redo_change()
+    :tool(tool) => if stages.current == :design { easel.use_tool(tool) }
+  }
+}
+
 fn paste(event: TextEvent) {
-  if event.in_text_field or @stage != :design { return }
+  if event.in_text_field or stages.current != :design { return }
   if event.files.is_empty() {
     bringing.paste_grid(event.text)
   } else {
@@ -90,6 +105,7 @@ view Masthead() {
       class="ghost icon"
       aria-label="Undo"
       data-tip="Undo"
+      data-tip-keys="Ctrl+Z"
       disabled={not studio.can_undo}
       on.click={studio.undo_change()}
     >
@@ -99,6 +115,7 @@ view Masthead() {
       class="ghost icon"
       aria-label="Redo"
       data-tip="Redo"
+      data-tip-keys="Ctrl+Shift+Z"
       disabled={not studio.can_redo}
       on.click={studio.redo_change()}
     >
@@ -111,19 +128,4 @@ fn download_job() {
   Files.download(
     Files.from_bytes("overprint-job.json", "application/json", job_file.encode(studio.job))
   )
-}
-
-// How a stage has turned out, in a few words for its tab.
-fn summary(shown: Stage) -> Text {
-  match shown {
-    :design => design.swatches(studio.job.design).size.with_noun("color", "colors")
-    :inks => "{studio.job.inks.count(ink => ink.is_in_stock)} in stock"
-    :matching if studio.misses.is_empty() => "All matched"
-    :matching => "{studio.misses.size.with_noun("color", "colors")} unmatched"
-    :detail => "{measures.cells_cleaned(studio.plan).with_noun("cell", "cells")} changed"
-    :overlap => measures.length(studio.job.settings.overlap, studio.job.settings.cell_size)
-    :slip if trial.slipped == 0 => "In line"
-    :slip => "{trial.slipped} slipped"
-    :print => studio.screens.size.with_noun("screen", "screens")
-  }
 }

@@ -29,3 +29,33 @@ test "the figures of each stage agree with a design that's worked out by hand" {
   tab.type("Slip Sky across", "3")
   expect tab.texts(css(".stats dd")) == ["15 mm²", "5 mm²"]
 }
+
+test "Next leads through the stages, which all fit a phone" {
+  set_time_limit(120s)
+
+  tab = open_tab("/")
+  tab.resize(390, 800)
+  for stage in ["Inks", "Match", "Detail", "Overlap", "Misalign", "Print"] {
+    expect not tab.overflows_horizontally(css("html"))
+    tab.click("Next: {stage}")
+    expect tab.texts(css("[role=tab]:focus b")) == [stage]
+  }
+
+  expect not tab.overflows_horizontally(css("html")) and tab.count(css(".next")) == 0
+}
+
+test "the keys choose a tool, undo and redo" {
+  tab = open_with("teal gold")
+  tab.press_in(css(".surface"), "f")
+  expect tab.attribute("Fill", "aria-pressed") == "true"
+  tab.press("ctrl+z")
+  expect tab.is_visible("8 colors")
+  tab.press("ctrl+shift+z")
+  expect tab.is_visible("2 colors")
+}
+
+test "clicking and typing at random never breaks the page" {
+  set_time_limit(120s)
+
+  open_with("red teal gold\n! navy .").run_random_steps(60)
+}

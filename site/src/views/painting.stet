@@ -16,6 +16,9 @@ pub view Surface() {
   var pointer_id: Int? = none
   live picture = pictures.of_design(easel.design, studio.job.paper)
 
+  // A second finger can change the stage in the middle of a stroke, which then never ends.
+  task forget_stroke { easel.cancel() }
+
   fn press(event: PointerEvent) {
     if event.button != 0 or easel.is_drawing { return }
     @pointer_id = event.id
@@ -105,10 +108,10 @@ view Cursor(at: Point) {
 pub view Tools() {
   <div class="tools">
     <div class="segmented" role="group" aria-label="Tool">
-      <ToolButton tool={:brush}><Icon name={icons.brush}/>"Brush"</ToolButton>
-      <ToolButton tool={:box}><Icon name={icons.square}/>"Box"</ToolButton>
-      <ToolButton tool={:oval}><Icon name={icons.circle}/>"Oval"</ToolButton>
-      <ToolButton tool={:fill}><Icon name={icons.paint_bucket}/>"Fill"</ToolButton>
+      <ToolButton tool={:brush} shortcut="B"><Icon name={icons.brush}/>"Brush"</ToolButton>
+      <ToolButton tool={:box} shortcut="X"><Icon name={icons.square}/>"Box"</ToolButton>
+      <ToolButton tool={:oval} shortcut="O"><Icon name={icons.circle}/>"Oval"</ToolButton>
+      <ToolButton tool={:fill} shortcut="F"><Icon name={icons.paint_bucket}/>"Fill"</ToolButton>
     </div>
     <div class="segmented" role="group" aria-label="What the tool does">
       for medium in Medium.all {
@@ -131,8 +134,15 @@ pub view Tools() {
   </div>
 }
 
-view ToolButton(tool: Tool, children: view()) {
-  <button aria-pressed={easel.tool == tool} on.click={easel.use_tool(tool)}>children()</button>
+view ToolButton(tool: Tool, shortcut: Str, children: view()) {
+  <button
+    aria-pressed={easel.tool == tool}
+    data-tip="Shortcut"
+    data-tip-keys={shortcut}
+    on.click={easel.use_tool(tool)}
+  >
+    children()
+  </button>
 }
 
 pub view Palette() {

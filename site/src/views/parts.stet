@@ -1,8 +1,10 @@
 // Small pieces that several stages use.
 import colors
+import icons { Icon }
 import extra/zoomable { Zoom, Zoomable }
 import ../rules/color { Rgb, css, from_css, hex }
 import ../rules/plan { Picture }
+import ../stages
 import ./canvas { Canvas }
 
 // A stage has its picture on a table, and its controls beside that.
@@ -12,8 +14,22 @@ pub view Workbench(title: Str, intro: Str, table: view(), children: view()) {
     <section class="controls" aria-label={title}>
       <hgroup><h2>{title}</h2><p>{intro}</p></hgroup>
       children()
+      if stages.next is some(stage) {
+        <button class="next" on.click={go_on(stage)}>
+          "Next: {stage.title}"<Icon name={icons.arrow_right}/>
+        </button>
+      }
     </section>
   </div>
+}
+
+// On a phone, the tabs and the picture are above the button that was pressed.
+action go_on(stage: stages.Stage) {
+  restart if running
+
+  stages.open(stage)
+  await next_draw()
+  Window.focus_match(".stages [aria-selected=true]", 0)
 }
 
 // Holds a picture at the largest size that fits the table.
