@@ -4,7 +4,7 @@
 
 :root {
   --font-heading: "Iowan Old Style", "Palatino Linotype", Palatino, Georgia, serif;
-  --table: light-dark(#e7e2d9, #2a2826);
+  --table: light-dark(#e7e2d9, #45423e);
   --sheet-shadow: 0 1px 2px #0003, 0 10px 28px #0002;
 }
 
@@ -44,16 +44,19 @@
   background: var(--table); container-type: size;
 }
 .controls { display: flex; flex-direction: column; gap: 1.25rem; padding: 1.25rem 1.5rem; overflow-y: auto }
-.controls > * { flex: none; margin: 0 }
+.controls > :where(:not(dialog)) { flex: none; margin: 0 }
 .controls > .next { align-self: end; margin-top: auto }
 .controls h2 { font-size: 1.4rem }
 .controls h3 { margin: 0 0 .5rem; font: 600 .9rem var(--font-sans) }
 
-.print { width: min(100cqw, (100cqh - 2.25rem) * var(--aspect)); margin: 0 }
+/* A tall, thin picture still needs room for its caption. */
+.print { --width: min(100cqw, (100cqh - 2.5rem) * var(--aspect)); position: relative; width: max(var(--width), min(100cqw, 16rem)); margin: 0 }
+.print > :first-child { width: var(--width); margin-inline: auto }
+.print .zoomable { position: static }
 .print figcaption { margin-top: .6rem; text-align: center; font-size: .85rem; color: var(--foreground) }
 .print :is(.surface, .zoomable-frame) { box-shadow: var(--sheet-shadow); border-radius: 0 }
 .print:has(.zoomable) figcaption { display: flex; align-items: center; min-height: 1.75rem; margin-inline-end: 6.25rem; text-align: start; line-height: 1.2 }
-.print .zoomable-buttons { inset: calc(100% + .6rem) 0 auto auto }
+.print .zoomable-buttons { inset: auto 0 0 auto }
 .print .zoomable-buttons button { width: 1.75rem; height: 1.75rem; min-width: 0; min-height: 0; padding: 0 }
 .zoomable-frame canvas { width: 100vw; max-width: 100% }
 canvas { display: block; width: 100%; image-rendering: pixelated }
@@ -82,7 +85,7 @@ input[type=color] { flex: none; width: 2.75rem; height: 2.1rem; min-height: 0; p
 .swatches.small .swatch { width: 1.5rem; height: 1.5rem }
 .swatch[aria-pressed=true] { box-shadow: 0 0 0 2px var(--background), 0 0 0 4px var(--foreground) }
 .size { display: grid; grid-template-columns: 1fr 1fr auto; align-items: end; gap: .4rem .6rem }
-.size > * { margin: 0 }
+.size > * { align-self: end; margin: 0 }
 .size input { width: 100% }
 .size > small { grid-column: span 3 }
 .grid-dialog { width: 36rem }
@@ -130,7 +133,7 @@ input[type=color] { flex: none; width: 2.75rem; height: 2.1rem; min-height: 0; p
 /* Misalignment */
 
 .side-by-side { display: flex; flex-wrap: wrap; justify-content: center; gap: 1rem }
-.side-by-side .print { width: min(50cqw - .5rem, (100cqh - 2.25rem) * var(--aspect)) }
+.side-by-side .print { --width: min(50cqw - .5rem, (100cqh - 2.5rem) * var(--aspect)) }
 .slips { display: grid; gap: .4rem }
 .slips > div { display: grid; grid-template-columns: 6.5rem 1fr 1fr; align-items: center; gap: .75rem }
 .ink { display: flex; align-items: center; gap: .4rem; overflow-wrap: anywhere }
@@ -163,7 +166,7 @@ input[type=color] { flex: none; width: 2.75rem; height: 2.1rem; min-height: 0; p
 @media screen and (max-width: 56rem) {
   .workbench { display: block; height: auto }
   .table { padding: 1rem; container-type: inline-size }
-  .print, .side-by-side .print { width: min(100cqw, 62dvh * var(--aspect)) }
+  .print, .side-by-side .print { --width: min(100cqw, 62dvh * var(--aspect)) }
   .controls { padding-inline: 1rem }
   .sheets svg { width: calc(50% - .5rem) }
 }

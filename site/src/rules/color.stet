@@ -43,3 +43,13 @@ pub fn Look.difference(self, other: Look) -> Int {
 pub fn difference(a: Rgb, b: Rgb) -> Int { look_of(a).difference(look_of(b)) }
 
 pub fn lightness(color: Rgb) -> Int { look_of(color).lightness }
+
+// Leaves out each color that can't be told from an earlier one.
+pub fn distinct(shades: [Rgb]) -> List<Rgb> {
+  var kept = List<Rgb>()
+  for shade in shades {
+    if kept.all(other => difference(shade, other) > 30) { kept.push(shade) }
+  }
+
+  kept
+}

@@ -11,3 +11,5 @@ test "a difference is the same both ways" (a: Rgb, b: Rgb) {
   expect difference(a, b) == difference(b, a)
   expect difference(a, a) == 0
 }
+
+expect distinct([0x1d2951, white, 0x1c284f, 0xff0000]) == [0x1d2951, white, 0xff0000]

@@ -57,8 +57,8 @@ sssssssssssyyyyyyyyyyyyyyyyyyyyyysssssssssssssg!!!!!nnnn!!!!!ggggggggggg
 sssssssssssyyyyyyyyyyyyyyyyyyyyyysssssssssssggg!!!!!nnnn!!!!!ggggggggggg
 sssssssss!!ssssssssssssssssssssssssssssssssgggg!!!!!nnnn!!!!!ggggggggggg
 vvvvvvvss!!!sssssssssssssssssssssssssssssgggggg!!!!!nnnn!!!!!ggggggggggg
-vvvvvvvss!!!ssyyyyyyyyyyyyyyyyssssssssssgggggggggggggggggggggggggggggggg
-sssssssss!!!!syyyyyyyyyyyyyyyyssssssssssgggggggggggggggggggggggggggggggg
+vvvvvvvss!!!ssssyyyyyyyyyyyyyyssssssssssgggggggggggggggggggggggggggggggg
+sssssssss!!!!sssyyyyyyyyyyyyyyssssssssssgggggggggggggggggggggggggggggggg
 sssssssss!!!!ssssssssssssssssssssvvvvvvggggggggggggggggggggggggggggggggg
 ssssssrrs!!!!!sssssssssssssssssssvvvvvvggnggggggggggggggnggggggggggggggn
 sssssrrrs!!!!!sssssyyyyyyyyysssssssssssnnnnnggggggggggnnnnnngggggggggnnn

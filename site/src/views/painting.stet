@@ -147,9 +147,11 @@ view ToolButton(tool: Tool, shortcut: Str, children: view()) {
 
 pub view Palette() {
   live in_design = design.swatches(studio.job.design).map(swatch => swatch.color)
+  live in_stock =
+    studio.job.inks.filter(ink => ink.is_in_stock).map(ink => ink.over(studio.job.paper))
 
   // The first of these is the paper's own color.
-  live free = studio.plan.printable[1..].list()
+  live free = color.distinct(studio.plan.printable)[1..].list()
 
   <div>
     <h3>"Colors"</h3>
@@ -158,9 +160,15 @@ pub view Palette() {
       <Swatches colors={@in_design}/>
     </div>
     if not @free.is_empty() {
-      <p class="hint">"These cost no extra screen, because your screens can already print them:"</p>
+      <p class="hint">"Your screens can already print these, so they're free:"</p>
       <div class="swatches small" role="group" aria-label="Colors that your screens can print">
         <Swatches colors={@free}/>
+      </div>
+    }
+    if not @in_stock.is_empty() {
+      <p class="hint">"Your inks, each by itself on this paper:"</p>
+      <div class="swatches small" role="group" aria-label="Colors of your inks">
+        <Swatches colors={@in_stock}/>
       </div>
     }
   </div>
