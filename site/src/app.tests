@@ -20,7 +20,10 @@ test "the figures of each stage agree with a design that's worked out by hand" {
   tab = open_with(
     "y = #fcd42b\nb = #51b6da\n" + "yybbbbbbb\n".repeat(2) + "yybbbybbb\n" + "yybbbbbbb\n".repeat(2)
   )
+  go_to(tab, "Print")
+  tab.type("Size", "2")
   go_to(tab, "Detail")
+  tab.type("Finest detail", "2")
   expect tab.texts(css(".stats dd")) == ["1", "0"]
   go_to(tab, "Overlap")
   tab.type("Border width", "2")

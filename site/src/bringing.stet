@@ -4,13 +4,15 @@ import browser
 import widgets/toasts
 import ./rules/design { Design }
 import ./rules/grid_text
+import ./rules/job { Job }
 import ./rules/job_file
 import ./rules/reducing
+import ./rules/stencil
 import ./samples { Sample }
 import ./studio
 
 pub fn open_sample(sample: Sample) {
-  studio.change(job => (job.design, job.paper) = (sample.design(), sample.paper))
+  studio.change(job => job = Job { ..fitted(job, sample.design()), paper: sample.paper })
 }
 
 pub fn clear() {
@@ -80,6 +82,17 @@ fn refuse(file: File, reason: Str) {
 }
 
 fn use_design(brought: Design) {
-  studio.change(job => job.design = brought)
-  toasts.show("Brought in a design of {brought.width} × {brought.height()} cells.", kind: :success)
+  studio.change(job => job = fitted(job, brought))
+  toasts.show(
+    "Brought in a design of {brought.width} × {brought.height()} cells, and sized it to fit a page.",
+    kind: :success,
+  )
+}
+
+// A small grid gets large cells, and then a single cell is broad enough to print.
+fn fitted(before: Job, brought: Design) -> Job {
+  var after = Job { ..before, design: brought }
+  after.settings.cell_size = stencil.largest_cell(brought.width, brought.height())
+  after.settings.finest = if after.settings.cell_size > 2 { 1 } else { 2 }
+  after
 }

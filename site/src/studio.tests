@@ -13,7 +13,7 @@ test "the job outlasts a reload, as it was after an Undo" {
   before = summaries(tab)
   tab.reload()
   expect summaries(tab) == before
-  expect before[0] == "2 colors" and before[1] == "7 in stock" and before[4] == "1.5 mm"
+  expect before[0] == "2 colors" and before[1] == "7 in stock" and before[4] == "6 mm"
 }
 
 test "two tabs share the job, and neither can undo the other's work" {

@@ -2,6 +2,7 @@
 import markup
 import ./grid { Grid }
 import ./ink
+import ./job { CellSize }
 import ./measures { millimeters }
 import ./plan { Plan, Screen, is_protected }
 
@@ -54,6 +55,13 @@ pub fn layout_of(plan: Plan) -> Layout {
 
 pub fn Layout.fits_a_page(self) -> Bool {
   @width <= printable_width and @height <= printable_height
+}
+
+// The largest cells with which a design's sheets fit a page.
+pub fn largest_cell(across: Int, down: Int) -> CellSize {
+  widest = (printable_width - 2.0 * margin) / F64(across)
+  tallest = (printable_height - 2.0 * margin - label_height) / F64(down)
+  min(widest, tallest).floor().to_int_clamped(1, 8)
 }
 
 pub fn Layout.label_x(self) -> F64 { margin / 2.0 }

@@ -70,3 +70,7 @@ test "each stencil is open at just the dots that have its ink" (
     expect wrong == 0
   }
 }
+
+expect [(4, 4), (81, 1), (82, 1), (1, 73), (96, 96)].map(
+  ((across, down)) => largest_cell(across, down)
+) == [8, 2, 1, 3, 1]

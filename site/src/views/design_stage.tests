@@ -12,6 +12,11 @@ test "a typed grid becomes the design" {
   expect not tab.is_visible(role(:dialog)) and summaries(tab)[0] == "2 colors"
   corners = [(0.2, 0.2), (0.8, 0.2), (0.2, 0.8)].map(((x, y)) => color_in(tab, "Your design", x, y))
   expect corners == ["#ff0000", "#0000ff", "#fcf8ee"]
+
+  // It's given large cells, so none of it is too fine to print.
+  expect summaries(tab)[3] == "0 cells changed"
+  go_to(tab, "Print")
+  expect tab.is_visible("16 × 16 mm")
 }
 
 test "a mistake in a grid is explained, and loses neither the text nor the design" {
@@ -61,7 +66,10 @@ test "a dropped picture is shrunk to a grid, and its clear part is paper" {
   tab = open_tab("/")
   tab.add_file("stripes.png", "image/png", stripes)
   tab.drop_files(css(".surface"), ["stripes.png"])
-  expect becomes_true(10s, () => tab.is_visible("Brought in a design of 72 × 36 cells."))
+  expect becomes_true(
+    10s,
+    () => tab.is_visible("Brought in a design of 72 × 36 cells, and sized it to fit a page."),
+  )
   expect summaries(tab)[0] == "2 colors"
   expect [0.4, 0.6, 0.9].map(x => color_in(tab, "Your design", x, 0.5))
     == ["#ff0000", "#0000ff", "#fcf8ee"]
