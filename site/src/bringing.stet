@@ -12,7 +12,10 @@ import ./samples { Sample }
 import ./studio
 
 pub fn open_sample(sample: Sample) {
-  studio.change(job => job = Job { ..fitted(job, sample.design()), paper: sample.paper })
+  studio.change(job => {
+    replace_design(edit job, sample.design())
+    job.paper = sample.paper
+  })
 }
 
 pub fn clear() {
@@ -82,7 +85,7 @@ fn refuse(file: File, reason: Str) {
 }
 
 fn use_design(brought: Design) {
-  studio.change(job => job = fitted(job, brought))
+  studio.change(job => replace_design(edit job, brought))
   toasts.show(
     "Brought in a design of {brought.width} × {brought.height()} cells, and sized it to fit a page.",
     kind: :success,
@@ -90,9 +93,8 @@ fn use_design(brought: Design) {
 }
 
 // A small grid gets large cells, and then a single cell is broad enough to print.
-fn fitted(before: Job, brought: Design) -> Job {
-  var after = Job { ..before, design: brought }
-  after.settings.cell_size = stencil.largest_cell(brought.width, brought.height())
-  after.settings.finest = if after.settings.cell_size > 2 { 1 } else { 2 }
-  after
+fn replace_design(edit job: Job, brought: Design) {
+  job.design = brought
+  job.settings.cell_size = stencil.largest_cell(brought.width, brought.height())
+  job.settings.finest = if job.settings.cell_size > 2 { 1 } else { 2 }
 }
