@@ -126,7 +126,8 @@ input[type=color] { flex: none; width: 2.75rem; height: 2.1rem; min-height: 0; p
 
 /* Details */
 
-.lost { display: flex; flex-wrap: wrap; gap: .3rem .8rem; padding: 0; list-style: none }
+.alert:has(.lost) { display: block }
+.lost { margin: .4rem 0 0; display: flex; flex-wrap: wrap; gap: .3rem .8rem; padding: 0; list-style: none }
 .lost li { margin: 0 }
 .lost code { background: none }
 

@@ -55,3 +55,11 @@ test "a sliver at the edge joins the ink beside it, and not the paper" {
   expect cleaned("122 122", 2) == "222 222"
   expect cleaned(".122 .122", 2) == ".222 .222"
 }
+
+test "dithered areas become solid, each in a color of its own" {
+  dithered = "12121214141414 21212141414141 ".repeat(3)
+  expect cleaned(dithered, 2)
+    .words()
+    .all(row => row.starts_with("22222") and row.ends_with("44444"))
+  expect cleaned("1212 2121 1212 2121", 2) == "2222 2222 2222 2222"
+}

@@ -12,15 +12,9 @@ data Square { left: Int, top: Int, size: Finest }
 type Settled = Grid<InkSet?>
 
 // A cell that's in a whole square of its own color keeps that color.
-pub fn merge_fine_patches(plate: Plate, design: Design, finest: Finest) -> Plate {
-  var settled: Settled = Grid.new(plate.width, plate.height(), (x, y) => {
-    if design.at(x, y).is_protected or is_in_broad_patch(plate, x, y, finest) {
-      some(plate.at(x, y))
-    } else {
-      none
-    }
-  })
-
+pub fn merge_fine_patches(matched: Plate, design: Design, finest: Finest) -> Plate {
+  plate = without_textures(matched, broad_patches(matched, design, finest), finest)
+  var settled = broad_patches(plate, design, finest)
   for y in 0..plate.height() {
     for x in 0..plate.width {
       if settled.at(x, y) is not none { continue }
@@ -31,6 +25,41 @@ pub fn merge_fine_patches(plate: Plate, design: Design, finest: Finest) -> Plate
   }
 
   Grid.new(plate.width, plate.height(), (x, y) => settled.at(x, y) else plate.at(x, y))
+}
+
+fn broad_patches(plate: Plate, design: Design, finest: Finest) -> Settled {
+  Grid.new(plate.width, plate.height(), (x, y) => {
+    is_settled = design.at(x, y).is_protected or is_in_broad_patch(plate, x, y, finest)
+    if is_settled { some(plate.at(x, y)) } else { none }
+  })
+}
+
+// A dithered area has no broad patch nearby to merge into, and would be flooded by the first one to
+// reach it. So its cells take the commonest color round them instead.
+fn without_textures(plate: Plate, settled: Settled, finest: Finest) -> Plate {
+  Grid.new(plate.width, plate.height(), (x, y) => {
+    settled.at(x, y) else texture_color(plate, settled, x, y, finest) else plate.at(x, y)
+  })
+}
+
+// Returns none if there's a broad patch nearby. The window's side is even and a tie goes to the
+// darker inks, so that a checkerboard comes out as one color.
+fn texture_color(plate: Plate, settled: Settled, x: Int, y: Int, reach: Finest) -> InkSet? {
+  var counts = Map<InkSet, Int>()
+  for row in window(y, reach, plate.height()) {
+    for column in window(x, reach, plate.width) {
+      if settled.at(column, row) is not none { return none }
+      counts.get_or_insert(plate.at(column, row), 0) += 1
+    }
+  }
+
+  counts.map((inks, count) => (count, inks)).max()?.1
+}
+
+// The places within reach of this one, moved inward where they'd pass an edge.
+fn window(at: Int, reach: Finest, size: Int) -> List<Int> {
+  start = max(min(at - reach, size - 2 * reach), 0)
+  List.filled_by(min(2 * reach, size), i => start + i)
 }
 
 fn is_in_broad_patch(plate: Plate, x: Int, y: Int, size: Finest) -> Bool {
