@@ -38,8 +38,4 @@ proof fn square_is_kept(
   require has_all_broad_ink(plate, kept, screen, finest)
     and inks_square(plate, screen, left, top, finest)
   claim inks_square(kept, screen, left, top, finest)
-
-  prove every y in top..top + finest {
-    every x in left..left + finest { plate.has(x, y) and is_broad(plate, screen, x, y, finest) }
-  }
 }

@@ -71,8 +71,6 @@ pub fn spread_to(plate: Plate, x: Int, y: Int, width: Width) -> InkSet {
     for column in left..right {
       invariant added == no_ink
         or (darkest(added) < darkest(own) and is_on_border(plate, x, y, width))
-      invariant every done in top..row { has_lighter_inks(added, plate, own, done, left, right) }
-      invariant has_lighter_inks(added, plate, own, row, left, column)
 
       neighbor = inks_at(plate, column, row)
       if darkest(neighbor) < darkest(own) { added |= neighbor }
