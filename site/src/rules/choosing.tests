@@ -4,7 +4,7 @@ const green = Ink { id: 3, name: "Green", color: 0x00ff00, opacity: 100 }
 
 fn choose(shelf: [Ink], wanted: [(Rgb, Int)], limit: ScreenLimit) -> List<Text> {
   swatches = wanted.map(((color, cells)) => Swatch { color, cells })
-  Choices(shelf, color.white, swatches, 50).best(limit).map(it => it.name)
+  Choices(shelf, 0xffffff, swatches, 50).best(limit).map(it => it.name)
 }
 
 test "an overprint saves a screen, even when the limit would allow it" {

@@ -4,8 +4,6 @@ import colors
 // A color as a web page writes it, such as 0xff48b0.
 pub type Rgb = Int where 0 <= it <= 0xffffff
 
-pub const white: Rgb = 0xffffff
-
 pub fn rgb(red: u8, green: u8, blue: u8) -> Rgb { Int(red) * 0x10000 + Int(green) * 0x100 + blue }
 
 pub fn channels(color: Rgb) -> (u8, u8, u8) {

@@ -24,10 +24,6 @@ pub fn resized(design: Design, width: Side, height: Side) -> Design {
   Grid.new(width, height, (x, y) => if design.has(x, y) { design.at(x, y) } else { Cell {} })
 }
 
-pub fn protected_cells(design: Design) -> Int {
-  design.count((x, y) => design.at(x, y).is_protected)
-}
-
 pub data Swatch { key color: Rgb, cells: Int }
 
 // The colors that are to be printed, starting with the one that covers the most.

@@ -4,7 +4,6 @@ test "protected paint isn't counted among the colors to print" {
   design = grid_text.read("red blue blue\nred! red! .")
   expect swatches(design)
     == [Swatch { color: 0x0000ff, cells: 2 }, Swatch { color: 0xff0000, cells: 1 }]
-  expect protected_cells(design) == 2
 }
 
 test "resizing keeps the top left corner" {

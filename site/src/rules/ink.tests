@@ -1,12 +1,12 @@
 import ./helpers { cyan, navy, yellow }
 
 test "clear inks make a third color, and an opaque ink hides what's under it" {
-  expect overprints(color.white, [yellow, cyan, navy])
+  expect overprints(0xffffff, [yellow, cyan, navy])
     == [0xffffff, 0xffff00, 0x00ffff, 0x00ff00, 0x000080, 0x000080, 0x000080, 0x000080]
 }
 
 test "an ink that's partly opaque lets the rest of the paper through" {
-  white = Ink { id: 1, name: "White", color: color.white, opacity: 80 }
+  white = Ink { id: 1, name: "White", color: 0xffffff, opacity: 80 }
   expect white.over(0x000000) == 0xcccccc
   expect white.over(0x6400ff) == 0xe0ccff
 }

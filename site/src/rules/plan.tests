@@ -25,7 +25,7 @@ test "an ink that's only in a removed speck gets no screen" {
 test "a design with nothing to print needs no screens" {
   plan = Plan(job_of(".! .."))
   expect plan.screens().is_empty() and plan.misses().is_empty()
-  expect plan.preview() == Grid.new(8, 8, (_, _) => color.white)
+  expect plan.preview() == Grid.new(8, 8, (_, _) => Rgb(0xffffff))
 }
 
 test "an overlap shows under a clear ink, and is hidden by an opaque one" {
