@@ -59,6 +59,13 @@ pub type Plan {
     }
   }
 
+  // The stencils are the cleaned design and its overlaps, so what's proved of those holds here.
+  claim every y in 0..@film.height() {
+    every x in 0..@film.width {
+      @film.at(x, y) == overlap.spread_to(@cleaned, x, y, @job.settings.overlap)
+    }
+  }
+
   // Overlaps change the stencils only within the chosen width of a border between inks.
   claim every y in 0..@film.height() {
     every x in 0..@film.width {
