@@ -8,6 +8,8 @@ test "a small star is removed, until the finest detail is one cell" {
   go_to(tab, "Detail")
   (star, sky) = (4.5 / 72.0, 2.5 / 72.0)
   expect color_in(tab, "Cleaned print", star, star) == color_in(tab, "Cleaned print", sky, sky)
+  tab.click("Before")
+  expect color_in(tab, "Cleaned print", star, star) == "#fcd42b"
   tab.click("Changes")
   expect color_in(tab, "Cleaned print", star, star) == "#e0005a"
   tab.click("After")

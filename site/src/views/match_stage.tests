@@ -1,5 +1,5 @@
 import test_tabs { BrowserTab, css, open_tab, role }
-import ../page_helpers { color_in, go_to, summaries }
+import ../page_helpers { color_in, go_to, summaries, open_with }
 
 with test_tabs
 
@@ -47,4 +47,11 @@ test "a color that no ink can make is flagged at every limit" {
   tab.click("Remove Scarlet")
   go_to(tab, "Match")
   expect tab.texts(css(".recipes .danger")) == ["Unmatched, and a higher limit won't help."]
+}
+
+test "a row's two chips are the color that's wanted and the one that's printed" {
+  tab = open_with("#ffe000")
+  go_to(tab, "Match")
+  chips = [1, 2].map(n => tab.attribute(css(".pair .color-chip:nth-child({n})"), "style") else "")
+  expect chips[0].contains("255, 224, 0") and chips[1].contains("252, 212, 43")
 }

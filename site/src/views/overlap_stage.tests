@@ -1,5 +1,5 @@
 import test_tabs { BrowserTab, css, open_tab }
-import ../page_helpers { color_in, go_to, summaries }
+import ../page_helpers { color_in, go_to, summaries, open_with }
 
 with test_tabs
 
@@ -17,4 +17,18 @@ test "the marked overlap is as wide as the border that was chosen" {
   expect summaries(tab)[4] == "1 mm"
   tab.type("Border width", "0")
   expect not is_marked(tab, 43) and tab.texts(css(".stats dd")) == ["0 mm²", "0 mm²"]
+}
+
+test "an overlap under a clear ink shows in After, and not in Before" {
+  tab = open_with("#fcd42b #51b6da")
+  go_to(tab, "Overlap")
+  (yellow, green, blue) = ("#fcd42b", "#519f3a", "#51b6da")
+  expect middle_dots(tab) == [yellow, green, blue]
+  tab.click("Before")
+  expect middle_dots(tab) == [yellow, blue, blue]
+}
+
+// These are the fourth to the sixth of eight dots.
+fn middle_dots(tab: BrowserTab) -> List<Text> {
+  [3.5, 4.5, 5.5].map(dot => color_in(tab, "Overlapped print", dot / 8.0, 0.5))
 }

@@ -1,5 +1,5 @@
 import test_tabs { BrowserTab, css, open_tab }
-import ../page_helpers { color_in, point }
+import ../page_helpers { color_in, point, open_with }
 
 with test_tabs
 
@@ -60,4 +60,18 @@ test "the keys can draw a box in a new color" {
   expect tab.is_visible("9 colors")
   expect color_in(tab, "Your design", 2.5 / 72.0, 1.5 / 72.0) == "#123456"
   expect color_in(tab, "Your design", 1.5 / 72.0, 2.5 / 72.0) == "#4b5690"
+}
+
+test "protected paint isn't printed, and comes back when it's unprotected" {
+  tab = open_with("red blue")
+  tab.click("Fill")
+  for (medium, colors) in [
+    ("Protect", "1 color"), ("Erase", "1 color"), ("Unprotect", "2 colors"), ("Erase", "1 color"),
+  ] {
+    tab.click(medium)
+    point(tab, 0.25, 0.5)
+    tab.pointer_down()
+    tab.pointer_up()
+    expect tab.is_visible(colors)
+  }
 }

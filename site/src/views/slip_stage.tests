@@ -1,5 +1,5 @@
 import test_tabs { BrowserTab, css, open_tab }
-import ../page_helpers { color_in, go_to, summaries }
+import ../page_helpers { color_in, go_to, summaries, open_with }
 
 with test_tabs
 
@@ -47,4 +47,12 @@ test "shaking moves every screen, and lining up puts them back" {
   tab.click("Line up")
   expect summaries(tab)[5] == "In line" and tab.texts(css(".stats dd")) == ["0 mm²", "0 mm²"]
   expect tab.is_disabled("Undo")
+}
+
+test "the page says how much ink the mask catches" {
+  // Cells are 8 mm, so three dots are 6 mm.
+  tab = open_with("#fcd42b !")
+  go_to(tab, "Misalign")
+  tab.type("Slip Sunflower across", "3")
+  expect tab.texts(css(".alert"))[0].starts_with("48 mm² of ink slips toward protected paper.")
 }
