@@ -171,3 +171,11 @@ input[type=color] { flex: none; width: 2.75rem; height: 2.1rem; min-height: 0; p
   .controls { padding-inline: 1rem }
   .sheets svg { width: calc(50% - .5rem) }
 }
+
+/* On a phone, only the open stage has room for its name. Screen readers still get the others. */
+@media screen and (max-width: 36rem) {
+  .stages [role=tab] { position: relative; padding: 0 .25rem }
+  .stages [role=tab]:not([aria-selected=true]) { grid-template-columns: auto; justify-content: center }
+  .stages [role=tab]:not([aria-selected=true]) > * { position: absolute; width: 1px; height: 1px; overflow: hidden; clip-path: inset(50%) }
+  .stages [role=tab]:has(.danger):not([aria-selected=true])::before { border-color: var(--destructive); color: var(--destructive) }
+}
