@@ -28,3 +28,14 @@ pub fn open_with(grid: Str) -> BrowserTab {
   tab.click("Use this grid")
   tab
 }
+
+// Opens the page with sky beside midnight, in 7 × 5 cells of 8 mm. The sky's speck of Sunflower is
+// removed, which frees the first ink, so no screen's number follows from its ink's position.
+pub fn open_with_freed_ink() -> BrowserTab {
+  rows = "bbbbbnn\n".repeat(2)
+  tab = open_with("y = #fcd42b\nb = #51b6da\nn = #1d2950\n{rows}bbybbnn\n{rows}")
+  go_to(tab, "Detail")
+  tab.type("Finest detail", "2")
+  expect tab.is_visible("Sunflower has nothing left to print, so it needs no screen.")
+  tab
+}

@@ -20,6 +20,16 @@ test "the sheets are the mask and then the screens, at their real size" {
   expect made[0].marks.ends_with("v2h20v-2")
 }
 
+test "a stencil has its own ink's shapes when an earlier ink needs no screen" {
+  picture = "cccccnn cccccnn ccyccnn cccccnn cccccnn"
+  planned = Plan(job_of(picture, settings: Settings { finest: 2, overlap: 1, cell_size: 4 }))
+  expect planned.inks.map(it => it.name) == ["Yellow", "Cyan", "Navy"]
+  expect sheets(planned).map(it => "{it.file_name}, {it.label}, {it.shapes}") == [
+    "screen-1.svg, Screen 1 of 2: Cyan, M41 14H62V34H41Z",
+    "screen-2.svg, Screen 2 of 2: Navy, M61 14H69V34H61Z",
+  ]
+}
+
 expect sheets(Plan(job_of("y."))).map(it => it.file_name) == ["screen-1.svg"]
 expect sheets(Plan(job_of("!."))).is_empty()
 

@@ -1,5 +1,5 @@
 import test_tabs { BrowserTab, css, open_tab }
-import ../page_helpers { color_in, go_to, summaries }
+import ../page_helpers { color_in, go_to, open_with_freed_ink, summaries }
 
 with test_tabs
 
@@ -52,4 +52,11 @@ test "with no inks, the print is bare paper and the page says why" {
 
   expect tab.is_visible("There's no ink to print with. Add one, or tick one.")
   expect sun(tab) == "#fcf8ee"
+}
+
+test "an ink's badge has its turn at the press, and one that was freed has none" {
+  tab = open_with_freed_ink()
+  go_to(tab, "Inks")
+  expect [2, 3, 7].map(id => tab.texts(css(".shelf li:has(#ink-{id}) .badge")).join(""))
+    == ["", "Screen 1", "Screen 2"]
 }

@@ -1,5 +1,5 @@
 import test_tabs { BrowserTab, css, open_tab }
-import ../page_helpers { color_in, go_to, summaries }
+import ../page_helpers { color_in, go_to, open_with_freed_ink, summaries }
 
 with test_tabs
 
@@ -62,4 +62,20 @@ test "a limit of one screen gives one stencil" {
   tab.click(css(".ladder button:first-child"))
   go_to(tab, "Print")
   expect tab.texts(css(".steps b")) == ["Paper mask", "1. Midnight"]
+}
+
+test "when an earlier ink needs no screen, each stencil and step still has its own ink" {
+  tab = open_with_freed_ink()
+  go_to(tab, "Print")
+  expect tab.texts(css(".sheets text:first-of-type"))
+    == ["Screen 1 of 2: Sky", "Screen 2 of 2: Midnight"]
+  expect [1, 2].map(sheet => path_of(tab, sheet, "shapes"))
+    == ["M27 14H69V54H27Z", "M67 14H83V54H67Z"]
+
+  expect tab.texts(css(".steps b")) == ["1. Sky", "2. Midnight"]
+  expect tab.texts(css(".steps small")) == ["Print it, and let it dry.", "This finishes the print."]
+  expect summaries(tab)[6] == "2 screens"
+  (paper, sky, midnight) = ("#fcf8ee", "#51b6da", "#1d2950")
+  expect [0.3, 0.9].map(x => color_in(tab, "The print after screen 1", x, 0.5)) == [sky, paper]
+  expect [0.3, 0.9].map(x => color_in(tab, "The print after screen 2", x, 0.5)) == [sky, midnight]
 }

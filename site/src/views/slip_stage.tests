@@ -1,5 +1,5 @@
 import test_tabs { BrowserTab, css, open_tab }
-import ../page_helpers { color_in, go_to, summaries, open_with }
+import ../page_helpers { color_in, go_to, open_with, open_with_freed_ink, summaries }
 
 with test_tabs
 
@@ -55,4 +55,20 @@ test "the page says how much ink the mask catches" {
   go_to(tab, "Misalign")
   tab.type("Slip Sunflower across", "3")
   expect tab.texts(css(".alert"))[0].starts_with("48 mm² of ink slips toward protected paper.")
+}
+
+test "when an earlier ink needs no screen, each row still shows and moves its own" {
+  tab = open_with_freed_ink()
+  go_to(tab, "Misalign")
+  tab.type("Slip Midnight across", "3")
+  expect tab.texts(css(".offset small")) == ["↔ 0 mm", "↕ 0 mm", "→ 6 mm", "↕ 0 mm"]
+  expect summaries(tab)[5] == "1 slipped"
+
+  // Midnight pulls 6 mm away from 40 mm of sky, whose overlap covers 2 mm of that.
+  expect tab.texts(css(".stats dd")) == ["240 mm²", "160 mm²"]
+  tab.type("Slip Midnight down", "-1")
+  tab.type("Slip Sky down", "2")
+  tab.type("Slip Sky across", "-4")
+  expect tab.texts(css(".offset small")) == ["← 8 mm", "↓ 4 mm", "→ 6 mm", "↑ 2 mm"]
+  expect summaries(tab)[5] == "2 slipped"
 }
