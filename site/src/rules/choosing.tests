@@ -59,3 +59,10 @@ test "no other choice within the limit does better" (
     }
   }
 }
+
+test "six screens can come from the far end of a full shelf" {
+  grays =
+    List.filled_by(12, i => Ink { id: i, name: "{i}", color: 0x121212 * (12 - i), opacity: 100 })
+  wanted = grays[6..].map(it => (it.color, 1))
+  expect choose(grays.reversed(), wanted, 6) == ["6", "7", "8", "9", "10", "11"]
+}

@@ -50,3 +50,21 @@ test "any job makes a plan, whose stencils only use its screens" (
 
   expect used == made
 }
+
+// A row that has two cells of each of several shades that need no ink, and then some cyan.
+fn cyan_among_whites(shades: Int, cyan_cells: Int) -> Plan {
+  row = Grid.new(2 * shades + cyan_cells, 1, (x, _) => Cell {
+    paint: if x < 2 * shades { 0xffffff - x / 2 / 8 * 0x100 - x / 2 % 8 } else { 0x00ffff },
+  })
+
+  Plan(Job { ..job_of("."), design: row })
+}
+
+test "just the 32 largest colors sway the choice of inks, and any other is still flagged" {
+  expect names(cyan_among_whites(31, 1)) == ["1 Cyan"]
+  expect names(cyan_among_whites(40, 3)) == ["1 Cyan"]
+
+  left_out = cyan_among_whites(32, 1)
+  expect left_out.matches.size == 33 and names(left_out) == []
+  expect left_out.misses().map(it => it.swatch.color) == [0x00ffff]
+}
