@@ -1,6 +1,8 @@
 // Inks, and the colors that they make when one is printed over another.
 import ./color { Rgb }
 
+part ink_proof
+
 pub type Percent = Int where 0 <= it <= 100
 
 pub data Ink { key id: Int, name: Text, color: Rgb, opacity: Percent, is_in_stock: Bool = true }
@@ -58,12 +60,35 @@ fn cover(under: u8, ink: u8, opacity: Percent) -> u8 {
   u8((Int(ink) * light + 12_750) / 25_500)
 }
 
+// The color that comes of printing a set of these inks, one after another.
+pub spec fn mix(paper: Rgb, inks: [Ink], set: InkSet) -> Rgb {
+  last = inks.last() else return paper
+  position = inks.size - 1
+  under = mix(paper, inks[..position], set)
+  if position < 16 and has(set, position) { last.over(under) } else { under }
+}
+
+// Whether there's a color for each set of these inks, at that set's index, and no other.
+pub spec fn has_every_mix(printable: [Rgb], paper: Rgb, inks: [Ink]) -> Bool {
+  inks.size <= 16
+    and printable.size == 1 << inks.size
+    and every set in 0..printable.size { printable[set] == mix(paper, inks, u16(set)) }
+}
+
 // The color that each set of these inks prints, at that set's index.
 pub fn overprints(paper: Rgb, inks: [Ink]) -> List<Rgb> {
+  require inks.size <= 16
   claim result.first() == paper
+  claim has_every_mix(result, paper, inks)
 
   var printed: List<Rgb> = [paper]
-  for ink in inks { printed.append(printed.map(under => ink.over(under))) }
+  for position, ink in inks {
+    invariant has_every_mix(printed, paper, inks[..position])
+
+    spec before = printed
+    printed.append(printed.map(under => ink.over(under)))
+    proof one_more_ink(before, printed, paper, inks[..position + 1])
+  }
 
   printed
 }

@@ -25,6 +25,9 @@ pub type Plan {
   // The plan never exceeds the screen limit.
   claim @inks.size <= @job.settings.screen_limit
 
+  // Colors are matched against every mix of the chosen inks on this paper, and against no other.
+  claim ink.has_every_mix(@printable, @job.paper, @inks)
+
   // Every color that's to be printed has a match, which is flagged just when it isn't close.
   claim every row in @job.design.rows {
     every cell in row {
