@@ -18,9 +18,12 @@ data Cost { beyond_tolerance: Int = 0, screens: Int, error: Int = 0 }
 Cost is Ordered
 
 // `costs` has the cost of each set of `inks`, at that set's index.
-pub type Choices { inks: List<Ink>, costs: List<Cost> }
+pub type Choices { pub readonly inks: List<Ink>, costs: List<Cost> }
+  claim ink.is_lightest_first(@inks)
 
 pub fn Choices.new(shelf: [Ink], paper: Rgb, swatches: [Swatch], tolerance: Tolerance) -> Choices {
+  claim is_permutation(result.inks, shelf.filter(it => it.is_in_stock))
+
   inks = ink.in_printing_order(shelf.filter(it => it.is_in_stock))
   looks = ink.overprints(paper, inks).map(color.look_of)
   var costs = List.filled_by(looks.size, set => Cost { screens: set.count_ones() })
@@ -49,7 +52,8 @@ fn take_least_of_subsets(edit errors: List<Int>, ink_count: Int) {
 
 // The inks to make screens for, in printing order.
 pub fn Choices.best(self, limit: ScreenLimit) -> List<Ink> {
-  claim result.size <= limit
+  claim result.size <= limit and ink.is_lightest_first(result)
+  claim every chosen in result { @inks.has(chosen) }
 
   var chosen = List<Ink>(), least = @costs[0]
   for set, cost in @costs {

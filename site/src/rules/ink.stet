@@ -28,6 +28,9 @@ pub fn has(inks: InkSet, position: Position) -> Bool { (inks & only(position)) !
 pub fn darkest(inks: InkSet) -> Int { inks.bit_width() }
 
 pub fn members(inks: [Ink], set: InkSet) -> List<Ink> {
+  claim every ink in result { inks.has(ink) }
+  claim if is_lightest_first(inks) { is_lightest_first(result) }
+
   var found = List<Ink>()
   for position, ink in inks {
     if has(set, position) { found.push(ink) }
@@ -36,9 +39,17 @@ pub fn members(inks: [Ink], set: InkSet) -> List<Ink> {
   found
 }
 
+pub spec fn is_lightest_first(inks: [Ink]) -> Bool {
+  every later in 0..inks.size {
+    every earlier in 0..later {
+      color.lightness(inks[earlier].color) >= color.lightness(inks[later].color)
+    }
+  }
+}
+
 // Lighter inks go down first, so that darker ones can hide their edges.
 pub fn in_printing_order(inks: [Ink]) -> List<Ink> {
-  claim is_permutation(result, inks)
+  claim is_permutation(result, inks) and is_lightest_first(result)
 
   inks.sorted_by(ink => -color.lightness(ink.color))
 }

@@ -25,6 +25,10 @@ pub type Plan {
   // The plan never exceeds the screen limit.
   claim @inks.size <= @job.settings.screen_limit
 
+  // Its inks are on the shelf and in stock, and a later one is never lighter than an earlier one.
+  claim every chosen in @inks { @job.inks.has(chosen) and chosen.is_in_stock }
+  claim ink.is_lightest_first(@inks)
+
   // Colors are matched against every mix of the chosen inks on this paper, and against no other.
   claim ink.has_every_mix(@printable, @job.paper, @inks)
 
