@@ -14,6 +14,8 @@ pub type Design = Grid<Cell>
 
 // The color that the cell should have on the print, or none for bare paper.
 pub fn Cell.wanted(self) -> Rgb? {
+  claim every color: Rgb { (result == color) == (@paint == color and not @is_protected) }
+
   if @is_protected { none } else { @paint }
 }
 
@@ -26,6 +28,13 @@ pub fn resized(design: Design, width: Side, height: Side) -> Design {
 
 pub data Swatch { key color: Rgb, cells: Int }
 
+// Whether some cell is to be printed in this color.
+pub spec fn wants(design: Design, color: Rgb) -> Bool {
+  any row in design.rows {
+    any cell in row { cell.wanted() == color }
+  }
+}
+
 // The colors that are to be printed, starting with the one that covers the most.
 pub fn swatches(design: Design) -> List<Swatch> {
   claim every row in design.rows {
@@ -35,6 +44,8 @@ pub fn swatches(design: Design) -> List<Swatch> {
       }
     }
   }
+
+  claim every swatch in result { wants(design, swatch.color) }
 
   var counts = Map<Rgb, Int>()
   for row in design.rows {

@@ -49,6 +49,10 @@ fn match_color(swatch: Swatch, printable: [Rgb], tolerance: Tolerance) -> Match 
 
 pub fn match_colors(swatches: [Swatch], printable: [Rgb], tolerance: Tolerance) -> Map<Rgb, Match> {
   claim every swatch in swatches { result.has(swatch.color) }
+  claim every color, _ in result {
+    any swatch in swatches { swatch.color == color }
+  }
+
   claim every color, found in result { is_best_match(found, color, printable, tolerance) }
 
   var matches = Map<Rgb, Match>()

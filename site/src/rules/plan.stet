@@ -38,15 +38,19 @@ pub type Plan {
       if cell.wanted() is some(color) { @matches.has(color) }
     }
   }
+  claim every color, _ in @matches { design.wants(@job.design, color) }
   claim every color, found in @matches {
     matching.is_best_match(found, color, @printable, @job.settings.tolerance)
   }
 
-  // Each cell is given the inks of its color's match.
+  // Each cell is given the inks of its color's match, and one that has no color is given none.
+  claim @matched.width == @job.design.width and @matched.height() == @job.design.height()
   claim every y in 0..@job.design.height() {
     every x in 0..@job.design.width {
       if @job.design.at(x, y).wanted() is some(color) {
         @matched.has(x, y) and @matches.get(color)?.recipe == @matched.at(x, y)
+      } else {
+        @matched.at(x, y) == no_ink
       }
     }
   }
@@ -103,6 +107,7 @@ pub fn is_protected(job: Job, x: Int, y: Int) -> Bool {
 // The colors that can't be approximated.
 pub fn Plan.misses(self) -> List<Match> {
   claim every _, found in @matches { result.has(found) == not found.is_close }
+  claim every found in result { @matches.get(found.swatch.color) == found }
 
   @matches.values().filter(found => not found.is_close)
 }
