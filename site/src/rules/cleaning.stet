@@ -4,7 +4,7 @@ import ./design { Design }
 import ./grid { Grid }
 import ./ink { InkSet, Position, has, no_ink }
 import ./merging { merge_fine_patches }
-import ./plate { Plate, inks_at }
+import ./plate { Plate, inks_at, is_solid, keeps_solid_squares }
 
 part cleaning_proof
 
@@ -13,13 +13,9 @@ pub type Finest = Int where 1 <= it <= 4
 
 pub fn clean(matched: Plate, design: Design, finest: Finest) -> Plate {
   claim result.width == matched.width and result.height() == matched.height()
-  claim every y in 0..result.height() {
-    every x in 0..result.width {
-      if design.at(x, y).is_protected { result.at(x, y) == no_ink }
-    }
-  }
-
+  claim spares_protected(result, design)
   claim has_no_thin_ink(result, finest)
+  claim if spares_protected(matched, design) { keeps_solid_squares(matched, result, finest) }
 
   merged = merge_fine_patches(matched, design, finest)
   unprotected = Grid.new(matched.width, matched.height(), (x, y) => {
@@ -27,6 +23,14 @@ pub fn clean(matched: Plate, design: Design, finest: Finest) -> Plate {
   })
 
   drop_thin_ink(unprotected, finest)
+}
+
+pub spec fn spares_protected(plate: Plate, design: Design) -> Bool {
+  every y in 0..plate.height() {
+    every x in 0..plate.width {
+      if design.has(x, y) and design.at(x, y).is_protected { plate.at(x, y) == no_ink }
+    }
+  }
 }
 
 // Whether this screen inks the whole of a square.
@@ -57,6 +61,7 @@ pub spec fn has_no_thin_ink(plate: Plate, finest: Finest) -> Bool {
 fn drop_thin_ink(plate: Plate, finest: Finest) -> Plate {
   claim result.width == plate.width and result.height() == plate.height()
   claim has_no_thin_ink(result, finest)
+  claim keeps_solid_squares(plate, result, finest)
   claim every y in 0..plate.height() {
     every x in 0..plate.width {
       if plate.at(x, y) == no_ink { result.at(x, y) == no_ink }
@@ -74,13 +79,28 @@ fn drop_thin_ink(plate: Plate, finest: Finest) -> Plate {
     stays_broad(plate, kept, screen, x, y, finest)
   }
 
+  prove every top in 1 - finest..plate.height() {
+    every left in 1 - finest..plate.width {
+      if is_solid(plate, inks_at(plate, left, top), left, top, finest) {
+        is_solid(kept, inks_at(plate, left, top), left, top, finest)
+      }
+    }
+  } by {
+    stays_solid(plate, kept, inks_at(plate, left, top), left, top, finest)
+  }
+
   kept
 }
 
-fn broad_inks(plate: Plate, x: Int, y: Int, finest: Finest) -> InkSet {
-  claim every screen in 0..16 {
-    has(result, screen) == (has(plate.at(x, y), screen) and is_broad(plate, screen, x, y, finest))
+// Whether these are just the cell's inks that are broad enough.
+spec fn is_broad_part(inks: InkSet, plate: Plate, x: Int, y: Int, finest: Finest) -> Bool {
+  every screen in 0..16 {
+    has(inks, screen) == (has(plate.at(x, y), screen) and is_broad(plate, screen, x, y, finest))
   }
+}
+
+fn broad_inks(plate: Plate, x: Int, y: Int, finest: Finest) -> InkSet {
+  claim is_broad_part(result, plate, x, y, finest)
 
   claim if plate.at(x, y) == no_ink { result == no_ink }
 

@@ -1,4 +1,4 @@
-// Why dropping thin ink once is enough.
+// Why dropping thin ink once is enough, and takes nothing from a solid square.
 part of cleaning
 
 spec fn has_all_broad_ink(plate: Plate, kept: Plate, screen: Position, finest: Finest) -> Bool {
@@ -38,4 +38,37 @@ proof fn square_is_kept(
   require has_all_broad_ink(plate, kept, screen, finest)
     and inks_square(plate, screen, left, top, finest)
   claim inks_square(kept, screen, left, top, finest)
+}
+
+// Each ink of a solid square inks the whole of it, so each is broad.
+proof fn stays_solid(plate: Plate, kept: Plate, inks: InkSet, left: Int, top: Int, finest: Finest) {
+  require kept.width == plate.width and kept.height() == plate.height()
+  require every y in 0..plate.height() {
+    every x in 0..plate.width { is_broad_part(kept.at(x, y), plate, x, y, finest) }
+  }
+
+  require -finest < left < plate.width and -finest < top < plate.height()
+  require is_solid(plate, inks, left, top, finest)
+  claim is_solid(kept, inks, left, top, finest)
+
+  prove every screen in 0..16 {
+    if has(inks, screen) { inks_square(plate, screen, left, top, finest) }
+  }
+
+  prove every y in top..top + finest {
+    every x in left..left + finest {
+      if plate.has(x, y) { kept.at(x, y) == inks }
+    }
+  } by {
+    prove every screen in 0..16 {
+      if has(inks, screen) { is_broad(plate, screen, x, y, finest) }
+    }
+
+    same_inks(kept.at(x, y), inks)
+  }
+}
+
+proof fn same_inks(a: InkSet, b: InkSet) {
+  require every screen in 0..16 { has(a, screen) == has(b, screen) }
+  claim a == b
 }

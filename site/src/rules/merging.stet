@@ -4,7 +4,9 @@ import ./cleaning { Finest }
 import ./design { Design }
 import ./grid { Grid }
 import ./ink { InkSet, no_ink }
-import ./plate { Plate, inks_at }
+import ./plate { Plate, inks_at, is_solid, keeps_solid_squares }
+
+part merging_proof
 
 data Square { left: Int, top: Int, size: Finest }
 
@@ -13,10 +15,19 @@ type Settled = Grid<InkSet?>
 
 // A cell that's in a whole square of its own color keeps that color.
 pub fn merge_fine_patches(matched: Plate, design: Design, finest: Finest) -> Plate {
+  claim result.width == matched.width and result.height() == matched.height()
+  claim keeps_solid_squares(matched, result, finest)
+
   plate = without_textures(matched, broad_patches(matched, design, finest), finest)
+  proof broad_cells_make_squares(matched, plate, finest)
   var settled = broad_patches(plate, design, finest)
+  spec first = settled
   for y in 0..plate.height() {
+    invariant stays_settled(first, settled)
+
     for x in 0..plate.width {
+      invariant stays_settled(first, settled)
+
       if settled.at(x, y) is not none { continue }
       own = plate.at(x, y)
       (square, inks) = best_square(settled, x, y, finest, own != no_ink) else continue
@@ -24,7 +35,9 @@ pub fn merge_fine_patches(matched: Plate, design: Design, finest: Finest) -> Pla
     }
   }
 
-  Grid.new(plate.width, plate.height(), (x, y) => settled.at(x, y) else plate.at(x, y))
+  merged = Grid.new(plate.width, plate.height(), (x, y) => settled.at(x, y) else plate.at(x, y))
+  proof broad_cells_make_squares(plate, merged, finest)
+  merged
 }
 
 fn broad_patches(plate: Plate, design: Design, finest: Finest) -> Settled {
@@ -83,6 +96,8 @@ fn best_square(
   size: Finest,
   is_inked: Bool,
 ) -> (Square, InkSet?)? {
+  claim if result is some((square, inks)) { agrees(settled, square, inks) }
+
   var best: (Square, InkSet?)? = none, best_rank = (false, -1)
   for top in y - size + 1..=y {
     for left in x - size + 1..=x {
@@ -99,6 +114,12 @@ fn best_square(
 }
 
 fn settled_inks(settled: Settled, square: Square) -> List<InkSet> {
+  claim every y in square.top..square.top + square.size {
+    every x in square.left..square.left + square.size {
+      if settled.has(x, y) and settled.at(x, y) is some(inks) { result.has(inks) }
+    }
+  }
+
   var found = List<InkSet>()
   for y in square.top..square.top + square.size {
     for x in square.left..square.left + square.size {
@@ -114,6 +135,13 @@ fn settled_inks(settled: Settled, square: Square) -> List<InkSet> {
 }
 
 fn fill(edit settled: Settled, square: Square, inks: InkSet) {
+  claim settled.width == old settled.width and settled.height() == old settled.height()
+  claim every y in 0..settled.height() {
+    every x in 0..settled.width {
+      settled.at(x, y) == if square.has(x, y) { some(inks) } else { (old settled).at(x, y) }
+    }
+  }
+
   for y in square.top..square.top + square.size {
     for x in square.left..square.left + square.size {
       if settled.has(x, y) { settled.set(x, y, inks) }

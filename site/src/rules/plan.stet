@@ -58,6 +58,10 @@ pub type Plan {
   // No screen has ink that's too fine to print.
   claim cleaning.has_no_thin_ink(@cleaned, @job.settings.finest)
 
+  // Only fine details are removed. Wherever a square of the finest size is all one mix, or all
+  // paper, it's printed as it was matched.
+  claim plate.keeps_solid_squares(@matched, @cleaned, @job.settings.finest)
+
   claim @cleaned.width == @job.design.width and @cleaned.height() == @job.design.height()
   claim @film.width == @cleaned.width * dots_per_cell
   claim @film.height() == @cleaned.height() * dots_per_cell

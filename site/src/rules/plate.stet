@@ -8,3 +8,21 @@ pub type Plate = Grid<InkSet>
 pub fn inks_at(plate: Plate, x: Int, y: Int) -> InkSet {
   if plate.has(x, y) { plate.at(x, y) } else { no_ink }
 }
+
+// Whether all of a square has just these inks.
+pub spec fn is_solid(plate: Plate, inks: InkSet, left: Int, top: Int, size: Int) -> Bool {
+  every y in top..top + size {
+    every x in left..left + size { inks_at(plate, x, y) == inks }
+  }
+}
+
+// Whether every square of this size that's all one mix of inks, or all bare paper, stays that way.
+pub spec fn keeps_solid_squares(before: Plate, after: Plate, size: Int) -> Bool {
+  every top in 1 - size..before.height() {
+    every left in 1 - size..before.width {
+      if is_solid(before, inks_at(before, left, top), left, top, size) {
+        is_solid(after, inks_at(before, left, top), left, top, size)
+      }
+    }
+  }
+}
