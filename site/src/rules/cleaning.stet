@@ -4,7 +4,7 @@ import ./design { Design }
 import ./grid { Grid }
 import ./ink { InkSet, Position, has, no_ink }
 import ./merging { merge_fine_patches }
-import ./plate { Plate, inks_at, is_solid, keeps_solid_squares }
+import ./plate { Plate, adds_no_ink, inks_at, is_solid, keeps_solid_squares }
 
 part cleaning_proof
 
@@ -16,6 +16,7 @@ pub fn clean(matched: Plate, design: Design, finest: Finest) -> Plate {
   claim spares_protected(result, design)
   claim has_no_thin_ink(result, finest)
   claim if spares_protected(matched, design) { keeps_solid_squares(matched, result, finest) }
+  claim adds_no_ink(matched, result)
 
   merged = merge_fine_patches(matched, design, finest)
   unprotected = Grid.new(matched.width, matched.height(), (x, y) => {

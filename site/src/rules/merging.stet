@@ -4,7 +4,7 @@ import ./cleaning { Finest }
 import ./design { Design }
 import ./grid { Grid }
 import ./ink { InkSet, no_ink }
-import ./plate { Plate, inks_at, is_solid, keeps_solid_squares }
+import ./plate { Plate, adds_no_ink, inks_at, keeps_solid_squares, uses_all }
 
 part merging_proof
 
@@ -17,16 +17,18 @@ type Settled = Grid<InkSet?>
 pub fn merge_fine_patches(matched: Plate, design: Design, finest: Finest) -> Plate {
   claim result.width == matched.width and result.height() == matched.height()
   claim keeps_solid_squares(matched, result, finest)
+  claim adds_no_ink(matched, result)
 
   plate = without_textures(matched, broad_patches(matched, design, finest), finest)
+  prove adds_no_ink(matched, plate)
   proof broad_cells_make_squares(matched, plate, finest)
   var settled = broad_patches(plate, design, finest)
   spec first = settled
   for y in 0..plate.height() {
-    invariant stays_settled(first, settled)
+    invariant stays_settled(first, settled) and is_settled_from(matched, settled)
 
     for x in 0..plate.width {
-      invariant stays_settled(first, settled)
+      invariant stays_settled(first, settled) and is_settled_from(matched, settled)
 
       if settled.at(x, y) is not none { continue }
       own = plate.at(x, y)
@@ -58,6 +60,8 @@ fn without_textures(plate: Plate, settled: Settled, finest: Finest) -> Plate {
 // Returns none if there's a broad patch nearby. The window's side is even and a tie goes to the
 // darker inks, so that a checkerboard comes out as one color.
 fn texture_color(plate: Plate, settled: Settled, x: Int, y: Int, reach: Finest) -> InkSet? {
+  claim if result is some(inks) { uses_all(plate, inks) }
+
   var counts = Map<InkSet, Int>()
   for row in window(y, reach, plate.height()) {
     for column in window(x, reach, plate.width) {
@@ -97,6 +101,7 @@ fn best_square(
   is_inked: Bool,
 ) -> (Square, InkSet?)? {
   claim if result is some((square, inks)) { agrees(settled, square, inks) }
+  claim if result is some((_, some(inks))) { is_on_offer(settled, inks) }
 
   var best: (Square, InkSet?)? = none, best_rank = (false, -1)
   for top in y - size + 1..=y {
@@ -119,6 +124,8 @@ fn settled_inks(settled: Settled, square: Square) -> List<InkSet> {
       if settled.has(x, y) and settled.at(x, y) is some(inks) { result.has(inks) }
     }
   }
+
+  claim every inks in result { is_on_offer(settled, inks) }
 
   var found = List<InkSet>()
   for y in square.top..square.top + square.size {

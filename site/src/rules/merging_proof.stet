@@ -25,6 +25,21 @@ spec fn stays_settled(before: Settled, after: Settled) -> Bool {
     }
 }
 
+// Whether this is paper, or the color of some settled cell.
+spec fn is_on_offer(settled: Settled, inks: InkSet) -> Bool {
+  inks == no_ink or any y in 0..settled.height() {
+    any x in 0..settled.width { settled.at(x, y) == inks }
+  }
+}
+
+spec fn is_settled_from(plate: Plate, settled: Settled) -> Bool {
+  every y in 0..settled.height() {
+    every x in 0..settled.width {
+      if settled.at(x, y) is some(inks) { uses_all(plate, inks) }
+    }
+  }
+}
+
 proof fn broad_cells_make_squares(before: Plate, after: Plate, size: Finest) {
   require after.width == before.width and after.height() == before.height()
   require every y in 0..before.height() {

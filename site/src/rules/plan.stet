@@ -59,8 +59,10 @@ pub type Plan {
   claim cleaning.has_no_thin_ink(@cleaned, @job.settings.finest)
 
   // Only fine details are removed. Wherever a square of the finest size is all one mix, or all
-  // paper, it's printed as it was matched.
+  // paper, it's printed as it was matched. What takes a detail's place has no ink that wasn't
+  // matched.
   claim plate.keeps_solid_squares(@matched, @cleaned, @job.settings.finest)
+  claim plate.adds_no_ink(@matched, @cleaned)
 
   claim @cleaned.width == @job.design.width and @cleaned.height() == @job.design.height()
   claim @film.width == @cleaned.width * dots_per_cell

@@ -1,6 +1,6 @@
 // Which inks land where, for all the screens at once.
 import ./grid { Grid }
-import ./ink { InkSet, no_ink }
+import ./ink { InkSet, Position, has, no_ink }
 
 pub type Plate = Grid<InkSet>
 
@@ -24,5 +24,26 @@ pub spec fn keeps_solid_squares(before: Plate, after: Plate, size: Int) -> Bool 
         is_solid(after, inks_at(before, left, top), left, top, size)
       }
     }
+  }
+}
+
+// Whether this ink lands anywhere.
+pub spec fn uses(plate: Plate, position: Position) -> Bool {
+  any y in 0..plate.height() {
+    any x in 0..plate.width { has(plate.at(x, y), position) }
+  }
+}
+
+// Whether each of these inks lands somewhere.
+pub spec fn uses_all(plate: Plate, inks: InkSet) -> Bool {
+  every position in 0..16 {
+    if has(inks, position) { uses(plate, position) }
+  }
+}
+
+// Whether every ink on `after` is somewhere on `before`.
+pub spec fn adds_no_ink(before: Plate, after: Plate) -> Bool {
+  every y in 0..after.height() {
+    every x in 0..after.width { uses_all(before, after.at(x, y)) }
   }
 }
