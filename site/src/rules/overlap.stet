@@ -4,7 +4,7 @@
 // An overlap is narrower than a cell, so from here on the picture is made of smaller dots.
 import ./grid { Grid }
 import ./ink { InkSet, darkest, no_ink }
-import ./plate { Plate, inks_at }
+import ./plate { Plate, inks_at, uses_all }
 
 pub const dots_per_cell = 4
 
@@ -49,6 +49,9 @@ pub fn spread_to(plate: Plate, x: Int, y: Int, width: Width) -> InkSet {
   // No ink is lost, and whatever is added lies under a darker ink. So bare paper stays bare.
   claim (result & before) == before
   claim result == before or darkest(result ^ before) < darkest(before)
+
+  // It needs no screen that the plate didn't.
+  claim uses_all(plate, result)
 
   // Every lighter neighbor within reach does spread here.
   claim every row in cell_of(y - width)..cell_of(y + width) + 1 {

@@ -9,7 +9,9 @@ import ./ink { Ink, Position, no_ink }
 import ./job { Job }
 import ./matching { Match }
 import ./overlap { cell_of, dots_per_cell, inks_at_dot, is_on_border }
-import ./plate { Plate }
+import ./plate { Plate, uses }
+
+part plan_proof
 
 pub type Picture = Grid<Rgb>
 
@@ -83,6 +85,14 @@ pub type Plan {
     }
   }
 
+  // So they have all of the cleaned design's ink, and need no other screen.
+  claim every y in 0..@film.height() {
+    every x in 0..@film.width {
+      (@film.at(x, y) & inks_at_dot(@cleaned, x, y)) == inks_at_dot(@cleaned, x, y)
+    }
+  }
+  claim plate.adds_no_ink(@cleaned, @film)
+
   // Overlaps change the stencils only within the chosen width of a border between inks.
   claim every y in 0..@film.height() {
     every x in 0..@film.width {
@@ -121,12 +131,33 @@ pub fn Plan.misses(self) -> List<Match> {
 // `position` is the screen's bit in the plates, and `number` is its turn at the press.
 pub data Screen { key number: Int, position: Position, ink: Ink }
 
+// Whether there's just one screen for each ink on the film, and they're numbered in printing order.
+pub spec fn Plan.is_printed_by(self, screens: [Screen]) -> Bool {
+  (every i, screen in screens {
+    screen.number == i + 1 and @inks.get(screen.position) == screen.ink
+  })
+    and (every later in 0..screens.size {
+      every earlier in 0..later { screens[earlier].position < screens[later].position }
+    })
+    and every position in 0..16 {
+      uses(@film, position) == any screen in screens { screen.position == position }
+    }
+}
+
 // The screens to make. An ink that was only needed for details that were removed doesn't get one.
 pub fn Plan.screens(self) -> List<Screen> {
   claim result.size <= @job.settings.screen_limit
+  claim @is_printed_by(result)
 
+  proof film_has_the_cleaned_inks(self)
+  proof only_chosen_inks_are_used(self)
   var screens = List<Screen>()
   for position, chosen in @inks {
+    invariant every screen in screens { screen.position < position }
+    invariant every done in 0..position {
+      uses(@cleaned, done) == any screen in screens { screen.position == done }
+    }
+
     if @cleaned.rows.any(row => row.any(inks => ink.has(inks, position))) {
       screens.push(Screen { number: screens.size + 1, position, ink: chosen })
     }
