@@ -1,5 +1,6 @@
 // The sheets that screens are made from. Black is where ink passes. Lengths are in millimeters.
 import markup
+import ./blocks { Block }
 import ./grid { Grid }
 import ./ink
 import ./job { CellSize }
@@ -96,45 +97,13 @@ fn mask(plan: Plan) -> Sheet {
 fn sheet(plan: Plan, black: Grid<Bool>, file_name: Str, label: Str, screen: Screen?) -> Sheet {
   layout = layout_of(plan)
   dot = millimeters(1, plan.job.settings.cell_size)
-  shapes = blocks(black).map(block => block.path(layout, dot)).join("")
+  shapes = blocks.cover(black).map(block => path_of(block, layout, dot)).join("")
   Sheet { file_name, label, screen, layout, shapes, marks: marks(layout) }
 }
 
-data Block { x: Int, y: Int, width: Int, height: Int }
-
-// Covers the black dots with rectangles. A run that repeats the one above it extends that one.
-fn blocks(black: Grid<Bool>) -> List<Block> {
-  var found = List<Block>(), above = Map<(Int, Int), Int>()
-  for y, row in black.rows {
-    var here = Map<(Int, Int), Int>()
-    for (x, width) in runs(row) {
-      index = above.get((x, width)) else found.size
-      if index == found.size { found.push(Block { x, y, width, height: 0 }) }
-      found[index].height += 1
-      here[(x, width)] = index
-    }
-
-    above = here
-  }
-
-  found
-}
-
-// The start and the length of each stretch of black.
-fn runs(row: [Bool]) -> List<(Int, Int)> {
-  var found = List<(Int, Int)>()
-  for x, is_black in row {
-    if not is_black { continue }
-    if x == 0 or not row[x - 1] { found.push((x, 0)) }
-    found[found.size - 1].1 += 1
-  }
-
-  found
-}
-
-fn Block.path(self, layout: Layout, dot: F64) -> Text {
-  (left, top) = (layout.left + F64(@x) * dot, layout.top + F64(@y) * dot)
-  "M{left} {top}H{left + F64(@width) * dot}V{top + F64(@height) * dot}H{left}Z"
+fn path_of(block: Block, layout: Layout, dot: F64) -> Text {
+  (left, top) = (layout.left + F64(block.x) * dot, layout.top + F64(block.y) * dot)
+  "M{left} {top}H{left + F64(block.width) * dot}V{top + F64(block.height) * dot}H{left}Z"
 }
 
 // There's a target off each corner, and a fifth at the top, so that a sheet can't be lined up
