@@ -1,6 +1,6 @@
 // The sheets that screens are made from. Black is where ink passes. Lengths are in millimeters.
 import markup
-import ./blocks { Block }
+import ./blocks { Block, is_covered }
 import ./grid { Grid }
 import ./ink
 import ./job { CellSize }
@@ -18,7 +18,7 @@ const printable_width = 190.0
 const printable_height = 259.0
 
 // This is the same for all of a plan's sheets, which is what lets their marks line up. `left` and
-// `top` give the design's corner.
+// `top` give the design's corner, and `dot` is the side of one of its dots.
 pub data Layout {
   width: F64,
   height: F64,
@@ -26,15 +26,16 @@ pub data Layout {
   top: F64,
   design_width: F64,
   design_height: F64,
+  dot: F64,
 }
 
-// `shapes` and `marks` are SVG paths. The mask has no screen.
+// `blocks` are the black parts of the design, and `marks` is an SVG path. The mask has no screen.
 pub data Sheet {
   key file_name: Text,
   label: Text,
   screen: Screen?,
   layout: Layout,
-  shapes: Text,
+  blocks: List<Block>,
   marks: Text,
 }
 
@@ -51,6 +52,7 @@ pub fn layout_of(plan: Plan) -> Layout {
     top: margin,
     design_width,
     design_height,
+    dot: millimeters(1, cell_size),
   }
 }
 
@@ -72,6 +74,39 @@ pub fn Layout.label_y(self) -> F64 { @height - label_height / 2.0 }
 // The sheets in the order that they're used: the mask, if any paper is protected, and then a
 // stencil for each screen.
 pub fn sheets(plan: Plan) -> List<Sheet> {
+  spec masks = result.count(made => made.screen is none)
+  spec printed = result.filter_map(made => made.screen)
+
+  // There are never more stencils than the limit, and there's just one for each ink on the film.
+  claim result.size - masks <= plan.job.settings.screen_limit
+  claim plan.is_printed_by(printed)
+
+  // There's one mask if there's protected paper and anything to print, and it comes first.
+  claim masks == if has_protected_paper(plan) and printed.size > 0 { 1 } else { 0 }
+  claim every i, made in result {
+    if made.screen is none { i == 0 }
+  }
+
+  claim every made in result {
+    made.is_cut_from(plan) and made.is_named_for_its_screen(printed.size)
+  }
+
+  // No stencil lets ink through onto protected paper.
+  claim every made in result {
+    every y in 0..plan.film.height() {
+      every x in 0..plan.film.width {
+        if made.screen is not none and is_protected(plan.job, x, y) {
+          not is_covered(made.blocks, x, y)
+        }
+      }
+    }
+  }
+
+  // The design and the marks are in the same place on every sheet.
+  claim every made in result {
+    identical(made.layout, result[0].layout) and made.marks == result[0].marks
+  }
+
   screens = plan.screens()
   stencils = screens.map(screen => stencil(plan, screen, screens.size))
   has_mask =
@@ -79,7 +114,36 @@ pub fn sheets(plan: Plan) -> List<Sheet> {
   if has_mask { [mask(plan)] + stencils } else { stencils }
 }
 
+pub spec fn has_protected_paper(plan: Plan) -> Bool {
+  any y in 0..plan.job.design.height() {
+    any x in 0..plan.job.design.width { plan.job.design.at(x, y).is_protected }
+  }
+}
+
+// Whether a stencil is black just where the film has its ink, or the mask just where the paper is
+// protected.
+pub spec fn Sheet.is_cut_from(self, plan: Plan) -> Bool {
+  (every block in @blocks { block.is_within(plan.film.width, plan.film.height()) })
+    and every y in 0..plan.film.height() {
+      every x in 0..plan.film.width {
+        is_covered(@blocks, x, y) == match @screen {
+          some(screen) => ink.has(plan.film.at(x, y), screen.position)
+          none => is_protected(plan.job, x, y)
+        }
+      }
+    }
+}
+
+// The label is all that tells the printer which ink to put through a stencil, and when.
+pub spec fn Sheet.is_named_for_its_screen(self, screen_count: Int) -> Bool {
+  if @screen is some(screen) {
+    @label == "Screen {screen.number} of {screen_count}: {screen.ink.title()}"
+  }
+}
+
 fn stencil(plan: Plan, screen: Screen, screen_count: Int) -> Sheet {
+  claim result.screen == screen and result.is_cut_from(plan)
+
   open = Grid.new(
     plan.film.width,
     plan.film.height(),
@@ -90,20 +154,23 @@ fn stencil(plan: Plan, screen: Screen, screen_count: Int) -> Sheet {
 }
 
 fn mask(plan: Plan) -> Sheet {
+  claim result.screen is none and result.is_cut_from(plan)
+
   covered = Grid.new(plan.film.width, plan.film.height(), (x, y) => is_protected(plan.job, x, y))
   sheet(plan, covered, "paper-mask.svg", "Paper mask (not a screen)", none)
 }
 
 fn sheet(plan: Plan, black: Grid<Bool>, file_name: Str, label: Str, screen: Screen?) -> Sheet {
   layout = layout_of(plan)
-  dot = millimeters(1, plan.job.settings.cell_size)
-  shapes = blocks.cover(black).map(block => path_of(block, layout, dot)).join("")
-  Sheet { file_name, label, screen, layout, shapes, marks: marks(layout) }
+  Sheet { file_name, label, screen, layout, blocks: blocks.cover(black), marks: marks(layout) }
 }
 
-fn path_of(block: Block, layout: Layout, dot: F64) -> Text {
-  (left, top) = (layout.left + F64(block.x) * dot, layout.top + F64(block.y) * dot)
-  "M{left} {top}H{left + F64(block.width) * dot}V{top + F64(block.height) * dot}H{left}Z"
+// The blocks as an SVG path.
+pub fn Sheet.shapes(self) -> Text { @blocks.map(block => @layout.path_of(block)).join("") }
+
+fn Layout.path_of(self, block: Block) -> Text {
+  (left, top) = (@left + F64(block.x) * @dot, @top + F64(block.y) * @dot)
+  "M{left} {top}H{left + F64(block.width) * @dot}V{top + F64(block.height) * @dot}H{left}Z"
 }
 
 // There's a target off each corner, and a fifth at the top, so that a sheet can't be lined up
@@ -132,7 +199,7 @@ pub fn Sheet.svg(self) -> Text {
   layout = @layout
   file: Html = """
     <svg xmlns="http://www.w3.org/2000/svg" width="{layout.width}mm" height="{layout.height}mm" viewBox="0 0 {layout.width} {layout.height}" font-family="sans-serif" font-size="3">
-    <path d="{@shapes}"/>
+    <path d="{@shapes()}"/>
     <path d="{@marks}" fill="none" stroke="black" stroke-width="0.3"/>
     <text x="{layout.label_x()}" y="{layout.label_y()}">{@label}</text>
     <text x="{layout.ruler_middle()}" y="{layout.label_y()}" text-anchor="middle">{ruler_label}</text>

@@ -9,9 +9,9 @@ test "the sheets are the mask and then the screens, at their real size" {
     == ["Paper mask (not a screen)", "Screen 1 of 2: Yellow", "Screen 2 of 2: Navy"]
 
   // The design is 8 mm square, in the middle of a sheet that's 110 mm wide. Yellow spreads 1 mm.
-  expect made[0].shapes == "M51 18H55V22H51Z"
-  expect made[1].shapes == "M51 14H56V18H51ZM55 18H56V19H55Z"
-  expect made[2].shapes == "M55 14H59V22H55Z"
+  expect made[0].shapes() == "M51 18H55V22H51Z"
+  expect made[1].shapes() == "M51 14H56V18H51ZM55 18H56V19H55Z"
+  expect made[2].shapes() == "M55 14H59V22H55Z"
   expect made.all(it => it.marks == made[0].marks and it.layout == made[0].layout)
   for (x, y) in [(44, 7), (66, 7), (44, 29), (66, 29), (55, 7)] {
     expect made[0].marks.contains("M{x - 5} {y}H{x + 5}M{x} {y - 5}V{y + 5}")
@@ -24,7 +24,7 @@ test "a stencil has its own ink's shapes when an earlier ink needs no screen" {
   picture = "cccccnn cccccnn ccyccnn cccccnn cccccnn"
   planned = Plan(job_of(picture, settings: Settings { finest: 2, overlap: 1, cell_size: 4 }))
   expect planned.inks.map(it => it.name) == ["Yellow", "Cyan", "Navy"]
-  expect sheets(planned).map(it => "{it.file_name}, {it.label}, {it.shapes}") == [
+  expect sheets(planned).map(it => "{it.file_name}, {it.label}, {it.shapes()}") == [
     "screen-1.svg, Screen 1 of 2: Cyan, M41 14H62V34H41Z",
     "screen-2.svg, Screen 2 of 2: Navy, M61 14H69V34H61Z",
   ]
@@ -70,6 +70,7 @@ test "each stencil is open at just the dots that have its ink" (
     Plan(Job { ..job_of("."), design: Grid.new(3, 2, (x, y) => cells[3 * y + x]), settings })
   dot = F64(settings.cell_size) / 4.0
   for made in sheets(planned) {
+    shapes = made.shapes()
     wrong = planned.film.count((x, y) => {
       is_black = match made.screen {
         some(screen) => ink.has(planned.film.at(x, y), screen.position)
@@ -78,7 +79,7 @@ test "each stencil is open at just the dots that have its ink" (
 
       (across, down) =
         (made.layout.left + (F64(x) + 0.5) * dot, made.layout.top + (F64(y) + 0.5) * dot)
-      layers_at(made.shapes, across, down) != if is_black { 1 } else { 0 }
+      layers_at(shapes, across, down) != if is_black { 1 } else { 0 }
     })
 
     expect wrong == 0

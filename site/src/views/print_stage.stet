@@ -76,7 +76,7 @@ view SheetPicture(sheet: Sheet) {
     font-family="sans-serif"
     font-size="3"
   >
-    <path class="shapes" d={sheet.shapes}/>
+    <path class="shapes" d={sheet.shapes()}/>
     <path class="marks" d={sheet.marks} fill="none" stroke="black" stroke-width="0.3"/>
     <text x={layout.label_x()} y={layout.label_y()}>{sheet.label}</text>
     <text x={layout.ruler_middle()} y={layout.label_y()} text-anchor="middle">
