@@ -33,6 +33,21 @@ test "a stencil has its own ink's shapes when an earlier ink needs no screen" {
 expect sheets(Plan(job_of("y."))).map(it => it.file_name) == ["screen-1.svg"]
 expect sheets(Plan(job_of("!."))).is_empty()
 
+test "a file has the shapes in black, the marks in outline, the label and the ruler" {
+  made = sheets(Plan(job_of("n.", settings: Settings { finest: 1, cell_size: 4 })))[0]
+  expect made.svg() == """
+    <svg xmlns="http://www.w3.org/2000/svg" width="110mm" height="44mm" viewBox="0 0 110 44" font-family="sans-serif" font-size="3">
+    <path d="M51 14H55V18H51Z"/>
+    <path d="{made.marks}" fill="none" stroke="black" stroke-width="0.3"/>
+    <text x="7" y="38">Screen 1 of 1: Navy</text>
+    <text x="93" y="38" text-anchor="middle">20 mm</text>
+    </svg>
+    """
+
+  expect made.marks.starts_with("M39 7H49M44 2V12M41.5 7a2.5 2.5 0 1 0 5 0a2.5 2.5 0 1 0 -5 0M")
+  expect made.marks.ends_with("M83 39v2h20v-2")
+}
+
 test "an ink's name can't break the file" {
   given = Job { ..job_of("n"), inks: [Ink { ..navy, name: "<b> & co" }] }
   expect sheets(Plan(given))[0].svg().contains(">Screen 1 of 1: &lt;b&gt; &amp; co</text>")
@@ -89,3 +104,12 @@ test "each stencil is open at just the dots that have its ink" (
 expect [(4, 4), (81, 1), (82, 1), (1, 73), (96, 96)].map(
   ((across, down)) => largest_cell(across, down)
 ) == [8, 2, 1, 3, 1]
+
+test "a design of any size fits a page with its largest cells, and with none larger" (
+  across: design.Side,
+  down: design.Side,
+) {
+  largest = largest_cell(across, down)
+  expect fits(across, 1, largest) and fits(1, down, largest)
+  expect largest == 8 or not (fits(across, 1, largest + 1) and fits(1, down, largest + 1))
+}
