@@ -93,6 +93,11 @@ pub type Plan {
   }
   claim plate.adds_no_ink(@cleaned, @film)
 
+  // No ink is on the film but those that were chosen.
+  claim every position in 0..16 {
+    if uses(@film, position) { position < @inks.size }
+  }
+
   // Overlaps change the stencils only within the chosen width of a border between inks.
   claim every y in 0..@film.height() {
     every x in 0..@film.width {
@@ -111,6 +116,7 @@ pub fn Plan.new(take job: Job) -> Plan {
   matches = matching.match_colors(swatches, printable, settings.tolerance)
   matched = matching.separate(job.design, matches)
   cleaned = cleaning.clean(matched, job.design, settings.finest)
+  proof only_chosen_inks_are_used(matched, inks.size)
   film = overlap.spread(cleaned, settings.overlap)
   Plan { job, inks, printable, matches, matched, cleaned, film }
 }
@@ -150,7 +156,6 @@ pub fn Plan.screens(self) -> List<Screen> {
   claim @is_printed_by(result)
 
   proof film_has_the_cleaned_inks(self)
-  proof only_chosen_inks_are_used(self)
   var screens = List<Screen>()
   for position, chosen in @inks {
     invariant every screen in screens { screen.position < position }

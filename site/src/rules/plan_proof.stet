@@ -12,12 +12,13 @@ proof fn film_has_the_cleaned_inks(plan: Plan) {
 }
 
 // A recipe is an index into the mixes of the chosen inks, so it has no higher bit.
-proof fn only_chosen_inks_are_used(plan: Plan) {
-  claim every position in 0..16 {
-    if uses(plan.cleaned, position) { position < plan.inks.size }
+proof fn only_chosen_inks_are_used(matched: Plate, ink_count: Int) {
+  require 0 <= ink_count <= 16
+  require every y in 0..matched.height() {
+    every x in 0..matched.width { matched.at(x, y) < 1 << ink_count }
   }
 
-  prove every y in 0..plan.matched.height() {
-    every x in 0..plan.matched.width { plan.matched.at(x, y) < 1 << plan.inks.size }
+  claim every position in 0..16 {
+    if uses(matched, position) { position < ink_count }
   }
 }

@@ -23,15 +23,33 @@ pub fn pull(plan: Plan, film: Plate, slips: [Slip]) -> Plate {
     }
   }
 
+  claim is_pulled(result, plan, film, slips)
+
   Grid.new(film.width, film.height(), (x, y) => {
     if is_protected(plan.job, x, y) { no_ink } else { landing(film, slips, x, y) }
   })
 }
 
+// Whether each screen's ink has moved by just that screen's slip, and is only stopped by the mask.
+pub spec fn is_pulled(print: Plate, plan: Plan, film: Plate, slips: [Slip]) -> Bool {
+  print.width == film.width and print.height() == film.height() and every y in 0..print.height() {
+    every x in 0..print.width {
+      every screen in 0..16 {
+        has(print.at(x, y), screen)
+          == (screen < slips.size
+            and not is_protected(plan.job, x, y)
+            and has(inks_at(film, x - slips[screen].x, y - slips[screen].y), screen))
+      }
+    }
+  }
+}
+
 // The inks that come down on a dot.
 fn landing(film: Plate, slips: [Slip], x: Int, y: Int) -> InkSet {
-  claim every screen in 0..min(slips.size, 16) {
-    has(result, screen) == has(inks_at(film, x - slips[screen].x, y - slips[screen].y), screen)
+  claim every screen in 0..16 {
+    has(result, screen)
+      == (screen < slips.size
+        and has(inks_at(film, x - slips[screen].x, y - slips[screen].y), screen))
   }
 
   var inks = no_ink
@@ -80,4 +98,65 @@ pub proof fn one_slip_is_forgiven(
   require inks_at_dot(plate, x, y) != no_ink and inks_at_dot(plate, from_x, from_y) != no_ink
   claim has(overlap.spread_to(plate, from_x, from_y, width), screen)
     or (overlap.spread_to(plate, x, y, width) & ~ink.only(screen)) != no_ink
+}
+
+// Screens that are in line print the film, and so the preview. The mask takes nothing from it.
+pub proof fn aligned_screens_print_the_film(plan: Plan, slips: [Slip], print: Plate) {
+  require slips.size == plan.inks.size and is_pulled(print, plan, plan.film, slips)
+  require every slip in slips { slip == Slip {} }
+  claim every y in 0..print.height() {
+    every x in 0..print.width {
+      every screen in 0..16 {
+        has(print.at(x, y), screen) == has(plan.film.at(x, y), screen)
+      }
+    }
+  }
+}
+
+// Whether one screen has slipped by no more than `width`, and the others are in line.
+pub spec fn is_one_slip(slips: [Slip], slipped: Position, width: Int) -> Bool {
+  slipped < slips.size and every screen, slip in slips {
+    if screen == slipped {
+      -width <= slip.x <= width and -width <= slip.y <= width
+    } else {
+      slip == Slip {}
+    }
+  }
+}
+
+// A whole print has no gap if just one screen slips, and by no more than the border width.
+pub proof fn one_slip_leaves_no_gap(plan: Plan, slips: [Slip], slipped: Position, print: Plate) {
+  require slips.size == plan.inks.size and is_pulled(print, plan, plan.film, slips)
+  require is_one_slip(slips, slipped, plan.job.settings.overlap)
+  claim every y in 0..print.height() {
+    every x in 0..print.width { not is_gap(plan, print, slips, x, y) }
+  } by {
+    stays_inked(plan, slips, slipped, print, x, y)
+  }
+}
+
+// An inked dot can only go bare if the slipped screen brings bare paper to it.
+proof fn stays_inked(plan: Plan, slips: [Slip], slipped: Position, print: Plate, x: Int, y: Int) {
+  require slips.size == plan.inks.size and is_pulled(print, plan, plan.film, slips)
+  require is_one_slip(slips, slipped, plan.job.settings.overlap) and print.has(x, y)
+
+  spec (from_x, from_y) = (x - slips[slipped].x, y - slips[slipped].y)
+  spec meant = inks_at_dot(plan.cleaned, x, y)
+  claim if meant != no_ink
+      and (not has(meant, slipped) or inks_at_dot(plan.cleaned, from_x, from_y) != no_ink) {
+    print.at(x, y) != no_ink
+  }
+
+  if meant == no_ink { return }
+  prove not is_protected(plan.job, x, y)
+  prove every screen in 0..16 {
+    if screen != slipped and has(plan.film.at(x, y), screen) { has(print.at(x, y), screen) }
+  }
+
+  if inks_at_dot(plan.cleaned, from_x, from_y) != no_ink {
+    prove plan.film.has(from_x, from_y)
+    one_slip_is_forgiven(plan.cleaned, plan.job.settings.overlap, slipped, x, y, from_x, from_y)
+    prove has(plan.film.at(from_x, from_y), slipped)
+      or (plan.film.at(x, y) & ~ink.only(slipped)) != no_ink
+  }
 }
