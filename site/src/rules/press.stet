@@ -5,6 +5,8 @@ import ./overlap { inks_at_dot }
 import ./plan { Plan, is_protected }
 import ./plate { Plate, inks_at }
 
+part press_proof
+
 // In dots. It's further than the widest overlap, so that any plan can be made to fail.
 pub const furthest_slip = 4
 
@@ -132,31 +134,5 @@ pub proof fn one_slip_leaves_no_gap(plan: Plan, slips: [Slip], slipped: Position
     every x in 0..print.width { not is_gap(plan, print, slips, x, y) }
   } by {
     stays_inked(plan, slips, slipped, print, x, y)
-  }
-}
-
-// An inked dot can only go bare if the slipped screen brings bare paper to it.
-proof fn stays_inked(plan: Plan, slips: [Slip], slipped: Position, print: Plate, x: Int, y: Int) {
-  require slips.size == plan.inks.size and is_pulled(print, plan, plan.film, slips)
-  require is_one_slip(slips, slipped, plan.job.settings.overlap) and print.has(x, y)
-
-  spec (from_x, from_y) = (x - slips[slipped].x, y - slips[slipped].y)
-  spec meant = inks_at_dot(plan.cleaned, x, y)
-  claim if meant != no_ink
-      and (not has(meant, slipped) or inks_at_dot(plan.cleaned, from_x, from_y) != no_ink) {
-    print.at(x, y) != no_ink
-  }
-
-  if meant == no_ink { return }
-  prove not is_protected(plan.job, x, y)
-  prove every screen in 0..16 {
-    if screen != slipped and has(plan.film.at(x, y), screen) { has(print.at(x, y), screen) }
-  }
-
-  if inks_at_dot(plan.cleaned, from_x, from_y) != no_ink {
-    prove plan.film.has(from_x, from_y)
-    one_slip_is_forgiven(plan.cleaned, plan.job.settings.overlap, slipped, x, y, from_x, from_y)
-    prove has(plan.film.at(from_x, from_y), slipped)
-      or (plan.film.at(x, y) & ~ink.only(slipped)) != no_ink
   }
 }
