@@ -23,6 +23,15 @@ pub fn blank(width: Side, height: Side) -> Design { Grid.new(width, height, (_, 
 
 // Adds or trims cells on the right and at the bottom.
 pub fn resized(design: Design, width: Side, height: Side) -> Design {
+  claim result.width == width and result.height() == height
+
+  // A cell that's still there keeps its paint and its protection.
+  claim every y in 0..height {
+    every x in 0..width {
+      if design.has(x, y) { result.at(x, y) == design.at(x, y) }
+    }
+  }
+
   Grid.new(width, height, (x, y) => if design.has(x, y) { design.at(x, y) } else { Cell {} })
 }
 

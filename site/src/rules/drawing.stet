@@ -23,6 +23,21 @@ pub fn Stroke.applied_to(self, design: Design) -> Design {
     }
   }
 
+  // The paint under protection is kept, and no cell is protected by accident.
+  claim every y in 0..design.height() {
+    every x in 0..design.width {
+      if design.at(x, y).is_protected or @mark is :protect | :unprotect {
+        result.at(x, y).paint == design.at(x, y).paint
+      }
+    }
+  }
+
+  claim every y in 0..design.height() {
+    every x in 0..design.width {
+      if result.at(x, y).is_protected { design.at(x, y).is_protected or @mark == :protect }
+    }
+  }
+
   covered = @cells_covered(design)
   Grid.new(design.width, design.height(), (x, y) => {
     if covered.at(x, y) { @mark.applied_to(design.at(x, y)) } else { design.at(x, y) }

@@ -28,6 +28,10 @@ pub fn Unreadable.explain(self) -> Text {
 type Legend = Map<Text, Cell>
 
 pub fn read(text: Str) -> Design fails Unreadable {
+  claim if succeeds {
+    result.width <= longest_side and 1 <= result.height() <= longest_side
+  }
+
   var legend = Legend(), rows = List<List<Cell>>()
   legend["."] = Cell {}
   legend["!"] = Cell { is_protected: true }

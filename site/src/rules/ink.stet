@@ -22,10 +22,21 @@ pub type Position = Int where 0 <= it < 16
 
 pub fn only(position: Position) -> InkSet { u16(1) << position }
 
-pub fn has(inks: InkSet, position: Position) -> Bool { (inks & only(position)) != no_ink }
+pub fn has(inks: InkSet, position: Position) -> Bool {
+  claim result == ((inks >> position) % 2 == 1)
+
+  (inks & only(position)) != no_ink
+}
 
 // Numbers the set's darkest ink from 1, and gives 0 for no ink.
-pub fn darkest(inks: InkSet) -> Int { inks.bit_width() }
+pub fn darkest(inks: InkSet) -> Int {
+  claim if inks == no_ink { result == 0 } else { 1 <= result <= 16 and has(inks, result - 1) }
+  claim every position in 0..16 {
+    if has(inks, position) { position < result }
+  }
+
+  inks.bit_width()
+}
 
 pub fn members(inks: [Ink], set: InkSet) -> List<Ink> {
   claim every ink in result { inks.has(ink) }

@@ -11,7 +11,11 @@ pub const dots_per_cell = 4
 // How far an ink spreads across and down, in dots.
 pub type Width = Int where 0 <= it <= 3
 
-pub fn cell_of(dot: Int) -> Int { dot.floor_div(dots_per_cell) }
+pub fn cell_of(dot: Int) -> Int {
+  claim result * dots_per_cell <= dot < (result + 1) * dots_per_cell
+
+  dot.floor_div(dots_per_cell)
+}
 
 // The inks that a plate of cells has at a dot.
 pub fn inks_at_dot(plate: Plate, x: Int, y: Int) -> InkSet {

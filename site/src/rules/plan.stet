@@ -123,6 +123,8 @@ pub fn Plan.new(take job: Job) -> Plan {
 
 // Whether a dot is in a protected cell.
 pub fn is_protected(job: Job, x: Int, y: Int) -> Bool {
+  claim result == job.design.rows[y / dots_per_cell][x / dots_per_cell].is_protected
+
   job.design.at(cell_of(x), cell_of(y)).is_protected
 }
 
@@ -179,6 +181,12 @@ pub fn Plan.picture(self, plate: Plate) -> Picture {
 // The print with its overlaps, and with every screen perfectly aligned.
 pub fn Plan.preview(self) -> Picture {
   claim result.width == @film.width and result.height() == @film.height()
+  claim every y in 0..result.height() {
+    every x in 0..result.width {
+      result.at(x, y) == ink.mix(@job.paper, @inks, @film.at(x, y))
+    }
+  }
+
   claim every y in 0..result.height() {
     every x in 0..result.width {
       @printable.get(inks_at_dot(@cleaned, x, y)) == result.at(x, y)
