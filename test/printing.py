@@ -37,11 +37,11 @@ SMALL_MARKS = [(36, 7), (74, 7), (36, 37), (74, 37), (55, 7)]
 # This is 54 × 73 cells of 3 mm, so each sheet is 190 × 259 mm, the most that's said to fit.
 LARGEST_GRID = "y = #fcd42b\nn = #1d2950\n" + ("y" * 26 + "!" + "n" * 27 + "\n") * 73
 
-# Draws an image on white at 10 pixels to a millimeter, and gives a character for each pixel.
+# Draws an image on white at 10 pixels to a millimeter, and gives a character for each pixel. It
+# waits for the image to load, since `decode()` may never finish in a tab that's behind another.
 READ_PIXELS = """async (address, width, height) => {
   const image = new Image();
-  image.src = address;
-  await image.decode();
+  await new Promise((onload, onerror) => Object.assign(image, { onload, onerror, src: address }));
   const pen = new OffscreenCanvas(width * 10, height * 10).getContext("2d");
   pen.fillStyle = "white";
   pen.fillRect(0, 0, width * 10, height * 10);
