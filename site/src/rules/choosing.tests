@@ -66,3 +66,10 @@ test "six screens can come from the far end of a full shelf" {
   wanted = grays[6..].map(it => (it.color, 1))
   expect choose(grays.reversed(), wanted, 6) == ["6", "7", "8", "9", "10", "11"]
 }
+
+test "when either of two inks would match, the larger area gets the exact one" {
+  (pale, deep) =
+    (Ink { ..green, name: "Pale", color: 0x848484 }, Ink { ..green, name: "Deep", color: 0x7c7c7c })
+  expect choose([pale, deep], [(pale.color, 9), (deep.color, 2)], 2) == ["Pale"]
+  expect choose([pale, deep], [(deep.color, 9), (pale.color, 2)], 2) == ["Deep"]
+}

@@ -63,3 +63,11 @@ test "dithered areas become solid, each in a color of its own" {
     .all(row => row.starts_with("22222") and row.ends_with("44444"))
   expect cleaned("1212 2121 1212 2121", 2) == "2222 2222 2222 2222"
 }
+
+test "a detail joins the neighbor that fills the most of a square round it" {
+  expect cleaned("111.4 11114 11114", 2) == "11111 11111 11111"
+}
+
+test "the edge of the design counts as paper, so a speck there is removed and not grown" {
+  expect cleaned("11. 12.", 2) == "... ..."
+}

@@ -13,6 +13,7 @@ test "a legend lets a row be written without spaces" {
   expect read("r = red\nr! r").rows == [[Cell { ..red, is_protected: true }, red]]
 }
 
+expect read("transparent! #f000!").rows == [[kept_bare, kept_bare]]
 expect read("red\tblue\n\t").rows == [[red, blue], [paper, paper]]
 
 test "a mistake is reported with its line" {

@@ -1,4 +1,6 @@
+import ./design { Cell }
 import ./helpers { job_of }
+import ./ink { Ink }
 import ./job { Settings }
 import ./plan { Plan }
 
@@ -13,4 +15,17 @@ test "a color is only promised at a limit that matches it" {
   ladder = rungs(job_of("nnnn yyyc r..."))
   expect limit_to_match(ladder, 0x00ffff, 1) == 3
   expect limit_to_match(ladder, 0xff0000, 1) is none
+}
+
+test "the rungs agree with the plans for any colors, inks, paper and tolerance" (
+  paints: [Rgb; 4],
+  inks: [Ink; 3],
+  paper: Rgb,
+  settings: Settings,
+) {
+  drawn = Grid.new(2, 2, (x, y) => Cell { paint: paints[2 * y + x] })
+  given = Job { design: drawn, paper, inks: inks[..], settings }
+  (rung, planned) = (rungs(given)[settings.screen_limit - 1], Plan(given))
+  expect rung.picture == planned.picture(planned.matched) and rung.screens == planned.inks.size
+  expect rung.missed == planned.misses().map(it => it.swatch.color)
 }

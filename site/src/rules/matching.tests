@@ -33,3 +33,10 @@ test "ink isn't piled up for a gain that nobody could see" {
   expect match_color(Swatch { color: 0x1b2449, cells: 1 }, shades, 60).recipe == 0b10
   expect match_color(Swatch { color: 0x1b2449, cells: 1 }, shades, 10).recipe == 0b11
 }
+
+test "another layer is used once it's nearer by more than can just be seen" {
+  gray = Swatch { color: 0x808080, cells: 1 }
+  expect [0x7a7a7a, 0x797979].map(single => difference(gray.color, single)) == [20, 24]
+  expect match_color(gray, [0xffffff, 0xffff00, 0x7a7a7a, gray.color], 60).recipe == 0b10
+  expect match_color(gray, [0xffffff, 0xffff00, 0x797979, gray.color], 60).recipe == 0b11
+}

@@ -1,5 +1,6 @@
-import ./helpers { job_of }
-import ./job { Settings }
+import ./helpers { job_of, navy, yellow }
+import ./ink { Ink }
+import ./job { Job, Settings }
 
 expect [0, 1, 2, 4, 40].map(dots => length(dots, 3))
   == ["0 mm", "0.75 mm", "1.5 mm", "3 mm", "30 mm"]
@@ -17,4 +18,11 @@ test "a color that's only in specks is reported as lost" {
 test "only the overlap under a clear ink shows through" {
   plan = Plan(job_of("cyn", settings: Settings { finest: 1, overlap: 2 }))
   expect dots_overlapped(plan) == 16 and dots_showing_through(plan) == 8
+}
+
+test "an overlap that changes the color by less than the tolerance doesn't count as showing" {
+  given = job_of("yn", settings: Settings { finest: 1, overlap: 2 })
+  plan = Plan(Job { ..given, inks: [yellow, Ink { ..navy, opacity: 95 }] })
+  expect plan.preview().at(4, 0) != plan.preview().at(7, 0)
+  expect dots_overlapped(plan) == 8 and dots_showing_through(plan) == 0
 }

@@ -135,4 +135,15 @@ pub proof fn one_slip_leaves_no_gap(plan: Plan, slips: [Slip], slipped: Position
   } by {
     stays_inked(plan, slips, slipped, print, x, y)
   }
+
+  // The same, without trusting `is_gap`: paper only shows where a shape's edge on paper has moved.
+  claim every y in 0..print.height() {
+    every x in 0..print.width {
+      print.at(x, y) != no_ink
+        or inks_at_dot(plan.cleaned, x, y) == no_ink
+        or inks_at_dot(plan.cleaned, x - slips[slipped].x, y - slips[slipped].y) == no_ink
+    }
+  } by {
+    stays_inked(plan, slips, slipped, print, x, y)
+  }
 }

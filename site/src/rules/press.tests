@@ -28,6 +28,12 @@ test "an overlap covers as much of the gap as it's wide" {
   expect gaps(plan_of("yn.", 2), [still, Slip { x: 2 }]) == 0
 }
 
+test "a gap still counts when some other screen slips in from bare paper" {
+  plan = plan_of("yn.", 0)
+  expect gaps(plan, [Slip { x: -4 }, still]) == 4 * 4
+  expect gaps(plan, [Slip { x: -4 }, Slip { x: 2 }]) == 6 * 4
+}
+
 test "a positive y moves a screen down" {
   plan = plan_of("y .", 0)
   expect picture_of(pull(plan, plan.film, [Slip { y: 1 }]))

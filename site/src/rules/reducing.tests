@@ -21,3 +21,14 @@ test "any picture comes down to twelve of its own colors" (pixels: [Rgb; 25]) {
   kept = design.swatches(reduced(Grid.new(5, 5, (x, y) => Cell { paint: pixels[5 * y + x] })))
   expect kept.size <= 12 and kept.all(it => pixels.has(it.color)) and kept.sum(it => it.cells) == 25
 }
+
+test "a picture with many clear colors keeps twelve, and each pixel takes the nearest" {
+  shades = List.filled_by(27, i => color.rgb(u8(i / 9 * 127), u8(i / 3 % 3 * 127), u8(i % 3 * 127)))
+  result = reduced(Grid.new(27, 1, (x, _) => Cell { paint: shades[x] }))
+  kept = design.swatches(result).map(it => it.color)
+  expect kept.size == 12
+  for x, shade in shades {
+    expect result.at(x, 0).paint.map(it => color.difference(shade, it))
+      == kept.map(it => color.difference(shade, it)).min()
+  }
+}
