@@ -181,8 +181,13 @@ def check_small_sheet(viewer, name, kind, image):
     def at(x, y):
         return pixels[int(y * 10)][int(x * 10)]
 
-    left, top = SMALL_CORNER
-    dots = ["".join(at(left + 2 * x + 1, top + 2 * y + 1) for x in range(12)) for y in range(8)]
+    # All of a dot has to be one color, apart from the pixels on its edges.
+    def dot(x, y):
+        left, top = 10 * (SMALL_CORNER[0] + 2 * x), 10 * (SMALL_CORNER[1] + 2 * y)
+        colors = set("".join(row[left + 2 : left + 18] for row in pixels[top + 2 : top + 18]))
+        return colors.pop() if len(colors) == 1 else "?"
+
+    dots = ["".join(dot(x, y) for x in range(12)) for y in range(8)]
     assert dots == SMALL_SHEETS[name], f"{name}, as {kind}:\n" + "\n".join(dots)
 
     # A mark's two arms are black, and its ring isn't filled in.
@@ -211,6 +216,12 @@ def check_printed_sheets(tab, viewer):
     tab.send("Emulation.setEmulatedMedia", media="")
 
 
+def check_print_button(tab):
+    tab.call("() => { window.print = () => document.body.classList.add('was-printed') }")
+    tab.click("button", "Print 3 sheets")
+    tab.wait_for(".was-printed")
+
+
 def check_page_count(tab, expected):
     for paper, (width, height) in PAPERS_IN_INCHES.items():
         pdf = tab.send("Page.printToPDF", paperWidth=width, paperHeight=height)["data"]
@@ -231,6 +242,7 @@ def main():
             viewer, tab = Tab(browser, "about:blank"), Tab(browser, serve_site())
             show_sheets_for(tab, SMALL_GRID)
             check_downloads(tab, viewer, pathlib.Path(scratch))
+            check_print_button(tab)
             check_page_count(tab, 3)
             check_printed_sheets(tab, viewer)
             show_sheets_for(tab, LARGEST_GRID)

@@ -9,7 +9,10 @@ test "a sample replaces the design, and Undo brings that back" {
   tab.click("New")
   tab.click("Moth, on dark paper")
   expect tab.is_visible("6 colors")
+  go_to(tab, "Inks")
+  expect tab.value("Paper color") == "#1f2230"
   tab.click("Undo")
+  expect tab.value("Paper color") == "#fcf8ee"
   expect tab.is_visible("8 colors")
   tab.click("Redo")
   expect tab.is_visible("6 colors") and tab.is_disabled("Redo")

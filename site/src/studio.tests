@@ -46,3 +46,19 @@ test "a job that's saved to a file opens in another browser" {
   other.drop_files(css(".surface"), ["job.json"])
   expect becomes_true(10s, () => summaries(other) == summaries(tab))
 }
+
+test "the largest job opens from a file, with all of its protected cells" {
+  row = "#fcd42b! ".repeat(95) + "#1d2950"
+  grid = List.filled(96, row).join("\n")
+  tab = open_tab("/")
+  tab.paste(css(".surface"), grid)
+  tab.click("Save job")
+  other = open_tab("/", browser: "other")
+  other.add_file("job.json", "application/json", tab.downloads()[0].body)
+  other.drop_files(css(".surface"), ["job.json"])
+  expect becomes_true(10s, () => summaries(other)[0] == "1 color")
+  other.reload()
+  other.click("Paste a grid")
+  other.click("Fill in my design")
+  expect other.value(css("textarea")) == grid
+}

@@ -85,3 +85,40 @@ test "a file that can't be read changes nothing, and the next one still opens" {
   tab.drop_files(css(".surface"), ["flag.csv"])
   expect becomes_true(10s, () => summaries(tab)[0] == "3 colors")
 }
+
+// A BMP file, whose columns of pixels are red and blue in turn. The side is a multiple of 4.
+fn pinstripes(side: Int) -> List<u8> {
+  var file = List<u8>()
+  file.extend("BM")
+
+  // The headers have the sizes, and then say that there's one plane of 24 bits.
+  for field in [54 + 3 * side * side, 0, 54, 40, side, side, 0x18_0001, 0, 0, 0, 0, 0, 0] {
+    file.put_le32(u32(field))
+  }
+
+  for _ in 0..side * side / 2 { file.extend([0, 0, 255, 255, 0, 0]) }
+
+  file
+}
+
+test "shrinking a picture invents no colors" {
+  tab = open_tab("/")
+  tab.add_file("pinstripes.bmp", "image/bmp", pinstripes(100))
+  tab.drop_files(css(".surface"), ["pinstripes.bmp"])
+  expect becomes_true(10s, () => tab.has_text(css(".toasts"), "a design of 72 × 72 cells"))
+  expect summaries(tab)[0] == "2 colors"
+}
+
+test "a text file that isn't a grid or a job is refused with the reason, and changes nothing" {
+  (contents, reason) = each(
+    (concat(["red bleu"]), "Line 1: “bleu” isn't a color."),
+    (concat([`{"design": "red"}`]), "It isn't a job that this page saved."),
+    (List.filled(2, u8(0xff)), "It isn't a picture or text."),
+    (List.filled(1_000_001, u8('.')), "It's too large to be a color grid or a job."),
+  )
+  tab = open_tab("/")
+  tab.add_file("notes.txt", "text/plain", contents)
+  tab.drop_files(css(".surface"), ["notes.txt"])
+  expect becomes_true(10s, () => tab.is_visible("notes.txt couldn't be opened. {reason}"))
+  expect tab.is_disabled("Undo")
+}

@@ -26,6 +26,13 @@ test "the print follows an ink's opacity and the paper's color" {
   expect tab.value("Opacity of Sunflower") == "15" and tab.is_disabled("Undo")
 }
 
+test "the print follows an ink's color" {
+  tab = open_inks()
+  tab.type("Paper color", "#ffffff")
+  tab.type("Color of Sunflower", "#ffd030")
+  expect sun(tab) == "#ffd030"
+}
+
 test "an ink that has run out loses its screen" {
   tab = open_inks()
   expect tab.count(css(".shelf li:has(#ink-2) .badge", text: "Screen 1")) == 1

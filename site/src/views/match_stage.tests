@@ -1,5 +1,5 @@
 import test_tabs { BrowserTab, css, open_tab, role }
-import ../page_helpers { color_in, go_to, summaries, open_with }
+import ../page_helpers { color_in, go_to, open_with, open_with_freed_ink, summaries }
 
 with test_tabs
 
@@ -18,6 +18,9 @@ test "each color is listed with its inks, and the one that can't be matched come
   expect tab.has_text(css("tr", showing: "#f9692a"), "Sunflower + Rose")
   expect tab.has_text(css("tr", showing: "#cf2a30"), "14.1%")
   expect summaries(tab)[2] == "1 color unmatched"
+  expect tab.is_visible(
+    "1 of 8 colors can't be matched with 4 screens. The nearest mix is printed instead."
+  )
 }
 
 test "the unmatched cells are marked on the picture" {
@@ -54,4 +57,25 @@ test "a row's two chips are the color that's wanted and the one that's printed" 
   go_to(tab, "Match")
   chips = [1, 2].map(n => tab.attribute(css(".pair .color-chip:nth-child({n})"), "style") else "")
   expect chips[0].contains("255, 224, 0") and chips[1].contains("252, 212, 43")
+}
+
+test "every unmatched color is listed, even if that takes several pages" {
+  violets = List.filled_by(60, i => "#80{i.hex(2)}ff")
+  tab = open_with(violets.join(" "))
+  go_to(tab, "Match")
+  expect summaries(tab)[2] == "60 colors unmatched"
+  var listed = tab.texts(css("tr:has(.danger) code"))
+  while tab.is_enabled("Next page") {
+    tab.click("Next page")
+    listed.append(tab.texts(css("tr:has(.danger) code")))
+  }
+
+  expect listed == violets
+}
+
+test "a color's inks are named rightly when one of them needs no screen" {
+  tab = open_with_freed_ink()
+  go_to(tab, "Match")
+  expect tab.texts(css(".recipes code")) == ["#51b6da", "#1d2950", "#fcd42b"]
+  expect tab.texts(css(".recipe")) == ["Sky", "Midnight", "Sunflower"]
 }

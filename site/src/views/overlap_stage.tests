@@ -1,5 +1,5 @@
 import test_tabs { BrowserTab, css, open_tab }
-import ../page_helpers { color_in, go_to, summaries, open_with }
+import ../page_helpers { color_in, go_to, open_with, open_with_freed_ink, summaries }
 
 with test_tabs
 
@@ -31,4 +31,11 @@ test "an overlap under a clear ink shows in After, and not in Before" {
 // These are the fourth to the sixth of eight dots.
 fn middle_dots(tab: BrowserTab) -> List<Text> {
   [3.5, 4.5, 5.5].map(dot => color_in(tab, "Overlapped print", dot / 8.0, 0.5))
+}
+
+test "a detail that was removed isn't in Before or in After" {
+  tab = open_with_freed_ink()
+  go_to(tab, "Overlap")
+  tab.click(each("Before", "After"))
+  expect color_in(tab, "Overlapped print", 2.5 / 7.0, 0.5) == "#51b6da"
 }

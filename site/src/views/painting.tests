@@ -27,10 +27,10 @@ test "a stroke paints the cells that it crosses, and is undone in one step" {
   expect sea_color(tab, 0.1) == sea and tab.is_disabled("Undo")
 }
 
-test "Escape calls off a stroke" {
+test "Escape or Undo calls off a stroke" {
   tab = start_stroke()
   expect sea_color(tab, 0.1) == green
-  tab.press("escape")
+  tab.press(each("escape", "ctrl+z"))
   tab.pointer_up()
   expect sea_color(tab, 0.1) == sea and tab.is_disabled("Undo")
 }
@@ -74,4 +74,10 @@ test "protected paint isn't printed, and comes back when it's unprotected" {
     tab.pointer_up()
     expect tab.is_visible(colors)
   }
+}
+
+test "protected cells are hatched, and don't show the paint under them" {
+  tab = open_with("red! .")
+  expect [0.5, 1.5, 4.5].map(dot => color_in(tab, "Your design", dot / 8.0, 0.5 / 4.0))
+    == ["#8fb4d9", "#fcf8ee", "#fcf8ee"]
 }

@@ -1,5 +1,5 @@
 import test_tabs { BrowserTab, css, open_tab }
-import ../page_helpers { color_in, go_to, open_with_freed_ink, summaries }
+import ../page_helpers { color_in, go_to, open_with, open_with_freed_ink, summaries }
 
 with test_tabs
 
@@ -78,4 +78,21 @@ test "when an earlier ink needs no screen, each stencil and step still has its o
   (paper, sky, midnight) = ("#fcf8ee", "#51b6da", "#1d2950")
   expect [0.3, 0.9].map(x => color_in(tab, "The print after screen 1", x, 0.5)) == [sky, paper]
   expect [0.3, 0.9].map(x => color_in(tab, "The print after screen 2", x, 0.5)) == [sky, midnight]
+}
+
+test "a color that can't be matched is warned of before printing" {
+  warning = "1 color won't print as painted. The Match stage has the details."
+  tab = open_print()
+  expect tab.is_visible(warning)
+  go_to(tab, "Match")
+  tab.click("At most 5 screens: Matched")
+  go_to(tab, "Print")
+  expect tab.is_enabled("Print 6 sheets") and not tab.is_visible(warning)
+}
+
+test "the mask's step shows just the protected paper" {
+  tab = open_with("#fcd42b ! .")
+  go_to(tab, "Print")
+  expect [0.2, 0.5, 0.8].map(x => color_in(tab, "The masked paper", x, 0.5))
+    == ["#fcf8ee", "#8fb4d9", "#fcf8ee"]
 }

@@ -44,6 +44,7 @@ test "shaking moves every screen, and lining up puts them back" {
   tab = open_slip()
   tab.click("Shake")
   expect summaries(tab)[5] == "4 slipped"
+  expect tab.texts(css(".offset small")).all(it => it.ends_with(" 0 mm") or it.ends_with(" 0.5 mm"))
   tab.click("Line up")
   expect summaries(tab)[5] == "In line" and tab.texts(css(".stats dd")) == ["0 mm²", "0 mm²"]
   expect tab.is_disabled("Undo")
