@@ -108,6 +108,11 @@ fn broad_inks(plate: Plate, x: Int, y: Int, finest: Finest) -> InkSet {
   inks = plate.at(x, y)
   var kept = no_ink
   for screen in 0..16 {
+    invariant every other in 0..16 {
+      has(kept, other)
+        == (other < screen and has(inks, other) and is_broad(plate, other, x, y, finest))
+    }
+
     if has(inks, screen) and is_broad(plate, screen, x, y, finest) { kept |= ink.only(screen) }
   }
 
