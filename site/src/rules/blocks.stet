@@ -28,15 +28,14 @@ pub fn cover(black: Grid<Bool>) -> List<Block> {
 
   var found = List<Block>(), above = Map<(Int, Int), Int>()
   for y, row in black.rows {
-    invariant every block in found { is_all_black(block, black) }
-    invariant covers_rows(found, black, y)
+    // The blocks have no white dot, and all the black ones above this row.
+    invariant covers_rows(found, black, y) and every block in found { is_all_black(block, black) }
     invariant every run, index in above { ends_at(found, index, run, y) }
 
     var here = Map<(Int, Int), Int>()
     stretches = runs(row)
     for at, (x, width) in stretches {
       invariant every block in found { is_all_black(block, black) }
-      invariant covers_rows(found, black, y)
       invariant every run, index in above { here.has(run) or ends_at(found, index, run, y) }
       invariant every run, index in here { ends_at(found, index, run, y + 1) }
       invariant every i, run in stretches { here.has(run) == (i < at) }
@@ -62,7 +61,6 @@ fn runs(row: [Bool]) -> List<(Int, Int)> {
 
   var found = List<(Int, Int)>()
   for x, is_black in row {
-    invariant are_runs_of(found, row, x)
     invariant if x > 0 and row[x - 1] { found.last() is some(run) and run.0 + run.1 == x }
 
     if not is_black { continue }

@@ -105,6 +105,7 @@ pub fn overprints(paper: Rgb, inks: [Ink]) -> List<Rgb> {
 
   var printed: List<Rgb> = [paper]
   for position, ink in inks {
+    // It has every mix of the inks so far, and each further ink doubles it.
     invariant has_every_mix(printed, paper, inks[..position])
 
     spec before = printed

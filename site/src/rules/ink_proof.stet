@@ -14,7 +14,6 @@ proof fn one_more_ink(before: [Rgb], after: [Rgb], paper: Rgb, inks: [Ink]) {
     lighter = if set < before.size { set } else { set - before.size }
     top_bit(u16(set), u16(lighter), inks.size - 1)
     other_bits_are_ignored(paper, inks[..inks.size - 1], u16(set), u16(lighter))
-    prove before[lighter] == mix(paper, inks[..inks.size - 1], u16(lighter))
   }
 }
 

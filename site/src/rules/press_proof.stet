@@ -23,13 +23,10 @@ proof fn stays_inked(plan: Plan, slips: [Slip], slipped: Position, print: Plate,
     // The slipped ink is the only one here, so it has spread to where this dot now gets it from.
     one_slip_is_forgiven(plan.cleaned, width, slipped, x, y, from_x, from_y)
     prove plan.film.has(from_x, from_y)
-    prove inks == overlap.spread_to(plan.cleaned, x, y, width)
     prove has(plan.film.at(from_x, from_y), slipped)
-    prove has(print.at(x, y), slipped)
   } else {
-    // The slipped ink is the only one here, so it was meant to be.
+    // The slipped ink is the only one here, and all that was meant to be here is on the film.
     prove (inks & meant) == meant
-    prove has(meant, slipped)
   }
 }
 
