@@ -15,6 +15,9 @@ test "a color is only promised at a limit that matches it" {
   ladder = rungs(job_of("nnnn yyyc r..."))
   expect limit_to_match(ladder, 0x00ffff, 1) == 3
   expect limit_to_match(ladder, 0xff0000, 1) is none
+
+  // The advice is to raise the limit, so a lower one that would match isn't offered.
+  expect limit_to_match(ladder, 0x00ffff, 4) == 5
 }
 
 test "the rungs agree with the plans for any colors, inks, paper and tolerance" (

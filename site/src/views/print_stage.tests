@@ -96,3 +96,9 @@ test "the mask's step shows just the protected paper" {
   expect [0.2, 0.5, 0.8].map(x => color_in(tab, "The masked paper", x, 0.5))
     == ["#fcf8ee", "#8fb4d9", "#fcf8ee"]
 }
+
+test "a sheet's label is below the design, where it can't let ink through onto the print" {
+  // The design ends at 158 mm, and its marks at 170 mm.
+  tab = open_print()
+  expect tab.attribute(css(".sheets svg:nth-child(2) text:first-of-type"), "y") == "178"
+}
