@@ -62,3 +62,15 @@ test "the largest job opens from a file, with all of its protected cells" {
   other.click("Fill in my design")
   expect other.value(css("textarea")) == grid
 }
+
+test "an ink that has no name keeps its number after a reload" {
+  tab = open_with("#8000ff #8000ff #00ff00")
+  go_to(tab, "Inks")
+  for _ in 0..2 { tab.click("Add an ink") }
+  tab.click("Remove Fern")
+  go_to(tab, "Print")
+  expect tab.texts(css(".steps b")) == ["1. Ink 9", "2. Ink 8"]
+  tab.reload()
+  go_to(tab, "Print")
+  expect tab.texts(css(".steps b")) == ["1. Ink 9", "2. Ink 8"]
+}
