@@ -11,6 +11,12 @@ pub fn Ink.title(self) -> Text {
   if @name.is_blank() { "Ink {@id}" } else { @name.trim() }
 }
 
+pub fn has_distinct_ids(inks: [Ink]) -> Bool {
+  every later in 0..inks.size {
+    every earlier in 0..later { inks[earlier].id != inks[later].id }
+  }
+}
+
 // Some of the inks in a list, as one bit for each. Lists of inks are in printing order, so a higher
 // bit is a darker ink, which lands on top.
 pub type InkSet = u16

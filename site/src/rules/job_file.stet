@@ -2,7 +2,7 @@
 import json { Json }
 import ./color { Rgb }
 import ./grid_text
-import ./ink { Ink }
+import ./ink { Ink, has_distinct_ids }
 import ./job { Job, Settings, Shelf }
 
 // The design is a text grid, which is far shorter than its cells would be in JSON.
@@ -10,6 +10,8 @@ pub data JobFile { design: Text, paper: Rgb, inks: Shelf, settings: Settings }
 pub JobFile is Json { is_saved = true }
 
 pub fn JobFile.of(job: Job) -> JobFile {
+  claim result.inks == job.inks and result.paper == job.paper and result.settings == job.settings
+
   JobFile {
     design: grid_text.write(job.design),
     paper: job.paper,
@@ -20,6 +22,13 @@ pub fn JobFile.of(job: Job) -> JobFile {
 
 // The inks are numbered afresh, since a file that was edited by hand may repeat an id.
 pub fn JobFile.job(self) -> Job? {
+  claim if result is some(opened) { opened.paper == @paper and opened.settings == @settings }
+
+  // An ink with no name is known by its id, on stencils that may already have been printed.
+  claim if result is some(opened) {
+    has_distinct_ids(opened.inks) and if has_distinct_ids(@inks) { opened.inks == @inks }
+  }
+
   design = grid_text.read(@design) catch _ { return none }
   inks = List.filled_by(@inks.size, i => Ink { ..@inks[i], id: i + 1 })
   Job { design, paper: @paper, inks, settings: @settings }
