@@ -17,6 +17,16 @@ pub fn has_distinct_ids(inks: [Ink]) -> Bool {
   }
 }
 
+// This doesn't count on from the highest id, since a saved job may have any number there.
+pub fn unused_id(inks: [Ink]) -> Int {
+  claim every listed in inks { listed.id != result }
+
+  var id: Int = inks.size + 1
+  while inks.any(listed => listed.id == id) { id += 1 }
+
+  id
+}
+
 // Some of the inks in a list, as one bit for each. Lists of inks are in printing order, so a higher
 // bit is a darker ink, which lands on top.
 pub type InkSet = u16

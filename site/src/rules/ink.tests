@@ -18,3 +18,8 @@ test "an opaque ink is its own color on any paper" (ink: Ink, paper: Rgb) {
 expect in_printing_order([navy, yellow, cyan]) == [yellow, cyan, navy]
 expect members([yellow, cyan, navy], 0b101) == [yellow, navy]
 expect [no_ink, 0b1, 0b10, 0b11, 0b101].map(darkest) == [0, 1, 2, 2, 3]
+
+test "a new ink gets a small id, whatever ids a saved job had" {
+  shelf = [3, Int.max_value()].map(id => Ink { id, name: "", color: 0, opacity: 0 })
+  expect unused_id(shelf) == 4 and unused_id([]) == 1
+}

@@ -20,7 +20,6 @@ pub fn JobFile.of(job: Job) -> JobFile {
   }
 }
 
-// The inks are numbered afresh, since a file that was edited by hand may repeat an id.
 pub fn JobFile.job(self) -> Job? {
   claim if result is some(opened) { opened.paper == @paper and opened.settings == @settings }
 
@@ -30,9 +29,13 @@ pub fn JobFile.job(self) -> Job? {
   }
 
   design = grid_text.read(@design) catch _ { return none }
-  inks = List.filled_by(@inks.size, i => Ink { ..@inks[i], id: i + 1 })
+
+  // A file that was edited by hand may repeat an id.
+  inks = if has_distinct_ids(@inks) { @inks } else { renumbered(@inks) }
   Job { design, paper: @paper, inks, settings: @settings }
 }
+
+fn renumbered(inks: Shelf) -> Shelf { List.filled_by(inks.size, i => Ink { ..inks[i], id: i + 1 }) }
 
 // Returns none unless all of the job can be read.
 pub fn decode(text: Str) -> JobFile? {
