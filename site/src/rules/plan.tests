@@ -68,3 +68,23 @@ test "just the 32 largest colors sway the choice of inks, and any other is still
   expect left_out.matches.size == 33 and names(left_out) == []
   expect left_out.misses().map(it => it.swatch.color) == [0x00ffff]
 }
+
+test "a sun gets its screen in a sky that has a shade for each row" {
+  sky = Grid.new(40, 40, (x, y) => Cell {
+    paint: if 10 <= x < 15 and 10 <= y < 15 { 0xffff00 } else { 0x00ffff - y },
+  })
+
+  plan = Plan(Job { ..job_of("."), design: sky })
+  expect names(plan) == ["1 Yellow", "2 Cyan"] and plan.misses().is_empty()
+}
+
+test "the only screen goes to the larger area, even if that's made of many small shades" {
+  // Three rows have a cyan for each column, and each cell of the other seven is a different yellow.
+  drawn = Grid.new(32, 10, (x, y) => Cell {
+    paint: if y < 3 { 0x00ffff - x } else { 0xffff00 - 0x100 * (y - 3) + x },
+  })
+
+  given = job_of(".", settings: Settings { screen_limit: 1, finest: 1 })
+  plan = Plan(Job { ..given, design: drawn })
+  expect names(plan) == ["1 Yellow"]
+}
