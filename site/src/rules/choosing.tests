@@ -73,3 +73,29 @@ test "when either of two inks would match, the larger area gets the exact one" {
   expect choose([pale, deep], [(pale.color, 9), (deep.color, 2)], 2) == ["Pale"]
   expect choose([pale, deep], [(deep.color, 9), (pale.color, 2)], 2) == ["Deep"]
 }
+
+// A color, and small steps from it in each channel.
+type Crowd { around: Rgb, shades: u8, cells: u8 }
+
+fn Crowd.swatches(self) -> List<Swatch> {
+  List.filled_by(Int(@shades) + 1, i => Swatch {
+    color: @around ^ (i % 8 + i / 8 % 8 * 0x100 + i / 64 * 0x10000),
+    cells: Int(@cells) + 1,
+  })
+}
+
+fn Crowd.ink(self) -> Ink { Ink { id: @around, name: "", color: @around, opacity: 100 } }
+
+test "colors that stand apart all get a screen, however many shades the others have" (
+  crowds: [Crowd; 3],
+) {
+  // Shades that are this light are all within the tolerance of one ink, and far from the others.
+  apart = List.filled_by(3, i => Crowd {
+    ..crowds[i],
+    around: (crowds[i].around & 0x1f1f1f) | [0xe04040, 0x40e040, 0x4040e0][i],
+  })
+
+  swatches = apart.flat_map(it => it.swatches()).sorted_by(it => -it.cells)
+  chosen = Choices(apart.map(it => it.ink()), 0xffffff, swatches, 50).best(3)
+  expect plain_cost(chosen, 0xffffff, swatches, 50).0 == 0
+}
