@@ -7,8 +7,8 @@ import ./matching { Tolerance }
 pub const most_screens = 6
 pub const most_inks = 12
 
-// This bounds the search. Any further colors cover less of the design, and are still matched.
-const most_colors_weighed = 32
+// This bounds the search. Any further color counts as the nearest of these.
+const most_colors_weighed = 64
 
 pub type ScreenLimit = Int where 1 <= it <= most_screens
 
@@ -27,7 +27,7 @@ pub fn Choices.new(shelf: [Ink], paper: Rgb, swatches: [Swatch], tolerance: Tole
   inks = ink.in_printing_order(shelf.filter(it => it.is_in_stock))
   looks = ink.overprints(paper, inks).map(color.look_of)
   var costs = List.filled_by(looks.size, set => Cost { screens: set.count_ones() })
-  for swatch in swatches[..min(swatches.size, most_colors_weighed)] {
+  for swatch in stand_ins(swatches) {
     wanted = color.look_of(swatch.color)
     var errors = looks.map(look => wanted.difference(look))
     take_least_of_subsets(edit errors, inks.size)
@@ -38,6 +38,36 @@ pub fn Choices.new(shelf: [Ink], paper: Rgb, swatches: [Swatch], tolerance: Tole
   }
 
   Choices { inks, costs }
+}
+
+// Shares the design's cells among a few of its colors. Half are the largest, which `swatches` has
+// first. Each of the rest is the furthest from those before it, so no crowd of shades can hide it.
+fn stand_ins(swatches: [Swatch]) -> List<Swatch> {
+  claim result.size <= most_colors_weighed
+  claim result.sum(it => it.cells) == swatches.sum(it => it.cells)
+
+  if swatches.size <= most_colors_weighed { return swatches.list() }
+
+  looks = swatches.map(it => color.look_of(it.color))
+  var kept = List<Swatch>()
+  var nearest = looks.map(_ => 0), distances = looks.map(_ => Int.max_value())
+  for turn in 0..most_colors_weighed {
+    next = if turn < most_colors_weighed / 2 { turn } else { position_of_greatest(distances) }
+    kept.push(Swatch { color: swatches[next].color, cells: 0 })
+    for i, look in looks {
+      apart = look.difference(looks[next])
+      if apart < distances[i] { (nearest[i], distances[i]) = (turn, apart) }
+    }
+  }
+
+  for i, swatch in swatches { kept[nearest[i]].cells += swatch.cells }
+
+  kept
+}
+
+fn position_of_greatest(numbers: [Int]) -> Int {
+  greatest = numbers.max() else panic("there are no numbers")
+  numbers.find(greatest) else panic("it was just found")
 }
 
 // Some screens can print whatever any subset of them can.

@@ -89,7 +89,7 @@ fn Crowd.ink(self) -> Ink { Ink { id: @around, name: "", color: @around, opacity
 test "colors that stand apart all get a screen, however many shades the others have" (
   crowds: [Crowd; 3],
 ) {
-  // Shades that are this light are all within the tolerance of one ink, and far from the others.
+  // These are reds, greens and blues, and each crowd is all within the tolerance of its own ink.
   apart = List.filled_by(3, i => Crowd {
     ..crowds[i],
     around: (crowds[i].around & 0x1f1f1f) | [0xe04040, 0x40e040, 0x4040e0][i],
@@ -98,4 +98,20 @@ test "colors that stand apart all get a screen, however many shades the others h
   swatches = apart.flat_map(it => it.swatches()).sorted_by(it => -it.cells)
   chosen = Choices(apart.map(it => it.ink()), 0xffffff, swatches, 50).best(3)
   expect plain_cost(chosen, 0xffffff, swatches, 50).0 == 0
+}
+
+test "the largest colors stand for themselves, and any other counts as its nearest stand-in" (
+  shades: [Rgb; 70],
+) {
+  swatches = List.filled_by(70, i => Swatch { color: shades[i], cells: 70 - i })
+  kept = stand_ins(swatches)
+  expect kept[..32].map(it => it.color) == shades[..32]
+
+  var cells = kept.map(_ => 0)
+  for swatch in swatches {
+    distances = kept.map(it => color.difference(swatch.color, it.color))
+    cells[distances.find(distances.min() else 0) else 0] += swatch.cells
+  }
+
+  expect kept.map(it => it.cells) == cells
 }

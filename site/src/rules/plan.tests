@@ -54,19 +54,16 @@ test "any job makes a plan, whose stencils only use its screens" (
 // A row that has two cells of each of several shades that need no ink, and then some cyan.
 fn cyan_among_whites(shades: Int, cyan_cells: Int) -> Plan {
   row = Grid.new(2 * shades + cyan_cells, 1, (x, _) => Cell {
-    paint: if x < 2 * shades { 0xffffff - x / 2 / 8 * 0x100 - x / 2 % 8 } else { 0x00ffff },
+    paint: if x < 2 * shades { 0xffffff - x / 2 / 16 * 0x100 - x / 2 % 16 } else { 0x00ffff },
   })
 
   Plan(Job { ..job_of("."), design: row })
 }
 
-test "just the 32 largest colors sway the choice of inks, and any other is still flagged" {
-  expect names(cyan_among_whites(31, 1)) == ["1 Cyan"]
-  expect names(cyan_among_whites(40, 3)) == ["1 Cyan"]
-
-  left_out = cyan_among_whites(32, 1)
-  expect left_out.matches.size == 33 and names(left_out) == []
-  expect left_out.misses().map(it => it.swatch.color) == [0x00ffff]
+test "shades that need no ink don't crowd out a color that does" {
+  (shades, cyan_cells) = each((31, 1), (32, 1), (40, 3), (63, 1), (64, 1), (200, 1))
+  plan = cyan_among_whites(shades, cyan_cells)
+  expect plan.matches.size == shades + 1 and names(plan) == ["1 Cyan"] and plan.misses().is_empty()
 }
 
 test "a sun gets its screen in a sky that has a shade for each row" {
