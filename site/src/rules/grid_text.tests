@@ -38,3 +38,14 @@ test "what's written reads back" (cells: [Cell; 9], width: Few, height: Few) {
 test "any text is either read or explained" (text: Text) {
   _ = read(text) catch problem { expect not problem.explain().is_empty() }
 }
+
+test "a code that has lost its zeros in a spreadsheet isn't taken for paper or another color" {
+  // These were teal, 008080, and a dark blue, 000123.
+  expect read("ff0000\t8080") fails Unreadable.unknown_color(1, "8080")
+  expect read("ff0000\t123") fails Unreadable.unknown_color(1, "123")
+}
+
+test "a row that has a letter with no color isn't taken for one cell" {
+  expect read("a = red\nb = blue\nabc\ncab") fails Unreadable.unknown_color(3, "abc")
+  expect read("0110\n1001") fails Unreadable.unknown_color(1, "0110")
+}
