@@ -1,3 +1,5 @@
+import ./color { Rgb }
+
 const red = Cell { paint: 0xff0000 }
 const blue = Cell { paint: 0x0000ff }
 const paper = Cell {}
@@ -48,4 +50,15 @@ test "a code that has lost its zeros in a spreadsheet isn't taken for paper or a
 test "a row that has a letter with no color isn't taken for one cell" {
   expect read("a = red\nb = blue\nabc\ncab") fails Unreadable.unknown_color(3, "abc")
   expect read("0110\n1001") fails Unreadable.unknown_color(1, "0110")
+}
+
+// These are ways that other programs write a color with no #.
+test "a code with no # is read as the color that was meant, or refused" (paint: Rgb, zeros: Few) {
+  meant = paint >> (4 * zeros)
+  digits = meant.hex(6)
+  expect read(digits).rows == [[Cell { paint: meant }]]
+  for word in [Text(digits[zeros..]), "ff{digits}", "{meant % 256}"] {
+    cells = read(word).rows catch _ { continue }
+    expect cells == [[Cell { paint: meant }]]
+  }
 }
