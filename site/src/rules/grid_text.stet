@@ -75,9 +75,14 @@ fn read_cell(word: Str, legend: Legend, line_number: Int) -> Cell fails Unreadab
   is_protected = name != word
   if legend.get(name) is some(cell) { return Cell { ..cell, is_protected } }
 
-  parsed = (colors.parse(name) else colors.parse("#{name}"))
-    else fail Unreadable.unknown_color(line_number, word)
+  parsed = parse_color(name) else fail Unreadable.unknown_color(line_number, word)
   Cell { paint: if parsed.alpha() < 128 { none } else { color.from_css(parsed) }, is_protected }
+}
+
+// Only a code of six digits may leave out its #. A shorter one may have lost its zeros in a
+// spreadsheet, and a longer one may have its opacity at either end.
+fn parse_color(name: Str) -> colors.Color? {
+  colors.parse(name) else if name.size == 6 { colors.parse("#{name}") } else { none }
 }
 
 pub fn write(design: Design) -> Text {

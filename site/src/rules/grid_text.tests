@@ -53,12 +53,11 @@ test "a row that has a letter with no color isn't taken for one cell" {
 }
 
 // These are ways that other programs write a color with no #.
-test "a code with no # is read as the color that was meant, or refused" (paint: Rgb, zeros: Few) {
+test "a code with no # is only read if it has six digits" (paint: Rgb, zeros: Few) {
   meant = paint >> (4 * zeros)
   digits = meant.hex(6)
   expect read(digits).rows == [[Cell { paint: meant }]]
   for word in [Text(digits[zeros..]), "ff{digits}", "{meant % 256}"] {
-    cells = read(word).rows catch _ { continue }
-    expect cells == [[Cell { paint: meant }]]
+    expect read(word) fails Unreadable.unknown_color(1, word)
   }
 }
