@@ -10,6 +10,20 @@ import tempfile
 from chromium import Tab, limit_time, serve_site, start_browser
 
 PICTURE = base64.b64encode(pathlib.Path("site/src/views/stripes.png").read_bytes()).decode()
+PICTURE_SIZE = "72 × 36 cells"
+
+# The text that comes with the picture, and what the page should then say.
+CASES = [
+    ("red\tblue\r\nblue\tred\r\n", "2 × 2 cells"),
+    ("red\r\nblue\r\nred\r\n", "1 × 3 cells"),
+    ("red\tbleu\r\n", "“bleu” isn't a color"),
+    ("\t\r\n\t\r\n", PICTURE_SIZE),  # These cells are colored in, and have no text.
+    ("stripes.png", PICTURE_SIZE),  # A file manager gives the file's name.
+    ("", PICTURE_SIZE),
+]
+
+# The surface is inside the drop zone, which takes pasted files too.
+TARGETS = [".surface", "[role=tab]"]
 
 PASTE = """(selector, text, picture) => {
   const clipboardData = new DataTransfer(), target = document.querySelector(selector);
@@ -42,7 +56,9 @@ def main():
     address = serve_site()
     with tempfile.TemporaryDirectory(ignore_cleanup_errors=True) as profile:
         with start_browser(profile) as browser:
-            check_paste(browser, address, ".surface", "red\tblue\r\nblue\tred\r\n", "2 × 2 cells")
+            for target in TARGETS:
+                for text, expected in CASES:
+                    check_paste(browser, address, target, text, expected)
 
 
 main()
