@@ -82,11 +82,7 @@ fn run(shortcut: Shortcut) {
 
 fn paste(event: TextEvent) {
   if event.in_text_field or stages.current != :design { return }
-  if event.files.is_empty() {
-    bringing.paste_grid(event.text)
-  } else {
-    bringing.open_file(event.files)
-  }
+  bringing.paste(event.text, event.files)
 }
 
 view Masthead() {

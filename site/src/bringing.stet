@@ -24,7 +24,10 @@ pub fn clear() {
 
 pub fn use_grid(text: Str) fails grid_text.Unreadable { use_design(grid_text.read(text)) }
 
-pub fn paste_grid(text: Str) {
+// A spreadsheet puts a picture of the copied cells on the clipboard, beside their text.
+pub fn paste(text: Str, files: List<File>) {
+  if not files.is_empty() and not grid_text.is_meant_as_grid(text) { return open_file(files) }
+
   use_grid(text) catch problem {
     toasts.show("That isn't a color grid. {problem.explain()}", kind: :error)
   }
@@ -32,8 +35,7 @@ pub fn paste_grid(text: Str) {
 
 // Opens the first of the files that were chosen, dropped or pasted.
 pub action open_file(files: List<File>) {
-  // A pasted file is heard by both the drop zone and the page.
-  skip if running
+  queue if running
 
   file = files.first() else return
   if Files.content_type(file).starts_with("image/") {

@@ -56,6 +56,13 @@ pub fn read(text: Str) -> Design fails Unreadable {
   Grid.new(width, rows.size, (x, y) => rows[y][x])
 }
 
+// Whether this is a grid, or else a spreadsheet's cells that have something written in them.
+pub fn is_meant_as_grid(text: Str) -> Bool {
+  if text.is_blank() { return false }
+  _ = read(text) catch _ { return text.has('\t') }
+  true
+}
+
 fn words_in(line: Str, legend: Legend) -> List<Text> {
   // A spreadsheet leaves an empty cell between two tabs or two commas.
   for separator in "\t,".bytes {

@@ -17,13 +17,21 @@ pub view DesignStage() {
     intro="Use any colors you like, and protect the paper that has to stay bare. The next stages work out how to print it."
   >
     view table() {
-      <uploads.DropZone on.files={bringing.open_file(value)}><Surface/></uploads.DropZone>
+      <uploads.DropZone on.files={bringing.open_file(value)}>
+        <div on.paste={paste(event)}><Surface/></div>
+      </uploads.DropZone>
     }
     <Sources/>
     <Tools/>
     <Palette/>
     <SizeForm key={"{studio.job.design.width} {studio.job.design.height()}"}/>
   </Workbench>
+}
+
+// The drop zone would take a paste's picture, without looking at its text.
+fn paste(event: TextEvent) {
+  event.stop_propagation()
+  bringing.paste(event.text, event.files)
 }
 
 view Sources() {
