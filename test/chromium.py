@@ -60,6 +60,14 @@ class Tab:
         find = "[...document.querySelectorAll(s)].find(it => it.textContent.includes(text))"
         self.call(f"(s, text) => {find}.click()", selector, text)
 
+    def use_grid(self, grid):
+        self.click("[role=tab]", "Design")
+        self.wait_for(".surface")
+        self.click("button", "Paste a grid")
+        self.wait_for("textarea:focus")
+        self.send("Input.insertText", text=grid)
+        self.click("button", "Use this grid")
+
 
 def wait_until(condition, what):
     deadline = time.monotonic() + 30
@@ -70,6 +78,7 @@ def wait_until(condition, what):
 
 @contextlib.contextmanager
 def start_browser(profile):
+    """The browser is killed at the end, and gets no chance to save anything."""
     program = os.environ.get("CHROME") or os.environ.get("CHROME_PATH") or shutil.which("chromium")
     assert program, "Chromium isn't on PATH, and CHROME_PATH isn't set"
     (its_input, commands), (replies, its_output) = os.pipe(), os.pipe()

@@ -55,12 +55,7 @@ SHOW_ONE_SHEET = """index => {
 
 
 def show_sheets_for(tab, grid):
-    tab.click("[role=tab]", "Design")
-    tab.wait_for(".surface")
-    tab.click("button", "Paste a grid")
-    tab.wait_for("textarea:focus")
-    tab.send("Input.insertText", text=grid)
-    tab.click("button", "Use this grid")
+    tab.use_grid(grid)
     tab.click("[role=tab]", "Print")
     tab.wait_for(".sheets svg")
 
