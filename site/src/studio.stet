@@ -6,10 +6,16 @@ import ./rules/job_file { JobFile }
 import ./rules/plan { Plan }
 import ./samples
 
+// An older page kept the job here. That's only read, and stands until the first change.
+live saved_by_older_page =
+  storage.slot("job", JobFile.of(samples.first_job()), from_text: job_file.decode)
+
+// A browser that's killed can lose a minute of local storage, but not of this area.
 live saved = storage.slot(
   "job",
-  JobFile.of(samples.first_job()),
+  @saved_by_older_page.value,
   from_text: job_file.decode,
+  area: :unsent,
   on.outside_change: take_saved_job(),
 )
 

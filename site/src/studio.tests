@@ -27,13 +27,13 @@ test "two tabs share the job, and neither can undo the other's work" {
 
 test "a saved job that's damaged gives way to the sample, and is kept aside" {
   tab = open_with("teal gold")
-  damaged = (tab.stored(:local, "job") else "").replace("#008080", "#00zz80")
-  tab.store(:local, "job", damaged, is_heard: false)
+  damaged = (tab.stored(:unsent, "job") else "").replace("#008080", "#00zz80")
+  tab.store(:unsent, "job", damaged, is_heard: false)
   tab.reload()
   expect summaries(tab)[0] == "8 colors"
   go_to(tab, "Inks")
   tab.click("Remove Fern")
-  expect tab.stored(:local, "job.unread") == damaged
+  expect tab.stored(:unsent, "job.unread") == damaged
 }
 
 test "a job that's saved to a file opens in another browser" {
@@ -73,4 +73,16 @@ test "an ink that has no name keeps its number after a reload" {
   tab.reload()
   go_to(tab, "Print")
   expect tab.texts(css(".steps b")) == ["1. Ink 9", "2. Ink 8"]
+}
+
+test "a job that an older page kept in local storage still opens, until it's changed" {
+  older = open_with("teal gold").stored(:unsent, "job")
+  tab = test_tabs.open_blank_tab(browser: "other")
+  tab.store(:local, "job", older)
+  tab.visit("/")
+  expect summaries(tab)[..2] == ["2 colors", "7 in stock"]
+  go_to(tab, "Inks")
+  tab.click("Remove Fern")
+  tab.reload()
+  expect summaries(tab)[..2] == ["2 colors", "6 in stock"]
 }
