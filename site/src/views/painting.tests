@@ -81,3 +81,22 @@ test "protected cells are hatched, and don't show the paint under them" {
   expect [0.5, 1.5, 4.5].map(dot => color_in(tab, "Your design", dot / 8.0, 0.5 / 4.0))
     == ["#8fb4d9", "#fcf8ee", "#fcf8ee"]
 }
+
+test "moving the mouse out of the way doesn't send a stroke from the keys to the corner" {
+  tab = open_with(".....\n".repeat(3))
+  tab.type("Brush size", "1")
+  point(tab, 0.5, 0.9)
+  tab.focus(css(".surface"))
+  tab.key_down("space")
+  tab.hover("Save job")
+  tab.press("right")
+  tab.key_up("space")
+  expect painted(tab) == "..... ..... ..##."
+}
+
+// The design, with a # for each cell that has the first color of paint.
+fn painted(tab: BrowserTab) -> Text {
+  tab.click("Paste a grid")
+  tab.click("Fill in my design")
+  tab.value(css("textarea")).replace("#fdd530", "#").replace(" ", "").replace("\n", " ")
+}
