@@ -94,6 +94,27 @@ test "moving the mouse out of the way doesn't send a stroke from the keys to the
   expect painted(tab) == "..... ..... ..##."
 }
 
+type Nudge = away | across | click
+
+test "nothing that the mouse does over or off the picture changes a stroke from the keys" {
+  set_time_limit(120s)
+
+  nudges = [each(Nudge.all), each(Nudge.all)]
+  tab = open_with(".....\n".repeat(3))
+  tab.type("Brush size", "1")
+  point(tab, 0.5, 0.9)
+  tab.focus(css(".surface"))
+  tab.key_down("space")
+  for i, key in ["right", "up"] {
+    if nudges[i] == :away { tab.hover("Save job") } else { point(tab, 0.1, 0.5) }
+    if nudges[i] == :click { tab.click(css(".surface")) }
+    tab.press(key)
+  }
+
+  tab.key_up("space")
+  expect painted(tab) == "..... ...#. ..##."
+}
+
 // The design, with a # for each cell that has the first color of paint.
 fn painted(tab: BrowserTab) -> Text {
   tab.click("Paste a grid")
