@@ -25,9 +25,11 @@ pub view Surface() {
     easel.begin(cell_under(event))
   }
 
-  // A second finger mustn't take over the stroke.
+  // A stroke belongs to the finger, the mouse or the keys that began it.
+  fn is_bystander(event: PointerEvent) -> Bool { easel.is_drawing and @pointer_id != event.id }
+
   fn follow(event: PointerEvent) {
-    if easel.is_drawing and @pointer_id != event.id { return }
+    if is_bystander(event) { return }
     @cursor = cell_under(event)
     easel.move_to(cell_under(event))
   }
@@ -74,7 +76,7 @@ pub view Surface() {
       on.pointermove={follow(event)}
       on.pointerup={if @pointer_id == event.id { easel.finish() }}
       on.pointercancel={if @pointer_id == event.id { easel.cancel() }}
-      on.pointerleave={@cursor = none}
+      on.pointerleave={if not is_bystander(event) { @cursor = none }}
       on.keydown={press_key(event)}
       on.keyup={if event.key == " " and @pointer_id is none { easel.finish() }}
       on.blur={easel.finish()}

@@ -97,22 +97,23 @@ test "moving the mouse out of the way doesn't send a stroke from the keys to the
 type Nudge = away | across | click
 
 test "nothing that the mouse does over or off the picture changes a stroke from the keys" {
-  set_time_limit(120s)
-
-  nudges = [each(Nudge.all), each(Nudge.all)]
-  tab = open_with(".....\n".repeat(3))
+  // Each nudge follows each one somewhere in here.
+  nudges: List<Nudge> = [
+    :away, :away, :across, :away, :click, :across, :across, :click, :click, :away,
+  ]
+  tab = open_with("............\n".repeat(3))
   tab.type("Brush size", "1")
-  point(tab, 0.5, 0.9)
+  point(tab, 0.1, 0.9)
   tab.focus(css(".surface"))
   tab.key_down("space")
-  for i, key in ["right", "up"] {
-    if nudges[i] == :away { tab.hover("Save job") } else { point(tab, 0.1, 0.5) }
-    if nudges[i] == :click { tab.click(css(".surface")) }
-    tab.press(key)
+  for nudge in nudges {
+    if nudge == :away { tab.hover("Save job") } else { point(tab, 0.1, 0.5) }
+    if nudge == :click { tab.click(css(".surface")) }
+    tab.press("right")
   }
 
   tab.key_up("space")
-  expect painted(tab) == "..... ...#. ..##."
+  expect painted(tab) == "............ ............ .###########"
 }
 
 // The design, with a # for each cell that has the first color of paint.
