@@ -71,3 +71,12 @@ test "a detail joins the neighbor that fills the most of a square round it" {
 test "the edge of the design counts as paper, so a speck there is removed and not grown" {
   expect cleaned("11. 12.", 2) == "... ..."
 }
+
+test "a cell that no neighbor can take keeps just those of its inks that are broad" {
+  expect cleaned("55511 55511 11111 11555 11555", 2) == "55511 55511 11111 11555 11555"
+  expect cleaned("44411 44411 11111 11444 11444", 2) == "44411 44411 11.11 11444 11444"
+}
+
+test "a square of details that no neighbor can take gets the color of its first cell" {
+  expect cleaned(".1122 .1122 .!41. 4414. 44...", 2) == ".1122 .1122 ..44. 4444. 44..."
+}
