@@ -1,3 +1,4 @@
+import ../samples
 import ./grid { Grid }
 import ./grid_text
 import ./ink { Ink, InkSet }
@@ -29,4 +30,15 @@ pub fn job_of(picture: Str, settings: Settings = Settings { finest: 1 }) -> Job 
   }
 
   Job { design, paper: 0xffffff, inks: [navy, cyan, yellow], settings }
+}
+
+// A job with the inks and the paper that the page starts with. Its colors are navy, yellow, sky,
+// pink, red and black.
+pub fn starting_job(picture: Str, settings: Settings = Settings {}) -> Job {
+  legend = "n = #1d2950\ny = #fcd42b\ns = #52bbe8\np = #ff7596\nr = #d32a2f\nk = #000000\n"
+  design = grid_text.read(legend + picture.replace(" ", "\n")) catch problem {
+    panic("{problem.explain()}")
+  }
+
+  Job { ..samples.first_job(), design, settings }
 }

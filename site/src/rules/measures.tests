@@ -1,4 +1,4 @@
-import ./helpers { job_of, navy, yellow }
+import ./helpers { job_of, navy, starting_job, yellow }
 import ./ink { Ink }
 import ./job { Job, Settings }
 
@@ -25,4 +25,12 @@ test "an overlap that changes the color by less than the tolerance doesn't count
   plan = Plan(Job { ..given, inks: [yellow, Ink { ..navy, opacity: 95 }] })
   expect plan.preview().at(4, 0) != plan.preview().at(7, 0)
   expect dots_overlapped(plan) == 8 and dots_showing_through(plan) == 0
+}
+
+test "an outline shows through at any tolerance, unless it's too faint to see" {
+  (row, showing) = each(("yyyypppp ", "16 mm²"), ("yyyynnnn ", "0 mm²"))
+  settings = Settings { tolerance: each(60, 150), cell_size: 4 }
+  plan = Plan(starting_job(row.repeat(4), settings: settings))
+  expect area(dots_overlapped(plan), 4) == "16 mm²"
+  expect area(dots_showing_through(plan), 4) == showing
 }
