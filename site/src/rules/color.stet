@@ -32,7 +32,9 @@ pub fn look_of(color: Rgb) -> Look {
 
 fn thousandths(amount: F64) -> Int { (amount * 1000.0).round().to_int_clamped(-1000, 1000) }
 
-// A difference of about 20 can just be seen.
+// The least difference that can be seen, which the page shows as 2.0%.
+pub const just_visible = 20
+
 pub fn Look.difference(self, other: Look) -> Int {
   (lightness, a, b) = (@lightness - other.lightness, @a - other.a, @b - other.b)
   F64(lightness * lightness + a * a + b * b).sqrt().round().to_int_clamped(0, 4000)

@@ -28,12 +28,12 @@ pub fn is_overlap(plan: Plan, x: Int, y: Int) -> Bool {
 
 pub fn dots_overlapped(plan: Plan) -> Int { plan.film.count((x, y) => is_overlap(plan, x, y)) }
 
-// Counts the dots where an overlap changes the color by more than the tolerance.
+// Counts the dots where an overlap changes the color enough to be seen.
 pub fn dots_showing_through(plan: Plan) -> Int {
   looks = plan.printable.map(color.look_of)
   plan.film.count((x, y) => {
     (before, after) = (inks_at_dot(plan.cleaned, x, y), plan.film.at(x, y))
-    before != after and looks[before].difference(looks[after]) > plan.job.settings.tolerance
+    before != after and looks[before].difference(looks[after]) >= color.just_visible
   })
 }
 

@@ -22,7 +22,7 @@ test "only the overlap under a clear ink shows through" {
   expect dots_overlapped(plan) == 16 and dots_showing_through(plan) == 8
 }
 
-test "an overlap that changes the color by less than the tolerance doesn't count as showing" {
+test "an overlap that changes the color too little to be seen doesn't count as showing" {
   given = job_of("yn", settings: Settings { finest: 1, overlap: 2 })
   plan = Plan(Job { ..given, inks: [yellow, Ink { ..navy, opacity: 95 }] })
   expect plan.preview().at(4, 0) != plan.preview().at(7, 0)
