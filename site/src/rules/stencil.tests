@@ -1,5 +1,6 @@
+import ../samples
 import ./design { Cell }
-import ./helpers { job_of, navy }
+import ./helpers { job_of, navy, starting_job }
 import ./ink { Ink }
 import ./job { Job, Settings }
 
@@ -112,4 +113,44 @@ test "a design of any size fits a page with its largest cells, and with none lar
   largest = largest_cell(across, down)
   expect fits(across, 1, largest) and fits(1, down, largest)
   expect largest == 8 or not (fits(across, 1, largest + 1) and fits(1, down, largest + 1))
+}
+
+// Reads the marks' centers back from their path, where each has an arm such as "M39 7H49".
+fn centers_in(marks: Str) -> List<(F64, F64)> {
+  marks.split('M').list().filter_map(stroke => {
+    numbers = stroke.replace("H", " ").words().list().map(word => word.to_float())
+    [some(left), some(y), some(right)] = numbers else return none
+    ((left + right) / 2.0, y)
+  })
+}
+
+// Whether the marks fit another sheet's once they're flipped by these signs, and slid into place.
+fn line_up(centers: [(F64, F64)], across: F64, down: F64) -> Bool {
+  flipped = centers.map(((x, y)) => (x * across, y * down))
+  centers.any(((to_x, to_y)) => {
+    flipped.all(((x, y)) => centers.has((x - flipped[0].0 + to_x, y - flipped[0].1 + to_y)))
+  })
+}
+
+fn fit_only_one_way(centers: [(F64, F64)]) -> Bool {
+  [(1.0, 1.0), (-1.0, 1.0), (1.0, -1.0), (-1.0, -1.0)].map(((across, down)) => {
+    line_up(centers, across, down)
+  }) == [true, false, false, false]
+}
+
+// A mark is 10 mm across, and its lines are 0.3 mm thick.
+fn are_apart(centers: [(F64, F64)]) -> Bool {
+  centers.all(((x, y)) => {
+    centers.count(((other_x, other_y)) => max((x - other_x).abs(), (y - other_y).abs()) <= 10.3)
+      == 1
+  })
+}
+
+test "a sheet that's face down or turned round doesn't line up with the others" {
+  one_cell = starting_job("n", settings: Settings { finest: 1, cell_size: 1 })
+  made = sheets(Plan(each(one_cell, samples.first_job())))
+  centers = centers_in(made[0].marks)
+  expect made.all(it => it.marks == made[0].marks) and centers.size == 5
+  expect fit_only_one_way(centers)
+  expect are_apart(centers)
 }
