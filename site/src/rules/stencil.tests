@@ -60,13 +60,17 @@ test "a sheet fits a page if it's at most 190 mm wide and 259 mm high" {
 }
 
 fn fits(width: Int, height: Int, cell_size: Int) -> Bool {
+  layout_for(width, height, cell_size).fits_a_page()
+}
+
+fn layout_for(width: Int, height: Int, cell_size: Int) -> Layout {
   given = Job {
     ..job_of("."),
     design: design.blank(width, height),
     settings: Settings { cell_size },
   }
 
-  layout_of(Plan(given)).fits_a_page()
+  layout_of(Plan(given))
 }
 
 // Reads a path back, and counts its rectangles that cover a point.
@@ -153,4 +157,21 @@ test "a sheet that's face down or turned round doesn't line up with the others" 
   expect made.all(it => it.marks == made[0].marks) and centers.size == 5
   expect fit_only_one_way(centers)
   expect are_apart(centers)
+}
+
+test "for every width and height, the marks fit one way, and are clear of everything else" {
+  cell_size = each(1..=8)
+  for side in 1..=design.longest_side {
+    for layout in [layout_for(side, 1, cell_size), layout_for(1, side, cell_size)] {
+      centers = centers_in(marks(layout))
+      (left, right) = (layout.left - 7.0, layout.left + layout.design_width + 7.0)
+      bottom = layout.top + layout.design_height + 7.0
+      expect centers.size == 5 and fit_only_one_way(centers) and are_apart(centers)
+      expect centers[..4] == [(left, 7.0), (right, 7.0), (left, bottom), (right, bottom)]
+
+      (x, y) = centers[4]
+      expect (x - layout.width / 2.0).abs() >= 10.0
+      expect 5.15 < x < layout.width - 5.15 and 5.15 < y < layout.top - 5.15
+    }
+  }
 }
