@@ -11,6 +11,8 @@ const margin = 14.0
 const label_height = 12.0
 const narrowest_sheet = 110.0
 const mark_radius = 2.5
+const fifth_mark_step = 15.0
+const least_off_center = 10.0
 const ruler_length = 20.0
 
 // Both A4 and US Letter have this much room inside margins of 10 mm.
@@ -173,12 +175,16 @@ fn Layout.path_of(self, block: Block) -> Text {
   "M{left} {top}H{left + F64(block.width) * @dot}V{top + F64(block.height) * @dot}H{left}Z"
 }
 
-// There's a target off each corner, and a fifth at the top, so that a sheet can't be lined up
-// upside down. The ruler shows whether the printer has scaled the sheet.
+// There's a target off each corner, and a fifth beside the top left one, so that a sheet can't be
+// lined up face down or turned round. The ruler shows whether the printer has scaled the sheet.
 fn marks(layout: Layout) -> Text {
   (left, right) = (layout.left - margin / 2.0, layout.left + layout.design_width + margin / 2.0)
   (top, bottom) = (layout.top - margin / 2.0, layout.top + layout.design_height + margin / 2.0)
-  centers = [(left, top), (right, top), (left, bottom), (right, bottom), (layout.width / 2.0, top)]
+
+  // A narrow design has no room for it between the corners, but then its sheet has room outside.
+  has_room = left + fifth_mark_step <= layout.width / 2.0 - least_off_center
+  fifth = if has_room { left + fifth_mark_step } else { left - fifth_mark_step }
+  centers = [(left, top), (right, top), (left, bottom), (right, bottom), (fifth, top)]
   ruler = "M{layout.ruler_x()} {layout.label_y() + 1.0}v2h{ruler_length}v-2"
   centers.map(((x, y)) => target(x, y)).join("") + ruler
 }
