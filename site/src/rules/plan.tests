@@ -1,5 +1,5 @@
 import ./design { Cell }
-import ./helpers { job_of, picture_of }
+import ./helpers { job_of, picture_of, starting_job }
 import ./job { Settings }
 
 fn names(plan: Plan) -> List<Text> { plan.screens().map(it => "{it.number} {it.ink.name}") }
@@ -84,4 +84,20 @@ test "the only screen goes to the larger area, even if that's made of many small
   given = job_of(".", settings: Settings { screen_limit: 1, finest: 1 })
   plan = Plan(Job { ..given, design: drawn })
   expect names(plan) == ["1 Yellow"]
+}
+
+test "a speck by a corner doesn't leave the corner bare" {
+  plan = Plan(starting_job("ssssss snssss ssssss ssssss"))
+  expect names(plan) == ["1 Sky"] and picture_of(plan.cleaned) == "111111 ".repeat(4).trim()
+}
+
+test "a thin neck between two patches isn't punched out" {
+  plan = Plan(starting_job("nnnyy nnnyy yyyyy yynnn yynnn"))
+  expect picture_of(plan.cleaned) == "22211 22211 11111 11222 11222"
+  expect plan.cleaned == plan.matched
+}
+
+test "a speck on bare paper is removed, and needs no screen" {
+  plan = Plan(starting_job("..... ..n.. ....."))
+  expect picture_of(plan.cleaned) == "..... ..... ....." and names(plan) == []
 }
