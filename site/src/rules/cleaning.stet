@@ -2,6 +2,7 @@
 // of the finest size doesn't fit inside it.
 import ./design { Design }
 import ./grid { Grid }
+import ./holes
 import ./ink { InkSet, Position, has, no_ink }
 import ./merging { merge_fine_patches }
 import ./plate { Plate, adds_no_ink, inks_at, is_solid, keeps_solid_squares }
@@ -15,6 +16,7 @@ pub fn clean(matched: Plate, design: Design, finest: Finest) -> Plate {
   claim result.width == matched.width and result.height() == matched.height()
   claim spares_protected(result, design)
   claim has_no_thin_ink(result, finest)
+  claim holes.has_no_hole(matched, result)
   claim if spares_protected(matched, design) { keeps_solid_squares(matched, result, finest) }
   claim adds_no_ink(matched, result)
 

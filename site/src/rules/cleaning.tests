@@ -1,5 +1,6 @@
+import random
 import ./design { Cell }
-import ./helpers { ThreeInks, picture_of, plate_of }
+import ./helpers { ThreeInks, is_in_hole, picture_of, plate_of }
 
 // A ! is a protected cell.
 fn cleaned(picture: Str, finest: Finest) -> Text {
@@ -79,4 +80,25 @@ test "a cell that no neighbor can take keeps just those of its inks that are bro
 
 test "a square of details that no neighbor can take gets the color of its first cell" {
   expect cleaned(".1122 .1122 .!41. 4414. 44...", 2) == ".1122 .1122 ..44. 4444. 44..."
+}
+
+// Overlapping ovals of any mix or of paper, on a ground of ink.
+fn ovals(seed: u32) -> Plate {
+  var rng = random.new(seed), plate: Plate = Grid.new(16, 16, (_, _) => 1)
+  for _ in 0..8 {
+    (center_x, center_y, inks) = (rng.below(16), rng.below(16), u16(rng.below(8)))
+    (across, down) = (1 + rng.below(6), 1 + rng.below(6))
+    plate = Grid.new(16, 16, (x, y) => {
+      reach = ((x - center_x) * down).pow(2) + ((y - center_y) * across).pow(2)
+      if reach <= (across * down).pow(2) { inks } else { plate.at(x, y) }
+    })
+  }
+
+  plate
+}
+
+test "overlapping ovals are cleaned with no hole" (seed: u32, finest: Finest) {
+  matched = ovals(seed)
+  plate = clean(matched, design.blank(16, 16), finest)
+  expect plate.count((x, y) => is_in_hole(matched, plate, x, y)) == 0
 }

@@ -15,6 +15,29 @@ pub fn picture_of(plate: Plate) -> Text {
   plate.rows.map(row => row.map(inks => if inks == 0 { "." } else { "{inks}" }).join("")).join(" ")
 }
 
+pub fn sides_of(plate: Plate, x: Int, y: Int) -> List<(Int, Int)> {
+  [(x - 1, y), (x + 1, y), (x, y - 1), (x, y + 1)].filter(((column, row)) => plate.has(column, row))
+}
+
+// Whether a cell is in a hole, found by walking over the whole of its patch of paper.
+pub fn is_in_hole(matched: Plate, plate: Plate, x: Int, y: Int) -> Bool {
+  if plate.at(x, y) != 0 { return false }
+  var patch: List<(Int, Int)> = [(x, y)], walked = 0, touches_ink = false
+  while walked < patch.size {
+    for side in sides_of(plate, patch[walked].0, patch[walked].1) {
+      if plate.at(side.0, side.1) != 0 {
+        touches_ink = true
+      } else if not patch.has(side) {
+        patch.push(side)
+      }
+    }
+
+    walked += 1
+  }
+
+  touches_ink and patch.all(((column, row)) => matched.at(column, row) != 0)
+}
+
 // With only three inks, neighbors often share one.
 pub type ThreeInks = InkSet where it < 8
 

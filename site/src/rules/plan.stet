@@ -5,6 +5,7 @@ import ./cleaning
 import ./color { Rgb, difference }
 import ./design
 import ./grid { Grid }
+import ./holes
 import ./ink { Ink, Position, no_ink }
 import ./job { Job }
 import ./matching { Match }
@@ -56,6 +57,9 @@ pub type Plan {
       }
     }
   }
+
+  // Cleaning leaves no hole in ink.
+  claim holes.has_no_hole(@matched, @cleaned)
 
   // No screen has ink that's too fine to print.
   claim cleaning.has_no_thin_ink(@cleaned, @job.settings.finest)
