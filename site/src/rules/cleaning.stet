@@ -15,7 +15,7 @@ pub type Finest = Int where 1 <= it <= 4
 pub fn clean(matched: Plate, design: Design, finest: Finest) -> Plate {
   claim result.width == matched.width and result.height() == matched.height()
   claim spares_protected(result, design)
-  claim has_no_thin_ink(result, finest)
+  claim is_only_thin_in_holes(matched, result, finest)
   claim holes.has_no_hole(matched, result)
   claim if spares_protected(matched, design) { keeps_solid_squares(matched, result, finest) }
   claim adds_no_ink(matched, result)
@@ -25,7 +25,7 @@ pub fn clean(matched: Plate, design: Design, finest: Finest) -> Plate {
     if design.at(x, y).is_protected { no_ink } else { merged.at(x, y) }
   })
 
-  drop_thin_ink(unprotected, finest)
+  holes.fill(matched, drop_thin_ink(unprotected, finest))
 }
 
 pub spec fn spares_protected(plate: Plate, design: Design) -> Bool {
@@ -50,7 +50,7 @@ fn is_broad(plate: Plate, screen: Position, x: Int, y: Int, size: Finest) -> Boo
   }
 }
 
-pub spec fn has_no_thin_ink(plate: Plate, finest: Finest) -> Bool {
+spec fn has_no_thin_ink(plate: Plate, finest: Finest) -> Bool {
   every y in 0..plate.height() {
     every x in 0..plate.width {
       every screen in 0..16 {
@@ -60,7 +60,14 @@ pub spec fn has_no_thin_ink(plate: Plate, finest: Finest) -> Bool {
   }
 }
 
-// Merging is only a best effort, so this has the last word.
+// Whether this is a plate with no thin ink, but for having had its holes filled.
+pub spec fn is_only_thin_in_holes(matched: Plate, plate: Plate, finest: Finest) -> Bool {
+  any unfilled: Plate {
+    has_no_thin_ink(unfilled, finest) and holes.only_fills_holes(matched, unfilled, plate)
+  }
+}
+
+// Merging is only a best effort, so this removes what it has left too fine.
 fn drop_thin_ink(plate: Plate, finest: Finest) -> Plate {
   claim result.width == plate.width and result.height() == plate.height()
   claim has_no_thin_ink(result, finest)

@@ -1,6 +1,6 @@
 import random
 import ./design { Cell }
-import ./helpers { ThreeInks, is_in_hole, picture_of, plate_of }
+import ./helpers { ThreeInks, is_in_hole, picture_of, plate_of, sides_of }
 
 // A ! is a protected cell.
 fn cleaned(picture: Str, finest: Finest) -> Text {
@@ -75,7 +75,18 @@ test "the edge of the design counts as paper, so a speck there is removed and no
 
 test "a cell that no neighbor can take keeps just those of its inks that are broad" {
   expect cleaned("55511 55511 11111 11555 11555", 2) == "55511 55511 11111 11555 11555"
-  expect cleaned("44411 44411 11111 11444 11444", 2) == "44411 44411 11.11 11444 11444"
+  expect cleaned("55566 55566 66766 66555 66555", 2) == "55566 55566 66466 66555 66555"
+}
+
+test "a hole takes its own mix if that's beside it, and otherwise the lightest that is" {
+  expect cleaned("44411 44411 11111 11444 11444", 2) == "44411 44411 11111 11444 11444"
+  expect cleaned("11144 11144 44444 44111 44111", 2) == "11144 11144 44444 44111 44111"
+  expect cleaned("44411 44411 11211 11444 11444", 2) == "44411 44411 11111 11444 11444"
+}
+
+test "paper that's joined to a protected cell isn't a hole" {
+  expect cleaned("1!11 1111", 2) == "..11 ..11"
+  expect cleaned("1111 1211", 2) == "1111 1111"
 }
 
 test "a square of details that no neighbor can take gets the color of its first cell" {
@@ -101,4 +112,29 @@ test "overlapping ovals are cleaned with no hole" (seed: u32, finest: Finest) {
   matched = ovals(seed)
   plate = clean(matched, design.blank(16, 16), finest)
   expect plate.count((x, y) => is_in_hole(matched, plate, x, y)) == 0
+}
+
+test "just the holes are filled, each cell from beside it, and with its own mix if it can be" (
+  matched_cells: [ThreeInks; 25],
+  kept_cells: [ThreeInks; 25],
+  is_dropped: [Bool; 25],
+) {
+  // Paper is rare in the design, and about half of the plate is bare, so holes are large.
+  matched: Plate = Grid.new(5, 5, (x, y) => 7 - matched_cells[5 * y + x])
+  before: Plate = Grid.new(5, 5, (x, y) => {
+    if is_dropped[5 * y + x] { no_ink } else { 7 - kept_cells[5 * y + x] }
+  })
+
+  after = holes.fill(matched, before)
+  for y in 0..5 {
+    for x in 0..5 {
+      (own, mix) = (matched.at(x, y), after.at(x, y))
+      beside = sides_of(after, x, y).map(((column, row)) => after.at(column, row))
+      if is_in_hole(matched, before, x, y) {
+        expect mix != no_ink and beside.has(mix) and (mix == own or not beside.has(own))
+      } else {
+        expect mix == before.at(x, y)
+      }
+    }
+  }
 }

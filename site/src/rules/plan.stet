@@ -61,8 +61,8 @@ pub type Plan {
   // Cleaning leaves no hole in ink.
   claim holes.has_no_hole(@matched, @cleaned)
 
-  // No screen has ink that's too fine to print.
-  claim cleaning.has_no_thin_ink(@cleaned, @job.settings.finest)
+  // No screen has ink that's too fine to print, except where it fills what would be a hole.
+  claim cleaning.is_only_thin_in_holes(@matched, @cleaned, @job.settings.finest)
 
   // Only fine details are removed. Wherever a square of the finest size is all one mix, or all
   // paper, it's printed as it was matched. What takes a detail's place has no ink that wasn't
