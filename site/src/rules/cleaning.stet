@@ -13,11 +13,12 @@ part cleaning_proof
 pub type Finest = Int where 1 <= it <= 4
 
 pub fn clean(matched: Plate, design: Design, finest: Finest) -> Plate {
+  proved require spares_protected(matched, design)
   claim result.width == matched.width and result.height() == matched.height()
   claim spares_protected(result, design)
   claim is_only_thin_in_holes(matched, result, finest)
   claim holes.has_no_hole(matched, result)
-  claim if spares_protected(matched, design) { keeps_solid_squares(matched, result, finest) }
+  claim keeps_solid_squares(matched, result, finest)
   claim adds_no_ink(matched, result)
 
   merged = merge_fine_patches(matched, design, finest)
@@ -25,7 +26,10 @@ pub fn clean(matched: Plate, design: Design, finest: Finest) -> Plate {
     if design.at(x, y).is_protected { no_ink } else { merged.at(x, y) }
   })
 
-  holes.fill(matched, drop_thin_ink(unprotected, finest))
+  unfilled = drop_thin_ink(unprotected, finest)
+  prove keeps_solid_squares(matched, unfilled, finest)
+  prove adds_no_ink(matched, unfilled)
+  holes.fill(matched, unfilled)
 }
 
 pub spec fn spares_protected(plate: Plate, design: Design) -> Bool {

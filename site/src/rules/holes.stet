@@ -1,14 +1,21 @@
 // A hole is a whole patch of paper, joined side to side, that touches ink, and all of whose cells
 // were matched to ink. It would show on every print.
 import ./ink { InkSet, no_ink }
-import ./plate { Plate, inks_at, uses_all }
+import ./plate { Plate, adds_no_ink, inks_at, uses_all }
+
+part holes_proof
 
 pub data Place { x: Int, y: Int }
 
 pub type Patch = Set<Place>
 
 fn Place.sides(self) -> [Place; 4] {
-  [Place { ..self, x: @x - 1 }, Place { ..self, x: @x + 1 }, Place { ..self, y: @y - 1 }, Place { ..self, y: @y + 1 }]
+  [
+    Place { ..self, x: @x - 1 },
+    Place { ..self, x: @x + 1 },
+    Place { ..self, y: @y - 1 },
+    Place { ..self, y: @y + 1 },
+  ]
 }
 
 fn mix_at(plate: Plate, place: Place) -> InkSet { inks_at(plate, place.x, place.y) }
@@ -20,74 +27,127 @@ fn is_bare(plate: Plate, place: Place) -> Bool {
   plate.has(place.x, place.y) and not is_inked(plate, place)
 }
 
+fn is_dropped(cell: Place, matched: Plate, plate: Plate) -> Bool {
+  is_inked(matched, cell) and is_bare(plate, cell)
+}
+
+// Whether a cell is beside paper that isn't in the patch.
+fn leads_out(cell: Place, patch: Patch, plate: Plate) -> Bool {
+  cell.sides().any(side => is_bare(plate, side) and not patch.has(side))
+}
+
 // Whether these cells have lost all their ink, and are joined to no other paper.
 spec fn is_enclosed(patch: Patch, matched: Plate, plate: Plate) -> Bool {
   every cell in patch {
-    is_inked(matched, cell)
-      and is_bare(plate, cell)
-      and not cell.sides().any(side => is_bare(plate, side) and not patch.has(side))
+    is_dropped(cell, matched, plate) and not leads_out(cell, patch, plate)
   }
 }
 
-spec fn touches_ink(patch: Patch, plate: Plate) -> Bool {
-  any cell in patch { cell.sides().any(side => is_inked(plate, side)) }
+fn touches_ink(patch: Patch, plate: Plate) -> Bool {
+  patch.any(cell => cell.sides().any(side => is_inked(plate, side)))
 }
 
 pub spec fn has_no_hole(matched: Plate, plate: Plate) -> Bool {
-  every patch: Patch { not (is_enclosed(patch, matched, plate) and touches_ink(patch, plate)) }
+  every patch: Patch {
+    not (is_enclosed(patch, matched, plate) and touches_ink(patch, plate))
+  }
 }
 
 // Whether two plates differ in nothing but the holes of the first.
 pub spec fn only_fills_holes(matched: Plate, before: Plate, after: Plate) -> Bool {
-  any holes: Patch {
+  after == before or any holes: Patch {
     is_enclosed(holes, matched, before)
-      and (holes.is_empty() or touches_ink(holes, before))
+      and touches_ink(holes, before)
       and differs_only_in(holes, before, after)
   }
 }
 
 spec fn differs_only_in(patch: Patch, before: Plate, after: Plate) -> Bool {
-  after.width == before.width and after.height() == before.height() and every y in 0..after.height() {
-    every x in 0..after.width { after.at(x, y) == before.at(x, y) or patch.has(Place { x, y }) }
-  }
+  after.width == before.width
+    and after.height() == before.height()
+    and every y in 0..after.height() {
+      every x in 0..after.width {
+        after.at(x, y) == before.at(x, y) or patch.has(Place { x, y })
+      }
+    }
 }
 
 // Each cell of a hole takes the mix of an inked cell beside it, and its own if that's one of them.
 pub fn fill(matched: Plate, plate: Plate) -> Plate {
+  claim has_no_hole(matched, result) and only_fills_holes(matched, plate, result)
+  claim adds_no_ink(plate, result)
+  claim every y in 0..plate.height() {
+    every x in 0..plate.width {
+      result.at(x, y) == plate.at(x, y)
+        or (plate.at(x, y) == no_ink and inks_at(matched, x, y) != no_ink)
+    }
+  }
+
   holes = enclosed_cells(matched, plate)
+  if not touches_ink(holes, plate) { return plate }
   var filled = plate
   flood(edit filled, holes, cell => mix_at(matched, cell))
 
   // A patch that's left takes one mix throughout, so none of its cells ends up beside its own mix
   // without having it.
-  while lightest_mix_beside(filled, holes) is some(mix) { flood(edit filled, holes, _ => mix) }
+  while lightest_mix_beside(filled, holes) is some(mix) {
+    invariant is_partly_filled(holes, plate, filled)
 
+    flood(edit filled, holes, _ => mix)
+  }
+
+  proof no_hole_is_left(holes, matched, plate, filled)
   filled
 }
 
 // Starts with every cell that has lost all its ink, and drops those that lead to other paper.
 fn enclosed_cells(matched: Plate, plate: Plate) -> Patch {
+  claim is_enclosed(result, matched, plate) and has_every_enclosed_cell(result, matched, plate)
+
+  var found = dropped_cells(matched, plate)
+  loop {
+    invariant every cell in found { is_dropped(cell, matched, plate) }
+    invariant has_every_enclosed_cell(found, matched, plate)
+
+    if not found.any(cell => leads_out(cell, found, plate)) { return found }
+    found = found.filter(cell => not leads_out(cell, found, plate))
+  }
+}
+
+fn dropped_cells(matched: Plate, plate: Plate) -> Patch {
+  claim every cell: Place { result.has(cell) == is_dropped(cell, matched, plate) }
+
   var found = Patch()
   for y in 0..plate.height() {
+    invariant every cell: Place {
+      found.has(cell) == (cell.y < y and is_dropped(cell, matched, plate))
+    }
+
     for x in 0..plate.width {
-      cell = Place { x, y }
-      if is_bare(plate, cell) and is_inked(matched, cell) { found.add(cell) }
+      invariant every cell: Place {
+        found.has(cell)
+          == ((cell.y < y or (cell.y == y and cell.x < x)) and is_dropped(cell, matched, plate))
+      }
+
+      if is_dropped(Place { x, y }, matched, plate) { found.add(Place { x, y }) }
     }
   }
 
-  loop {
-    kept = found.filter(cell => not cell.sides().any(side => is_bare(plate, side) and not found.has(side)))
-    if kept.size == found.size { return found }
-    found = kept
-  }
+  found
 }
 
 // Gives each bare cell the mix that it wants, as soon as that's beside it.
 fn flood(edit plate: Plate, holes: Patch, wanted: fn(Place) -> InkSet) {
+  claim is_partly_filled(holes, old plate, plate)
+
   var is_spreading = true
   while is_spreading {
+    invariant is_partly_filled(holes, old plate, plate)
+
     is_spreading = false
     for cell in holes {
+      invariant is_partly_filled(holes, old plate, plate)
+
       mix = wanted(cell)
       if is_bare(plate, cell) and cell.sides().any(side => mix_at(plate, side) == mix) {
         plate.set(cell.x, cell.y, mix)
@@ -99,6 +159,8 @@ fn flood(edit plate: Plate, holes: Patch, wanted: fn(Place) -> InkSet) {
 
 // This only looks beside the cells that are still bare.
 fn lightest_mix_beside(plate: Plate, holes: Patch) -> InkSet? {
+  claim if result is none { is_flooded(holes, plate) }
+
   var lightest: InkSet? = none
   for cell in holes {
     if not is_bare(plate, cell) { continue }

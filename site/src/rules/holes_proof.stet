@@ -1,0 +1,48 @@
+// Why filling leaves no hole. Any that was left would have been among the enclosed cells, and none
+// of those is left bare beside ink.
+part of holes
+
+// Whether these are dropped cells, which lead to no paper but each other and those in `found`.
+spec fn only_leads_to(patch: Patch, found: Patch, matched: Plate, plate: Plate) -> Bool {
+  every cell in patch {
+    is_dropped(cell, matched, plate) and every side in cell.sides() {
+      not is_bare(plate, side) or patch.has(side) or found.has(side)
+    }
+  }
+}
+
+spec fn has_every_enclosed_cell(found: Patch, matched: Plate, plate: Plate) -> Bool {
+  every patch: Patch {
+    if only_leads_to(patch, found, matched, plate) {
+      every cell in patch { found.has(cell) }
+    }
+  }
+}
+
+// Whether ink has only spread, and only to these cells.
+spec fn is_partly_filled(holes: Patch, before: Plate, after: Plate) -> Bool {
+  differs_only_in(holes, before, after)
+    and adds_no_ink(before, after)
+    and every y in 0..before.height() {
+      every x in 0..before.width {
+        before.at(x, y) == no_ink or after.at(x, y) == before.at(x, y)
+      }
+    }
+}
+
+// Whether none of these cells is bare beside ink.
+spec fn is_flooded(holes: Patch, plate: Plate) -> Bool {
+  every cell in holes {
+    not (is_bare(plate, cell) and cell.sides().any(side => is_inked(plate, side)))
+  }
+}
+
+proof fn no_hole_is_left(holes: Patch, matched: Plate, before: Plate, after: Plate) {
+  require is_enclosed(holes, matched, before) and has_every_enclosed_cell(holes, matched, before)
+  require is_partly_filled(holes, before, after) and is_flooded(holes, after)
+  claim every patch: Patch {
+    if is_enclosed(patch, matched, after) { not touches_ink(patch, after) }
+  } by {
+    prove only_leads_to(patch, holes, matched, before)
+  }
+}
