@@ -79,3 +79,22 @@ test "a color's inks are named rightly when one of them needs no screen" {
   expect tab.texts(css(".recipes code")) == ["#51b6da", "#1d2950", "#fcd42b"]
   expect tab.texts(css(".recipe")) == ["Sky", "Midnight", "Sunflower"]
 }
+
+// Opens Match with two yellow hairlines and a small red square, on navy.
+fn open_with_hairlines() -> BrowserTab {
+  (plain, lines, square) = ("nnnnnnnnnnnn\n", "nnynnynnnnnn\n", "nnynnynnrrnn\n")
+  rows = plain.repeat(2) + lines.repeat(3) + square.repeat(2) + lines.repeat(3) + plain.repeat(2)
+  tab = open_with("n = #1d2950\ny = #fcd42b\nr = #d32a2f\n{rows}")
+  go_to(tab, "Detail")
+  tab.type("Finest detail", "2")
+  go_to(tab, "Match")
+  tab
+}
+
+test "a screen that cleaning frees isn't counted, in the sentence or in the choices of limit" {
+  tab = open_with_hairlines()
+  expect tab.is_visible("Everything is matched: 3 colors from 2 screens.")
+  expect tab.texts(css(".ladder small"))[2..] == ["Uses 2", "Uses 2", "Uses 2", "Uses 2"]
+  go_to(tab, "Print")
+  expect tab.texts(css(".steps b")) == ["1. Scarlet", "2. Midnight"]
+}
