@@ -3,11 +3,14 @@ import ./helpers { job_of }
 import ./ink { Ink }
 import ./job { Settings }
 import ./plan { Plan }
+import ./stencil
+
+fn stencils_of(planned: Plan) -> Int { stencil.sheets(planned).count(it => it.screen is not none) }
 
 test "each rung is what the plan would be at that limit" (limit: ScreenLimit) {
   given = job_of("yycg nnnr", settings: Settings { screen_limit: limit })
   (rung, planned) = (rungs(given)[limit - 1], Plan(given))
-  expect rung.picture == planned.picture(planned.matched) and rung.screens == planned.inks.size
+  expect rung.picture == planned.picture(planned.matched) and rung.screens == stencils_of(planned)
   expect rung.missed == planned.misses().map(it => it.swatch.color)
 }
 
@@ -29,6 +32,6 @@ test "the rungs agree with the plans for any colors, inks, paper and tolerance" 
   drawn = Grid.new(2, 2, (x, y) => Cell { paint: paints[2 * y + x] })
   given = Job { design: drawn, paper, inks: inks[..], settings }
   (rung, planned) = (rungs(given)[settings.screen_limit - 1], Plan(given))
-  expect rung.picture == planned.picture(planned.matched) and rung.screens == planned.inks.size
+  expect rung.picture == planned.picture(planned.matched) and rung.screens == stencils_of(planned)
   expect rung.missed == planned.misses().map(it => it.swatch.color)
 }
