@@ -3,10 +3,10 @@ import ./choosing { Choices, ScreenLimit, most_screens }
 import ./color { Rgb }
 import ./design
 import ./grid { Grid }
-import ./ink
 import ./job { Job }
-import ./matching
 import ./plan { Picture }
+import ./plate
+import ./separation { Separation }
 
 pub data Rung { key limit: ScreenLimit, screens: Int, missed: List<Rgb>, picture: Picture }
 
@@ -14,15 +14,13 @@ pub fn rungs(job: Job) -> List<Rung> {
   swatches = design.swatches(job.design)
   choices = Choices(job.inks, job.paper, swatches, job.settings.tolerance)
   List.filled_by(most_screens, i => {
-    inks = choices.best(i + 1)
-    printable = ink.overprints(job.paper, inks)
-    matches = matching.match_colors(swatches, printable, job.settings.tolerance)
-    plate = matching.separate(job.design, matches)
+    Separation { printable, matches, matched, cleaned, .. } =
+      separation.separate(job, swatches, choices.best(i + 1))
     Rung {
       limit: i + 1,
-      screens: inks.size,
+      screens: plate.inks_used(cleaned).count_ones(),
       missed: swatches.map(it => it.color).filter(color => not matches[color].is_close),
-      picture: Grid.new(plate.width, plate.height(), (x, y) => printable[plate.at(x, y)]),
+      picture: Grid.new(matched.width, matched.height(), (x, y) => printable[matched.at(x, y)]),
     }
   })
 }

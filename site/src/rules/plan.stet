@@ -11,6 +11,7 @@ import ./job { Job }
 import ./matching { Match }
 import ./overlap { cell_of, dots_per_cell, inks_at_dot, is_on_border }
 import ./plate { Plate, uses }
+import ./separation { Separation }
 
 part plan_proof
 
@@ -115,11 +116,9 @@ pub fn Plan.new(take job: Job) -> Plan {
 
   settings = job.settings
   swatches = design.swatches(job.design)
-  inks = Choices(job.inks, job.paper, swatches, settings.tolerance).best(settings.screen_limit)
-  printable = ink.overprints(job.paper, inks)
-  matches = matching.match_colors(swatches, printable, settings.tolerance)
-  matched = matching.separate(job.design, matches)
-  cleaned = cleaning.clean(matched, job.design, settings.finest)
+  choices = Choices(job.inks, job.paper, swatches, settings.tolerance)
+  Separation { inks, printable, matches, matched, cleaned } =
+    separation.separate(job, swatches, choices.best(settings.screen_limit))
   proof only_chosen_inks_are_used(matched, inks.size)
   film = overlap.spread(cleaned, settings.overlap)
   Plan { job, inks, printable, matches, matched, cleaned, film }
@@ -162,6 +161,7 @@ pub fn Plan.screens(self) -> List<Screen> {
   claim @is_printed_by(result)
 
   proof film_has_the_cleaned_inks(self)
+  used = plate.inks_used(@cleaned)
   var screens = List<Screen>()
   for position, chosen in @inks {
     invariant every screen in screens { screen.position < position }
@@ -169,7 +169,7 @@ pub fn Plan.screens(self) -> List<Screen> {
       uses(@cleaned, done) == any screen in screens { screen.position == done }
     }
 
-    if @cleaned.rows.any(row => row.any(inks => ink.has(inks, position))) {
+    if ink.has(used, position) {
       screens.push(Screen { number: screens.size + 1, position, ink: chosen })
     }
   }

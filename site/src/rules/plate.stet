@@ -34,6 +34,18 @@ pub spec fn uses(plate: Plate, position: Position) -> Bool {
   }
 }
 
+// The inks that need a screen.
+pub fn inks_used(plate: Plate) -> InkSet {
+  claim every position in 0..16 { has(result, position) == uses(plate, position) }
+
+  var used = no_ink
+  for row in plate.rows {
+    for inks in row { used |= inks }
+  }
+
+  used
+}
+
 // Whether each of these inks lands somewhere.
 pub spec fn uses_all(plate: Plate, inks: InkSet) -> Bool {
   every position in 0..16 {

@@ -99,7 +99,7 @@ view RungButton(rung: Rung) {
 
 view Verdict() {
   colors = studio.plan.matches.size.with_noun("color", "colors")
-  screens = studio.plan.inks.size.with_noun("screen", "screens")
+  screens = studio.screens.size.with_noun("screen", "screens")
 
   <p
     role="status"

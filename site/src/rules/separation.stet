@@ -1,0 +1,26 @@
+// What a design comes to with some inks, once it's been matched and cleaned.
+import ./cleaning
+import ./color { Rgb }
+import ./design { Swatch }
+import ./ink { Ink }
+import ./job { Job }
+import ./matching { Match }
+import ./plate { Plate }
+
+// These fields mean what they do in a Plan.
+pub data Separation {
+  inks: List<Ink>,
+  printable: List<Rgb>,
+  matches: Map<Rgb, Match>,
+  matched: Plate,
+  cleaned: Plate,
+}
+
+// `swatches` are the colors of the job's design.
+pub fn separate(job: Job, swatches: [Swatch], take inks: List<Ink>) -> Separation {
+  printable = ink.overprints(job.paper, inks)
+  matches = matching.match_colors(swatches, printable, job.settings.tolerance)
+  matched = matching.separate(job.design, matches)
+  cleaned = cleaning.clean(matched, job.design, job.settings.finest)
+  Separation { inks, printable, matches, matched, cleaned }
+}
