@@ -1,3 +1,4 @@
+import ../samples { Sample }
 import ./design { Cell }
 import ./helpers { job_of, picture_of, starting_job }
 import ./job { Settings }
@@ -100,4 +101,44 @@ test "a thin neck between two patches isn't punched out" {
 test "a speck on bare paper is removed, and needs no screen" {
   plan = Plan(starting_job("..... ..n.. ....."))
   expect picture_of(plan.cleaned) == "..... ..... ....." and names(plan) == []
+}
+
+// Each color that can't be matched, and how far off it is.
+fn flagged(plan: Plan) -> List<(Rgb, Int)> {
+  plan.misses().map(it => (it.swatch.color, it.difference()))
+}
+
+test "black doesn't take three screens to be a little less wrong" {
+  plan = Plan(starting_job("kkkkkkkk ".repeat(8)))
+  expect names(plan) == ["1 Midnight"] and flagged(plan) == [(0x000000, 302)]
+}
+
+test "a small square gets the screen that a large black would waste" {
+  (black, square) = ("k".repeat(60) + " ", "kkss" + "k".repeat(56) + " ")
+  picture = black.repeat(2) + square.repeat(2) + black.repeat(56)
+  plan = Plan(starting_job(picture, settings: Settings { screen_limit: 3 }))
+  expect names(plan) == ["1 Sky", "2 Midnight"] and flagged(plan) == [(0x000000, 302)]
+  expect plan.matches[0x52bbe8].difference() == 22
+}
+
+test "hairlines don't win the last screen from a square" {
+  (plain, lines, square) = ("nnnnnnnnnnnn ", "nnynnynnnnnn ", "nnynnynnrrnn ")
+  picture = plain.repeat(2) + lines.repeat(3) + square.repeat(2) + lines.repeat(3) + plain.repeat(2)
+  plan = Plan(starting_job(picture, settings: Settings { screen_limit: each(2, 4) }))
+  expect names(plan) == ["1 Scarlet", "2 Midnight"] and plan.matches[0xd32a2f].is_close
+
+  (navy, red) = (plan.matches[0x1d2950].recipe, plan.matches[0xd32a2f].recipe)
+  expect plan.cleaned
+    == Grid.new(12, 12, (x, y) => if 8 <= x < 10 and 5 <= y < 7 { red } else { navy })
+}
+
+test "the samples keep their screens" {
+  (sample, screens) = each(
+    (Sample.lighthouse, "1 Sunflower, 2 Sky, 3 Rose, 4 Midnight"),
+    (Sample.pears, "1 Sunflower, 2 Sky, 3 Rose"),
+    (Sample.moth, "1 Chalk, 2 Sunflower, 3 Sky, 4 Rose"),
+  )
+
+  plan = Plan(Job { ..samples.first_job(), design: sample.design(), paper: sample.paper })
+  expect names(plan).join(", ") == screens
 }
