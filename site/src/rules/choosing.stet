@@ -1,7 +1,7 @@
 // Decides which inks are worth a screen, by trying every choice.
-import ./color { Rgb }
+import ./color { Look, Rgb }
 import ./design { Swatch }
-import ./ink { Ink }
+import ./ink { Ink, InkSet, Position }
 import ./matching { Tolerance }
 
 pub const most_screens = 6
@@ -17,27 +17,34 @@ pub type ScreenLimit = Int where 1 <= it <= most_screens
 data Cost { beyond_tolerance: Int = 0, screens: Int, error: Int = 0 }
 Cost is Ordered
 
-// `costs` has the cost of each set of `inks`, at that set's index.
-pub type Choices { pub readonly inks: List<Ink>, costs: List<Cost> }
-  claim ink.is_lightest_first(@inks)
+// `errors` has how far off the color is with each set of inks, at that set's index.
+data Weighed { swatch: Swatch, errors: List<Int> }
+
+// A choice is a set of `inks`, and `looks` has what each set prints.
+pub type Choices {
+  pub readonly inks: List<Ink>,
+  looks: List<Look>,
+  tolerance: Tolerance,
+  colors: List<Weighed>,
+}
 
 pub fn Choices.new(shelf: [Ink], paper: Rgb, swatches: [Swatch], tolerance: Tolerance) -> Choices {
-  claim is_permutation(result.inks, shelf.filter(it => it.is_in_stock))
-
-  inks = ink.in_printing_order(shelf.filter(it => it.is_in_stock))
+  inks = ink.in_stock(shelf)
   looks = ink.overprints(paper, inks).map(color.look_of)
-  var costs = List.filled_by(looks.size, set => Cost { screens: set.count_ones() })
-  for swatch in stand_ins(swatches) {
-    wanted = color.look_of(swatch.color)
-    var errors = looks.map(look => wanted.difference(look))
-    take_least_of_subsets(edit errors, inks.size)
-    for set, error in errors {
-      costs[set].beyond_tolerance += max(error - tolerance, 0) * swatch.cells
-      costs[set].error += error * swatch.cells
-    }
-  }
+  colors = stand_ins(swatches).map(swatch => weigh(swatch, looks, inks.size))
+  Choices { inks, looks, tolerance, colors }
+}
 
-  Choices { inks, costs }
+fn weigh(swatch: Swatch, looks: [Look], ink_count: Int) -> Weighed {
+  wanted = color.look_of(swatch.color)
+  var errors = looks.map(look => wanted.difference(look))
+  take_least_of_subsets(edit errors, ink_count)
+  Weighed { swatch, errors }
+}
+
+// Applies the rules to a color that has a stand-in, which goes on counting its cells.
+pub fn Choices.heed(edit self, wanted: Rgb) {
+  @colors.push(weigh(Swatch { color: wanted, cells: 0 }, @looks, @inks.size))
 }
 
 // Shares the design's cells among a few of its colors. Half are the largest, which `swatches` has
@@ -80,17 +87,67 @@ fn take_least_of_subsets(edit errors: List<Int>, ink_count: Int) {
   }
 }
 
-// The inks to make screens for, in printing order.
-pub fn Choices.best(self, limit: ScreenLimit) -> List<Ink> {
-  claim result.size <= limit and ink.is_lightest_first(result)
-  claim every chosen in result { @inks.has(chosen) }
+// The choice that comes nearest to the design, however little a screen adds.
+pub fn Choices.best(self, limit: ScreenLimit) -> InkSet {
+  @cheapest(limit, _ => true) else panic("one can always choose no inks")
+}
 
-  var chosen = List<Ink>(), least = @costs[0]
-  for set, cost in @costs {
-    if cost >= least { continue }
-    inks = ink.members(@inks, u16(set))
-    if inks.size <= limit { (chosen, least) = (inks, cost) }
+// The nearest choice that would keep the rules for spending screens, if cleaning freed none of it.
+pub fn Choices.best_by_the_rules(self, limit: ScreenLimit, broad: Set<Rgb>) -> InkSet {
+  // One can always be reached, by dropping idle inks and adding any that matches another broad
+  // color, since dropping an idle ink unmatches nothing.
+  nearest = @cheapest(limit, set => @keeps_the_rules(set, limit, broad))
+    else panic("some choice keeps the rules")
+
+  // Two inks can each earn their place, and yet do no visibly better than one other ink.
+  for fewer in 0..nearest.count_ones() {
+    thriftier =
+      @cheapest(fewer, set => not @loses(nearest, set) and @keeps_the_rules(set, limit, broad))
+    if thriftier is some(set) { return set }
   }
 
-  chosen
+  nearest
+}
+
+fn Choices.cheapest(self, most: Int, is_allowed: fn(InkSet) -> Bool) -> InkSet? {
+  var least: (Cost, InkSet)? = none
+  for index in 0..@looks.size {
+    set = u16(index)
+    if set.count_ones() > most { continue }
+    cost = @cost_of(set)
+    if least is some((lowest, _)) and cost >= lowest { continue }
+    if is_allowed(set) { least = (cost, set) }
+  }
+
+  least?.1
+}
+
+fn Choices.cost_of(self, set: InkSet) -> Cost {
+  Cost {
+    beyond_tolerance: @colors.sum(it => max(it.errors[set] - @tolerance, 0) * it.swatch.cells),
+    screens: set.count_ones(),
+    error: @colors.sum(it => it.errors[set] * it.swatch.cells),
+  }
+}
+
+fn Choices.keeps_the_rules(self, set: InkSet, limit: ScreenLimit, broad: Set<Rgb>) -> Bool {
+  ink.positions_in(set).all(position => @loses(set, set & ~ink.only(position)))
+    and (set.count_ones() == limit or not @passes_over(set, broad))
+}
+
+fn Choices.loses(self, from: InkSet, to: InkSet) -> Bool {
+  @colors.any(it => is_a_loss(it.errors[from], it.errors[to], @tolerance))
+}
+
+// Whether it's worth a screen to keep a color from going from one error to another.
+pub fn is_a_loss(before: Int, after: Int, tolerance: Tolerance) -> Bool {
+  if before <= tolerance { after > tolerance } else { after - before >= color.just_visible }
+}
+
+fn Choices.passes_over(self, set: InkSet, broad: Set<Rgb>) -> Bool {
+  @colors.any(it => {
+    it.errors[set] > @tolerance
+      and broad.has(it.swatch.color)
+      and any spare in 0..@inks.size { it.errors[set | ink.only(spare)] <= @tolerance }
+  })
 }

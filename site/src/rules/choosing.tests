@@ -2,9 +2,11 @@ import ./helpers { cyan, yellow }
 
 const green = Ink { id: 3, name: "Green", color: 0x00ff00, opacity: 100 }
 
+fn Choices.best_inks(self, limit: ScreenLimit) -> List<Ink> { ink.members(@inks, @best(limit)) }
+
 fn choose(shelf: [Ink], wanted: [(Rgb, Int)], limit: ScreenLimit) -> List<Text> {
   swatches = wanted.map(((color, cells)) => Swatch { color, cells })
-  Choices(shelf, 0xffffff, swatches, 50).best(limit).map(it => it.name)
+  Choices(shelf, 0xffffff, swatches, 50).best_inks(limit).map(it => it.name)
 }
 
 test "an overprint saves a screen, even when the limit would allow it" {
@@ -47,7 +49,7 @@ test "no other choice within the limit does better" (
   limit: ScreenLimit,
 ) {
   swatches = wanted.map(((color, cells)) => Swatch { color, cells })
-  chosen = Choices(shelf, paper, swatches, tolerance).best(limit)
+  chosen = Choices(shelf, paper, swatches, tolerance).best_inks(limit)
   expect chosen.all(it => it.is_in_stock and shelf.has(it))
   expect chosen == ink.in_printing_order(chosen)
 
@@ -96,7 +98,7 @@ test "colors that stand apart all get a screen, however many shades the others h
   })
 
   swatches = apart.flat_map(it => it.swatches()).sorted_by(it => -it.cells)
-  chosen = Choices(apart.map(it => it.ink()), 0xffffff, swatches, 50).best(3)
+  chosen = Choices(apart.map(it => it.ink()), 0xffffff, swatches, 50).best_inks(3)
   expect plain_cost(chosen, 0xffffff, swatches, 50).0 == 0
 }
 
@@ -114,4 +116,11 @@ test "the largest colors stand for themselves, and any other counts as its neare
   }
 
   expect kept.map(it => it.cells) == cells
+}
+
+test is_a_loss {
+  60, 61, 60 => true
+  10, 60, 60 => false
+  61, 80, 60 => false
+  61, 81, 60 => true
 }

@@ -1,5 +1,6 @@
 // The second stage: removing details that are too fine to print. A detail is too fine if a square
 // of the finest size doesn't fit inside it.
+import ./color { Rgb }
 import ./design { Design }
 import ./grid { Grid }
 import ./holes
@@ -30,6 +31,18 @@ pub fn clean(matched: Plate, design: Design, finest: Finest) -> Plate {
   prove keeps_solid_squares(matched, unfilled, finest)
   prove adds_no_ink(matched, unfilled)
   holes.fill(matched, unfilled)
+}
+
+// The design's colors that are printed as they were matched in at least one cell.
+pub fn colors_kept(design: Design, matched: Plate, cleaned: Plate) -> Set<Rgb> {
+  var kept = Set<Rgb>()
+  for y, row in design.rows {
+    for x, cell in row {
+      if cell.wanted() is some(wanted) and cleaned.at(x, y) == matched.at(x, y) { kept.add(wanted) }
+    }
+  }
+
+  kept
 }
 
 pub spec fn spares_protected(plate: Plate, design: Design) -> Bool {

@@ -65,3 +65,20 @@ pub fn swatches(design: Design) -> List<Swatch> {
 
   counts.map((color, cells) => Swatch { color, cells }).sorted_by(swatch => -swatch.cells)
 }
+
+// The colors whose unprotected cells fill a square of this size somewhere.
+pub fn broad_colors(design: Design, size: Int) -> Set<Rgb> {
+  var found = Set<Rgb>()
+  for top in 0..=design.height() - size {
+    for left in 0..=design.width - size {
+      color = design.at(left, top).wanted() else continue
+      is_filled = every y in top..top + size {
+        every x in left..left + size { design.at(x, y).wanted() == color }
+      }
+
+      if is_filled { found.add(color) }
+    }
+  }
+
+  found
+}

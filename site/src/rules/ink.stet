@@ -44,6 +44,22 @@ pub fn has(inks: InkSet, position: Position) -> Bool {
   (inks & only(position)) != no_ink
 }
 
+pub fn is_within(inks: InkSet, others: InkSet) -> Bool { (inks & ~others) == no_ink }
+
+pub fn positions_in(inks: InkSet) -> List<Position> {
+  List.filled_by(16, i => Position(i)).filter(position => has(inks, position))
+}
+
+// Keeps some of a set's inks. `kept` has a bit for each of the set's members, in their order.
+pub fn picked_from(inks: InkSet, kept: InkSet) -> InkSet {
+  var picked = no_ink
+  for member, position in positions_in(inks) {
+    if has(kept, member) { picked |= only(position) }
+  }
+
+  picked
+}
+
 // Numbers the set's darkest ink from 1, and gives 0 for no ink.
 pub fn darkest(inks: InkSet) -> Int {
   claim if inks == no_ink { result == 0 } else { 1 <= result <= 16 and has(inks, result - 1) }
@@ -80,6 +96,9 @@ pub fn in_printing_order(inks: [Ink]) -> List<Ink> {
 
   inks.sorted_by(ink => -color.lightness(ink.color))
 }
+
+// The inks that can be chosen, in printing order.
+pub fn in_stock(shelf: [Ink]) -> List<Ink> { in_printing_order(shelf.filter(it => it.is_in_stock)) }
 
 // A clear ink filters the color under it, as stained glass does, and an opaque one replaces it. A
 // real ink does some of each.

@@ -7,6 +7,7 @@ import ./job { Job }
 import ./plan { Picture }
 import ./plate
 import ./separation { Separation }
+import ./thrift
 
 pub data Rung { key limit: ScreenLimit, screens: Int, missed: List<Rgb>, picture: Picture }
 
@@ -15,7 +16,7 @@ pub fn rungs(job: Job) -> List<Rung> {
   choices = Choices(job.inks, job.paper, swatches, job.settings.tolerance)
   List.filled_by(most_screens, i => {
     Separation { printable, matches, matched, cleaned, .. } =
-      separation.separate(job, swatches, choices.best(i + 1))
+      thrift.choose(job, swatches, choices, i + 1)
     Rung {
       limit: i + 1,
       screens: plate.inks_used(cleaned).count_ones(),

@@ -1,4 +1,5 @@
 // What the stages have changed, and how large that is on paper.
+import ./cleaning
 import ./color
 import ./job { CellSize }
 import ./overlap { dots_per_cell, inks_at_dot }
@@ -12,13 +13,7 @@ pub fn cells_cleaned(plan: Plan) -> Int { plan.cleaned.count((x, y) => is_cleane
 
 // The design's colors that cleaning has removed from every cell that had them.
 pub fn colors_lost(plan: Plan) -> List<color.Rgb> {
-  var kept = Set<color.Rgb>()
-  for y, row in plan.job.design.rows {
-    for x, cell in row {
-      if cell.wanted() is some(wanted) and not is_cleaned(plan, x, y) { kept.add(wanted) }
-    }
-  }
-
+  kept = cleaning.colors_kept(plan.job.design, plan.matched, plan.cleaned)
   plan.matches.keys().filter(wanted => not kept.has(wanted))
 }
 

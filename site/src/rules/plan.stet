@@ -6,12 +6,13 @@ import ./color { Rgb, difference }
 import ./design
 import ./grid { Grid }
 import ./holes
-import ./ink { Ink, Position, no_ink }
+import ./ink { Ink, InkSet, Position, no_ink }
 import ./job { Job }
 import ./matching { Match }
 import ./overlap { cell_of, dots_per_cell, inks_at_dot, is_on_border }
 import ./plate { Plate, uses }
 import ./separation { Separation }
+import ./thrift
 
 part plan_proof
 
@@ -19,6 +20,7 @@ pub type Picture = Grid<Rgb>
 
 pub type Plan {
   pub readonly job: Job,
+  choice: InkSet,                     // This says which of the inks in stock are in `inks`.
   pub readonly inks: List<Ink>,       // These were chosen for screens, and are in printing order.
   pub readonly printable: List<Rgb>,  // This has the color of each set of them.
   pub readonly matches: Map<Rgb, Match>,
@@ -28,6 +30,10 @@ pub type Plan {
 }
   // The plan never exceeds the screen limit.
   claim @inks.size <= @job.settings.screen_limit
+
+  // Every screen earns its place, and no broad color is unmatched while a free one would match it.
+  claim thrift.every_screen_earns_its_place(@job, @printable, @matches, @cleaned)
+  claim thrift.passed_over(@job, @job.settings.screen_limit, @choice, @matches, @cleaned) is none
 
   // Its inks are on the shelf and in stock, and a later one is never lighter than an earlier one.
   claim every chosen in @inks { @job.inks.has(chosen) and chosen.is_in_stock }
@@ -117,11 +123,11 @@ pub fn Plan.new(take job: Job) -> Plan {
   settings = job.settings
   swatches = design.swatches(job.design)
   choices = Choices(job.inks, job.paper, swatches, settings.tolerance)
-  Separation { inks, printable, matches, matched, cleaned } =
-    separation.separate(job, swatches, choices.best(settings.screen_limit))
+  Separation { choice, inks, printable, matches, matched, cleaned } =
+    thrift.choose(job, swatches, choices, settings.screen_limit)
   proof only_chosen_inks_are_used(matched, inks.size)
   film = overlap.spread(cleaned, settings.overlap)
-  Plan { job, inks, printable, matches, matched, cleaned, film }
+  Plan { job, choice, inks, printable, matches, matched, cleaned, film }
 }
 
 // Whether a dot is in a protected cell.

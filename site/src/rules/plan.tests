@@ -117,7 +117,7 @@ test "a small square gets the screen that a large black would waste" {
   (black, square) = ("k".repeat(60) + " ", "kkss" + "k".repeat(56) + " ")
   picture = black.repeat(2) + square.repeat(2) + black.repeat(56)
   plan = Plan(starting_job(picture, settings: Settings { screen_limit: 3 }))
-  expect names(plan) == ["1 Sky", "2 Midnight"] and flagged(plan) == [(0x000000, 302)]
+  expect names(plan) == ["1 Sky", "2 Midnight"] and flagged(plan) == [(0x000000, 299)]
   expect plan.matches[0x52bbe8].difference() == 22
 }
 

@@ -2,13 +2,14 @@
 import ./cleaning
 import ./color { Rgb }
 import ./design { Swatch }
-import ./ink { Ink }
+import ./ink { Ink, InkSet }
 import ./job { Job }
 import ./matching { Match }
 import ./plate { Plate }
 
 // These fields mean what they do in a Plan.
 pub data Separation {
+  choice: InkSet,
   inks: List<Ink>,
   printable: List<Rgb>,
   matches: Map<Rgb, Match>,
@@ -17,10 +18,11 @@ pub data Separation {
 }
 
 // `swatches` are the colors of the job's design.
-pub fn separate(job: Job, swatches: [Swatch], take inks: List<Ink>) -> Separation {
+pub fn separate(job: Job, swatches: [Swatch], choice: InkSet) -> Separation {
+  inks = ink.members(ink.in_stock(job.inks), choice)
   printable = ink.overprints(job.paper, inks)
   matches = matching.match_colors(swatches, printable, job.settings.tolerance)
   matched = matching.separate(job.design, matches)
   cleaned = cleaning.clean(matched, job.design, job.settings.finest)
-  Separation { inks, printable, matches, matched, cleaned }
+  Separation { choice, inks, printable, matches, matched, cleaned }
 }

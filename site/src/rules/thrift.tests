@@ -4,8 +4,10 @@ import ../samples
 import ./color { Rgb }
 import ./design { Cell }
 import ./grid { Grid }
+import ./helpers { starting_job }
 import ./ink { Ink }
 import ./job { Job, Settings }
+import ./ladder
 import ./plan { Plan }
 
 // A ground with some specks, hairlines and blocks on it. Some of its colors can be matched, some
@@ -54,13 +56,18 @@ fn off_by(given: Job, wanted: Rgb, is_used: fn(Ink) -> Bool) -> Int {
 
 fn colors_of(given: Job) -> List<Rgb> { design.swatches(given.design).map(it => it.color) }
 
-fn idle_screens(given: Job, screens: [Ink], colors: [Rgb]) -> List<Ink> {
+// Whether some inks unmatch a color that others match, or leave one 2.0 points further off.
+fn looks_worse(given: Job, inks: [Ink], others: [Ink]) -> Bool {
   tolerance = given.settings.tolerance
-  screens.filter(screen => not colors.any(wanted => {
-    with_it = off_by(given, wanted, it => screens.has(it))
-    without = off_by(given, wanted, it => screens.has(it) and it != screen)
-    if with_it <= tolerance { without > tolerance } else { without - with_it >= 20 }
-  }))
+  colors_of(given).any(wanted => {
+    before = off_by(given, wanted, it => others.has(it))
+    after = off_by(given, wanted, it => inks.has(it))
+    if before <= tolerance { after > tolerance } else { after - before >= 20 }
+  })
+}
+
+fn idle_screens(given: Job, screens: [Ink]) -> List<Ink> {
+  screens.filter(screen => not looks_worse(given, screens.filter(it => it != screen), screens))
 }
 
 fn fills_a_square(given: Job, wanted: Rgb) -> Bool {
@@ -75,7 +82,7 @@ fn fills_a_square(given: Job, wanted: Rgb) -> Bool {
 }
 
 // The broad colors that are unmatched, though a free screen would match them.
-fn passed_over(given: Job, screens: [Ink]) -> List<Rgb> {
+fn wrongly_unmatched(given: Job, screens: [Ink]) -> List<Rgb> {
   if screens.size == given.settings.screen_limit { return [] }
   tolerance = given.settings.tolerance
   colors_of(given).filter(wanted => {
@@ -92,10 +99,125 @@ fn screens_of(given: Job) -> List<Ink> { Plan(given).screens().map(it => it.ink)
 
 test "every screen earns its place" (seed: u32) {
   given = drawn_job(seed)
-  expect idle_screens(given, screens_of(given), colors_of(given)) == []
+  expect idle_screens(given, screens_of(given)) == []
 }
 
 test "no broad color is unmatched while a free screen would match it" (seed: u32) {
   given = drawn_job(seed)
-  expect passed_over(given, screens_of(given)) == []
+  expect wrongly_unmatched(given, screens_of(given)) == []
+}
+
+fn keeps_both_rules(given: Job, screens: [Ink]) -> Bool {
+  idle_screens(given, screens).is_empty() and wrongly_unmatched(given, screens).is_empty()
+}
+
+// What the inks would be if they were chosen with no regard to those rules.
+fn first_choice(given: Job) -> Separation {
+  (swatches, settings) = (design.swatches(given.design), given.settings)
+  choices = Choices(given.inks, given.paper, swatches, settings.tolerance)
+  separate(given, swatches, choices.best(settings.screen_limit))
+}
+
+test "the nearest choice is only changed if it breaks a rule" (seed: u32) {
+  given = drawn_job(seed)
+  first = first_choice(given)
+  screens = ink.members(first.inks, plate.inks_used(first.cleaned))
+  expect (Plan(given).inks == first.inks) == keeps_both_rules(given, screens)
+}
+
+test "otherwise it's the nearest that keeps them, or fewer screens that look no worse" (seed: u32) {
+  // With nothing to clean, every color counts.
+  drawn = drawn_job(seed)
+  given = Job { ..drawn, settings: Settings { ..drawn.settings, finest: 1 } }
+  if keeps_both_rules(given, first_choice(given).inks) { return }
+
+  (stock, tolerance) = (ink.in_stock(given.inks), given.settings.tolerance)
+  allowed = List
+    .filled_by(1 << stock.size, set => ink.members(stock, u16(set)))
+    .filter(inks => inks.size <= given.settings.screen_limit and keeps_both_rules(given, inks))
+  swatches = design.swatches(given.design)
+  nearest = allowed.min_by(inks => {
+    errors = swatches.map(it => (off_by(given, it.color, other => inks.has(other)), it.cells))
+    beyond = errors.sum(((error, cells)) => max(error - tolerance, 0) * cells)
+    (beyond, inks.size, errors.sum(((error, cells)) => error * cells))
+  }) else panic("some choice keeps the rules")
+
+  no_worse = allowed.filter(inks => not looks_worse(given, inks, nearest))
+  screens = screens_of(given)
+  expect no_worse.has(screens) and no_worse.all(inks => inks.size >= screens.size)
+  expect screens == nearest or screens.size < nearest.size
+}
+
+// Gives each cell a shade of its own, so that there are more colors than are weighed.
+fn speckled_job(seed: u32) -> Job {
+  given = drawn_job(seed)
+  var rng = random.new(seed)
+  shaded = Grid.new(10, 10, (x, y) => {
+    cell = given.design.at(x, y)
+    Cell { ..cell, paint: cell.paint.map(paint => paint ^ (rng.below(0x1000000) & 0x070707)) }
+  })
+
+  Job {
+    ..given,
+    design: shaded,
+    settings: Settings { ..given.settings, finest: 1 + Int(seed % 2) },
+  }
+}
+
+test "both rules hold for every color, even if it has a stand-in" (seed: u32) {
+  given = speckled_job(seed)
+  expect keeps_both_rules(given, screens_of(given))
+}
+
+test "a limit that's said to match a color does so, and one that isn't doesn't" (seed: u32) {
+  given = drawn_job(seed)
+  plans = List.filled_by(6, i => Plan(Job {
+    ..given,
+    settings: Settings { ..given.settings, screen_limit: i + 1 },
+  }))
+
+  rungs = ladder.rungs(given)
+  expect rungs.map(it => it.screens) == plans.map(it => it.screens().size)
+  for wanted in colors_of(given) {
+    for limit in 1..=6 {
+      matching = plans[limit..].first_where(it => it.matches[wanted].is_close)
+      expect ladder.limit_to_match(rungs, wanted, limit) == matching?.job.settings.screen_limit
+    }
+  }
+}
+
+fn names(inks: [Ink]) -> List<Text> { inks.map(it => it.name) }
+
+test "when inks are chosen again, a speck doesn't win a screen for black to share" {
+  // Black is a shade nearer over Sunflower, so cleaning wouldn't free that.
+  plan = Plan(starting_job("kkkkk kkkkk kkykk kkkkk kkkkk"))
+  expect names(plan.inks) == ["Midnight"] and not plan.matches[0xfcd42b].is_close
+}
+
+test "screens that were freed also go to a color that needs two inks" {
+  (plain, lines) = ("nnnnnnnnnnnnnnnn ", "nnsnnsnnrnnrnnnn ".repeat(12))
+  squares = "nnyynnoonnnnnnnn ".repeat(2)
+  picture = "o=#f9692a " + plain.repeat(2) + lines + plain.repeat(2) + squares + plain.repeat(2)
+  given = starting_job(picture, settings: Settings { screen_limit: 3 })
+  expect names(first_choice(given).inks) == ["Sky", "Scarlet", "Midnight"]
+  expect names(screens_of(given)) == ["Sunflower", "Rose", "Midnight"]
+}
+
+test "a broad color gets a free screen, though its stand-in is matched without one" {
+  // Each row is a shade of the gray ink. The first is just within the tolerance, and a square in
+  // the last two is just beyond it.
+  (gray, near, beyond) = (0x808080, 0x929292, 0x939393)
+  drawn = Grid.new(8, 80, (x, y) => {
+    shade = gray + 6 * (0x10000 * (y % 5 - 2) + 0x100 * (y / 5 % 4 - 2) + y / 20 - 2)
+    Cell { paint: if y == 0 { near } else if y >= 78 and x < 2 { beyond } else { shade } }
+  })
+
+  inks: List<Ink> = [
+    Ink { id: 1, name: "Pale", color: 0xa4a4a4, opacity: 100 },
+    Ink { id: 2, name: "Gray", color: gray, opacity: 100 },
+  ]
+
+  given = Job { design: drawn, paper: 0xffffff, inks, settings: Settings { tolerance: 62 } }
+  expect names(first_choice(given).inks) == ["Gray"]
+  expect names(screens_of(given)) == ["Pale", "Gray"] and Plan(given).misses().is_empty()
 }

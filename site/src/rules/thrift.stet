@@ -1,0 +1,94 @@
+// Spends screens only where they do some good. That depends on what cleaning leaves, so a choice of
+// inks is tried out before it's taken.
+import ./choosing { Choices, ScreenLimit, is_a_loss }
+import ./cleaning
+import ./color { Look, Rgb, look_of }
+import ./design { Swatch }
+import ./ink { InkSet }
+import ./job { Job }
+import ./matching { Match }
+import ./plate { Plate }
+import ./separation { Separation, separate }
+
+// `swatches` and `choices` are those of the job.
+pub fn choose(job: Job, swatches: [Swatch], choices: Choices, limit: ScreenLimit) -> Separation {
+  var tried = separate(job, swatches, choices.best(limit))
+  if keeps_the_rules(job, limit, tried) { return tried }
+
+  // Choose again, for just the colors that get printed. This ends, since each turn either has fewer
+  // of those, or heeds another broad one. Cleaning never removes a broad color.
+  broad = design.broad_colors(job.design, job.settings.finest)
+  var printed = swatches.list(), revised = copy choices
+  loop {
+    choice = revised.best_by_the_rules(limit, broad)
+    if choice != tried.choice { tried = separate(job, swatches, choice) }
+
+    kept = cleaning.colors_kept(job.design, tried.matched, tried.cleaned)
+    if printed.any(it => not kept.has(it.color)) {
+      printed.retain(it => kept.has(it.color))
+      revised = Choices(job.inks, job.paper, printed, job.settings.tolerance)
+    } else if keeps_the_rules(job, limit, tried) {
+      return tried
+    } else {
+      missed = passed_over(job, limit, tried.choice, tried.matches, tried.cleaned)
+      revised.heed(missed else panic("each ink was chosen for a color that's printed with it"))
+    }
+  }
+}
+
+fn keeps_the_rules(job: Job, limit: ScreenLimit, tried: Separation) -> Bool {
+  every_screen_earns_its_place(job, tried.printable, tried.matches, tried.cleaned)
+    and passed_over(job, limit, tried.choice, tried.matches, tried.cleaned) is none
+}
+
+// Whether, with only the other screens, some matched color would be unmatched, or some unmatched
+// one would be visibly further off. A freed ink has no screen, so it matches nothing here.
+pub fn every_screen_earns_its_place(
+  job: Job,
+  printable: [Rgb],
+  matches: Map<Rgb, Match>,
+  cleaned: Plate,
+) -> Bool {
+  screens = plate.inks_used(cleaned)
+  looks = printable.map(look_of)
+  ink.positions_in(screens).all(position => {
+    others = screens & ~ink.only(position)
+    matches.any((wanted, _) => {
+      (before, after) = (error_with(screens, looks, wanted), error_with(others, looks, wanted))
+      is_a_loss(before, after, job.settings.tolerance)
+    })
+  })
+}
+
+// How far a color is from the nearest mix of these inks.
+fn error_with(inks: InkSet, looks: [Look], wanted: Rgb) -> Int {
+  look = look_of(wanted)
+  var least = Int.max_value()
+  for recipe, mix in looks {
+    if ink.is_within(u16(recipe), inks) { least = min(least, look.difference(mix)) }
+  }
+
+  least
+}
+
+// Finds a broad color that's unmatched, though a screen is free and one more ink would match it.
+pub fn passed_over(
+  job: Job,
+  limit: ScreenLimit,
+  choice: InkSet,
+  matches: Map<Rgb, Match>,
+  cleaned: Plate,
+) -> Rgb? {
+  screens = ink.picked_from(choice, plate.inks_used(cleaned))
+  if screens.count_ones() >= limit { return none }
+
+  stock = ink.in_stock(job.inks)
+  mixes = List
+    .filled_by(stock.size, spare => ink.members(stock, screens | ink.only(spare)))
+    .flat_map(inks => ink.overprints(job.paper, inks).map(look_of))
+  design.broad_colors(job.design, job.settings.finest).keys().first_where(wanted => {
+    look = look_of(wanted)
+    not matches[wanted].is_close
+      and mixes.any(mix => look.difference(mix) <= job.settings.tolerance)
+  })
+}
