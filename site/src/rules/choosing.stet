@@ -27,8 +27,11 @@ pub type Choices {
   tolerance: Tolerance,
   colors: List<Weighed>,
 }
+  claim ink.is_lightest_first(@inks)
 
 pub fn Choices.new(shelf: [Ink], paper: Rgb, swatches: [Swatch], tolerance: Tolerance) -> Choices {
+  claim is_permutation(result.inks, shelf.filter(it => it.is_in_stock))
+
   inks = ink.in_stock(shelf)
   looks = ink.overprints(paper, inks).map(color.look_of)
   colors = stand_ins(swatches).map(swatch => weigh(swatch, looks, inks.size))
@@ -110,6 +113,8 @@ pub fn Choices.best_by_the_rules(self, limit: ScreenLimit, broad: Set<Rgb>) -> I
 }
 
 fn Choices.cheapest(self, most: Int, is_allowed: fn(InkSet) -> Bool) -> InkSet? {
+  claim if result is some(set) { set.count_ones() <= most }
+
   var least: (Cost, InkSet)? = none
   for index in 0..@looks.size {
     set = u16(index)

@@ -71,11 +71,14 @@ pub fn darkest(inks: InkSet) -> Int {
 }
 
 pub fn members(inks: [Ink], set: InkSet) -> List<Ink> {
+  claim result.size <= set.count_ones()
   claim every ink in result { inks.has(ink) }
   claim if is_lightest_first(inks) { is_lightest_first(result) }
 
   var found = List<Ink>()
   for position, ink in inks {
+    invariant found.size + (Int(set) >> position).count_ones() == set.count_ones()
+
     if has(set, position) { found.push(ink) }
   }
 

@@ -125,8 +125,8 @@ pub fn Plan.new(take job: Job) -> Plan {
   choices = Choices(job.inks, job.paper, swatches, settings.tolerance)
   Separation { choice, inks, printable, matches, matched, cleaned } =
     thrift.choose(job, swatches, choices, settings.screen_limit)
-  proof only_chosen_inks_are_used(matched, inks.size)
   film = overlap.spread(cleaned, settings.overlap)
+  proof only_chosen_inks_are_used(matched, cleaned, film, inks.size)
   Plan { job, choice, inks, printable, matches, matched, cleaned, film }
 }
 

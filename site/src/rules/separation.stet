@@ -19,6 +19,8 @@ pub data Separation {
 
 // `swatches` are the colors of the job's design.
 pub fn separate(job: Job, swatches: [Swatch], choice: InkSet) -> Separation {
+  claim result.choice == choice and result.inks.size <= choice.count_ones()
+
   inks = ink.members(ink.in_stock(job.inks), choice)
   printable = ink.overprints(job.paper, inks)
   matches = matching.match_colors(swatches, printable, job.settings.tolerance)

@@ -12,6 +12,10 @@ import ./separation { Separation, separate }
 
 // `swatches` and `choices` are those of the job.
 pub fn choose(job: Job, swatches: [Swatch], choices: Choices, limit: ScreenLimit) -> Separation {
+  claim separate(job, swatches, result.choice) returns _
+    and identical(result, separate(job, swatches, result.choice))
+  claim result.choice.count_ones() <= limit and keeps_the_rules(job, limit, result)
+
   var tried = separate(job, swatches, choices.best(limit))
   if keeps_the_rules(job, limit, tried) { return tried }
 
@@ -20,6 +24,9 @@ pub fn choose(job: Job, swatches: [Swatch], choices: Choices, limit: ScreenLimit
   broad = design.broad_colors(job.design, job.settings.finest)
   var printed = swatches.list(), revised = copy choices
   loop {
+    invariant separate(job, swatches, tried.choice) returns _
+      and identical(tried, separate(job, swatches, tried.choice))
+
     choice = revised.best_by_the_rules(limit, broad)
     if choice != tried.choice { tried = separate(job, swatches, choice) }
 
@@ -86,9 +93,12 @@ pub fn passed_over(
   mixes = List
     .filled_by(stock.size, spare => ink.members(stock, screens | ink.only(spare)))
     .flat_map(inks => ink.overprints(job.paper, inks).map(look_of))
-  design.broad_colors(job.design, job.settings.finest).keys().first_where(wanted => {
+  broad = design.broad_colors(job.design, job.settings.finest)
+  for wanted, found in matches {
+    if found.is_close or not broad.has(wanted) { continue }
     look = look_of(wanted)
-    not matches[wanted].is_close
-      and mixes.any(mix => look.difference(mix) <= job.settings.tolerance)
-  })
+    if mixes.any(mix => look.difference(mix) <= job.settings.tolerance) { return wanted }
+  }
+
+  none
 }
