@@ -1,13 +1,13 @@
 // A hole is a whole patch of paper, joined side to side, that touches ink, and all of whose cells
 // were matched to ink. It would show on every print.
 import ./ink { InkSet, no_ink }
-import ./plate { Plate, adds_no_ink, inks_at, uses_all }
+import ./plate { Plate, adds_no_ink, inks_at }
 
 part holes_proof
 
-pub data Place { x: Int, y: Int }
+data Place { x: Int, y: Int }
 
-pub type Patch = Set<Place>
+type Patch = Set<Place>
 
 fn Place.sides(self) -> [Place; 4] {
   [
@@ -119,10 +119,6 @@ fn dropped_cells(matched: Plate, plate: Plate) -> Patch {
 
   var found = Patch()
   for y in 0..plate.height() {
-    invariant every cell: Place {
-      found.has(cell) == (cell.y < y and is_dropped(cell, matched, plate))
-    }
-
     for x in 0..plate.width {
       invariant every cell: Place {
         found.has(cell)
@@ -146,8 +142,6 @@ fn flood(edit plate: Plate, holes: Patch, wanted: fn(Place) -> InkSet) {
 
     is_spreading = false
     for cell in holes {
-      invariant is_partly_filled(holes, old plate, plate)
-
       mix = wanted(cell)
       if is_bare(plate, cell) and cell.sides().any(side => mix_at(plate, side) == mix) {
         plate.set(cell.x, cell.y, mix)

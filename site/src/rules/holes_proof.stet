@@ -43,6 +43,7 @@ proof fn no_hole_is_left(holes: Patch, matched: Plate, before: Plate, after: Pla
   claim every patch: Patch {
     if is_enclosed(patch, matched, after) { not touches_ink(patch, after) }
   } by {
+    // Before filling, the patch led to no paper but the holes, so it was part of them.
     prove only_leads_to(patch, holes, matched, before)
   }
 }

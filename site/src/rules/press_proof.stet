@@ -24,7 +24,6 @@ proof fn stays_inked(plan: Plan, slips: [Slip], slipped: Position, print: Plate,
     one_slip_is_forgiven(plan.cleaned, width, slipped, x, y, from_x, from_y)
     prove plan.film.has(from_x, from_y)
     prove inks == overlap.spread_to(plan.cleaned, x, y, width)
-    prove plan.film.at(from_x, from_y) == overlap.spread_to(plan.cleaned, from_x, from_y, width)
     prove has(plan.film.at(from_x, from_y), slipped)
   } else {
     // The slipped ink is the only one here, and all that was meant to be here is on the film.
