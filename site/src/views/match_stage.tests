@@ -98,3 +98,24 @@ test "a screen that cleaning frees isn't counted, in the sentence or in the choi
   go_to(tab, "Print")
   expect tab.texts(css(".steps b")) == ["1. Scarlet", "2. Midnight"]
 }
+
+test "a screen that hairlines would win goes to the square, and the advice for them comes true" {
+  tab = open_with_hairlines()
+  tab.click("At most 2 screens: 1 off")
+  expect tab.texts(css(".recipes code")) == ["#fcd42b", "#1d2950", "#d32a2f"]
+  expect tab.texts(css(".recipe")) == ["Bare paper", "Midnight", "Scarlet"]
+  expect tab.texts(css(".recipes .danger")) == ["Unmatched. A limit of 3 would match it."]
+  tab.click("At most 3 screens: Uses 2")
+  expect summaries(tab)[2] == "All matched" and summaries(tab)[6] == "2 screens"
+}
+
+test "black takes one screen at every limit" {
+  tab = open_with("k = #000000\n" + "kkkkkkkk\n".repeat(8))
+  go_to(tab, "Match")
+  expect tab.texts(css(".ladder small"))
+    == ["1 off", "Uses 1", "Uses 1", "Uses 1", "Uses 1", "Uses 1"]
+  expect tab.has_text(css("tr", showing: "#000000"), "30.2%")
+  expect tab.is_visible(
+    "1 of 1 color can't be matched with 1 screen. The nearest mix is printed instead."
+  )
+}

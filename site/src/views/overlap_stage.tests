@@ -39,3 +39,13 @@ test "a detail that was removed isn't in Before or in After" {
   tab.click(each("Before", "After"))
   expect color_in(tab, "Overlapped print", 2.5 / 7.0, 0.5) == "#51b6da"
 }
+
+test "a wide tolerance doesn't hide what shows through" {
+  tab = open_with("y = #fcd42b\np = #ff7596\n" + "yyyypppp\n".repeat(4))
+  go_to(tab, "Print")
+  tab.type("Size", "4")
+  go_to(tab, "Match")
+  tab.type("Tolerance", "150")
+  go_to(tab, "Overlap")
+  expect tab.texts(css(".stats dd")) == ["16 mm²", "16 mm²"]
+}
