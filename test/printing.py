@@ -22,7 +22,7 @@ SMALL_SHEETS = {
     "screen-2.svg": ["....####...."] * 4 + ["....########"] * 4,
 }
 SMALL_SIZE, SMALL_CORNER = (110, 56), (43, 14)
-SMALL_MARKS = [(36, 7), (74, 7), (36, 37), (74, 37), (21, 7)]
+SMALL_MARKS = [(36, 7), (74, 7), (36, 37), (74, 37), (23, 7)]
 
 # This is 54 × 73 cells of 3 mm, so each sheet is 190 × 259 mm, the most that's said to fit.
 LARGEST_GRID = "y = #fcd42b\nn = #1d2950\n" + ("y" * 26 + "!" + "n" * 27 + "\n") * 73

@@ -11,7 +11,7 @@ const margin = 14.0
 const label_height = 12.0
 const narrowest_sheet = 110.0
 const mark_radius = 2.5
-const fifth_mark_step = 15.0
+const fifth_mark_step = 13.0
 const least_off_center = 10.0
 const ruler_length = 20.0
 

@@ -14,7 +14,7 @@ test "the sheets are the mask and then the screens, at their real size" {
   expect made[1].shapes() == "M51 14H56V18H51ZM55 18H56V19H55Z"
   expect made[2].shapes() == "M55 14H59V22H55Z"
   expect made.all(it => it.marks == made[0].marks and it.layout == made[0].layout)
-  for (x, y) in [(44, 7), (66, 7), (44, 29), (66, 29), (29, 7)] {
+  for (x, y) in [(44, 7), (66, 7), (44, 29), (66, 29), (31, 7)] {
     expect made[0].marks.contains("M{x - 5} {y}H{x + 5}M{x} {y - 5}V{y + 5}")
   }
 
