@@ -6,6 +6,7 @@ import ./rules/design { Design }
 import ./rules/grid_text
 import ./rules/job { Job }
 import ./rules/job_file
+import ./rules/overrides { Overrides }
 import ./rules/reducing
 import ./rules/stencil
 import ./samples { Sample }
@@ -19,7 +20,10 @@ pub fn open_sample(sample: Sample) {
 }
 
 pub fn clear() {
-  studio.change(job => job.design = design.blank(job.design.width, job.design.height()))
+  studio.change(job => {
+    job.design = design.blank(job.design.width, job.design.height())
+    job.overrides = Overrides()
+  })
 }
 
 pub fn use_grid(text: Str) fails grid_text.Unreadable { use_design(grid_text.read(text)) }
@@ -97,6 +101,7 @@ fn use_design(brought: Design) {
 // A small grid gets large cells, and then a single cell is broad enough to print.
 fn replace_design(edit job: Job, brought: Design) {
   job.design = brought
+  job.overrides = Overrides()
   job.settings.cell_size = stencil.largest_cell(brought.width, brought.height())
   job.settings.finest = if job.settings.cell_size > 2 { 1 } else { 2 }
 }

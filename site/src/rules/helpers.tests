@@ -1,8 +1,10 @@
 import ../samples
+import ./color { Rgb }
 import ./grid { Grid }
 import ./grid_text
 import ./ink { Ink, InkSet }
 import ./job { Job, Settings }
+import ./plan { Plan }
 import ./plate { Plate }
 
 // Reads a plate from rows such as "12. 33.", where each digit is a set of inks.
@@ -56,12 +58,38 @@ pub fn job_of(picture: Str, settings: Settings = Settings { finest: 1 }) -> Job 
 }
 
 // A job with the inks and the paper that the page starts with. Its colors are navy, yellow, sky,
-// pink, red and black.
+// pink, red, gray and black.
 pub fn starting_job(picture: Str, settings: Settings = Settings {}) -> Job {
-  legend = "n = #1d2950\ny = #fcd42b\ns = #52bbe8\np = #ff7596\nr = #d32a2f\nk = #000000\n"
+  legend =
+    "n = #1d2950\ny = #fcd42b\ns = #52bbe8\np = #ff7596\nr = #d32a2f\ng = #898fa3\nk = #000000\n"
   design = grid_text.read(legend + picture.replace(" ", "\n")) catch problem {
     panic("{problem.explain()}")
   }
 
   Job { ..samples.first_job(), design, settings }
 }
+
+// The colors of `starting_job` that are written n, y, s, r and g.
+pub const dark: Rgb = 0x1d2950
+pub const sun: Rgb = 0xfcd42b
+pub const sky: Rgb = 0x52bbe8
+pub const red: Rgb = 0xd32a2f
+pub const gray: Rgb = 0x898fa3
+
+pub fn screen_names(plan: Plan) -> Text { plan.screens().map(it => it.ink.name).join(", ") }
+
+// The cleaned print, with n for Midnight alone, y for Sunflower alone and ? for any other mix.
+pub fn print_of(plan: Plan) -> Text {
+  letters = plan.cleaned.rows.map(row => row.map(mix => {
+    match ink.members(plan.inks, mix).map(it => it.name).join(" + ") {
+      "" => "."
+      "Midnight" => "n"
+      "Sunflower" => "y"
+      else => "?"
+    }
+  }))
+
+  letters.map(row => row.join("")).join(" ")
+}
+
+pub fn four_rows(row: Str) -> Text { "{row} {row} {row} {row}" }

@@ -6,6 +6,7 @@ import ./design { Design }
 import ./ink { Ink }
 import ./matching { Tolerance }
 import ./overlap
+import ./overrides { Overrides }
 
 pub type Shelf = List<Ink> where it.size <= most_inks
 
@@ -20,4 +21,10 @@ pub data Settings {
   cell_size: CellSize = 2,
 }
 
-pub data Job { design: Design, paper: Rgb, inks: Shelf, settings: Settings = Settings {} }
+pub data Job {
+  design: Design,
+  paper: Rgb,
+  inks: Shelf,
+  settings: Settings = Settings {},
+  overrides: Overrides = Overrides(),
+}

@@ -4,24 +4,35 @@ import ./color { Rgb }
 import ./grid_text
 import ./ink { Ink, has_distinct_ids }
 import ./job { Job, Settings, Shelf }
+import ./overrides { Overrides }
 
 // The design is a text grid, which is far shorter than its cells would be in JSON.
-pub data JobFile { design: Text, paper: Rgb, inks: Shelf, settings: Settings }
+pub data JobFile {
+  design: Text,
+  paper: Rgb,
+  inks: Shelf,
+  settings: Settings,
+  overrides: Overrides = Overrides(),
+}
+
 pub JobFile is Json { is_saved = true }
 
 pub fn JobFile.of(job: Job) -> JobFile {
   claim result.inks == job.inks and result.paper == job.paper and result.settings == job.settings
+  claim identical(result.overrides, job.overrides)
 
   JobFile {
     design: grid_text.write(job.design),
     paper: job.paper,
     inks: job.inks,
     settings: job.settings,
+    overrides: job.overrides,
   }
 }
 
 pub fn JobFile.job(self) -> Job? {
   claim if result is some(opened) { opened.paper == @paper and opened.settings == @settings }
+  claim if result is some(opened) { identical(opened.overrides, @overrides) }
 
   // An ink with no name is known by its id, on stencils that may already have been printed.
   claim if result is some(opened) {
@@ -32,7 +43,7 @@ pub fn JobFile.job(self) -> Job? {
 
   // A file that was edited by hand may repeat an id.
   inks = if has_distinct_ids(@inks) { @inks } else { renumbered(@inks) }
-  Job { design, paper: @paper, inks, settings: @settings }
+  Job { design, paper: @paper, inks, settings: @settings, overrides: @overrides }
 }
 
 fn renumbered(inks: Shelf) -> Shelf { List.filled_by(inks.size, i => Ink { ..inks[i], id: i + 1 }) }

@@ -26,3 +26,11 @@ test "two inks never come back with one id" {
   text = encode(Job { ..job_of("y"), inks: [navy, navy] })
   expect decode(text)?.job()?.inks.map(it => it.id) == [1, 2]
 }
+
+test "merges read back, but not a chain or a ring of them" {
+  var given = job_of("ycn")
+  given.overrides.merge(Set.of([1, 2]), 3)
+  text = encode(given)
+  expect decode(text)?.job() == given
+  expect decode(text.replace("[2,3]", each("[2,1]", "[2,2]", "[3,1]"))) is none
+}

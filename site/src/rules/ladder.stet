@@ -1,7 +1,7 @@
 // What each extra screen would buy, so that the artist can choose her limit by eye.
+import ./artwork { Artwork }
 import ./choosing { Choices, ScreenLimit, most_screens }
 import ./color { Rgb }
-import ./design
 import ./grid { Grid }
 import ./job { Job }
 import ./plan { Picture }
@@ -12,15 +12,15 @@ import ./thrift
 pub data Rung { key limit: ScreenLimit, screens: Int, missed: List<Rgb>, picture: Picture }
 
 pub fn rungs(job: Job) -> List<Rung> {
-  swatches = design.swatches(job.design)
-  choices = Choices(job.inks, job.paper, swatches, job.settings.tolerance)
+  artwork = Artwork(job)
+  choices = Choices(job.inks, job.paper, artwork.swatches, job.settings.tolerance)
   List.filled_by(most_screens, i => {
     Separation { printable, matches, matched, cleaned, .. } =
-      thrift.choose(job, swatches, choices, i + 1)
+      thrift.choose(job, artwork, choices, i + 1)
     Rung {
       limit: i + 1,
       screens: plate.inks_used(cleaned).count_ones(),
-      missed: swatches.map(it => it.color).filter(color => not matches[color].is_close),
+      missed: artwork.swatches.map(it => it.color).filter(color => not matches[color].is_close),
       picture: Grid.new(matched.width, matched.height(), (x, y) => printable[matched.at(x, y)]),
     }
   })

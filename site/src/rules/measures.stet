@@ -13,7 +13,7 @@ pub fn cells_cleaned(plan: Plan) -> Int { plan.cleaned.count((x, y) => is_cleane
 
 // The design's colors that cleaning has removed from every cell that had them.
 pub fn colors_lost(plan: Plan) -> List<color.Rgb> {
-  kept = cleaning.colors_kept(plan.job.design, plan.matched, plan.cleaned)
+  kept = cleaning.colors_kept(plan.artwork.design, plan.matched, plan.cleaned)
   plan.matches.keys().filter(wanted => not kept.has(wanted))
 }
 

@@ -1,5 +1,6 @@
 // Runs a job through every stage. The page's rules are claims on a Plan, so they hold for any plan
 // that it can show or print.
+import ./artwork { Artwork }
 import ./choosing { Choices }
 import ./cleaning
 import ./color { Rgb, difference }
@@ -20,6 +21,7 @@ pub type Picture = Grid<Rgb>
 
 pub type Plan {
   pub readonly job: Job,
+  pub readonly artwork: Artwork,
   choice: InkSet,                     // This says which of the inks in stock are in `inks`.
   pub readonly inks: List<Ink>,       // These were chosen for screens, and are in printing order.
   pub readonly printable: List<Rgb>,  // This has the color of each set of them.
@@ -33,7 +35,8 @@ pub type Plan {
 
   // Every screen earns its place, and no broad color is unmatched while a free one would match it.
   claim thrift.every_screen_earns_its_place(@job, @printable, @matches, @cleaned)
-  claim thrift.passed_over(@job, @job.settings.screen_limit, @choice, @matches, @cleaned) is none
+  claim thrift.passed_over(@job, @artwork, @job.settings.screen_limit, @choice, @matches, @cleaned)
+    is none
 
   // Its inks are on the shelf and in stock, and a later one is never lighter than an earlier one.
   claim every chosen in @inks { @job.inks.has(chosen) and chosen.is_in_stock }
@@ -43,21 +46,21 @@ pub type Plan {
   claim ink.has_every_mix(@printable, @job.paper, @inks)
 
   // Every color that's to be printed has a match, which is flagged just when it isn't close.
-  claim every row in @job.design.rows {
+  claim every row in @artwork.design.rows {
     every cell in row {
       if cell.wanted() is some(color) { @matches.has(color) }
     }
   }
-  claim every color, _ in @matches { design.wants(@job.design, color) }
+  claim every color, _ in @matches { design.wants(@artwork.design, color) }
   claim every color, found in @matches {
     matching.is_best_match(found, color, @printable, @job.settings.tolerance)
   }
 
   // Each cell is given the inks of its color's match, and one that has no color is given none.
-  claim @matched.width == @job.design.width and @matched.height() == @job.design.height()
-  claim every y in 0..@job.design.height() {
-    every x in 0..@job.design.width {
-      if @job.design.at(x, y).wanted() is some(color) {
+  claim @matched.width == @artwork.design.width and @matched.height() == @artwork.design.height()
+  claim every y in 0..@artwork.design.height() {
+    every x in 0..@artwork.design.width {
+      if @artwork.design.at(x, y).wanted() is some(color) {
         @matched.has(x, y) and @matches.get(color)?.recipe == @matched.at(x, y)
       } else {
         @matched.at(x, y) == no_ink
@@ -121,13 +124,13 @@ pub fn Plan.new(take job: Job) -> Plan {
   claim identical(result.job, job)
 
   settings = job.settings
-  swatches = design.swatches(job.design)
-  choices = Choices(job.inks, job.paper, swatches, settings.tolerance)
+  artwork = Artwork(job)
+  choices = Choices(job.inks, job.paper, artwork.swatches, settings.tolerance)
   Separation { choice, inks, printable, matches, matched, cleaned } =
-    thrift.choose(job, swatches, choices, settings.screen_limit)
+    thrift.choose(job, artwork, choices, settings.screen_limit)
   film = overlap.spread(cleaned, settings.overlap)
   proof only_chosen_inks_are_used(matched, cleaned, film, inks.size)
-  Plan { job, choice, inks, printable, matches, matched, cleaned, film }
+  Plan { job, artwork, choice, inks, printable, matches, matched, cleaned, film }
 }
 
 // Whether a dot is in a protected cell.

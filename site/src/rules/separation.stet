@@ -1,7 +1,7 @@
 // What a design comes to with some inks, once it's been matched and cleaned.
+import ./artwork { Artwork }
 import ./cleaning
 import ./color { Rgb }
-import ./design { Swatch }
 import ./ink { Ink, InkSet }
 import ./job { Job }
 import ./matching { Match }
@@ -17,14 +17,14 @@ pub data Separation {
   cleaned: Plate,
 }
 
-// `swatches` are the colors of the job's design.
-pub fn separate(job: Job, swatches: [Swatch], choice: InkSet) -> Separation {
+// `artwork` is that of the job.
+pub fn separate(job: Job, artwork: Artwork, choice: InkSet) -> Separation {
   claim result.choice == choice and result.inks.size <= choice.count_ones()
 
   inks = ink.members(ink.in_stock(job.inks), choice)
   printable = ink.overprints(job.paper, inks)
-  matches = matching.match_colors(swatches, printable, job.settings.tolerance)
-  matched = matching.separate(job.design, matches)
-  cleaned = cleaning.clean(matched, job.design, job.settings.finest)
+  matches = matching.match_colors(artwork.swatches, printable, job.settings.tolerance)
+  matched = matching.separate(artwork.design, matches)
+  cleaned = cleaning.clean(matched, artwork.design, job.settings.finest)
   Separation { choice, inks, printable, matches, matched, cleaned }
 }

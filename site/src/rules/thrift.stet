@@ -1,51 +1,52 @@
 // Spends screens only where they do some good. That depends on what cleaning leaves, so a choice of
 // inks is tried out before it's taken.
+import ./artwork { Artwork }
 import ./choosing { Choices, ScreenLimit, is_a_loss }
 import ./cleaning
 import ./color { Look, Rgb, look_of }
-import ./design { Swatch }
+import ./design
 import ./ink { InkSet }
 import ./job { Job }
 import ./matching { Match }
 import ./plate { Plate }
 import ./separation { Separation, separate }
 
-// `swatches` and `choices` are those of the job.
-pub fn choose(job: Job, swatches: [Swatch], choices: Choices, limit: ScreenLimit) -> Separation {
-  claim separate(job, swatches, result.choice) returns _
-    and identical(result, separate(job, swatches, result.choice))
-  claim result.choice.count_ones() <= limit and keeps_the_rules(job, limit, result)
+// `artwork` and `choices` are those of the job.
+pub fn choose(job: Job, artwork: Artwork, choices: Choices, limit: ScreenLimit) -> Separation {
+  claim separate(job, artwork, result.choice) returns _
+    and identical(result, separate(job, artwork, result.choice))
+  claim result.choice.count_ones() <= limit and keeps_the_rules(job, artwork, limit, result)
 
-  var tried = separate(job, swatches, choices.best(limit))
-  if keeps_the_rules(job, limit, tried) { return tried }
+  var tried = separate(job, artwork, choices.best(limit))
+  if keeps_the_rules(job, artwork, limit, tried) { return tried }
 
   // Choose again, for just the colors that get printed. This ends, since each turn either has fewer
   // of those, or heeds another broad one. Cleaning never removes a broad color.
-  broad = design.broad_colors(job.design, job.settings.finest)
-  var printed = swatches.list(), revised = copy choices
+  broad = design.broad_colors(artwork.design, job.settings.finest)
+  var printed = copy artwork.swatches, revised = copy choices
   loop {
-    invariant separate(job, swatches, tried.choice) returns _
-      and identical(tried, separate(job, swatches, tried.choice))
+    invariant separate(job, artwork, tried.choice) returns _
+      and identical(tried, separate(job, artwork, tried.choice))
 
     choice = revised.best_by_the_rules(limit, broad)
-    if choice != tried.choice { tried = separate(job, swatches, choice) }
+    if choice != tried.choice { tried = separate(job, artwork, choice) }
 
-    kept = cleaning.colors_kept(job.design, tried.matched, tried.cleaned)
+    kept = cleaning.colors_kept(artwork.design, tried.matched, tried.cleaned)
     if printed.any(it => not kept.has(it.color)) {
       printed.retain(it => kept.has(it.color))
       revised = Choices(job.inks, job.paper, printed, job.settings.tolerance)
-    } else if keeps_the_rules(job, limit, tried) {
+    } else if keeps_the_rules(job, artwork, limit, tried) {
       return tried
     } else {
-      missed = passed_over(job, limit, tried.choice, tried.matches, tried.cleaned)
+      missed = passed_over(job, artwork, limit, tried.choice, tried.matches, tried.cleaned)
       revised.heed(missed else panic("each ink was chosen for a color that's printed with it"))
     }
   }
 }
 
-fn keeps_the_rules(job: Job, limit: ScreenLimit, tried: Separation) -> Bool {
+fn keeps_the_rules(job: Job, artwork: Artwork, limit: ScreenLimit, tried: Separation) -> Bool {
   every_screen_earns_its_place(job, tried.printable, tried.matches, tried.cleaned)
-    and passed_over(job, limit, tried.choice, tried.matches, tried.cleaned) is none
+    and passed_over(job, artwork, limit, tried.choice, tried.matches, tried.cleaned) is none
 }
 
 // Whether, with only the other screens, some matched color would be unmatched, or some unmatched
@@ -81,6 +82,7 @@ fn error_with(inks: InkSet, looks: [Look], wanted: Rgb) -> Int {
 // Finds a broad color that's unmatched, though a screen is free and one more ink would match it.
 pub fn passed_over(
   job: Job,
+  artwork: Artwork,
   limit: ScreenLimit,
   choice: InkSet,
   matches: Map<Rgb, Match>,
@@ -93,7 +95,7 @@ pub fn passed_over(
   mixes = List
     .filled_by(stock.size, spare => ink.members(stock, screens | ink.only(spare)))
     .flat_map(inks => ink.overprints(job.paper, inks).map(look_of))
-  broad = design.broad_colors(job.design, job.settings.finest)
+  broad = design.broad_colors(artwork.design, job.settings.finest)
   for wanted, found in matches {
     if found.is_close or not broad.has(wanted) { continue }
     look = look_of(wanted)

@@ -1,0 +1,53 @@
+// Where the artist has overruled the plan, color by color.
+import json { Json }
+import ./color { Rgb }
+
+pub type Overrides {
+  pub readonly merges: Map<Rgb, Rgb>,  // This has the color that each merged one counts as.
+}
+  // Merges never form a chain or a ring, so a color is listed under just the one that it counts as.
+  claim every _, into in @merges { not @merges.has(into) }
+
+pub Overrides is Json
+
+pub fn Overrides.new() -> Overrides {
+  claim result.merges.is_empty()
+
+  Overrides { merges: Map() }
+}
+
+pub fn Overrides.counts_as(self, color: Rgb) -> Rgb { @merges.get(color) else color }
+
+// The colors that were merged into these go along with them.
+pub fn Overrides.merge(edit self, colors: Set<Rgb>, into: Rgb) {
+  spec before = old self
+  claim every color: Rgb {
+    @counts_as(color)
+      == if colors.has(color) or colors.has(before.counts_as(color)) {
+        before.counts_as(into)
+      } else {
+        before.counts_as(color)
+      }
+  }
+
+  target = @counts_as(into)
+  var merges = copy @merges
+  for color, former in @merges {
+    if colors.has(former) { merges[color] = target }
+  }
+
+  for color in colors {
+    if color != target { merges[color] = target }
+  }
+
+  @merges = merges
+}
+
+pub fn Overrides.unmerge(edit self, color: Rgb) {
+  spec before = old self
+  claim every other: Rgb {
+    @counts_as(other) == if other == color { color } else { before.counts_as(other) }
+  }
+
+  @merges.retain((merged, _) => merged != color)
+}
