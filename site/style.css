@@ -122,7 +122,13 @@ input[type=color] { flex: none; width: 2.75rem; height: 2.1rem; min-height: 0; p
 .pair { display: flex; align-items: center }
 .pair .color-chip:first-child { border-radius: .25rem 0 0 .25rem }
 .pair .color-chip + .color-chip { border-radius: 0 .25rem .25rem 0 }
-.pair code { background: none; font-size: .75rem }
+.pair code, .color-code code { background: none; font-size: .75rem }
+.color-code { display: inline-flex; align-items: center; vertical-align: middle }
+.recipes button.icon { width: 1.75rem; height: 1.75rem; min-width: 0; min-height: 0; padding: 0 }
+.merged { max-height: 14rem; margin: .1rem 0 0 .5rem; padding: 0 0 0 .55rem; border-inline-start: 1px solid var(--input); overflow-y: auto; list-style: none }
+.merged li { display: flex; align-items: center; margin: 0 }
+.merge-dialog { width: 30rem }
+.candidates { max-height: 50dvh }
 
 /* Details */
 

@@ -29,6 +29,37 @@ pub fn open_with(grid: Str) -> BrowserTab {
   tab
 }
 
+// Opens Match with rows such as "yyggnn", in the colors of the starting inks, and a finest detail
+// of 2.
+pub fn open_match_with(rows: Str) -> BrowserTab {
+  legend = "n = #1d2950\ny = #fcd42b\ns = #52bbe8\nr = #d32a2f\ng = #898fa3\nk = #000000\n"
+  tab = open_with(legend + rows.replace(" ", "\n"))
+  go_to(tab, "Detail")
+  tab.type("Finest detail", "2")
+  go_to(tab, "Match")
+  tab
+}
+
+// Picks an item from a color's menu in Match.
+pub fn overrule(tab: BrowserTab, code: Str, item: Str) {
+  tab.click("Overrule {code}")
+  tab.click(item)
+}
+
+pub fn merge(tab: BrowserTab, code: Str, into: Str) {
+  overrule(tab, code, "Merge into another color…")
+  tab.click("Merge into {into}")
+  tab.click("Merge 1 color into {into}")
+}
+
+// The steps that Print lists. This leaves Match open.
+pub fn stencils(tab: BrowserTab) -> Text {
+  go_to(tab, "Print")
+  steps = tab.texts(css(".steps b")).join(", ")
+  go_to(tab, "Match")
+  steps
+}
+
 // Opens the page with sky beside midnight, in 7 × 5 cells of 8 mm. The sky's speck of Sunflower is
 // removed, which frees the first ink, so no screen's number follows from its ink's position.
 pub fn open_with_freed_ink() -> BrowserTab {

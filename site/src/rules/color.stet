@@ -42,6 +42,8 @@ pub fn Look.difference(self, other: Look) -> Int {
 
 pub fn difference(a: Rgb, b: Rgb) -> Int { look_of(a).difference(look_of(b)) }
 
+pub fn percent(apart: Int) -> Text { "{apart / 10}.{apart % 10}%" }
+
 pub fn lightness(color: Rgb) -> Int { look_of(color).lightness }
 
 // Leaves out each color that can't be told from an earlier one.

@@ -18,6 +18,13 @@ pub fn Overrides.new() -> Overrides {
 
 pub fn Overrides.counts_as(self, color: Rgb) -> Rgb { @merges.get(color) else color }
 
+pub fn Overrides.merged_into(self, color: Rgb) -> List<Rgb> {
+  @merges.filter((_, into) => into == color).keys()
+}
+
+// The colors that have a choice to take back.
+pub fn Overrides.colors(self) -> Set<Rgb> { Set.of(@merges.values()) }
+
 // The colors that were merged into these go along with them.
 pub fn Overrides.merge(edit self, colors: Set<Rgb>, into: Rgb) {
   spec before = old self

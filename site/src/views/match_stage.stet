@@ -1,15 +1,12 @@
 // The stage that shows how each color will be printed, and which ones can't be.
-import fields
-import extra/data_table
 import ../pictures
-import ../rules/color { Rgb }
-import ../rules/ink
+import ../rules/color { percent }
 import ../rules/ladder { Rung }
-import ../rules/matching { Match }
 import ../rules/plan { Picture }
 import ../studio
 import ./canvas { Canvas }
-import ./parts { Chip, PictureChoice, Slider, Workbench, ZoomablePrint }
+import ./parts { PictureChoice, Slider, Workbench, ZoomablePrint }
+import ./recipes { Recipes }
 
 type Shown = print | design | misses
 
@@ -74,8 +71,6 @@ table caption_for(shown: Shown) -> Str {
   :misses => "Cells whose color can't be matched are marked in red."
 }
 
-fn percent(difference: Int) -> Text { "{difference / 10}.{difference % 10}%" }
-
 view RungButton(rung: Rung) {
   outcome: Text = if rung.screens < rung.limit {
     "Uses {rung.screens}"
@@ -115,62 +110,4 @@ view Verdict() {
       "{studio.misses.size} of {colors} can't be matched with {screens}. The nearest mix is printed instead."
     }
   </p>
-}
-
-data Recipe { code: Text, wanted: Rgb, printed: Rgb, inks: Text, difference: Int, advice: Text }
-Recipe is fields.Fields
-
-fn recipe_for(found: Match, rungs: [Rung]) -> Recipe {
-  names = ink.members(studio.plan.inks, found.recipe).map(it => it.title())
-  Recipe {
-    code: color.hex(found.swatch.color),
-    wanted: found.swatch.color,
-    printed: found.printed,
-    inks: if names.is_empty() { "Bare paper" } else { names.join(" + ") },
-    difference: found.difference(),
-    advice: if found.is_close { "" } else { advice_for(found.swatch.color, rungs) },
-  }
-}
-
-fn advice_for(wanted: Rgb, rungs: [Rung]) -> Text {
-  match ladder.limit_to_match(rungs, wanted, studio.job.settings.screen_limit) {
-    some(limit) => "Unmatched. A limit of {limit} would match it."
-    none => "Unmatched, and a higher limit won't help."
-  }
-}
-
-// The colors that can't be matched come first.
-view Recipes(rungs: [Rung]) {
-  live recipes =
-    studio.plan.matches.values().sorted_by(it => it.is_close).map(it => recipe_for(it, rungs))
-  live columns = [
-    data_table.column("code", "Wanted, printed", sortable: false),
-    data_table.column("inks", "Printed with"),
-    data_table.column("difference", "Off by", numeric: true),
-  ]
-  live table = data_table.table(@recipes, recipe => recipe.code, @columns)
-
-  <data_table.Table
-    table={@table}
-    label="How each color is printed"
-    empty="No colors yet."
-    cards={false}
-    class="recipes"
-  >
-    view cell(recipe, field) {
-      match field {
-        "code" => <span class="pair">
-          <Chip color={recipe.wanted}/>
-          <Chip color={recipe.printed}/>
-          <code>{recipe.code}</code>
-        </span>
-        "inks" => {
-          <span class="recipe">{recipe.inks}</span>
-          if not recipe.advice.is_empty() { <small class="danger">{recipe.advice}</small> }
-        }
-        else => "{percent(recipe.difference)}"
-      }
-    }
-  </data_table.Table>
-  if @table.page_count > 1 { <data_table.Footer table={@table}/> }
 }

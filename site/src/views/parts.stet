@@ -55,6 +55,10 @@ pub view Chip(color: Rgb) {
   <span class="color-chip" style.background-color={css(color)}></span>
 }
 
+pub view ColorCode(color: Rgb) {
+  <span class="color-code"><Chip color={color}/><code>{hex(color)}</code></span>
+}
+
 pub view ColorField(color: Rgb, on.pick: Rgb, ...input) {
   <input
     type="color"
