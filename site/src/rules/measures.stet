@@ -4,6 +4,24 @@ import ./color
 import ./job { CellSize }
 import ./overlap { dots_per_cell, inks_at_dot }
 import ./plan { Plan }
+import ./thickening
+
+pub fn is_added_to_line(plan: Plan, x: Int, y: Int) -> Bool {
+  plan.artwork.design.at(x, y) != plan.artwork.merged.at(x, y)
+}
+
+pub fn cells_added(plan: Plan) -> Int { plan.cleaned.count((x, y) => is_added_to_line(plan, x, y)) }
+
+// Whether a cell has the line color, but couldn't be thickened.
+pub fn has_no_room(plan: Plan, x: Int, y: Int) -> Bool {
+  plan.job.overrides.line is some(line)
+    and plan.artwork.merged.at(x, y).wanted() == line
+    and not thickening.has_room(plan.artwork.merged, x, y, plan.job.settings.finest)
+}
+
+pub fn cells_with_no_room(plan: Plan) -> Int {
+  plan.cleaned.count((x, y) => has_no_room(plan, x, y))
+}
 
 pub fn is_cleaned(plan: Plan, x: Int, y: Int) -> Bool {
   plan.cleaned.at(x, y) != plan.matched.at(x, y)

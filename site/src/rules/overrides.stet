@@ -4,16 +4,20 @@ import ./color { Rgb }
 
 pub type Overrides {
   pub readonly merges: Map<Rgb, Rgb>,  // This has the color that each merged one counts as.
+  pub readonly line: Rgb?,
 }
   // Merges never form a chain or a ring, so a color is listed under just the one that it counts as.
   claim every _, into in @merges { not @merges.has(into) }
 
+  // A merged color has no choices of its own.
+  claim if @line is some(line) { not @merges.has(line) }
+
 pub Overrides is Json
 
 pub fn Overrides.new() -> Overrides {
-  claim result.merges.is_empty()
+  claim result.merges.is_empty() and result.line is none
 
-  Overrides { merges: Map() }
+  Overrides { merges: Map(), line: none }
 }
 
 pub fn Overrides.counts_as(self, color: Rgb) -> Rgb { @merges.get(color) else color }
@@ -23,7 +27,11 @@ pub fn Overrides.merged_into(self, color: Rgb) -> List<Rgb> {
 }
 
 // The colors that have a choice to take back.
-pub fn Overrides.colors(self) -> Set<Rgb> { Set.of(@merges.values()) }
+pub fn Overrides.colors(self) -> Set<Rgb> {
+  var found = Set.of(@merges.values())
+  if @line is some(line) { found.add(line) }
+  found
+}
 
 // The colors that were merged into these go along with them.
 pub fn Overrides.merge(edit self, colors: Set<Rgb>, into: Rgb) {
@@ -47,6 +55,7 @@ pub fn Overrides.merge(edit self, colors: Set<Rgb>, into: Rgb) {
     if color != target { merges[color] = target }
   }
 
+  if @line is some(line) and merges.has(line) { @line = none }
   @merges = merges
 }
 
@@ -58,3 +67,10 @@ pub fn Overrides.unmerge(edit self, color: Rgb) {
 
   @merges.retain((merged, _) => merged != color)
 }
+
+// This takes the mark from any other color, since there's one line color at most.
+pub fn Overrides.mark_line(edit self, color: Rgb) {
+  if not @merges.has(color) { @line = color }
+}
+
+pub fn Overrides.unmark_line(edit self) { @line = none }

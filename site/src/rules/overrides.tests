@@ -39,3 +39,16 @@ test "a color can't be merged into itself, even by way of another" {
   overrides.merge(Set.of([dark]), gray)
   expect overrides.merges == Map.of_pairs([(gray, dark)])
 }
+
+test "there's one line color at most, and merging it drops its mark" {
+  var overrides = Overrides()
+  overrides.mark_line(sun)
+  overrides.mark_line(dark)
+  overrides.merge(Set.of([gray]), dark)
+  expect overrides.line == dark
+
+  overrides.merge(Set.of([dark]), sun)
+  overrides.mark_line(gray)
+  overrides.unmerge(dark)
+  expect overrides.line is none
+}
