@@ -119,6 +119,7 @@ input[type=color] { flex: none; width: 2.75rem; height: 2.1rem; min-height: 0; p
 .controls > .recipes { margin-inline: -.9rem; font-size: .85rem }
 .recipes :is(td, th) { padding: .35rem .4rem; white-space: normal }
 .recipes small { display: block }
+.recipes .recipe { margin-inline-end: .4rem }
 .pair { display: flex; align-items: center }
 .pair .color-chip:first-child { border-radius: .25rem 0 0 .25rem }
 .pair .color-chip + .color-chip { border-radius: 0 .25rem .25rem 0 }

@@ -11,6 +11,7 @@ import ./rules/press { Slip }
 
 const hatch: Rgb = 0x8fb4d9
 const marker: Rgb = 0xe0005a
+const second_marker: Rgb = 0x0057d9
 
 // The design as it was painted, with hatching over protected paper.
 pub fn of_design(design: Design, paper: Rgb) -> Picture {
@@ -32,6 +33,13 @@ pub fn of_misses(plan: Plan) -> Picture {
 
 pub fn of_cleaning(plan: Plan) -> Picture {
   spotlight(plan.picture(plan.cleaned), (x, y) => measures.is_cleaned(plan, x, y))
+}
+
+pub fn of_thickening(plan: Plan) -> Picture {
+  marked = spotlight(plan.picture(plan.cleaned), (x, y) => measures.is_added_to_line(plan, x, y))
+  Grid.new(marked.width, marked.height(), (x, y) => {
+    if measures.has_no_room(plan, x, y) { second_marker } else { marked.at(x, y) }
+  })
 }
 
 pub fn of_overlaps(plan: Plan) -> Picture {

@@ -1,6 +1,6 @@
 // The stage that shows which details are too fine to print.
 import ../pictures
-import ../rules/color
+import ../rules/color { Rgb }
 import ../rules/measures
 import ../studio
 import ./parts { Chip, PictureChoice, Slider, Workbench, ZoomablePrint }
@@ -9,17 +9,27 @@ table Shown | caption: Str {
   after     | "The print, with its finest details removed."
   before    | "The print, with all of its details."
   changes   | "The cells that were changed are marked in red."
+  lines     | "Cells added to the line color are red, and those with no room are blue."
 }
 
 pub view DetailStage() {
   var shown = Shown.after
   live settings = studio.job.settings
+  live has_line = studio.job.overrides.line is not none
+  live covered = studio.plan.artwork.covered()
   live lost = measures.colors_lost(studio.plan)
   live freed = studio.plan.inks.filter(ink => not studio.screens.any(it => it.ink == ink))
   live picture = match @shown {
     :after => studio.plan.picture(studio.plan.cleaned)
     :before => studio.plan.picture(studio.plan.matched)
     :changes => pictures.of_cleaning(studio.plan)
+    :lines => pictures.of_thickening(studio.plan)
+  }
+
+  task leave_the_lines {
+    run while not @has_line and @shown == :lines
+
+    @shown = :after
   }
 
   <Workbench
@@ -29,10 +39,7 @@ pub view DetailStage() {
     view table() {
       <ZoomablePrint picture={@picture} label="Cleaned print" caption={@shown.caption}/>
     }
-    <PictureChoice
-      choices={[(Shown.after, "After"), (Shown.before, "Before"), (Shown.changes, "Changes")]}
-      shown={edit @shown}
-    />
+    <PictureChoice choices={pictures_on_offer(@has_line)} shown={edit @shown}/>
     <Slider
       label="Finest detail"
       reading="{@settings.finest.with_noun("cell", "cells")}, {@settings.finest * @settings.cell_size} mm"
@@ -52,19 +59,43 @@ pub view DetailStage() {
         <dt>"Cells changed"</dt><dd>{measures.cells_cleaned(studio.plan).with_commas()}</dd>
       </div>
       <div><dt>"Colors lost"</dt><dd>"{@lost.size}"</dd></div>
+      if @has_line {
+        <div>
+          <dt>"Line cells added"</dt><dd>{measures.cells_added(studio.plan).with_commas()}</dd>
+        </div>
+        <div>
+          <dt>"Line cells with no room"</dt>
+          <dd>{measures.cells_with_no_room(studio.plan).with_commas()}</dd>
+        </div>
+      }
     </dl>
-    if not @lost.is_empty() {
-      <div class="alert warning">
-        <p>"These colors were only in fine details, so they won't be printed:"</p>
-        <ul class="lost">
-          for shade in @lost {
-            <li><Chip color={shade}/><code>{color.hex(shade)}</code></li>
-          }
-        </ul>
-      </div>
-    }
+    <Unprinted shades={@covered}>
+      "These colors are covered by the line color, so they won't be printed:"
+    </Unprinted>
+    <Unprinted shades={@lost}>
+      "These colors were only in fine details, so they won't be printed:"
+    </Unprinted>
     for i, ink in @freed key i {
       <p class="alert">"{ink.title()} has nothing left to print, so it needs no screen."</p>
     }
   </Workbench>
+}
+
+fn pictures_on_offer(has_line: Bool) -> List<(Shown, Text)> {
+  var offered: List<(Shown, Text)> = [(:after, "After"), (:before, "Before"), (:changes, "Changes")]
+  if has_line { offered.push((:lines, "Lines")) }
+  offered
+}
+
+view Unprinted(shades: [Rgb], children: view()) {
+  if not shades.is_empty() {
+    <div class="alert warning">
+      <p>children()</p>
+      <ul class="lost">
+        for shade in shades {
+          <li><Chip color={shade}/><code>{color.hex(shade)}</code></li>
+        }
+      </ul>
+    </div>
+  }
 }

@@ -1,5 +1,7 @@
 import test_tabs { css, open_tab }
-import ../page_helpers { color_in, go_to, point, summaries }
+import ../page_helpers {
+  color_in, go_to, merge, open_match_with, overrule, point, stencils, summaries,
+}
 
 with test_tabs
 
@@ -30,4 +32,47 @@ test "a color that's only in a speck is named, and its screen is saved" {
   go_to(tab, "Detail")
   expect tab.texts(css(".lost code")) == ["#d42a30"]
   expect tab.is_visible("Scarlet has nothing left to print, so it needs no screen.")
+}
+
+test "the line color's added cells are shown and counted, and a color that it covers is named" {
+  tab = open_match_with("yyrnyy!n! ".repeat(4))
+  overrule(tab, "#1d2950", "Make it the line color")
+  expect tab.texts(css("tr:has(.badge) code")) == ["#1d2950"]
+  expect tab.has_text(css("tr", showing: "#d32a2f"), "Covered by the line color")
+  expect stencils(tab) == "Paper mask, 1. Sunflower, 2. Midnight"
+
+  go_to(tab, "Detail")
+  expect tab.texts(css(".stats dt"))[2..] == ["Line cells added", "Line cells with no room"]
+  tab.type("Finest detail", "3")
+  expect tab.texts(css(".stats dd"))[2..] == ["8", "4"]
+  tab.type("Finest detail", "2")
+  expect tab.texts(css(".stats dd")) == ["4", "0", "4", "4"]
+  expect tab.texts(css(".alert p, .lost code"))
+    == ["These colors are covered by the line color, so they won't be printed:", "#d32a2f"]
+
+  (added, line, cramped) = (2.5 / 9.0, 3.5 / 9.0, 7.5 / 9.0)
+  expect color_in(tab, "Cleaned print", added, 0.5) == "#1d2950"
+  tab.click("Lines")
+  expect [added, line, cramped].map(x => color_in(tab, "Cleaned print", x, 0.5))
+    == ["#e0005a", "#aeaeae", "#0057d9"]
+
+  for _ in 0..2 { tab.click("Undo") }
+  expect tab.count(css(".stats dd")) == 2 and tab.attribute("After", "aria-pressed") == "true"
+}
+
+test "the line mark moves to another color, and can be taken back" {
+  tab = open_match_with("yyrnyy ".repeat(4))
+  overrule(tab, "#1d2950", "Make it the line color")
+  overrule(tab, "#d32a2f", "Make it the line color")
+  expect tab.texts(css("tr:has(.badge) code")) == ["#d32a2f"]
+  overrule(tab, "#d32a2f", "Stop using it as the line color")
+  expect tab.count(css(".badge")) == 0 and stencils(tab) == "1. Sunflower"
+}
+
+test "a color that the line has covered can still be merged into it" {
+  tab = open_match_with("yyrnyy ".repeat(4))
+  overrule(tab, "#1d2950", "Make it the line color")
+  merge(tab, "#d32a2f", "#1d2950")
+  go_to(tab, "Detail")
+  expect tab.texts(css(".stats dd")) == ["0", "0", "0", "0"] and tab.count(css(".lost")) == 0
 }

@@ -3,6 +3,7 @@ import fields
 import extra/data_table
 import widgets/dialog
 import ../rules/color { Rgb }
+import ../rules/design
 import ../studio
 import ./parts { ColorCode }
 
@@ -13,7 +14,7 @@ Candidate is fields.Fields
 // such shades.
 pub view MergeDialog(first: Rgb, on.close) {
   var chosen: Rgb? = none
-  live candidates = studio.plan.artwork.swatches
+  live candidates = design.swatches(studio.plan.artwork.merged)
     .sorted_by(it => (it.color != first, color.difference(first, it.color)))
     .map(it => Candidate { code: color.hex(it.color), shade: it.color, cells: it.cells })
   live columns = [

@@ -42,19 +42,24 @@ fn advice_for(wanted: Rgb, rungs: [Rung]) -> Text {
 }
 
 // These are listed too, so that every choice can be taken back.
-fn unprinted() -> List<Recipe> {
-  studio.job.overrides
-    .colors()
+fn unprinted(covered: Set<Rgb>) -> List<Recipe> {
+  covered
+    .union(studio.job.overrides.colors())
     .filter(wanted => not studio.plan.matches.has(wanted))
-    .map(wanted => Recipe { code: hex(wanted), wanted, inks: "No cells to print" })
+    .map(wanted => Recipe {
+      code: hex(wanted),
+      wanted,
+      inks: if covered.has(wanted) { "Covered by the line color" } else { "No cells to print" },
+    })
 }
 
 // The colors that can't be matched come first.
 pub view Recipes(rungs: [Rung]) {
   var merging: Rgb? = none
+  live covered = Set.of(studio.plan.artwork.covered())
   live recipes =
     studio.plan.matches.values().sorted_by(it => it.is_close).map(it => recipe_for(it, rungs))
-      + unprinted()
+      + unprinted(@covered)
   live columns = [
     data_table.column("code", "Wanted, printed", sortable: false),
     data_table.column("inks", "Printed with"),
@@ -62,6 +67,10 @@ pub view Recipes(rungs: [Rung]) {
     data_table.actions_column("Overrule", width: 48),
   ]
   live table = data_table.table(@recipes, recipe => recipe.code, @columns)
+
+  fn can_merge(wanted: Rgb) -> Bool {
+    (studio.plan.matches.has(wanted) or @covered.has(wanted)) and studio.plan.matches.size + @covered.size > 1
+  }
 
   <data_table.Table
     table={@table}
@@ -82,10 +91,11 @@ pub view Recipes(rungs: [Rung]) {
         }
         "inks" => {
           <span class="recipe">{recipe.inks}</span>
+          if studio.job.overrides.line == recipe.wanted { <span class="badge">"Line color"</span> }
           if not recipe.advice.is_empty() { <small class="danger">{recipe.advice}</small> }
         }
         "difference" => if recipe.difference is some(apart) { "{percent(apart)}" }
-        else => <ColorMenu wanted={recipe.wanted} on.merge={@merging = recipe.wanted}/>
+        else => <ColorMenu wanted={recipe.wanted} can_merge={can_merge(recipe.wanted)} on.merge={@merging = recipe.wanted}/>
       }
     }
   </data_table.Table>
@@ -115,16 +125,19 @@ view Merged(into: Rgb) {
   }
 }
 
-view ColorMenu(wanted: Rgb, on.merge) {
-  live swatches = studio.plan.artwork.swatches
-
+view ColorMenu(wanted: Rgb, can_merge: Bool, on.merge) {
   <menus.Menu class="ghost icon" aria-label="Overrule {hex(wanted)}" data-tip="Overrule the plan">
     view label() { <Icon name={icons.ellipsis}/> }
     <menus.MenuItem
-      disabled={@swatches.size < 2 or not @swatches.any(it => it.color == wanted)}
+      disabled={not can_merge}
       on.click={on.merge()}
     >
       "Merge into another color…"
     </menus.MenuItem>
+    if studio.job.overrides.line == wanted {
+      <menus.MenuItem on.click={studio.change(job => job.overrides.unmark_line())}>"Stop using it as the line color"</menus.MenuItem>
+    } else {
+      <menus.MenuItem on.click={studio.change(job => job.overrides.mark_line(wanted))}>"Make it the line color"</menus.MenuItem>
+    }
   </menus.Menu>
 }
