@@ -93,3 +93,13 @@ pub fn print_of(plan: Plan) -> Text {
 }
 
 pub fn four_rows(row: Str) -> Text { "{row} {row} {row} {row}" }
+
+// Pins a color to inks that are named as in "Sunflower + Rose".
+pub fn pin(edit job: Job, color: Rgb, names: Str) {
+  inks = job.inks.filter(it => names.split_text(" + ").any(name => name == it.name))
+  job.overrides.pin(color, Set.of(inks.map(it => it.id)))
+}
+
+pub fn run_out_of(edit job: Job, name: Str) {
+  job.inks = job.inks.map(it => Ink { ..it, is_in_stock: it.is_in_stock and it.name != name })
+}

@@ -85,6 +85,21 @@ pub fn members(inks: [Ink], set: InkSet) -> List<Ink> {
   found
 }
 
+// Some inks by their ids, which outlast any change to the shelf. An empty one is bare paper.
+pub type Mix = Set<Int>
+
+pub fn can_make(inks: [Ink], mix: Mix) -> Bool { mix.all(id => inks.any(it => it.id == id)) }
+
+// Those of the inks that are in the mix.
+pub fn in_mix(inks: [Ink], mix: Mix) -> InkSet {
+  var found = no_ink
+  for position, ink in inks {
+    if mix.has(ink.id) { found |= only(position) }
+  }
+
+  found
+}
+
 pub spec fn is_lightest_first(inks: [Ink]) -> Bool {
   every later in 0..inks.size {
     every earlier in 0..later {

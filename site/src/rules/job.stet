@@ -28,3 +28,9 @@ pub data Job {
   settings: Settings = Settings {},
   overrides: Overrides = Overrides(),
 }
+
+// Its pins go too, or they'd pass to the next ink that's given its id.
+pub fn Job.remove_ink(edit self, id: Int) {
+  @inks = @inks.filter(it => it.id != id)
+  @overrides.drop_pins_to(id)
+}

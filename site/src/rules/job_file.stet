@@ -2,7 +2,7 @@
 import json { Json }
 import ./color { Rgb }
 import ./grid_text
-import ./ink { Ink, has_distinct_ids }
+import ./ink { Ink, can_make, has_distinct_ids }
 import ./job { Job, Settings, Shelf }
 import ./overrides { Overrides }
 
@@ -41,7 +41,11 @@ pub fn JobFile.job(self) -> Job? {
 
   design = grid_text.read(@design) catch _ { return none }
 
-  // A file that was edited by hand may repeat an id.
+  // A file that was edited by hand may repeat an id, or leave it unclear which inks a pin means.
+  if @overrides.pins.any((_, mix) => not (has_distinct_ids(@inks) and can_make(@inks, mix))) {
+    return none
+  }
+
   inks = if has_distinct_ids(@inks) { @inks } else { renumbered(@inks) }
   Job { design, paper: @paper, inks, settings: @settings, overrides: @overrides }
 }

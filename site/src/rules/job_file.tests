@@ -34,3 +34,25 @@ test "merges read back, but not a chain or a ring of them" {
   expect decode(text)?.job() == given
   expect decode(text.replace("[2,3]", each("[2,1]", "[2,2]", "[3,1]"))) is none
 }
+
+fn overruled_job() -> Job {
+  var given = job_of("ycnr")
+  given.overrides.merge(Set.of([0xff0000]), 0xffff00)
+  given.overrides.mark_line(0x000080)
+  given.overrides.pin(0x00ffff, Set.of([yellow.id, navy.id]))
+  given.overrides.pin(0xffff00, Set())
+  given
+}
+
+expect decode(encode(overruled_job()))?.job() == overruled_job()
+
+test "a file isn't read if a pin's inks are unclear, or a merged color has a choice of its own" {
+  (from, to) = each(
+    ("[65535,[1,3]]", "[65535,[1,4]]"),
+    (`"id":2`, `"id":1`),
+    ("[65535,[1,3]]", "[16711680,[1,3]]"),
+    (`"line":128`, `"line":16711680`),
+  )
+
+  expect decode(encode(overruled_job()).replace(from, to)) is none
+}

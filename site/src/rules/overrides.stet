@@ -1,23 +1,26 @@
 // Where the artist has overruled the plan, color by color.
 import json { Json }
 import ./color { Rgb }
+import ./ink { Mix }
 
 pub type Overrides {
   pub readonly merges: Map<Rgb, Rgb>,  // This has the color that each merged one counts as.
   pub readonly line: Rgb?,
+  pub readonly pins: Map<Rgb, Mix>,
 }
   // Merges never form a chain or a ring, so a color is listed under just the one that it counts as.
   claim every _, into in @merges { not @merges.has(into) }
 
   // A merged color has no choices of its own.
   claim if @line is some(line) { not @merges.has(line) }
+  claim every color, _ in @pins { not @merges.has(color) }
 
 pub Overrides is Json
 
 pub fn Overrides.new() -> Overrides {
-  claim result.merges.is_empty() and result.line is none
+  claim result.merges.is_empty() and result.line is none and result.pins.is_empty()
 
-  Overrides { merges: Map(), line: none }
+  Overrides { merges: Map(), line: none, pins: Map() }
 }
 
 pub fn Overrides.counts_as(self, color: Rgb) -> Rgb { @merges.get(color) else color }
@@ -28,12 +31,12 @@ pub fn Overrides.merged_into(self, color: Rgb) -> List<Rgb> {
 
 // The colors that have a choice to take back.
 pub fn Overrides.colors(self) -> Set<Rgb> {
-  var found = Set.of(@merges.values())
+  var found = Set.of(@merges.values() + @pins.keys())
   if @line is some(line) { found.add(line) }
   found
 }
 
-// The colors that were merged into these go along with them.
+// The colors that were merged into these go along with them. Their pins and line mark are dropped.
 pub fn Overrides.merge(edit self, colors: Set<Rgb>, into: Rgb) {
   spec before = old self
   claim every color: Rgb {
@@ -56,6 +59,7 @@ pub fn Overrides.merge(edit self, colors: Set<Rgb>, into: Rgb) {
   }
 
   if @line is some(line) and merges.has(line) { @line = none }
+  @pins.retain((color, _) => not merges.has(color))
   @merges = merges
 }
 
@@ -74,3 +78,17 @@ pub fn Overrides.mark_line(edit self, color: Rgb) {
 }
 
 pub fn Overrides.unmark_line(edit self) { @line = none }
+
+pub fn Overrides.pin(edit self, color: Rgb, mix: Mix) {
+  if not @merges.has(color) { @pins[color] = mix }
+}
+
+pub fn Overrides.unpin(edit self, color: Rgb) { @pins.retain((pinned, _) => pinned != color) }
+
+pub fn Overrides.drop_pins_to(edit self, ink_id: Int) {
+  claim every color: Rgb {
+    @pins.has(color) == ((old @pins).get(color) is some(mix) and not mix.has(ink_id))
+  }
+
+  @pins.retain((_, mix) => not mix.has(ink_id))
+}

@@ -107,6 +107,4 @@ fn add_ink() {
   Window.focus("ink-{id}")
 }
 
-fn remove_ink(id: Int) {
-  studio.change(job => job.inks = job.inks.filter(it => it.id != id))
-}
+fn remove_ink(id: Int) { studio.change(job => job.remove_ink(id)) }
