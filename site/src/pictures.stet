@@ -27,7 +27,7 @@ pub fn of_design(design: Design, paper: Rgb) -> Picture {
 
 pub fn of_misses(plan: Plan) -> Picture {
   spotlight(plan.picture(plan.matched), (x, y) => {
-    plan.artwork.design.at(x, y).wanted() is some(wanted) and not plan.matches[wanted].is_close
+    plan.artwork.design.at(x, y).wanted() is some(wanted) and plan.matches[wanted].is_unmatched()
   })
 }
 

@@ -1,7 +1,7 @@
 // Decides which inks are worth a screen, by trying every choice.
 import ./color { Look, Rgb }
 import ./design { Swatch }
-import ./ink { Ink, InkSet, Position }
+import ./ink { Ink, InkSet, Position, no_ink }
 import ./matching { Tolerance }
 
 pub const most_screens = 6
@@ -23,19 +23,27 @@ data Weighed { swatch: Swatch, errors: List<Int> }
 // A choice is a set of `inks`, and `looks` has what each set prints.
 pub type Choices {
   pub readonly inks: List<Ink>,
+  pub readonly pinned: InkSet,  // These are in every choice, and needn't earn their places.
   looks: List<Look>,
   tolerance: Tolerance,
   colors: List<Weighed>,
 }
   claim ink.is_lightest_first(@inks)
 
-pub fn Choices.new(shelf: [Ink], paper: Rgb, swatches: [Swatch], tolerance: Tolerance) -> Choices {
+pub fn Choices.new(
+  shelf: [Ink],
+  paper: Rgb,
+  swatches: [Swatch],
+  tolerance: Tolerance,
+  pinned: InkSet = no_ink,
+) -> Choices {
+  claim result.pinned == pinned
   claim is_permutation(result.inks, shelf.filter(it => it.is_in_stock))
 
   inks = ink.in_stock(shelf)
   looks = ink.overprints(paper, inks).map(color.look_of)
   colors = stand_ins(swatches).map(swatch => weigh(swatch, looks, inks.size))
-  Choices { inks, looks, tolerance, colors }
+  Choices { inks, pinned, looks, tolerance, colors }
 }
 
 fn weigh(swatch: Swatch, looks: [Look], ink_count: Int) -> Weighed {
@@ -92,7 +100,7 @@ fn take_least_of_subsets(edit errors: List<Int>, ink_count: Int) {
 
 // The choice that comes nearest to the design, however little a screen adds.
 pub fn Choices.best(self, limit: ScreenLimit) -> InkSet {
-  @cheapest(limit, _ => true) else panic("one can always choose no inks")
+  @cheapest(limit, _ => true) else panic("the pinned inks are within the limit")
 }
 
 // The nearest choice that would keep the rules for spending screens, if cleaning freed none of it.
@@ -113,12 +121,12 @@ pub fn Choices.best_by_the_rules(self, limit: ScreenLimit, broad: Set<Rgb>) -> I
 }
 
 fn Choices.cheapest(self, most: Int, is_allowed: fn(InkSet) -> Bool) -> InkSet? {
-  claim if result is some(set) { set.count_ones() <= most }
+  claim if result is some(set) { set.count_ones() <= most and ink.is_within(@pinned, set) }
 
   var least: (Cost, InkSet)? = none
   for index in 0..@looks.size {
     set = u16(index)
-    if set.count_ones() > most { continue }
+    if set.count_ones() > most or not ink.is_within(@pinned, set) { continue }
     cost = @cost_of(set)
     if least is some((lowest, _)) and cost >= lowest { continue }
     if is_allowed(set) { least = (cost, set) }
@@ -136,7 +144,7 @@ fn Choices.cost_of(self, set: InkSet) -> Cost {
 }
 
 fn Choices.keeps_the_rules(self, set: InkSet, limit: ScreenLimit, broad: Set<Rgb>) -> Bool {
-  ink.positions_in(set).all(position => @loses(set, set & ~ink.only(position)))
+  ink.positions_in(set & ~@pinned).all(position => @loses(set, set & ~ink.only(position)))
     and (set.count_ones() == limit or not @passes_over(set, broad))
 }
 

@@ -1,32 +1,53 @@
 // What each extra screen would buy, so that the artist can choose her limit by eye.
 import ./artwork { Artwork }
-import ./choosing { Choices, ScreenLimit, most_screens }
+import ./choosing { ScreenLimit, most_screens }
 import ./color { Rgb }
 import ./grid { Grid }
 import ./job { Job }
+import ./pinning
 import ./plan { Picture }
 import ./plate
 import ./separation { Separation }
 import ./thrift
 
-pub data Rung { key limit: ScreenLimit, screens: Int, missed: List<Rgb>, picture: Picture }
+// `missed` has the unmatched colors, and `off_by_choice` the pinned ones beyond the tolerance.
+pub data Rung {
+  key limit: ScreenLimit,
+  screens: Int,
+  missed: List<Rgb>,
+  off_by_choice: List<Rgb>,
+  picture: Picture,
+}
 
 pub fn rungs(job: Job) -> List<Rung> {
   artwork = Artwork(job)
-  choices = Choices(job.inks, job.paper, artwork.swatches, job.settings.tolerance)
-  List.filled_by(most_screens, i => {
-    Separation { printable, matches, matched, cleaned, .. } =
-      thrift.choose(job, artwork, choices, i + 1)
-    Rung {
-      limit: i + 1,
-      screens: plate.inks_used(cleaned).count_ones(),
-      missed: artwork.swatches.map(it => it.color).filter(color => not matches[color].is_close),
-      picture: Grid.new(matched.width, matched.height(), (x, y) => printable[matched.at(x, y)]),
-    }
-  })
+  var pins = pinning.take_pins(job, artwork.swatches, 1)
+  var choices = thrift.choices_for(job, artwork.swatches, pins)
+  var ladder = List<Rung>()
+  for limit in 1..=most_screens {
+    // Weighing the colors is slow, so it's only done again when other pins hold.
+    before = replace(edit pins, pinning.take_pins(job, artwork.swatches, limit))
+    if pins.held != before.held { choices = thrift.choices_for(job, artwork.swatches, pins) }
+    ladder.push(rung_for(limit, thrift.choose(job, artwork, pins, choices, limit)))
+  }
+
+  ladder
+}
+
+fn rung_for(limit: ScreenLimit, take separation: Separation) -> Rung {
+  Separation { printable, matches, matched, cleaned, .. } = separation
+  Rung {
+    limit,
+    screens: plate.inks_used(cleaned).count_ones(),
+    missed: matches.filter((_, found) => found.is_unmatched()).keys(),
+    off_by_choice: matches.filter((_, found) => found.is_off_by_choice()).keys(),
+    picture: Grid.new(matched.width, matched.height(), (x, y) => printable[matched.at(x, y)]),
+  }
 }
 
 // The lowest limit above this one at which a color is matched.
 pub fn limit_to_match(ladder: [Rung], color: Rgb, above: ScreenLimit) -> ScreenLimit? {
-  ladder.first_where(rung => rung.limit > above and not rung.missed.has(color))?.limit
+  ladder.first_where(
+    rung => rung.limit > above and not rung.missed.has(color) and not rung.off_by_choice.has(color)
+  )?.limit
 }

@@ -1,5 +1,10 @@
 import ./artwork { Artwork }
-import ./helpers { dark, four_rows, gray, pin, red, run_out_of, sky, starting_job, sun }
+import ./helpers {
+  dark, four_rows, gray, pin, print_of, red, run_out_of, screen_names, sky, starting_job, sun,
+}
+import ./job { Settings }
+import ./ladder
+import ./plan { Plan }
 
 fn pins_of(job: Job, limit: ScreenLimit) -> Pins { take_pins(job, Artwork(job).swatches, limit) }
 
@@ -62,4 +67,74 @@ test "removing an ink, or merging a color, drops just its own pins" {
   job.overrides.merge(Set.of([sky]), dark)
   job.overrides.unmerge(sky)
   expect job.overrides.pins.keys() == [dark]
+}
+
+fn unmatched(plan: Plan) -> List<(Rgb, Int)> {
+  plan.misses().map(it => (it.swatch.color, it.difference()))
+}
+
+fn flagged_by_choice(plan: Plan) -> List<(Rgb, Int)> {
+  plan.off_by_choice().map(it => (it.swatch.color, it.difference()))
+}
+
+test "a pinned color gets its mix, though another is nearer and takes fewer screens" {
+  green = 0x2f9e5b
+  var job = starting_job("f=#2f9e5b " + four_rows("ffff"))
+  expect screen_names(Plan(job)) == "Fern"
+  pin(edit job, green, "Sky + Sunflower")
+  plan = Plan(job)
+  expect screen_names(plan) == "Sunflower, Sky" and plan.preview().at(8, 8) == 0x519f3a
+  expect plan.matches[green].difference() == 40 and unmatched(plan) + flagged_by_choice(plan) == []
+}
+
+test "a pinned color that's beyond the tolerance is flagged, but isn't unmatched" {
+  (mix, off) = each(("Midnight", 302), ("", 979))
+  var job = starting_job(four_rows("kkkk"))
+  pin(edit job, 0x000000, mix)
+  plan = Plan(job)
+  expect screen_names(plan) == mix
+    and flagged_by_choice(plan) == [(0, off)]
+    and unmatched(plan) == []
+}
+
+test "pinned inks take their places first, and other colors can use them" {
+  var job = starting_job(four_rows("yyyyrrnn"), settings: Settings { screen_limit: 2 })
+  pin(edit job, red, "Sunflower + Rose")
+  plan = Plan(job)
+  expect screen_names(plan) == "Sunflower, Rose" and print_of(plan).starts_with("yyyy??")
+  expect flagged_by_choice(plan) == [(red, 134)] and unmatched(plan) == [(dark, 470)]
+  expect ladder.limit_to_match(ladder.rungs(job), dark, 2) == 3
+}
+
+test "a color whose pin is set aside counts as unpinned" {
+  var job = starting_job(four_rows("nnnnrrss"))
+  pin(edit job, dark, "Midnight")
+  pin(edit job, red, "Sunflower + Rose")
+  pin(edit job, sky, "Sky")
+  expect screen_names(Plan(job)) == "Sunflower, Sky, Rose, Midnight"
+  if each(true, false) { job.settings.screen_limit = 3 } else { run_out_of(edit job, "Rose") }
+  plan = Plan(job)
+  expect screen_names(plan) == "Sky, Scarlet, Midnight" and plan.pins.set_aside.keys() == [red]
+  expect not plan.matches[red].is_pinned
+}
+
+test "a pinned ink that cleaning frees gets no stencil, but keeps its place" {
+  var job =
+    starting_job("yyyyyyss yyynyyss yyyyyyss yyyyyyss", settings: Settings { screen_limit: 2 })
+  pin(edit job, dark, "Midnight")
+  expect screen_names(Plan(job)) == "Sunflower" and print_of(Plan(job)) == four_rows("yyyyyy..")
+  expect Plan(job).misses().map(it => it.swatch.color) == [sky]
+  expect ladder.limit_to_match(ladder.rungs(job), sky, 2) == 3
+
+  job.overrides.mark_line(dark)
+  expect screen_names(Plan(job)) == "Sunflower, Midnight"
+  expect print_of(Plan(job)) == "yynnyy.. yynnyy.. yyyyyy.. yyyyyy.."
+}
+
+test "a limit that only brings back a pin isn't said to match its color" {
+  var job = starting_job(four_rows("nnnnrr"), settings: Settings { screen_limit: 1 })
+  pin(edit job, red, "Sunflower + Rose")
+  rungs = ladder.rungs(job)
+  expect rungs[0].missed == [red] and rungs[1].off_by_choice == [red]
+  expect ladder.limit_to_match(rungs, red, 1) is none
 }

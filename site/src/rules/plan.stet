@@ -1,7 +1,6 @@
 // Runs a job through every stage. The page's rules are claims on a Plan, so they hold for any plan
 // that it can show or print.
 import ./artwork { Artwork }
-import ./choosing { Choices }
 import ./cleaning
 import ./color { Rgb, difference }
 import ./design
@@ -11,6 +10,7 @@ import ./ink { Ink, InkSet, Position, no_ink }
 import ./job { Job }
 import ./matching { Match }
 import ./overlap { cell_of, dots_per_cell, inks_at_dot, is_on_border }
+import ./pinning { Pins }
 import ./plate { Plate, uses }
 import ./separation { Separation }
 import ./thrift
@@ -22,6 +22,7 @@ pub type Picture = Grid<Rgb>
 pub type Plan {
   pub readonly job: Job,
   pub readonly artwork: Artwork,
+  pub readonly pins: Pins,
   choice: InkSet,                     // This says which of the inks in stock are in `inks`.
   pub readonly inks: List<Ink>,       // These were chosen for screens, and are in printing order.
   pub readonly printable: List<Rgb>,  // This has the color of each set of them.
@@ -125,12 +126,13 @@ pub fn Plan.new(take job: Job) -> Plan {
 
   settings = job.settings
   artwork = Artwork(job)
-  choices = Choices(job.inks, job.paper, artwork.swatches, settings.tolerance)
+  pins = pinning.take_pins(job, artwork.swatches, settings.screen_limit)
+  choices = thrift.choices_for(job, artwork.swatches, pins)
   Separation { choice, inks, printable, matches, matched, cleaned } =
-    thrift.choose(job, artwork, choices, settings.screen_limit)
+    thrift.choose(job, artwork, pins, choices, settings.screen_limit)
   film = overlap.spread(cleaned, settings.overlap)
   proof only_chosen_inks_are_used(matched, cleaned, film, inks.size)
-  Plan { job, artwork, choice, inks, printable, matches, matched, cleaned, film }
+  Plan { job, artwork, pins, choice, inks, printable, matches, matched, cleaned, film }
 }
 
 // Whether a dot is in a protected cell.
@@ -142,10 +144,24 @@ pub fn is_protected(job: Job, x: Int, y: Int) -> Bool {
 
 // The colors that can't be approximated.
 pub fn Plan.misses(self) -> List<Match> {
-  claim every _, found in @matches { result.has(found) == not found.is_close }
+  claim every _, found in @matches {
+    result.has(found) == (not found.is_close and not found.is_pinned)
+  }
+
   claim every found in result { @matches.get(found.swatch.color) == found }
 
-  @matches.values().filter(found => not found.is_close)
+  @matches.values().filter(found => found.is_unmatched())
+}
+
+// The colors that the artist has pinned to a mix that's beyond the tolerance.
+pub fn Plan.off_by_choice(self) -> List<Match> {
+  claim every _, found in @matches {
+    result.has(found) == (not found.is_close and found.is_pinned)
+  }
+
+  claim every found in result { @matches.get(found.swatch.color) == found }
+
+  @matches.values().filter(found => found.is_off_by_choice())
 }
 
 // `position` is the screen's bit in the plates, and `number` is its turn at the press.

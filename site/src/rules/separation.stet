@@ -5,6 +5,7 @@ import ./color { Rgb }
 import ./ink { Ink, InkSet }
 import ./job { Job }
 import ./matching { Match }
+import ./pinning { Pins }
 import ./plate { Plate }
 
 // These fields mean what they do in a Plan.
@@ -17,13 +18,15 @@ pub data Separation {
   cleaned: Plate,
 }
 
-// `artwork` is that of the job.
-pub fn separate(job: Job, artwork: Artwork, choice: InkSet) -> Separation {
+// `artwork` and `pins` are those of the job, and `choice` has all of the pinned inks.
+pub fn separate(job: Job, artwork: Artwork, pins: Pins, choice: InkSet) -> Separation {
   claim result.choice == choice and result.inks.size <= choice.count_ones()
 
   inks = ink.members(ink.in_stock(job.inks), choice)
   printable = ink.overprints(job.paper, inks)
-  matches = matching.match_colors(artwork.swatches, printable, job.settings.tolerance)
+  pinned = Map.of(pins.held.keys(), color => (color, ink.in_mix(inks, pins.held[color])))
+  matches =
+    matching.match_colors(artwork.swatches, printable, job.settings.tolerance, pinned: pinned)
   matched = matching.separate(artwork.design, matches)
   cleaned = cleaning.clean(matched, artwork.design, job.settings.finest)
   Separation { choice, inks, printable, matches, matched, cleaned }

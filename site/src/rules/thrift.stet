@@ -4,37 +4,53 @@ import ./artwork { Artwork }
 import ./choosing { Choices, ScreenLimit, is_a_loss }
 import ./cleaning
 import ./color { Look, Rgb, look_of }
-import ./design
+import ./design { Swatch }
 import ./ink { InkSet }
 import ./job { Job }
 import ./matching { Match }
+import ./pinning { Pins }
 import ./plate { Plate }
 import ./separation { Separation, separate }
 
-// `artwork` and `choices` are those of the job.
-pub fn choose(job: Job, artwork: Artwork, choices: Choices, limit: ScreenLimit) -> Separation {
-  claim separate(job, artwork, result.choice) returns _
-    and identical(result, separate(job, artwork, result.choice))
+// The places that the pins leave are spent on the unpinned colors alone.
+pub fn choices_for(job: Job, swatches: [Swatch], pins: Pins) -> Choices {
+  Choices(job.inks, job.paper, unpinned(swatches, pins), job.settings.tolerance, pinned: pins.inks)
+}
+
+fn unpinned(swatches: [Swatch], pins: Pins) -> List<Swatch> {
+  swatches.filter(it => not pins.held.has(it.color))
+}
+
+// `artwork`, `pins` and `choices` are those of the job at this limit.
+pub fn choose(
+  job: Job,
+  artwork: Artwork,
+  pins: Pins,
+  choices: Choices,
+  limit: ScreenLimit,
+) -> Separation {
+  claim separate(job, artwork, pins, result.choice) returns _
+    and identical(result, separate(job, artwork, pins, result.choice))
   claim result.choice.count_ones() <= limit and keeps_the_rules(job, artwork, limit, result)
 
-  var tried = separate(job, artwork, choices.best(limit))
+  var tried = separate(job, artwork, pins, choices.best(limit))
   if keeps_the_rules(job, artwork, limit, tried) { return tried }
 
   // Choose again, for just the colors that get printed. This ends, since each turn either has fewer
   // of those, or heeds another broad one. Cleaning never removes a broad color.
   broad = design.broad_colors(artwork.design, job.settings.finest)
-  var printed = copy artwork.swatches, revised = copy choices
+  var printed = unpinned(artwork.swatches, pins), revised = copy choices
   loop {
-    invariant separate(job, artwork, tried.choice) returns _
-      and identical(tried, separate(job, artwork, tried.choice))
+    invariant separate(job, artwork, pins, tried.choice) returns _
+      and identical(tried, separate(job, artwork, pins, tried.choice))
 
     choice = revised.best_by_the_rules(limit, broad)
-    if choice != tried.choice { tried = separate(job, artwork, choice) }
+    if choice != tried.choice { tried = separate(job, artwork, pins, choice) }
 
     kept = cleaning.colors_kept(artwork.design, tried.matched, tried.cleaned)
     if printed.any(it => not kept.has(it.color)) {
       printed.retain(it => kept.has(it.color))
-      revised = Choices(job.inks, job.paper, printed, job.settings.tolerance)
+      revised = choices_for(job, printed, pins)
     } else if keeps_the_rules(job, artwork, limit, tried) {
       return tried
     } else {
@@ -49,19 +65,25 @@ fn keeps_the_rules(job: Job, artwork: Artwork, limit: ScreenLimit, tried: Separa
     and passed_over(job, artwork, limit, tried.choice, tried.matches, tried.cleaned) is none
 }
 
-// Whether, with only the other screens, some matched color would be unmatched, or some unmatched
-// one would be visibly further off. A freed ink has no screen, so it matches nothing here.
+// The inks that take a place in the limit. One that cleaning frees gives it up, unless it's pinned.
+fn placed_inks(matches: Map<Rgb, Match>, cleaned: Plate) -> InkSet {
+  plate.inks_used(cleaned) | matching.pinned_inks(matches)
+}
+
+// Whether, with only the other places, some matched color would be unmatched, or some unmatched one
+// would be visibly further off. Pinned inks needn't pass, and pinned colors have no say.
 pub fn every_screen_earns_its_place(
   job: Job,
   printable: [Rgb],
   matches: Map<Rgb, Match>,
   cleaned: Plate,
 ) -> Bool {
-  screens = plate.inks_used(cleaned)
+  screens = placed_inks(matches, cleaned)
   looks = printable.map(look_of)
-  ink.positions_in(screens).all(position => {
+  ink.positions_in(screens & ~matching.pinned_inks(matches)).all(position => {
     others = screens & ~ink.only(position)
-    matches.any((wanted, _) => {
+    matches.any((wanted, found) => {
+      if found.is_pinned { return false }
       (before, after) = (error_with(screens, looks, wanted), error_with(others, looks, wanted))
       is_a_loss(before, after, job.settings.tolerance)
     })
@@ -88,7 +110,7 @@ pub fn passed_over(
   matches: Map<Rgb, Match>,
   cleaned: Plate,
 ) -> Rgb? {
-  screens = ink.picked_from(choice, plate.inks_used(cleaned))
+  screens = ink.picked_from(choice, placed_inks(matches, cleaned))
   if screens.count_ones() >= limit { return none }
 
   stock = ink.in_stock(job.inks)
@@ -97,7 +119,7 @@ pub fn passed_over(
     .flat_map(inks => ink.overprints(job.paper, inks).map(look_of))
   broad = design.broad_colors(artwork.design, job.settings.finest)
   for wanted, found in matches {
-    if found.is_close or not broad.has(wanted) { continue }
+    if not found.is_unmatched() or not broad.has(wanted) { continue }
     look = look_of(wanted)
     if mixes.any(mix => look.difference(mix) <= job.settings.tolerance) { return wanted }
   }

@@ -114,8 +114,9 @@ fn keeps_both_rules(given: Job, screens: [Ink]) -> Bool {
 // What the inks would be if they were chosen with no regard to those rules.
 fn first_choice(given: Job) -> Separation {
   (artwork, settings) = (Artwork(given), given.settings)
-  choices = Choices(given.inks, given.paper, artwork.swatches, settings.tolerance)
-  separate(given, artwork, choices.best(settings.screen_limit))
+  pins = pinning.take_pins(given, artwork.swatches, settings.screen_limit)
+  choices = choices_for(given, artwork.swatches, pins)
+  separate(given, artwork, pins, choices.best(settings.screen_limit))
 }
 
 test "the nearest choice is only changed if it breaks a rule" (seed: u32) {
