@@ -8,6 +8,7 @@ import ./helpers { starting_job }
 import ./ink { Ink }
 import ./job { Job, Settings }
 import ./ladder
+import ./overrides { Overrides }
 import ./plan { Plan }
 
 // A ground with some specks, hairlines and blocks on it. Some of its colors can be matched, some
@@ -126,22 +127,25 @@ test "the nearest choice is only changed if it breaks a rule" (seed: u32) {
   expect (Plan(given).inks == first.inks) == keeps_both_rules(given, screens)
 }
 
+// How far some inks are from the design. An earlier number outweighs a later one.
+fn distance(given: Job, inks: [Ink]) -> (Int, Int, Int) {
+  swatches = design.swatches(given.design)
+  errors = swatches.map(it => (off_by(given, it.color, other => inks.has(other)), it.cells))
+  beyond = errors.sum(((error, cells)) => max(error - given.settings.tolerance, 0) * cells)
+  (beyond, inks.size, errors.sum(((error, cells)) => error * cells))
+}
+
 test "otherwise it's the nearest that keeps them, or fewer screens that look no worse" (seed: u32) {
   // With nothing to clean, every color counts.
   drawn = drawn_job(seed)
   given = Job { ..drawn, settings: Settings { ..drawn.settings, finest: 1 } }
   if keeps_both_rules(given, first_choice(given).inks) { return }
 
-  (stock, tolerance) = (ink.in_stock(given.inks), given.settings.tolerance)
+  stock = ink.in_stock(given.inks)
   allowed = List
     .filled_by(1 << stock.size, set => ink.members(stock, u16(set)))
     .filter(inks => inks.size <= given.settings.screen_limit and keeps_both_rules(given, inks))
-  swatches = design.swatches(given.design)
-  nearest = allowed.min_by(inks => {
-    errors = swatches.map(it => (off_by(given, it.color, other => inks.has(other)), it.cells))
-    beyond = errors.sum(((error, cells)) => max(error - tolerance, 0) * cells)
-    (beyond, inks.size, errors.sum(((error, cells)) => error * cells))
-  }) else panic("some choice keeps the rules")
+  nearest = allowed.min_by(inks => distance(given, inks)) else panic("some choice keeps the rules")
 
   no_worse = allowed.filter(inks => not looks_worse(given, inks, nearest))
   screens = screens_of(given)
@@ -221,4 +225,102 @@ test "a broad color gets a free screen, though its stand-in is matched without o
   given = Job { design: drawn, paper: 0xffffff, inks, settings: Settings { tolerance: 62 } }
   expect names(first_choice(given).inks) == ["Gray"]
   expect names(screens_of(given)) == ["Pale", "Gray"] and Plan(given).misses().is_empty()
+}
+
+// A drawn job with some merges, a line color and pins, a few of which can't hold.
+fn overruled_job(seed: u32) -> Job {
+  var given = drawn_job(seed), rng = random.new(seed ^ 0x5555)
+  colors = colors_of(given)
+  for wanted in colors {
+    match rng.below(8) {
+      0 => given.overrides.merge(Set.of([wanted]), colors[rng.below(colors.size)])
+      1 => given.overrides.mark_line(wanted)
+      2..=4 =>
+        given.overrides.pin(wanted, Set.of(List.filled_by(rng.below(3), _ => 1 + rng.below(7))))
+      else => {}
+    }
+  }
+
+  given
+}
+
+// The inks of each pin that holds. This takes the largest color that's left, again and again.
+fn plain_pins(given: Job) -> Map<Rgb, List<Ink>> {
+  var left = copy Artwork(given).swatches, held = Map<Rgb, List<Ink>>()
+  while left.max_by(it => (it.cells, -it.color))?.color is some(wanted) {
+    left.retain(it => it.color != wanted)
+    mix = given.overrides.pins.get(wanted) else continue
+    inks = ink.in_printing_order(given.inks.filter(it => mix.has(it.id)))
+    places = given.inks.count(it => inks.has(it) or held.any((_, others) => others.has(it)))
+    if inks.all(it => it.is_in_stock) and places <= given.settings.screen_limit {
+      held[wanted] = inks
+    }
+  }
+
+  held
+}
+
+fn plain_pinned_inks(given: Job) -> List<Ink> { plain_pins(given).values().flat_map(inks => inks) }
+
+// The job that's left for the rules for screens: merged and thickened, with no pinned color.
+fn without_pinned_colors(given: Job) -> Job {
+  (drawn, held) = (Artwork(given).design, plain_pins(given))
+  rest = Grid.new(drawn.width, drawn.height(), (x, y) => {
+    if drawn.at(x, y).wanted() is some(wanted) and held.has(wanted) {
+      Cell {}
+    } else {
+      drawn.at(x, y)
+    }
+  })
+
+  Job { ..given, design: rest, overrides: Overrides() }
+}
+
+test "each pin gets just its mix or is set aside, and every color that's off is flagged" (
+  seed: u32,
+) {
+  given = overruled_job(seed)
+  (plan, held) = (Plan(given), plain_pins(given))
+  for wanted, found in plan.matches {
+    inks = ink.members(plan.inks, found.recipe)
+    expect found.is_pinned == held.has(wanted) and inks == (held.get(wanted) else inks)
+    expect plan.pins.set_aside.has(wanted)
+      == (given.overrides.pins.has(wanted) and not held.has(wanted))
+
+    is_off = color.difference(wanted, ink.overprints(given.paper, inks)[(1 << inks.size) - 1])
+      > given.settings.tolerance
+    expect plan.misses().has(found) == (is_off and not held.has(wanted))
+    expect plan.off_by_choice().has(found) == (is_off and held.has(wanted))
+  }
+}
+
+test "the places that pins leave are spent by both rules, on the unpinned colors" (seed: u32) {
+  given = overruled_job(seed)
+  (rest, pinned, screens) =
+    (without_pinned_colors(given), plain_pinned_inks(given), screens_of(given))
+  places = given.inks.filter(it => pinned.has(it) or screens.has(it))
+  expect places.size <= given.settings.screen_limit
+  expect idle_screens(rest, places).all(it => pinned.has(it))
+  expect wrongly_unmatched(rest, places) == []
+}
+
+test "no choice that has the pinned inks is nearer the unpinned colors than the first" (seed: u32) {
+  given = overruled_job(seed)
+  (rest, pinned, stock) =
+    (without_pinned_colors(given), plain_pinned_inks(given), ink.in_stock(given.inks))
+  allowed = List
+    .filled_by(1 << stock.size, set => ink.members(stock, u16(set)))
+    .filter(inks => inks.size <= given.settings.screen_limit and pinned.all(it => inks.has(it)))
+  expect allowed.min_by(inks => distance(rest, inks)) == first_choice(given).inks
+}
+
+test "each rung follows the pins that would hold at its limit" (seed: u32) {
+  var given = overruled_job(seed)
+  for rung in ladder.rungs(copy given) {
+    given.settings.screen_limit = rung.limit
+    plan = Plan(given)
+    expect rung.picture == plan.picture(plan.matched) and rung.screens == plan.screens().size
+    expect rung.missed == plan.misses().map(it => it.swatch.color)
+    expect rung.off_by_choice == plan.off_by_choice().map(it => it.swatch.color)
+  }
 }
