@@ -119,7 +119,7 @@ input[type=color] { flex: none; width: 2.75rem; height: 2.1rem; min-height: 0; p
 .controls > .recipes { margin-inline: -.9rem; font-size: .85rem }
 .recipes :is(td, th) { padding: .35rem .4rem; white-space: normal }
 .recipes small { display: block }
-.recipes .recipe { margin-inline-end: .4rem }
+.recipes :is(.recipe, .badge) { margin-inline-end: .3rem }
 .pair { display: flex; align-items: center }
 .pair .color-chip:first-child { border-radius: .25rem 0 0 .25rem }
 .pair .color-chip + .color-chip { border-radius: 0 .25rem .25rem 0 }
@@ -130,6 +130,13 @@ input[type=color] { flex: none; width: 2.75rem; height: 2.1rem; min-height: 0; p
 .merged li { display: flex; align-items: center; margin: 0 }
 .merge-dialog { width: 30rem }
 .candidates { max-height: 50dvh }
+.pin-dialog { width: 28rem }
+.pin-dialog fieldset { display: grid; grid-template-columns: 1fr 1fr; gap: .5rem 1rem }
+.pin-dialog label.inline { gap: .5rem; white-space: normal; overflow-wrap: anywhere }
+.pin-dialog [role=status] { min-height: 3lh }
+.proof { display: grid; grid-template-columns: 1fr 1fr; font-size: .85rem }
+.proof i { display: block; height: 4rem; margin-bottom: .25rem; box-shadow: inset 0 0 0 1px #8885 }
+.set-aside .color-chip { margin-inline-end: .4rem }
 
 /* Details */
 

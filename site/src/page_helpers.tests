@@ -52,6 +52,16 @@ pub fn merge(tab: BrowserTab, code: Str, into: Str) {
   tab.click("Merge 1 color into {into}")
 }
 
+// Pins a color to inks that are named as in "Sunflower + Rose".
+pub fn pin(tab: BrowserTab, code: Str, names: Str) {
+  overrule(tab, code, "Pin to a mix…")
+  for name in tab.texts(css("dialog label")) {
+    if tab.is_checked(name) != names.contains(name) { tab.click(name) }
+  }
+
+  tab.click("Pin")
+}
+
 // The steps that Print lists. This leaves Match open.
 pub fn stencils(tab: BrowserTab) -> Text {
   go_to(tab, "Print")

@@ -23,6 +23,7 @@ pub var job = saved_job()
 pub live plan = Plan(@job)
 pub live screens = @plan.screens()
 pub live misses = @plan.misses()
+pub live off_by_choice = @plan.off_by_choice()
 
 var history = undo.History<Job>.new(max_steps: 100)
 pub live can_undo = @history.can_undo()

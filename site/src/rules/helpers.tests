@@ -97,7 +97,7 @@ pub fn four_rows(row: Str) -> Text { "{row} {row} {row} {row}" }
 // Pins a color to inks that are named as in "Sunflower + Rose".
 pub fn pin(edit job: Job, color: Rgb, names: Str) {
   inks = job.inks.filter(it => names.split_text(" + ").any(name => name == it.name))
-  job.overrides.pin(color, Set.of(inks.map(it => it.id)))
+  job.overrides.pin(color, ink.ids_of(inks))
 }
 
 pub fn run_out_of(edit job: Job, name: Str) {

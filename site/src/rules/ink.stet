@@ -11,6 +11,10 @@ pub fn Ink.title(self) -> Text {
   if @name.is_blank() { "Ink {@id}" } else { @name.trim() }
 }
 
+pub fn names_of(inks: [Ink]) -> Text {
+  if inks.is_empty() { "Bare paper" } else { inks.map(it => it.title()).join(" + ") }
+}
+
 pub fn has_distinct_ids(inks: [Ink]) -> Bool {
   every later in 0..inks.size {
     every earlier in 0..later { inks[earlier].id != inks[later].id }
@@ -88,6 +92,8 @@ pub fn members(inks: [Ink], set: InkSet) -> List<Ink> {
 // Some inks by their ids, which outlast any change to the shelf. An empty one is bare paper.
 pub type Mix = Set<Int>
 
+pub fn ids_of(inks: [Ink]) -> Mix { Set.of(inks.map(it => it.id)) }
+
 pub fn can_make(inks: [Ink], mix: Mix) -> Bool { mix.all(id => inks.any(it => it.id == id)) }
 
 // Those of the inks that are in the mix.
@@ -128,6 +134,14 @@ pub fn Ink.over(self, under: Rgb) -> Rgb {
     cover(under_green, green, @opacity),
     cover(under_blue, blue, @opacity),
   )
+}
+
+// The color that comes of printing all of these inks, one after another.
+pub fn all_over(paper: Rgb, inks: [Ink]) -> Rgb {
+  var printed = paper
+  for ink in inks { printed = ink.over(printed) }
+
+  printed
 }
 
 fn cover(under: u8, ink: u8, opacity: Percent) -> u8 {

@@ -45,6 +45,11 @@ fn rung_for(limit: ScreenLimit, take separation: Separation) -> Rung {
   }
 }
 
+// The lowest limit above this one at which a color's pin returns, and leaves it beyond the tolerance.
+pub fn limit_to_be_off_by_choice(ladder: [Rung], color: Rgb, above: ScreenLimit) -> ScreenLimit? {
+  ladder.first_where(rung => rung.limit > above and rung.off_by_choice.has(color))?.limit
+}
+
 // The lowest limit above this one at which a color is matched.
 pub fn limit_to_match(ladder: [Rung], color: Rgb, above: ScreenLimit) -> ScreenLimit? {
   ladder.first_where(

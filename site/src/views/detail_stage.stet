@@ -76,7 +76,12 @@ pub view DetailStage() {
       "These colors were only in fine details, so they won't be printed:"
     </Unprinted>
     for i, ink in @freed key i {
-      <p class="alert">"{ink.title()} has nothing left to print, so it needs no screen."</p>
+      <p class="alert">
+        "{ink.title()} has nothing left to print, so it needs no screen."
+        if studio.plan.pins.held.any((_, mix) => mix.has(ink.id)) {
+          " It's pinned, so it keeps its place in the limit."
+        }
+      </p>
     }
   </Workbench>
 }

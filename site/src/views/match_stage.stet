@@ -6,6 +6,7 @@ import ../rules/plan { Picture }
 import ../studio
 import ./canvas { Canvas }
 import ./parts { PictureChoice, Slider, Workbench, ZoomablePrint }
+import ./pins { PinsSetAside }
 import ./recipes { Recipes }
 
 type Shown = print | design | misses
@@ -53,6 +54,7 @@ pub view MatchStage() {
       />
     </Slider>
     <Verdict/>
+    <PinsSetAside/>
     <Recipes rungs={@rungs}/>
   </Workbench>
 }
@@ -74,10 +76,12 @@ table caption_for(shown: Shown) -> Str {
 view RungButton(rung: Rung) {
   outcome: Text = if rung.screens < rung.limit {
     "Uses {rung.screens}"
-  } else if rung.missed.is_empty() {
-    "Matched"
-  } else {
+  } else if not rung.missed.is_empty() {
     "{rung.missed.size} off"
+  } else if not rung.off_by_choice.is_empty() {
+    "As pinned"
+  } else {
+    "Matched"
   }
 
   <button
@@ -95,19 +99,24 @@ view RungButton(rung: Rung) {
 view Verdict() {
   colors = studio.plan.matches.size.with_noun("color", "colors")
   screens = studio.screens.size.with_noun("screen", "screens")
+  by_choice = studio.off_by_choice.size
+  is_all_matched = studio.misses.is_empty() and by_choice == 0
 
   <p
     role="status"
     class="alert"
     class.warning={not studio.misses.is_empty()}
-    class.success={studio.misses.is_empty()}
+    class.success={is_all_matched}
   >
     if studio.plan.matches.is_empty() {
       "There's nothing to match until you paint something."
-    } else if studio.misses.is_empty() {
+    } else if is_all_matched {
       "Everything is matched: {colors} from {screens}."
+    } else if studio.misses.is_empty() {
+      "Nothing is unmatched: {colors} from {screens}."
     } else {
       "{studio.misses.size} of {colors} can't be matched with {screens}. The nearest mix is printed instead."
     }
+    if by_choice > 0 { " {pins.describe_off_by_choice(by_choice)}" }
   </p>
 }

@@ -5,6 +5,7 @@ import ../rules/stencil { Sheet }
 import ../studio
 import ./canvas { Canvas }
 import ./parts { Chip, Slider, Workbench }
+import ./pins { PinsSetAside }
 
 pub view PrintStage() {
   live sheets = stencil.sheets(studio.plan)
@@ -30,6 +31,10 @@ pub view PrintStage() {
         "{studio.misses.size.with_noun("color", "colors")} won't print as painted. The Match stage has the details."
       </p>
     }
+    if not studio.off_by_choice.is_empty() {
+      <p class="alert">{pins.describe_off_by_choice(studio.off_by_choice.size)}</p>
+    }
+    <PinsSetAside/>
     <button class="primary" disabled={@sheets.is_empty()} on.click={Window.print()}>
       <Icon name={icons.printer}/>"Print {@sheets.size.with_noun("sheet", "sheets")}"
     </button>

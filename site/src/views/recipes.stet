@@ -10,6 +10,7 @@ import ../rules/matching { Match }
 import ../studio
 import ./merge_dialog { MergeDialog }
 import ./parts { Chip, ColorCode }
+import ./pins { PinDialog }
 
 // A color that has no cells to print has no `printed` or `difference`.
 data Recipe {
@@ -19,25 +20,30 @@ data Recipe {
   inks: Text,
   difference: Int? = none,
   advice: Text = "",
+  is_off_by_choice: Bool = false,
 }
 Recipe is fields.Fields
 
 fn recipe_for(found: Match, rungs: [Rung]) -> Recipe {
-  names = ink.members(studio.plan.inks, found.recipe).map(it => it.title())
   Recipe {
     code: hex(found.swatch.color),
     wanted: found.swatch.color,
     printed: found.printed,
-    inks: if names.is_empty() { "Bare paper" } else { names.join(" + ") },
+    inks: ink.names_of(ink.members(studio.plan.inks, found.recipe)),
     difference: found.difference(),
-    advice: if found.is_close { "" } else { advice_for(found.swatch.color, rungs) },
+    advice: if found.is_unmatched() { advice_for(found.swatch.color, rungs) } else { "" },
+    is_off_by_choice: found.is_off_by_choice(),
   }
 }
 
 fn advice_for(wanted: Rgb, rungs: [Rung]) -> Text {
-  match ladder.limit_to_match(rungs, wanted, studio.job.settings.screen_limit) {
-    some(limit) => "Unmatched. A limit of {limit} would match it."
-    none => "Unmatched, and a higher limit won't help."
+  present = studio.job.settings.screen_limit
+  if ladder.limit_to_match(rungs, wanted, present) is some(limit) {
+    "Unmatched. A limit of {limit} would match it."
+  } else if ladder.limit_to_be_off_by_choice(rungs, wanted, present) is some(limit) {
+    "Unmatched. A limit of {limit} would bring back its pin."
+  } else {
+    "Unmatched, and a higher limit won't help."
   }
 }
 
@@ -53,12 +59,13 @@ fn unprinted(covered: Set<Rgb>) -> List<Recipe> {
     })
 }
 
-// The colors that can't be matched come first.
+// The colors that can't be matched come first, and then those that are off by choice.
 pub view Recipes(rungs: [Rung]) {
   var merging: Rgb? = none
+  var pinning: Rgb? = none
   live covered = Set.of(studio.plan.artwork.covered())
   live recipes =
-    studio.plan.matches.values().sorted_by(it => it.is_close).map(it => recipe_for(it, rungs))
+    studio.plan.matches.values().sorted_by(it => (it.is_close, it.is_off_by_choice())).map(it => recipe_for(it, rungs))
       + unprinted(@covered)
   live columns = [
     data_table.column("code", "Wanted, printed", sortable: false),
@@ -91,16 +98,27 @@ pub view Recipes(rungs: [Rung]) {
         }
         "inks" => {
           <span class="recipe">{recipe.inks}</span>
-          if studio.job.overrides.line == recipe.wanted { <span class="badge">"Line color"</span> }
+          <Badges wanted={recipe.wanted}/>
           if not recipe.advice.is_empty() { <small class="danger">{recipe.advice}</small> }
+          if recipe.is_off_by_choice { <small class="warning">"Beyond the tolerance, by your choice."</small> }
         }
         "difference" => if recipe.difference is some(apart) { "{percent(apart)}" }
-        else => <ColorMenu wanted={recipe.wanted} can_merge={can_merge(recipe.wanted)} on.merge={@merging = recipe.wanted}/>
+        else => <ColorMenu wanted={recipe.wanted} can_merge={can_merge(recipe.wanted)} on.merge={@merging = recipe.wanted} on.pin={@pinning = recipe.wanted}/>
       }
     }
   </data_table.Table>
   if @table.page_count > 1 { <data_table.Footer table={@table}/> }
   if @merging is some(first) { <MergeDialog first={first} on.close={@merging = none}/> }
+  if @pinning is some(wanted) { <PinDialog wanted={wanted} on.close={@pinning = none}/> }
+}
+
+view Badges(wanted: Rgb) {
+  if studio.job.overrides.line == wanted { <span class="badge">"Line color"</span> }
+  if studio.plan.pins.set_aside.has(wanted) {
+    <span class="badge warning">"Pin set aside"</span>
+  } else if studio.job.overrides.pins.has(wanted) {
+    <span class="badge">"Pinned"</span>
+  }
 }
 
 view Merged(into: Rgb) {
@@ -125,7 +143,7 @@ view Merged(into: Rgb) {
   }
 }
 
-view ColorMenu(wanted: Rgb, can_merge: Bool, on.merge) {
+view ColorMenu(wanted: Rgb, can_merge: Bool, on.merge, on.pin) {
   <menus.Menu class="ghost icon" aria-label="Overrule {hex(wanted)}" data-tip="Overrule the plan">
     view label() { <Icon name={icons.ellipsis}/> }
     <menus.MenuItem
@@ -138,6 +156,10 @@ view ColorMenu(wanted: Rgb, can_merge: Bool, on.merge) {
       <menus.MenuItem on.click={studio.change(job => job.overrides.unmark_line())}>"Stop using it as the line color"</menus.MenuItem>
     } else {
       <menus.MenuItem on.click={studio.change(job => job.overrides.mark_line(wanted))}>"Make it the line color"</menus.MenuItem>
+    }
+    <menus.MenuItem on.click={on.pin()}>"Pin to a mix…"</menus.MenuItem>
+    if studio.job.overrides.pins.has(wanted) {
+      <menus.MenuItem on.click={studio.change(job => job.overrides.unpin(wanted))}>"Unpin"</menus.MenuItem>
     }
   </menus.Menu>
 }
