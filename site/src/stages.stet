@@ -24,18 +24,13 @@ pub fn summary(shown: Stage) -> Text {
   match shown {
     :design => design.swatches(studio.job.design).size.with_noun("color", "colors")
     :inks => "{studio.job.inks.count(ink => ink.is_in_stock)} in stock"
-    :matching => count_flags(studio.misses.size, studio.off_by_choice.size)
+    :matching if not studio.misses.is_empty() => "{studio.misses.size.with_noun("color", "colors")} unmatched"
+    :matching if not studio.off_by_choice.is_empty() => "{studio.off_by_choice.size} off by choice"
+    :matching => "All matched"
     :detail => "{measures.cells_cleaned(studio.plan).with_noun("cell", "cells")} changed"
     :overlap => measures.length(studio.job.settings.overlap, studio.job.settings.cell_size)
     :slip if trial.slipped == 0 => "In line"
     :slip => "{trial.slipped} slipped"
     :print => studio.screens.size.with_noun("screen", "screens")
   }
-}
-
-table count_flags(unmatched: Int, by_choice: Int) -> Text {
-  0 | 0 => "All matched"
-  0 | _ => "{by_choice} off by choice"
-  _ | 0 => "{unmatched.with_noun("color", "colors")} unmatched"
-  _ | _ => "{unmatched} unmatched, {by_choice} by choice"
 }

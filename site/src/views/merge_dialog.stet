@@ -20,7 +20,7 @@ pub view MergeDialog(first: Rgb, on.close) {
   live columns = [
     data_table.column("code", "Color", sortable: false),
     data_table.column("cells", "Cells", numeric: true, searchable: false),
-    data_table.column("into", "Merge into", sortable: false, has_data: false),
+    data_table.column("into", "Into", sortable: false, has_data: false),
   ]
   live table = data_table.table(@candidates, it => it.code, @columns, selectable: true)
 
@@ -35,6 +35,9 @@ pub view MergeDialog(first: Rgb, on.close) {
     colors = Set.of(@ticked.map(it => it.shade))
     studio.change(job => job.overrides.merge(colors, into))
     on.close()
+
+    // The row that opened this may be gone.
+    Window.focus("overrule-{into}")
   }
 
   <dialog.Dialog aria-label="Merge colors" class="merge-dialog" on.close={on.close()}>

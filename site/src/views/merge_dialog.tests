@@ -48,6 +48,7 @@ test "several colors are merged in one step, and the nearest are offered first" 
   tab.click("Select #898fa3")
   tab.click("Merge 2 colors into #1d2950")
   expect listed_under(tab, "#1d2950") == ["#000000", "#898fa3"]
+  expect tab.is_focused("Overrule #1d2950")
   tab.click("Undo")
   expect tab.count(css(".merged")) == 0 and tab.count(css(".pair")) == 4
 }

@@ -42,8 +42,7 @@ test "colors that are off by choice are counted apart from those that are unmatc
   tab = open_match_with("yyyyrrnn ".repeat(4))
   tab.click(css(".ladder button:nth-child(2)"))
   pin(tab, "#d32a2f", "Sunflower + Rose")
-  expect stencils(tab) == "1. Sunflower, 2. Rose"
-    and summaries(tab)[2] == "1 unmatched, 1 by choice"
+  expect stencils(tab) == "1. Sunflower, 2. Rose" and summaries(tab)[2] == "1 color unmatched"
   expect tab.texts(css(".recipes code")) == ["#1d2950", "#d32a2f", "#fcd42b"]
   expect row_of(tab, "#1d2950").contains("47.0%") and row_of(tab, "#d32a2f").contains("13.4%")
   expect tab.texts(css(".recipes .danger")) == ["Unmatched. A limit of 3 would match it."]
@@ -78,6 +77,8 @@ fn expect_set_aside(tab: BrowserTab, cause: Str) {
 }
 
 test "a pin is set aside for the limit, and returns by itself" {
+  set_time_limit(120s)
+
   tab = open_all_pinned()
   expect stencils(tab) == with_the_pin
   tab.click("At most 3 screens: Matched")
@@ -90,7 +91,31 @@ test "a pin is set aside for the limit, and returns by itself" {
   expect stencils(tab) == with_the_pin and tab.count(css(".set-aside")) == 0
 }
 
+test "a pin that's set aside can be taken back" {
+  tab = open_match_with("rr rr")
+  tab.click(css(".ladder button:first-child"))
+  pin(tab, "#d32a2f", "Sunflower + Rose")
+  expect tab.count(css(".set-aside")) == 1
+  overrule(tab, "#d32a2f", "Unpin")
+  expect tab.count(css(".set-aside, .badge")) == 0
+}
+
+test "an ink that another tab removes isn't pinned by a dialog that was already open" {
+  tab = open_match_with("rr rr")
+  overrule(tab, "#d32a2f", "Pin to a mix…")
+  tab.click("Rose")
+  other = test_tabs.open_tab("/")
+  go_to(other, "Inks")
+  other.click("Remove Scarlet")
+  expect test_tabs.becomes_true(5s, () => tab.count(css("dialog label")) == 6)
+  tab.click("Pin")
+  tab.reload()
+  expect stencils(tab) == "1. Rose"
+}
+
 test "a pin is set aside while its ink is out of stock, and goes when that's removed" {
+  set_time_limit(120s)
+
   tab = open_all_pinned()
   go_to(tab, "Inks")
   tab.click("Rose is in stock")

@@ -85,6 +85,7 @@ pub view Recipes(rungs: [Rung]) {
     empty="No colors yet."
     cards={false}
     class="recipes"
+    tabindex="-1"
   >
     view cell(recipe, field) {
       match field {
@@ -144,7 +145,7 @@ view Merged(into: Rgb) {
 }
 
 view ColorMenu(wanted: Rgb, can_merge: Bool, on.merge, on.pin) {
-  <menus.Menu class="ghost icon" aria-label="Overrule {hex(wanted)}" data-tip="Overrule the plan">
+  <menus.Menu id="overrule-{wanted}" class="ghost icon" aria-label="Overrule {hex(wanted)}" data-tip="Overrule the plan">
     view label() { <Icon name={icons.ellipsis}/> }
     <menus.MenuItem
       disabled={not can_merge}
