@@ -1,5 +1,5 @@
-import test_tabs { becomes_true, css, open_tab }
-import ./page_helpers { go_to, open_with, summaries }
+import test_tabs { BrowserTab, becomes_true, css, open_tab }
+import ./page_helpers { go_to, merge, open_match_with, open_with, overrule, pin, summaries }
 
 with test_tabs
 
@@ -85,4 +85,98 @@ test "a job that an older page kept in local storage still opens, until it's cha
   tab.click("Remove Fern")
   tab.reload()
   expect summaries(tab)[..2] == ["2 colors", "6 in stock"]
+}
+
+// Opens Match with a merge, a line color, and a pin that's set aside.
+fn open_overruled() -> BrowserTab {
+  tab = open_match_with("yyygyyrrynyy ".repeat(4))
+  tab.click(css(".ladder button:nth-child(3)"))
+  merge(tab, "#898fa3", "#1d2950")
+  overrule(tab, "#1d2950", "Make it the line color")
+  pin(tab, "#d32a2f", "Chalk + Sunflower + Sky + Rose")
+  tab
+}
+
+fn overrides_in(tab: BrowserTab) -> List<Text> {
+  go_to(tab, "Match")
+  tab.texts(css(".set-aside, .merged code, .badge"))
+}
+
+const all_three: List<Text> = [
+  "The pin of #d32a2f to Chalk + Sunflower + Sky + Rose is set aside, since it would take the pinned inks past the limit of 3.",
+  "Line color",
+  "#898fa3",
+  "Pin set aside",
+]
+
+// Each sheet's label and shapes.
+fn sheets_in(tab: BrowserTab) -> List<(Text, Text?)> {
+  go_to(tab, "Print")
+  labels = tab.texts(css(".sheets text:first-of-type"))
+  List.filled_by(
+    labels.size,
+    i => (labels[i], tab.attribute(css(".sheets svg:nth-child({i + 1}) .shapes"), "d")),
+  )
+}
+
+test "merges, the line color and pins outlast a reload, and are in a saved job" {
+  set_time_limit(120s)
+
+  tab = open_overruled()
+  sheets = sheets_in(tab)
+  expect sheets.size == 3
+  tab.reload()
+  expect overrides_in(tab).sorted() == all_three.sorted() and sheets_in(tab) == sheets
+
+  tab.click("Save job")
+  other = open_tab("/", browser: "other")
+  other.add_file("job.json", "application/json", tab.downloads()[0].body)
+  other.drop_files(css(".surface"), ["job.json"])
+  expect becomes_true(10s, () => summaries(other) == summaries(tab))
+  expect overrides_in(other).sorted() == all_three.sorted() and sheets_in(other) == sheets
+}
+
+test "replacing the design clears them, and one Undo brings them all back" {
+  set_time_limit(120s)
+
+  tab = open_overruled()
+  for way in ["a grid", "Blank paper", "Pears"] {
+    go_to(tab, "Design")
+    if way == "a grid" {
+      tab.paste(css(".surface"), "#898fa3 #1d2950 #d32a2f")
+    } else {
+      tab.click("New")
+      tab.click(way)
+    }
+
+    expect overrides_in(tab) == []
+    tab.click("Undo")
+    expect overrides_in(tab).sorted() == all_three.sorted() and summaries(tab)[0] == "4 colors"
+  }
+}
+
+// The page wrote this before a job could have overrides.
+const older_job = `{"design":"#fcd42b #898fa3 #1d2950!\n#fcd42b #898fa3 #1d2950","paper":16578798,"inks":[{"id":1,"name":"Chalk","color":16777215,"opacity":90,"is_in_stock":true},{"id":2,"name":"Sunflower","color":16767278,"opacity":15,"is_in_stock":true},{"id":3,"name":"Sky","color":5422056,"opacity":10,"is_in_stock":true},{"id":4,"name":"Rose","color":16741782,"opacity":10,"is_in_stock":true},{"id":5,"name":"Fern","color":3120731,"opacity":50,"is_in_stock":true},{"id":6,"name":"Scarlet","color":13904432,"opacity":70,"is_in_stock":true},{"id":7,"name":"Midnight","color":1911121,"opacity":90,"is_in_stock":true}],"settings":{"screen_limit":4,"tolerance":60,"finest":1,"overlap":1,"cell_size":2}}`
+
+test "an older job opens with no overrides, and has the stencils that it had" {
+  set_time_limit(120s)
+
+  tab = open_overruled()
+  if each("file", "browser") == "file" {
+    go_to(tab, "Design")
+    tab.add_file("job.json", "application/json", older_job)
+    tab.drop_files(css(".surface"), ["job.json"])
+  } else {
+    tab.store(:unsent, "job", older_job, is_heard: false)
+    tab.reload()
+  }
+
+  expect becomes_true(10s, () => summaries(tab)[0] == "3 colors")
+  expect overrides_in(tab) == []
+  expect sheets_in(tab) == [
+    ("Paper mask (not a screen)", "M56 14H58V16H56Z"),
+    ("Screen 1 of 3: Sunflower", "M52 14H54.5V18H52Z"),
+    ("Screen 2 of 3: Sky", "M54 14H56V16H54ZM54 16H56.5V18H54Z"),
+    ("Screen 3 of 3: Midnight", "M56 16H58V18H56Z"),
+  ]
 }
