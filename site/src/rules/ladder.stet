@@ -4,6 +4,7 @@ import ./choosing { ScreenLimit, most_screens }
 import ./color { Rgb }
 import ./grid { Grid }
 import ./job { Job }
+import ./matching { Match }
 import ./pinning
 import ./plan { Picture }
 import ./plate
@@ -39,13 +40,18 @@ fn rung_for(limit: ScreenLimit, take separation: Separation) -> Rung {
   Rung {
     limit,
     screens: plate.inks_used(cleaned).count_ones(),
-    missed: matches.filter((_, found) => found.is_unmatched()).keys(),
-    off_by_choice: matches.filter((_, found) => found.is_off_by_choice()).keys(),
+    missed: colors_where(matches, found => found.is_unmatched()),
+    off_by_choice: colors_where(matches, found => found.is_off_by_choice()),
     picture: Grid.new(matched.width, matched.height(), (x, y) => printable[matched.at(x, y)]),
   }
 }
 
-// The lowest limit above this one at which a color's pin returns, and leaves it beyond the tolerance.
+fn colors_where(matches: Map<Rgb, Match>, passes: fn(Match) -> Bool) -> List<Rgb> {
+  matches.filter_map((color, found) => if passes(found) { some(color) } else { none })
+}
+
+// The lowest limit above this one at which a color's pin returns, and leaves it beyond the
+// tolerance.
 pub fn limit_to_be_off_by_choice(ladder: [Rung], color: Rgb, above: ScreenLimit) -> ScreenLimit? {
   ladder.first_where(rung => rung.limit > above and rung.off_by_choice.has(color))?.limit
 }
