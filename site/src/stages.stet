@@ -24,7 +24,8 @@ pub fn summary(shown: Stage) -> Text {
   match shown {
     :design => design.swatches(studio.job.design).size.with_noun("color", "colors")
     :inks => "{studio.job.inks.count(ink => ink.is_in_stock)} in stock"
-    :matching if not studio.misses.is_empty() => "{studio.misses.size.with_noun("color", "colors")} unmatched"
+    :matching if not studio.misses.is_empty() =>
+      "{studio.misses.size.with_noun("color", "colors")} unmatched"
     :matching if not studio.off_by_choice.is_empty() => "{studio.off_by_choice.size} off by choice"
     :matching => "All matched"
     :detail => "{measures.cells_cleaned(studio.plan).with_noun("cell", "cells")} changed"

@@ -22,6 +22,7 @@ data Recipe {
   advice: Text = "",
   is_off_by_choice: Bool = false,
 }
+
 Recipe is fields.Fields
 
 fn recipe_for(found: Match, rungs: [Rung]) -> Recipe {
@@ -49,8 +50,7 @@ fn advice_for(wanted: Rgb, rungs: [Rung]) -> Text {
 
 // These are listed too, so that every choice can be taken back.
 fn unprinted(covered: Set<Rgb>) -> List<Recipe> {
-  covered
-    .union(studio.job.overrides.colors())
+  covered.union(studio.job.overrides.colors())
     .filter(wanted => not studio.plan.matches.has(wanted))
     .map(wanted => Recipe {
       code: hex(wanted),
@@ -64,9 +64,10 @@ pub view Recipes(rungs: [Rung]) {
   var merging: Rgb? = none
   var pinning: Rgb? = none
   live covered = Set.of(studio.plan.artwork.covered())
-  live recipes =
-    studio.plan.matches.values().sorted_by(it => (it.is_close, it.is_off_by_choice())).map(it => recipe_for(it, rungs))
-      + unprinted(@covered)
+  live recipes = studio.plan.matches.values()
+      .sorted_by(it => (it.is_close, it.is_off_by_choice()))
+      .map(it => recipe_for(it, rungs))
+    + unprinted(@covered)
   live columns = [
     data_table.column("code", "Wanted, printed", sortable: false),
     data_table.column("inks", "Printed with"),
@@ -76,7 +77,8 @@ pub view Recipes(rungs: [Rung]) {
   live table = data_table.table(@recipes, recipe => recipe.code, @columns)
 
   fn can_merge(wanted: Rgb) -> Bool {
-    (studio.plan.matches.has(wanted) or @covered.has(wanted)) and studio.plan.matches.size + @covered.size > 1
+    (studio.plan.matches.has(wanted) or @covered.has(wanted))
+      and studio.plan.matches.size + @covered.size > 1
   }
 
   <data_table.Table
@@ -101,10 +103,17 @@ pub view Recipes(rungs: [Rung]) {
           <span class="recipe">{recipe.inks}</span>
           <Badges wanted={recipe.wanted}/>
           if not recipe.advice.is_empty() { <small class="danger">{recipe.advice}</small> }
-          if recipe.is_off_by_choice { <small class="warning">"Beyond the tolerance, by your choice."</small> }
+          if recipe.is_off_by_choice {
+            <small class="warning">"Beyond the tolerance, by your choice."</small>
+          }
         }
         "difference" => if recipe.difference is some(apart) { "{percent(apart)}" }
-        else => <ColorMenu wanted={recipe.wanted} can_merge={can_merge(recipe.wanted)} on.merge={@merging = recipe.wanted} on.pin={@pinning = recipe.wanted}/>
+        else => <ColorMenu
+          wanted={recipe.wanted}
+          can_merge={can_merge(recipe.wanted)}
+          on.merge={@merging = recipe.wanted}
+          on.pin={@pinning = recipe.wanted}
+        />
       }
     }
   </data_table.Table>
@@ -145,22 +154,30 @@ view Merged(into: Rgb) {
 }
 
 view ColorMenu(wanted: Rgb, can_merge: Bool, on.merge, on.pin) {
-  <menus.Menu id="overrule-{wanted}" class="ghost icon" aria-label="Overrule {hex(wanted)}" data-tip="Overrule the plan">
+  <menus.Menu
+    id="overrule-{wanted}"
+    class="ghost icon"
+    aria-label="Overrule {hex(wanted)}"
+    data-tip="Overrule the plan"
+  >
     view label() { <Icon name={icons.ellipsis}/> }
-    <menus.MenuItem
-      disabled={not can_merge}
-      on.click={on.merge()}
-    >
+    <menus.MenuItem disabled={not can_merge} on.click={on.merge()}>
       "Merge into another color…"
     </menus.MenuItem>
     if studio.job.overrides.line == wanted {
-      <menus.MenuItem on.click={studio.change(job => job.overrides.unmark_line())}>"Stop using it as the line color"</menus.MenuItem>
+      <menus.MenuItem on.click={studio.change(job => job.overrides.unmark_line())}>
+        "Stop using it as the line color"
+      </menus.MenuItem>
     } else {
-      <menus.MenuItem on.click={studio.change(job => job.overrides.mark_line(wanted))}>"Make it the line color"</menus.MenuItem>
+      <menus.MenuItem on.click={studio.change(job => job.overrides.mark_line(wanted))}>
+        "Make it the line color"
+      </menus.MenuItem>
     }
     <menus.MenuItem on.click={on.pin()}>"Pin to a mix…"</menus.MenuItem>
     if studio.job.overrides.pins.has(wanted) {
-      <menus.MenuItem on.click={studio.change(job => job.overrides.unpin(wanted))}>"Unpin"</menus.MenuItem>
+      <menus.MenuItem on.click={studio.change(job => job.overrides.unpin(wanted))}>
+        "Unpin"
+      </menus.MenuItem>
     }
   </menus.Menu>
 }
