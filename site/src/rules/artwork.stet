@@ -12,8 +12,38 @@ pub type Artwork {
   pub readonly design: Design,
   pub readonly swatches: List<Swatch>,  // These are the colors of `design`.
 }
+  claim every row in @design.rows {
+    every cell in row {
+      if cell.wanted() is some(color) {
+        any swatch in @swatches { swatch.color == color }
+      }
+    }
+  }
+  claim every swatch in @swatches { design.wants(@design, swatch.color) }
+
+// Whether each painted cell counts as the color that it's merged into, and the line color is then
+// thickened. Neither step changes which cells are protected.
+pub spec fn Artwork.is_made_from(self, job: Job) -> Bool {
+  @merged.width == job.design.width
+    and @merged.height() == job.design.height()
+    and (every y in 0..job.design.height() {
+      every x in 0..job.design.width {
+        @merged.at(x, y).is_protected == job.design.at(x, y).is_protected
+          and @merged.at(x, y).paint == match job.design.at(x, y).paint {
+            some(paint) => some(job.overrides.merges.get(paint) else paint)
+            none => none
+          }
+      }
+    })
+    and thickening.only_adds_line(@merged, @design, job.overrides.line)
+    and if job.overrides.line is some(line) {
+      thickening.is_thick_where_there_is_room(@merged, @design, line, job.settings.finest)
+    }
+}
 
 pub fn Artwork.new(job: Job) -> Artwork {
+  claim result.is_made_from(job)
+
   merged = with_merges(job.design, job.overrides)
   thick = match job.overrides.line {
     some(line) => thickening.thicken(merged, line, job.settings.finest)

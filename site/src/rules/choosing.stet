@@ -105,6 +105,8 @@ pub fn Choices.best(self, limit: ScreenLimit) -> InkSet {
 
 // The nearest choice that would keep the rules for spending screens, if cleaning freed none of it.
 pub fn Choices.best_by_the_rules(self, limit: ScreenLimit, broad: Set<Rgb>) -> InkSet {
+  claim result.count_ones() <= limit and ink.is_within(@pinned, result)
+
   // One can always be reached, by dropping idle inks and adding any that matches another broad
   // color, since dropping an idle ink unmatches nothing.
   nearest = @cheapest(limit, set => @keeps_the_rules(set, limit, broad))

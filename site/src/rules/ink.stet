@@ -77,6 +77,10 @@ pub fn darkest(inks: InkSet) -> Int {
 pub fn members(inks: [Ink], set: InkSet) -> List<Ink> {
   claim result.size <= set.count_ones()
   claim every ink in result { inks.has(ink) }
+  claim every position in 0..16 {
+    if position < inks.size and has(set, position) { result.has(inks[position]) }
+  }
+
   claim if is_lightest_first(inks) { is_lightest_first(result) }
 
   var found = List<Ink>()
@@ -96,8 +100,24 @@ pub fn ids_of(inks: [Ink]) -> Mix { Set.of(inks.map(it => it.id)) }
 
 pub fn can_make(inks: [Ink], mix: Mix) -> Bool { mix.all(id => inks.any(it => it.id == id)) }
 
+// Whether a set of these inks has all those that are in the mix.
+pub spec fn has_all_of(set: InkSet, inks: [Ink], mix: Mix) -> Bool {
+  every position in 0..inks.size {
+    if mix.has(inks[position].id) { position < 16 and has(set, position) }
+  }
+}
+
+// Whether a set of these inks has those that are in the mix, and no other.
+pub spec fn is_just(set: InkSet, inks: [Ink], mix: Mix) -> Bool {
+  every position in 0..16 {
+    has(set, position) == (position < inks.size and mix.has(inks[position].id))
+  }
+}
+
 // Those of the inks that are in the mix.
 pub fn in_mix(inks: [Ink], mix: Mix) -> InkSet {
+  claim is_just(result, inks, mix)
+
   var found = no_ink
   for position, ink in inks {
     if mix.has(ink.id) { found |= only(position) }

@@ -26,9 +26,11 @@ pub fn rungs(job: Job) -> List<Rung> {
   var choices = thrift.choices_for(job, artwork.swatches, pins)
   var ladder = List<Rung>()
   for limit in 1..=most_screens {
+    invariant choices.pinned == pins.inks
+
     // Weighing the colors is slow, so it's only done again when other pins hold.
     before = replace(edit pins, pinning.take_pins(job, artwork.swatches, limit))
-    if pins.held != before.held { choices = thrift.choices_for(job, artwork.swatches, pins) }
+    if pins != before { choices = thrift.choices_for(job, artwork.swatches, pins) }
     ladder.push(rung_for(limit, thrift.choose(job, artwork, pins, choices, limit)))
   }
 

@@ -51,10 +51,29 @@ pub fn Overrides.merge(edit self, colors: Set<Rgb>, into: Rgb) {
   target = @counts_as(into)
   var merges = copy @merges
   for color, former in @merges {
+    invariant every other: Rgb {
+      merges.get(other)
+        == if @merges.get(other) is some(was) and colors.has(was) and not _rest.has(other) {
+          some(target)
+        } else {
+          @merges.get(other)
+        }
+    }
+
     if colors.has(former) { merges[color] = target }
   }
 
+  spec carried = merges
   for color in colors {
+    invariant every other: Rgb {
+      merges.get(other)
+        == if colors.has(other) and other != target and not _rest.has(other) {
+          some(target)
+        } else {
+          carried.get(other)
+        }
+    }
+
     if color != target { merges[color] = target }
   }
 

@@ -2,7 +2,7 @@
 import ./choosing { ScreenLimit }
 import ./color { Rgb }
 import ./design { Swatch }
-import ./ink { InkSet, Mix, no_ink }
+import ./ink { Ink, InkSet, Mix, no_ink }
 import ./job { Job }
 
 pub type Reason = out_of_stock | past_limit
@@ -14,8 +14,32 @@ pub data Pins {
   inks: InkSet,  // This says which of the inks in stock the held pins need.
 }
 
+// Whether each pin that holds has its inks' places, and none is set aside but for the reason given.
+pub spec fn Pins.are_taken_from(self, job: Job, limit: ScreenLimit) -> Bool {
+  stock = ink.in_stock(job.inks)
+  (every color, mix in @held {
+    job.overrides.pins.get(color) is some(pinned)
+      and identical(pinned, mix)
+      and ink.can_make(stock, mix)
+      and ink.has_all_of(@inks, stock, mix)
+  })
+    and every color, reason in @set_aside {
+      job.overrides.pins.get(color) is some(mix) and match reason {
+        :out_of_stock => not ink.can_make(stock, mix)
+        :past_limit => (@inks | ink.in_mix(stock, mix)).count_ones() > limit
+      }
+    }
+}
+
 // `swatches` are the colors to be printed.
 pub fn take_pins(job: Job, swatches: [Swatch], limit: ScreenLimit) -> Pins {
+  claim result.are_taken_from(job, limit) and result.inks.count_ones() <= limit
+  claim every swatch in swatches {
+    if job.overrides.pins.has(swatch.color) {
+      result.held.has(swatch.color) or result.set_aside.has(swatch.color)
+    }
+  }
+
   stock = ink.in_stock(job.inks)
   pinned = swatches.filter(it => job.overrides.pins.has(it.color))
   var held = Map<Rgb, Mix>(), set_aside = Map<Rgb, Reason>(), inks = no_ink
@@ -33,4 +57,17 @@ pub fn take_pins(job: Job, swatches: [Swatch], limit: ScreenLimit) -> Pins {
   }
 
   Pins { held, set_aside, inks }
+}
+
+// The recipe of each pin that holds, as a set of these inks.
+pub fn Pins.recipes(self, inks: [Ink]) -> Map<Rgb, InkSet> {
+  claim every color, _ in @held { result.has(color) }
+  claim every color, recipe in result {
+    @held.get(color) is some(mix) and ink.is_just(recipe, inks, mix)
+  }
+
+  var found = Map<Rgb, InkSet>()
+  for color, mix in @held { found[color] = ink.in_mix(inks, mix) }
+
+  found
 }

@@ -13,6 +13,7 @@ import ./overlap { cell_of, dots_per_cell, inks_at_dot, is_on_border }
 import ./pinning { Pins }
 import ./plate { Plate, uses }
 import ./separation { Separation }
+import ./thickening
 import ./thrift
 
 part plan_proof
@@ -33,6 +34,33 @@ pub type Plan {
 }
   // The plan never exceeds the screen limit.
   claim @inks.size <= @job.settings.screen_limit
+
+  // Matching and cleaning go by the design with its merges made and its line color thickened.
+  claim @artwork.is_made_from(@job)
+
+  // A pinned color is matched to exactly its mix, or else its pin is set aside, for a true reason.
+  claim @pins.are_taken_from(@job, @job.settings.screen_limit)
+  claim every color, found in @matches {
+    if found.is_pinned {
+      @job.overrides.pins.get(color) is some(mix)
+        and ink.can_make(@inks, mix)
+        and ink.is_just(found.recipe, @inks, mix)
+    } else {
+      not @job.overrides.pins.has(color) or @pins.set_aside.has(color)
+    }
+  }
+
+  // Every cell of the line color that has room is printed in that color's mix.
+  claim if @job.overrides.line is some(line) {
+    every y in 0..@job.design.height() {
+      every x in 0..@job.design.width {
+        if @artwork.merged.at(x, y).wanted() == line
+            and thickening.has_room(@artwork.merged, x, y, @job.settings.finest) {
+          @matches.get(line)?.recipe == @cleaned.at(x, y)
+        }
+      }
+    }
+  }
 
   // Every screen earns its place, and no broad color is unmatched while a free one would match it.
   claim thrift.every_screen_earns_its_place(@job, @printable, @matches, @cleaned)
@@ -131,6 +159,16 @@ pub fn Plan.new(take job: Job) -> Plan {
   Separation { choice, inks, printable, matches, matched, cleaned } =
     thrift.choose(job, artwork, pins, choices, settings.screen_limit)
   film = overlap.spread(cleaned, settings.overlap)
+  prove every _, mix in pins.held { ink.can_make(inks, mix) } by {
+    pinned_inks_are_chosen(ink.in_stock(job.inks), mix, pins.inks, choice, inks)
+  }
+
+  proof if job.overrides.line is some(line) and matches.get(line) is some(found) {
+    thick_lines_are_kept(
+      artwork.merged, artwork.design, line, found.recipe, matched, cleaned, settings.finest,
+    )
+  }
+
   proof only_chosen_inks_are_used(matched, cleaned, film, inks.size)
   Plan { job, artwork, pins, choice, inks, printable, matches, matched, cleaned, film }
 }

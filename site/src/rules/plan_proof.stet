@@ -23,3 +23,60 @@ proof fn only_chosen_inks_are_used(matched: Plate, cleaned: Plate, film: Plate, 
     if uses(film, position) { position < ink_count }
   }
 }
+
+// A pin's inks are in stock and have places, so they're among those that were chosen.
+proof fn pinned_inks_are_chosen(
+  stock: [Ink],
+  mix: ink.Mix,
+  needed: InkSet,
+  choice: InkSet,
+  inks: [Ink],
+) {
+  require ink.can_make(stock, mix) and ink.has_all_of(needed, stock, mix)
+  require ink.is_within(needed, choice)
+  require every position in 0..16 {
+    if position < stock.size and ink.has(choice, position) { inks.has(stock[position]) }
+  }
+
+  claim ink.can_make(inks, mix)
+}
+
+// A whole square of the line color is matched to one mix, and cleaning keeps any such square.
+proof fn thick_lines_are_kept(
+  merged: design.Design,
+  thick: design.Design,
+  line: Rgb,
+  recipe: InkSet,
+  matched: Plate,
+  cleaned: Plate,
+  size: cleaning.Finest,
+) {
+  require thickening.is_thick_where_there_is_room(merged, thick, line, size)
+  require matched.width == thick.width and matched.height() == thick.height()
+  require cleaned.width == thick.width and cleaned.height() == thick.height()
+  require every y in 0..thick.height() {
+    every x in 0..thick.width {
+      if thick.at(x, y).wanted() == line { matched.at(x, y) == recipe }
+    }
+  }
+
+  require plate.keeps_solid_squares(matched, cleaned, size)
+  claim every y in 0..merged.height() {
+    every x in 0..merged.width {
+      if merged.at(x, y).wanted() == line and thickening.has_room(merged, x, y, size) {
+        cleaned.has(x, y) and cleaned.at(x, y) == recipe
+      }
+    }
+  }
+
+  prove every top in -size..merged.height() {
+    every left in -size..merged.width {
+      if thickening.is_all(line, thick, left, top, size) {
+        plate.is_solid(cleaned, recipe, left, top, size)
+      }
+    }
+  } by {
+    prove thick.has(left, top) and plate.inks_at(matched, left, top) == recipe
+    prove plate.is_solid(matched, recipe, left, top, size)
+  }
+}

@@ -21,10 +21,14 @@ pub data Separation {
 // `artwork` and `pins` are those of the job, and `choice` has all of the pinned inks.
 pub fn separate(job: Job, artwork: Artwork, pins: Pins, choice: InkSet) -> Separation {
   claim result.choice == choice and result.inks.size <= choice.count_ones()
+  claim every color, found in result.matches {
+    found.is_pinned == pins.held.has(color)
+      and if pins.held.get(color) is some(mix) { ink.is_just(found.recipe, result.inks, mix) }
+  }
 
   inks = ink.members(ink.in_stock(job.inks), choice)
   printable = ink.overprints(job.paper, inks)
-  pinned = Map.of(pins.held.keys(), color => (color, ink.in_mix(inks, pins.held[color])))
+  pinned = pins.recipes(inks)
   matches =
     matching.match_colors(artwork.swatches, printable, job.settings.tolerance, pinned: pinned)
   matched = matching.separate(artwork.design, matches)

@@ -29,9 +29,11 @@ pub fn choose(
   choices: Choices,
   limit: ScreenLimit,
 ) -> Separation {
+  proved require choices.pinned == pins.inks
   claim separate(job, artwork, pins, result.choice) returns _
     and identical(result, separate(job, artwork, pins, result.choice))
   claim result.choice.count_ones() <= limit and keeps_the_rules(job, artwork, limit, result)
+  claim ink.is_within(pins.inks, result.choice)
 
   var tried = separate(job, artwork, pins, choices.best(limit))
   if keeps_the_rules(job, artwork, limit, tried) { return tried }
@@ -43,6 +45,7 @@ pub fn choose(
   loop {
     invariant separate(job, artwork, pins, tried.choice) returns _
       and identical(tried, separate(job, artwork, pins, tried.choice))
+    invariant revised.pinned == pins.inks
 
     choice = revised.best_by_the_rules(limit, broad)
     if choice != tried.choice { tried = separate(job, artwork, pins, choice) }
