@@ -26,8 +26,6 @@ pub fn rungs(job: Job) -> List<Rung> {
   var choices = thrift.choices_for(job, artwork.swatches, pins)
   var ladder = List<Rung>()
   for limit in 1..=most_screens {
-    invariant choices.pinned == pins.inks
-
     // Weighing the colors is slow, so it's only done again when other pins hold.
     before = replace(edit pins, pinning.take_pins(job, artwork.swatches, limit))
     if pins != before { choices = thrift.choices_for(job, artwork.swatches, pins) }

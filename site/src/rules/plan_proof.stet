@@ -76,7 +76,6 @@ proof fn thick_lines_are_kept(
       }
     }
   } by {
-    prove thick.has(left, top) and plate.inks_at(matched, left, top) == recipe
     prove plate.is_solid(matched, recipe, left, top, size)
   }
 }

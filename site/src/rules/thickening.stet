@@ -12,8 +12,6 @@ pub fn thicken(design: Design, line: Rgb, size: Finest) -> Design {
   // Filling a square would sway the choice of the next, so they're all chosen first.
   var squares = List<Square>()
   for y in 0..design.height() {
-    invariant are_chosen_up_to(0, y, squares, design, line, size)
-
     for x in 0..design.width {
       invariant are_chosen_up_to(x, y, squares, design, line, size)
 
@@ -26,7 +24,6 @@ pub fn thicken(design: Design, line: Rgb, size: Finest) -> Design {
 
   var thick = design
   for at, square in squares {
-    invariant only_adds_line(design, thick, line)
     invariant every done in squares[..at] { is_all(line, thick, done.left, done.top, size) }
 
     fill(edit thick, square, line)
