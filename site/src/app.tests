@@ -1,5 +1,5 @@
 import test_tabs { css, open_tab }
-import ./page_helpers { go_to, open_with }
+import ./page_helpers { go_to, merge, open_match_with, open_with, overrule, pin }
 
 with test_tabs
 
@@ -64,4 +64,14 @@ test "clicking and typing at random never breaks the page" {
   set_time_limit(120s)
 
   open_with("red teal gold\n! navy .").run_random_steps(60)
+}
+
+test "nor does it when colors are merged, thickened and pinned" {
+  set_time_limit(120s)
+
+  tab = open_match_with("yyrnyg ss!nkg")
+  merge(tab, "#898fa3", "#000000")
+  overrule(tab, "#1d2950", "Make it the line color")
+  pin(tab, "#d32a2f", "Sunflower + Rose")
+  tab.run_random_steps(60)
 }
