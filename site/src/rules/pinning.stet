@@ -31,9 +31,21 @@ pub spec fn Pins.are_taken_from(self, job: Job, limit: ScreenLimit) -> Bool {
     }
 }
 
+// Whether each of these inks in stock is in the pin of some color whose pin holds.
+pub spec fn are_all_pinned(inks: InkSet, held: Map<Rgb, Mix>, job: Job) -> Bool {
+  stock = ink.in_stock(job.inks)
+  every position in 0..16 {
+    if ink.has(inks, position) {
+      position < stock.size
+        and any color, mix in job.overrides.pins { held.has(color) and mix.has(stock[position].id) }
+    }
+  }
+}
+
 // `swatches` are the colors to be printed.
 pub fn take_pins(job: Job, swatches: [Swatch], limit: ScreenLimit) -> Pins {
   claim result.are_taken_from(job, limit) and result.inks.count_ones() <= limit
+  claim are_all_pinned(result.inks, result.held, job)
   claim every swatch in swatches {
     if job.overrides.pins.has(swatch.color) {
       result.held.has(swatch.color) or result.set_aside.has(swatch.color)
@@ -44,6 +56,9 @@ pub fn take_pins(job: Job, swatches: [Swatch], limit: ScreenLimit) -> Pins {
   pinned = swatches.filter(it => job.overrides.pins.has(it.color))
   var held = Map<Rgb, Mix>(), set_aside = Map<Rgb, Reason>(), inks = no_ink
   for swatch in pinned.sorted_by(it => (-it.cells, it.color)) {
+    invariant Pins { held, set_aside, inks }.are_taken_from(job, limit)
+    invariant are_all_pinned(inks, held, job)
+
     mix = job.overrides.pins[swatch.color]
     needed = inks | ink.in_mix(stock, mix)
     if not ink.can_make(stock, mix) {

@@ -40,6 +40,7 @@ pub type Plan {
 
   // A pinned color is matched to exactly its mix, or else its pin is set aside, for a true reason.
   claim @pins.are_taken_from(@job, @job.settings.screen_limit)
+  claim pinning.are_all_pinned(@pins.inks, @pins.held, @job)
   claim every color, found in @matches {
     if found.is_pinned {
       @job.overrides.pins.get(color) is some(mix)
