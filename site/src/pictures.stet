@@ -8,6 +8,7 @@ import ./rules/overlap { cell_of, dots_per_cell }
 import ./rules/plan { Picture, Plan }
 import ./rules/plate { Plate }
 import ./rules/press { Slip }
+import ./rules/varnish
 
 const hatch: Rgb = 0x8fb4d9
 const marker: Rgb = 0xe0005a
@@ -78,6 +79,11 @@ pub fn of_mask(design: Design, paper: Rgb) -> Picture {
   } else {
     paper
   })
+}
+
+pub fn of_varnish(plan: Plan) -> Picture {
+  coat = varnish.coat(plan.cleaned, plan.job.design)
+  spotlight(plan.picture(plan.cleaned), (x, y) => coat.at(x, y))
 }
 
 // Washes out all but the marked parts of a picture.

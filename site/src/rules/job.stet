@@ -19,6 +19,7 @@ pub data Settings {
   finest: Finest = 2,
   overlap: overlap.Width = 1,
   cell_size: CellSize = 2,
+  wants_varnish: Bool = false,
 }
 
 pub data Job {

@@ -10,8 +10,10 @@ import ./plan { Picture }
 import ./plate
 import ./separation { Separation }
 import ./thrift
+import ./varnish { Varnish }
 
-// `missed` has the unmatched colors, and `off_by_choice` the pinned ones beyond the tolerance.
+// `screens` counts the varnish's. `missed` has the unmatched colors, and `off_by_choice` the pinned
+// ones beyond the tolerance.
 pub data Rung {
   key limit: ScreenLimit,
   screens: Int,
@@ -29,17 +31,18 @@ pub fn rungs(job: Job) -> List<Rung> {
     // Weighing the colors is slow, so it's only done again when other pins hold.
     before = replace(edit pins, pinning.take_pins(job, artwork.swatches, limit))
     if pins != before { choices = thrift.choices_for(job, artwork.swatches, pins) }
-    ladder.push(rung_for(limit, thrift.choose(job, artwork, pins, choices, limit)))
+    (chosen, finish) = varnish.choose_with_inks(job, artwork, pins, choices, limit)
+    ladder.push(rung_for(limit, chosen, finish))
   }
 
   ladder
 }
 
-fn rung_for(limit: ScreenLimit, take separation: Separation) -> Rung {
+fn rung_for(limit: ScreenLimit, take separation: Separation, finish: Varnish) -> Rung {
   Separation { printable, matches, matched, cleaned, .. } = separation
   Rung {
     limit,
-    screens: plate.inks_used(cleaned).count_ones(),
+    screens: plate.inks_used(cleaned).count_ones() + finish.screens(),
     missed: colors_where(matches, found => found.is_unmatched()),
     off_by_choice: colors_where(matches, found => found.is_off_by_choice()),
     picture: Grid.new(matched.width, matched.height(), (x, y) => printable[matched.at(x, y)]),

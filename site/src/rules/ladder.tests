@@ -5,7 +5,7 @@ import ./job { Settings }
 import ./plan { Plan }
 import ./stencil
 
-fn stencils_of(planned: Plan) -> Int { stencil.sheets(planned).count(it => it.screen is not none) }
+fn stencils_of(planned: Plan) -> Int { stencil.sheets(planned).count(it => it.purpose != :mask) }
 
 test "each rung is what the plan would be at that limit" (limit: ScreenLimit) {
   given = job_of("yycg nnnr", settings: Settings { screen_limit: limit })

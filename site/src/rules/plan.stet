@@ -15,6 +15,7 @@ import ./plate { Plate, uses }
 import ./separation { Separation }
 import ./thickening
 import ./thrift
+import ./varnish { Varnish }
 
 part plan_proof
 
@@ -31,6 +32,7 @@ pub type Plan {
   pub readonly matched: Plate,
   pub readonly cleaned: Plate,
   pub readonly film: Plate,  // The stencils are made from this. It's in dots, and has the overlaps.
+  pub readonly varnish: Varnish,
 }
   // The plan never exceeds the screen limit.
   claim @inks.size <= @job.settings.screen_limit
@@ -65,8 +67,14 @@ pub type Plan {
 
   // Every screen earns its place, and no broad color is unmatched while a free one would match it.
   claim thrift.every_screen_earns_its_place(@job, @printable, @matches, @cleaned)
-  claim thrift.passed_over(@job, @artwork, @job.settings.screen_limit, @choice, @matches, @cleaned)
-    is none
+  claim thrift.passed_over(
+    @job,
+    @artwork,
+    @job.settings.screen_limit - @varnish.screens(),
+    @choice,
+    @matches,
+    @cleaned,
+  ) is none
 
   // Its inks are on the shelf and in stock, and a later one is never lighter than an earlier one.
   claim every chosen in @inks { @job.inks.has(chosen) and chosen.is_in_stock }
@@ -157,8 +165,8 @@ pub fn Plan.new(take job: Job) -> Plan {
   artwork = Artwork(job)
   pins = pinning.take_pins(job, artwork.swatches, settings.screen_limit)
   choices = thrift.choices_for(job, artwork.swatches, pins)
-  Separation { choice, inks, printable, matches, matched, cleaned } =
-    thrift.choose(job, artwork, pins, choices, settings.screen_limit)
+  (Separation { choice, inks, printable, matches, matched, cleaned }, finish) =
+    varnish.choose_with_inks(job, artwork, pins, choices, settings.screen_limit)
   film = overlap.spread(cleaned, settings.overlap)
   prove every _, mix in pins.held { ink.can_make(inks, mix) } by {
     pinned_inks_are_chosen(ink.in_stock(job.inks), mix, pins.inks, choice, inks)
@@ -171,7 +179,19 @@ pub fn Plan.new(take job: Job) -> Plan {
   }
 
   proof only_chosen_inks_are_used(matched, cleaned, film, inks.size)
-  Plan { job, artwork, pins, choice, inks, printable, matches, matched, cleaned, film }
+  Plan {
+    job,
+    artwork,
+    pins,
+    choice,
+    inks,
+    printable,
+    matches,
+    matched,
+    cleaned,
+    film,
+    varnish: finish,
+  }
 }
 
 // Whether a dot is in a protected cell.
@@ -219,7 +239,7 @@ pub spec fn Plan.is_printed_by(self, screens: [Screen]) -> Bool {
     }
 }
 
-// The screens to make. An ink that was only needed for details that were removed doesn't get one.
+// The inks' screens. An ink that was only needed for details that were removed doesn't get one.
 pub fn Plan.screens(self) -> List<Screen> {
   claim result.size <= @job.settings.screen_limit
   claim @is_printed_by(result)
@@ -240,6 +260,9 @@ pub fn Plan.screens(self) -> List<Screen> {
 
   screens
 }
+
+// How many screens there are to make, counting the varnish's.
+pub fn Plan.screen_count(self) -> Int { @screens().size + @varnish.screens() }
 
 // What one of this plan's plates looks like on paper.
 pub fn Plan.picture(self, plate: Plate) -> Picture {

@@ -5,7 +5,9 @@ import ./grid { Grid }
 import ./ink
 import ./job { CellSize }
 import ./measures { millimeters }
+import ./overlap { cell_of }
 import ./plan { Plan, Screen, is_protected }
+import ./varnish
 
 const margin = 14.0
 const label_height = 12.0
@@ -31,11 +33,13 @@ pub data Layout {
   dot: F64,
 }
 
-// `blocks` are the black parts of the design, and `marks` is an SVG path. The mask has no screen.
+pub type Purpose = mask | ink(Screen) | varnish
+
+// `blocks` are the black parts of the design, and `marks` is an SVG path.
 pub data Sheet {
   key file_name: Text,
   label: Text,
-  screen: Screen?,
+  purpose: Purpose,
   layout: Layout,
   blocks: List<Block>,
   marks: Text,
@@ -73,11 +77,11 @@ pub fn Layout.label_x(self) -> F64 { margin / 2.0 }
 
 pub fn Layout.label_y(self) -> F64 { @height - label_height / 2.0 }
 
-// The sheets in the order that they're used: the mask, if any paper is protected, and then a
-// stencil for each screen.
+// The sheets in the order that they're used: the mask, if any paper is protected, a stencil for
+// each ink, and then the varnish's.
 pub fn sheets(plan: Plan) -> List<Sheet> {
-  spec masks = result.count(made => made.screen is none)
-  spec printed = result.filter_map(made => made.screen)
+  spec masks = result.count(made => made.purpose is :mask)
+  spec printed = result.filter_map(made => made.inks_screen())
 
   // There are never more stencils than the limit, and there's just one for each ink on the film.
   claim result.size - masks <= plan.job.settings.screen_limit
@@ -86,18 +90,18 @@ pub fn sheets(plan: Plan) -> List<Sheet> {
   // There's one mask if there's protected paper and anything to print, and it comes first.
   claim masks == if has_protected_paper(plan) and printed.size > 0 { 1 } else { 0 }
   claim every i, made in result {
-    if made.screen is none { i == 0 }
+    if made.purpose is :mask { i == 0 }
   }
 
   claim every made in result {
-    made.is_cut_from(plan) and made.is_named_for_its_screen(printed.size)
+    made.is_cut_from(plan) and made.is_named_for_its_screen(result.size - masks)
   }
 
   // No stencil lets ink through onto protected paper.
   claim every made in result {
     every y in 0..plan.film.height() {
       every x in 0..plan.film.width {
-        if made.screen is not none and is_protected(plan.job, x, y) {
+        if made.purpose is not :mask and is_protected(plan.job, x, y) {
           not is_covered(made.blocks, x, y)
         }
       }
@@ -110,10 +114,16 @@ pub fn sheets(plan: Plan) -> List<Sheet> {
   }
 
   screens = plan.screens()
-  stencils = screens.map(screen => stencil(plan, screen, screens.size))
+  screen_count = plan.screen_count()
+  var stencils = screens.map(screen => stencil(plan, screen, screen_count))
+  if plan.varnish.is_printed() { stencils.push(varnish_stencil(plan, screen_count)) }
   has_mask =
     not screens.is_empty() and plan.job.design.rows.any(row => row.any(it => it.is_protected))
   if has_mask { [mask(plan)] + stencils } else { stencils }
+}
+
+pub spec fn Sheet.inks_screen(self) -> Screen? {
+  if @purpose is :ink(screen) { screen } else { none }
 }
 
 pub spec fn has_protected_paper(plan: Plan) -> Bool {
@@ -122,29 +132,43 @@ pub spec fn has_protected_paper(plan: Plan) -> Bool {
   }
 }
 
-// Whether a stencil is black just where the film has its ink, or the mask just where the paper is
-// protected.
+// Whether a stencil is black just where the film has its ink, the mask just where the paper is
+// protected, or the varnish's stencil just on and beside the ink, where it isn't protected.
 pub spec fn Sheet.is_cut_from(self, plan: Plan) -> Bool {
   (every block in @blocks { block.is_within(plan.film.width, plan.film.height()) })
     and every y in 0..plan.film.height() {
       every x in 0..plan.film.width {
-        is_covered(@blocks, x, y) == match @screen {
-          some(screen) => ink.has(plan.film.at(x, y), screen.position)
-          none => is_protected(plan.job, x, y)
+        is_covered(@blocks, x, y) == match @purpose {
+          :mask => is_protected(plan.job, x, y)
+          :ink(screen) => ink.has(plan.film.at(x, y), screen.position)
+          :varnish => is_on_or_beside_ink(plan, x, y) and not is_protected(plan.job, x, y)
         }
       }
     }
 }
 
+// Whether a dot's cell has ink after cleaning, or touches one that has by a side or a corner.
+pub spec fn is_on_or_beside_ink(plan: Plan, x: Int, y: Int) -> Bool {
+  any row in 0..plan.cleaned.height() {
+    any column in 0..plan.cleaned.width {
+      plan.cleaned.at(column, row) != ink.no_ink
+        and (column - x / 4).abs() <= 1
+        and (row - y / 4).abs() <= 1
+    }
+  }
+}
+
 // The label is all that tells the printer which ink to put through a stencil, and when.
 pub spec fn Sheet.is_named_for_its_screen(self, screen_count: Int) -> Bool {
-  if @screen is some(screen) {
-    @label == "Screen {screen.number} of {screen_count}: {screen.ink.title()}"
+  match @purpose {
+    :mask => true
+    :ink(screen) => @label == "Screen {screen.number} of {screen_count}: {screen.ink.title()}"
+    :varnish => @label == "Screen {screen_count} of {screen_count}: Varnish"
   }
 }
 
 fn stencil(plan: Plan, screen: Screen, screen_count: Int) -> Sheet {
-  claim result.screen == screen and result.is_cut_from(plan)
+  claim result.purpose == :ink(screen) and result.is_cut_from(plan)
 
   open = Grid.new(
     plan.film.width,
@@ -152,19 +176,28 @@ fn stencil(plan: Plan, screen: Screen, screen_count: Int) -> Sheet {
     (x, y) => ink.has(plan.film.at(x, y), screen.position),
   )
   label = "Screen {screen.number} of {screen_count}: {screen.ink.title()}"
-  sheet(plan, open, "screen-{screen.number}.svg", label, screen)
+  sheet(plan, open, "screen-{screen.number}.svg", label, :ink(screen))
+}
+
+// It's the last screen, so its number is their count.
+fn varnish_stencil(plan: Plan, number: Int) -> Sheet {
+  claim result.purpose is :varnish and result.is_cut_from(plan)
+
+  coat = varnish.coat(plan.cleaned, plan.job.design)
+  open = Grid.new(plan.film.width, plan.film.height(), (x, y) => coat.at(cell_of(x), cell_of(y)))
+  sheet(plan, open, "screen-{number}.svg", "Screen {number} of {number}: Varnish", :varnish)
 }
 
 fn mask(plan: Plan) -> Sheet {
-  claim result.screen is none and result.is_cut_from(plan)
+  claim result.purpose is :mask and result.is_cut_from(plan)
 
   covered = Grid.new(plan.film.width, plan.film.height(), (x, y) => is_protected(plan.job, x, y))
-  sheet(plan, covered, "paper-mask.svg", "Paper mask (not a screen)", none)
+  sheet(plan, covered, "paper-mask.svg", "Paper mask (not a screen)", :mask)
 }
 
-fn sheet(plan: Plan, black: Grid<Bool>, file_name: Str, label: Str, screen: Screen?) -> Sheet {
+fn sheet(plan: Plan, black: Grid<Bool>, file_name: Str, label: Str, purpose: Purpose) -> Sheet {
   layout = layout_of(plan)
-  Sheet { file_name, label, screen, layout, blocks: blocks.cover(black), marks: marks(layout) }
+  Sheet { file_name, label, purpose, layout, blocks: blocks.cover(black), marks: marks(layout) }
 }
 
 // The blocks as an SVG path.

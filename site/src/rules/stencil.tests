@@ -92,9 +92,16 @@ test "each stencil is open at just the dots that have its ink" (
   for made in sheets(planned) {
     shapes = made.shapes()
     wrong = planned.film.count((x, y) => {
-      is_black = match made.screen {
-        some(screen) => ink.has(planned.film.at(x, y), screen.position)
-        none => cells[3 * (y / 4) + x / 4].is_protected
+      is_masked = cells[3 * (y / 4) + x / 4].is_protected
+
+      // There are only two rows, so each touches the other.
+      is_black = match made.purpose {
+        :ink(screen) => ink.has(planned.film.at(x, y), screen.position)
+        :mask => is_masked
+        :varnish => not is_masked
+          and planned.cleaned.count((column, row) => {
+            planned.cleaned.at(column, row) != 0 and (column - x / 4).abs() <= 1
+          }) > 0
       }
 
       (across, down) =

@@ -324,3 +324,41 @@ test "each rung follows the pins that would hold at its limit" (seed: u32) {
     expect rung.off_by_choice == plan.off_by_choice().map(it => it.swatch.color)
   }
 }
+
+fn with_varnish(given: Job) -> Job {
+  Job { ..given, settings: Settings { ..given.settings, wants_varnish: true } }
+}
+
+// The plan whose inks go under the varnish, from plans that have none. It's none if the varnish
+// can't be printed.
+fn plan_under_varnish(given: Job) -> Plan? {
+  var unvarnished = copy given
+  if screens_of(given).size == given.settings.screen_limit {
+    unvarnished.settings.screen_limit = try ScreenLimit.of(given.settings.screen_limit - 1)
+  }
+
+  keeps_its_pins = plain_pins(unvarnished) == plain_pins(given)
+  if keeps_its_pins and not screens_of(unvarnished).is_empty() { Plan(unvarnished) } else { none }
+}
+
+test "varnish only changes the inks if they fill the limit, and then as a lower limit would" (
+  seed: u32,
+) {
+  given = each(drawn_job(seed), overruled_job(seed))
+  (plan, under) = (Plan(with_varnish(given)), plan_under_varnish(given))
+  expect plan.varnish.is_printed() == (under is not none)
+
+  expected = under else Plan(given)
+  expect plan.inks == expected.inks and plan.matches == expected.matches
+  expect plan.film == expected.film and plan.screen_count() <= given.settings.screen_limit
+}
+
+test "each rung allows for the varnish" (seed: u32) {
+  var given = with_varnish(overruled_job(seed))
+  for rung in ladder.rungs(copy given) {
+    given.settings.screen_limit = rung.limit
+    plan = Plan(given)
+    expect rung.picture == plan.picture(plan.matched) and rung.screens == plan.screen_count()
+    expect rung.missed == plan.misses().map(it => it.swatch.color)
+  }
+}

@@ -92,32 +92,42 @@ view SheetPicture(sheet: Sheet) {
 
 view Step(sheet: Sheet) {
   <li>
-    if sheet.screen is some(screen) {
-      <Canvas
-        picture={pictures.of_progress(studio.plan, screen.position)}
-        label="The print after screen {screen.number}"
-      />
-      <div>
-        <b class="ink"><Chip color={screen.ink.color}/>"{screen.number}. {screen.ink.title()}"</b>
-        <small>
-          if screen.number == studio.screens.size {
-            "This finishes the print."
-          } else {
-            "Print it, and let it dry."
-          }
-        </small>
-      </div>
-    } else {
-      <Canvas
-        picture={pictures.of_mask(studio.job.design, studio.job.paper)}
-        label="The masked paper"
-      />
-      <div>
-        <b>"Paper mask"</b>
-        <small>
-          "Cut out the black shapes, and tack them to the paper. Then no slip can ink them."
-        </small>
-      </div>
+    match sheet.purpose {
+      :ink(screen) => {
+        <Canvas
+          picture={pictures.of_progress(studio.plan, screen.position)}
+          label="The print after screen {screen.number}"
+        />
+        <div>
+          <b class="ink"><Chip color={screen.ink.color}/>"{screen.number}. {screen.ink.title()}"</b>
+          <small>
+            if screen.number == studio.plan.screen_count() {
+              "This finishes the print."
+            } else {
+              "Print it, and let it dry."
+            }
+          </small>
+        </div>
+      }
+      :varnish => {
+        <Canvas picture={pictures.of_varnish(studio.plan)} label="Where the varnish goes"/>
+        <div>
+          <b>"{studio.plan.screen_count()}. Varnish"</b>
+          <small>"This finishes the print."</small>
+        </div>
+      }
+      :mask => {
+        <Canvas
+          picture={pictures.of_mask(studio.job.design, studio.job.paper)}
+          label="The masked paper"
+        />
+        <div>
+          <b>"Paper mask"</b>
+          <small>
+            "Cut out the black shapes, and tack them to the paper. Then no slip can ink them."
+          </small>
+        </div>
+      }
     }
     <button
       class="ghost icon"
