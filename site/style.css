@@ -157,6 +157,8 @@ input[type=color] { flex: none; width: 2.75rem; height: 2.1rem; min-height: 0; p
 
 /* Stencils */
 
+.varnish label { font-size: .9rem; font-weight: 600 }
+.varnish .hint { margin: .3rem 0 0 }
 .steps { display: grid; gap: .6rem; padding: 0; list-style: none }
 .steps li { display: grid; grid-template-columns: 4.25rem 1fr auto; align-items: center; gap: .8rem; margin: 0 }
 .steps canvas { aspect-ratio: 1; object-fit: contain; image-rendering: auto; filter: drop-shadow(0 0 1px #0007) }

@@ -2,7 +2,7 @@
 import ./rules/color { Rgb }
 import ./rules/design { Design }
 import ./rules/grid { Grid }
-import ./rules/ink { Position }
+import ./rules/ink { Ink, Position }
 import ./rules/measures
 import ./rules/overlap { cell_of, dots_per_cell }
 import ./rules/plan { Picture, Plan }
@@ -13,6 +13,7 @@ import ./rules/varnish
 const hatch: Rgb = 0x8fb4d9
 const marker: Rgb = 0xe0005a
 const second_marker: Rgb = 0x0057d9
+const veil = Ink { id: 0, name: "Veil", color: hatch, opacity: 70 }
 
 // The design as it was painted, with hatching over protected paper.
 pub fn of_design(design: Design, paper: Rgb) -> Picture {
@@ -81,9 +82,12 @@ pub fn of_mask(design: Design, paper: Rgb) -> Picture {
   })
 }
 
+// The print, with a blue veil standing in for its clear varnish.
 pub fn of_varnish(plan: Plan) -> Picture {
-  coat = varnish.coat(plan.cleaned, plan.job.design)
-  spotlight(plan.picture(plan.cleaned), (x, y) => coat.at(x, y))
+  (print, coat) = (plan.picture(plan.cleaned), varnish.coat(plan.cleaned, plan.job.design))
+  Grid.new(print.width, print.height(), (x, y) => {
+    if coat.at(x, y) { veil.over(print.at(x, y)) } else { print.at(x, y) }
+  })
 }
 
 // Washes out all but the marked parts of a picture.

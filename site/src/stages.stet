@@ -32,6 +32,6 @@ pub fn summary(shown: Stage) -> Text {
     :overlap => measures.length(studio.job.settings.overlap, studio.job.settings.cell_size)
     :slip if trial.slipped == 0 => "In line"
     :slip => "{trial.slipped} slipped"
-    :print => studio.screens.size.with_noun("screen", "screens")
+    :print => studio.screen_count.with_noun("screen", "screens")
   }
 }

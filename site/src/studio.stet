@@ -22,6 +22,7 @@ live saved = storage.slot(
 pub var job = saved_job()
 pub live plan = Plan(@job)
 pub live screens = @plan.screens()
+pub live screen_count = @plan.screen_count()
 pub live misses = @plan.misses()
 pub live off_by_choice = @plan.off_by_choice()
 

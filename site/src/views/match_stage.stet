@@ -8,6 +8,7 @@ import ./canvas { Canvas }
 import ./parts { PictureChoice, Slider, Workbench, ZoomablePrint }
 import ./pins { PinsSetAside }
 import ./recipes { Recipes }
+import ./varnishing { VarnishNotice }
 
 type Shown = print | design | misses
 
@@ -54,6 +55,7 @@ pub view MatchStage() {
       />
     </Slider>
     <Verdict/>
+    <VarnishNotice/>
     <PinsSetAside/>
     <Recipes rungs={@rungs}/>
   </Workbench>
@@ -98,7 +100,8 @@ view RungButton(rung: Rung) {
 
 view Verdict() {
   colors = studio.plan.matches.size.with_noun("color", "colors")
-  screens = studio.screens.size.with_noun("screen", "screens")
+  screens = studio.screen_count.with_noun("screen", "screens")
+    + if studio.plan.varnish.is_printed() { ", counting the varnish" } else { "" }
   by_choice = studio.off_by_choice.size
   is_all_matched = studio.misses.is_empty() and by_choice == 0
 

@@ -6,6 +6,7 @@ import ../studio
 import ./canvas { Canvas }
 import ./parts { Chip, Slider, Workbench }
 import ./pins { PinsSetAside }
+import ./varnishing { VarnishNotice, VarnishSwitch }
 
 pub view PrintStage() {
   live sheets = stencil.sheets(studio.plan)
@@ -26,6 +27,8 @@ pub view PrintStage() {
       }
     }
     <PrintSize/>
+    <VarnishSwitch/>
+    <VarnishNotice/>
     if not studio.misses.is_empty() {
       <p class="alert warning">
         "{studio.misses.size.with_noun("color", "colors")} won't print as painted. The Match stage has the details."
@@ -101,7 +104,7 @@ view Step(sheet: Sheet) {
         <div>
           <b class="ink"><Chip color={screen.ink.color}/>"{screen.number}. {screen.ink.title()}"</b>
           <small>
-            if screen.number == studio.plan.screen_count() {
+            if screen.number == studio.screen_count {
               "This finishes the print."
             } else {
               "Print it, and let it dry."
@@ -112,7 +115,7 @@ view Step(sheet: Sheet) {
       :varnish => {
         <Canvas picture={pictures.of_varnish(studio.plan)} label="Where the varnish goes"/>
         <div>
-          <b>"{studio.plan.screen_count()}. Varnish"</b>
+          <b>"{studio.screen_count}. Varnish"</b>
           <small>"This finishes the print."</small>
         </div>
       }
