@@ -180,3 +180,90 @@ test "an older job opens with no overrides, and has the stencils that it had" {
     ("Screen 3 of 3: Midnight", "M56 16H58V18H56Z"),
   ]
 }
+
+// Opens Print with yellow beside navy in cells of 2 mm, and switches the varnish on.
+fn open_varnished() -> BrowserTab {
+  tab = open_match_with("yynn.... ".repeat(4))
+  go_to(tab, "Print")
+  tab.type("Size", "2")
+  tab.click("Varnish")
+  tab
+}
+
+const varnished_sheets: List<(Text, Text?)> = [
+  ("Screen 1 of 3: Sunflower", "M47 14H51.5V22H47Z"),
+  ("Screen 2 of 3: Midnight", "M51 14H55V22H51Z"),
+  ("Screen 3 of 3: Varnish", "M47 14H57V22H47Z"),
+]
+
+const unvarnished_sheets: List<(Text, Text?)> = [
+  ("Screen 1 of 2: Sunflower", "M47 14H51.5V22H47Z"),
+  ("Screen 2 of 2: Midnight", "M51 14H55V22H51Z"),
+]
+
+test "each switch of the varnish is one step of Undo" {
+  set_time_limit(120s)
+
+  tab = open_varnished()
+  tab.click("Undo")
+  expect not tab.is_checked("Varnish") and sheets_in(tab) == unvarnished_sheets
+  tab.click("Redo")
+  expect tab.is_checked("Varnish") and sheets_in(tab) == varnished_sheets
+
+  for _ in 0..2 { tab.click("Varnish") }
+  tab.click("Undo")
+  expect not tab.is_checked("Varnish")
+}
+
+test "the varnish outlasts a reload, and is in a saved job" {
+  set_time_limit(120s)
+
+  tab = open_varnished()
+  tab.reload()
+  expect sheets_in(tab) == varnished_sheets and tab.is_checked("Varnish")
+
+  tab.click("Save job")
+  other = open_tab("/", browser: "other")
+  other.add_file("job.json", "application/json", tab.downloads()[0].body)
+  other.drop_files(css(".surface"), ["job.json"])
+  expect becomes_true(10s, () => summaries(other) == summaries(tab))
+  expect sheets_in(other) == varnished_sheets and other.is_checked("Varnish")
+}
+
+test "replacing the design leaves the varnish on" {
+  set_time_limit(120s)
+
+  tab = open_varnished()
+  for (way, screens) in [("a grid", 2), ("Blank paper", 0), ("Pears", 4)] {
+    go_to(tab, "Design")
+    if way == "a grid" {
+      tab.paste(css(".surface"), "#fcd42b #fcd42b")
+    } else {
+      tab.click("New")
+      tab.click(way)
+    }
+
+    go_to(tab, "Print")
+    expect tab.is_checked("Varnish") and summaries(tab)[6] == "{screens} screens"
+  }
+}
+
+// The page wrote this before it had varnish.
+const job_before_varnish = `{"design":"#fcd42b #fcd42b #1d2950 #1d2950 . . . .\n#fcd42b #fcd42b #1d2950 #1d2950 . . . .\n#fcd42b #fcd42b #1d2950 #1d2950 . . . .\n#fcd42b #fcd42b #1d2950 #1d2950 . . . .","paper":16578798,"inks":[{"id":1,"name":"Chalk","color":16777215,"opacity":90,"is_in_stock":true},{"id":2,"name":"Sunflower","color":16767278,"opacity":15,"is_in_stock":true},{"id":3,"name":"Sky","color":5422056,"opacity":10,"is_in_stock":true},{"id":4,"name":"Rose","color":16741782,"opacity":10,"is_in_stock":true},{"id":5,"name":"Fern","color":3120731,"opacity":50,"is_in_stock":true},{"id":6,"name":"Scarlet","color":13904432,"opacity":70,"is_in_stock":true},{"id":7,"name":"Midnight","color":1911121,"opacity":90,"is_in_stock":true}],"settings":{"screen_limit":4,"tolerance":60,"finest":2,"overlap":1,"cell_size":2},"overrides":{"merges":[],"pins":[]}}`
+
+test "an older job opens with the varnish off, though it was on, and has the sheets that it had" {
+  set_time_limit(120s)
+
+  tab = open_varnished()
+  if each("file", "browser") == "file" {
+    go_to(tab, "Design")
+    tab.add_file("job.json", "application/json", job_before_varnish)
+    tab.drop_files(css(".surface"), ["job.json"])
+  } else {
+    tab.store(:unsent, "job", job_before_varnish, is_heard: false)
+    tab.reload()
+  }
+
+  expect becomes_true(10s, () => summaries(tab)[6] == "2 screens")
+  expect sheets_in(tab) == unvarnished_sheets and not tab.is_checked("Varnish")
+}
