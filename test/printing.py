@@ -15,11 +15,13 @@ PAPERS_IN_INCHES = {"A4": (210 / 25.4, 297 / 25.4), "Letter": (8.5, 11)}
 # This is 3 × 2 cells of 8 mm, so each sheet is 110 × 56 mm, and four would fit on a page.
 SMALL_GRID = "y = #fcd42b\nn = #1d2950\nyn.\n!nn"
 
-# A character for each dot of 2 mm. The yellow spreads a dot under the darker ink.
+# A character for each dot of 2 mm. The yellow spreads a dot under the darker ink. The varnish's
+# rim takes in the bare cell, but not the protected one.
 SMALL_SHEETS = {
     "paper-mask.svg": ["............"] * 4 + ["####........"] * 4,
     "screen-1.svg": ["#####......."] * 4 + ["....#......."] + ["............"] * 3,
     "screen-2.svg": ["....####...."] * 4 + ["....########"] * 4,
+    "screen-3.svg": ["############"] * 4 + ["....########"] * 4,
 }
 SMALL_SIZE, SMALL_CORNER = (110, 56), (43, 14)
 SMALL_MARKS = [(36, 7), (74, 7), (36, 37), (74, 37), (23, 7)]
@@ -58,6 +60,11 @@ def show_sheets_for(tab, grid):
     tab.use_grid(grid)
     tab.click("[role=tab]", "Print")
     tab.wait_for(".sheets svg")
+
+
+def switch_varnish(tab, sheets):
+    tab.click("label", "Varnish")
+    tab.wait_for(f".sheets svg:nth-child({sheets}):last-child")
 
 
 def check_small_sheet(viewer, name, kind, image):
@@ -104,7 +111,7 @@ def check_printed_sheets(tab, viewer):
 
 def check_print_button(tab):
     tab.call("() => { window.print = () => document.body.classList.add('was-printed') }")
-    tab.click("button", "Print 3 sheets")
+    tab.click("button", "Print 4 sheets")
     tab.wait_for(".was-printed")
 
 
@@ -122,12 +129,16 @@ def main():
             browser.send("Browser.setDownloadBehavior", behavior="allow", downloadPath=scratch)
             viewer, tab = Tab(browser, "about:blank"), Tab(browser, serve_site())
             show_sheets_for(tab, SMALL_GRID)
+            check_page_count(tab, 3)
+            switch_varnish(tab, sheets=4)
             check_downloads(tab, viewer, pathlib.Path(scratch))
             check_print_button(tab)
-            check_page_count(tab, 3)
+            check_page_count(tab, 4)
             check_printed_sheets(tab, viewer)
             show_sheets_for(tab, LARGEST_GRID)
             tab.wait_for(".sheets svg[width='190mm'][height='259mm']")
+            check_page_count(tab, 4)
+            switch_varnish(tab, sheets=3)
             check_page_count(tab, 3)
 
 
