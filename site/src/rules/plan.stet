@@ -37,6 +37,9 @@ pub type Plan {
   // The plan never exceeds the screen limit.
   claim @inks.size <= @job.settings.screen_limit
 
+  // Nor does it with the varnish, which is printed or set aside if it's wanted and there's any ink.
+  claim @varnish.is_right_for(@job, @pins, @cleaned, @job.settings.screen_limit)
+
   // Matching and cleaning go by the design with its merges made and its line color thickened.
   claim @artwork.is_made_from(@job)
 
@@ -70,7 +73,7 @@ pub type Plan {
   claim thrift.passed_over(
     @job,
     @artwork,
-    @job.settings.screen_limit - @varnish.screens(),
+    @varnish.screens_for_inks(@job.settings.screen_limit),
     @choice,
     @matches,
     @cleaned,
@@ -165,8 +168,16 @@ pub fn Plan.new(take job: Job) -> Plan {
   artwork = Artwork(job)
   pins = pinning.take_pins(job, artwork.swatches, settings.screen_limit)
   choices = thrift.choices_for(job, artwork.swatches, pins)
-  (Separation { choice, inks, printable, matches, matched, cleaned }, finish) =
-    varnish.choose_with_inks(job, artwork, pins, choices, settings.screen_limit)
+  (chosen, finish) = varnish.choose_with_inks(job, artwork, pins, choices, settings.screen_limit)
+  prove separation.separate(job, artwork, pins, chosen.choice) returns _
+  prove identical(chosen, separation.separate(job, artwork, pins, chosen.choice))
+  Separation { choice, inks, printable, matches, matched, cleaned } = take chosen
+  prove every y in 0..job.design.height() {
+    every x in 0..job.design.width {
+      if job.design.at(x, y).is_protected { cleaned.has(x, y) and cleaned.at(x, y) == no_ink }
+    }
+  }
+
   film = overlap.spread(cleaned, settings.overlap)
   prove every _, mix in pins.held { ink.can_make(inks, mix) } by {
     pinned_inks_are_chosen(ink.in_stock(job.inks), mix, pins.inks, choice, inks)
@@ -178,7 +189,6 @@ pub fn Plan.new(take job: Job) -> Plan {
     )
   }
 
-  proof only_chosen_inks_are_used(matched, cleaned, film, inks.size)
   Plan {
     job,
     artwork,
@@ -241,13 +251,16 @@ pub spec fn Plan.is_printed_by(self, screens: [Screen]) -> Bool {
 
 // The inks' screens. An ink that was only needed for details that were removed doesn't get one.
 pub fn Plan.screens(self) -> List<Screen> {
-  claim result.size <= @job.settings.screen_limit
+  claim result.size + @varnish.screens() <= @job.settings.screen_limit
+  claim (@varnish is :absent) == (not @job.settings.wants_varnish or result.is_empty())
+  claim if @varnish is :set_aside(_) { result.size == @job.settings.screen_limit }
   claim @is_printed_by(result)
 
   proof film_has_the_cleaned_inks(self)
   used = plate.inks_used(@cleaned)
   var screens = List<Screen>()
   for position, chosen in @inks {
+    invariant screens.size + (Int(used) >> position).count_ones() == used.count_ones()
     invariant every screen in screens { screen.position < position }
     invariant every done in 0..position {
       uses(@cleaned, done) == any screen in screens { screen.position == done }

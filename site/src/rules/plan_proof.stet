@@ -11,19 +11,6 @@ proof fn film_has_the_cleaned_inks(plan: Plan) {
   }
 }
 
-// A recipe is an index into the mixes of the chosen inks, so it has no higher bit.
-proof fn only_chosen_inks_are_used(matched: Plate, cleaned: Plate, film: Plate, ink_count: Int) {
-  require plate.adds_no_ink(matched, cleaned) and plate.adds_no_ink(cleaned, film)
-  require 0 <= ink_count <= 16
-  require every y in 0..matched.height() {
-    every x in 0..matched.width { matched.at(x, y) < 1 << ink_count }
-  }
-
-  claim every position in 0..16 {
-    if uses(film, position) { position < ink_count }
-  }
-}
-
 // A pin's inks are in stock and have places, so they're among those that were chosen.
 proof fn pinned_inks_are_chosen(
   stock: [Ink],

@@ -9,6 +9,8 @@ import ./overlap { cell_of }
 import ./plan { Plan, Screen, is_protected }
 import ./varnish
 
+part stencil_proof
+
 const margin = 14.0
 const label_height = 12.0
 const narrowest_sheet = 110.0
@@ -81,6 +83,7 @@ pub fn Layout.label_y(self) -> F64 { @height - label_height / 2.0 }
 // each ink, and then the varnish's.
 pub fn sheets(plan: Plan) -> List<Sheet> {
   spec masks = result.count(made => made.purpose is :mask)
+  spec coats = result.count(made => made.purpose is :varnish)
   spec printed = result.filter_map(made => made.inks_screen())
 
   // There are never more stencils than the limit, and there's just one for each ink on the film.
@@ -92,6 +95,16 @@ pub fn sheets(plan: Plan) -> List<Sheet> {
   claim every i, made in result {
     if made.purpose is :mask { i == 0 }
   }
+
+  // There's one for the varnish if the plan has it, and it comes last. That takes a job that wants
+  // it, and some ink to cover. It's only left out of such a job if the inks fill the limit.
+  claim coats == plan.varnish.screens()
+  claim every i, made in result {
+    if made.purpose is :varnish { i == result.size - 1 }
+  }
+
+  claim (coats == 1)
+    == (plan.job.settings.wants_varnish and 0 < printed.size < plan.job.settings.screen_limit)
 
   claim every made in result {
     made.is_cut_from(plan) and made.is_named_for_its_screen(result.size - masks)
@@ -108,22 +121,63 @@ pub fn sheets(plan: Plan) -> List<Sheet> {
     }
   }
 
+  // The varnish covers every place that another stencil inks.
+  claim every coat in result {
+    every made in result {
+      if coat.purpose is :varnish and made.purpose is :ink(_) { coat.covers(made) }
+    }
+  } by {
+    varnish_covers_the_ink(plan, coat, made)
+  }
+
   // The design and the marks are in the same place on every sheet.
   claim every made in result {
     identical(made.layout, result[0].layout) and made.marks == result[0].marks
   }
 
-  screens = plan.screens()
-  screen_count = plan.screen_count()
-  var stencils = screens.map(screen => stencil(plan, screen, screen_count))
-  if plan.varnish.is_printed() { stencils.push(varnish_stencil(plan, screen_count)) }
+  screened = stencils(plan)
   has_mask =
-    not screens.is_empty() and plan.job.design.rows.any(row => row.any(it => it.is_protected))
-  if has_mask { [mask(plan)] + stencils } else { stencils }
+    not screened.is_empty() and plan.job.design.rows.any(row => row.any(it => it.is_protected))
+  if has_mask { [mask(plan)] + screened } else { screened }
+}
+
+fn stencils(plan: Plan) -> List<Sheet> {
+  spec printed = result.filter_map(made => made.inks_screen())
+  claim plan.is_printed_by(printed) and result.size == printed.size + plan.varnish.screens()
+  claim result.size <= plan.job.settings.screen_limit
+  claim (plan.varnish is :absent) == (not plan.job.settings.wants_varnish or printed.is_empty())
+  claim if plan.varnish is :set_aside(_) { printed.size == plan.job.settings.screen_limit }
+  claim result.count(made => made.purpose is :varnish) == plan.varnish.screens()
+  claim result.count(made => made.purpose is :mask) == 0
+  claim every i, made in result {
+    made.purpose is not :mask and if made.purpose is :varnish { i == result.size - 1 }
+  }
+
+  claim every made in result {
+    made.is_cut_from(plan) and made.is_named_for_its_screen(result.size)
+  }
+
+  claim every made in result {
+    identical(made.layout, layout_of(plan)) and made.marks == marks(layout_of(plan))
+  }
+
+  screens = plan.screens()
+  screen_count = screens.size + plan.varnish.screens()
+  inked = screens.map(screen => stencil(plan, screen, screen_count))
+  prove inked.filter_map(made => made.inks_screen()) == screens
+  if plan.varnish.is_printed() { inked + [varnish_stencil(plan, screen_count)] } else { inked }
 }
 
 pub spec fn Sheet.inks_screen(self) -> Screen? {
   if @purpose is :ink(screen) { screen } else { none }
+}
+
+pub spec fn Sheet.covers(self, other: Sheet) -> Bool {
+  every y: Int {
+    every x: Int {
+      if is_covered(other.blocks, x, y) { is_covered(@blocks, x, y) }
+    }
+  }
 }
 
 pub spec fn has_protected_paper(plan: Plan) -> Bool {
@@ -141,21 +195,11 @@ pub spec fn Sheet.is_cut_from(self, plan: Plan) -> Bool {
         is_covered(@blocks, x, y) == match @purpose {
           :mask => is_protected(plan.job, x, y)
           :ink(screen) => ink.has(plan.film.at(x, y), screen.position)
-          :varnish => is_on_or_beside_ink(plan, x, y) and not is_protected(plan.job, x, y)
+          :varnish => varnish.is_on_or_beside_ink(plan.cleaned, x / 4, y / 4)
+            and not is_protected(plan.job, x, y)
         }
       }
     }
-}
-
-// Whether a dot's cell has ink after cleaning, or touches one that has by a side or a corner.
-pub spec fn is_on_or_beside_ink(plan: Plan, x: Int, y: Int) -> Bool {
-  any row in 0..plan.cleaned.height() {
-    any column in 0..plan.cleaned.width {
-      plan.cleaned.at(column, row) != ink.no_ink
-        and (column - x / 4).abs() <= 1
-        and (row - y / 4).abs() <= 1
-    }
-  }
 }
 
 // The label is all that tells the printer which ink to put through a stencil, and when.
@@ -182,6 +226,8 @@ fn stencil(plan: Plan, screen: Screen, screen_count: Int) -> Sheet {
 // It's the last screen, so its number is their count.
 fn varnish_stencil(plan: Plan, number: Int) -> Sheet {
   claim result.purpose is :varnish and result.is_cut_from(plan)
+  claim result.is_named_for_its_screen(number)
+  claim identical(result.layout, layout_of(plan)) and result.marks == marks(layout_of(plan))
 
   coat = varnish.coat(plan.cleaned, plan.job.design)
   open = Grid.new(plan.film.width, plan.film.height(), (x, y) => coat.at(cell_of(x), cell_of(y)))

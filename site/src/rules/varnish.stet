@@ -7,7 +7,7 @@ import ./ink { no_ink }
 import ./job { Job }
 import ./pinning { Pins }
 import ./plate { Plate, inks_at, inks_used }
-import ./separation { Separation }
+import ./separation { Separation, separate }
 import ./thrift
 
 // Why the inks can't spare a screen.
@@ -22,6 +22,31 @@ pub fn Varnish.screens(self) -> Int {
   if @is_printed() { 1 } else { 0 }
 }
 
+// The limit that the inks were chosen for.
+pub spec fn Varnish.screens_for_inks(self, limit: ScreenLimit) -> ScreenLimit {
+  if self is :on_an_inks_screen and limit > 1 { limit - 1 } else { limit }
+}
+
+// Whether it fits in the limit beside the inks, and is only left out for the reason given.
+pub spec fn Varnish.is_right_for(
+  self,
+  job: Job,
+  pins: Pins,
+  cleaned: Plate,
+  limit: ScreenLimit,
+) -> Bool {
+  screens = inks_used(cleaned).count_ones()
+  screens + @screens() <= limit
+    and (self is :absent) == (not job.settings.wants_varnish or screens == 0)
+    and if self is :set_aside(obstacle) {
+      screens == limit and match obstacle {
+        :limit_of_one => limit == 1
+        :pins_fill_the_limit => pins.inks.count_ones() == limit
+        :nothing_would_print => limit > 1
+      }
+    }
+}
+
 // Chooses the inks, and only makes room for the varnish if they would leave it none. `artwork`,
 // `pins` and `choices` are those of the job at this limit.
 pub fn choose_with_inks(
@@ -32,6 +57,26 @@ pub fn choose_with_inks(
   limit: ScreenLimit,
 ) -> (Separation, Varnish) {
   proved require choices.pinned == pins.inks
+  spec chosen = result.0
+  spec finish = result.1
+  claim finish.is_right_for(job, pins, chosen.cleaned, limit)
+
+  claim separate(job, artwork, pins, chosen.choice) returns _
+    and identical(chosen, separate(job, artwork, pins, chosen.choice))
+
+  // The inks are those of a job with no varnish, unless they would fill the limit.
+  claim thrift.choose(job, artwork, pins, choices, finish.screens_for_inks(limit)) returns _
+    and identical(
+      chosen,
+      thrift.choose(job, artwork, pins, choices, finish.screens_for_inks(limit)),
+    )
+  claim if finish is :on_an_inks_screen {
+    inks_used(thrift.choose(job, artwork, pins, choices, limit).cleaned).count_ones() == limit
+  }
+
+  claim if finish is :set_aside(:nothing_would_print) {
+    inks_used(thrift.choose(job, artwork, pins, choices, limit - 1).cleaned) == no_ink
+  }
 
   usual = thrift.choose(job, artwork, pins, choices, limit)
   if not job.settings.wants_varnish { return (usual, :absent) }
@@ -47,9 +92,25 @@ pub fn choose_with_inks(
   (fewer, :on_an_inks_screen)
 }
 
+// Whether a cell has ink, or touches one that has by a side or a corner.
+pub spec fn is_on_or_beside_ink(cleaned: Plate, x: Int, y: Int) -> Bool {
+  any row in 0..cleaned.height() {
+    any column in 0..cleaned.width {
+      cleaned.at(column, row) != no_ink and (column - x).abs() <= 1 and (row - y).abs() <= 1
+    }
+  }
+}
+
 // The cells to varnish. A rim round the ink forgives a slip, but protected paper gets no ink, not
 // even a clear one.
 pub fn coat(cleaned: Plate, painted: Design) -> Grid<Bool> {
+  claim result.width == cleaned.width and result.height() == cleaned.height()
+  claim every y in 0..cleaned.height() {
+    every x in 0..cleaned.width {
+      result.at(x, y) == (is_on_or_beside_ink(cleaned, x, y) and not painted.at(x, y).is_protected)
+    }
+  }
+
   Grid.new(cleaned.width, cleaned.height(), (x, y) => {
     not painted.at(x, y).is_protected and any row in y - 1..=y + 1 {
       any column in x - 1..=x + 1 { inks_at(cleaned, column, row) != no_ink }
