@@ -169,6 +169,8 @@ pub fn Plan.new(take job: Job) -> Plan {
   pins = pinning.take_pins(job, artwork.swatches, settings.screen_limit)
   choices = thrift.choices_for(job, artwork.swatches, pins)
   (chosen, finish) = varnish.choose_with_inks(job, artwork, pins, choices, settings.screen_limit)
+
+  // So all that `separate` claims is known of these inks.
   prove separation.separate(job, artwork, pins, chosen.choice) returns _
   prove identical(chosen, separation.separate(job, artwork, pins, chosen.choice))
   Separation { choice, inks, printable, matches, matched, cleaned } = take chosen
@@ -271,6 +273,8 @@ pub fn Plan.screens(self) -> List<Screen> {
     }
   }
 
+  // No ink is used but those that were chosen, so all have been counted.
+  proof nothing_is_left_above(used, @inks.size)
   screens
 }
 

@@ -66,3 +66,12 @@ proof fn thick_lines_are_kept(
     prove plate.is_solid(matched, recipe, left, top, size)
   }
 }
+
+proof fn nothing_is_left_above(used: InkSet, ink_count: Int) {
+  require 0 <= ink_count <= 16
+  require every position in 0..16 {
+    if ink.has(used, position) { position < ink_count }
+  }
+
+  claim (Int(used) >> ink_count).count_ones() == 0
+}

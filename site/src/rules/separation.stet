@@ -77,11 +77,5 @@ proof fn only_chosen_inks_are_used(matched: Plate, cleaned: Plate, ink_count: In
 
   claim every used: InkSet {
     if plate.uses_all(cleaned, used) { used.count_ones() <= ink_count }
-  } by {
-    prove every position in 0..16 {
-      if ink.has(used, position) { position < ink_count }
-    }
-
-    prove used < 1 << ink_count
   }
 }

@@ -18,8 +18,6 @@ proof fn varnish_covers_the_ink(plan: Plan, coat: Sheet, inked: Sheet) {
       if is_covered(inked.blocks, x, y) { is_covered(coat.blocks, x, y) }
     }
   } by {
-    prove plan.film.has(x, y)
-    prove plan.film.at(x, y) != ink.no_ink
     prove plan.cleaned.has(x / 4, y / 4) and plan.cleaned.at(x / 4, y / 4) != ink.no_ink
     prove varnish.is_on_or_beside_ink(plan.cleaned, x / 4, y / 4)
   }
