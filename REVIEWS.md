@@ -79,3 +79,78 @@ These look deliberate, but each could hurt someone. I tried them all.
   kkkkkkkk`, with a limit of 2, floods the whole design with Sunflower under the black. And navy
   with hairlines of y and r and a square of #4b5690 uses just one screen at a limit of 4. The square
   is unmatched until the limit is 5, though that plan has only three screens.
+
+## 2027-01-09, at 943f2ff
+
+A second review, of the same code. I ran the built page in Chromium, and found three more bugs. The
+first changes the stencils, and the others are small. None breaks a rule that's proved. The settings
+and the letters are those of the review above, so set the finest detail back to 2 after pasting.
+
+### What I tried
+
+- What cleaning does to a picture, as well as whether it keeps its rules: dither, stripes and specks
+  on paper and beside other inks, and their mirror images.
+- Text files with other line ends, encodings and quoting. Pictures that are translucent, turned by
+  EXIF, long and thin, or finely lined.
+- The merge and pin dialogs, by mouse and keys, with 120 colors, paging and sorting. Pasting and Undo
+  with the focus in different places.
+- Full storage, a frozen tab, and a tab that's come back to with Back.
+- Painting on 96 × 1 and 1 × 96, a phone's width, and a high-contrast theme. Printing with notices
+  showing, in landscape, and on A3 and A0. No notice gets onto a sheet.
+- 317 jobs of 96 × 96, with 12 drawn inks and mixed limits, tolerances and finest details, to look
+  for a search that's slow or never ends. None was.
+
+### Bugs, worst first
+
+1. **Cleaning carries an ink right across a dithered shape that it only touches.**
+   - Input: a checkered flag on a navy pole, `nn............ nnryryryryryry nnyryryryryryr
+     nnryryryryryry nnyryryryryryr nn............`.
+   - Right: the far end of the flag, 12 cells from any navy, isn't navy. README.md says that fine
+     details are merged into their neighbors, or else dropped, and the neighbors there are red,
+     yellow and paper. The flag could fairly come out red, yellow or bare.
+   - Seen: all 48 cells of the flag are solid navy, and the only sheet is "Screen 1 of 1: Midnight".
+     In the mirror image, 9 of them are navy and the rest are bare.
+   - A larger shape gets an outline that was never drawn. Put a checker of r and y, 12 across and 8
+     down, on paper, with 2 × 2 of n against the top of its left side. The checker prints red, with
+     a navy band two cells thick along all of its top and left sides. The 4 navy cells become 40,
+     where in the mirror image they become 6.
+   - Detail's pictures show it. Match's tab says "All matched", and Print has no warning.
+2. **A grid whose lines end in a bare carriage return is read as one row.**
+   - Input: open a file of `red,red,\r,blue,blue\r,red,\r`, where \r is a carriage return, as in a
+     spreadsheet's "CSV (Macintosh)". Or open one of `red blue\rblue red\r`.
+   - Right: designs of 3 × 3 and 2 × 2, as an editor shows them, or else a refusal.
+   - Seen: the design is replaced with one of 7 × 1, or of 4 × 1, and the page reports success. The
+     first has lost two of its nine cells. Undo gets the old design back.
+3. **With a high-contrast theme, the swatches and color chips are invisible.**
+   - Input: the starting lighthouse, with `forced-colors: active`, which I emulated in Chromium.
+     Open Design, and then Match.
+   - Right: they keep their colors, as the pictures do. The color is all that a swatch shows.
+   - Seen: every swatch but the chosen one is blank, with no outline, so there's nothing to see
+     under "Your screens can already print these". Match's wanted and printed chips are all the
+     color of the page.
+
+### For the owner to decide
+
+I tried all of these too.
+
+- **One speck can erase the shape that it's in.** `..... .yyy. .yyy. .yyy. .....` prints a yellow
+  square. With n in its middle cell, there's nothing to print. A square of 7 × 7 goes the same way
+  at a finest detail of 4. No square of the finest size fits beside the speck, so the rule allows
+  it, but merging just the speck would have kept the shape. If the shape's color is also used
+  elsewhere, Detail names only the speck's as lost.
+- **Specks that aren't printed can double the screens.** Five rows of eight #3f9e4b take just Fern.
+  Make row 3's third cell y, and its sixth #52b6d8. Cleaning removes both, but the plain green
+  rectangle now takes Sunflower and Sky. This is the accepted surprise about specks, but here it
+  costs an afternoon with screens to spare, and nothing says that one would do.
+- **Shrinking a picture can drop its lines without a trace.** Take 720 × 720 pixels of y, ruled both
+  ways with lines of n that are 4 pixels thick, one every 60 from the corner. It comes in as plain
+  yellow. So Match and Detail report nothing, and there's no line color to thicken. The short side
+  is also rounded down, so 1000 × 55 pixels become 72 × 3 cells, which is a quarter too flat.
+- **A translucent color comes in at full strength, or not at all.** In a PNG, r at 55% opacity
+  beside solid r becomes one block of solid r. At 45%, it becomes paper. The notice says neither.
+- **Editing your own design as text drops your choices.** "Fill in my design" and then "Use this
+  grid", with nothing changed, counts as replacing it. The pins and the line color are cleared, and
+  the size and the finest detail are reset. The notice only mentions the size. Undo gets them back.
+- **A new pin can push out an old one, and its dialog doesn't warn of that.** In four rows of
+  `yyyyyynn`, with a limit of 1 and n pinned to Midnight, pin y to Sunflower. The dialog only says
+  "Sunflower is 0.0% off." Match says afterwards that the other pin is set aside.
