@@ -1,6 +1,6 @@
 import ../samples { Sample }
 import ./design { Cell }
-import ./helpers { job_of, picture_of, starting_job }
+import ./helpers { dark, job_of, picture_of, starting_job }
 import ./job { Settings }
 
 fn names(plan: Plan) -> List<Text> { plan.screens().map(it => "{it.number} {it.ink.name}") }
@@ -101,6 +101,32 @@ test "a thin neck between two patches isn't punched out" {
 test "a speck on bare paper is removed, and needs no screen" {
   plan = Plan(starting_job("..... ..n.. ....."))
   expect picture_of(plan.cleaned) == "..... ..... ....." and names(plan) == []
+}
+
+// Counts the cells of a region that are printed with some of the navy's ink.
+fn navy_cells(plan: Plan, is_in_region: fn(Int, Int) -> Bool) -> Int {
+  navy = plan.matches[dark].recipe
+  plan.cleaned.count((x, y) => is_in_region(x, y) and (plan.cleaned.at(x, y) & navy) != no_ink)
+}
+
+test "a checkered flag doesn't take the color of its pole, on either side" {
+  flag = "nn............ " + "nnryryryryryry nnyryryryryryr ".repeat(2) + "nn............"
+  (given, is_mirrored) = (starting_job(flag), each(false, true))
+  columns = List.filled_by(14, x => if is_mirrored { 13 - x } else { x })
+  plan = Plan(Job { ..given, design: Grid.new(14, 6, (x, y) => given.design.at(columns[x], y)) })
+  expect navy_cells(plan, (x, _) => columns[x] < 2) == 12
+  expect navy_cells(plan, (x, _) => columns[x] >= 6) == 0
+}
+
+test "a small square that touches a large checker doesn't draw an outline round it" {
+  (margin, checker) = (".................. ", "....ryryryryryry.. ....yryryryryryr.. ")
+  touched = "..nnryryryryryry.. ..nnyryryryryryr.. "
+  plan = Plan(starting_job(margin.repeat(2) + touched + checker.repeat(3) + margin.repeat(2)))
+  expect navy_cells(plan, (x, y) => x >= 8 or y >= 8) == 0
+
+  scarlet = plan.matches[helpers.red].recipe
+  expect ink.names_of(ink.members(plan.inks, scarlet)) == "Scarlet"
+  expect plan.cleaned.rows[4..8].all(row => row[8..14].all(mix => mix == scarlet))
 }
 
 // Each color that can't be matched, and how far off it is.
