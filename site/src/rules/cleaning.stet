@@ -6,7 +6,7 @@ import ./grid { Grid }
 import ./holes
 import ./ink { InkSet, Position, has, no_ink }
 import ./merging { merge_fine_patches }
-import ./plate { Plate, adds_no_ink, inks_at, is_solid, keeps_solid_squares }
+import ./plate { Plate, adds_no_ink, inks_at, is_solid, keeps_ink_near, keeps_solid_squares }
 
 part cleaning_proof
 
@@ -20,7 +20,7 @@ pub fn clean(matched: Plate, design: Design, finest: Finest) -> Plate {
   claim is_only_thin_in_holes(matched, result, finest)
   claim holes.has_no_hole(matched, result)
   claim keeps_solid_squares(matched, result, finest)
-  claim adds_no_ink(matched, result)
+  claim adds_no_ink(matched, result) and keeps_ink_near(matched, result, 2 * finest)
 
   merged = merge_fine_patches(matched, design, finest)
   unprotected = Grid.new(matched.width, matched.height(), (x, y) => {

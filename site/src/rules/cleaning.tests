@@ -138,3 +138,39 @@ test "just the holes are filled, each cell from beside it, and with its own mix 
     }
   }
 }
+
+// Overlapping boxes that are solid, checkered or striped, in mixes of up to six inks or in paper.
+fn patchwork(seed: u32) -> Plate {
+  var rng = random.new(seed), plate: Plate = Grid.new(24, 24, (_, _) => no_ink)
+  for _ in 0..8 {
+    (left, top) = (rng.below(24) - 8, rng.below(24) - 8)
+    (right, bottom) = (left + 1 + rng.below(32), top + 1 + rng.below(32))
+    mixes = List.filled_by(2, _ => u16((1 << rng.below(7)) | (1 << rng.below(7))) >> 1)
+    (across, down) = (rng.below(2), rng.below(2))
+    plate = Grid.new(24, 24, (x, y) => {
+      is_inside = left <= x < right and top <= y < bottom
+      if is_inside { mixes[(across * x + down * y) % 2] } else { plate.at(x, y) }
+    })
+  }
+
+  plate
+}
+
+// All the inks that are no further than `reach` from a cell, across and down.
+fn inks_round(plate: Plate, x: Int, y: Int, reach: Int) -> InkSet {
+  var found = no_ink
+  for row in y - reach..=y + reach {
+    for column in x - reach..=x + reach { found |= inks_at(plate, column, row) }
+  }
+
+  found
+}
+
+test "no ink of a patchwork is carried further than twice the finest detail" (
+  seed: u32,
+  finest: Finest,
+) {
+  matched = patchwork(seed)
+  plate = clean(matched, design.blank(24, 24), finest)
+  expect plate.count((x, y) => (plate.at(x, y) & ~inks_round(matched, x, y, 2 * finest)) != 0) == 0
+}

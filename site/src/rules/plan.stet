@@ -121,6 +121,9 @@ pub type Plan {
   claim plate.keeps_solid_squares(@matched, @cleaned, @job.settings.finest)
   claim plate.adds_no_ink(@matched, @cleaned)
 
+  // Cleaning never carries an ink further than twice the finest detail.
+  claim plate.keeps_ink_near(@matched, @cleaned, 2 * @job.settings.finest)
+
   claim @cleaned.width == @job.design.width and @cleaned.height() == @job.design.height()
   claim @film.width == @cleaned.width * dots_per_cell
   claim @film.height() == @cleaned.height() * dots_per_cell

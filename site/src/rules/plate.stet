@@ -59,3 +59,21 @@ pub spec fn adds_no_ink(before: Plate, after: Plate) -> Bool {
     every x in 0..after.width { uses_all(before, after.at(x, y)) }
   }
 }
+
+// Whether this ink lands no further than `reach` from a cell, across and down.
+pub spec fn uses_near(plate: Plate, position: Position, x: Int, y: Int, reach: Int) -> Bool {
+  any row in y - reach..y + reach + 1 {
+    any column in x - reach..x + reach + 1 { has(inks_at(plate, column, row), position) }
+  }
+}
+
+// Whether every ink of each cell of `after` is within reach of that cell on `before`.
+pub spec fn keeps_ink_near(before: Plate, after: Plate, reach: Int) -> Bool {
+  every y in 0..after.height() {
+    every x in 0..after.width {
+      every position in 0..16 {
+        if has(after.at(x, y), position) { uses_near(before, position, x, y, reach) }
+      }
+    }
+  }
+}
