@@ -22,15 +22,16 @@ pub fn clean(matched: Plate, design: Design, finest: Finest) -> Plate {
   claim keeps_solid_squares(matched, result, finest)
   claim adds_no_ink(matched, result) and keeps_ink_near(matched, result, 2 * finest)
 
-  merged = merge_fine_patches(matched, design, finest)
+  nearby = plate.inks_nearby(matched, 2 * finest)
+  merged = merge_fine_patches(matched, nearby, design, finest)
   unprotected = Grid.new(matched.width, matched.height(), (x, y) => {
     if design.at(x, y).is_protected { no_ink } else { merged.at(x, y) }
   })
 
   unfilled = drop_thin_ink(unprotected, finest)
   prove keeps_solid_squares(matched, unfilled, finest)
-  prove adds_no_ink(matched, unfilled)
-  holes.fill(matched, unfilled)
+  prove plate.stays_within(unfilled, nearby)
+  holes.fill(matched, nearby, unfilled)
 }
 
 // The design's colors that are printed as they were matched in at least one cell.
@@ -90,9 +91,7 @@ fn drop_thin_ink(plate: Plate, finest: Finest) -> Plate {
   claim has_no_thin_ink(result, finest)
   claim keeps_solid_squares(plate, result, finest)
   claim every y in 0..plate.height() {
-    every x in 0..plate.width {
-      if plate.at(x, y) == no_ink { result.at(x, y) == no_ink }
-    }
+    every x in 0..plate.width { ink.is_within(result.at(x, y), plate.at(x, y)) }
   }
 
   kept = Grid.new(plate.width, plate.height(), (x, y) => broad_inks(plate, x, y, finest))
@@ -128,8 +127,7 @@ spec fn is_broad_part(inks: InkSet, plate: Plate, x: Int, y: Int, finest: Finest
 
 fn broad_inks(plate: Plate, x: Int, y: Int, finest: Finest) -> InkSet {
   claim is_broad_part(result, plate, x, y, finest)
-
-  claim if plate.at(x, y) == no_ink { result == no_ink }
+  claim ink.is_within(result, plate.at(x, y))
 
   inks = plate.at(x, y)
   var kept = no_ink

@@ -125,13 +125,50 @@ test "just the holes are filled, each cell from beside it, and with its own mix 
     if is_dropped[5 * y + x] { no_ink } else { 7 - kept_cells[5 * y + x] }
   })
 
-  after = holes.fill(matched, before)
+  after = holes.fill(matched, Grid.new(5, 5, (_, _) => 7), before)
   for y in 0..5 {
     for x in 0..5 {
       (own, mix) = (matched.at(x, y), after.at(x, y))
       beside = sides_of(after, x, y).map(((column, row)) => after.at(column, row))
       if is_in_hole(matched, before, x, y) {
         expect mix != no_ink and beside.has(mix) and (mix == own or not beside.has(own))
+      } else {
+        expect mix == before.at(x, y)
+      }
+    }
+  }
+}
+
+fn filled(matched: Str, unfilled: Str, reach: Size) -> Text {
+  nearby = plate.inks_nearby(plate_of(matched), reach)
+  picture_of(holes.fill(plate_of(matched), nearby, plate_of(unfilled)))
+}
+
+test "a mix fills a long hole only as far as it reaches, and the rest is still solid" {
+  expect filled("412121212121", "4...........", 4) == "444441111111"
+
+  // The 2 reaches the eighth cell, but that ends up beside its own mix.
+  expect filled("148484848482", "1..........2", 4) == "111114442222"
+}
+
+test "at any reach, a hole is filled from near by, and a cell that's beside its own mix has it" (
+  matched_cells: [ThreeInks; 24],
+  is_dropped: [Bool; 24],
+) {
+  matched: Plate = Grid.new(12, 2, (x, y) => u16(1) << matched_cells[12 * y + x])
+  before: Plate = Grid.new(12, 2, (x, y) => {
+    if 0 < x < 11 or is_dropped[12 * y + x] { no_ink } else { matched.at(x, y) }
+  })
+
+  reach = each(1, 2, 4)
+  after = holes.fill(matched, plate.inks_nearby(matched, reach), before)
+  for y in 0..2 {
+    for x in 0..12 {
+      (own, mix) = (matched.at(x, y), after.at(x, y))
+      beside = sides_of(after, x, y).map(((column, row)) => after.at(column, row))
+      if is_in_hole(matched, before, x, y) {
+        expect mix != no_ink and (mix == own or not beside.has(own))
+        expect (mix & ~inks_round(matched, x, y, reach)) == no_ink
       } else {
         expect mix == before.at(x, y)
       }

@@ -1,7 +1,7 @@
 // A hole is a whole patch of paper, joined side to side, that touches ink, and all of whose cells
 // were matched to ink. It would show on every print.
 import ./ink { InkSet, no_ink }
-import ./plate { Plate, adds_no_ink, inks_at }
+import ./plate { Plate, inks_at, stays_within }
 
 part holes_proof
 
@@ -73,9 +73,11 @@ spec fn differs_only_in(patch: Patch, before: Plate, after: Plate) -> Bool {
 }
 
 // Each cell of a hole takes the mix of an inked cell beside it, and its own if that's one of them.
-pub fn fill(matched: Plate, plate: Plate) -> Plate {
+// `nearby` has the inks that each cell may be given.
+pub fn fill(matched: Plate, nearby: Plate, plate: Plate) -> Plate {
+  proved require stays_within(matched, nearby) and stays_within(plate, nearby)
   claim has_no_hole(matched, result) and only_fills_holes(matched, plate, result)
-  claim adds_no_ink(plate, result)
+  claim stays_within(result, nearby)
   claim every y in 0..plate.height() {
     every x in 0..plate.width {
       result.at(x, y) == plate.at(x, y)
@@ -87,15 +89,29 @@ pub fn fill(matched: Plate, plate: Plate) -> Plate {
   if not touches_ink(holes, plate) { return plate }
   var filled = plate
   flood(edit filled, holes, cell => mix_at(matched, cell))
+  loop {
+    invariant differs_only_in(holes, plate, filled) and stays_within(filled, nearby)
 
-  // A patch that's left takes one mix throughout, so none of its cells ends up beside its own mix
-  // without having it.
-  while lightest_mix_beside(filled, holes) is some(mix) {
-    invariant is_partly_filled(holes, plate, filled)
+    left = holes.filter(cell => is_bare(filled, cell))
+    first = left.keys().first() else break
+    if lightest_mix_beside(filled, nearby, left) is some(mix) {
+      in_reach = left.filter(cell => ink.is_within(mix, mix_at(nearby, cell)))
+      prove every cell: Place {
+        if in_reach.has(cell) { holes.has(cell) }
+      }
 
-    flood(edit filled, holes, _ => mix)
+      flood(edit filled, in_reach, _ => mix)
+      prove differs_only_in(holes, plate, filled)
+    } else {
+      // No mix beside them can be carried this far, so a cell's own makes a fresh start.
+      prove holes.has(first)
+      filled.set(first.x, first.y, mix_at(matched, first))
+      prove differs_only_in(holes, plate, filled)
+    }
   }
 
+  // A patch that took several mixes may now have a cell beside its own.
+  flood(edit filled, holes, cell => mix_at(matched, cell))
   proof no_hole_is_left(holes, matched, plate, filled)
   filled
 }
@@ -132,18 +148,18 @@ fn dropped_cells(matched: Plate, plate: Plate) -> Patch {
   found
 }
 
-// Gives each bare cell the mix that it wants, as soon as that's beside it.
+// Gives each of these cells the mix that it wants, as soon as that's beside it.
 fn flood(edit plate: Plate, holes: Patch, wanted: fn(Place) -> InkSet) {
-  claim is_partly_filled(holes, old plate, plate)
+  claim only_gives(holes, wanted, old plate, plate)
 
   var is_spreading = true
   while is_spreading {
-    invariant is_partly_filled(holes, old plate, plate)
+    invariant only_gives(holes, wanted, old plate, plate)
 
     is_spreading = false
     for cell in holes {
       mix = wanted(cell)
-      if is_bare(plate, cell) and cell.sides().any(side => mix_at(plate, side) == mix) {
+      if mix_at(plate, cell) != mix and cell.sides().any(side => mix_at(plate, side) == mix) {
         plate.set(cell.x, cell.y, mix)
         is_spreading = true
       }
@@ -151,16 +167,15 @@ fn flood(edit plate: Plate, holes: Patch, wanted: fn(Place) -> InkSet) {
   }
 }
 
-// This only looks beside the cells that are still bare.
-fn lightest_mix_beside(plate: Plate, holes: Patch) -> InkSet? {
-  claim if result is none { is_flooded(holes, plate) }
-
+// This only counts a mix that the cell beside it may be given.
+fn lightest_mix_beside(plate: Plate, nearby: Plate, holes: Patch) -> InkSet? {
   var lightest: InkSet? = none
   for cell in holes {
-    if not is_bare(plate, cell) { continue }
     for side in cell.sides() {
       mix = mix_at(plate, side)
-      if mix != no_ink { lightest = min(lightest else mix, mix) }
+      if mix != no_ink and ink.is_within(mix, mix_at(nearby, cell)) {
+        lightest = min(lightest else mix, mix)
+      }
     }
   }
 

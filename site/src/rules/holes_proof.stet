@@ -1,5 +1,5 @@
 // Why filling leaves no hole. Any that was left would have been among the enclosed cells, and none
-// of those is left bare beside ink.
+// of those is left bare.
 part of holes
 
 // Whether these are dropped cells, which lead to no paper but each other and those in `found`.
@@ -19,27 +19,18 @@ spec fn has_every_enclosed_cell(found: Patch, matched: Plate, plate: Plate) -> B
   }
 }
 
-// Whether ink has only spread, and only to these cells.
-spec fn is_partly_filled(holes: Patch, before: Plate, after: Plate) -> Bool {
-  differs_only_in(holes, before, after)
-    and adds_no_ink(before, after)
-    and every y in 0..before.height() {
-      every x in 0..before.width {
-        before.at(x, y) == no_ink or after.at(x, y) == before.at(x, y)
-      }
+// Whether each cell is as it was, or is one of these and has the mix that it wants.
+spec fn only_gives(holes: Patch, wanted: fn(Place) -> InkSet, before: Plate, after: Plate) -> Bool {
+  differs_only_in(holes, before, after) and every y in 0..after.height() {
+    every x in 0..after.width {
+      after.at(x, y) == before.at(x, y) or after.at(x, y) == wanted(Place { x, y })
     }
-}
-
-// Whether none of these cells is bare beside ink.
-spec fn is_flooded(holes: Patch, plate: Plate) -> Bool {
-  every cell in holes {
-    not (is_bare(plate, cell) and cell.sides().any(side => is_inked(plate, side)))
   }
 }
 
 proof fn no_hole_is_left(holes: Patch, matched: Plate, before: Plate, after: Plate) {
   require is_enclosed(holes, matched, before) and has_every_enclosed_cell(holes, matched, before)
-  require is_partly_filled(holes, before, after) and is_flooded(holes, after)
+  require differs_only_in(holes, before, after) and every cell in holes { is_inked(after, cell) }
   claim every patch: Patch {
     if is_enclosed(patch, matched, after) { not touches_ink(patch, after) }
   } by {

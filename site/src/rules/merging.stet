@@ -4,7 +4,7 @@ import ./cleaning { Finest }
 import ./design { Design }
 import ./grid { Grid }
 import ./ink { InkSet, no_ink }
-import ./plate { Plate, adds_no_ink, inks_at, keeps_solid_squares, uses_all }
+import ./plate { Plate, inks_at, keeps_solid_squares, stays_within }
 
 part merging_proof
 
@@ -13,27 +13,28 @@ data Square { left: Int, top: Int, size: Finest }
 // A cell is none until its inks have been decided.
 type Settled = Grid<InkSet?>
 
-// A cell that's in a whole square of its own color keeps that color.
-pub fn merge_fine_patches(matched: Plate, design: Design, finest: Finest) -> Plate {
-  claim result.width == matched.width and result.height() == matched.height()
+// A cell that's in a whole square of its own color keeps that color. `nearby` has the inks that
+// each cell may be given. Without it, each square would hand its color on to the next.
+pub fn merge_fine_patches(matched: Plate, nearby: Plate, design: Design, finest: Finest) -> Plate {
+  proved require stays_within(matched, nearby)
   claim keeps_solid_squares(matched, result, finest)
-  claim adds_no_ink(matched, result)
+  claim stays_within(result, nearby)
 
-  plate = without_textures(matched, broad_patches(matched, design, finest), finest)
-  prove adds_no_ink(matched, plate)
+  plate = without_textures(matched, nearby, broad_patches(matched, design, finest), finest)
+  prove stays_within(plate, nearby)
   proof broad_cells_make_squares(matched, plate, finest)
   var settled = broad_patches(plate, design, finest)
   spec first = settled
   for y in 0..plate.height() {
-    invariant stays_settled(first, settled) and is_settled_from(matched, settled)
+    invariant stays_settled(first, settled) and is_settled_within(nearby, settled)
 
     for x in 0..plate.width {
-      invariant stays_settled(first, settled) and is_settled_from(matched, settled)
+      invariant stays_settled(first, settled) and is_settled_within(nearby, settled)
 
       if settled.at(x, y) is not none { continue }
       own = plate.at(x, y)
-      (square, inks) = best_square(settled, x, y, finest, own != no_ink) else continue
-      fill(edit settled, square, inks else own)
+      (square, inks) = best_square(settled, nearby, x, y, finest, own) else continue
+      fill(edit settled, square, inks)
     }
   }
 
@@ -51,22 +52,30 @@ fn broad_patches(plate: Plate, design: Design, finest: Finest) -> Settled {
 
 // A dithered area has no broad patch nearby to merge into, and would be flooded by the first one to
 // reach it. So its cells take the commonest color round them instead.
-fn without_textures(plate: Plate, settled: Settled, finest: Finest) -> Plate {
+fn without_textures(plate: Plate, nearby: Plate, settled: Settled, finest: Finest) -> Plate {
   Grid.new(plate.width, plate.height(), (x, y) => {
-    settled.at(x, y) else texture_color(plate, settled, x, y, finest) else plate.at(x, y)
+    settled.at(x, y) else texture_color(plate, nearby, settled, x, y, finest) else plate.at(x, y)
   })
 }
 
 // Returns none if there's a broad patch nearby. The window's side is even and a tie goes to the
 // darker inks, so that a checkerboard comes out as one color.
-fn texture_color(plate: Plate, settled: Settled, x: Int, y: Int, reach: Finest) -> InkSet? {
-  claim if result is some(inks) { uses_all(plate, inks) }
+fn texture_color(
+  plate: Plate,
+  nearby: Plate,
+  settled: Settled,
+  x: Int,
+  y: Int,
+  reach: Finest,
+) -> InkSet? {
+  claim if result is some(inks) { ink.is_within(inks, nearby.at(x, y)) }
 
   var counts = Map<InkSet, Int>()
   for row in window(y, reach, plate.height()) {
     for column in window(x, reach, plate.width) {
       if settled.at(column, row) is not none { return none }
-      counts.get_or_insert(plate.at(column, row), 0) += 1
+      inks = plate.at(column, row)
+      if ink.is_within(inks, nearby.at(x, y)) { counts.get_or_insert(inks, 0) += 1 }
     }
   }
 
@@ -91,31 +100,41 @@ fn is_in_broad_patch(plate: Plate, x: Int, y: Int, size: Finest) -> Bool {
 }
 
 // Finds a square round this cell that can all be one color, and which has the most of that color
-// already. Ink only gives way to paper as a last resort. The color is none if the square has no
-// settled cells.
+// already. Ink only gives way to paper as a last resort. A square that has no settled cells gets
+// the cell's own color.
 fn best_square(
   settled: Settled,
+  nearby: Plate,
   x: Int,
   y: Int,
   size: Finest,
-  is_inked: Bool,
-) -> (Square, InkSet?)? {
+  own: InkSet,
+) -> (Square, InkSet)? {
   claim if result is some((square, inks)) { agrees(settled, square, inks) }
-  claim if result is some((_, some(inks))) { is_on_offer(settled, inks) }
+  claim if result is some((square, inks)) { may_take(nearby, square, inks) }
 
-  var best: (Square, InkSet?)? = none, best_rank = (false, -1)
+  var best: (Square, InkSet)? = none, best_rank = (false, -1)
   for top in y - size + 1..=y {
     for left in x - size + 1..=x {
       square = Square { left, top, size }
       found = settled_inks(settled, square)
-      rank = (is_inked and found.any(inks => inks != no_ink), found.size)
-      if rank > best_rank and found.all(inks => inks == found[0]) {
-        (best, best_rank) = ((square, found.first()), rank)
+      inks = found.first() else own
+      rank = (own != no_ink and found.any(it => it != no_ink), found.size)
+      if rank > best_rank and found.all(it => it == inks) and may_take(nearby, square, inks) {
+        (best, best_rank) = ((square, inks), rank)
       }
     }
   }
 
   best
+}
+
+fn may_take(nearby: Plate, square: Square, inks: InkSet) -> Bool {
+  every y in square.top..square.top + square.size {
+    every x in square.left..square.left + square.size {
+      not nearby.has(x, y) or ink.is_within(inks, nearby.at(x, y))
+    }
+  }
 }
 
 fn settled_inks(settled: Settled, square: Square) -> List<InkSet> {
@@ -124,8 +143,6 @@ fn settled_inks(settled: Settled, square: Square) -> List<InkSet> {
       if settled.has(x, y) and settled.at(x, y) is some(inks) { result.has(inks) }
     }
   }
-
-  claim every inks in result { is_on_offer(settled, inks) }
 
   var found = List<InkSet>()
   for y in square.top..square.top + square.size {

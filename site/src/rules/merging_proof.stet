@@ -7,7 +7,7 @@ spec fn Square.has(self, x: Int, y: Int) -> Bool {
 }
 
 // Whether every settled cell in the square has this color.
-spec fn agrees(settled: Settled, square: Square, inks: InkSet?) -> Bool {
+spec fn agrees(settled: Settled, square: Square, inks: InkSet) -> Bool {
   every y in square.top..square.top + square.size {
     every x in square.left..square.left + square.size {
       if settled.has(x, y) and settled.at(x, y) is not none { settled.at(x, y) == inks }
@@ -25,17 +25,10 @@ spec fn stays_settled(before: Settled, after: Settled) -> Bool {
     }
 }
 
-// Whether this is paper, or the color of some settled cell.
-spec fn is_on_offer(settled: Settled, inks: InkSet) -> Bool {
-  inks == no_ink or any y in 0..settled.height() {
-    any x in 0..settled.width { settled.at(x, y) == inks }
-  }
-}
-
-spec fn is_settled_from(plate: Plate, settled: Settled) -> Bool {
+spec fn is_settled_within(nearby: Plate, settled: Settled) -> Bool {
   every y in 0..settled.height() {
     every x in 0..settled.width {
-      if settled.at(x, y) is some(inks) { uses_all(plate, inks) }
+      if settled.at(x, y) is some(inks) { ink.is_within(inks, nearby.at(x, y)) }
     }
   }
 }

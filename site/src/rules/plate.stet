@@ -77,3 +77,39 @@ pub spec fn keeps_ink_near(before: Plate, after: Plate, reach: Int) -> Bool {
     }
   }
 }
+
+// Whether each cell has only inks that the same cell of `allowed` has.
+pub spec fn stays_within(plate: Plate, allowed: Plate) -> Bool {
+  plate.width == allowed.width
+    and plate.height() == allowed.height()
+    and every y in 0..plate.height() {
+      every x in 0..plate.width { ink.is_within(plate.at(x, y), allowed.at(x, y)) }
+    }
+}
+
+// Gives each cell all the inks that are within reach of it.
+pub fn inks_nearby(plate: Plate, reach: Size) -> Plate {
+  claim stays_within(plate, result) and keeps_ink_near(plate, result, reach)
+
+  across = Grid.new(
+    plate.width,
+    plate.height(),
+    (x, y) => union_of(x - reach, x + reach, column => inks_at(plate, column, y)),
+  )
+  Grid.new(
+    plate.width,
+    plate.height(),
+    (x, y) => union_of(y - reach, y + reach, row => inks_at(across, x, row)),
+  )
+}
+
+fn union_of(first: Int, last: Int, inks_of: fn(Int) -> InkSet) -> InkSet {
+  claim every position in 0..16 {
+    has(result, position) == any at in first..last + 1 { has(inks_of(at), position) }
+  }
+
+  var found = no_ink
+  for at in first..=last { found |= inks_of(at) }
+
+  found
+}
