@@ -1,6 +1,6 @@
 import ../samples { Sample }
 import ./design { Cell }
-import ./helpers { dark, job_of, picture_of, starting_job }
+import ./helpers { dark, job_of, picture_of, print_of, screen_names, starting_job }
 import ./job { Settings }
 
 fn names(plan: Plan) -> List<Text> { plan.screens().map(it => "{it.number} {it.ink.name}") }
@@ -101,6 +101,31 @@ test "a thin neck between two patches isn't punched out" {
 test "a speck on bare paper is removed, and needs no screen" {
   plan = Plan(starting_job("..... ..n.. ....."))
   expect picture_of(plan.cleaned) == "..... ..... ....." and names(plan) == []
+}
+
+test "only a speck goes, and not the shape that it's in" {
+  (painted, printed, screens) = each(
+    (
+      "...... .yyyy. .ynyy. .yyyy. .yyyy. ......",
+      "...... .yyyy. .yyyy. .yyyy. .yyyy. ......",
+      "Sunflower",
+    ),
+    (
+      "nnnnnnn nnnnnnn nnyyynn nnyrynn nnyyynn nnnnnnn nnnnnnn",
+      "nnnnnnn nnnnnnn nnyyynn nnyyynn nnyyynn nnnnnnn nnnnnnn",
+      "Sunflower, Midnight",
+    ),
+  )
+
+  plan = Plan(starting_job(painted))
+  expect print_of(plan) == printed and screen_names(plan) == screens
+}
+
+test "a square of 7 × 7 survives a speck in its middle, at a finest detail of 4" {
+  half = "......... " + ".yyyyyyy. ".repeat(3)
+  painted = half + ".yyynyyy. " + half.words().list().reversed().join(" ")
+  plan = Plan(starting_job(painted, settings: Settings { finest: 4 }))
+  expect print_of(plan) == painted.replace("n", "y")
 }
 
 // Counts the cells of a region that are printed with some of the navy's ink.

@@ -34,6 +34,25 @@ test "a color that's only in a speck is named, and its screen is saved" {
   expect tab.is_visible("Scarlet has nothing left to print, so it needs no screen.")
 }
 
+test "a speck or a pinhole doesn't erase the small square that it's in, but protected paper does" {
+  (middle, figures, lost, sheets): (Str, List<Text>, List<Text>, List<Text>) = each(
+    ("n", ["1", "1"], ["#1d2950"], ["Screen 1 of 1: Sunflower"]),
+    (".", ["1", "0"], [], ["Screen 1 of 1: Sunflower"]),
+    ("!", ["8", "1"], ["#fcd42b"], []),
+  )
+
+  tab = open_match_with("..... .yyy. .y{middle}y. .yyy. .....")
+  go_to(tab, "Detail")
+  expect tab.texts(css(".stats dd")) == figures and tab.texts(css(".lost code")) == lost
+  go_to(tab, "Print")
+  expect tab.texts(css(".sheets text:first-of-type")) == sheets
+
+  // The cells are 8 mm, so this is all nine of them.
+  if not sheets.is_empty() {
+    expect tab.attribute(css(".shapes"), "d") == "M43 22H67V46H43Z"
+  }
+}
+
 test "the line color's added cells are shown and counted, and a color that it covers is named" {
   tab = open_match_with("yyrnyy!n! ".repeat(4))
   overrule(tab, "#1d2950", "Make it the line color")
