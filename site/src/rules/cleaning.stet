@@ -7,6 +7,7 @@ import ./holes
 import ./ink { InkSet, Position, has, no_ink }
 import ./merging { merge_fine_patches }
 import ./plate { Plate, adds_no_ink, inks_at, is_solid, keeps_ink_near, keeps_solid_squares }
+import ./specks
 
 part cleaning_proof
 
@@ -20,6 +21,7 @@ pub fn clean(matched: Plate, design: Design, finest: Finest) -> Plate {
   claim is_only_thin_in_holes(matched, result, finest)
   claim holes.has_no_hole(matched, result)
   claim keeps_solid_squares(matched, result, finest)
+  claim specks.keeps_speckled_squares(matched, result, design, finest)
   claim adds_no_ink(matched, result) and keeps_ink_near(matched, result, 2 * finest)
 
   nearby = plate.inks_nearby(matched, 2 * finest)

@@ -211,3 +211,36 @@ test "no ink of a patchwork is carried further than twice the finest detail" (
   plate = clean(matched, design.blank(24, 24), finest)
   expect plate.count((x, y) => (plate.at(x, y) & ~inks_round(matched, x, y, 2 * finest)) != 0) == 0
 }
+
+// Paper, with an island of one mix that's strewn with small shapes of other mixes or of paper.
+// Each lies in a box that's narrower than the finest detail, with the island's mix all round.
+fn speckled(seed: u32, island: Plate, finest: Finest) -> Plate {
+  var rng = random.new(seed), plate = island
+  for _ in 0..6 {
+    (left, top, size) = (rng.below(island.width), rng.below(island.height()), rng.below(finest))
+    has_room = every y in top - 1..=top + size {
+      every x in left - 1..=left + size { inks_at(plate, x, y) == 1 }
+    }
+
+    if not has_room { continue }
+    inks = u16(2 * rng.below(3))
+    for y in top..top + size {
+      for x in left..left + size {
+        if rng.below(4) > 0 { plate.set(x, y, inks) }
+      }
+    }
+  }
+
+  plate
+}
+
+test "a shape is cleaned in the same way with specks in it as without" (seed: u32, finest: Finest) {
+  (width, height) = (each(3, 5, 8), each(4, 5, 7))
+  island: Plate = Grid.new(width + 2, height + 2, (x, y) => {
+    if 1 <= x <= width and 1 <= y <= height { 1 } else { no_ink }
+  })
+
+  blank = design.blank(width + 2, height + 2)
+  expect picture_of(clean(speckled(seed, island, finest), blank, finest))
+    == picture_of(clean(island, blank, finest))
+}

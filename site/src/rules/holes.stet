@@ -1,24 +1,11 @@
 // A hole is a whole patch of paper, joined side to side, that touches ink, and all of whose cells
 // were matched to ink. It would show on every print.
 import ./ink { InkSet, no_ink }
-import ./plate { Plate, inks_at, stays_within }
+import ./plate { Place, Plate, inks_at, mix_at, stays_within }
 
 part holes_proof
 
-data Place { x: Int, y: Int }
-
 type Patch = Set<Place>
-
-fn Place.sides(self) -> [Place; 4] {
-  [
-    Place { ..self, x: @x - 1 },
-    Place { ..self, x: @x + 1 },
-    Place { ..self, y: @y - 1 },
-    Place { ..self, y: @y + 1 },
-  ]
-}
-
-fn mix_at(plate: Plate, place: Place) -> InkSet { inks_at(plate, place.x, place.y) }
 
 fn is_inked(plate: Plate, place: Place) -> Bool { mix_at(plate, place) != no_ink }
 

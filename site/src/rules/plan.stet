@@ -13,6 +13,7 @@ import ./overlap { cell_of, dots_per_cell, inks_at_dot, is_on_border }
 import ./pinning { Pins }
 import ./plate { Plate, uses }
 import ./separation { Separation }
+import ./specks
 import ./thickening
 import ./thrift
 import ./varnish { Varnish }
@@ -120,6 +121,9 @@ pub type Plan {
   // matched.
   claim plate.keeps_solid_squares(@matched, @cleaned, @job.settings.finest)
   claim plate.adds_no_ink(@matched, @cleaned)
+
+  // A speck never costs such a square its mix.
+  claim specks.keeps_speckled_squares(@matched, @cleaned, @artwork.design, @job.settings.finest)
 
   // Cleaning never carries an ink further than twice the finest detail.
   claim plate.keeps_ink_near(@matched, @cleaned, 2 * @job.settings.finest)

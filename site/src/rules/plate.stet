@@ -9,6 +9,19 @@ pub fn inks_at(plate: Plate, x: Int, y: Int) -> InkSet {
   if plate.has(x, y) { plate.at(x, y) } else { no_ink }
 }
 
+pub data Place { x: Int, y: Int }
+
+pub fn Place.sides(self) -> [Place; 4] {
+  [
+    Place { ..self, x: @x - 1 },
+    Place { ..self, x: @x + 1 },
+    Place { ..self, y: @y - 1 },
+    Place { ..self, y: @y + 1 },
+  ]
+}
+
+pub fn mix_at(plate: Plate, place: Place) -> InkSet { inks_at(plate, place.x, place.y) }
+
 // Whether all of a square has just these inks.
 pub spec fn is_solid(plate: Plate, inks: InkSet, left: Int, top: Int, size: Int) -> Bool {
   every y in top..top + size {
