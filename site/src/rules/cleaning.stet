@@ -25,15 +25,21 @@ pub fn clean(matched: Plate, design: Design, finest: Finest) -> Plate {
   claim adds_no_ink(matched, result) and keeps_ink_near(matched, result, 2 * finest)
 
   nearby = plate.inks_nearby(matched, 2 * finest)
-  merged = merge_fine_patches(matched, nearby, design, finest)
+  despeckled = specks.absorb(matched, design, finest)
+  prove spares_protected(despeckled, design)
+  merged = merge_fine_patches(despeckled, nearby, design, finest)
   unprotected = Grid.new(matched.width, matched.height(), (x, y) => {
     if design.at(x, y).is_protected { no_ink } else { merged.at(x, y) }
   })
 
   unfilled = drop_thin_ink(unprotected, finest)
-  prove keeps_solid_squares(matched, unfilled, finest)
+  prove keeps_solid_squares(despeckled, unfilled, finest)
   prove plate.stays_within(unfilled, nearby)
-  holes.fill(matched, nearby, unfilled)
+  cleaned = holes.fill(matched, nearby, unfilled)
+  prove keeps_solid_squares(despeckled, cleaned, finest)
+  proof specks.stays_kept(matched, despeckled, cleaned, design, finest)
+  proof near_ink_is_not_new(matched, nearby, cleaned, 2 * finest)
+  cleaned
 }
 
 // The design's colors that are printed as they were matched in at least one cell.

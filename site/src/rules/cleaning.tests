@@ -19,6 +19,21 @@ test "a pinhole is filled, unless it's protected" {
   expect cleaned("11111 11111 11!11 11111 11111", 2) == "11111 11111 11.11 11111 11111"
 }
 
+test "a speck's cells may be joined by their corners" {
+  expect cleaned("1111 1211 1121 1111", 3) == "1111 1111 1111 1111"
+}
+
+test "a speck that's a ring goes, and so does what's inside it" {
+  middle = each("1", "2", "4", ".")
+  expect cleaned("11111 12221 12{middle}21 12221 11111", 4) == "11111 ".repeat(5).trim()
+}
+
+test "a patch takes no mix if it's as wide as the finest detail, or has anything else round it" {
+  picture = each("1111 1221 1111", "111 121 121 111", "11. 121 111", "111 121 114", "111 121")
+  plate = plate_of(picture)
+  expect specks.absorb(plate, design.blank(plate.width, plate.height()), 2) == plate
+}
+
 test "a hairline between two colors leaves no bare paper" {
   expect cleaned("11422 11422 11422 11422", 2) == "11122 11122 11122 11122"
 }

@@ -72,3 +72,9 @@ proof fn same_inks(a: InkSet, b: InkSet) {
   require every screen in 0..16 { has(a, screen) == has(b, screen) }
   claim a == b
 }
+
+proof fn near_ink_is_not_new(matched: Plate, nearby: Plate, cleaned: Plate, reach: Size) {
+  require keeps_ink_near(matched, nearby, reach) and plate.stays_within(cleaned, nearby)
+  claim keeps_ink_near(matched, cleaned, reach)
+  claim adds_no_ink(matched, cleaned)
+}

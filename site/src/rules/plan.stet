@@ -181,12 +181,7 @@ pub fn Plan.new(take job: Job) -> Plan {
   prove separation.separate(job, artwork, pins, chosen.choice) returns _
   prove identical(chosen, separation.separate(job, artwork, pins, chosen.choice))
   Separation { choice, inks, printable, matches, matched, cleaned } = take chosen
-  prove every y in 0..job.design.height() {
-    every x in 0..job.design.width {
-      if job.design.at(x, y).is_protected { cleaned.has(x, y) and cleaned.at(x, y) == no_ink }
-    }
-  }
-
+  proof protected_cells_are_bare(job, artwork, cleaned)
   film = overlap.spread(cleaned, settings.overlap)
   prove every _, mix in pins.held { ink.can_make(inks, mix) } by {
     pinned_inks_are_chosen(ink.in_stock(job.inks), mix, pins.inks, choice, inks)

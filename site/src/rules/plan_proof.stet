@@ -11,6 +11,17 @@ proof fn film_has_the_cleaned_inks(plan: Plan) {
   }
 }
 
+// The artwork has just the protected cells that were painted.
+proof fn protected_cells_are_bare(job: Job, artwork: Artwork, cleaned: Plate) {
+  require artwork.is_made_from(job) and cleaning.spares_protected(cleaned, artwork.design)
+  require cleaned.width == artwork.design.width and cleaned.height() == artwork.design.height()
+  claim every y in 0..job.design.height() {
+    every x in 0..job.design.width {
+      if job.design.at(x, y).is_protected { cleaned.has(x, y) and cleaned.at(x, y) == no_ink }
+    }
+  }
+}
+
 // A pin's inks are in stock and have places, so they're among those that were chosen.
 proof fn pinned_inks_are_chosen(
   stock: [Ink],

@@ -103,6 +103,13 @@ pub spec fn stays_within(plate: Plate, allowed: Plate) -> Bool {
 // Gives each cell all the inks that are within reach of it.
 pub fn inks_nearby(plate: Plate, reach: Size) -> Plate {
   claim stays_within(plate, result) and keeps_ink_near(plate, result, reach)
+  claim every y in 0..plate.height() {
+    every x in 0..plate.width {
+      every position in 0..16 {
+        if uses_near(plate, position, x, y, reach) { has(result.at(x, y), position) }
+      }
+    }
+  }
 
   across = Grid.new(
     plate.width,

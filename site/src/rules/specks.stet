@@ -3,32 +3,54 @@
 // the shape that it's in look too fine.
 import ./cleaning { Finest }
 import ./design { Design }
+import ./grid { Grid }
 import ./ink { InkSet, no_ink }
-import ./plate { Place, Plate, is_solid, mix_at }
+import ./plate { Place, Plate, inks_at, is_solid, keeps_ink_near, keeps_solid_squares, mix_at }
+
+part specks_proof
 
 // Whether these cells are a speck, and every cell round them has the mix `round`. Beyond the
 // design's edge there's paper, so a speck at the edge has no such mix.
-spec fn is_speck_in(round: InkSet, speck: [Place], plate: Plate, design: Design, finest: Finest) -> Bool {
-  round != no_ink and every cell in speck {
-    plate.has(cell.x, cell.y)
-      and not design.at(cell.x, cell.y).is_protected
-      and mix_at(plate, cell) != round
-      and (every other in speck {
-        mix_at(plate, other) == mix_at(plate, cell)
-          and other.x - cell.x + 1 < finest
-          and other.y - cell.y + 1 < finest
-      })
-      and every y in cell.y - 1..cell.y + 2 {
-        every x in cell.x - 1..cell.x + 2 {
-          speck.has(Place { x, y }) or mix_at(plate, Place { x, y }) == round
-        }
-      }
+spec fn is_speck_in(
+  round: InkSet,
+  speck: [Place],
+  plate: Plate,
+  design: Design,
+  finest: Finest,
+) -> Bool {
+  round != no_ink and is_small_and_plain(speck, plate, design, finest) and every cell in speck {
+    mix_at(plate, cell) != round and is_ringed(cell, speck, round, plate)
+  }
+}
+
+// Whether these are unprotected cells of one mix, and are narrower than the finest detail both
+// ways.
+spec fn is_small_and_plain(cells: [Place], plate: Plate, design: Design, finest: Finest) -> Bool {
+  every cell in cells {
+    plate.has(cell.x, cell.y) and not is_protected(cell, design) and every other in cells {
+      mix_at(plate, other) == mix_at(plate, cell)
+        and other.x - cell.x + 1 < finest
+        and other.y - cell.y + 1 < finest
+    }
+  }
+}
+
+fn is_protected(cell: Place, design: Design) -> Bool {
+  design.has(cell.x, cell.y) and design.at(cell.x, cell.y).is_protected
+}
+
+// Whether all that touches a cell, by a side or a corner, is in the speck or has the mix `round`.
+spec fn is_ringed(cell: Place, speck: [Place], round: InkSet, plate: Plate) -> Bool {
+  every y in cell.y - 1..cell.y + 2 {
+    every x in cell.x - 1..cell.x + 2 { speck.has(Place { x, y }) or inks_at(plate, x, y) == round }
   }
 }
 
 // Whether a cell is in a speck that takes this mix.
 spec fn takes(mix: InkSet, cell: Place, plate: Plate, design: Design, finest: Finest) -> Bool {
-  any speck: List<Place> { speck.has(cell) and is_speck_in(mix, speck, plate, design, finest) }
+  any speck: List<Place> {
+    speck.has(cell) and is_speck_in(mix, speck, plate, design, finest)
+  }
 }
 
 // Whether a cell has this mix, once the specks have taken the mixes round them.
@@ -40,7 +62,12 @@ spec fn counts_as(mix: InkSet, cell: Place, plate: Plate, design: Design, finest
 
 // Whether every square of the finest size that's all one mix, but for specks that take that mix,
 // ends up all that mix.
-pub spec fn keeps_speckled_squares(before: Plate, after: Plate, design: Design, finest: Finest) -> Bool {
+pub spec fn keeps_speckled_squares(
+  before: Plate,
+  after: Plate,
+  design: Design,
+  finest: Finest,
+) -> Bool {
   every top in 0..before.height() {
     every left in 0..before.width {
       every mix: InkSet {
@@ -52,4 +79,106 @@ pub spec fn keeps_speckled_squares(before: Plate, after: Plate, design: Design, 
       }
     }
   }
+}
+
+// Gives each speck the mix that's all round it.
+pub fn absorb(matched: Plate, design: Design, finest: Finest) -> Plate {
+  claim result.width == matched.width and result.height() == matched.height()
+  claim keeps_speckled_squares(matched, result, design, finest)
+  claim keeps_solid_squares(matched, result, finest)
+  claim keeps_ink_near(matched, result, 2 * finest)
+  claim every y in 0..matched.height() {
+    every x in 0..matched.width {
+      result.at(x, y) == matched.at(x, y)
+        or (result.at(x, y) != no_ink and not is_protected(Place { x, y }, design))
+    }
+  }
+
+  // A speck can be a ring with another inside it, so this takes two turns. There's no room for
+  // more.
+  once = absorb_once(matched, design, finest)
+  twice = absorb_once(once, design, finest)
+  proof absorbing_keeps_squares(matched, once, design, finest)
+  proof absorbing_keeps_squares(once, twice, design, finest)
+  twice
+}
+
+fn absorb_once(plate: Plate, design: Design, finest: Finest) -> Plate {
+  claim is_absorbed_from(plate, result, design, finest)
+  claim keeps_ink_near(plate, result, finest)
+
+  Grid.new(plate.width, plate.height(), (x, y) => {
+    mix_taken(Place { x, y }, plate, design, finest) else plate.at(x, y)
+  })
+}
+
+fn mix_taken(cell: Place, plate: Plate, design: Design, finest: Finest) -> InkSet? {
+  claim every mix: InkSet { (result == mix) == takes(mix, cell, plate, design, finest) }
+  claim if result is some(mix) {
+    any x in cell.x + 1..cell.x + finest { inks_at(plate, x, cell.y) == mix }
+  }
+
+  // The first other mix along the row is the only one that can be all round it.
+  for x in cell.x + 1..cell.x + finest {
+    round = inks_at(plate, x, cell.y)
+    if round != mix_at(plate, cell) {
+      return if is_in_speck(round, cell, plate, design, finest) { some(round) } else { none }
+    }
+  }
+
+  none
+}
+
+// Gathers cells until there's only `round` beside them, or they can't be a speck.
+fn is_in_speck(round: InkSet, start: Place, plate: Plate, design: Design, finest: Finest) -> Bool {
+  claim result == takes(round, start, plate, design, finest)
+
+  if round == no_ink or round == mix_at(plate, start) { return false }
+  var found = List<Place>(), next = start
+  loop {
+    invariant next == start or found.has(start)
+    invariant is_small_and_plain(found, plate, design, finest)
+
+    // Any speck that has the first cell has all of these.
+    invariant every speck: List<Place> {
+      if speck.has(start) and is_speck_in(round, speck, plate, design, finest) {
+        speck.has(next) and every cell in found { speck.has(cell) }
+      }
+    }
+
+    found.push(next)
+    if not can_join(next, found, plate, design, finest) { return false }
+    next = cell_beside(found, round, plate) else break
+  }
+
+  prove found.has(start) and is_speck_in(round, found, plate, design, finest)
+  true
+}
+
+fn can_join(cell: Place, others: [Place], plate: Plate, design: Design, finest: Finest) -> Bool {
+  plate.has(cell.x, cell.y) and not is_protected(cell, design) and others.all(other => {
+    mix_at(plate, other) == mix_at(plate, cell)
+      and (other.x - cell.x).abs() + 1 < finest
+      and (other.y - cell.y).abs() + 1 < finest
+  })
+}
+
+// Finds another cell that touches these by a side or a corner, and doesn't have the mix `round`.
+fn cell_beside(cells: [Place], round: InkSet, plate: Plate) -> Place? {
+  claim match result {
+    some(next) => mix_at(plate, next) != round and any cell in cells {
+      (next.x - cell.x).abs() <= 1 and (next.y - cell.y).abs() <= 1
+    }
+    none => every cell in cells { is_ringed(cell, cells, round, plate) }
+  }
+
+  for cell in cells {
+    for y in cell.y - 1..=cell.y + 1 {
+      for x in cell.x - 1..=cell.x + 1 {
+        if inks_at(plate, x, y) != round and not cells.has(Place { x, y }) { return Place { x, y } }
+      }
+    }
+  }
+
+  none
 }

@@ -1,0 +1,116 @@
+// Why no speck is in a solid square: it would take in a whole row of that, and so be too wide.
+part of specks
+
+proof fn speck_is_in_no_solid_square(
+  mix: InkSet,
+  cell: Place,
+  plate: Plate,
+  design: Design,
+  left: Int,
+  top: Int,
+  finest: Finest,
+) {
+  require plate.has(cell.x, cell.y)
+  require left <= cell.x < left + finest and top <= cell.y < top + finest
+  require is_solid(plate, mix_at(plate, cell), left, top, finest)
+  claim every speck: List<Place> {
+    not (speck.has(cell) and is_speck_in(mix, speck, plate, design, finest))
+  } by {
+    if speck.has(cell) and is_speck_in(mix, speck, plate, design, finest) {
+      speck_runs_to(left, cell, mix, speck, plate, design, finest)
+      speck_runs_to(left + finest - 1, cell, mix, speck, plate, design, finest)
+    }
+  }
+}
+
+proof fn speck_runs_to(
+  end: Int,
+  cell: Place,
+  round: InkSet,
+  speck: [Place],
+  plate: Plate,
+  design: Design,
+  finest: Finest,
+) {
+  require speck.has(cell) and is_speck_in(round, speck, plate, design, finest)
+  require every x in min(cell.x, end)..max(cell.x, end) + 1 {
+    inks_at(plate, x, cell.y) == mix_at(plate, cell)
+  }
+
+  claim speck.has(Place { x: end, y: cell.y })
+  decreases (end - cell.x).abs()
+
+  if end < cell.x {
+    speck_runs_to(end + 1, cell, round, speck, plate, design, finest)
+  }
+
+  if end > cell.x {
+    speck_runs_to(end - 1, cell, round, speck, plate, design, finest)
+  }
+}
+
+// Whether each speck has taken the mix round it, and nothing else has changed.
+spec fn is_absorbed_from(plate: Plate, after: Plate, design: Design, finest: Finest) -> Bool {
+  after.width == plate.width and after.height() == plate.height() and every y in 0..plate.height() {
+    every x in 0..plate.width {
+      (cell, given) = (Place { x, y }, after.at(x, y))
+      (given == plate.at(x, y) or takes(given, cell, plate, design, finest)) and every mix: InkSet {
+        if takes(mix, cell, plate, design, finest) { given == mix }
+      }
+    }
+  }
+}
+
+proof fn absorbing_keeps_squares(plate: Plate, after: Plate, design: Design, finest: Finest) {
+  require is_absorbed_from(plate, after, design, finest)
+  claim keeps_speckled_squares(plate, after, design, finest)
+  claim keeps_solid_squares(plate, after, finest)
+
+  prove every y: Int {
+    every x: Int {
+      every mix: InkSet {
+        if counts_as(mix, Place { x, y }, plate, design, finest) { inks_at(after, x, y) == mix }
+      }
+    }
+  }
+
+  prove every top in 1 - finest..plate.height() {
+    every left in 1 - finest..plate.width {
+      if is_solid(plate, inks_at(plate, left, top), left, top, finest) {
+        every y in top..top + finest {
+          every x in left..left + finest { inks_at(after, x, y) == inks_at(plate, x, y) }
+        }
+      }
+    }
+  } by {
+    prove every y in top..top + finest {
+      every x in left..left + finest { inks_at(after, x, y) == inks_at(plate, x, y) }
+    } by {
+      if plate.has(x, y) {
+        speck_is_in_no_solid_square(
+          inks_at(after, x, y),
+          Place { x, y },
+          plate,
+          design,
+          left,
+          top,
+          finest,
+        )
+      }
+    }
+  }
+}
+
+// Once its specks are gone, a square is solid, so any later step that keeps those keeps it too.
+pub proof fn stays_kept(
+  matched: Plate,
+  absorbed: Plate,
+  after: Plate,
+  design: Design,
+  finest: Finest,
+) {
+  require absorbed.width == matched.width and absorbed.height() == matched.height()
+  require keeps_speckled_squares(matched, absorbed, design, finest)
+  require keeps_solid_squares(absorbed, after, finest)
+  claim keeps_speckled_squares(matched, after, design, finest)
+}
