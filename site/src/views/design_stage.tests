@@ -1,5 +1,6 @@
-import test_tabs { becomes_true, css, open_tab, role }
+import test_tabs { BrowserTab, becomes_true, css, open_tab, role }
 import ../page_helpers { color_in, go_to, open_with, summaries }
+import ../rules/color { Rgb }
 
 with test_tabs
 
@@ -86,8 +87,8 @@ test "a file that can't be read changes nothing, and the next one still opens" {
   expect becomes_true(10s, () => summaries(tab)[0] == "3 colors")
 }
 
-// A BMP file, whose columns of pixels are red and blue in turn. The side is a multiple of 4.
-fn pinstripes(side: Int) -> List<u8> {
+// A square BMP file. The side is a multiple of 4.
+fn bitmap(side: Int, pixel_at: fn(Int, Int) -> Rgb) -> List<u8> {
   var file = List<u8>()
   file.extend("BM")
 
@@ -96,17 +97,58 @@ fn pinstripes(side: Int) -> List<u8> {
     file.put_le32(u32(field))
   }
 
-  for _ in 0..side * side / 2 { file.extend([0, 0, 255, 255, 0, 0]) }
+  for y in reverse 0..side {
+    for x in 0..side {
+      (red, green, blue) = color.channels(pixel_at(x, y))
+      file.extend([blue, green, red])
+    }
+  }
 
   file
 }
 
-test "shrinking a picture invents no colors" {
+fn drop_picture(file: [u8]) -> BrowserTab {
   tab = open_tab("/")
-  tab.add_file("pinstripes.bmp", "image/bmp", pinstripes(100))
-  tab.drop_files(css(".surface"), ["pinstripes.bmp"])
-  expect becomes_true(10s, () => tab.has_text(css(".toasts"), "a design of 72 × 72 cells"))
+  tab.add_file("picture.bmp", "image/bmp", file)
+  tab.drop_files(css(".surface"), ["picture.bmp"])
+  expect becomes_true(10s, () => tab.has_text(css(".toasts"), "Brought in"))
+  tab
+}
+
+test "shrinking a picture invents no colors" {
+  tab = drop_picture(bitmap(100, (x, _) => if x % 2 == 0 { 0xff0000 } else { 0x0000ff }))
+  expect tab.has_text(css(".toasts"), "a design of 72 × 72 cells")
   expect summaries(tab)[0] == "2 colors"
+}
+
+const twelve_colors: List<Rgb> = [
+  0xffff00, 0xc8e000, 0x80d000, 0x20b020, 0x007020, 0x00c090, 0x00e0e0, 0x00a0d0, 0x0060e0,
+  0x0020c0, 0x101070, 0x665d14,
+]
+
+test "a picture that's cut to fewer colors gets a warning, which names the worst change" {
+  tab = drop_picture(bitmap(48, (x, y) => {
+    if x / 4 == 5 and y / 4 == 5 { 0xd42a30 } else { twelve_colors[x / 4] }
+  }))
+
+  expect color_in(tab, "Your design", 22.0 / 48.0, 22.0 / 48.0) == "#665d14"
+  expect tab.is_visible(
+    "Brought in a design of 48 × 48 cells, and sized it to fit a page. Its 13 colors became 12. #d42a30 changed most, to #665d14, which is 22.4% off."
+  )
+  expect tab.count(css(".toasts [data-kind=warning]")) == 1
+}
+
+test "a picture that has twelve colors once it's shrunk gets no warning" {
+  // Halving keeps only one pixel of each four, which misses the red one.
+  (side, stripe, cells) = each((48, 4, 48), (144, 12, 72))
+  tab = drop_picture(bitmap(side, (x, y) => {
+    if side > 96 and x == 0 and y == 1 { 0xd42a30 } else { twelve_colors[x / stripe] }
+  }))
+
+  expect tab.is_visible(
+    "Brought in a design of {cells} × {cells} cells, and sized it to fit a page."
+  )
+  expect tab.count(css(".toasts [data-kind=success]")) == 1 and summaries(tab)[0] == "12 colors"
 }
 
 test "a text file that isn't a grid or a job is refused with the reason, and changes nothing" {
