@@ -61,9 +61,8 @@ fn open_picture(file: File) {
   pen.image_smoothing_enabled = false
   pen.draw_image(bitmap, 0, 0, width, height)
   bitmap.close()
-  use_design(
-    reducing.from_pixels(pen.get_image_data(0, 0, width, height).data.list(), width, height)
-  )
+  (brought, _) = reducing.from_pixels(pen.get_image_data(0, 0, width, height).data.list(), width, height)
+  use_design(brought)
 }
 
 // The largest job is far smaller than this, in bytes.

@@ -18,16 +18,52 @@ pub fn size_for(width: Int, height: Int) -> (Side, Side) {
   (max(width * shrunk_side / longest, 1), max(height * shrunk_side / longest, 1))
 }
 
+// A color of the picture, and the one that took its place.
+pub data Change { color: Rgb, became: Rgb }
+
+pub fn Change.difference(self) -> Int { color.difference(@color, @became) }
+
+// What a picture lost by being cut to fewer colors.
+pub data Loss { colors_before: Int, colors_left: Int, worst: Change }
+
+fn change_at(before: Design, after: Design, x: Int, y: Int) -> Change? {
+  (was, became) = (try before.at(x, y).paint, try after.at(x, y).paint)
+  if was == became { none } else { Change { color: was, became } }
+}
+
+// Whether this is a change that was made, and none went further, or as far with a lower color code.
+// It's only none if no color changed.
+spec fn is_worst_change(worst: Change?, before: Design, after: Design) -> Bool {
+  (worst is none or any y in 0..before.height() {
+    any x in 0..before.width { change_at(before, after, x, y) == worst }
+  })
+    and every y in 0..before.height() {
+      every x in 0..before.width {
+        if change_at(before, after, x, y) is some(other) {
+          worst is some(named)
+            and (other.difference() < named.difference()
+              or (other.difference() == named.difference() and other.color >= named.color))
+        }
+      }
+    }
+}
+
+pub fn from_pixels(rgba: [u8], width: Side, height: Side) -> (Design, Loss?) {
+  claim is_worst_change(result.1?.worst, unreduced(rgba, width, height), result.0)
+
+  (reduced(unreduced(rgba, width, height)), none)
+}
+
 // `rgba` has four bytes for each pixel. One that's mostly transparent is left as paper.
-pub fn from_pixels(rgba: [u8], width: Side, height: Side) -> Design {
-  reduced(Grid.new(width, height, (x, y) => {
+fn unreduced(rgba: [u8], width: Side, height: Side) -> Design {
+  Grid.new(width, height, (x, y) => {
     at = 4 * (y * width + x)
     if rgba[at + 3] < 128 {
       Cell {}
     } else {
       Cell { paint: color.rgb(rgba[at], rgba[at + 1], rgba[at + 2]) }
     }
-  }))
+  })
 }
 
 fn reduced(full: Design) -> Design {

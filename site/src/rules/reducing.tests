@@ -4,7 +4,7 @@ expect [(96, 40), (97, 97), (4000, 3000), (5000, 2)].map(
 
 test "a few colors are kept exactly, and clear pixels are paper" {
   rgba: List<u8> = [255, 0, 0, 255, 254, 0, 0, 200, 0, 0, 255, 10]
-  expect from_pixels(rgba, 3, 1).rows
+  expect from_pixels(rgba, 3, 1).0.rows
     == [[Cell { paint: 0xff0000 }, Cell { paint: 0xfe0000 }, Cell {}]]
 }
 
@@ -31,4 +31,32 @@ test "a picture with many clear colors keeps twelve, and each pixel takes the ne
     expect result.at(x, 0).paint.map(it => color.difference(shade, it))
       == kept.map(it => color.difference(shade, it)).min()
   }
+}
+
+// A row of pixels.
+fn brought_in(pixels: [Rgb]) -> (Design, Loss?) {
+  var rgba = List<u8>()
+  for pixel in pixels {
+    (red, green, blue) = color.channels(pixel)
+    rgba.extend([red, green, blue, 255])
+  }
+
+  from_pixels(rgba, pixels.size, 1)
+}
+
+test "a loss is told just when colors go, with their numbers and the worst change" (
+  pixels: [Rgb; 25],
+) {
+  (brought, loss) = brought_in(pixels)
+  changes = List
+    .filled_by(25, x => Change {
+      color: pixels[x],
+      became: brought.at(x, 0).paint else panic("bare"),
+    })
+    .filter(it => it.color != it.became)
+    .sorted_by(it => (-color.difference(it.color, it.became), it.color))
+  (colors_before, colors_left) =
+    (Set.of(pixels).size, Set.of(brought.rows[0].filter_map(it => it.paint)).size)
+  expect (loss is none) == (colors_left == colors_before)
+  expect loss == changes.first().map(worst => Loss { colors_before, colors_left, worst })
 }
