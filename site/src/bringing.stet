@@ -2,12 +2,13 @@
 // first.
 import browser
 import widgets/toasts
+import ./rules/color { hex, percent }
 import ./rules/design { Design }
 import ./rules/grid_text
 import ./rules/job { Job }
 import ./rules/job_file
 import ./rules/overrides { Overrides }
-import ./rules/reducing
+import ./rules/reducing { Loss }
 import ./rules/stencil
 import ./samples { Sample }
 import ./studio
@@ -61,8 +62,8 @@ fn open_picture(file: File) {
   pen.image_smoothing_enabled = false
   pen.draw_image(bitmap, 0, 0, width, height)
   bitmap.close()
-  (brought, _) = reducing.from_pixels(pen.get_image_data(0, 0, width, height).data.list(), width, height)
-  use_design(brought)
+  (brought, loss) = reducing.from_pixels(pen.get_image_data(0, 0, width, height).data.list(), width, height)
+  use_design(brought, loss: loss)
 }
 
 // The largest job is far smaller than this, in bytes.
@@ -89,12 +90,21 @@ fn refuse(file: File, reason: Str) {
   toasts.show("{Files.name(file)} couldn't be opened. {reason}", kind: :error)
 }
 
-fn use_design(brought: Design) {
+fn use_design(brought: Design, loss: Loss? = none) {
   studio.change(job => replace_design(edit job, brought))
-  toasts.show(
-    "Brought in a design of {brought.width} × {brought.height()} cells, and sized it to fit a page.",
-    kind: :success,
-  )
+  notice =
+    "Brought in a design of {brought.width} × {brought.height()} cells, and sized it to fit a page."
+  match loss {
+    none => toasts.show(notice, kind: :success)
+
+    // No stage can show this later, so it stays up for longer.
+    some(lost) => toasts.show("{notice} {describe(lost)}", kind: :warning, duration: 20s)
+  }
+}
+
+fn describe(loss: Loss) -> Text {
+  Loss { colors_before, colors_left, worst } = loss
+  "Its {colors_before.with_commas()} colors became {colors_left}. {hex(worst.color)} changed most, to {hex(worst.became)}, which is {percent(worst.difference())} off."
 }
 
 // A small grid gets large cells, and then a single cell is broad enough to print.

@@ -51,7 +51,34 @@ spec fn is_worst_change(worst: Change?, before: Design, after: Design) -> Bool {
 pub fn from_pixels(rgba: [u8], width: Side, height: Side) -> (Design, Loss?) {
   claim is_worst_change(result.1?.worst, unreduced(rgba, width, height), result.0)
 
-  (reduced(unreduced(rgba, width, height)), none)
+  full = unreduced(rgba, width, height)
+  cut = reduced(full)
+  loss = worst_change(full, cut).map(worst => Loss {
+    colors_before: design.swatches(full).size,
+    colors_left: design.swatches(cut).size,
+    worst,
+  })
+
+  (cut, loss)
+}
+
+fn worst_change(before: Design, after: Design) -> Change? {
+  claim is_worst_change(result, before, after)
+
+  var worst: Change? = none
+  for y in 0..before.height() {
+    for x in 0..before.width {
+      change = change_at(before, after, x, y) else continue
+      if worst is some(named) and not change.is_worse_than(named) { continue }
+      worst = change
+    }
+  }
+
+  worst
+}
+
+fn Change.is_worse_than(self, other: Change) -> Bool {
+  (@difference(), other.color) > (other.difference(), @color)
 }
 
 // `rgba` has four bytes for each pixel. One that's mostly transparent is left as paper.

@@ -60,3 +60,13 @@ test "a loss is told just when colors go, with their numbers and the worst chang
   expect (loss is none) == (colors_left == colors_before)
   expect loss == changes.first().map(worst => Loss { colors_before, colors_left, worst })
 }
+
+test "a tie for the worst change goes to the lower color code" {
+  // These all become the first. Those from #fff006 up are 0.1% off, and the rest are 0.0%.
+  (_, loss) = brought_in(List.filled_by(13, i => 0xfff000 + (13 - i) % 13))
+  expect loss == Loss {
+    colors_before: 13,
+    colors_left: 1,
+    worst: Change { color: 0xfff006, became: 0xfff000 },
+  }
+}
