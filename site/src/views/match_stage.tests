@@ -1,5 +1,7 @@
 import test_tabs { BrowserTab, css, open_tab, role }
-import ../page_helpers { color_in, go_to, open_with, open_with_freed_ink, summaries }
+import ../page_helpers {
+  color_in, go_to, merge, open_match_with, open_with, open_with_freed_ink, overrule, summaries,
+}
 
 with test_tabs
 
@@ -118,4 +120,49 @@ test "black takes one screen at every limit" {
   expect tab.is_visible(
     "1 of 1 color can't be matched with 1 screen. The nearest mix is printed instead."
   )
+}
+
+// What Match's tab says, and then the warnings of its verdict and of Print.
+fn warnings(tab: BrowserTab) -> List<Text> {
+  go_to(tab, "Match")
+  verdict = tab.texts(css(".controls [role=status].warning"))
+  go_to(tab, "Print")
+  [summaries(tab)[2]] + verdict + tab.texts(css(".controls .warning"))
+}
+
+const one_lost = "1 color won't be printed. The Detail stage says which."
+
+test "Match and Print warn of a color that's cleaned away, or covered by the line color" {
+  (row, has_line, counts) = each(
+    ("yyy..n.. ", false, "2 colors from 1 screen"),
+    ("..n.. ", false, "1 color from 0 screens"),
+    ("yyynrnyyy ", true, "2 colors from 2 screens"),
+  )
+
+  tab = open_match_with(row.repeat(4))
+  if has_line { overrule(tab, "#1d2950", "Make it the line color") }
+  expect warnings(tab) == ["1 color lost", "Nothing is unmatched: {counts}. {one_lost}", one_lost]
+}
+
+test "a hairline isn't lost once it's kept, thickened or merged" {
+  tab = open_match_with("yyy..n.. ".repeat(4))
+  match each("kept", "thickened", "merged") {
+    "thickened" => overrule(tab, "#1d2950", "Make it the line color")
+    "merged" => merge(tab, "#1d2950", "#fcd42b")
+    else => {
+      go_to(tab, "Detail")
+      tab.type("Finest detail", "1")
+    }
+  }
+
+  expect warnings(tab) == ["All matched"]
+}
+
+test "a color that's unmatched and cleaned away is warned of for both" {
+  expect warnings(open_match_with("yyy..k.. ".repeat(4))) == [
+    "1 color unmatched",
+    "1 of 2 colors can't be matched with 1 screen. The nearest mix is printed instead. {one_lost}",
+    "1 color won't print as painted. The Match stage has the details.",
+    one_lost,
+  ]
 }
