@@ -1,6 +1,6 @@
 import test_tabs { BrowserTab, css, open_tab, role }
 import ../page_helpers {
-  color_in, go_to, merge, open_match_with, open_with, open_with_freed_ink, overrule, summaries,
+  color_in, go_to, merge, open_match_with, open_with, open_with_freed_ink, overrule, pin, summaries,
 }
 
 with test_tabs
@@ -165,4 +165,29 @@ test "a color that's unmatched and cleaned away is warned of for both" {
     "1 color won't print as painted. The Match stage has the details.",
     one_lost,
   ]
+}
+
+test "Match and Print count all that Detail says won't be printed, whatever else they say" {
+  set_time_limit(120s)
+  (hairline, covered, trouble) = (each("", "..s.."), each("", "nrn"), each("", "kk", "pin"))
+  tab = open_match_with("yynnyy{covered}yy{hairline}{trouble.replace("pin", "")} ".repeat(4))
+  overrule(tab, "#1d2950", "Make it the line color")
+  if trouble == "pin" { pin(tab, "#fcd42b", "Rose") }
+  go_to(tab, "Detail")
+  lost = tab.count(css(".lost code"))
+  expect lost == [hairline, covered].count(it => it != "")
+
+  colors = lost.with_noun("color", "colors")
+  told = warnings(tab).count(it => it.contains("{colors} won't be printed. The Detail stage"))
+  expect told == if lost > 0 { 2 } else { 0 }
+  expect summaries(tab)[2] == match trouble {
+    "kk" => "1 color unmatched"
+    "pin" => "1 off by choice"
+    else => if lost > 0 { "{colors} lost" } else { "All matched" }
+  }
+
+  go_to(tab, "Match")
+  is_well = lost == 0 and trouble == ""
+  expect tab.has_text(css("main"), "Everything is matched") == is_well
+  expect tab.has_text(css("main"), "1 pinned color is beyond") == (trouble == "pin")
 }
