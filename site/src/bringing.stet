@@ -62,7 +62,8 @@ fn open_picture(file: File) {
   pen.image_smoothing_enabled = false
   pen.draw_image(bitmap, 0, 0, width, height)
   bitmap.close()
-  (brought, loss) = reducing.from_pixels(pen.get_image_data(0, 0, width, height).data.list(), width, height)
+  (brought, loss) =
+    reducing.from_pixels(pen.get_image_data(0, 0, width, height).data.list(), width, height)
   use_design(brought, loss: loss)
 }
 

@@ -3,6 +3,7 @@ import storage
 import extra/undo
 import ./rules/job { Job }
 import ./rules/job_file { JobFile }
+import ./rules/measures
 import ./rules/plan { Plan }
 import ./samples
 
@@ -25,6 +26,11 @@ pub live screens = @plan.screens()
 pub live screen_count = @plan.screen_count()
 pub live misses = @plan.misses()
 pub live off_by_choice = @plan.off_by_choice()
+
+// The colors that won't be printed, since they're cleaned away or the line color covers them.
+pub live cleaned_away = measures.colors_lost(@plan)
+pub live covered = @plan.artwork.covered()
+pub live lost_count = @cleaned_away.size + @covered.size
 
 var history = undo.History<Job>.new(max_steps: 100)
 pub live can_undo = @history.can_undo()

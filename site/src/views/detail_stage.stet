@@ -16,8 +16,6 @@ pub view DetailStage() {
   var shown = Shown.after
   live settings = studio.job.settings
   live has_line = studio.job.overrides.line is not none
-  live covered = studio.plan.artwork.covered()
-  live lost = measures.colors_lost(studio.plan)
   live freed = studio.plan.inks.filter(ink => not studio.screens.any(it => it.ink == ink))
   live picture = match @shown {
     :after => studio.plan.picture(studio.plan.cleaned)
@@ -58,7 +56,7 @@ pub view DetailStage() {
       <div>
         <dt>"Cells changed"</dt><dd>{measures.cells_cleaned(studio.plan).with_commas()}</dd>
       </div>
-      <div><dt>"Colors lost"</dt><dd>"{@lost.size}"</dd></div>
+      <div><dt>"Colors lost"</dt><dd>"{studio.cleaned_away.size}"</dd></div>
       if @has_line {
         <div>
           <dt>"Line cells added"</dt><dd>{measures.cells_added(studio.plan).with_commas()}</dd>
@@ -69,10 +67,10 @@ pub view DetailStage() {
         </div>
       }
     </dl>
-    <Unprinted shades={@covered}>
+    <Unprinted shades={studio.covered}>
       "These colors are covered by the line color, so they won't be printed:"
     </Unprinted>
-    <Unprinted shades={@lost}>
+    <Unprinted shades={studio.cleaned_away}>
       "These colors were only in fine details, so they won't be printed:"
     </Unprinted>
     for i, ink in @freed key i {
@@ -90,6 +88,11 @@ fn pictures_on_offer(has_line: Bool) -> List<(Shown, Text)> {
   var offered: List<(Shown, Text)> = [(:after, "After"), (:before, "Before"), (:changes, "Changes")]
   if has_line { offered.push((:lines, "Lines")) }
   offered
+}
+
+// What the other stages say of the colors that this one lists.
+pub fn describe_lost(colors: Int) -> Text {
+  "{colors.with_noun("color", "colors")} won't be printed. The Detail stage says which."
 }
 
 view Unprinted(shades: [Rgb], children: view()) {

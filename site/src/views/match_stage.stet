@@ -5,6 +5,7 @@ import ../rules/ladder { Rung }
 import ../rules/plan { Picture }
 import ../studio
 import ./canvas { Canvas }
+import ./detail_stage { describe_lost }
 import ./parts { PictureChoice, Slider, Workbench, ZoomablePrint }
 import ./pins { PinsSetAside }
 import ./recipes { Recipes }
@@ -103,14 +104,10 @@ view Verdict() {
   screens = studio.screen_count.with_noun("screen", "screens")
     + if studio.plan.varnish.is_printed() { ", counting the varnish" } else { "" }
   by_choice = studio.off_by_choice.size
-  is_all_matched = studio.misses.is_empty() and by_choice == 0
+  is_warning = not studio.misses.is_empty() or studio.lost_count > 0
+  is_all_matched = not is_warning and by_choice == 0
 
-  <p
-    role="status"
-    class="alert"
-    class.warning={not studio.misses.is_empty()}
-    class.success={is_all_matched}
-  >
+  <p role="status" class="alert" class.warning={is_warning} class.success={is_all_matched}>
     if studio.plan.matches.is_empty() {
       "There's nothing to match until you paint something."
     } else if is_all_matched {
@@ -121,5 +118,6 @@ view Verdict() {
       "{studio.misses.size} of {colors} can't be matched with {screens}. The nearest mix is printed instead."
     }
     if by_choice > 0 { " {pins.describe_off_by_choice(by_choice)}" }
+    if studio.lost_count > 0 { " {describe_lost(studio.lost_count)}" }
   </p>
 }

@@ -5,6 +5,8 @@ import ../page_helpers {
 
 with test_tabs
 
+const one_lost = "1 color won't be printed. The Detail stage says which."
+
 fn open_match() -> BrowserTab {
   tab = open_tab("/")
   go_to(tab, "Match")
@@ -95,7 +97,7 @@ fn open_with_hairlines() -> BrowserTab {
 
 test "a screen that cleaning frees isn't counted, in the sentence or in the choices of limit" {
   tab = open_with_hairlines()
-  expect tab.is_visible("Everything is matched: 3 colors from 2 screens.")
+  expect tab.is_visible("Nothing is unmatched: 3 colors from 2 screens. {one_lost}")
   expect tab.texts(css(".ladder small"))[2..] == ["Uses 2", "Uses 2", "Uses 2", "Uses 2"]
   go_to(tab, "Print")
   expect tab.texts(css(".steps b")) == ["1. Scarlet", "2. Midnight"]
@@ -108,7 +110,7 @@ test "a screen that hairlines would win goes to the square, and the advice for t
   expect tab.texts(css(".recipe")) == ["Bare paper", "Midnight", "Scarlet"]
   expect tab.texts(css(".recipes .danger")) == ["Unmatched. A limit of 3 would match it."]
   tab.click("At most 3 screens: Uses 2")
-  expect summaries(tab)[2] == "All matched" and summaries(tab)[6] == "2 screens"
+  expect summaries(tab)[2] == "1 color lost" and summaries(tab)[6] == "2 screens"
 }
 
 test "black takes one screen at every limit" {
@@ -129,8 +131,6 @@ fn warnings(tab: BrowserTab) -> List<Text> {
   go_to(tab, "Print")
   [summaries(tab)[2]] + verdict + tab.texts(css(".controls .warning"))
 }
-
-const one_lost = "1 color won't be printed. The Detail stage says which."
 
 test "Match and Print warn of a color that's cleaned away, or covered by the line color" {
   (row, has_line, counts) = each(
@@ -168,8 +168,8 @@ test "a color that's unmatched and cleaned away is warned of for both" {
 }
 
 test "Match and Print count all that Detail says won't be printed, whatever else they say" {
-  set_time_limit(120s)
-  (hairline, covered, trouble) = (each("", "..s.."), each("", "nrn"), each("", "kk", "pin"))
+  // The hairline is another navy, so it's matched however the inks are chosen.
+  (hairline, covered, trouble) = (each("", "..m.."), each("", "nrn"), each("", "kk", "pin"))
   tab = open_match_with("yynnyy{covered}yy{hairline}{trouble.replace("pin", "")} ".repeat(4))
   overrule(tab, "#1d2950", "Make it the line color")
   if trouble == "pin" { pin(tab, "#fcd42b", "Rose") }

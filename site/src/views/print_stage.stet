@@ -4,6 +4,7 @@ import ../pictures
 import ../rules/stencil { Sheet }
 import ../studio
 import ./canvas { Canvas }
+import ./detail_stage { describe_lost }
 import ./parts { Chip, Slider, Workbench }
 import ./pins { PinsSetAside }
 import ./varnishing { VarnishNotice, VarnishSwitch }
@@ -33,6 +34,9 @@ pub view PrintStage() {
       <p class="alert warning">
         "{studio.misses.size.with_noun("color", "colors")} won't print as painted. The Match stage has the details."
       </p>
+    }
+    if studio.lost_count > 0 {
+      <p class="alert warning">{describe_lost(studio.lost_count)}</p>
     }
     if not studio.off_by_choice.is_empty() {
       <p class="alert">{pins.describe_off_by_choice(studio.off_by_choice.size)}</p>

@@ -63,7 +63,7 @@ fn unprinted(covered: Set<Rgb>) -> List<Recipe> {
 pub view Recipes(rungs: [Rung]) {
   var merging: Rgb? = none
   var pinning: Rgb? = none
-  live covered = Set.of(studio.plan.artwork.covered())
+  live covered = Set.of(studio.covered)
   live recipes = studio.plan.matches.values()
       .sorted_by(it => (it.is_close, it.is_off_by_choice()))
       .map(it => recipe_for(it, rungs))
