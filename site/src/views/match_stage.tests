@@ -191,3 +191,15 @@ test "Match and Print count all that Detail says won't be printed, whatever else
   expect tab.has_text(css("main"), "Everything is matched") == is_well
   expect tab.has_text(css("main"), "1 pinned color is beyond") == (trouble == "pin")
 }
+
+test "a limit that would bring a color nearer is named, unless one would match it" {
+  (row, limit, advice) = each(
+    ("y".repeat(18) + "kk ", 1, "Unmatched. A limit of 2 would bring it to 29.3% off."),
+    ("y".repeat(18) + "kk ", 2, "Unmatched, and a higher limit won't help."),
+    (Text("yyyyyynn "), 1, "Unmatched. A limit of 2 would match it."),
+  )
+
+  tab = open_match_with(row.repeat(4))
+  tab.click(css(".ladder button:nth-child({limit})"))
+  expect tab.texts(css(".recipes .danger")) == [advice]
+}
