@@ -1,10 +1,9 @@
 // What each extra screen would buy, so that the artist can choose her limit by eye.
 import ./artwork { Artwork }
 import ./choosing { ScreenLimit, most_screens }
-import ./color { Rgb }
+import ./color { Rgb, just_visible }
 import ./grid { Grid }
 import ./job { Job }
-import ./matching { Match }
 import ./pinning
 import ./plan { Picture }
 import ./plate
@@ -12,12 +11,12 @@ import ./separation { Separation }
 import ./thrift
 import ./varnish { Varnish }
 
-// `screens` counts the varnish's. `missed` has the unmatched colors, and `off_by_choice` the pinned
-// ones beyond the tolerance.
+// `screens` counts the varnish's. `missed` has how far off each unmatched color is, and
+// `off_by_choice` has the pinned colors that are beyond the tolerance.
 pub data Rung {
   key limit: ScreenLimit,
   screens: Int,
-  missed: List<Rgb>,
+  missed: Map<Rgb, Int>,
   off_by_choice: List<Rgb>,
   picture: Picture,
 }
@@ -40,22 +39,35 @@ pub fn rungs(job: Job) -> List<Rung> {
 
 fn rung_for(limit: ScreenLimit, take separation: Separation, finish: Varnish) -> Rung {
   Separation { printable, matches, matched, cleaned, .. } = separation
+  found = matches.values()
   Rung {
     limit,
     screens: plate.inks_used(cleaned).count_ones() + finish.screens(),
-    missed: colors_where(matches, found => found.is_unmatched()),
-    off_by_choice: colors_where(matches, found => found.is_off_by_choice()),
+    missed: Map.of(found.filter(it => it.is_unmatched()), it => (it.swatch.color, it.difference())),
+    off_by_choice: found.filter(it => it.is_off_by_choice()).map(it => it.swatch.color),
     picture: Grid.new(matched.width, matched.height(), (x, y) => printable[matched.at(x, y)]),
   }
 }
 
-fn colors_where(matches: Map<Rgb, Match>, passes: fn(Match) -> Bool) -> List<Rgb> {
-  matches.filter_map((color, found) => if passes(found) { some(color) } else { none })
+// What a higher limit would do for an unmatched color.
+pub type Advice = would_match(ScreenLimit) | would_bring_back_pin(ScreenLimit) | no_help
+
+// `off_by` is how far off the color is at the present limit.
+pub fn advice_for(ladder: [Rung], color: Rgb, off_by: Size, present: ScreenLimit) -> Advice {
+  // It's only said to be no help if every higher limit leaves it unmatched, and no visibly nearer.
+  claim (result is :no_help) == every rung in ladder {
+    rung.limit <= present
+      or (rung.missed.get(color) is some(then) and off_by - then < just_visible and not rung.off_by_choice.has(color))
+  }
+
+  if limit_to_match(ladder, color, present) is some(limit) { return :would_match(limit) }
+  if limit_to_be_off_by_choice(ladder, color, present) is some(limit) { return :would_bring_back_pin(limit) }
+  :no_help
 }
 
 // The lowest limit above this one at which a color's pin returns, and leaves it beyond the
 // tolerance.
-pub fn limit_to_be_off_by_choice(ladder: [Rung], color: Rgb, above: ScreenLimit) -> ScreenLimit? {
+fn limit_to_be_off_by_choice(ladder: [Rung], color: Rgb, above: ScreenLimit) -> ScreenLimit? {
   ladder.first_where(rung => rung.limit > above and rung.off_by_choice.has(color))?.limit
 }
 

@@ -11,7 +11,7 @@ test "each rung is what the plan would be at that limit" (limit: ScreenLimit) {
   given = job_of("yycg nnnr", settings: Settings { screen_limit: limit })
   (rung, planned) = (rungs(given)[limit - 1], Plan(given))
   expect rung.picture == planned.picture(planned.matched) and rung.screens == stencils_of(planned)
-  expect rung.missed == planned.misses().map(it => it.swatch.color)
+  expect rung.missed.keys() == planned.misses().map(it => it.swatch.color)
 }
 
 test "a color is only promised at a limit that matches it" {
@@ -33,5 +33,5 @@ test "the rungs agree with the plans for any colors, inks, paper and tolerance" 
   given = Job { design: drawn, paper, inks: inks[..], settings }
   (rung, planned) = (rungs(given)[settings.screen_limit - 1], Plan(given))
   expect rung.picture == planned.picture(planned.matched) and rung.screens == stencils_of(planned)
-  expect rung.missed == planned.misses().map(it => it.swatch.color)
+  expect rung.missed.keys() == planned.misses().map(it => it.swatch.color)
 }

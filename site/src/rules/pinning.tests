@@ -135,6 +135,6 @@ test "a limit that only brings back a pin isn't said to match its color" {
   var job = starting_job(four_rows("nnnnrr"), settings: Settings { screen_limit: 1 })
   pin(edit job, red, "Sunflower + Rose")
   rungs = ladder.rungs(job)
-  expect rungs[0].missed == [red] and rungs[1].off_by_choice == [red]
+  expect rungs[0].missed.keys() == [red] and rungs[1].off_by_choice == [red]
   expect ladder.limit_to_match(rungs, red, 1) is none
 }

@@ -320,7 +320,7 @@ test "each rung follows the pins that would hold at its limit" (seed: u32) {
     given.settings.screen_limit = rung.limit
     plan = Plan(given)
     expect rung.picture == plan.picture(plan.matched) and rung.screens == plan.screens().size
-    expect rung.missed == plan.misses().map(it => it.swatch.color)
+    expect rung.missed.keys() == plan.misses().map(it => it.swatch.color)
     expect rung.off_by_choice == plan.off_by_choice().map(it => it.swatch.color)
   }
 }
@@ -359,6 +359,25 @@ test "each rung allows for the varnish" (seed: u32) {
     given.settings.screen_limit = rung.limit
     plan = Plan(given)
     expect rung.picture == plan.picture(plan.matched) and rung.screens == plan.screen_count()
-    expect rung.missed == plan.misses().map(it => it.swatch.color)
+    expect rung.missed.keys() == plan.misses().map(it => it.swatch.color)
+  }
+}
+
+test "a higher limit is said not to help just when none of their plans does" (seed: u32) {
+  given = each(drawn_job(seed), with_varnish(overruled_job(seed)))
+  rungs = ladder.rungs(given)
+  plans = List.filled_by(6, i => Plan(Job {
+    ..given,
+    settings: Settings { ..given.settings, screen_limit: i + 1 },
+  }))
+
+  for limit in 1..=6 {
+    for found in plans[limit - 1].misses() {
+      (wanted, off_by) = (found.swatch.color, found.difference())
+      helps = plans[limit..]
+        .map(it => it.matches[wanted])
+        .any(it => it.is_close or it.is_pinned or it.difference() <= off_by - 20)
+      expect (ladder.advice_for(rungs, wanted, off_by, limit) is :no_help) == not helps
+    }
   }
 }

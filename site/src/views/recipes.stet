@@ -32,19 +32,17 @@ fn recipe_for(found: Match, rungs: [Rung]) -> Recipe {
     printed: found.printed,
     inks: ink.names_of(ink.members(studio.plan.inks, found.recipe)),
     difference: found.difference(),
-    advice: if found.is_unmatched() { advice_for(found.swatch.color, rungs) } else { "" },
+    advice: if found.is_unmatched() { advice_for(found, rungs) } else { "" },
     is_off_by_choice: found.is_off_by_choice(),
   }
 }
 
-fn advice_for(wanted: Rgb, rungs: [Rung]) -> Text {
+fn advice_for(found: Match, rungs: [Rung]) -> Text {
   present = studio.job.settings.screen_limit
-  if ladder.limit_to_match(rungs, wanted, present) is some(limit) {
-    "Unmatched. A limit of {limit} would match it."
-  } else if ladder.limit_to_be_off_by_choice(rungs, wanted, present) is some(limit) {
-    "Unmatched. A limit of {limit} would bring back its pin."
-  } else {
-    "Unmatched, and a higher limit won't help."
+  match ladder.advice_for(rungs, found.swatch.color, found.difference(), present) {
+    :would_match(limit) => "Unmatched. A limit of {limit} would match it."
+    :would_bring_back_pin(limit) => "Unmatched. A limit of {limit} would bring back its pin."
+    :no_help => "Unmatched, and a higher limit won't help."
   }
 }
 
