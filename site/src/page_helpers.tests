@@ -32,7 +32,8 @@ pub fn open_with(grid: Str) -> BrowserTab {
 // Opens Match with rows such as "yyggnn", in the colors of the starting inks, and a finest detail
 // of 2.
 pub fn open_match_with(rows: Str) -> BrowserTab {
-  legend = "n = #1d2950\ny = #fcd42b\ns = #52bbe8\nr = #d32a2f\ng = #898fa3\nk = #000000\nm = #1d2a52\n"
+  legend =
+    "n = #1d2950\ny = #fcd42b\ns = #52bbe8\nr = #d32a2f\ng = #898fa3\nk = #000000\nm = #1d2a52\n"
   tab = open_with(legend + rows.replace(" ", "\n"))
   go_to(tab, "Detail")
   tab.type("Finest detail", "2")

@@ -50,18 +50,35 @@ fn rung_for(limit: ScreenLimit, take separation: Separation, finish: Varnish) ->
 }
 
 // What a higher limit would do for an unmatched color.
-pub type Advice = would_match(ScreenLimit) | would_bring_back_pin(ScreenLimit) | no_help
+pub type Advice =
+  | would_match(ScreenLimit)
+  | would_bring_back_pin(ScreenLimit)
+  | would_bring_nearer(limit: ScreenLimit, off_by: Int)
+  | no_help
 
 // `off_by` is how far off the color is at the present limit.
 pub fn advice_for(ladder: [Rung], color: Rgb, off_by: Size, present: ScreenLimit) -> Advice {
   // It's only said to be no help if every higher limit leaves it unmatched, and no visibly nearer.
   claim (result is :no_help) == every rung in ladder {
     rung.limit <= present
-      or (rung.missed.get(color) is some(then) and off_by - then < just_visible and not rung.off_by_choice.has(color))
+      or (rung.missed.get(color) is some(then)
+        and off_by - then < just_visible
+        and not rung.off_by_choice.has(color))
   }
 
   if limit_to_match(ladder, color, present) is some(limit) { return :would_match(limit) }
-  if limit_to_be_off_by_choice(ladder, color, present) is some(limit) { return :would_bring_back_pin(limit) }
+  if limit_to_be_off_by_choice(ladder, color, present) is some(limit) {
+    return :would_bring_back_pin(limit)
+  }
+
+  for rung in ladder {
+    if rung.limit > present
+        and rung.missed.get(color) is some(then)
+        and then <= off_by - just_visible {
+      return :would_bring_nearer(rung.limit, then)
+    }
+  }
+
   :no_help
 }
 

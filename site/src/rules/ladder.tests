@@ -35,3 +35,17 @@ test "the rungs agree with the plans for any colors, inks, paper and tolerance" 
   expect rung.picture == planned.picture(planned.matched) and rung.screens == stencils_of(planned)
   expect rung.missed.keys() == planned.misses().map(it => it.swatch.color)
 }
+
+test "a limit has to bring a color 2.0 points nearer than it is now, and the lowest is named" {
+  off_by = [500, 490, 481, 480, 100, 100]
+  ladder = List.filled_by(6, i => Rung {
+    limit: i + 1,
+    screens: 1,
+    missed: Map.of([off_by[i]], it => (Rgb(0), it)),
+    off_by_choice: [],
+    picture: Grid.new(0, 0, (_, _) => Rgb(0)),
+  })
+
+  expect advice_for(ladder, 0, 500, 1) == :would_bring_nearer(4, 480)
+  expect advice_for(ladder, 0, 100, 5) == :no_help
+}

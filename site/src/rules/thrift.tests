@@ -363,7 +363,9 @@ test "each rung allows for the varnish" (seed: u32) {
   }
 }
 
-test "a higher limit is said not to help just when none of their plans does" (seed: u32) {
+test "the advice names the lowest limit whose plan helps, and only denies that if none does" (
+  seed: u32,
+) {
   given = each(drawn_job(seed), with_varnish(overruled_job(seed)))
   rungs = ladder.rungs(given)
   plans = List.filled_by(6, i => Plan(Job {
@@ -374,10 +376,18 @@ test "a higher limit is said not to help just when none of their plans does" (se
   for limit in 1..=6 {
     for found in plans[limit - 1].misses() {
       (wanted, off_by) = (found.swatch.color, found.difference())
-      helps = plans[limit..]
-        .map(it => it.matches[wanted])
-        .any(it => it.is_close or it.is_pinned or it.difference() <= off_by - 20)
-      expect (ladder.advice_for(rungs, wanted, off_by, limit) is :no_help) == not helps
+      higher = plans[limit..].map(it => (it.job.settings.screen_limit, it.matches[wanted]))
+      expected: ladder.Advice = if higher.first_where(it => it.1.is_close) is some((at, _)) {
+        :would_match(at)
+      } else if higher.first_where(it => it.1.is_pinned) is some((at, _)) {
+        :would_bring_back_pin(at)
+      } else if higher.first_where(it => it.1.difference() <= off_by - 20) is some((at, then)) {
+        :would_bring_nearer(at, then.difference())
+      } else {
+        :no_help
+      }
+
+      expect ladder.advice_for(rungs, wanted, off_by, limit) == expected
     }
   }
 }

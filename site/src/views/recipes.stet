@@ -42,6 +42,8 @@ fn advice_for(found: Match, rungs: [Rung]) -> Text {
   match ladder.advice_for(rungs, found.swatch.color, found.difference(), present) {
     :would_match(limit) => "Unmatched. A limit of {limit} would match it."
     :would_bring_back_pin(limit) => "Unmatched. A limit of {limit} would bring back its pin."
+    :would_bring_nearer(limit, off_by) =>
+      "Unmatched. A limit of {limit} would bring it to {percent(off_by)} off."
     :no_help => "Unmatched, and a higher limit won't help."
   }
 }
