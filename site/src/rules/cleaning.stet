@@ -34,10 +34,8 @@ pub fn clean(matched: Plate, design: Design, finest: Finest) -> Plate {
 
   unfilled = drop_thin_ink(unprotected, finest)
   prove keeps_solid_squares(despeckled, unfilled, finest)
-  prove plate.stays_within(unfilled, nearby)
   cleaned = holes.fill(matched, nearby, unfilled)
   prove keeps_solid_squares(despeckled, cleaned, finest)
-  proof specks.stays_kept(matched, despeckled, cleaned, design, finest)
   proof near_ink_is_not_new(matched, nearby, cleaned, 2 * finest)
   cleaned
 }

@@ -73,6 +73,7 @@ proof fn same_inks(a: InkSet, b: InkSet) {
   claim a == b
 }
 
+// An ink that was matched near by was matched somewhere.
 proof fn near_ink_is_not_new(matched: Plate, nearby: Plate, cleaned: Plate, reach: Size) {
   require keeps_ink_near(matched, nearby, reach) and plate.stays_within(cleaned, nearby)
   claim keeps_ink_near(matched, cleaned, reach)

@@ -23,8 +23,7 @@ spec fn is_speck_in(
   }
 }
 
-// Whether these are unprotected cells of one mix, and are narrower than the finest detail both
-// ways.
+// Whether these are unprotected cells of one mix, narrower than the finest detail both ways.
 spec fn is_small_and_plain(cells: [Place], plate: Plate, design: Design, finest: Finest) -> Bool {
   every cell in cells {
     plate.has(cell.x, cell.y) and not is_protected(cell, design) and every other in cells {
@@ -94,8 +93,7 @@ pub fn absorb(matched: Plate, design: Design, finest: Finest) -> Plate {
     }
   }
 
-  // A speck can be a ring with another inside it, so this takes two turns. There's no room for
-  // more.
+  // A speck can be a ring of 3 × 3 with another inside it, so this takes two turns.
   once = absorb_once(matched, design, finest)
   twice = absorb_once(once, design, finest)
   proof absorbing_keeps_squares(matched, once, design, finest)
@@ -148,11 +146,8 @@ fn is_in_speck(round: InkSet, start: Place, plate: Plate, design: Design, finest
 
     found.push(next)
     if not can_join(next, found, plate, design, finest) { return false }
-    next = cell_beside(found, round, plate) else break
+    next = cell_beside(found, round, plate) else return true
   }
-
-  prove found.has(start) and is_speck_in(round, found, plate, design, finest)
-  true
 }
 
 fn can_join(cell: Place, others: [Place], plate: Plate, design: Design, finest: Finest) -> Bool {

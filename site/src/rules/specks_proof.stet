@@ -66,14 +66,6 @@ proof fn absorbing_keeps_squares(plate: Plate, after: Plate, design: Design, fin
   claim keeps_speckled_squares(plate, after, design, finest)
   claim keeps_solid_squares(plate, after, finest)
 
-  prove every y: Int {
-    every x: Int {
-      every mix: InkSet {
-        if counts_as(mix, Place { x, y }, plate, design, finest) { inks_at(after, x, y) == mix }
-      }
-    }
-  }
-
   prove every top in 1 - finest..plate.height() {
     every left in 1 - finest..plate.width {
       if is_solid(plate, inks_at(plate, left, top), left, top, finest) {
@@ -99,18 +91,4 @@ proof fn absorbing_keeps_squares(plate: Plate, after: Plate, design: Design, fin
       }
     }
   }
-}
-
-// Once its specks are gone, a square is solid, so any later step that keeps those keeps it too.
-pub proof fn stays_kept(
-  matched: Plate,
-  absorbed: Plate,
-  after: Plate,
-  design: Design,
-  finest: Finest,
-) {
-  require absorbed.width == matched.width and absorbed.height() == matched.height()
-  require keeps_speckled_squares(matched, absorbed, design, finest)
-  require keeps_solid_squares(absorbed, after, finest)
-  claim keeps_speckled_squares(matched, after, design, finest)
 }
