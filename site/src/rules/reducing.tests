@@ -8,6 +8,11 @@ test "a few colors are kept exactly, and clear pixels are paper" {
     == [[Cell { paint: 0xff0000 }, Cell { paint: 0xfe0000 }, Cell {}]]
 }
 
+test "a pixel is paper if it's less than half opaque, and otherwise has its full color" {
+  rgba: List<u8> = [255, 0, 0, 127, 255, 0, 0, 128]
+  expect from_pixels(rgba, 2, 1).0.rows == [[Cell {}, Cell { paint: 0xff0000 }]]
+}
+
 test "noisy shades merge, but a small patch of another color survives" {
   noisy = Grid.new(40, 40, (x, y) => Cell {
     paint: if x + y == 0 { 0x0000ff } else { 0xf00000 + (x * y) % 16 },

@@ -208,6 +208,18 @@ test "screens that were freed also go to a color that needs two inks" {
   expect names(screens_of(given)) == ["Sunflower", "Rose", "Midnight"]
 }
 
+test "a freed screen goes to a color that one more ink would match just at the tolerance" {
+  (wanted, screens, is_close, apart): (Rgb, List<Text>, Bool, Int) =
+    each((0xb52b2f, ["Scarlet", "Midnight"], true, 60), (0xb52a2f, ["Midnight"], false, 307))
+  (plain, lines, square) = ("nnnnnnnnnnnn ", "nnynnynnnnnn ", "nnynnynnoonn ")
+  rows = plain.repeat(2) + lines.repeat(3) + square.repeat(2) + lines.repeat(3) + plain.repeat(2)
+  given = starting_job("o={color.hex(wanted)} {rows}", settings: Settings { screen_limit: 2 })
+  found = Plan(given).matches[wanted]
+  expect names(screens_of(given)) == screens
+  expect found.is_close == is_close and found.difference() == apart
+  expect off_by(given, wanted, it => it.name == "Scarlet") == if is_close { 60 } else { 61 }
+}
+
 test "a broad color gets a free screen, though its stand-in is matched without one" {
   // Each row is a shade of the gray ink. The first is just within the tolerance, and a square in
   // the last two is just beyond it.

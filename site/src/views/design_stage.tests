@@ -20,6 +20,20 @@ test "a typed grid becomes the design" {
   expect tab.is_visible("16 × 16 mm")
 }
 
+test "a pasted grid gets the largest cells that fit a page, and a finest detail to suit them" {
+  (across, size, finest) = each(
+    (54, "162 × 12 mm", "1 cell, 3 mm"),
+    (55, "110 × 8 mm", "2 cells, 4 mm"),
+    (82, "82 × 4 mm", "2 cells, 2 mm"),
+  )
+
+  tab = open_with("y = #fcd42b\n" + "{"y".repeat(across)}\n".repeat(4))
+  go_to(tab, "Print")
+  expect tab.is_visible(size)
+  go_to(tab, "Detail")
+  expect tab.is_visible(finest)
+}
+
 test "a mistake in a grid is explained, and loses neither the text nor the design" {
   tab = open_with("red blue\nred")
   expect tab.is_visible("Line 2 has 1 cell, but the first row has 2.")

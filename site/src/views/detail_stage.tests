@@ -53,6 +53,19 @@ test "a speck or a pinhole doesn't erase the small square that it's in, but prot
   }
 }
 
+test "tiles take over the thin grid between them, until they're small enough to be specks" {
+  (finest, name, changed) = each((3, "Sunflower", 45), (4, "Midnight", 36))
+  (rule, tiles) = ("nnnnnnnnn ", "nyyynyyyn ".repeat(3))
+  tab = open_match_with(rule + tiles + rule + tiles + rule)
+  go_to(tab, "Detail")
+  tab.type("Finest detail", "{finest}")
+  expect summaries(tab)[2..4] == ["1 color lost", "{changed} cells changed"]
+  go_to(tab, "Print")
+  tab.type("Size", "2")
+  expect tab.texts(css(".steps b")) == ["1. {name}"]
+  expect tab.attribute(css(".shapes"), "d") == "M46 14H64V32H46Z"
+}
+
 test "the line color's added cells are shown and counted, and a color that it covers is named" {
   tab = open_match_with("yyrnyy!n! ".repeat(4))
   overrule(tab, "#1d2950", "Make it the line color")

@@ -167,6 +167,21 @@ test "a color that's unmatched and cleaned away is warned of for both" {
   ]
 }
 
+test "a speck that's pinned to bare paper is off by choice, and is lost all the same" {
+  tab = open_match_with("..... .yyy. .yky. .yyy. .....")
+  pin(tab, "#000000", "")
+  by_choice = "1 pinned color is beyond the tolerance, by your choice."
+  expect warnings(tab) == [
+    "1 off by choice",
+    "Nothing is unmatched: 2 colors from 1 screen. {by_choice} {one_lost}",
+    one_lost,
+  ]
+
+  tab.type("Size", "2")
+  expect tab.texts(css(".steps b")) == ["1. Sunflower"]
+  expect tab.attribute(css(".shapes"), "d") == "M52 16H58V22H52Z"
+}
+
 test "Match and Print count all that Detail says won't be printed, whatever else they say" {
   // The hairline is another navy, so it's matched however the inks are chosen.
   (hairline, covered, trouble) = (each("", "..m.."), each("", "nrn"), each("", "kk", "pin"))

@@ -1,5 +1,5 @@
 import test_tabs { BrowserTab, css, open_tab }
-import ../page_helpers { color_in, point, open_with }
+import ../page_helpers { color_in, go_to, open_match_with, open_with, point }
 
 with test_tabs
 
@@ -74,6 +74,15 @@ test "protected paint isn't printed, and comes back when it's unprotected" {
     tab.pointer_up()
     expect tab.is_visible(colors)
   }
+}
+
+test "the colors that are offered as free are the mixes of the plan's inks, in order" {
+  tab = open_match_with("yyss ".repeat(4))
+  go_to(tab, "Design")
+  free = "[aria-label='Colors that your screens can print'] button"
+  expect tab.count(css(free)) == 3
+  expect [1, 2, 3].map(n => tab.attribute(css("{free}:nth-child({n})"), "aria-label") else "")
+    == ["Paint with #fcd42b", "Paint with #51b6da", "Paint with #519f3a"]
 }
 
 test "protected cells are hatched, and don't show the paint under them" {

@@ -66,14 +66,14 @@ fn open_all_pinned() -> BrowserTab {
 const with_the_pin = "1. Sunflower, 2. Sky, 3. Rose, 4. Midnight"
 const without_it = "1. Sky, 2. Scarlet, 3. Midnight"
 
-fn expect_set_aside(tab: BrowserTab, cause: Str) {
+fn expect_set_aside(tab: BrowserTab, cause: Str, steps: Str) {
   for stage in ["Print", "Match"] {
     go_to(tab, stage)
     expect tab.texts(css(".set-aside"))
       == ["The pin of #d32a2f to Sunflower + Rose is set aside, since {cause}."]
   }
 
-  expect row_of(tab, "#d32a2f").contains("Pin set aside") and stencils(tab) == without_it
+  expect row_of(tab, "#d32a2f").contains("Pin set aside") and stencils(tab) == steps
 }
 
 test "a pin is set aside for the limit, and returns by itself" {
@@ -82,7 +82,7 @@ test "a pin is set aside for the limit, and returns by itself" {
   tab = open_all_pinned()
   expect stencils(tab) == with_the_pin
   tab.click("At most 3 screens: Matched")
-  expect_set_aside(tab, "it would take the pinned inks past the limit of 3")
+  expect_set_aside(tab, "it would take the pinned inks past the limit of 3", without_it)
   overrule(tab, "#d32a2f", "Pin to a mix…")
   expect tab.has_text(css("dialog"), "This pin would be set aside")
   tab.click("Cancel")
@@ -119,13 +119,21 @@ test "a pin is set aside while its ink is out of stock, and goes when that's rem
   tab = open_all_pinned()
   go_to(tab, "Inks")
   tab.click("Rose is in stock")
-  expect_set_aside(tab, "Rose is out of stock")
+  expect_set_aside(tab, "Rose is out of stock", without_it)
   go_to(tab, "Inks")
   tab.click("Remove Rose")
   tab.click("Add an ink")
   expect stencils(tab) == without_it and not row_of(tab, "#d32a2f").contains("Pin")
   for _ in 0..2 { tab.click("Undo") }
-  expect_set_aside(tab, "Rose is out of stock")
+  expect_set_aside(tab, "Rose is out of stock", without_it)
+}
+
+test "a pin that's set aside names each of its inks that's out of stock" {
+  tab = open_match_with("rrrr ".repeat(4))
+  pin(tab, "#d32a2f", "Sunflower + Rose")
+  go_to(tab, "Inks")
+  for name in ["Sunflower", "Rose"] { tab.click("{name} is in stock") }
+  expect_set_aside(tab, "Sunflower and Rose are out of stock", "1. Scarlet")
 }
 
 test "a pin follows its ink through a new name and color, but not to a new ink with its number" {

@@ -83,6 +83,23 @@ test "Match counts it, and both stages say when it takes an ink's screen" {
   expect notices(tab) == [notice] and tab.texts(css(".steps b")) == ["1. Midnight", "2. Varnish"]
 }
 
+test "it takes the screen that a speck frees, with no notice" {
+  tab = open_match_with("....... ....... ..yyy.. ..yny.. ..yyy.. ....... .......")
+  tab.click(css(".ladder button:nth-child(2)"))
+  go_to(tab, "Print")
+  tab.type("Size", "2")
+  tab.click("Varnish")
+  expect tab.texts(css(".sheets text:first-of-type"))
+    == ["Screen 1 of 2: Sunflower", "Screen 2 of 2: Varnish"]
+
+  // The design's corner is at 48, 14, so these are squares of 9 and 25 cells.
+  expect [1, 2].map(n => tab.attribute(css(".sheets svg:nth-child({n}) .shapes"), "d") else "")
+    == ["M52 18H58V24H52Z", "M50 16H60V26H50Z"]
+  expect notices(tab) == [] and summaries(tab)[2] == "1 color lost"
+  go_to(tab, "Match")
+  expect notices(tab) == []
+}
+
 test "both stages say why it's set aside, and it returns when there's room" {
   set_time_limit(120s)
 
