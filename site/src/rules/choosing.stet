@@ -103,19 +103,19 @@ pub fn Choices.best(self, limit: ScreenLimit) -> InkSet {
   @cheapest(limit, _ => true) else panic("the pinned inks are within the limit")
 }
 
-// The nearest choice that would keep the rules for spending screens, if cleaning freed none of it.
-pub fn Choices.best_by_the_rules(self, limit: ScreenLimit, broad: Set<Rgb>) -> InkSet {
+// The nearest choice that would keep thrift.stet's two rules, if cleaning freed none of its inks.
+pub fn Choices.best_thrifty(self, limit: ScreenLimit, broad: Set<Rgb>) -> InkSet {
   claim result.count_ones() <= limit and ink.is_within(@pinned, result)
 
   // One can always be reached, by dropping idle inks and adding any that matches another broad
   // color, since dropping an idle ink unmatches nothing.
-  nearest = @cheapest(limit, set => @keeps_the_rules(set, limit, broad))
+  nearest = @cheapest(limit, set => @would_be_thrifty(set, limit, broad))
     else panic("some choice keeps the rules")
 
   // Two inks can each earn their place, and yet do no visibly better than one other ink.
   for fewer in 0..nearest.count_ones() {
     thriftier =
-      @cheapest(fewer, set => not @loses(nearest, set) and @keeps_the_rules(set, limit, broad))
+      @cheapest(fewer, set => not @loses(nearest, set) and @would_be_thrifty(set, limit, broad))
     if thriftier is some(set) { return set }
   }
 
@@ -145,7 +145,7 @@ fn Choices.cost_of(self, set: InkSet) -> Cost {
   }
 }
 
-fn Choices.keeps_the_rules(self, set: InkSet, limit: ScreenLimit, broad: Set<Rgb>) -> Bool {
+fn Choices.would_be_thrifty(self, set: InkSet, limit: ScreenLimit, broad: Set<Rgb>) -> Bool {
   ink.positions_in(set & ~@pinned).all(position => @loses(set, set & ~ink.only(position)))
     and (set.count_ones() == limit or not @passes_over(set, broad))
 }

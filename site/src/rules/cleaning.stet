@@ -1,5 +1,5 @@
-// The second stage: removing details that are too fine to print. A detail is too fine if a square
-// of the finest size doesn't fit inside it.
+// Removes details that are too fine to print. A detail is too fine if a square of the finest size
+// doesn't fit inside it.
 import ./color { Rgb }
 import ./design { Design }
 import ./grid { Grid }

@@ -1,13 +1,13 @@
 // A hole is a whole patch of paper, joined side to side, that touches ink, and all of whose cells
 // were matched to ink. It would show on every print.
 import ./ink { InkSet, no_ink }
-import ./plate { Place, Plate, inks_at, mix_at, stays_within }
+import ./plate { Place, Plate, inks_at, inks_at_cell, stays_within }
 
 part holes_proof
 
 type Patch = Set<Place>
 
-fn is_inked(plate: Plate, place: Place) -> Bool { mix_at(plate, place) != no_ink }
+fn is_inked(plate: Plate, place: Place) -> Bool { inks_at_cell(plate, place) != no_ink }
 
 // What lies beyond the design's edge isn't bare in this sense, so a hole can be at the edge.
 fn is_bare(plate: Plate, place: Place) -> Bool {
@@ -75,14 +75,14 @@ pub fn fill(matched: Plate, nearby: Plate, plate: Plate) -> Plate {
   holes = enclosed_cells(matched, plate)
   if not touches_ink(holes, plate) { return plate }
   var filled = plate
-  flood(edit filled, holes, cell => mix_at(matched, cell))
+  flood(edit filled, holes, cell => inks_at_cell(matched, cell))
   loop {
     invariant differs_only_in(holes, plate, filled) and stays_within(filled, nearby)
 
     left = holes.filter(cell => is_bare(filled, cell))
     first = left.keys().first() else break
     if lightest_mix_beside(filled, nearby, left) is some(mix) {
-      in_reach = left.filter(cell => ink.is_within(mix, mix_at(nearby, cell)))
+      in_reach = left.filter(cell => ink.is_within(mix, inks_at_cell(nearby, cell)))
       prove every cell: Place {
         if in_reach.has(cell) { holes.has(cell) }
       }
@@ -92,13 +92,13 @@ pub fn fill(matched: Plate, nearby: Plate, plate: Plate) -> Plate {
     } else {
       // No mix beside them can be carried this far, so a cell's own makes a fresh start.
       prove holes.has(first)
-      filled.set(first.x, first.y, mix_at(matched, first))
+      filled.set(first.x, first.y, inks_at_cell(matched, first))
       prove differs_only_in(holes, plate, filled)
     }
   }
 
   // A patch that took several mixes may now have a cell beside its own.
-  flood(edit filled, holes, cell => mix_at(matched, cell))
+  flood(edit filled, holes, cell => inks_at_cell(matched, cell))
   proof no_hole_is_left(holes, matched, plate, filled)
   filled
 }
@@ -146,7 +146,8 @@ fn flood(edit plate: Plate, holes: Patch, wanted: fn(Place) -> InkSet) {
     is_spreading = false
     for cell in holes {
       mix = wanted(cell)
-      if mix_at(plate, cell) != mix and cell.sides().any(side => mix_at(plate, side) == mix) {
+      if inks_at_cell(plate, cell) != mix
+          and cell.sides().any(side => inks_at_cell(plate, side) == mix) {
         plate.set(cell.x, cell.y, mix)
         is_spreading = true
       }
@@ -159,8 +160,8 @@ fn lightest_mix_beside(plate: Plate, nearby: Plate, holes: Patch) -> InkSet? {
   var lightest: InkSet? = none
   for cell in holes {
     for side in cell.sides() {
-      mix = mix_at(plate, side)
-      if mix != no_ink and ink.is_within(mix, mix_at(nearby, cell)) {
+      mix = inks_at_cell(plate, side)
+      if mix != no_ink and ink.is_within(mix, inks_at_cell(nearby, cell)) {
         lightest = min(lightest else mix, mix)
       }
     }

@@ -32,7 +32,7 @@ pub fn unused_id(inks: [Ink]) -> Int {
 }
 
 // Some of the inks in a list, as one bit for each. Lists of inks are in printing order, so a higher
-// bit is a darker ink, which lands on top.
+// bit is a darker ink, which lands on top. A set that's printed in one place is called a mix.
 pub type InkSet = u16
 
 pub const no_ink: InkSet = 0
@@ -94,33 +94,32 @@ pub fn members(inks: [Ink], set: InkSet) -> List<Ink> {
 }
 
 // Some inks by their ids, which outlast any change to the shelf. An empty one is bare paper.
-pub type Mix = Set<Int>
+pub type InkIds = Set<Int>
 
-pub fn ids_of(inks: [Ink]) -> Mix { Set.of(inks.map(it => it.id)) }
+pub fn ids_of(inks: [Ink]) -> InkIds { Set.of(inks.map(it => it.id)) }
 
-pub fn can_make(inks: [Ink], mix: Mix) -> Bool { mix.all(id => inks.any(it => it.id == id)) }
+pub fn can_make(inks: [Ink], ids: InkIds) -> Bool { ids.all(id => inks.any(it => it.id == id)) }
 
-// Whether a set of these inks has all those that are in the mix.
-pub spec fn has_all_of(set: InkSet, inks: [Ink], mix: Mix) -> Bool {
+// Whether a set of these inks has all those with these ids.
+pub spec fn has_all_of(set: InkSet, inks: [Ink], ids: InkIds) -> Bool {
   every position in 0..inks.size {
-    if mix.has(inks[position].id) { position < 16 and has(set, position) }
+    if ids.has(inks[position].id) { position < 16 and has(set, position) }
   }
 }
 
-// Whether a set of these inks has those that are in the mix, and no other.
-pub spec fn is_just(set: InkSet, inks: [Ink], mix: Mix) -> Bool {
+// Whether a set of these inks has those with these ids, and no other.
+pub spec fn is_just(set: InkSet, inks: [Ink], ids: InkIds) -> Bool {
   every position in 0..16 {
-    has(set, position) == (position < inks.size and mix.has(inks[position].id))
+    has(set, position) == (position < inks.size and ids.has(inks[position].id))
   }
 }
 
-// Those of the inks that are in the mix.
-pub fn in_mix(inks: [Ink], mix: Mix) -> InkSet {
-  claim is_just(result, inks, mix)
+pub fn with_ids(inks: [Ink], ids: InkIds) -> InkSet {
+  claim is_just(result, inks, ids)
 
   var found = no_ink
   for position, ink in inks {
-    if mix.has(ink.id) { found |= only(position) }
+    if ids.has(ink.id) { found |= only(position) }
   }
 
   found
@@ -170,10 +169,10 @@ fn cover(under: u8, ink: u8, opacity: Percent) -> u8 {
 }
 
 // The color that comes of printing a set of these inks, one after another.
-pub spec fn mix(paper: Rgb, inks: [Ink], set: InkSet) -> Rgb {
+pub spec fn color_of(paper: Rgb, inks: [Ink], set: InkSet) -> Rgb {
   last = inks.last() else return paper
   position = inks.size - 1
-  under = mix(paper, inks[..position], set)
+  under = color_of(paper, inks[..position], set)
   if position < 16 and has(set, position) { last.over(under) } else { under }
 }
 
@@ -181,7 +180,7 @@ pub spec fn mix(paper: Rgb, inks: [Ink], set: InkSet) -> Rgb {
 pub spec fn has_every_mix(printable: [Rgb], paper: Rgb, inks: [Ink]) -> Bool {
   inks.size <= 16
     and printable.size == 1 << inks.size
-    and every set in 0..printable.size { printable[set] == mix(paper, inks, u16(set)) }
+    and every set in 0..printable.size { printable[set] == color_of(paper, inks, u16(set)) }
 }
 
 // The color that each set of these inks prints, at that set's index.

@@ -10,7 +10,7 @@ proof fn one_more_ink(before: [Rgb], after: [Rgb], paper: Rgb, inks: [Ink]) {
 
   claim has_every_mix(after, paper, inks)
 
-  prove every set in 0..after.size { after[set] == mix(paper, inks, u16(set)) } by {
+  prove every set in 0..after.size { after[set] == color_of(paper, inks, u16(set)) } by {
     lighter = if set < before.size { set } else { set - before.size }
     top_bit(u16(set), u16(lighter), inks.size - 1)
     other_bits_are_ignored(paper, inks[..inks.size - 1], u16(set), u16(lighter))
@@ -28,7 +28,7 @@ proof fn top_bit(set: InkSet, lighter: InkSet, top: Position) {
 proof fn other_bits_are_ignored(paper: Rgb, inks: [Ink], a: InkSet, b: InkSet) {
   require inks.size <= 16
     and every position in 0..inks.size { has(a, position) == has(b, position) }
-  claim mix(paper, inks, a) == mix(paper, inks, b)
+  claim color_of(paper, inks, a) == color_of(paper, inks, b)
 
   if inks.size > 0 { other_bits_are_ignored(paper, inks[..inks.size - 1], a, b) }
 }

@@ -42,7 +42,7 @@ pub fn JobFile.job(self) -> Job? {
   design = grid_text.read(@design) catch _ { return none }
 
   // A file that was edited by hand may repeat an id, or leave it unclear which inks a pin means.
-  if @overrides.pins.any((_, mix) => not (has_distinct_ids(@inks) and can_make(@inks, mix))) {
+  if @overrides.pins.any((_, ids) => not (has_distinct_ids(@inks) and can_make(@inks, ids))) {
     return none
   }
 

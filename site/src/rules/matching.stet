@@ -1,4 +1,4 @@
-// The first stage: each color of the design gets an overprint that looks like it.
+// Gives each color of the design the mix of inks that looks like it.
 import ./color { Rgb, difference }
 import ./design { Design, Swatch }
 import ./grid { Grid }
@@ -107,7 +107,7 @@ pub fn pinned_inks(matches: Map<Rgb, Match>) -> InkSet {
 }
 
 // The inks that each cell needs.
-pub fn separate(design: Design, matches: Map<Rgb, Match>) -> Grid<InkSet> {
+pub fn plate_for(design: Design, matches: Map<Rgb, Match>) -> Grid<InkSet> {
   Grid.new(design.width, design.height(), (x, y) => {
     if design.at(x, y).wanted() is some(color) { matches[color].recipe } else { no_ink }
   })

@@ -25,7 +25,7 @@ test "a difference that equals the tolerance is a match" {
 test "paper and protected cells need no ink" {
   drawn = grid_text.read("yellow lime .\ncyan cyan! !")
   matches = match_colors(design.swatches(drawn), printable, 60)
-  expect separate(drawn, matches).rows == [[0b01, 0b11, 0], [0b10, 0, 0]]
+  expect plate_for(drawn, matches).rows == [[0b01, 0b11, 0], [0b10, 0, 0]]
 }
 
 test "ink isn't piled up for a gain that nobody could see" {

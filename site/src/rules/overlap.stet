@@ -1,5 +1,5 @@
-// The third stage: spreading lighter inks a little way under their darker neighbors, so that a
-// screen can slip without showing paper. Printers call this trapping.
+// Spreads lighter inks a little way under their darker neighbors, so that a screen can slip without
+// showing paper. Printers call this trapping.
 //
 // An overlap is narrower than a cell, so from here on the picture is made of smaller dots.
 import ./grid { Grid }

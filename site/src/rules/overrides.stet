@@ -1,12 +1,12 @@
 // Where the artist has overruled the plan, color by color.
 import json { Json }
 import ./color { Rgb }
-import ./ink { Mix }
+import ./ink { InkIds }
 
 pub type Overrides {
   pub readonly merges: Map<Rgb, Rgb>,  // This has the color that each merged one counts as.
   pub readonly line: Rgb?,
-  pub readonly pins: Map<Rgb, Mix>,
+  pub readonly pins: Map<Rgb, InkIds>,
 }
   // Merges never form a chain or a ring, so a color is listed under just the one that it counts as.
   claim every _, into in @merges { not @merges.has(into) }
@@ -98,16 +98,16 @@ pub fn Overrides.mark_line(edit self, color: Rgb) {
 
 pub fn Overrides.unmark_line(edit self) { @line = none }
 
-pub fn Overrides.pin(edit self, color: Rgb, mix: Mix) {
-  if not @merges.has(color) { @pins[color] = mix }
+pub fn Overrides.pin(edit self, color: Rgb, ids: InkIds) {
+  if not @merges.has(color) { @pins[color] = ids }
 }
 
 pub fn Overrides.unpin(edit self, color: Rgb) { @pins.retain((pinned, _) => pinned != color) }
 
 pub fn Overrides.drop_pins_to(edit self, ink_id: Int) {
   claim every color: Rgb {
-    @pins.has(color) == ((old @pins).get(color) is some(mix) and not mix.has(ink_id))
+    @pins.has(color) == ((old @pins).get(color) is some(ids) and not ids.has(ink_id))
   }
 
-  @pins.retain((_, mix) => not mix.has(ink_id))
+  @pins.retain((_, ids) => not ids.has(ink_id))
 }

@@ -2,14 +2,14 @@
 import ./choosing { ScreenLimit }
 import ./color { Rgb }
 import ./design { Swatch }
-import ./ink { Ink, InkSet, Mix, no_ink }
+import ./ink { Ink, InkSet, InkIds, no_ink }
 import ./job { Job }
 
 pub type Reason = out_of_stock | past_limit
 
 // A pin on a color with no cells to print is neither held nor set aside.
 pub data Pins {
-  held: Map<Rgb, Mix>,
+  held: Map<Rgb, InkIds>,
   set_aside: Map<Rgb, Reason>,
   inks: InkSet,  // This says which of the inks in stock the held pins need.
 }
@@ -17,27 +17,27 @@ pub data Pins {
 // Whether each pin that holds has its inks' places, and none is set aside but for the reason given.
 pub spec fn Pins.are_taken_from(self, job: Job, limit: ScreenLimit) -> Bool {
   stock = ink.in_stock(job.inks)
-  (every color, mix in @held {
+  (every color, ids in @held {
     job.overrides.pins.get(color) is some(pinned)
-      and identical(pinned, mix)
-      and ink.can_make(stock, mix)
-      and ink.has_all_of(@inks, stock, mix)
+      and identical(pinned, ids)
+      and ink.can_make(stock, ids)
+      and ink.has_all_of(@inks, stock, ids)
   })
     and every color, reason in @set_aside {
-      job.overrides.pins.get(color) is some(mix) and match reason {
-        :out_of_stock => not ink.can_make(stock, mix)
-        :past_limit => (@inks | ink.in_mix(stock, mix)).count_ones() > limit
+      job.overrides.pins.get(color) is some(ids) and match reason {
+        :out_of_stock => not ink.can_make(stock, ids)
+        :past_limit => (@inks | ink.with_ids(stock, ids)).count_ones() > limit
       }
     }
 }
 
 // Whether each of these inks in stock is in the pin of some color whose pin holds.
-pub spec fn are_all_pinned(inks: InkSet, held: Map<Rgb, Mix>, job: Job) -> Bool {
+pub spec fn are_all_pinned(inks: InkSet, held: Map<Rgb, InkIds>, job: Job) -> Bool {
   stock = ink.in_stock(job.inks)
   every position in 0..16 {
     if ink.has(inks, position) {
       position < stock.size
-        and any color, mix in job.overrides.pins { held.has(color) and mix.has(stock[position].id) }
+        and any color, ids in job.overrides.pins { held.has(color) and ids.has(stock[position].id) }
     }
   }
 }
@@ -54,19 +54,19 @@ pub fn take_pins(job: Job, swatches: [Swatch], limit: ScreenLimit) -> Pins {
 
   stock = ink.in_stock(job.inks)
   pinned = swatches.filter(it => job.overrides.pins.has(it.color))
-  var held = Map<Rgb, Mix>(), set_aside = Map<Rgb, Reason>(), inks = no_ink
+  var held = Map<Rgb, InkIds>(), set_aside = Map<Rgb, Reason>(), inks = no_ink
   for swatch in pinned.sorted_by(it => (-it.cells, it.color)) {
     invariant Pins { held, set_aside, inks }.are_taken_from(job, limit)
     invariant are_all_pinned(inks, held, job)
 
-    mix = job.overrides.pins[swatch.color]
-    needed = inks | ink.in_mix(stock, mix)
-    if not ink.can_make(stock, mix) {
+    ids = job.overrides.pins[swatch.color]
+    needed = inks | ink.with_ids(stock, ids)
+    if not ink.can_make(stock, ids) {
       set_aside[swatch.color] = :out_of_stock
     } else if needed.count_ones() > limit {
       set_aside[swatch.color] = :past_limit
     } else {
-      held[swatch.color] = mix
+      held[swatch.color] = ids
       inks = needed
     }
   }
@@ -78,11 +78,11 @@ pub fn take_pins(job: Job, swatches: [Swatch], limit: ScreenLimit) -> Pins {
 pub fn Pins.recipes(self, inks: [Ink]) -> Map<Rgb, InkSet> {
   claim every color, _ in @held { result.has(color) }
   claim every color, recipe in result {
-    @held.get(color) is some(mix) and ink.is_just(recipe, inks, mix)
+    @held.get(color) is some(ids) and ink.is_just(recipe, inks, ids)
   }
 
   var found = Map<Rgb, InkSet>()
-  for color, mix in @held { found[color] = ink.in_mix(inks, mix) }
+  for color, ids in @held { found[color] = ink.with_ids(inks, ids) }
 
   found
 }

@@ -49,9 +49,9 @@ pub type Plan {
   claim pinning.are_all_pinned(@pins.inks, @pins.held, @job)
   claim every color, found in @matches {
     if found.is_pinned {
-      @job.overrides.pins.get(color) is some(mix)
-        and ink.can_make(@inks, mix)
-        and ink.is_just(found.recipe, @inks, mix)
+      @job.overrides.pins.get(color) is some(ids)
+        and ink.can_make(@inks, ids)
+        and ink.is_just(found.recipe, @inks, ids)
     } else {
       not @job.overrides.pins.has(color) or @pins.set_aside.has(color)
     }
@@ -136,7 +136,7 @@ pub type Plan {
   // No stencil is open over protected paper.
   claim every y in 0..@film.height() {
     every x in 0..@film.width {
-      if is_protected(@job, x, y) { @film.at(x, y) == no_ink }
+      if is_protected_dot(@job, x, y) { @film.at(x, y) == no_ink }
     }
   }
 
@@ -183,8 +183,8 @@ pub fn Plan.new(take job: Job) -> Plan {
   Separation { choice, inks, printable, matches, matched, cleaned } = take chosen
   proof protected_cells_are_bare(job, artwork, cleaned)
   film = overlap.spread(cleaned, settings.overlap)
-  prove every _, mix in pins.held { ink.can_make(inks, mix) } by {
-    pinned_inks_are_chosen(ink.in_stock(job.inks), mix, pins.inks, choice, inks)
+  prove every _, ids in pins.held { ink.can_make(inks, ids) } by {
+    pinned_inks_are_chosen(ink.in_stock(job.inks), ids, pins.inks, choice, inks)
   }
 
   proof if job.overrides.line is some(line) and matches.get(line) is some(found) {
@@ -209,7 +209,7 @@ pub fn Plan.new(take job: Job) -> Plan {
 }
 
 // Whether a dot is in a protected cell.
-pub fn is_protected(job: Job, x: Int, y: Int) -> Bool {
+pub fn is_protected_dot(job: Job, x: Int, y: Int) -> Bool {
   claim result == job.design.rows[y / dots_per_cell][x / dots_per_cell].is_protected
 
   job.design.at(cell_of(x), cell_of(y)).is_protected
@@ -293,7 +293,7 @@ pub fn Plan.preview(self) -> Picture {
   claim result.width == @film.width and result.height() == @film.height()
   claim every y in 0..result.height() {
     every x in 0..result.width {
-      result.at(x, y) == ink.mix(@job.paper, @inks, @film.at(x, y))
+      result.at(x, y) == ink.color_of(@job.paper, @inks, @film.at(x, y))
     }
   }
 
@@ -306,7 +306,7 @@ pub fn Plan.preview(self) -> Picture {
 
   claim every y in 0..result.height() {
     every x in 0..result.width {
-      if is_protected(@job, x, y) { result.at(x, y) == @job.paper }
+      if is_protected_dot(@job, x, y) { result.at(x, y) == @job.paper }
     }
   }
 

@@ -25,18 +25,18 @@ proof fn protected_cells_are_bare(job: Job, artwork: Artwork, cleaned: Plate) {
 // A pin's inks are in stock and have places, so they're among those that were chosen.
 proof fn pinned_inks_are_chosen(
   stock: [Ink],
-  mix: ink.Mix,
+  ids: ink.InkIds,
   needed: InkSet,
   choice: InkSet,
   inks: [Ink],
 ) {
-  require ink.can_make(stock, mix) and ink.has_all_of(needed, stock, mix)
+  require ink.can_make(stock, ids) and ink.has_all_of(needed, stock, ids)
   require ink.is_within(needed, choice)
   require every position in 0..16 {
     if position < stock.size and ink.has(choice, position) { inks.has(stock[position]) }
   }
 
-  claim ink.can_make(inks, mix)
+  claim ink.can_make(inks, ids)
 }
 
 // A whole square of the line color is matched to one mix, and cleaning keeps any such square.

@@ -20,7 +20,7 @@ pub fn Place.sides(self) -> [Place; 4] {
   ]
 }
 
-pub fn mix_at(plate: Plate, place: Place) -> InkSet { inks_at(plate, place.x, place.y) }
+pub fn inks_at_cell(plate: Plate, place: Place) -> InkSet { inks_at(plate, place.x, place.y) }
 
 // Whether all of a square has just these inks.
 pub spec fn is_solid(plate: Plate, inks: InkSet, left: Int, top: Int, size: Int) -> Bool {

@@ -2,7 +2,7 @@
 import ./grid { Grid }
 import ./ink { InkSet, Position, has, no_ink }
 import ./overlap { inks_at_dot }
-import ./plan { Plan, is_protected }
+import ./plan { Plan, is_protected_dot }
 import ./plate { Plate, inks_at }
 
 part press_proof
@@ -21,14 +21,14 @@ pub fn pull(plan: Plan, film: Plate, slips: [Slip]) -> Plate {
   claim result.width == film.width and result.height() == film.height()
   claim every y in 0..result.height() {
     every x in 0..result.width {
-      if is_protected(plan.job, x, y) { result.at(x, y) == no_ink }
+      if is_protected_dot(plan.job, x, y) { result.at(x, y) == no_ink }
     }
   }
 
   claim is_pulled(result, plan, film, slips)
 
   Grid.new(film.width, film.height(), (x, y) => {
-    if is_protected(plan.job, x, y) { no_ink } else { landing(film, slips, x, y) }
+    if is_protected_dot(plan.job, x, y) { no_ink } else { landing(film, slips, x, y) }
   })
 }
 
@@ -39,7 +39,7 @@ pub spec fn is_pulled(print: Plate, plan: Plan, film: Plate, slips: [Slip]) -> B
       every screen in 0..16 {
         has(print.at(x, y), screen)
           == (screen < slips.size
-            and not is_protected(plan.job, x, y)
+            and not is_protected_dot(plan.job, x, y)
             and has(inks_at(film, x - slips[screen].x, y - slips[screen].y), screen))
       }
     }
@@ -80,7 +80,7 @@ pub fn is_gap(plan: Plan, print: Plate, slips: [Slip], x: Int, y: Int) -> Bool {
 // Counts the dots of protected paper that only the mask keeps bare.
 pub fn dots_on_mask(plan: Plan, slips: [Slip]) -> Int {
   plan.film.count((x, y) => {
-    is_protected(plan.job, x, y) and landing(plan.film, slips, x, y) != no_ink
+    is_protected_dot(plan.job, x, y) and landing(plan.film, slips, x, y) != no_ink
   })
 }
 

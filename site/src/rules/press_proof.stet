@@ -15,7 +15,7 @@ proof fn stays_inked(plan: Plan, slips: [Slip], slipped: Position, print: Plate,
 
   if meant == no_ink { return }
   (inks, width) = (plan.film.at(x, y), plan.job.settings.overlap)
-  prove not is_protected(plan.job, x, y)
+  prove not is_protected_dot(plan.job, x, y)
   if (inks & ~ink.only(slipped)) != no_ink {
     // An ink that hasn't moved is still there.
     prove has(print.at(x, y), another_ink(inks, slipped))

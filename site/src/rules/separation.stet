@@ -56,7 +56,7 @@ pub fn separate(job: Job, artwork: Artwork, pins: Pins, choice: InkSet) -> Separ
   claim cleaning.spares_protected(result.cleaned, artwork.design)
   claim every color, found in result.matches {
     found.is_pinned == pins.held.has(color)
-      and if pins.held.get(color) is some(mix) { ink.is_just(found.recipe, result.inks, mix) }
+      and if pins.held.get(color) is some(ids) { ink.is_just(found.recipe, result.inks, ids) }
   }
 
   inks = ink.members(ink.in_stock(job.inks), choice)
@@ -64,7 +64,7 @@ pub fn separate(job: Job, artwork: Artwork, pins: Pins, choice: InkSet) -> Separ
   pinned = pins.recipes(inks)
   matches =
     matching.match_colors(artwork.swatches, printable, job.settings.tolerance, pinned: pinned)
-  matched = matching.separate(artwork.design, matches)
+  matched = matching.plate_for(artwork.design, matches)
   cleaned = cleaning.clean(matched, artwork.design, job.settings.finest)
   proof only_chosen_inks_are_used(matched, cleaned, inks.size)
   Separation { choice, inks, printable, matches, matched, cleaned }

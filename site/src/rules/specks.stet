@@ -5,7 +5,9 @@ import ./cleaning { Finest }
 import ./design { Design }
 import ./grid { Grid }
 import ./ink { InkSet, no_ink }
-import ./plate { Place, Plate, inks_at, is_solid, keeps_ink_near, keeps_solid_squares, mix_at }
+import ./plate {
+  Place, Plate, inks_at, is_solid, keeps_ink_near, keeps_solid_squares, inks_at_cell,
+}
 
 part specks_proof
 
@@ -19,22 +21,22 @@ spec fn is_speck_in(
   finest: Finest,
 ) -> Bool {
   round != no_ink and is_small_and_plain(speck, plate, design, finest) and every cell in speck {
-    mix_at(plate, cell) != round and is_ringed(cell, speck, round, plate)
+    inks_at_cell(plate, cell) != round and is_ringed(cell, speck, round, plate)
   }
 }
 
 // Whether these are unprotected cells of one mix, narrower than the finest detail both ways.
 spec fn is_small_and_plain(cells: [Place], plate: Plate, design: Design, finest: Finest) -> Bool {
   every cell in cells {
-    plate.has(cell.x, cell.y) and not is_protected(cell, design) and every other in cells {
-      mix_at(plate, other) == mix_at(plate, cell)
+    plate.has(cell.x, cell.y) and not is_protected_cell(cell, design) and every other in cells {
+      inks_at_cell(plate, other) == inks_at_cell(plate, cell)
         and other.x - cell.x + 1 < finest
         and other.y - cell.y + 1 < finest
     }
   }
 }
 
-fn is_protected(cell: Place, design: Design) -> Bool {
+fn is_protected_cell(cell: Place, design: Design) -> Bool {
   design.has(cell.x, cell.y) and design.at(cell.x, cell.y).is_protected
 }
 
@@ -55,7 +57,7 @@ spec fn takes(mix: InkSet, cell: Place, plate: Plate, design: Design, finest: Fi
 // Whether a cell has this mix, once the specks have taken the mixes round them.
 spec fn counts_as(mix: InkSet, cell: Place, plate: Plate, design: Design, finest: Finest) -> Bool {
   takes(mix, cell, plate, design, finest)
-    or (mix_at(plate, cell) == mix
+    or (inks_at_cell(plate, cell) == mix
       and every other: InkSet { not takes(other, cell, plate, design, finest) })
 }
 
@@ -89,7 +91,7 @@ pub fn absorb(matched: Plate, design: Design, finest: Finest) -> Plate {
   claim every y in 0..matched.height() {
     every x in 0..matched.width {
       result.at(x, y) == matched.at(x, y)
-        or (result.at(x, y) != no_ink and not is_protected(Place { x, y }, design))
+        or (result.at(x, y) != no_ink and not is_protected_cell(Place { x, y }, design))
     }
   }
 
@@ -119,7 +121,7 @@ fn mix_taken(cell: Place, plate: Plate, design: Design, finest: Finest) -> InkSe
   // The first other mix along the row is the only one that can be all round it.
   for x in cell.x + 1..cell.x + finest {
     round = inks_at(plate, x, cell.y)
-    if round != mix_at(plate, cell) {
+    if round != inks_at_cell(plate, cell) {
       return if is_in_speck(round, cell, plate, design, finest) { some(round) } else { none }
     }
   }
@@ -131,7 +133,7 @@ fn mix_taken(cell: Place, plate: Plate, design: Design, finest: Finest) -> InkSe
 fn is_in_speck(round: InkSet, start: Place, plate: Plate, design: Design, finest: Finest) -> Bool {
   claim result == takes(round, start, plate, design, finest)
 
-  if round == no_ink or round == mix_at(plate, start) { return false }
+  if round == no_ink or round == inks_at_cell(plate, start) { return false }
   var found = List<Place>(), next = start
   loop {
     invariant next == start or found.has(start)
@@ -151,8 +153,8 @@ fn is_in_speck(round: InkSet, start: Place, plate: Plate, design: Design, finest
 }
 
 fn can_join(cell: Place, others: [Place], plate: Plate, design: Design, finest: Finest) -> Bool {
-  plate.has(cell.x, cell.y) and not is_protected(cell, design) and others.all(other => {
-    mix_at(plate, other) == mix_at(plate, cell)
+  plate.has(cell.x, cell.y) and not is_protected_cell(cell, design) and others.all(other => {
+    inks_at_cell(plate, other) == inks_at_cell(plate, cell)
       and (other.x - cell.x).abs() + 1 < finest
       and (other.y - cell.y).abs() + 1 < finest
   })
@@ -161,7 +163,7 @@ fn can_join(cell: Place, others: [Place], plate: Plate, design: Design, finest: 
 // Finds another cell that touches these by a side or a corner, and doesn't have the mix `round`.
 fn cell_beside(cells: [Place], round: InkSet, plate: Plate) -> Place? {
   claim match result {
-    some(next) => mix_at(plate, next) != round and any cell in cells {
+    some(next) => inks_at_cell(plate, next) != round and any cell in cells {
       (next.x - cell.x).abs() <= 1 and (next.y - cell.y).abs() <= 1
     }
     none => every cell in cells { is_ringed(cell, cells, round, plate) }

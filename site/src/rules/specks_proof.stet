@@ -12,7 +12,7 @@ proof fn speck_is_in_no_solid_square(
 ) {
   require plate.has(cell.x, cell.y)
   require left <= cell.x < left + finest and top <= cell.y < top + finest
-  require is_solid(plate, mix_at(plate, cell), left, top, finest)
+  require is_solid(plate, inks_at_cell(plate, cell), left, top, finest)
   claim every speck: List<Place> {
     not (speck.has(cell) and is_speck_in(mix, speck, plate, design, finest))
   } by {
@@ -34,7 +34,7 @@ proof fn speck_runs_to(
 ) {
   require speck.has(cell) and is_speck_in(round, speck, plate, design, finest)
   require every x in min(cell.x, end)..max(cell.x, end) + 1 {
-    inks_at(plate, x, cell.y) == mix_at(plate, cell)
+    inks_at(plate, x, cell.y) == inks_at_cell(plate, cell)
   }
 
   claim speck.has(Place { x: end, y: cell.y })

@@ -6,7 +6,7 @@ import ./ink
 import ./job { CellSize }
 import ./measures { millimeters }
 import ./overlap { cell_of }
-import ./plan { Plan, Screen, is_protected }
+import ./plan { Plan, Screen, is_protected_dot }
 import ./varnish
 
 part stencil_proof
@@ -114,7 +114,7 @@ pub fn sheets(plan: Plan) -> List<Sheet> {
   claim every made in result {
     every y in 0..plan.film.height() {
       every x in 0..plan.film.width {
-        if made.purpose is not :mask and is_protected(plan.job, x, y) {
+        if made.purpose is not :mask and is_protected_dot(plan.job, x, y) {
           not is_covered(made.blocks, x, y)
         }
       }
@@ -193,10 +193,10 @@ pub spec fn Sheet.is_cut_from(self, plan: Plan) -> Bool {
     and every y in 0..plan.film.height() {
       every x in 0..plan.film.width {
         is_covered(@blocks, x, y) == match @purpose {
-          :mask => is_protected(plan.job, x, y)
+          :mask => is_protected_dot(plan.job, x, y)
           :ink(screen) => ink.has(plan.film.at(x, y), screen.position)
           :varnish => varnish.is_on_or_beside_ink(plan.cleaned, x / 4, y / 4)
-            and not is_protected(plan.job, x, y)
+            and not is_protected_dot(plan.job, x, y)
         }
       }
     }
@@ -237,7 +237,8 @@ fn varnish_stencil(plan: Plan, number: Int) -> Sheet {
 fn mask(plan: Plan) -> Sheet {
   claim result.purpose is :mask and result.is_cut_from(plan)
 
-  covered = Grid.new(plan.film.width, plan.film.height(), (x, y) => is_protected(plan.job, x, y))
+  covered =
+    Grid.new(plan.film.width, plan.film.height(), (x, y) => is_protected_dot(plan.job, x, y))
   sheet(plan, covered, "paper-mask.svg", "Paper mask (not a screen)", :mask)
 }
 

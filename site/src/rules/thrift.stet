@@ -32,11 +32,11 @@ pub fn choose(
   proved require choices.pinned == pins.inks
   claim separate(job, artwork, pins, result.choice) returns _
     and identical(result, separate(job, artwork, pins, result.choice))
-  claim result.choice.count_ones() <= limit and keeps_the_rules(job, artwork, limit, result)
+  claim result.choice.count_ones() <= limit and is_thrifty(job, artwork, limit, result)
   claim ink.is_within(pins.inks, result.choice)
 
   var tried = separate(job, artwork, pins, choices.best(limit))
-  if keeps_the_rules(job, artwork, limit, tried) { return tried }
+  if is_thrifty(job, artwork, limit, tried) { return tried }
 
   // Choose again, for just the colors that get printed. This ends, since each turn either has fewer
   // of those, or heeds another broad one. Cleaning never removes a broad color.
@@ -47,14 +47,14 @@ pub fn choose(
       and identical(tried, separate(job, artwork, pins, tried.choice))
     invariant revised.pinned == pins.inks
 
-    choice = revised.best_by_the_rules(limit, broad)
+    choice = revised.best_thrifty(limit, broad)
     if choice != tried.choice { tried = separate(job, artwork, pins, choice) }
 
     kept = cleaning.colors_kept(artwork.design, tried.matched, tried.cleaned)
     if printed.any(it => not kept.has(it.color)) {
       printed.retain(it => kept.has(it.color))
       revised = choices_for(job, printed, pins)
-    } else if keeps_the_rules(job, artwork, limit, tried) {
+    } else if is_thrifty(job, artwork, limit, tried) {
       return tried
     } else {
       missed = passed_over(job, artwork, limit, tried.choice, tried.matches, tried.cleaned)
@@ -63,7 +63,8 @@ pub fn choose(
   }
 }
 
-fn keeps_the_rules(job: Job, artwork: Artwork, limit: ScreenLimit, tried: Separation) -> Bool {
+// Whether the inks keep both rules for spending screens.
+fn is_thrifty(job: Job, artwork: Artwork, limit: ScreenLimit, tried: Separation) -> Bool {
   every_screen_earns_its_place(job, tried.printable, tried.matches, tried.cleaned)
     and passed_over(job, artwork, limit, tried.choice, tried.matches, tried.cleaned) is none
 }
@@ -97,8 +98,8 @@ pub fn every_screen_earns_its_place(
 fn error_with(inks: InkSet, looks: [Look], wanted: Rgb) -> Int {
   look = look_of(wanted)
   var least = Int.max_value()
-  for recipe, mix in looks {
-    if ink.is_within(u16(recipe), inks) { least = min(least, look.difference(mix)) }
+  for recipe, other in looks {
+    if ink.is_within(u16(recipe), inks) { least = min(least, look.difference(other)) }
   }
 
   least
@@ -117,14 +118,14 @@ pub fn passed_over(
   if screens.count_ones() >= limit { return none }
 
   stock = ink.in_stock(job.inks)
-  mixes = List
+  looks = List
     .filled_by(stock.size, spare => ink.members(stock, screens | ink.only(spare)))
     .flat_map(inks => ink.overprints(job.paper, inks).map(look_of))
   broad = design.broad_colors(artwork.design, job.settings.finest)
   for wanted, found in matches {
     if not found.is_unmatched() or not broad.has(wanted) { continue }
     look = look_of(wanted)
-    if mixes.any(mix => look.difference(mix) <= job.settings.tolerance) { return wanted }
+    if looks.any(other => look.difference(other) <= job.settings.tolerance) { return wanted }
   }
 
   none

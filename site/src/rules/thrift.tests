@@ -51,8 +51,8 @@ fn drawn_job(seed: u32) -> Job {
 
 // How far off a color is, with just those of the job's inks that pass a test.
 fn off_by(given: Job, wanted: Rgb, is_used: fn(Ink) -> Bool) -> Int {
-  mixes = ink.overprints(given.paper, ink.in_printing_order(given.inks.filter(is_used)))
-  mixes.map(mix => color.difference(wanted, mix)).min() else panic("paper is always printable")
+  printable = ink.overprints(given.paper, ink.in_printing_order(given.inks.filter(is_used)))
+  printable.map(it => color.difference(wanted, it)).min() else panic("paper is always printable")
 }
 
 fn colors_of(given: Job) -> List<Rgb> { design.swatches(given.design).map(it => it.color) }
@@ -261,8 +261,8 @@ fn plain_pins(given: Job) -> Map<Rgb, List<Ink>> {
   var left = copy Artwork(given).swatches, held = Map<Rgb, List<Ink>>()
   while left.max_by(it => (it.cells, -it.color))?.color is some(wanted) {
     left.retain(it => it.color != wanted)
-    mix = given.overrides.pins.get(wanted) else continue
-    inks = ink.in_printing_order(given.inks.filter(it => mix.has(it.id)))
+    ids = given.overrides.pins.get(wanted) else continue
+    inks = ink.in_printing_order(given.inks.filter(it => ids.has(it.id)))
     places = given.inks.count(it => inks.has(it) or held.any((_, others) => others.has(it)))
     if inks.all(it => it.is_in_stock) and places <= given.settings.screen_limit {
       held[wanted] = inks

@@ -67,16 +67,16 @@ pub view DetailStage() {
         </div>
       }
     </dl>
-    <Unprinted shades={studio.covered}>
+    <LostColors shades={studio.covered}>
       "These colors are covered by the line color, so they won't be printed:"
-    </Unprinted>
-    <Unprinted shades={studio.cleaned_away}>
+    </LostColors>
+    <LostColors shades={studio.cleaned_away}>
       "These colors were only in fine details, so they won't be printed:"
-    </Unprinted>
+    </LostColors>
     for i, ink in @freed key i {
       <p class="alert">
         "{ink.title()} has nothing left to print, so it needs no screen."
-        if studio.plan.pins.held.any((_, mix) => mix.has(ink.id)) {
+        if studio.plan.pins.held.any((_, ids) => ids.has(ink.id)) {
           " It's pinned, so it keeps its place in the limit."
         }
       </p>
@@ -95,7 +95,7 @@ pub fn describe_lost(colors: Int) -> Text {
   "{colors.with_noun("color", "colors")} won't be printed. The Detail stage says which."
 }
 
-view Unprinted(shades: [Rgb], children: view()) {
+view LostColors(shades: [Rgb], children: view()) {
   if not shades.is_empty() {
     <div class="alert warning">
       <p>children()</p>

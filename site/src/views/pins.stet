@@ -1,21 +1,21 @@
 // Choosing a pin, and saying which pins are set aside.
 import widgets/dialog
 import ../rules/color { Rgb, hex, percent }
-import ../rules/ink { Ink, Mix }
+import ../rules/ink { Ink, InkIds }
 import ../rules/pinning { Reason }
 import ../studio
 import ./parts { Chip }
 
 pub view PinDialog(wanted: Rgb, on.close) {
-  var ticked = present_mix(wanted)
+  var ticked = present_ids(wanted)
   live stock = ink.in_stock(studio.job.inks)
   live inks = @stock.filter(it => @ticked.has(it.id))
-  live mix = ink.ids_of(@inks)
+  live ids = ink.ids_of(@inks)
   live printed = ink.all_over(studio.job.paper, @inks)
   live apart = color.difference(wanted, @printed)
 
   fn submit() {
-    studio.change(job => job.overrides.pin(wanted, @mix))
+    studio.change(job => job.overrides.pin(wanted, @ids))
     on.close()
   }
 
@@ -48,7 +48,7 @@ pub view PinDialog(wanted: Rgb, on.close) {
         } else {
           "."
         }
-        if not would_hold(wanted, @mix) {
+        if not would_hold(wanted, @ids) {
           " This pin would be set aside, until the limit has room for it."
         }
       </p>
@@ -65,15 +65,15 @@ view Patch(title: Str, shade: Rgb) {
 }
 
 // The color's pin, or else the inks that the plan has given it.
-fn present_mix(wanted: Rgb) -> Mix {
-  if studio.job.overrides.pins.get(wanted) is some(mix) { return mix }
-  found = studio.plan.matches.get(wanted) else return Mix()
+fn present_ids(wanted: Rgb) -> InkIds {
+  if studio.job.overrides.pins.get(wanted) is some(ids) { return ids }
+  found = studio.plan.matches.get(wanted) else return InkIds()
   ink.ids_of(ink.members(studio.plan.inks, found.recipe))
 }
 
-fn would_hold(wanted: Rgb, mix: Mix) -> Bool {
+fn would_hold(wanted: Rgb, ids: InkIds) -> Bool {
   var tried = copy studio.job
-  tried.overrides.pin(wanted, mix)
+  tried.overrides.pin(wanted, ids)
   pins = pinning.take_pins(tried, studio.plan.artwork.swatches, tried.settings.screen_limit)
   not pins.set_aside.has(wanted)
 }
@@ -85,8 +85,8 @@ pub view PinsSetAside() {
 }
 
 fn explain(wanted: Rgb, reason: Reason) -> Text {
-  mix = studio.job.overrides.pins[wanted]
-  inks = ink.in_printing_order(studio.job.inks.filter(it => mix.has(it.id)))
+  ids = studio.job.overrides.pins[wanted]
+  inks = ink.in_printing_order(studio.job.inks.filter(it => ids.has(it.id)))
   cause: Text = match reason {
     :out_of_stock => {
       missing = inks.filter(it => not it.is_in_stock).map(it => it.title())

@@ -48,8 +48,8 @@ fn advice_for(found: Match, rungs: [Rung]) -> Text {
   }
 }
 
-// These are listed too, so that every choice can be taken back.
-fn unprinted(covered: Set<Rgb>) -> List<Recipe> {
+// Colors that have no cells to print are listed too, so that every choice can be taken back.
+fn rows_without_cells(covered: Set<Rgb>) -> List<Recipe> {
   covered.union(studio.job.overrides.colors())
     .filter(wanted => not studio.plan.matches.has(wanted))
     .map(wanted => Recipe {
@@ -67,7 +67,7 @@ pub view Recipes(rungs: [Rung]) {
   live recipes = studio.plan.matches.values()
       .sorted_by(it => (it.is_close, it.is_off_by_choice()))
       .map(it => recipe_for(it, rungs))
-    + unprinted(@covered)
+    + rows_without_cells(@covered)
   live columns = [
     data_table.column("code", "Wanted, printed", sortable: false),
     data_table.column("inks", "Printed with"),
