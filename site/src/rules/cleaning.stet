@@ -1,18 +1,30 @@
 // Removes details that are too fine to print. A detail is too fine if a square of the finest size
-// doesn't fit inside it.
+// doesn't fit inside it. There are four steps, each with a file in cleaning/.
+//
+// 1. `specks.absorb` gives each speck the mix round it. This is first, so that a speck can't make
+//    the shape that it's in look too fine.
+// 2. `patches.join_to_neighbors` gives the other fine patches a neighbor's mix, where it can.
+// 3. `thin_ink.drop` removes the ink that's still too thin, since step 2 is only a best effort.
+// 4. `holes.fill` inks the holes that those steps have left. It's the only step that may put thin
+//    ink back, since a hole would show on every print.
+//
+// No step changes a square of the finest size that's all one mix, or inks protected paper. Steps 2
+// and 4 hand a mix on from cell to cell, so they're told which inks are in reach of each.
+import ./cleaning/holes
+import ./cleaning/patches
+import ./cleaning/specks
+import ./cleaning/thin_ink
 import ./color { Rgb }
 import ./design { Design }
 import ./grid { Grid }
-import ./holes
-import ./ink { InkSet, Position, has, no_ink }
-import ./merging { merge_fine_patches }
-import ./plate { Plate, adds_no_ink, inks_at, is_solid, keeps_ink_near, keeps_solid_squares }
-import ./specks
-
-part cleaning_proof
+import ./ink { no_ink }
+import ./plate { Plate, adds_no_ink, keeps_ink_near, keeps_solid_squares }
 
 // The side of that square, in cells.
 pub type Finest = Int where 1 <= it <= 4
+
+// How far an ink may be carried from a cell that it was matched to, across and down.
+fn reach(finest: Finest) -> Size { 2 * finest }
 
 pub fn clean(matched: Plate, design: Design, finest: Finest) -> Plate {
   proved require spares_protected(matched, design)
@@ -22,21 +34,21 @@ pub fn clean(matched: Plate, design: Design, finest: Finest) -> Plate {
   claim holes.has_no_hole(matched, result)
   claim keeps_solid_squares(matched, result, finest)
   claim specks.keeps_speckled_squares(matched, result, design, finest)
-  claim adds_no_ink(matched, result) and keeps_ink_near(matched, result, 2 * finest)
+  claim adds_no_ink(matched, result) and keeps_ink_in_reach(matched, result, finest)
 
-  nearby = plate.inks_nearby(matched, 2 * finest)
+  nearby = plate.inks_nearby(matched, reach(finest))
   despeckled = specks.absorb(matched, design, finest)
   prove spares_protected(despeckled, design)
-  merged = merge_fine_patches(despeckled, nearby, design, finest)
+  joined = patches.join_to_neighbors(despeckled, nearby, design, finest)
   unprotected = Grid.new(matched.width, matched.height(), (x, y) => {
-    if design.at(x, y).is_protected { no_ink } else { merged.at(x, y) }
+    if design.at(x, y).is_protected { no_ink } else { joined.at(x, y) }
   })
 
-  unfilled = drop_thin_ink(unprotected, finest)
+  unfilled = thin_ink.drop(unprotected, finest)
   prove keeps_solid_squares(despeckled, unfilled, finest)
   cleaned = holes.fill(matched, nearby, unfilled)
   prove keeps_solid_squares(despeckled, cleaned, finest)
-  proof near_ink_is_not_new(matched, nearby, cleaned, 2 * finest)
+  proof near_ink_is_not_new(matched, nearby, cleaned, reach(finest))
   cleaned
 }
 
@@ -60,91 +72,22 @@ pub spec fn spares_protected(plate: Plate, design: Design) -> Bool {
   }
 }
 
-// Whether this screen inks the whole of a square.
-fn inks_square(plate: Plate, screen: Position, left: Int, top: Int, size: Finest) -> Bool {
-  every y in top..top + size {
-    every x in left..left + size { has(inks_at(plate, x, y), screen) }
-  }
-}
-
-// Whether this screen inks the whole of some square that has the cell in it.
-fn is_broad(plate: Plate, screen: Position, x: Int, y: Int, size: Finest) -> Bool {
-  any top in y - size + 1..y + 1 {
-    any left in x - size + 1..x + 1 { inks_square(plate, screen, left, top, size) }
-  }
-}
-
-spec fn has_no_thin_ink(plate: Plate, finest: Finest) -> Bool {
-  every y in 0..plate.height() {
-    every x in 0..plate.width {
-      every screen in 0..16 {
-        if has(plate.at(x, y), screen) { is_broad(plate, screen, x, y, finest) }
-      }
-    }
-  }
-}
-
 // Whether this is a plate with no thin ink, but for having had its holes filled.
 pub spec fn is_only_thin_in_holes(matched: Plate, plate: Plate, finest: Finest) -> Bool {
   any unfilled: Plate {
-    has_no_thin_ink(unfilled, finest) and holes.only_fills_holes(matched, unfilled, plate)
+    thin_ink.has_no_thin_ink(unfilled, finest) and holes.only_fills_holes(matched, unfilled, plate)
   }
 }
 
-// Merging is only a best effort, so this removes what it has left too fine.
-fn drop_thin_ink(plate: Plate, finest: Finest) -> Plate {
-  claim result.width == plate.width and result.height() == plate.height()
-  claim has_no_thin_ink(result, finest)
-  claim keeps_solid_squares(plate, result, finest)
-  claim every y in 0..plate.height() {
-    every x in 0..plate.width { ink.is_within(result.at(x, y), plate.at(x, y)) }
-  }
-
-  kept = Grid.new(plate.width, plate.height(), (x, y) => broad_inks(plate, x, y, finest))
-  prove every y in 0..kept.height() {
-    every x in 0..kept.width {
-      every screen in 0..16 {
-        if has(kept.at(x, y), screen) { is_broad(kept, screen, x, y, finest) }
-      }
-    }
-  } by {
-    stays_broad(plate, kept, screen, x, y, finest)
-  }
-
-  prove every top in 1 - finest..plate.height() {
-    every left in 1 - finest..plate.width {
-      if is_solid(plate, inks_at(plate, left, top), left, top, finest) {
-        is_solid(kept, inks_at(plate, left, top), left, top, finest)
-      }
-    }
-  } by {
-    stays_solid(plate, kept, inks_at(plate, left, top), left, top, finest)
-  }
-
-  kept
+// Whether no ink has been carried further than twice the finest detail. This doesn't call `reach`,
+// so that a slip in that can't loosen the rule too.
+pub spec fn keeps_ink_in_reach(before: Plate, after: Plate, finest: Finest) -> Bool {
+  keeps_ink_near(before, after, 2 * finest)
 }
 
-// Whether these are just the cell's inks that are broad enough.
-spec fn is_broad_part(inks: InkSet, plate: Plate, x: Int, y: Int, finest: Finest) -> Bool {
-  every screen in 0..16 {
-    has(inks, screen) == (has(plate.at(x, y), screen) and is_broad(plate, screen, x, y, finest))
-  }
-}
-
-fn broad_inks(plate: Plate, x: Int, y: Int, finest: Finest) -> InkSet {
-  claim is_broad_part(result, plate, x, y, finest)
-  claim ink.is_within(result, plate.at(x, y))
-
-  inks = plate.at(x, y)
-  var kept = no_ink
-  for screen in 0..16 {
-    invariant every other in 0..16 {
-      has(kept, other)
-        == (other < screen and has(inks, other) and is_broad(plate, other, x, y, finest))
-    }
-
-    if has(inks, screen) and is_broad(plate, screen, x, y, finest) { kept |= ink.only(screen) }
-  }
-
-  kept
+// An ink that was matched near by was matched somewhere.
+proof fn near_ink_is_not_new(matched: Plate, nearby: Plate, cleaned: Plate, distance: Size) {
+  require keeps_ink_near(matched, nearby, distance) and plate.stays_within(cleaned, nearby)
+  claim keeps_ink_near(matched, cleaned, distance)
+  claim adds_no_ink(matched, cleaned)
 }

@@ -1,5 +1,7 @@
 import random
 import ./design { Cell }
+import ./ink { InkSet }
+import ./plate { inks_at }
 import ./helpers { ThreeInks, is_in_hole, picture_of, plate_of, sides_of }
 
 // A ! is a protected cell.

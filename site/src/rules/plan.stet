@@ -5,7 +5,7 @@ import ./cleaning
 import ./color { Rgb, difference }
 import ./design
 import ./grid { Grid }
-import ./holes
+import ./cleaning/holes
 import ./ink { Ink, InkSet, Position, no_ink }
 import ./job { Job }
 import ./matching { Match }
@@ -13,7 +13,7 @@ import ./overlap { cell_of, dots_per_cell, inks_at_dot, is_on_border }
 import ./pinning { Pins }
 import ./plate { Plate, uses }
 import ./separation { Separation }
-import ./specks
+import ./cleaning/specks
 import ./thickening
 import ./thrift
 import ./varnish { Varnish }
@@ -126,7 +126,7 @@ pub type Plan {
   claim specks.keeps_speckled_squares(@matched, @cleaned, @artwork.design, @job.settings.finest)
 
   // Cleaning never carries an ink further than twice the finest detail.
-  claim plate.keeps_ink_near(@matched, @cleaned, 2 * @job.settings.finest)
+  claim cleaning.keeps_ink_in_reach(@matched, @cleaned, @job.settings.finest)
 
   claim @cleaned.width == @job.design.width and @cleaned.height() == @job.design.height()
   claim @film.width == @cleaned.width * dots_per_cell

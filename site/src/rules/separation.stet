@@ -8,7 +8,7 @@ import ./job { Job }
 import ./matching { Match }
 import ./pinning { Pins }
 import ./plate { Plate }
-import ./specks
+import ./cleaning/specks
 
 // These fields mean what they do in a Plan.
 pub data Separation {
@@ -49,7 +49,7 @@ pub fn separate(job: Job, artwork: Artwork, pins: Pins, choice: InkSet) -> Separ
   claim result.is_matched_from(artwork.design)
   claim plate.adds_no_ink(result.matched, result.cleaned)
   claim plate.keeps_solid_squares(result.matched, result.cleaned, job.settings.finest)
-  claim plate.keeps_ink_near(result.matched, result.cleaned, 2 * job.settings.finest)
+  claim cleaning.keeps_ink_in_reach(result.matched, result.cleaned, job.settings.finest)
   claim specks.keeps_speckled_squares(
     result.matched, result.cleaned, artwork.design, job.settings.finest,
   )

@@ -1,5 +1,5 @@
 // Why dropping thin ink once is enough, and takes nothing from a solid square.
-part of cleaning
+part of thin_ink
 
 spec fn has_all_broad_ink(plate: Plate, kept: Plate, screen: Position, finest: Finest) -> Bool {
   every y in 0..plate.height() {
@@ -71,11 +71,4 @@ proof fn stays_solid(plate: Plate, kept: Plate, inks: InkSet, left: Int, top: In
 proof fn same_inks(a: InkSet, b: InkSet) {
   require every screen in 0..16 { has(a, screen) == has(b, screen) }
   claim a == b
-}
-
-// An ink that was matched near by was matched somewhere.
-proof fn near_ink_is_not_new(matched: Plate, nearby: Plate, cleaned: Plate, reach: Size) {
-  require keeps_ink_near(matched, nearby, reach) and plate.stays_within(cleaned, nearby)
-  claim keeps_ink_near(matched, cleaned, reach)
-  claim adds_no_ink(matched, cleaned)
 }

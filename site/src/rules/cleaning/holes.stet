@@ -1,7 +1,7 @@
 // A hole is a whole patch of paper, joined side to side, that touches ink, and all of whose cells
 // were matched to ink. It would show on every print.
-import ./ink { InkSet, no_ink }
-import ./plate { Place, Plate, inks_at, inks_at_cell, stays_within }
+import ../ink { InkSet, no_ink }
+import ../plate { Place, Plate, inks_at, inks_at_cell, stays_within }
 
 part holes_proof
 

@@ -1,11 +1,11 @@
 // A speck is a patch of one mix, or of unprotected paper, that's narrower than the finest detail
 // both ways. One that has a single mix of ink all round it takes that mix, so that it can't make
 // the shape that it's in look too fine.
-import ./cleaning { Finest }
-import ./design { Design }
-import ./grid { Grid }
-import ./ink { InkSet, no_ink }
-import ./plate {
+import ../cleaning { Finest, keeps_ink_in_reach }
+import ../design { Design }
+import ../grid { Grid }
+import ../ink { InkSet, no_ink }
+import ../plate {
   Place, Plate, inks_at, is_solid, keeps_ink_near, keeps_solid_squares, inks_at_cell,
 }
 
@@ -87,7 +87,7 @@ pub fn absorb(matched: Plate, design: Design, finest: Finest) -> Plate {
   claim result.width == matched.width and result.height() == matched.height()
   claim keeps_speckled_squares(matched, result, design, finest)
   claim keeps_solid_squares(matched, result, finest)
-  claim keeps_ink_near(matched, result, 2 * finest)
+  claim keeps_ink_in_reach(matched, result, finest)
   claim every y in 0..matched.height() {
     every x in 0..matched.width {
       result.at(x, y) == matched.at(x, y)

@@ -1,6 +1,6 @@
-// Why merging leaves broad patches alone: their cells are settled first, and a square is only
+// Why joining leaves broad patches alone: their cells are settled first, and a square is only
 // filled with the color that its settled cells already have.
-part of merging
+part of patches
 
 spec fn Square.has(self, x: Int, y: Int) -> Bool {
   @left <= x < @left + @size and @top <= y < @top + @size

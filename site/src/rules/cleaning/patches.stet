@@ -1,12 +1,12 @@
 // Gives each patch of color that's too fine to a neighbor. Just removing it would leave a line or a
 // pinhole of bare paper in its place.
-import ./cleaning { Finest }
-import ./design { Design }
-import ./grid { Grid }
-import ./ink { InkSet, no_ink }
-import ./plate { Plate, inks_at, keeps_solid_squares, stays_within }
+import ../cleaning { Finest }
+import ../design { Design }
+import ../grid { Grid }
+import ../ink { InkSet, no_ink }
+import ../plate { Plate, inks_at, keeps_solid_squares, stays_within }
 
-part merging_proof
+part patches_proof
 
 data Square { left: Int, top: Int, size: Finest }
 
@@ -15,14 +15,19 @@ type Settled = Grid<InkSet?>
 
 // A cell that's in a whole square of its own color keeps that color. `nearby` has the inks that
 // each cell may be given. Without it, each square would hand its color on to the next.
-pub fn merge_fine_patches(matched: Plate, nearby: Plate, design: Design, finest: Finest) -> Plate {
-  proved require stays_within(matched, nearby)
-  claim keeps_solid_squares(matched, result, finest)
+pub fn join_to_neighbors(
+  despeckled: Plate,
+  nearby: Plate,
+  design: Design,
+  finest: Finest,
+) -> Plate {
+  proved require stays_within(despeckled, nearby)
+  claim keeps_solid_squares(despeckled, result, finest)
   claim stays_within(result, nearby)
 
-  plate = without_textures(matched, nearby, broad_patches(matched, design, finest), finest)
+  plate = without_textures(despeckled, nearby, broad_patches(despeckled, design, finest), finest)
   prove stays_within(plate, nearby)
-  proof broad_cells_make_squares(matched, plate, finest)
+  proof broad_cells_make_squares(despeckled, plate, finest)
   var settled = broad_patches(plate, design, finest)
   spec first = settled
   for y in 0..plate.height() {
@@ -38,9 +43,9 @@ pub fn merge_fine_patches(matched: Plate, nearby: Plate, design: Design, finest:
     }
   }
 
-  merged = Grid.new(plate.width, plate.height(), (x, y) => settled.at(x, y) else plate.at(x, y))
-  proof broad_cells_make_squares(plate, merged, finest)
-  merged
+  joined = Grid.new(plate.width, plate.height(), (x, y) => settled.at(x, y) else plate.at(x, y))
+  proof broad_cells_make_squares(plate, joined, finest)
+  joined
 }
 
 fn broad_patches(plate: Plate, design: Design, finest: Finest) -> Settled {
@@ -50,7 +55,7 @@ fn broad_patches(plate: Plate, design: Design, finest: Finest) -> Settled {
   })
 }
 
-// A dithered area has no broad patch nearby to merge into, and would be flooded by the first one to
+// A dithered area has no broad patch nearby to join, and would be flooded by the first one to
 // reach it. So its cells take the commonest color round them instead.
 fn without_textures(plate: Plate, nearby: Plate, settled: Settled, finest: Finest) -> Plate {
   Grid.new(plate.width, plate.height(), (x, y) => {
@@ -66,13 +71,13 @@ fn texture_color(
   settled: Settled,
   x: Int,
   y: Int,
-  reach: Finest,
+  finest: Finest,
 ) -> InkSet? {
   claim if result is some(inks) { ink.is_within(inks, nearby.at(x, y)) }
 
   var counts = Map<InkSet, Int>()
-  for row in window(y, reach, plate.height()) {
-    for column in window(x, reach, plate.width) {
+  for row in window(y, finest, plate.height()) {
+    for column in window(x, finest, plate.width) {
       if settled.at(column, row) is not none { return none }
       inks = plate.at(column, row)
       if ink.is_within(inks, nearby.at(x, y)) { counts.get_or_insert(inks, 0) += 1 }
@@ -82,10 +87,10 @@ fn texture_color(
   counts.map((inks, count) => (count, inks)).max()?.1
 }
 
-// The places within reach of this one, moved inward where they'd pass an edge.
-fn window(at: Int, reach: Finest, size: Int) -> List<Int> {
-  start = max(min(at - reach, size - 2 * reach), 0)
-  List.filled_by(min(2 * reach, size), i => start + i)
+// The places within the finest size of this one, moved inward where they'd pass an edge.
+fn window(at: Int, finest: Finest, size: Int) -> List<Int> {
+  start = max(min(at - finest, size - 2 * finest), 0)
+  List.filled_by(min(2 * finest, size), i => start + i)
 }
 
 fn is_in_broad_patch(plate: Plate, x: Int, y: Int, size: Finest) -> Bool {
