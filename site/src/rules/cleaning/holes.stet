@@ -59,8 +59,8 @@ spec fn differs_only_in(patch: Patch, before: Plate, after: Plate) -> Bool {
     }
 }
 
-// Each cell of a hole takes the mix of an inked cell beside it, and its own if that's one of them.
-// `nearby` has the inks that each cell may be given.
+// Inks every hole. A cell takes its own mix, the one that it was matched to, if that's beside it,
+// and otherwise borrows one. `nearby` has the inks that each cell may be given.
 pub fn fill(matched: Plate, nearby: Plate, plate: Plate) -> Plate {
   proved require stays_within(matched, nearby) and stays_within(plate, nearby)
   claim has_no_hole(matched, result) and only_fills_holes(matched, plate, result)
@@ -75,32 +75,47 @@ pub fn fill(matched: Plate, nearby: Plate, plate: Plate) -> Plate {
   holes = enclosed_cells(matched, plate)
   if not touches_ink(holes, plate) { return plate }
   var filled = plate
-  flood(edit filled, holes, cell => inks_at_cell(matched, cell))
-  loop {
-    invariant differs_only_in(holes, plate, filled) and stays_within(filled, nearby)
+  spread_own_mixes(edit filled, holes, matched)
+  borrow_mixes(edit filled, holes, matched, nearby)
 
-    left = holes.filter(cell => is_bare(filled, cell))
-    first = left.keys().first() else break
-    if lightest_mix_beside(filled, nearby, left) is some(mix) {
-      in_reach = left.filter(cell => ink.is_within(mix, inks_at_cell(nearby, cell)))
-      prove every cell: Place {
-        if in_reach.has(cell) { holes.has(cell) }
-      }
-
-      flood(edit filled, in_reach, _ => mix)
-      prove differs_only_in(holes, plate, filled)
-    } else {
-      // No mix beside them can be carried this far, so a cell's own makes a fresh start.
-      prove holes.has(first)
-      filled.set(first.x, first.y, inks_at_cell(matched, first))
-      prove differs_only_in(holes, plate, filled)
-    }
-  }
-
-  // A patch that took several mixes may now have a cell beside its own.
-  flood(edit filled, holes, cell => inks_at_cell(matched, cell))
+  // A hole that borrowed several mixes may now have a cell beside its own.
+  spread_own_mixes(edit filled, holes, matched)
   proof no_hole_is_left(holes, matched, plate, filled)
   filled
+}
+
+// Gives each cell of the holes its own mix, as soon as that's beside it.
+fn spread_own_mixes(edit plate: Plate, holes: Patch, matched: Plate) {
+  flood(edit plate, holes, cell => inks_at_cell(matched, cell))
+}
+
+// Inks the cells of the holes that are still bare, one mix at a time. The lightest mix beside them
+// goes as far as it may. If none may go any further, the first bare cell is given its own, which
+// the rest can then borrow.
+fn borrow_mixes(edit plate: Plate, holes: Patch, matched: Plate, nearby: Plate) {
+  proved require stays_within(matched, nearby) and stays_within(plate, nearby)
+  claim differs_only_in(holes, old plate, plate) and stays_within(plate, nearby)
+  claim every cell in holes { not is_bare(plate, cell) }
+
+  loop {
+    invariant differs_only_in(holes, old plate, plate) and stays_within(plate, nearby)
+
+    bare = holes.filter(cell => is_bare(plate, cell))
+    first = bare.keys().first() else return
+    prove holes.has(first)
+    match lightest_mix_beside(plate, nearby, bare) {
+      some(mix) => spread_within_reach(edit plate, bare, mix, nearby)
+      none => plate.set(first.x, first.y, inks_at_cell(matched, first))
+    }
+  }
+}
+
+fn spread_within_reach(edit plate: Plate, bare: Patch, mix: InkSet, nearby: Plate) {
+  proved require stays_within(plate, nearby)
+  claim differs_only_in(bare, old plate, plate) and stays_within(plate, nearby)
+
+  in_reach = bare.filter(cell => ink.is_within(mix, inks_at_cell(nearby, cell)))
+  flood(edit plate, in_reach, _ => mix)
 }
 
 // Starts with every cell that has lost all its ink, and drops those that lead to other paper.
