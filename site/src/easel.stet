@@ -1,7 +1,8 @@
 // The painting tools, and the stroke that's under way. A stroke only joins the job when it ends, so
 // it's one step to undo, and it can be called off.
 import ./rules/color { Rgb }
-import ./rules/drawing { BrushSize, Mark, Point, Stroke, Tool }
+import ./rules/drawing { BrushSize, Mark, Stroke, Tool }
+import ./rules/grid { Point }
 import ./studio
 
 pub table Medium | title: Str {

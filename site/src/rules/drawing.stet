@@ -1,9 +1,7 @@
 // What the painting tools do to a design.
 import ./color { Rgb }
 import ./design { Cell, Design }
-import ./grid { Grid }
-
-pub data Point { x: Int, y: Int }
+import ./grid { Grid, Point }
 
 pub type BrushSize = Int where 1 <= it <= 8
 pub type Tool = brush | box | oval | fill
@@ -116,9 +114,7 @@ fn flooded(design: Design, start: Point) -> Grid<Bool> {
     cell = design.at(x, y)
     if cell.is_protected != first.is_protected or cell.wanted() != first.wanted() { continue }
     covered.set(x, y, true)
-    for (across, down) in [(1, 0), (-1, 0), (0, 1), (0, -1)] {
-      waiting.push(Point { x: x + across, y: y + down })
-    }
+    waiting.extend(Point { x, y }.sides())
   }
 
   covered

@@ -1,4 +1,5 @@
-// A rectangle of values, with x counted from the left and y from the top.
+// A rectangle of values, with x counted from the left and y from the top, and the points and
+// squares in it.
 pub type Grid<T> { pub readonly width: Size, pub readonly rows: List<List<T>> }
   claim every row in @rows { row.size == @width }
 
@@ -29,6 +30,24 @@ pub fn Grid.count(self, passes: fn(Int, Int) -> Bool) -> Int {
   }
 
   found
+}
+
+pub data Point { x: Int, y: Int }
+
+pub fn Point.sides(self) -> [Point; 4] {
+  [
+    Point { ..self, x: @x - 1 },
+    Point { ..self, x: @x + 1 },
+    Point { ..self, y: @y - 1 },
+    Point { ..self, y: @y + 1 },
+  ]
+}
+
+// Some of its places may be outside the grid.
+pub data Square { left: Int, top: Int, size: Size }
+
+pub spec fn Square.has(self, x: Int, y: Int) -> Bool {
+  @left <= x < @left + @size and @top <= y < @top + @size
 }
 
 test "x runs across, and y runs down" {

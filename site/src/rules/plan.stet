@@ -4,7 +4,7 @@ import ./artwork { Artwork }
 import ./cleaning
 import ./color { Rgb, difference }
 import ./design
-import ./grid { Grid }
+import ./grid { Grid, Square }
 import ./cleaning/holes
 import ./ink { Ink, InkSet, Position, no_ink }
 import ./job { Job }

@@ -69,12 +69,11 @@ proof fn thick_lines_are_kept(
 
   prove every top in -size..merged.height() {
     every left in -size..merged.width {
-      if thickening.is_all(line, thick, left, top, size) {
-        plate.is_solid(cleaned, recipe, left, top, size)
-      }
+      square = Square { left, top, size }
+      if thickening.is_all(line, thick, square) { plate.is_solid(cleaned, recipe, square) }
     }
   } by {
-    prove plate.is_solid(matched, recipe, left, top, size)
+    prove plate.is_solid(matched, recipe, Square { left, top, size })
   }
 }
 

@@ -1,5 +1,5 @@
 // Which inks land where, for all the screens at once.
-import ./grid { Grid }
+import ./grid { Grid, Point, Square }
 import ./ink { InkSet, Position, has, no_ink }
 
 pub type Plate = Grid<InkSet>
@@ -9,33 +9,21 @@ pub fn inks_at(plate: Plate, x: Int, y: Int) -> InkSet {
   if plate.has(x, y) { plate.at(x, y) } else { no_ink }
 }
 
-pub data Place { x: Int, y: Int }
-
-pub fn Place.sides(self) -> [Place; 4] {
-  [
-    Place { ..self, x: @x - 1 },
-    Place { ..self, x: @x + 1 },
-    Place { ..self, y: @y - 1 },
-    Place { ..self, y: @y + 1 },
-  ]
-}
-
-pub fn inks_at_cell(plate: Plate, place: Place) -> InkSet { inks_at(plate, place.x, place.y) }
+pub fn inks_at_cell(plate: Plate, cell: Point) -> InkSet { inks_at(plate, cell.x, cell.y) }
 
 // Whether all of a square has just these inks.
-pub spec fn is_solid(plate: Plate, inks: InkSet, left: Int, top: Int, size: Int) -> Bool {
-  every y in top..top + size {
-    every x in left..left + size { inks_at(plate, x, y) == inks }
+pub spec fn is_solid(plate: Plate, inks: InkSet, square: Square) -> Bool {
+  every y in square.top..square.top + square.size {
+    every x in square.left..square.left + square.size { inks_at(plate, x, y) == inks }
   }
 }
 
 // Whether every square of this size that's all one mix of inks, or all bare paper, stays that way.
-pub spec fn keeps_solid_squares(before: Plate, after: Plate, size: Int) -> Bool {
+pub spec fn keeps_solid_squares(before: Plate, after: Plate, size: Size) -> Bool {
   every top in 1 - size..before.height() {
     every left in 1 - size..before.width {
-      if is_solid(before, inks_at(before, left, top), left, top, size) {
-        is_solid(after, inks_at(before, left, top), left, top, size)
-      }
+      (square, inks) = (Square { left, top, size }, inks_at(before, left, top))
+      if is_solid(before, inks, square) { is_solid(after, inks, square) }
     }
   }
 }

@@ -2,8 +2,7 @@
 import ./cleaning { Finest }
 import ./color { Rgb }
 import ./design { Cell, Design }
-
-data Square { left: Int, top: Int, size: Finest }
+import ./grid { Square }
 
 pub fn thicken(design: Design, line: Rgb, size: Finest) -> Design {
   claim only_adds_line(design, result, line)
@@ -24,7 +23,7 @@ pub fn thicken(design: Design, line: Rgb, size: Finest) -> Design {
 
   var thick = design
   for at, square in squares {
-    invariant every done in squares[..at] { is_all(line, thick, done.left, done.top, size) }
+    invariant every done in squares[..at] { is_all(line, thick, done) }
 
     fill(edit thick, square, line)
   }
@@ -57,16 +56,18 @@ pub spec fn is_thick_where_there_is_room(
     every x in 0..before.width {
       if before.at(x, y).wanted() == line and has_room(before, x, y, size) {
         any top in y - size + 1..y + 1 {
-          any left in x - size + 1..x + 1 { is_all(line, after, left, top, size) }
+          any left in x - size + 1..x + 1 { is_all(line, after, Square { left, top, size }) }
         }
       }
     }
   }
 }
 
-pub spec fn is_all(color: Rgb, design: Design, left: Int, top: Int, size: Finest) -> Bool {
-  every y in top..top + size {
-    every x in left..left + size { design.has(x, y) and design.at(x, y).wanted() == color }
+pub spec fn is_all(color: Rgb, design: Design, square: Square) -> Bool {
+  every y in square.top..square.top + square.size {
+    every x in square.left..square.left + square.size {
+      design.has(x, y) and design.at(x, y).wanted() == color
+    }
   }
 }
 
@@ -89,10 +90,6 @@ spec fn are_chosen_up_to(
         }
       }
     }
-}
-
-spec fn Square.has(self, x: Int, y: Int) -> Bool {
-  @left <= x < @left + @size and @top <= y < @top + @size
 }
 
 // Whether a cell is in some square of this size that's inside the design, and has no protected

@@ -4,7 +4,8 @@ import ../easel { Medium }
 import ../pictures
 import ../rules/color { Rgb }
 import ../rules/design
-import ../rules/drawing { BrushSize, Point, Tool }
+import ../rules/drawing { BrushSize, Tool }
+import ../rules/grid { Point }
 import ../studio
 import ./canvas { Canvas }
 import ./parts { ColorField, Print }

@@ -1,25 +1,26 @@
 // A hole is a whole patch of paper, joined side to side, that touches ink, and all of whose cells
 // were matched to ink. It would show on every print.
+import ../grid { Point }
 import ../ink { InkSet, no_ink }
-import ../plate { Place, Plate, inks_at, inks_at_cell, stays_within }
+import ../plate { Plate, inks_at, inks_at_cell, stays_within }
 
 part holes_proof
 
-type Patch = Set<Place>
+type Patch = Set<Point>
 
-fn is_inked(plate: Plate, place: Place) -> Bool { inks_at_cell(plate, place) != no_ink }
+fn is_inked(plate: Plate, cell: Point) -> Bool { inks_at_cell(plate, cell) != no_ink }
 
 // What lies beyond the design's edge isn't bare in this sense, so a hole can be at the edge.
-fn is_bare(plate: Plate, place: Place) -> Bool {
-  plate.has(place.x, place.y) and not is_inked(plate, place)
+fn is_bare(plate: Plate, cell: Point) -> Bool {
+  plate.has(cell.x, cell.y) and not is_inked(plate, cell)
 }
 
-fn is_dropped(cell: Place, matched: Plate, plate: Plate) -> Bool {
+fn is_dropped(cell: Point, matched: Plate, plate: Plate) -> Bool {
   is_inked(matched, cell) and is_bare(plate, cell)
 }
 
 // Whether a cell is beside paper that isn't in the patch.
-fn leads_out(cell: Place, patch: Patch, plate: Plate) -> Bool {
+fn leads_out(cell: Point, patch: Patch, plate: Plate) -> Bool {
   cell.sides().any(side => is_bare(plate, side) and not patch.has(side))
 }
 
@@ -54,7 +55,7 @@ spec fn differs_only_in(patch: Patch, before: Plate, after: Plate) -> Bool {
     and after.height() == before.height()
     and every y in 0..after.height() {
       every x in 0..after.width {
-        after.at(x, y) == before.at(x, y) or patch.has(Place { x, y })
+        after.at(x, y) == before.at(x, y) or patch.has(Point { x, y })
       }
     }
 }
@@ -133,17 +134,17 @@ fn enclosed_cells(matched: Plate, plate: Plate) -> Patch {
 }
 
 fn dropped_cells(matched: Plate, plate: Plate) -> Patch {
-  claim every cell: Place { result.has(cell) == is_dropped(cell, matched, plate) }
+  claim every cell: Point { result.has(cell) == is_dropped(cell, matched, plate) }
 
   var found = Patch()
   for y in 0..plate.height() {
     for x in 0..plate.width {
-      invariant every cell: Place {
+      invariant every cell: Point {
         found.has(cell)
           == ((cell.y < y or (cell.y == y and cell.x < x)) and is_dropped(cell, matched, plate))
       }
 
-      if is_dropped(Place { x, y }, matched, plate) { found.add(Place { x, y }) }
+      if is_dropped(Point { x, y }, matched, plate) { found.add(Point { x, y }) }
     }
   }
 
@@ -151,7 +152,7 @@ fn dropped_cells(matched: Plate, plate: Plate) -> Patch {
 }
 
 // Gives each of these cells the mix that it wants, as soon as that's beside it.
-fn flood(edit plate: Plate, holes: Patch, wanted: fn(Place) -> InkSet) {
+fn flood(edit plate: Plate, holes: Patch, wanted: fn(Point) -> InkSet) {
   claim only_gives(holes, wanted, old plate, plate)
 
   var is_spreading = true

@@ -20,10 +20,10 @@ spec fn has_every_enclosed_cell(found: Patch, matched: Plate, plate: Plate) -> B
 }
 
 // Whether each cell is as it was, or is one of these and has the mix that it wants.
-spec fn only_gives(holes: Patch, wanted: fn(Place) -> InkSet, before: Plate, after: Plate) -> Bool {
+spec fn only_gives(holes: Patch, wanted: fn(Point) -> InkSet, before: Plate, after: Plate) -> Bool {
   differs_only_in(holes, before, after) and every y in 0..after.height() {
     every x in 0..after.width {
-      after.at(x, y) == before.at(x, y) or after.at(x, y) == wanted(Place { x, y })
+      after.at(x, y) == before.at(x, y) or after.at(x, y) == wanted(Point { x, y })
     }
   }
 }

@@ -2,13 +2,11 @@
 // pinhole of bare paper in its place.
 import ../cleaning { Finest }
 import ../design { Design }
-import ../grid { Grid }
+import ../grid { Grid, Square }
 import ../ink { InkSet, no_ink }
 import ../plate { Plate, inks_at, keeps_solid_squares, stays_within }
 
 part patches_proof
-
-data Square { left: Int, top: Int, size: Finest }
 
 // A cell is none until its inks have been decided.
 type Settled = Grid<InkSet?>

@@ -2,10 +2,6 @@
 // filled with the color that its settled cells already have.
 part of patches
 
-spec fn Square.has(self, x: Int, y: Int) -> Bool {
-  @left <= x < @left + @size and @top <= y < @top + @size
-}
-
 // Whether every settled cell in the square has this color.
 spec fn agrees(settled: Settled, square: Square, inks: InkSet) -> Bool {
   every y in square.top..square.top + square.size {

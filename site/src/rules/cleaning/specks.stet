@@ -3,11 +3,9 @@
 // the shape that it's in look too fine.
 import ../cleaning { Finest, keeps_ink_in_reach }
 import ../design { Design }
-import ../grid { Grid }
+import ../grid { Grid, Point, Square }
 import ../ink { InkSet, no_ink }
-import ../plate {
-  Place, Plate, inks_at, is_solid, keeps_ink_near, keeps_solid_squares, inks_at_cell,
-}
+import ../plate { Plate, inks_at, is_solid, keeps_ink_near, keeps_solid_squares, inks_at_cell }
 
 part specks_proof
 
@@ -15,7 +13,7 @@ part specks_proof
 // design's edge there's paper, so a speck at the edge has no such mix.
 spec fn is_speck_in(
   round: InkSet,
-  speck: [Place],
+  speck: [Point],
   plate: Plate,
   design: Design,
   finest: Finest,
@@ -26,7 +24,7 @@ spec fn is_speck_in(
 }
 
 // Whether these are unprotected cells of one mix, narrower than the finest detail both ways.
-spec fn is_small_and_plain(cells: [Place], plate: Plate, design: Design, finest: Finest) -> Bool {
+spec fn is_small_and_plain(cells: [Point], plate: Plate, design: Design, finest: Finest) -> Bool {
   every cell in cells {
     plate.has(cell.x, cell.y) and not is_protected_cell(cell, design) and every other in cells {
       inks_at_cell(plate, other) == inks_at_cell(plate, cell)
@@ -36,26 +34,26 @@ spec fn is_small_and_plain(cells: [Place], plate: Plate, design: Design, finest:
   }
 }
 
-fn is_protected_cell(cell: Place, design: Design) -> Bool {
+fn is_protected_cell(cell: Point, design: Design) -> Bool {
   design.has(cell.x, cell.y) and design.at(cell.x, cell.y).is_protected
 }
 
 // Whether all that touches a cell, by a side or a corner, is in the speck or has the mix `round`.
-spec fn is_ringed(cell: Place, speck: [Place], round: InkSet, plate: Plate) -> Bool {
+spec fn is_ringed(cell: Point, speck: [Point], round: InkSet, plate: Plate) -> Bool {
   every y in cell.y - 1..cell.y + 2 {
-    every x in cell.x - 1..cell.x + 2 { speck.has(Place { x, y }) or inks_at(plate, x, y) == round }
+    every x in cell.x - 1..cell.x + 2 { speck.has(Point { x, y }) or inks_at(plate, x, y) == round }
   }
 }
 
 // Whether a cell is in a speck that takes this mix.
-spec fn takes(mix: InkSet, cell: Place, plate: Plate, design: Design, finest: Finest) -> Bool {
-  any speck: List<Place> {
+spec fn takes(mix: InkSet, cell: Point, plate: Plate, design: Design, finest: Finest) -> Bool {
+  any speck: List<Point> {
     speck.has(cell) and is_speck_in(mix, speck, plate, design, finest)
   }
 }
 
 // Whether a cell has this mix, once the specks have taken the mixes round them.
-spec fn counts_as(mix: InkSet, cell: Place, plate: Plate, design: Design, finest: Finest) -> Bool {
+spec fn counts_as(mix: InkSet, cell: Point, plate: Plate, design: Design, finest: Finest) -> Bool {
   takes(mix, cell, plate, design, finest)
     or (inks_at_cell(plate, cell) == mix
       and every other: InkSet { not takes(other, cell, plate, design, finest) })
@@ -73,10 +71,10 @@ pub spec fn keeps_speckled_squares(
     every left in 0..before.width {
       every mix: InkSet {
         is_one_mix = every y in top..top + finest {
-          every x in left..left + finest { counts_as(mix, Place { x, y }, before, design, finest) }
+          every x in left..left + finest { counts_as(mix, Point { x, y }, before, design, finest) }
         }
 
-        if is_one_mix { is_solid(after, mix, left, top, finest) }
+        if is_one_mix { is_solid(after, mix, Square { left, top, size: finest }) }
       }
     }
   }
@@ -91,7 +89,7 @@ pub fn absorb(matched: Plate, design: Design, finest: Finest) -> Plate {
   claim every y in 0..matched.height() {
     every x in 0..matched.width {
       result.at(x, y) == matched.at(x, y)
-        or (result.at(x, y) != no_ink and not is_protected_cell(Place { x, y }, design))
+        or (result.at(x, y) != no_ink and not is_protected_cell(Point { x, y }, design))
     }
   }
 
@@ -108,11 +106,11 @@ fn absorb_once(plate: Plate, design: Design, finest: Finest) -> Plate {
   claim keeps_ink_near(plate, result, finest)
 
   Grid.new(plate.width, plate.height(), (x, y) => {
-    mix_taken(Place { x, y }, plate, design, finest) else plate.at(x, y)
+    mix_taken(Point { x, y }, plate, design, finest) else plate.at(x, y)
   })
 }
 
-fn mix_taken(cell: Place, plate: Plate, design: Design, finest: Finest) -> InkSet? {
+fn mix_taken(cell: Point, plate: Plate, design: Design, finest: Finest) -> InkSet? {
   claim every mix: InkSet { (result == mix) == takes(mix, cell, plate, design, finest) }
   claim if result is some(mix) {
     any x in cell.x + 1..cell.x + finest { inks_at(plate, x, cell.y) == mix }
@@ -130,17 +128,17 @@ fn mix_taken(cell: Place, plate: Plate, design: Design, finest: Finest) -> InkSe
 }
 
 // Gathers cells until there's only `round` beside them, or they can't be a speck.
-fn is_in_speck(round: InkSet, start: Place, plate: Plate, design: Design, finest: Finest) -> Bool {
+fn is_in_speck(round: InkSet, start: Point, plate: Plate, design: Design, finest: Finest) -> Bool {
   claim result == takes(round, start, plate, design, finest)
 
   if round == no_ink or round == inks_at_cell(plate, start) { return false }
-  var found = List<Place>(), next = start
+  var found = List<Point>(), next = start
   loop {
     invariant next == start or found.has(start)
     invariant is_small_and_plain(found, plate, design, finest)
 
     // Any speck that has the first cell has all of these.
-    invariant every speck: List<Place> {
+    invariant every speck: List<Point> {
       if speck.has(start) and is_speck_in(round, speck, plate, design, finest) {
         speck.has(next) and every cell in found { speck.has(cell) }
       }
@@ -152,7 +150,7 @@ fn is_in_speck(round: InkSet, start: Place, plate: Plate, design: Design, finest
   }
 }
 
-fn can_join(cell: Place, others: [Place], plate: Plate, design: Design, finest: Finest) -> Bool {
+fn can_join(cell: Point, others: [Point], plate: Plate, design: Design, finest: Finest) -> Bool {
   plate.has(cell.x, cell.y) and not is_protected_cell(cell, design) and others.all(other => {
     inks_at_cell(plate, other) == inks_at_cell(plate, cell)
       and (other.x - cell.x).abs() + 1 < finest
@@ -161,7 +159,7 @@ fn can_join(cell: Place, others: [Place], plate: Plate, design: Design, finest: 
 }
 
 // Finds another cell that touches these by a side or a corner, and doesn't have the mix `round`.
-fn cell_beside(cells: [Place], round: InkSet, plate: Plate) -> Place? {
+fn cell_beside(cells: [Point], round: InkSet, plate: Plate) -> Point? {
   claim match result {
     some(next) => inks_at_cell(plate, next) != round and any cell in cells {
       (next.x - cell.x).abs() <= 1 and (next.y - cell.y).abs() <= 1
@@ -172,7 +170,7 @@ fn cell_beside(cells: [Place], round: InkSet, plate: Plate) -> Place? {
   for cell in cells {
     for y in cell.y - 1..=cell.y + 1 {
       for x in cell.x - 1..=cell.x + 1 {
-        if inks_at(plate, x, y) != round and not cells.has(Place { x, y }) { return Place { x, y } }
+        if inks_at(plate, x, y) != round and not cells.has(Point { x, y }) { return Point { x, y } }
       }
     }
   }

@@ -3,31 +3,30 @@ part of specks
 
 proof fn speck_is_in_no_solid_square(
   mix: InkSet,
-  cell: Place,
+  cell: Point,
   plate: Plate,
   design: Design,
-  left: Int,
-  top: Int,
+  square: Square,
   finest: Finest,
 ) {
   require plate.has(cell.x, cell.y)
-  require left <= cell.x < left + finest and top <= cell.y < top + finest
-  require is_solid(plate, inks_at_cell(plate, cell), left, top, finest)
-  claim every speck: List<Place> {
+  require square.size == finest and square.has(cell.x, cell.y)
+  require is_solid(plate, inks_at_cell(plate, cell), square)
+  claim every speck: List<Point> {
     not (speck.has(cell) and is_speck_in(mix, speck, plate, design, finest))
   } by {
     if speck.has(cell) and is_speck_in(mix, speck, plate, design, finest) {
-      speck_runs_to(left, cell, mix, speck, plate, design, finest)
-      speck_runs_to(left + finest - 1, cell, mix, speck, plate, design, finest)
+      speck_runs_to(square.left, cell, mix, speck, plate, design, finest)
+      speck_runs_to(square.left + finest - 1, cell, mix, speck, plate, design, finest)
     }
   }
 }
 
 proof fn speck_runs_to(
   end: Int,
-  cell: Place,
+  cell: Point,
   round: InkSet,
-  speck: [Place],
+  speck: [Point],
   plate: Plate,
   design: Design,
   finest: Finest,
@@ -37,7 +36,7 @@ proof fn speck_runs_to(
     inks_at(plate, x, cell.y) == inks_at_cell(plate, cell)
   }
 
-  claim speck.has(Place { x: end, y: cell.y })
+  claim speck.has(Point { x: end, y: cell.y })
   decreases (end - cell.x).abs()
 
   if end < cell.x {
@@ -53,7 +52,7 @@ proof fn speck_runs_to(
 spec fn is_absorbed_from(plate: Plate, after: Plate, design: Design, finest: Finest) -> Bool {
   after.width == plate.width and after.height() == plate.height() and every y in 0..plate.height() {
     every x in 0..plate.width {
-      (cell, given) = (Place { x, y }, after.at(x, y))
+      (cell, given) = (Point { x, y }, after.at(x, y))
       (given == plate.at(x, y) or takes(given, cell, plate, design, finest)) and every mix: InkSet {
         if takes(mix, cell, plate, design, finest) { given == mix }
       }
@@ -68,7 +67,7 @@ proof fn absorbing_keeps_squares(plate: Plate, after: Plate, design: Design, fin
 
   prove every top in 1 - finest..plate.height() {
     every left in 1 - finest..plate.width {
-      if is_solid(plate, inks_at(plate, left, top), left, top, finest) {
+      if is_solid(plate, inks_at(plate, left, top), Square { left, top, size: finest }) {
         every y in top..top + finest {
           every x in left..left + finest { inks_at(after, x, y) == inks_at(plate, x, y) }
         }
@@ -81,11 +80,10 @@ proof fn absorbing_keeps_squares(plate: Plate, after: Plate, design: Design, fin
       if plate.has(x, y) {
         speck_is_in_no_solid_square(
           inks_at(after, x, y),
-          Place { x, y },
+          Point { x, y },
           plate,
           design,
-          left,
-          top,
+          Square { left, top, size: finest },
           finest,
         )
       }

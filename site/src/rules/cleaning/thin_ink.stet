@@ -1,23 +1,23 @@
 // Drops the ink that's too thin to print. This goes screen by screen, so a cell can lose one of its
 // inks and keep another.
 import ../cleaning { Finest }
-import ../grid { Grid }
+import ../grid { Grid, Square }
 import ../ink { InkSet, Position, has, no_ink }
 import ../plate { Plate, inks_at, is_solid, keeps_solid_squares }
 
 part thin_ink_proof
 
 // Whether this screen inks the whole of a square.
-fn inks_square(plate: Plate, screen: Position, left: Int, top: Int, size: Finest) -> Bool {
-  every y in top..top + size {
-    every x in left..left + size { has(inks_at(plate, x, y), screen) }
+fn inks_square(plate: Plate, screen: Position, square: Square) -> Bool {
+  every y in square.top..square.top + square.size {
+    every x in square.left..square.left + square.size { has(inks_at(plate, x, y), screen) }
   }
 }
 
 // Whether this screen inks the whole of some square that has the cell in it.
 fn is_broad(plate: Plate, screen: Position, x: Int, y: Int, size: Finest) -> Bool {
   any top in y - size + 1..y + 1 {
-    any left in x - size + 1..x + 1 { inks_square(plate, screen, left, top, size) }
+    any left in x - size + 1..x + 1 { inks_square(plate, screen, Square { left, top, size }) }
   }
 }
 
@@ -52,12 +52,11 @@ pub fn drop(plate: Plate, finest: Finest) -> Plate {
 
   prove every top in 1 - finest..plate.height() {
     every left in 1 - finest..plate.width {
-      if is_solid(plate, inks_at(plate, left, top), left, top, finest) {
-        is_solid(kept, inks_at(plate, left, top), left, top, finest)
-      }
+      (square, inks) = (Square { left, top, size: finest }, inks_at(plate, left, top))
+      if is_solid(plate, inks, square) { is_solid(kept, inks, square) }
     }
   } by {
-    stays_solid(plate, kept, inks_at(plate, left, top), left, top, finest)
+    stays_solid(plate, kept, inks_at(plate, left, top), Square { left, top, size: finest }, finest)
   }
 
   kept

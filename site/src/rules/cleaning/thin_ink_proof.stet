@@ -18,12 +18,11 @@ proof fn stays_broad(plate: Plate, kept: Plate, screen: Position, x: Int, y: Int
 
   prove every top in y - finest + 1..y + 1 {
     every left in x - finest + 1..x + 1 {
-      if inks_square(plate, screen, left, top, finest) {
-        inks_square(kept, screen, left, top, finest)
-      }
+      square = Square { left, top, size: finest }
+      if inks_square(plate, screen, square) { inks_square(kept, screen, square) }
     }
   } by {
-    square_is_kept(plate, kept, screen, left, top, finest)
+    square_is_kept(plate, kept, screen, Square { left, top, size: finest }, finest)
   }
 }
 
@@ -31,32 +30,31 @@ proof fn square_is_kept(
   plate: Plate,
   kept: Plate,
   screen: Position,
-  left: Int,
-  top: Int,
+  square: Square,
   finest: Finest,
 ) {
   require has_all_broad_ink(plate, kept, screen, finest)
-    and inks_square(plate, screen, left, top, finest)
-  claim inks_square(kept, screen, left, top, finest)
+  require square.size == finest and inks_square(plate, screen, square)
+  claim inks_square(kept, screen, square)
 }
 
 // Each ink of a solid square inks the whole of it, so each is broad.
-proof fn stays_solid(plate: Plate, kept: Plate, inks: InkSet, left: Int, top: Int, finest: Finest) {
+proof fn stays_solid(plate: Plate, kept: Plate, inks: InkSet, square: Square, finest: Finest) {
   require kept.width == plate.width and kept.height() == plate.height()
   require every y in 0..plate.height() {
     every x in 0..plate.width { is_broad_part(kept.at(x, y), plate, x, y, finest) }
   }
 
-  require -finest < left < plate.width and -finest < top < plate.height()
-  require is_solid(plate, inks, left, top, finest)
-  claim is_solid(kept, inks, left, top, finest)
+  require -finest < square.left < plate.width and -finest < square.top < plate.height()
+  require square.size == finest and is_solid(plate, inks, square)
+  claim is_solid(kept, inks, square)
 
   prove every screen in 0..16 {
-    if has(inks, screen) { inks_square(plate, screen, left, top, finest) }
+    if has(inks, screen) { inks_square(plate, screen, square) }
   }
 
-  prove every y in top..top + finest {
-    every x in left..left + finest {
+  prove every y in square.top..square.top + finest {
+    every x in square.left..square.left + finest {
       if plate.has(x, y) { kept.at(x, y) == inks }
     }
   } by {
