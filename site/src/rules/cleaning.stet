@@ -18,7 +18,7 @@ import ./color { Rgb }
 import ./design { Design }
 import ./grid { Grid }
 import ./ink { no_ink }
-import ./plate { Plate, adds_no_ink, keeps_ink_near, keeps_solid_squares }
+import ./plate { Plate, keeps_ink_near, keeps_solid_squares }
 
 // The side of that square, in cells.
 pub type Finest = Int where 1 <= it <= 4
@@ -34,7 +34,7 @@ pub fn clean(matched: Plate, design: Design, finest: Finest) -> Plate {
   claim holes.has_no_hole(matched, result)
   claim keeps_solid_squares(matched, result, finest)
   claim specks.keeps_speckled_squares(matched, result, design, finest)
-  claim adds_no_ink(matched, result) and keeps_ink_in_reach(matched, result, finest)
+  claim keeps_ink_in_reach(matched, result, finest)
 
   nearby = plate.inks_nearby(matched, reach(finest))
   despeckled = specks.absorb(matched, design, finest)
@@ -48,7 +48,6 @@ pub fn clean(matched: Plate, design: Design, finest: Finest) -> Plate {
   prove keeps_solid_squares(despeckled, unfilled, finest)
   cleaned = holes.fill(matched, nearby, unfilled)
   prove keeps_solid_squares(despeckled, cleaned, finest)
-  proof near_ink_is_not_new(matched, nearby, cleaned, reach(finest))
   cleaned
 }
 
@@ -83,11 +82,4 @@ pub spec fn is_only_thin_in_holes(matched: Plate, plate: Plate, finest: Finest) 
 // so that a slip in that can't loosen the rule too.
 pub spec fn keeps_ink_in_reach(before: Plate, after: Plate, finest: Finest) -> Bool {
   keeps_ink_near(before, after, 2 * finest)
-}
-
-// An ink that was matched near by was matched somewhere.
-proof fn near_ink_is_not_new(matched: Plate, nearby: Plate, cleaned: Plate, distance: Size) {
-  require keeps_ink_near(matched, nearby, distance) and plate.stays_within(cleaned, nearby)
-  claim keeps_ink_near(matched, cleaned, distance)
-  claim adds_no_ink(matched, cleaned)
 }

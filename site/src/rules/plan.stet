@@ -117,15 +117,13 @@ pub type Plan {
   claim cleaning.is_only_thin_in_holes(@matched, @cleaned, @job.settings.finest)
 
   // Only fine details are removed. Wherever a square of the finest size is all one mix, or all
-  // paper, it's printed as it was matched. What takes a detail's place has no ink that wasn't
-  // matched.
+  // paper, it's printed as it was matched.
   claim plate.keeps_solid_squares(@matched, @cleaned, @job.settings.finest)
-  claim plate.adds_no_ink(@matched, @cleaned)
 
   // A speck never costs such a square its mix.
   claim specks.keeps_speckled_squares(@matched, @cleaned, @artwork.design, @job.settings.finest)
 
-  // Cleaning never carries an ink further than twice the finest detail.
+  // Cleaning never carries an ink further than twice the finest detail, so it brings in no new one.
   claim cleaning.keeps_ink_in_reach(@matched, @cleaned, @job.settings.finest)
 
   claim @cleaned.width == @job.design.width and @cleaned.height() == @job.design.height()

@@ -47,7 +47,6 @@ pub fn separate(job: Job, artwork: Artwork, pins: Pins, choice: InkSet) -> Separ
   }
 
   claim result.is_matched_from(artwork.design)
-  claim plate.adds_no_ink(result.matched, result.cleaned)
   claim plate.keeps_solid_squares(result.matched, result.cleaned, job.settings.finest)
   claim cleaning.keeps_ink_in_reach(result.matched, result.cleaned, job.settings.finest)
   claim specks.keeps_speckled_squares(
@@ -66,13 +65,18 @@ pub fn separate(job: Job, artwork: Artwork, pins: Pins, choice: InkSet) -> Separ
     matching.match_colors(artwork.swatches, printable, job.settings.tolerance, pinned: pinned)
   matched = matching.plate_for(artwork.design, matches)
   cleaned = cleaning.clean(matched, artwork.design, job.settings.finest)
-  proof only_chosen_inks_are_used(matched, cleaned, inks.size)
+  proof only_chosen_inks_are_used(matched, cleaned, job.settings.finest, inks.size)
   Separation { choice, inks, printable, matches, matched, cleaned }
 }
 
 // A recipe is an index into the mixes of the inks, so it has no higher bit.
-proof fn only_chosen_inks_are_used(matched: Plate, cleaned: Plate, ink_count: Int) {
-  require plate.adds_no_ink(matched, cleaned) and 0 <= ink_count <= 16
+proof fn only_chosen_inks_are_used(
+  matched: Plate,
+  cleaned: Plate,
+  finest: cleaning.Finest,
+  ink_count: Int,
+) {
+  require cleaning.keeps_ink_in_reach(matched, cleaned, finest) and 0 <= ink_count <= 16
   require every y in 0..matched.height() {
     every x in 0..matched.width { matched.at(x, y) < 1 << ink_count }
   }
