@@ -5,9 +5,10 @@ import ./rules/grid { Grid }
 import ./rules/ink { Ink, Position }
 import ./rules/measures
 import ./rules/overlap { cell_of, dots_per_cell }
-import ./rules/plan { Picture, Plan }
+import ./rules/plan { Plan }
 import ./rules/plate { Plate }
 import ./rules/press { Slip }
+import ./rules/separation { Picture }
 import ./rules/varnish
 
 const hatch: Rgb = 0x8fb4d9
@@ -28,17 +29,19 @@ pub fn of_design(design: Design, paper: Rgb) -> Picture {
 }
 
 pub fn of_misses(plan: Plan) -> Picture {
-  spotlight(plan.picture(plan.matched), (x, y) => {
-    plan.artwork.design.at(x, y).wanted() is some(wanted) and plan.matches[wanted].is_unmatched()
+  spotlight(plan.separation.matched_picture(), (x, y) => {
+    plan.artwork.design.at(x, y).wanted() is some(wanted)
+      and plan.separation.matches[wanted].is_unmatched()
   })
 }
 
 pub fn of_cleaning(plan: Plan) -> Picture {
-  spotlight(plan.picture(plan.cleaned), (x, y) => measures.is_cleaned(plan, x, y))
+  spotlight(plan.separation.cleaned_picture(), (x, y) => measures.is_cleaned(plan, x, y))
 }
 
 pub fn of_thickening(plan: Plan) -> Picture {
-  marked = spotlight(plan.picture(plan.cleaned), (x, y) => measures.is_added_to_line(plan, x, y))
+  marked =
+    spotlight(plan.separation.cleaned_picture(), (x, y) => measures.is_added_to_line(plan, x, y))
   Grid.new(marked.width, marked.height(), (x, y) => {
     if measures.has_no_room(plan, x, y) { second_marker } else { marked.at(x, y) }
   })
@@ -53,7 +56,7 @@ pub data Trial { picture: Picture, gaps: Int }
 
 pub fn of_trial(plan: Plan, film: Plate, slips: [Slip], marks_gaps: Bool) -> Trial {
   print = press.pull(plan, film, slips)
-  picture = plan.picture(print)
+  picture = plan.separation.picture(print)
   Trial {
     picture: if marks_gaps {
       spotlight(picture, (x, y) => press.is_gap(plan, print, slips, x, y))
@@ -70,7 +73,7 @@ pub fn of_progress(plan: Plan, position: Position) -> Picture {
   Grid.new(
     plan.film.width,
     plan.film.height(),
-    (x, y) => plan.printable[plan.film.at(x, y) & so_far],
+    (x, y) => plan.separation.printable[plan.film.at(x, y) & so_far],
   )
 }
 
@@ -84,7 +87,8 @@ pub fn of_mask(design: Design, paper: Rgb) -> Picture {
 
 // The print, with a blue veil standing in for its clear varnish.
 pub fn of_varnish(plan: Plan) -> Picture {
-  (print, coat) = (plan.picture(plan.cleaned), varnish.coat(plan.cleaned, plan.job.design))
+  (print, coat) =
+    (plan.separation.cleaned_picture(), varnish.coat(plan.separation.cleaned, plan.job.design))
   Grid.new(print.width, print.height(), (x, y) => {
     if coat.at(x, y) { veil.over(print.at(x, y)) } else { print.at(x, y) }
   })

@@ -24,8 +24,8 @@ pub var job = saved_job()
 pub live plan = Plan(@job)
 pub live screens = @plan.screens()
 pub live screen_count = @plan.screen_count()
-pub live misses = @plan.misses()
-pub live off_by_choice = @plan.off_by_choice()
+pub live misses = @plan.separation.unmatched()
+pub live off_by_choice = @plan.separation.off_by_choice()
 
 // The colors that won't be printed, since they're cleaned away or the line color covers them.
 pub live cleaned_away = measures.colors_lost(@plan)

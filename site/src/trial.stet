@@ -6,7 +6,7 @@ import ./studio
 var by_ink = Map<Int, Slip>()
 
 // There's one for each of the plan's inks.
-pub live slips = studio.plan.inks.map(ink => @by_ink.get(ink.id) else Slip {})
+pub live slips = studio.plan.separation.inks.map(ink => @by_ink.get(ink.id) else Slip {})
 pub live slipped = studio.screens.count(screen => @slips[screen.position] != Slip {})
 
 pub fn set_slip(ink_id: Int, slip: Slip) { @by_ink[ink_id] = slip }

@@ -80,8 +80,8 @@ pub fn screen_names(plan: Plan) -> Text { plan.screens().map(it => it.ink.name).
 
 // The cleaned print, with n for Midnight alone, y for Sunflower alone and ? for any other mix.
 pub fn print_of(plan: Plan) -> Text {
-  letters = plan.cleaned.rows.map(row => row.map(mix => {
-    match ink.members(plan.inks, mix).map(it => it.name).join(" + ") {
+  letters = plan.separation.cleaned.rows.map(row => row.map(mix => {
+    match ink.members(plan.separation.inks, mix).map(it => it.name).join(" + ") {
       "" => "."
       "Midnight" => "n"
       "Sunflower" => "y"

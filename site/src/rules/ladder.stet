@@ -2,21 +2,18 @@
 import ./artwork { Artwork }
 import ./choosing { ScreenLimit, most_screens }
 import ./color { Rgb, just_visible }
-import ./grid { Grid }
 import ./job { Job }
 import ./pinning
-import ./plan { Picture }
-import ./plate
-import ./separation { Separation }
+import ./separation { Picture, Separation }
 import ./thrift
 import ./varnish { Varnish }
 
-// `screens` counts the varnish's. `missed` has how far off each unmatched color is, and
+// `screens` counts the varnish's. `unmatched` has how far off each unmatched color is, and
 // `off_by_choice` has the pinned colors that are beyond the tolerance.
 pub data Rung {
   key limit: ScreenLimit,
   screens: Int,
-  missed: Map<Rgb, Int>,
+  unmatched: Map<Rgb, Int>,
   off_by_choice: List<Rgb>,
   picture: Picture,
 }
@@ -37,15 +34,13 @@ pub fn rungs(job: Job) -> List<Rung> {
   ladder
 }
 
-fn rung_for(limit: ScreenLimit, take separation: Separation, finish: Varnish) -> Rung {
-  Separation { printable, matches, matched, cleaned, .. } = separation
-  found = matches.values()
+fn rung_for(limit: ScreenLimit, chosen: Separation, finish: Varnish) -> Rung {
   Rung {
     limit,
-    screens: plate.inks_used(cleaned).count_ones() + finish.screens(),
-    missed: Map.of(found.filter(it => it.is_unmatched()), it => (it.swatch.color, it.difference())),
-    off_by_choice: found.filter(it => it.is_off_by_choice()).map(it => it.swatch.color),
-    picture: Grid.new(matched.width, matched.height(), (x, y) => printable[matched.at(x, y)]),
+    screens: varnish.screen_count(chosen, finish),
+    unmatched: Map.of(chosen.unmatched(), it => (it.swatch.color, it.difference())),
+    off_by_choice: chosen.off_by_choice().map(it => it.swatch.color),
+    picture: chosen.matched_picture(),
   }
 }
 
@@ -61,7 +56,7 @@ pub fn advice_for(ladder: [Rung], color: Rgb, off_by: Size, present: ScreenLimit
   // It's only said to be no help if every higher limit leaves it unmatched, and no visibly nearer.
   claim (result is :no_help) == every rung in ladder {
     rung.limit <= present
-      or (rung.missed.get(color) is some(then)
+      or (rung.unmatched.get(color) is some(then)
         and off_by - then < just_visible
         and not rung.off_by_choice.has(color))
   }
@@ -73,7 +68,7 @@ pub fn advice_for(ladder: [Rung], color: Rgb, off_by: Size, present: ScreenLimit
 
   for rung in ladder {
     if rung.limit > present
-        and rung.missed.get(color) is some(then)
+        and rung.unmatched.get(color) is some(then)
         and then <= off_by - just_visible {
       return :would_bring_nearer(rung.limit, then)
     }
@@ -91,6 +86,8 @@ fn limit_to_be_off_by_choice(ladder: [Rung], color: Rgb, above: ScreenLimit) -> 
 // The lowest limit above this one at which a color is matched.
 pub fn limit_to_match(ladder: [Rung], color: Rgb, above: ScreenLimit) -> ScreenLimit? {
   ladder.first_where(
-    rung => rung.limit > above and not rung.missed.has(color) and not rung.off_by_choice.has(color)
+    rung => rung.limit > above
+      and not rung.unmatched.has(color)
+      and not rung.off_by_choice.has(color)
   )?.limit
 }

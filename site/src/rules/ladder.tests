@@ -1,4 +1,5 @@
 import ./design { Cell }
+import ./grid { Grid }
 import ./helpers { job_of }
 import ./ink { Ink }
 import ./job { Settings }
@@ -10,8 +11,9 @@ fn stencils_of(planned: Plan) -> Int { stencil.sheets(planned).count(it => it.pu
 test "each rung is what the plan would be at that limit" (limit: ScreenLimit) {
   given = job_of("yycg nnnr", settings: Settings { screen_limit: limit })
   (rung, planned) = (rungs(given)[limit - 1], Plan(given))
-  expect rung.picture == planned.picture(planned.matched) and rung.screens == stencils_of(planned)
-  expect rung.missed.keys() == planned.misses().map(it => it.swatch.color)
+  expect rung.picture == planned.separation.matched_picture()
+    and rung.screens == stencils_of(planned)
+  expect rung.unmatched.keys() == planned.separation.unmatched().map(it => it.swatch.color)
 }
 
 test "a color is only promised at a limit that matches it" {
@@ -32,8 +34,9 @@ test "the rungs agree with the plans for any colors, inks, paper and tolerance" 
   drawn = Grid.new(2, 2, (x, y) => Cell { paint: paints[2 * y + x] })
   given = Job { design: drawn, paper, inks: inks[..], settings }
   (rung, planned) = (rungs(given)[settings.screen_limit - 1], Plan(given))
-  expect rung.picture == planned.picture(planned.matched) and rung.screens == stencils_of(planned)
-  expect rung.missed.keys() == planned.misses().map(it => it.swatch.color)
+  expect rung.picture == planned.separation.matched_picture()
+    and rung.screens == stencils_of(planned)
+  expect rung.unmatched.keys() == planned.separation.unmatched().map(it => it.swatch.color)
 }
 
 test "a limit has to bring a color 2.0 points nearer than it is now, and the lowest is named" {
@@ -41,7 +44,7 @@ test "a limit has to bring a color 2.0 points nearer than it is now, and the low
   ladder = List.filled_by(6, i => Rung {
     limit: i + 1,
     screens: 1,
-    missed: Map.of([off_by[i]], it => (Rgb(0), it)),
+    unmatched: Map.of([off_by[i]], it => (Rgb(0), it)),
     off_by_choice: [],
     picture: Grid.new(0, 0, (_, _) => Rgb(0)),
   })

@@ -10,7 +10,9 @@ pub fn is_added_to_line(plan: Plan, x: Int, y: Int) -> Bool {
   plan.artwork.design.at(x, y) != plan.artwork.merged.at(x, y)
 }
 
-pub fn cells_added(plan: Plan) -> Int { plan.cleaned.count((x, y) => is_added_to_line(plan, x, y)) }
+pub fn cells_added(plan: Plan) -> Int {
+  plan.separation.cleaned.count((x, y) => is_added_to_line(plan, x, y))
+}
 
 // Whether a cell has the line color, but couldn't be thickened.
 pub fn has_no_room(plan: Plan, x: Int, y: Int) -> Bool {
@@ -20,32 +22,34 @@ pub fn has_no_room(plan: Plan, x: Int, y: Int) -> Bool {
 }
 
 pub fn cells_with_no_room(plan: Plan) -> Int {
-  plan.cleaned.count((x, y) => has_no_room(plan, x, y))
+  plan.separation.cleaned.count((x, y) => has_no_room(plan, x, y))
 }
 
 pub fn is_cleaned(plan: Plan, x: Int, y: Int) -> Bool {
-  plan.cleaned.at(x, y) != plan.matched.at(x, y)
+  plan.separation.cleaned.at(x, y) != plan.separation.matched.at(x, y)
 }
 
-pub fn cells_cleaned(plan: Plan) -> Int { plan.cleaned.count((x, y) => is_cleaned(plan, x, y)) }
+pub fn cells_cleaned(plan: Plan) -> Int {
+  plan.separation.cleaned.count((x, y) => is_cleaned(plan, x, y))
+}
 
 // The design's colors that cleaning has removed from every cell that had them.
 pub fn colors_lost(plan: Plan) -> List<color.Rgb> {
-  kept = cleaning.colors_kept(plan.artwork.design, plan.matched, plan.cleaned)
-  plan.matches.keys().filter(wanted => not kept.has(wanted))
+  kept = cleaning.colors_kept(plan.artwork.design, plan.separation.matched, plan.separation.cleaned)
+  plan.separation.matches.keys().filter(wanted => not kept.has(wanted))
 }
 
 pub fn is_overlap(plan: Plan, x: Int, y: Int) -> Bool {
-  plan.film.at(x, y) != inks_at_dot(plan.cleaned, x, y)
+  plan.film.at(x, y) != inks_at_dot(plan.separation.cleaned, x, y)
 }
 
 pub fn dots_overlapped(plan: Plan) -> Int { plan.film.count((x, y) => is_overlap(plan, x, y)) }
 
 // Counts the dots where an overlap changes the color enough to be seen.
 pub fn dots_showing_through(plan: Plan) -> Int {
-  looks = plan.printable.map(color.look_of)
+  looks = plan.separation.printable.map(color.look_of)
   plan.film.count((x, y) => {
-    (before, after) = (inks_at_dot(plan.cleaned, x, y), plan.film.at(x, y))
+    (before, after) = (inks_at_dot(plan.separation.cleaned, x, y), plan.film.at(x, y))
     before != after and looks[before].difference(looks[after]) >= color.just_visible
   })
 }

@@ -49,7 +49,7 @@ test "what shows through is where the pictures with and without overlaps look di
     settings: Settings { ..settings, finest: 1 },
   })
 
-  (before, after) = (plan.picture(plan.cleaned), plan.preview())
+  (before, after) = (plan.separation.cleaned_picture(), plan.preview())
   expect dots_showing_through(plan)
     == after.count((x, y) => color.difference(before.at(x / 4, y / 4), after.at(x, y)) >= 20)
 }

@@ -5,11 +5,12 @@ test "a merged color counts as the other, and goes along when that's merged" {
   var job = starting_job(four_rows("yyggnn"))
   painted = copy job.design
   expect screen_names(Plan(job)) == "Sunflower, Sky, Midnight"
-  expect Plan(job).misses().map(it => it.swatch.color) == [gray]
+  expect Plan(job).separation.unmatched().map(it => it.swatch.color) == [gray]
 
   job.overrides.merge(Set.of([gray]), dark)
-  expect screen_names(Plan(job)) == "Sunflower, Midnight" and Plan(job).misses().is_empty()
-  expect Plan(job).matches.keys() == [dark, sun]
+  expect screen_names(Plan(job)) == "Sunflower, Midnight"
+    and Plan(job).separation.unmatched().is_empty()
+  expect Plan(job).separation.matches.keys() == [dark, sun]
 
   job.overrides.merge(Set.of([dark]), sun)
   expect screen_names(Plan(job)) == "Sunflower"

@@ -70,11 +70,11 @@ test "removing an ink, or merging a color, drops just its own pins" {
 }
 
 fn unmatched(plan: Plan) -> List<(Rgb, Int)> {
-  plan.misses().map(it => (it.swatch.color, it.difference()))
+  plan.separation.unmatched().map(it => (it.swatch.color, it.difference()))
 }
 
 fn flagged_by_choice(plan: Plan) -> List<(Rgb, Int)> {
-  plan.off_by_choice().map(it => (it.swatch.color, it.difference()))
+  plan.separation.off_by_choice().map(it => (it.swatch.color, it.difference()))
 }
 
 test "a pinned color gets its mix, though another is nearer and takes fewer screens" {
@@ -84,7 +84,8 @@ test "a pinned color gets its mix, though another is nearer and takes fewer scre
   pin(edit job, green, "Sky + Sunflower")
   plan = Plan(job)
   expect screen_names(plan) == "Sunflower, Sky" and plan.preview().at(8, 8) == 0x519f3a
-  expect plan.matches[green].difference() == 40 and unmatched(plan) + flagged_by_choice(plan) == []
+  expect plan.separation.matches[green].difference() == 40
+    and unmatched(plan) + flagged_by_choice(plan) == []
 }
 
 test "a pinned color that's beyond the tolerance is flagged, but isn't unmatched" {
@@ -115,7 +116,7 @@ test "a color whose pin is set aside counts as unpinned" {
   if each(true, false) { job.settings.screen_limit = 3 } else { run_out_of(edit job, "Rose") }
   plan = Plan(job)
   expect screen_names(plan) == "Sky, Scarlet, Midnight" and plan.pins.set_aside.keys() == [red]
-  expect not plan.matches[red].is_pinned
+  expect not plan.separation.matches[red].is_pinned
 }
 
 test "a pinned ink that cleaning frees gets no stencil, but keeps its place" {
@@ -123,7 +124,7 @@ test "a pinned ink that cleaning frees gets no stencil, but keeps its place" {
     starting_job("yyyyyyss yyynyyss yyyyyyss yyyyyyss", settings: Settings { screen_limit: 2 })
   pin(edit job, dark, "Midnight")
   expect screen_names(Plan(job)) == "Sunflower" and print_of(Plan(job)) == four_rows("yyyyyy..")
-  expect Plan(job).misses().map(it => it.swatch.color) == [sky]
+  expect Plan(job).separation.unmatched().map(it => it.swatch.color) == [sky]
   expect ladder.limit_to_match(ladder.rungs(job), sky, 2) == 3
 
   job.overrides.mark_line(dark)
@@ -135,6 +136,6 @@ test "a limit that only brings back a pin isn't said to match its color" {
   var job = starting_job(four_rows("nnnnrr"), settings: Settings { screen_limit: 1 })
   pin(edit job, red, "Sunflower + Rose")
   rungs = ladder.rungs(job)
-  expect rungs[0].missed.keys() == [red] and rungs[1].off_by_choice == [red]
+  expect rungs[0].unmatched.keys() == [red] and rungs[1].off_by_choice == [red]
   expect ladder.limit_to_match(rungs, red, 1) is none
 }

@@ -1,5 +1,6 @@
 import ../samples { Sample }
 import ./design { Cell }
+import ./grid { Grid }
 import ./helpers { dark, job_of, picture_of, print_of, screen_names, starting_job }
 import ./job { Settings }
 
@@ -8,24 +9,24 @@ fn names(plan: Plan) -> List<Text> { plan.screens().map(it => "{it.number} {it.i
 test "four colors print from three screens, lightest first" {
   plan = Plan(job_of("yg cn"))
   expect names(plan) == ["1 Yellow", "2 Cyan", "3 Navy"]
-  expect picture_of(plan.matched) == "13 24"
-  expect plan.misses().is_empty()
+  expect picture_of(plan.separation.matched) == "13 24"
+  expect plan.separation.unmatched().is_empty()
 }
 
 test "colors are flagged when they need another screen, or an ink that isn't there" {
   plan = Plan(job_of("nnnn nnyr", settings: Settings { screen_limit: 1, finest: 1 }))
   expect names(plan) == ["1 Navy"]
-  expect plan.misses().map(it => it.swatch.color) == [0xffff00, 0xff0000]
+  expect plan.separation.unmatched().map(it => it.swatch.color) == [0xffff00, 0xff0000]
 }
 
 test "an ink that's only in a removed speck gets no screen" {
   plan = Plan(job_of("nnnnn nnnnn nnynn nnnnn nnnnn", settings: Settings { finest: 2 }))
-  expect plan.inks.size == 2 and names(plan) == ["1 Navy"]
+  expect plan.separation.inks.size == 2 and names(plan) == ["1 Navy"]
 }
 
 test "a design with nothing to print needs no screens" {
   plan = Plan(job_of(".! .."))
-  expect plan.screens().is_empty() and plan.misses().is_empty()
+  expect plan.screens().is_empty() and plan.separation.unmatched().is_empty()
   expect plan.preview() == Grid.new(8, 8, (_, _) => Rgb(0xffffff))
 }
 
@@ -64,7 +65,9 @@ fn cyan_among_whites(shades: Int, cyan_cells: Int) -> Plan {
 test "shades that need no ink don't crowd out a color that does" {
   (shades, cyan_cells) = each((31, 1), (32, 1), (40, 3), (63, 1), (64, 1), (200, 1))
   plan = cyan_among_whites(shades, cyan_cells)
-  expect plan.matches.size == shades + 1 and names(plan) == ["1 Cyan"] and plan.misses().is_empty()
+  expect plan.separation.matches.size == shades + 1
+    and names(plan) == ["1 Cyan"]
+    and plan.separation.unmatched().is_empty()
 }
 
 test "a sun gets its screen in a sky that has a shade for each row" {
@@ -73,7 +76,7 @@ test "a sun gets its screen in a sky that has a shade for each row" {
   })
 
   plan = Plan(Job { ..job_of("."), design: sky })
-  expect names(plan) == ["1 Yellow", "2 Cyan"] and plan.misses().is_empty()
+  expect names(plan) == ["1 Yellow", "2 Cyan"] and plan.separation.unmatched().is_empty()
 }
 
 test "the only screen goes to the larger area, even if that's made of many small shades" {
@@ -89,18 +92,19 @@ test "the only screen goes to the larger area, even if that's made of many small
 
 test "a speck by a corner doesn't leave the corner bare" {
   plan = Plan(starting_job("ssssss snssss ssssss ssssss"))
-  expect names(plan) == ["1 Sky"] and picture_of(plan.cleaned) == "111111 ".repeat(4).trim()
+  expect names(plan) == ["1 Sky"]
+    and picture_of(plan.separation.cleaned) == "111111 ".repeat(4).trim()
 }
 
 test "a thin neck between two patches isn't punched out" {
   plan = Plan(starting_job("nnnyy nnnyy yyyyy yynnn yynnn"))
-  expect picture_of(plan.cleaned) == "22211 22211 11111 11222 11222"
-  expect plan.cleaned == plan.matched
+  expect picture_of(plan.separation.cleaned) == "22211 22211 11111 11222 11222"
+  expect plan.separation.cleaned == plan.separation.matched
 }
 
 test "a speck on bare paper is removed, and needs no screen" {
   plan = Plan(starting_job("..... ..n.. ....."))
-  expect picture_of(plan.cleaned) == "..... ..... ....." and names(plan) == []
+  expect picture_of(plan.separation.cleaned) == "..... ..... ....." and names(plan) == []
 }
 
 test "only a speck goes, and not the shape that it's in" {
@@ -130,8 +134,10 @@ test "a square of 7 × 7 survives a speck in its middle, at a finest detail of 4
 
 // Counts the cells of a region that are printed with some of the navy's ink.
 fn navy_cells(plan: Plan, is_in_region: fn(Int, Int) -> Bool) -> Int {
-  navy = plan.matches[dark].recipe
-  plan.cleaned.count((x, y) => is_in_region(x, y) and (plan.cleaned.at(x, y) & navy) != no_ink)
+  navy = plan.separation.matches[dark].recipe
+  plan.separation.cleaned.count(
+    (x, y) => is_in_region(x, y) and (plan.separation.cleaned.at(x, y) & navy) != no_ink
+  )
 }
 
 test "a checkered flag doesn't take the color of its pole, on either side" {
@@ -149,14 +155,14 @@ test "a small square that touches a large checker doesn't draw an outline round 
   plan = Plan(starting_job(margin.repeat(2) + touched + checker.repeat(3) + margin.repeat(2)))
   expect navy_cells(plan, (x, y) => x >= 8 or y >= 8) == 0
 
-  scarlet = plan.matches[helpers.red].recipe
-  expect ink.names_of(ink.members(plan.inks, scarlet)) == "Scarlet"
-  expect plan.cleaned.rows[4..8].all(row => row[8..14].all(mix => mix == scarlet))
+  scarlet = plan.separation.matches[helpers.red].recipe
+  expect ink.names_of(ink.members(plan.separation.inks, scarlet)) == "Scarlet"
+  expect plan.separation.cleaned.rows[4..8].all(row => row[8..14].all(mix => mix == scarlet))
 }
 
 // Each color that can't be matched, and how far off it is.
 fn flagged(plan: Plan) -> List<(Rgb, Int)> {
-  plan.misses().map(it => (it.swatch.color, it.difference()))
+  plan.separation.unmatched().map(it => (it.swatch.color, it.difference()))
 }
 
 test "black doesn't take three screens to be a little less wrong" {
@@ -169,17 +175,17 @@ test "a small square gets the screen that a large black would waste" {
   picture = black.repeat(2) + square.repeat(2) + black.repeat(56)
   plan = Plan(starting_job(picture, settings: Settings { screen_limit: 3 }))
   expect names(plan) == ["1 Sky", "2 Midnight"] and flagged(plan) == [(0x000000, 299)]
-  expect plan.matches[0x52bbe8].difference() == 22
+  expect plan.separation.matches[0x52bbe8].difference() == 22
 }
 
 test "hairlines don't win the last screen from a square" {
   (plain, lines, square) = ("nnnnnnnnnnnn ", "nnynnynnnnnn ", "nnynnynnrrnn ")
   picture = plain.repeat(2) + lines.repeat(3) + square.repeat(2) + lines.repeat(3) + plain.repeat(2)
   plan = Plan(starting_job(picture, settings: Settings { screen_limit: each(2, 4) }))
-  expect names(plan) == ["1 Scarlet", "2 Midnight"] and plan.matches[0xd32a2f].is_close
+  expect names(plan) == ["1 Scarlet", "2 Midnight"] and plan.separation.matches[0xd32a2f].is_close
 
-  (navy, red) = (plan.matches[0x1d2950].recipe, plan.matches[0xd32a2f].recipe)
-  expect plan.cleaned
+  (navy, red) = (plan.separation.matches[0x1d2950].recipe, plan.separation.matches[0xd32a2f].recipe)
+  expect plan.separation.cleaned
     == Grid.new(12, 12, (x, y) => if 8 <= x < 10 and 5 <= y < 7 { red } else { navy })
 }
 

@@ -2,11 +2,14 @@
 part of plan
 
 proof fn film_has_the_cleaned_inks(plan: Plan) {
-  claim every position in 0..16 { uses(plan.film, position) == uses(plan.cleaned, position) }
+  claim every position in 0..16 {
+    uses(plan.film, position) == uses(plan.separation.cleaned, position)
+  }
 
-  prove every y in 0..plan.cleaned.height() {
-    every x in 0..plan.cleaned.width {
-      (plan.film.at(4 * x, 4 * y) & plan.cleaned.at(x, y)) == plan.cleaned.at(x, y)
+  prove every y in 0..plan.separation.cleaned.height() {
+    every x in 0..plan.separation.cleaned.width {
+      (plan.film.at(4 * x, 4 * y) & plan.separation.cleaned.at(x, y))
+        == plan.separation.cleaned.at(x, y)
     }
   }
 }

@@ -71,9 +71,9 @@ fn landing(film: Plate, slips: [Slip], x: Int, y: Int) -> InkSet {
 // bare paper just moves with its screen, and isn't a gap.
 pub fn is_gap(plan: Plan, print: Plate, slips: [Slip], x: Int, y: Int) -> Bool {
   if print.at(x, y) != no_ink { return false }
-  meant = inks_at_dot(plan.cleaned, x, y)
+  meant = inks_at_dot(plan.separation.cleaned, x, y)
   meant != no_ink and every screen, slip in slips {
-    not has(meant, screen) or inks_at_dot(plan.cleaned, x - slip.x, y - slip.y) != no_ink
+    not has(meant, screen) or inks_at_dot(plan.separation.cleaned, x - slip.x, y - slip.y) != no_ink
   }
 }
 
@@ -104,7 +104,7 @@ pub proof fn one_slip_is_forgiven(
 
 // Screens that are in line print the film, and so the preview. The mask takes nothing from it.
 pub proof fn aligned_screens_print_the_film(plan: Plan, slips: [Slip], print: Plate) {
-  require slips.size == plan.inks.size and is_pulled(print, plan, plan.film, slips)
+  require slips.size == plan.separation.inks.size and is_pulled(print, plan, plan.film, slips)
   require every slip in slips { slip == Slip {} }
   claim every y in 0..print.height() {
     every x in 0..print.width {
@@ -128,7 +128,7 @@ pub spec fn is_one_slip(slips: [Slip], slipped: Position, width: Int) -> Bool {
 
 // A whole print has no gap if just one screen slips, and by no more than the border width.
 pub proof fn one_slip_leaves_no_gap(plan: Plan, slips: [Slip], slipped: Position, print: Plate) {
-  require slips.size == plan.inks.size and is_pulled(print, plan, plan.film, slips)
+  require slips.size == plan.separation.inks.size and is_pulled(print, plan, plan.film, slips)
   require is_one_slip(slips, slipped, plan.job.settings.overlap)
   claim every y in 0..print.height() {
     every x in 0..print.width { not is_gap(plan, print, slips, x, y) }
@@ -140,8 +140,9 @@ pub proof fn one_slip_leaves_no_gap(plan: Plan, slips: [Slip], slipped: Position
   claim every y in 0..print.height() {
     every x in 0..print.width {
       print.at(x, y) != no_ink
-        or inks_at_dot(plan.cleaned, x, y) == no_ink
-        or inks_at_dot(plan.cleaned, x - slips[slipped].x, y - slips[slipped].y) == no_ink
+        or inks_at_dot(plan.separation.cleaned, x, y) == no_ink
+        or inks_at_dot(plan.separation.cleaned, x - slips[slipped].x, y - slips[slipped].y)
+          == no_ink
     }
   } by {
     stays_inked(plan, slips, slipped, print, x, y)

@@ -60,7 +60,8 @@ fn plan_from(paints: [Paint], width: overlap.Width) -> Plan {
 
 test "screens that are in line print the preview" (paints: [Paint; 9], width: overlap.Width) {
   plan = plan_from(paints, width)
-  expect plan.picture(pull(plan, plan.film, plan.inks.map(_ => still))) == plan.preview()
+  expect plan.separation.picture(pull(plan, plan.film, plan.separation.inks.map(_ => still)))
+    == plan.preview()
 }
 
 test "one screen can slip by the overlap's width with no gap" (
@@ -71,6 +72,7 @@ test "one screen can slip by the overlap's width with no gap" (
 ) {
   plan = plan_from(paints, width)
   within = Slip { x: slip.x.clamp(-width, width), y: slip.y.clamp(-width, width) }
-  slips = List.filled_by(plan.inks.size, i => if i == slipped % 3 { within } else { still })
+  slips =
+    List.filled_by(plan.separation.inks.size, i => if i == slipped % 3 { within } else { still })
   expect gaps(plan, slips) == 0
 }

@@ -1,20 +1,22 @@
 // What a design comes to with some inks, once it's been matched and cleaned.
 import ./artwork { Artwork }
 import ./cleaning
+import ./cleaning/specks
 import ./color { Rgb }
 import ./design { Design }
+import ./grid { Grid }
 import ./ink { Ink, InkSet }
 import ./job { Job }
 import ./matching { Match }
 import ./pinning { Pins }
 import ./plate { Plate }
-import ./cleaning/specks
 
-// These fields mean what they do in a Plan.
+pub type Picture = Grid<Rgb>
+
 pub data Separation {
-  choice: InkSet,
-  inks: List<Ink>,
-  printable: List<Rgb>,
+  choice: InkSet,        // This says which of the inks in stock are in `inks`.
+  inks: List<Ink>,       // These were chosen for screens, and are in printing order.
+  printable: List<Rgb>,  // This has the color of each mix of them.
   matches: Map<Rgb, Match>,
   matched: Plate,
   cleaned: Plate,
@@ -68,6 +70,40 @@ pub fn separate(job: Job, artwork: Artwork, pins: Pins, choice: InkSet) -> Separ
   proof only_chosen_inks_are_used(matched, cleaned, job.settings.finest, inks.size)
   Separation { choice, inks, printable, matches, matched, cleaned }
 }
+
+// The colors that can't be approximated.
+pub fn Separation.unmatched(self) -> List<Match> {
+  claim every _, found in @matches {
+    result.has(found) == (not found.is_close and not found.is_pinned)
+  }
+
+  claim every found in result { @matches.get(found.swatch.color) == found }
+
+  @matches.values().filter(found => found.is_unmatched())
+}
+
+// The colors that the artist has pinned to a mix that's beyond the tolerance.
+pub fn Separation.off_by_choice(self) -> List<Match> {
+  claim every _, found in @matches {
+    result.has(found) == (not found.is_close and found.is_pinned)
+  }
+
+  claim every found in result { @matches.get(found.swatch.color) == found }
+
+  @matches.values().filter(found => found.is_off_by_choice())
+}
+
+// How many of the inks need a screen. One that cleaning frees doesn't.
+pub fn Separation.ink_screens(self) -> Int { plate.inks_used(@cleaned).count_ones() }
+
+// What a plate of these inks looks like on paper.
+pub fn Separation.picture(self, plate: Plate) -> Picture {
+  Grid.new(plate.width, plate.height(), (x, y) => @printable[plate.at(x, y)])
+}
+
+pub fn Separation.matched_picture(self) -> Picture { @picture(@matched) }
+
+pub fn Separation.cleaned_picture(self) -> Picture { @picture(@cleaned) }
 
 // A recipe is an index into the mixes of the inks, so it has no higher bit.
 proof fn only_chosen_inks_are_used(

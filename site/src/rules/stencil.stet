@@ -162,7 +162,7 @@ fn stencils(plan: Plan) -> List<Sheet> {
   }
 
   screens = plan.screens()
-  screen_count = screens.size + plan.varnish.screens()
+  screen_count = plan.screen_count()
   inked = screens.map(screen => stencil(plan, screen, screen_count))
   prove inked.filter_map(made => made.inks_screen()) == screens
   if plan.varnish.is_printed() { inked + [varnish_stencil(plan, screen_count)] } else { inked }
@@ -195,7 +195,7 @@ pub spec fn Sheet.is_cut_from(self, plan: Plan) -> Bool {
         is_covered(@blocks, x, y) == match @purpose {
           :mask => is_protected_dot(plan.job, x, y)
           :ink(screen) => ink.has(plan.film.at(x, y), screen.position)
-          :varnish => varnish.is_on_or_beside_ink(plan.cleaned, x / 4, y / 4)
+          :varnish => varnish.is_on_or_beside_ink(plan.separation.cleaned, x / 4, y / 4)
             and not is_protected_dot(plan.job, x, y)
         }
       }
@@ -229,7 +229,7 @@ fn varnish_stencil(plan: Plan, number: Int) -> Sheet {
   claim result.is_named_for_its_screen(number)
   claim identical(result.layout, layout_of(plan)) and result.marks == marks(layout_of(plan))
 
-  coat = varnish.coat(plan.cleaned, plan.job.design)
+  coat = varnish.coat(plan.separation.cleaned, plan.job.design)
   open = Grid.new(plan.film.width, plan.film.height(), (x, y) => coat.at(cell_of(x), cell_of(y)))
   sheet(plan, open, "screen-{number}.svg", "Screen {number} of {number}: Varnish", :varnish)
 }

@@ -24,7 +24,7 @@ test "the sheets are the mask and then the screens, at their real size" {
 test "a stencil has its own ink's shapes when an earlier ink needs no screen" {
   picture = "cccccnn cccccnn ccyccnn cccccnn cccccnn"
   planned = Plan(job_of(picture, settings: Settings { finest: 2, overlap: 1, cell_size: 4 }))
-  expect planned.inks.map(it => it.name) == ["Yellow", "Cyan", "Navy"]
+  expect planned.separation.inks.map(it => it.name) == ["Yellow", "Cyan", "Navy"]
   expect sheets(planned).map(it => "{it.file_name}, {it.label}, {it.shapes()}") == [
     "screen-1.svg, Screen 1 of 2: Cyan, M41 14H62V34H41Z",
     "screen-2.svg, Screen 2 of 2: Navy, M61 14H69V34H61Z",
@@ -99,8 +99,8 @@ test "each stencil is open at just the dots that have its ink" (
         :ink(screen) => ink.has(planned.film.at(x, y), screen.position)
         :mask => is_masked
         :varnish => not is_masked
-          and planned.cleaned.count((column, row) => {
-            planned.cleaned.at(column, row) != 0 and (column - x / 4).abs() <= 1
+          and planned.separation.cleaned.count((column, row) => {
+            planned.separation.cleaned.at(column, row) != 0 and (column - x / 4).abs() <= 1
           }) > 0
       }
 

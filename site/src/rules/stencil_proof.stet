@@ -9,7 +9,7 @@ proof fn varnish_covers_the_ink(plan: Plan, coat: Sheet, inked: Sheet) {
 
   prove every y in 0..plan.film.height() {
     every x in 0..plan.film.width {
-      if plan.film.at(x, y) != ink.no_ink { plan.cleaned.at(x / 4, y / 4) != ink.no_ink }
+      if plan.film.at(x, y) != ink.no_ink { plan.separation.cleaned.at(x / 4, y / 4) != ink.no_ink }
     }
   }
 
@@ -18,7 +18,8 @@ proof fn varnish_covers_the_ink(plan: Plan, coat: Sheet, inked: Sheet) {
       if is_covered(inked.blocks, x, y) { is_covered(coat.blocks, x, y) }
     }
   } by {
-    prove plan.cleaned.has(x / 4, y / 4) and plan.cleaned.at(x / 4, y / 4) != ink.no_ink
-    prove varnish.is_on_or_beside_ink(plan.cleaned, x / 4, y / 4)
+    prove plan.separation.cleaned.has(x / 4, y / 4)
+      and plan.separation.cleaned.at(x / 4, y / 4) != ink.no_ink
+    prove varnish.is_on_or_beside_ink(plan.separation.cleaned, x / 4, y / 4)
   }
 }

@@ -25,7 +25,7 @@ test "a hairline is thickened to the finest size, instead of being removed" {
 test "a color that the line covers is named, and is no longer matched" {
   plan = outlined(four_rows("yyrnyy"))
   expect print_of(plan) == four_rows("yynnyy") and plan.artwork.covered() == [red]
-  expect not plan.matches.has(red) and measures.colors_lost(plan) == []
+  expect not plan.separation.matches.has(red) and measures.colors_lost(plan) == []
 }
 
 test "a tie goes to the topmost square, and then the leftmost" {
@@ -97,7 +97,7 @@ test "thickening agrees with a plain version, and every cell that has room is pr
 
       for (column, row) in square {
         expected.set(column, row, Cell { paint: dark })
-        expect plan.cleaned.at(column, row) == plan.matches[dark].recipe
+        expect plan.separation.cleaned.at(column, row) == plan.separation.matches[dark].recipe
       }
     }
   }

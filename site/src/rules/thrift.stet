@@ -7,9 +7,9 @@ import ./color { Look, Rgb, look_of }
 import ./design { Swatch }
 import ./ink { InkSet }
 import ./job { Job }
-import ./matching { Match }
+import ./matching
 import ./pinning { Pins }
-import ./plate { Plate }
+import ./plate
 import ./separation { Separation, separate }
 
 // The places that the pins leave are spent on the unpinned colors alone.
@@ -57,7 +57,7 @@ pub fn choose(
     } else if is_thrifty(job, artwork, limit, tried) {
       return tried
     } else {
-      missed = passed_over(job, artwork, limit, tried.choice, tried.matches, tried.cleaned)
+      missed = passed_over(job, artwork, limit, tried)
       revised.heed(missed else panic("each ink was chosen for a color that's printed with it"))
     }
   }
@@ -65,28 +65,22 @@ pub fn choose(
 
 // Whether the inks keep both rules for spending screens.
 fn is_thrifty(job: Job, artwork: Artwork, limit: ScreenLimit, tried: Separation) -> Bool {
-  every_screen_earns_its_place(job, tried.printable, tried.matches, tried.cleaned)
-    and passed_over(job, artwork, limit, tried.choice, tried.matches, tried.cleaned) is none
+  every_screen_earns_its_place(job, tried) and passed_over(job, artwork, limit, tried) is none
 }
 
 // The inks that take a place in the limit. One that cleaning frees gives it up, unless it's pinned.
-fn placed_inks(matches: Map<Rgb, Match>, cleaned: Plate) -> InkSet {
-  plate.inks_used(cleaned) | matching.pinned_inks(matches)
+fn placed_inks(tried: Separation) -> InkSet {
+  plate.inks_used(tried.cleaned) | matching.pinned_inks(tried.matches)
 }
 
 // Whether, with only the other places, some matched color would be unmatched, or some unmatched one
 // would be visibly further off. Pinned inks needn't pass, and pinned colors have no say.
-pub fn every_screen_earns_its_place(
-  job: Job,
-  printable: [Rgb],
-  matches: Map<Rgb, Match>,
-  cleaned: Plate,
-) -> Bool {
-  screens = placed_inks(matches, cleaned)
-  looks = printable.map(look_of)
-  ink.positions_in(screens & ~matching.pinned_inks(matches)).all(position => {
+pub fn every_screen_earns_its_place(job: Job, tried: Separation) -> Bool {
+  screens = placed_inks(tried)
+  looks = tried.printable.map(look_of)
+  ink.positions_in(screens & ~matching.pinned_inks(tried.matches)).all(position => {
     others = screens & ~ink.only(position)
-    matches.any((wanted, found) => {
+    tried.matches.any((wanted, found) => {
       if found.is_pinned { return false }
       (before, after) = (error_with(screens, looks, wanted), error_with(others, looks, wanted))
       is_a_loss(before, after, job.settings.tolerance)
@@ -106,15 +100,8 @@ fn error_with(inks: InkSet, looks: [Look], wanted: Rgb) -> Int {
 }
 
 // Finds a broad color that's unmatched, though a screen is free and one more ink would match it.
-pub fn passed_over(
-  job: Job,
-  artwork: Artwork,
-  limit: ScreenLimit,
-  choice: InkSet,
-  matches: Map<Rgb, Match>,
-  cleaned: Plate,
-) -> Rgb? {
-  screens = ink.picked_from(choice, placed_inks(matches, cleaned))
+pub fn passed_over(job: Job, artwork: Artwork, limit: ScreenLimit, tried: Separation) -> Rgb? {
+  screens = ink.picked_from(tried.choice, placed_inks(tried))
   if screens.count_ones() >= limit { return none }
 
   stock = ink.in_stock(job.inks)
@@ -122,7 +109,7 @@ pub fn passed_over(
     .filled_by(stock.size, spare => ink.members(stock, screens | ink.only(spare)))
     .flat_map(inks => ink.overprints(job.paper, inks).map(look_of))
   broad = design.broad_colors(artwork.design, job.settings.finest)
-  for wanted, found in matches {
+  for wanted, found in tried.matches {
     if not found.is_unmatched() or not broad.has(wanted) { continue }
     look = look_of(wanted)
     if looks.any(other => look.difference(other) <= job.settings.tolerance) { return wanted }

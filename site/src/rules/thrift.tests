@@ -124,7 +124,7 @@ test "the nearest choice is only changed if it breaks a rule" (seed: u32) {
   given = drawn_job(seed)
   first = first_choice(given)
   screens = ink.members(first.inks, plate.inks_used(first.cleaned))
-  expect (Plan(given).inks == first.inks) == keeps_both_rules(given, screens)
+  expect (Plan(given).separation.inks == first.inks) == keeps_both_rules(given, screens)
 }
 
 // How far some inks are from the design. An earlier number outweighs a later one.
@@ -185,7 +185,7 @@ test "a limit that's said to match a color does so, and one that isn't doesn't" 
   expect rungs.map(it => it.screens) == plans.map(it => it.screens().size)
   for wanted in colors_of(given) {
     for limit in 1..=6 {
-      matching = plans[limit..].first_where(it => it.matches[wanted].is_close)
+      matching = plans[limit..].first_where(it => it.separation.matches[wanted].is_close)
       expect ladder.limit_to_match(rungs, wanted, limit) == matching?.job.settings.screen_limit
     }
   }
@@ -196,7 +196,8 @@ fn names(inks: [Ink]) -> List<Text> { inks.map(it => it.name) }
 test "when inks are chosen again, a speck doesn't win a screen for black to share" {
   // Black is a shade nearer over Sunflower, so cleaning wouldn't free that.
   plan = Plan(starting_job("kkkkk kkkkk kkykk kkkkk kkkkk"))
-  expect names(plan.inks) == ["Midnight"] and not plan.matches[0xfcd42b].is_close
+  expect names(plan.separation.inks) == ["Midnight"]
+    and not plan.separation.matches[0xfcd42b].is_close
 }
 
 test "screens that were freed also go to a color that needs two inks" {
@@ -214,7 +215,7 @@ test "a freed screen goes to a color that one more ink would match just at the t
   (plain, lines, square) = ("nnnnnnnnnnnn ", "nnynnynnnnnn ", "nnynnynnoonn ")
   rows = plain.repeat(2) + lines.repeat(3) + square.repeat(2) + lines.repeat(3) + plain.repeat(2)
   given = starting_job("o={color.hex(wanted)} {rows}", settings: Settings { screen_limit: 2 })
-  found = Plan(given).matches[wanted]
+  found = Plan(given).separation.matches[wanted]
   expect names(screens_of(given)) == screens
   expect found.is_close == is_close and found.difference() == apart
   expect off_by(given, wanted, it => it.name == "Scarlet") == if is_close { 60 } else { 61 }
@@ -236,7 +237,8 @@ test "a broad color gets a free screen, though its stand-in is matched without o
 
   given = Job { design: drawn, paper: 0xffffff, inks, settings: Settings { tolerance: 62 } }
   expect names(first_choice(given).inks) == ["Gray"]
-  expect names(screens_of(given)) == ["Pale", "Gray"] and Plan(given).misses().is_empty()
+  expect names(screens_of(given)) == ["Pale", "Gray"]
+    and Plan(given).separation.unmatched().is_empty()
 }
 
 // A drawn job with some merges, a line color and pins, a few of which can't hold.
@@ -293,16 +295,16 @@ test "each pin gets just its mix or is set aside, and every color that's off is 
 ) {
   given = overruled_job(seed)
   (plan, held) = (Plan(given), plain_pins(given))
-  for wanted, found in plan.matches {
-    inks = ink.members(plan.inks, found.recipe)
+  for wanted, found in plan.separation.matches {
+    inks = ink.members(plan.separation.inks, found.recipe)
     expect found.is_pinned == held.has(wanted) and inks == (held.get(wanted) else inks)
     expect plan.pins.set_aside.has(wanted)
       == (given.overrides.pins.has(wanted) and not held.has(wanted))
 
     is_off = color.difference(wanted, ink.overprints(given.paper, inks)[(1 << inks.size) - 1])
       > given.settings.tolerance
-    expect plan.misses().has(found) == (is_off and not held.has(wanted))
-    expect plan.off_by_choice().has(found) == (is_off and held.has(wanted))
+    expect plan.separation.unmatched().has(found) == (is_off and not held.has(wanted))
+    expect plan.separation.off_by_choice().has(found) == (is_off and held.has(wanted))
   }
 }
 
@@ -331,9 +333,9 @@ test "each rung follows the pins that would hold at its limit" (seed: u32) {
   for rung in ladder.rungs(copy given) {
     given.settings.screen_limit = rung.limit
     plan = Plan(given)
-    expect rung.picture == plan.picture(plan.matched) and rung.screens == plan.screens().size
-    expect rung.missed.keys() == plan.misses().map(it => it.swatch.color)
-    expect rung.off_by_choice == plan.off_by_choice().map(it => it.swatch.color)
+    expect rung.picture == plan.separation.matched_picture() and rung.screens == plan.screens().size
+    expect rung.unmatched.keys() == plan.separation.unmatched().map(it => it.swatch.color)
+    expect rung.off_by_choice == plan.separation.off_by_choice().map(it => it.swatch.color)
   }
 }
 
@@ -361,7 +363,8 @@ test "varnish only changes the inks if they fill the limit, and then as a lower 
   expect plan.varnish.is_printed() == (under is not none)
 
   expected = under else Plan(given)
-  expect plan.inks == expected.inks and plan.matches == expected.matches
+  expect plan.separation.inks == expected.separation.inks
+    and plan.separation.matches == expected.separation.matches
   expect plan.film == expected.film and plan.screen_count() <= given.settings.screen_limit
 }
 
@@ -370,8 +373,8 @@ test "each rung allows for the varnish" (seed: u32) {
   for rung in ladder.rungs(copy given) {
     given.settings.screen_limit = rung.limit
     plan = Plan(given)
-    expect rung.picture == plan.picture(plan.matched) and rung.screens == plan.screen_count()
-    expect rung.missed.keys() == plan.misses().map(it => it.swatch.color)
+    expect rung.picture == plan.separation.matched_picture() and rung.screens == plan.screen_count()
+    expect rung.unmatched.keys() == plan.separation.unmatched().map(it => it.swatch.color)
   }
 }
 
@@ -386,9 +389,10 @@ test "the advice names the lowest limit whose plan helps, and only denies that i
   }))
 
   for limit in 1..=6 {
-    for found in plans[limit - 1].misses() {
+    for found in plans[limit - 1].separation.unmatched() {
       (wanted, off_by) = (found.swatch.color, found.difference())
-      higher = plans[limit..].map(it => (it.job.settings.screen_limit, it.matches[wanted]))
+      higher =
+        plans[limit..].map(it => (it.job.settings.screen_limit, it.separation.matches[wanted]))
       expected: ladder.Advice = if higher.first_where(it => it.1.is_close) is some((at, _)) {
         :would_match(at)
       } else if higher.first_where(it => it.1.is_pinned) is some((at, _)) {

@@ -22,6 +22,11 @@ pub fn Varnish.screens(self) -> Int {
   if @is_printed() { 1 } else { 0 }
 }
 
+// How many screens there are to make, counting the varnish's.
+pub fn screen_count(inks: Separation, finish: Varnish) -> Int {
+  inks.ink_screens() + finish.screens()
+}
+
 // The limit that the inks were chosen for.
 pub spec fn Varnish.screens_for_inks(self, limit: ScreenLimit) -> ScreenLimit {
   if self is :on_an_inks_screen and limit > 1 { limit - 1 } else { limit }
@@ -81,14 +86,14 @@ pub fn choose_with_inks(
   usual = thrift.choose(job, artwork, pins, choices, limit)
   if not job.settings.wants_varnish { return (usual, :absent) }
 
-  screens = inks_used(usual.cleaned).count_ones()
+  screens = usual.ink_screens()
   if screens == 0 { return (usual, :absent) }
   if screens < limit { return (usual, :on_a_free_screen) }
   if limit == 1 { return (usual, :set_aside(:limit_of_one)) }
   if pins.inks.count_ones() == limit { return (usual, :set_aside(:pins_fill_the_limit)) }
 
   fewer = thrift.choose(job, artwork, pins, choices, limit - 1)
-  if inks_used(fewer.cleaned) == no_ink { return (usual, :set_aside(:nothing_would_print)) }
+  if fewer.ink_screens() == 0 { return (usual, :set_aside(:nothing_would_print)) }
   (fewer, :on_an_inks_screen)
 }
 

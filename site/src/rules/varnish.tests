@@ -17,7 +17,7 @@ test "the varnish takes a free screen, and the inks stay as they were" {
   given = limited(four_rows("yynn"), each(3, 6))
   plan = varnished(given)
   expect plan.varnish == :on_a_free_screen and plan.screen_count() == 3
-  expect plan.inks == Plan(given).inks and plan.film == Plan(given).film
+  expect plan.separation.inks == Plan(given).separation.inks and plan.film == Plan(given).film
   expect Plan(given).varnish == :absent and Plan(given).screen_count() == 2
 }
 
@@ -25,14 +25,16 @@ test "it can have the screen of an ink that cleaning frees, even a pinned one" {
   var given = limited(four_rows("yy...n.."), 2)
   if each(true, false) { pin(edit given, dark, "Midnight") }
   plan = varnished(given)
-  expect plan.inks.map(it => it.name) == ["Sunflower", "Midnight"] and plan.misses().is_empty()
+  expect plan.separation.inks.map(it => it.name) == ["Sunflower", "Midnight"]
+    and plan.separation.unmatched().is_empty()
   expect plan.varnish == :on_a_free_screen and plan.screen_count() == 2
 }
 
 test "inks that fill the limit are chosen again, and what they then miss is flagged" {
   plan = varnished(limited(four_rows("yynnnn"), 2))
   expect plan.varnish == :on_an_inks_screen and plan.screen_count() == 2
-  expect screen_names(plan) == "Midnight" and plan.misses().map(it => it.swatch.color) == [sun]
+  expect screen_names(plan) == "Midnight"
+    and plan.separation.unmatched().map(it => it.swatch.color) == [sun]
 }
 
 test "the lighthouse keeps its four inks with a limit of 5" {
@@ -88,7 +90,7 @@ fn last_sheet(plan: Plan) -> Sheet { sheets(plan).last() else panic("there are n
 fn coat_of(plan: Plan) -> Text {
   made = last_sheet(plan)
   expect made.purpose == :varnish
-  var black = Grid.new(plan.cleaned.width, plan.cleaned.height(), (_, _) => 0)
+  var black = Grid.new(plan.separation.cleaned.width, plan.separation.cleaned.height(), (_, _) => 0)
   for block in made.blocks {
     for y in block.y..block.y + block.height {
       for x in block.x..block.x + block.width {

@@ -1,7 +1,7 @@
 // Shows a picture, with one pixel of a canvas for each of its cells or dots.
 import browser
 import ../rules/color
-import ../rules/plan { Picture }
+import ../rules/separation { Picture }
 
 pub view Canvas(picture: Picture, label: Str, ...canvas) {
   var surface: HTMLCanvasElement? = none

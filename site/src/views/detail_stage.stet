@@ -16,10 +16,11 @@ pub view DetailStage() {
   var shown = Shown.after
   live settings = studio.job.settings
   live has_line = studio.job.overrides.line is not none
-  live freed = studio.plan.inks.filter(ink => not studio.screens.any(it => it.ink == ink))
+  live freed =
+    studio.plan.separation.inks.filter(ink => not studio.screens.any(it => it.ink == ink))
   live picture = match @shown {
-    :after => studio.plan.picture(studio.plan.cleaned)
-    :before => studio.plan.picture(studio.plan.matched)
+    :after => studio.plan.separation.cleaned_picture()
+    :before => studio.plan.separation.matched_picture()
     :changes => pictures.of_cleaning(studio.plan)
     :lines => pictures.of_thickening(studio.plan)
   }

@@ -6,7 +6,7 @@ import ../studio
 import ./parts { ColorField, Workbench, ZoomablePrint }
 
 pub view InksStage() {
-  live picture = studio.plan.picture(studio.plan.matched)
+  live picture = studio.plan.separation.matched_picture()
   live is_full = studio.job.inks.size == most_inks
 
   <Workbench

@@ -2,7 +2,7 @@
 import ../pictures
 import ../rules/color { percent }
 import ../rules/ladder { Rung }
-import ../rules/plan { Picture }
+import ../rules/separation { Picture }
 import ../studio
 import ./canvas { Canvas }
 import ./detail_stage { describe_lost }
@@ -64,7 +64,7 @@ pub view MatchStage() {
 
 fn picture_for(shown: Shown) -> Picture {
   match shown {
-    :print => studio.plan.picture(studio.plan.matched)
+    :print => studio.plan.separation.matched_picture()
     :design => pictures.of_design(studio.job.design, studio.job.paper)
     :misses => pictures.of_misses(studio.plan)
   }
@@ -79,8 +79,8 @@ table caption_for(shown: Shown) -> Str {
 view RungButton(rung: Rung) {
   outcome: Text = if rung.screens < rung.limit {
     "Uses {rung.screens}"
-  } else if not rung.missed.is_empty() {
-    "{rung.missed.size} off"
+  } else if not rung.unmatched.is_empty() {
+    "{rung.unmatched.size} off"
   } else if not rung.off_by_choice.is_empty() {
     "As pinned"
   } else {
@@ -100,7 +100,7 @@ view RungButton(rung: Rung) {
 }
 
 view Verdict() {
-  colors = studio.plan.matches.size.with_noun("color", "colors")
+  colors = studio.plan.separation.matches.size.with_noun("color", "colors")
   screens = studio.screen_count.with_noun("screen", "screens")
     + if studio.plan.varnish.is_printed() { ", counting the varnish" } else { "" }
   by_choice = studio.off_by_choice.size
@@ -108,7 +108,7 @@ view Verdict() {
   is_all_matched = not is_warning and by_choice == 0
 
   <p role="status" class="alert" class.warning={is_warning} class.success={is_all_matched}>
-    if studio.plan.matches.is_empty() {
+    if studio.plan.separation.matches.is_empty() {
       "There's nothing to match until you paint something."
     } else if is_all_matched {
       "Everything is matched: {colors} from {screens}."

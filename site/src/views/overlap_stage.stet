@@ -16,7 +16,7 @@ pub view OverlapStage() {
   live showing = measures.dots_showing_through(studio.plan)
   live picture = match @shown {
     :after => studio.plan.preview()
-    :before => studio.plan.picture(studio.plan.cleaned)
+    :before => studio.plan.separation.cleaned_picture()
     :changes => pictures.of_overlaps(studio.plan)
   }
 

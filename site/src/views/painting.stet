@@ -154,7 +154,7 @@ pub view Palette() {
     studio.job.inks.filter(ink => ink.is_in_stock).map(ink => ink.over(studio.job.paper))
 
   // The first of these is the paper's own color.
-  live free = color.distinct(studio.plan.printable)[1..].list()
+  live free = color.distinct(studio.plan.separation.printable)[1..].list()
 
   <div>
     <h3>"Colors"</h3>

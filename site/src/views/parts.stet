@@ -3,7 +3,7 @@ import colors
 import icons { Icon }
 import extra/zoomable { Zoom, Zoomable }
 import ../rules/color { Rgb, css, from_css, hex }
-import ../rules/plan { Picture }
+import ../rules/separation { Picture }
 import ../stages
 import ./canvas { Canvas }
 

@@ -67,8 +67,8 @@ view Patch(title: Str, shade: Rgb) {
 // The color's pin, or else the inks that the plan has given it.
 fn present_ids(wanted: Rgb) -> InkIds {
   if studio.job.overrides.pins.get(wanted) is some(ids) { return ids }
-  found = studio.plan.matches.get(wanted) else return InkIds()
-  ink.ids_of(ink.members(studio.plan.inks, found.recipe))
+  found = studio.plan.separation.matches.get(wanted) else return InkIds()
+  ink.ids_of(ink.members(studio.plan.separation.inks, found.recipe))
 }
 
 fn would_hold(wanted: Rgb, ids: InkIds) -> Bool {

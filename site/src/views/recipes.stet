@@ -30,7 +30,7 @@ fn recipe_for(found: Match, rungs: [Rung]) -> Recipe {
     code: hex(found.swatch.color),
     wanted: found.swatch.color,
     printed: found.printed,
-    inks: ink.names_of(ink.members(studio.plan.inks, found.recipe)),
+    inks: ink.names_of(ink.members(studio.plan.separation.inks, found.recipe)),
     difference: found.difference(),
     advice: if found.is_unmatched() { advice_for(found, rungs) } else { "" },
     is_off_by_choice: found.is_off_by_choice(),
@@ -51,7 +51,7 @@ fn advice_for(found: Match, rungs: [Rung]) -> Text {
 // Colors that have no cells to print are listed too, so that every choice can be taken back.
 fn rows_without_cells(covered: Set<Rgb>) -> List<Recipe> {
   covered.union(studio.job.overrides.colors())
-    .filter(wanted => not studio.plan.matches.has(wanted))
+    .filter(wanted => not studio.plan.separation.matches.has(wanted))
     .map(wanted => Recipe {
       code: hex(wanted),
       wanted,
@@ -64,7 +64,7 @@ pub view Recipes(rungs: [Rung]) {
   var merging: Rgb? = none
   var pinning: Rgb? = none
   live covered = Set.of(studio.covered)
-  live recipes = studio.plan.matches.values()
+  live recipes = studio.plan.separation.matches.values()
       .sorted_by(it => (it.is_close, it.is_off_by_choice()))
       .map(it => recipe_for(it, rungs))
     + rows_without_cells(@covered)
@@ -77,8 +77,8 @@ pub view Recipes(rungs: [Rung]) {
   live table = data_table.table(@recipes, recipe => recipe.code, @columns)
 
   fn can_merge(wanted: Rgb) -> Bool {
-    (studio.plan.matches.has(wanted) or @covered.has(wanted))
-      and studio.plan.matches.size + @covered.size > 1
+    (studio.plan.separation.matches.has(wanted) or @covered.has(wanted))
+      and studio.plan.separation.matches.size + @covered.size > 1
   }
 
   <data_table.Table

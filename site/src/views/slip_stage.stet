@@ -12,7 +12,7 @@ import ./parts { Chip, Workbench, ZoomablePrint }
 
 pub view SlipStage() {
   var marks_gaps = false
-  live plain_film = overlap.spread(studio.plan.cleaned, 0)
+  live plain_film = overlap.spread(studio.plan.separation.cleaned, 0)
   live plain = pictures.of_trial(studio.plan, @plain_film, trial.slips, @marks_gaps)
   live overlapped = pictures.of_trial(studio.plan, studio.plan.film, trial.slips, @marks_gaps)
   live on_mask = press.dots_on_mask(studio.plan, trial.slips)
