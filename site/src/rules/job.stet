@@ -30,6 +30,10 @@ pub data Job {
   overrides: Overrides = Overrides(),
 }
 
+pub fn Job.with_limit(self, limit: ScreenLimit) -> Job {
+  Job { ..self, settings: Settings { ..@settings, screen_limit: limit } }
+}
+
 // Its pins go too, or they'd pass to the next ink that's given its id.
 pub fn Job.remove_ink(edit self, id: Int) {
   @inks = @inks.filter(it => it.id != id)

@@ -1,12 +1,10 @@
 // What each extra screen would buy, so that the artist can choose her limit by eye.
-import ./artwork { Artwork }
 import ./choosing { ScreenLimit, most_screens }
 import ./color { Rgb, just_visible }
 import ./job { Job }
-import ./pinning
-import ./separation { Picture, Separation }
-import ./thrift
-import ./varnish { Varnish }
+import ./separation { Picture }
+import ./setup { Setup }
+import ./varnish
 
 // `screens` counts the varnish's. `unmatched` has how far off each unmatched color is, and
 // `off_by_choice` has the pinned colors that are beyond the tolerance.
@@ -19,24 +17,19 @@ pub data Rung {
 }
 
 pub fn rungs(job: Job) -> List<Rung> {
-  artwork = Artwork(job)
-  var pins = pinning.take_pins(job, artwork.swatches, 1)
-  var choices = thrift.choices_for(job, artwork.swatches, pins)
-  var ladder = List<Rung>()
+  var setup = Setup(job.with_limit(1)), ladder = List<Rung>()
   for limit in 1..=most_screens {
-    // Weighing the colors is slow, so it's only done again when other pins hold.
-    before = replace(edit pins, pinning.take_pins(job, artwork.swatches, limit))
-    if pins != before { choices = thrift.choices_for(job, artwork.swatches, pins) }
-    (chosen, finish) = varnish.choose_with_inks(job, artwork, pins, choices, limit)
-    ladder.push(rung_for(limit, chosen, finish))
+    setup.set_limit(limit)
+    ladder.push(rung_for(setup))
   }
 
   ladder
 }
 
-fn rung_for(limit: ScreenLimit, chosen: Separation, finish: Varnish) -> Rung {
+fn rung_for(setup: Setup) -> Rung {
+  (chosen, finish) = varnish.choose_with_inks(setup)
   Rung {
-    limit,
+    limit: setup.limit(),
     screens: varnish.screen_count(chosen, finish),
     unmatched: Map.of(chosen.unmatched(), it => (it.swatch.color, it.difference())),
     off_by_choice: chosen.off_by_choice().map(it => it.swatch.color),

@@ -1,4 +1,5 @@
 import ./artwork { Artwork }
+import ./choosing { ScreenLimit }
 import ./helpers {
   dark, four_rows, gray, pin, print_of, red, run_out_of, screen_names, sky, starting_job, sun,
 }
@@ -6,7 +7,9 @@ import ./job { Settings }
 import ./ladder
 import ./plan { Plan }
 
-fn pins_of(job: Job, limit: ScreenLimit) -> Pins { take_pins(job, Artwork(job).swatches, limit) }
+fn pins_of(job: Job, limit: ScreenLimit) -> Pins {
+  take_pins(job.with_limit(limit), Artwork(job).swatches)
+}
 
 // Four inks are pinned. The red comes before the sky in the design, but has the higher code.
 fn all_pinned() -> Job {

@@ -14,6 +14,7 @@ import ./overlap { cell_of, dots_per_cell, inks_at_dot, is_on_border }
 import ./pinning { Pins }
 import ./plate { Plate, uses }
 import ./separation { Picture, Separation }
+import ./setup { Setup }
 import ./thickening
 import ./thrift
 import ./varnish { Varnish }
@@ -32,14 +33,13 @@ pub type Plan {
   claim @separation.inks.size <= @job.settings.screen_limit
 
   // Nor does it with the varnish, which is printed or set aside if it's wanted and there's any ink.
-  claim @varnish.is_right_for(@job, @pins, @separation.cleaned, @job.settings.screen_limit)
+  claim @varnish.is_right_for(@job, @pins, @separation.cleaned)
 
   // Matching and cleaning go by the design with its merges made and its line color thickened.
   claim @artwork.is_made_from(@job)
 
   // A pinned color is matched to exactly its mix, or else its pin is set aside, for a true reason.
-  claim @pins.are_taken_from(@job, @job.settings.screen_limit)
-  claim pinning.are_all_pinned(@pins.inks, @pins.held, @job)
+  claim @pins.are_right_for(@job, @artwork.swatches)
   claim every color, found in @separation.matches {
     if found.is_pinned {
       @job.overrides.pins.get(color) is some(ids)
@@ -157,29 +157,39 @@ pub type Plan {
 pub fn Plan.new(take job: Job) -> Plan {
   claim identical(result.job, job)
 
-  settings = job.settings
-  artwork = Artwork(job)
-  pins = pinning.take_pins(job, artwork.swatches, settings.screen_limit)
-  choices = thrift.choices_for(job, artwork.swatches, pins)
-  (chosen, finish) = varnish.choose_with_inks(job, artwork, pins, choices, settings.screen_limit)
+  setup = Setup(job)
+  (chosen, finish) = varnish.choose_with_inks(setup)
 
   // So all that `separate` claims is known of these inks.
-  prove separation.separate(job, artwork, pins, chosen.choice) returns _
-  prove identical(chosen, separation.separate(job, artwork, pins, chosen.choice))
-  proof protected_cells_are_bare(job, artwork, chosen.cleaned)
-  film = overlap.spread(chosen.cleaned, settings.overlap)
-  prove every _, ids in pins.held { ink.can_make(chosen.inks, ids) } by {
-    pinned_inks_are_chosen(ink.in_stock(job.inks), ids, pins.inks, chosen.choice, chosen.inks)
-  }
-
-  proof if job.overrides.line is some(line) and chosen.matches.get(line) is some(found) {
-    thick_lines_are_kept(
-      artwork.merged, artwork.design, line, found.recipe, chosen.matched, chosen.cleaned,
-      settings.finest,
+  prove separation.separate(setup, chosen.choice) returns _
+  prove identical(chosen, separation.separate(setup, chosen.choice))
+  proof protected_cells_are_bare(setup.job, setup.artwork, chosen.cleaned)
+  film = overlap.spread(chosen.cleaned, setup.job.settings.overlap)
+  prove every _, ids in setup.pins.held { ink.can_make(chosen.inks, ids) } by {
+    pinned_inks_are_chosen(
+      ink.in_stock(setup.job.inks),
+      ids,
+      setup.pins.inks,
+      chosen.choice,
+      chosen.inks,
     )
   }
 
-  Plan { job, artwork, pins, separation: chosen, film, varnish: finish }
+  proof if setup.job.overrides.line is some(line) and chosen.matches.get(line) is some(found) {
+    thick_lines_are_kept(
+      setup.artwork.merged, setup.artwork.design, line, found.recipe, chosen.matched,
+      chosen.cleaned, setup.job.settings.finest,
+    )
+  }
+
+  Plan {
+    job: setup.job,
+    artwork: setup.artwork,
+    pins: setup.pins,
+    separation: chosen,
+    film,
+    varnish: finish,
+  }
 }
 
 // Whether a dot is in a protected cell.

@@ -1,15 +1,13 @@
 // What a design comes to with some inks, once it's been matched and cleaned.
-import ./artwork { Artwork }
 import ./cleaning
 import ./cleaning/specks
 import ./color { Rgb }
 import ./design { Design }
 import ./grid { Grid }
 import ./ink { Ink, InkSet }
-import ./job { Job }
 import ./matching { Match }
-import ./pinning { Pins }
 import ./plate { Plate }
+import ./setup { Setup }
 
 pub type Picture = Grid<Rgb>
 
@@ -39,27 +37,28 @@ pub spec fn Separation.is_matched_from(self, design: Design) -> Bool {
     }
 }
 
-// `artwork` and `pins` are those of the job, and `choice` has all of the pinned inks.
-pub fn separate(job: Job, artwork: Artwork, pins: Pins, choice: InkSet) -> Separation {
+// Matches and cleans the design, with a choice of the inks in stock that has all the pinned ones.
+pub fn separate(setup: Setup, choice: InkSet) -> Separation {
   claim result.choice == choice and result.inks.size <= choice.count_ones()
   claim plate.inks_used(result.cleaned).count_ones() <= choice.count_ones()
-  claim every chosen in result.inks { job.inks.has(chosen) and chosen.is_in_stock }
+  claim every chosen in result.inks { setup.job.inks.has(chosen) and chosen.is_in_stock }
   claim every position in 0..16 {
     if plate.uses(result.cleaned, position) { position < result.inks.size }
   }
 
-  claim result.is_matched_from(artwork.design)
-  claim plate.keeps_solid_squares(result.matched, result.cleaned, job.settings.finest)
-  claim cleaning.keeps_ink_in_reach(result.matched, result.cleaned, job.settings.finest)
+  claim result.is_matched_from(setup.artwork.design)
+  claim plate.keeps_solid_squares(result.matched, result.cleaned, setup.job.settings.finest)
+  claim cleaning.keeps_ink_in_reach(result.matched, result.cleaned, setup.job.settings.finest)
   claim specks.keeps_speckled_squares(
-    result.matched, result.cleaned, artwork.design, job.settings.finest,
+    result.matched, result.cleaned, setup.artwork.design, setup.job.settings.finest,
   )
-  claim cleaning.spares_protected(result.cleaned, artwork.design)
+  claim cleaning.spares_protected(result.cleaned, setup.artwork.design)
   claim every color, found in result.matches {
-    found.is_pinned == pins.held.has(color)
-      and if pins.held.get(color) is some(ids) { ink.is_just(found.recipe, result.inks, ids) }
+    found.is_pinned == setup.pins.held.has(color)
+      and if setup.pins.held.get(color) is some(ids) { ink.is_just(found.recipe, result.inks, ids) }
   }
 
+  Setup { job, artwork, pins, .. } = setup
   inks = ink.members(ink.in_stock(job.inks), choice)
   printable = ink.overprints(job.paper, inks)
   pinned = pins.recipes(inks)

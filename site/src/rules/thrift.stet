@@ -1,60 +1,45 @@
 // Spends screens only where they do some good. That depends on what cleaning leaves, so a choice of
 // inks is tried out before it's taken.
 import ./artwork { Artwork }
-import ./choosing { Choices, ScreenLimit, is_a_loss }
+import ./choosing { ScreenLimit, is_a_loss }
 import ./cleaning
 import ./color { Look, Rgb, look_of }
-import ./design { Swatch }
+import ./design
 import ./ink { InkSet }
 import ./job { Job }
 import ./matching
-import ./pinning { Pins }
 import ./plate
 import ./separation { Separation, separate }
+import ./setup { Setup, choices_for }
 
-// The places that the pins leave are spent on the unpinned colors alone.
-pub fn choices_for(job: Job, swatches: [Swatch], pins: Pins) -> Choices {
-  Choices(job.inks, job.paper, unpinned(swatches, pins), job.settings.tolerance, pinned: pins.inks)
-}
+// `limit` is the job's own, or one less if the varnish needs a screen.
+pub fn choose(setup: Setup, limit: ScreenLimit) -> Separation {
+  claim separate(setup, result.choice) returns _
+    and identical(result, separate(setup, result.choice))
+  claim result.choice.count_ones() <= limit and is_thrifty(setup, limit, result)
+  claim ink.is_within(setup.pins.inks, result.choice)
 
-fn unpinned(swatches: [Swatch], pins: Pins) -> List<Swatch> {
-  swatches.filter(it => not pins.held.has(it.color))
-}
-
-// `artwork`, `pins` and `choices` are those of the job at this limit.
-pub fn choose(
-  job: Job,
-  artwork: Artwork,
-  pins: Pins,
-  choices: Choices,
-  limit: ScreenLimit,
-) -> Separation {
-  proved require choices.pinned == pins.inks
-  claim separate(job, artwork, pins, result.choice) returns _
-    and identical(result, separate(job, artwork, pins, result.choice))
-  claim result.choice.count_ones() <= limit and is_thrifty(job, artwork, limit, result)
-  claim ink.is_within(pins.inks, result.choice)
-
-  var tried = separate(job, artwork, pins, choices.best(limit))
-  if is_thrifty(job, artwork, limit, tried) { return tried }
+  var tried = separate(setup, setup.choices.best(limit))
+  if is_thrifty(setup, limit, tried) { return tried }
 
   // Choose again, for just the colors that get printed. This ends, since each turn either has fewer
   // of those, or heeds another broad one. Cleaning never removes a broad color.
+  Setup { job, artwork, pins, .. } = setup
   broad = design.broad_colors(artwork.design, job.settings.finest)
-  var printed = unpinned(artwork.swatches, pins), revised = copy choices
+  var printed = pins.unpinned(artwork.swatches), revised = copy setup.choices
   loop {
-    invariant separate(job, artwork, pins, tried.choice) returns _
-      and identical(tried, separate(job, artwork, pins, tried.choice))
+    invariant separate(setup, tried.choice) returns _
+      and identical(tried, separate(setup, tried.choice))
     invariant revised.pinned == pins.inks
 
     choice = revised.best_thrifty(limit, broad)
-    if choice != tried.choice { tried = separate(job, artwork, pins, choice) }
+    if choice != tried.choice { tried = separate(setup, choice) }
 
     kept = cleaning.colors_kept(artwork.design, tried.matched, tried.cleaned)
     if printed.any(it => not kept.has(it.color)) {
       printed.retain(it => kept.has(it.color))
       revised = choices_for(job, printed, pins)
-    } else if is_thrifty(job, artwork, limit, tried) {
+    } else if is_thrifty(setup, limit, tried) {
       return tried
     } else {
       missed = passed_over(job, artwork, limit, tried)
@@ -64,8 +49,9 @@ pub fn choose(
 }
 
 // Whether the inks keep both rules for spending screens.
-fn is_thrifty(job: Job, artwork: Artwork, limit: ScreenLimit, tried: Separation) -> Bool {
-  every_screen_earns_its_place(job, tried) and passed_over(job, artwork, limit, tried) is none
+fn is_thrifty(setup: Setup, limit: ScreenLimit, tried: Separation) -> Bool {
+  every_screen_earns_its_place(setup.job, tried)
+    and passed_over(setup.job, setup.artwork, limit, tried) is none
 }
 
 // The inks that take a place in the limit. One that cleaning frees gives it up, unless it's pinned.

@@ -114,10 +114,8 @@ fn keeps_both_rules(given: Job, screens: [Ink]) -> Bool {
 
 // What the inks would be if they were chosen with no regard to those rules.
 fn first_choice(given: Job) -> Separation {
-  (artwork, settings) = (Artwork(given), given.settings)
-  pins = pinning.take_pins(given, artwork.swatches, settings.screen_limit)
-  choices = choices_for(given, artwork.swatches, pins)
-  separate(given, artwork, pins, choices.best(settings.screen_limit))
+  setup = Setup(given)
+  separate(setup, setup.choices.best(setup.limit()))
 }
 
 test "the nearest choice is only changed if it breaks a rule" (seed: u32) {

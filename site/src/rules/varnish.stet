@@ -1,6 +1,5 @@
 // The clear coat that finishes a print. It's an ink on a screen, so it needs a place in the limit.
-import ./artwork { Artwork }
-import ./choosing { Choices, ScreenLimit }
+import ./choosing { ScreenLimit }
 import ./design { Design }
 import ./grid { Grid }
 import ./ink { no_ink }
@@ -8,6 +7,7 @@ import ./job { Job }
 import ./pinning { Pins }
 import ./plate { Plate, inks_at, inks_used }
 import ./separation { Separation, separate }
+import ./setup { Setup }
 import ./thrift
 
 // Why the inks can't spare a screen.
@@ -33,14 +33,8 @@ pub spec fn Varnish.screens_for_inks(self, limit: ScreenLimit) -> ScreenLimit {
 }
 
 // Whether it fits in the limit beside the inks, and is only left out for the reason given.
-pub spec fn Varnish.is_right_for(
-  self,
-  job: Job,
-  pins: Pins,
-  cleaned: Plate,
-  limit: ScreenLimit,
-) -> Bool {
-  screens = inks_used(cleaned).count_ones()
+pub spec fn Varnish.is_right_for(self, job: Job, pins: Pins, cleaned: Plate) -> Bool {
+  (screens, limit) = (inks_used(cleaned).count_ones(), job.settings.screen_limit)
   screens + @screens() <= limit
     and (self is :absent) == (not job.settings.wants_varnish or screens == 0)
     and if self is :set_aside(obstacle) {
@@ -52,47 +46,36 @@ pub spec fn Varnish.is_right_for(
     }
 }
 
-// Chooses the inks, and only makes room for the varnish if they would leave it none. `artwork`,
-// `pins` and `choices` are those of the job at this limit.
-pub fn choose_with_inks(
-  job: Job,
-  artwork: Artwork,
-  pins: Pins,
-  choices: Choices,
-  limit: ScreenLimit,
-) -> (Separation, Varnish) {
-  proved require choices.pinned == pins.inks
+// Chooses the inks, and only makes room for the varnish if they would leave it none.
+pub fn choose_with_inks(setup: Setup) -> (Separation, Varnish) {
   spec chosen = result.0
   spec finish = result.1
-  claim finish.is_right_for(job, pins, chosen.cleaned, limit)
-
-  claim separate(job, artwork, pins, chosen.choice) returns _
-    and identical(chosen, separate(job, artwork, pins, chosen.choice))
+  claim finish.is_right_for(setup.job, setup.pins, chosen.cleaned)
+  claim separate(setup, chosen.choice) returns _
+    and identical(chosen, separate(setup, chosen.choice))
 
   // The inks are those of a job with no varnish, unless they would fill the limit.
-  claim thrift.choose(job, artwork, pins, choices, finish.screens_for_inks(limit)) returns _
-    and identical(
-      chosen,
-      thrift.choose(job, artwork, pins, choices, finish.screens_for_inks(limit)),
-    )
+  claim thrift.choose(setup, finish.screens_for_inks(setup.limit())) returns _
+    and identical(chosen, thrift.choose(setup, finish.screens_for_inks(setup.limit())))
   claim if finish is :on_an_inks_screen {
-    inks_used(thrift.choose(job, artwork, pins, choices, limit).cleaned).count_ones() == limit
+    inks_used(thrift.choose(setup, setup.limit()).cleaned).count_ones() == setup.limit()
   }
 
   claim if finish is :set_aside(:nothing_would_print) {
-    inks_used(thrift.choose(job, artwork, pins, choices, limit - 1).cleaned) == no_ink
+    inks_used(thrift.choose(setup, setup.limit() - 1).cleaned) == no_ink
   }
 
-  usual = thrift.choose(job, artwork, pins, choices, limit)
-  if not job.settings.wants_varnish { return (usual, :absent) }
+  limit = setup.limit()
+  usual = thrift.choose(setup, limit)
+  if not setup.job.settings.wants_varnish { return (usual, :absent) }
 
   screens = usual.ink_screens()
   if screens == 0 { return (usual, :absent) }
   if screens < limit { return (usual, :on_a_free_screen) }
   if limit == 1 { return (usual, :set_aside(:limit_of_one)) }
-  if pins.inks.count_ones() == limit { return (usual, :set_aside(:pins_fill_the_limit)) }
+  if setup.pins.inks.count_ones() == limit { return (usual, :set_aside(:pins_fill_the_limit)) }
 
-  fewer = thrift.choose(job, artwork, pins, choices, limit - 1)
+  fewer = thrift.choose(setup, limit - 1)
   if fewer.ink_screens() == 0 { return (usual, :set_aside(:nothing_would_print)) }
   (fewer, :on_an_inks_screen)
 }

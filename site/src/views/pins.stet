@@ -74,7 +74,7 @@ fn present_ids(wanted: Rgb) -> InkIds {
 fn would_hold(wanted: Rgb, ids: InkIds) -> Bool {
   var tried = copy studio.job
   tried.overrides.pin(wanted, ids)
-  pins = pinning.take_pins(tried, studio.plan.artwork.swatches, tried.settings.screen_limit)
+  pins = pinning.take_pins(tried, studio.plan.artwork.swatches)
   not pins.set_aside.has(wanted)
 }
 
