@@ -49,7 +49,7 @@ view Page() {
       >
         view label(shown) {
           <b>{shown.title}</b>
-          <small class.danger={shown == :matching and not studio.misses.is_empty()}>
+          <small class.danger={shown == :matching and not studio.troubles.unmatched.is_empty()}>
             {stages.summary(shown)}
           </small>
         }

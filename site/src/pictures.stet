@@ -28,7 +28,7 @@ pub fn of_design(design: Design, paper: Rgb) -> Picture {
   })
 }
 
-pub fn of_misses(plan: Plan) -> Picture {
+pub fn of_unmatched(plan: Plan) -> Picture {
   spotlight(plan.separation.matched_picture(), (x, y) => {
     plan.artwork.design.at(x, y).wanted() is some(wanted)
       and plan.separation.matches[wanted].is_unmatched()

@@ -24,11 +24,7 @@ pub fn summary(shown: Stage) -> Text {
   match shown {
     :design => design.swatches(studio.job.design).size.with_noun("color", "colors")
     :inks => "{studio.job.inks.count(ink => ink.is_in_stock)} in stock"
-    :matching if not studio.misses.is_empty() =>
-      "{studio.misses.size.with_noun("color", "colors")} unmatched"
-    :matching if not studio.off_by_choice.is_empty() => "{studio.off_by_choice.size} off by choice"
-    :matching if studio.lost_count > 0 => "{studio.lost_count.with_noun("color", "colors")} lost"
-    :matching => "All matched"
+    :matching => studio.troubles.summary()
     :detail => "{measures.cells_cleaned(studio.plan).with_noun("cell", "cells")} changed"
     :overlap => measures.length(studio.job.settings.overlap, studio.job.settings.cell_size)
     :slip if trial.slipped == 0 => "In line"

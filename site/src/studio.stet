@@ -3,8 +3,8 @@ import storage
 import extra/undo
 import ./rules/job { Job }
 import ./rules/job_file { JobFile }
-import ./rules/measures
 import ./rules/plan { Plan }
+import ./rules/troubles { Troubles }
 import ./samples
 
 // An older page kept the job here. That's only read, and stands until the first change.
@@ -24,13 +24,7 @@ pub var job = saved_job()
 pub live plan = Plan(@job)
 pub live screens = @plan.screens()
 pub live screen_count = @plan.screen_count()
-pub live misses = @plan.separation.unmatched()
-pub live off_by_choice = @plan.separation.off_by_choice()
-
-// The colors that won't be printed, since they're cleaned away or the line color covers them.
-pub live cleaned_away = measures.colors_lost(@plan)
-pub live covered = @plan.artwork.covered()
-pub live lost_count = @cleaned_away.size + @covered.size
+pub live troubles = Troubles.of(@plan)
 
 var history = undo.History<Job>.new(max_steps: 100)
 pub live can_undo = @history.can_undo()

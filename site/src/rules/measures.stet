@@ -1,5 +1,4 @@
 // What the stages have changed, and how large that is on paper.
-import ./cleaning
 import ./color
 import ./job { CellSize }
 import ./overlap { dots_per_cell, inks_at_dot }
@@ -31,12 +30,6 @@ pub fn is_cleaned(plan: Plan, x: Int, y: Int) -> Bool {
 
 pub fn cells_cleaned(plan: Plan) -> Int {
   plan.separation.cleaned.count((x, y) => is_cleaned(plan, x, y))
-}
-
-// The design's colors that cleaning has removed from every cell that had them.
-pub fn colors_lost(plan: Plan) -> List<color.Rgb> {
-  kept = cleaning.colors_kept(plan.artwork.design, plan.separation.matched, plan.separation.cleaned)
-  plan.separation.matches.keys().filter(wanted => not kept.has(wanted))
 }
 
 pub fn is_overlap(plan: Plan, x: Int, y: Int) -> Bool {

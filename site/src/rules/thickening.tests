@@ -3,6 +3,7 @@ import ./helpers { dark, four_rows, gray, print_of, red, screen_names, starting_
 import ./job { Job, Settings }
 import ./measures { cells_added, cells_with_no_room }
 import ./plan { Plan }
+import ./troubles { Troubles }
 
 // The plan for a picture whose line color is n.
 fn outlined(picture: Str, finest: Finest = 2) -> Plan {
@@ -25,7 +26,7 @@ test "a hairline is thickened to the finest size, instead of being removed" {
 test "a color that the line covers is named, and is no longer matched" {
   plan = outlined(four_rows("yyrnyy"))
   expect print_of(plan) == four_rows("yynnyy") and plan.artwork.covered() == [red]
-  expect not plan.separation.matches.has(red) and measures.colors_lost(plan) == []
+  expect not plan.separation.matches.has(red) and Troubles.of(plan).cleaned_away == []
 }
 
 test "a tie goes to the topmost square, and then the leftmost" {

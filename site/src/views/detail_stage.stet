@@ -57,7 +57,7 @@ pub view DetailStage() {
       <div>
         <dt>"Cells changed"</dt><dd>{measures.cells_cleaned(studio.plan).with_commas()}</dd>
       </div>
-      <div><dt>"Colors lost"</dt><dd>"{studio.cleaned_away.size}"</dd></div>
+      <div><dt>"Colors lost"</dt><dd>"{studio.troubles.cleaned_away.size}"</dd></div>
       if @has_line {
         <div>
           <dt>"Line cells added"</dt><dd>{measures.cells_added(studio.plan).with_commas()}</dd>
@@ -68,10 +68,10 @@ pub view DetailStage() {
         </div>
       }
     </dl>
-    <LostColors shades={studio.covered}>
+    <LostColors shades={studio.troubles.covered}>
       "These colors are covered by the line color, so they won't be printed:"
     </LostColors>
-    <LostColors shades={studio.cleaned_away}>
+    <LostColors shades={studio.troubles.cleaned_away}>
       "These colors were only in fine details, so they won't be printed:"
     </LostColors>
     for i, ink in @freed key i {
@@ -89,11 +89,6 @@ fn pictures_on_offer(has_line: Bool) -> List<(Shown, Text)> {
   var offered: List<(Shown, Text)> = [(:after, "After"), (:before, "Before"), (:changes, "Changes")]
   if has_line { offered.push((:lines, "Lines")) }
   offered
-}
-
-// What the other stages say of the colors that this one lists.
-pub fn describe_lost(colors: Int) -> Text {
-  "{colors.with_noun("color", "colors")} won't be printed. The Detail stage says which."
 }
 
 view LostColors(shades: [Rgb], children: view()) {

@@ -102,7 +102,7 @@ fn change_ink(id: Int, field: Str, make_change: fn(edit Ink)) {
 // The new ink starts as a color that the shelf can't match, if there is one.
 fn add_ink() {
   id = ink.unused_id(studio.job.inks)
-  color = studio.misses.first()?.swatch.color else 0x808080
+  color = studio.troubles.unmatched.first()?.swatch.color else 0x808080
   studio.change(job => job.inks = job.inks + [Ink { id, name: "", color, opacity: 80 }])
   Window.focus("ink-{id}")
 }

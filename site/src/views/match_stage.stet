@@ -5,13 +5,13 @@ import ../rules/ladder { Rung }
 import ../rules/separation { Picture }
 import ../studio
 import ./canvas { Canvas }
-import ./detail_stage { describe_lost }
 import ./parts { PictureChoice, Slider, Workbench, ZoomablePrint }
 import ./pins { PinsSetAside }
 import ./recipes { Recipes }
 import ./varnishing { VarnishNotice }
+import ./verdict { Verdict }
 
-type Shown = print | design | misses
+type Shown = print | design | unmatched
 
 pub view MatchStage() {
   var shown = Shown.print
@@ -30,7 +30,7 @@ pub view MatchStage() {
       choices={[
         (Shown.print, "As matched"),
         (Shown.design, "As painted"),
-        (Shown.misses, "Unmatched"),
+        (Shown.unmatched, "Unmatched"),
       ]}
       shown={edit @shown}
     />
@@ -66,14 +66,14 @@ fn picture_for(shown: Shown) -> Picture {
   match shown {
     :print => studio.plan.separation.matched_picture()
     :design => pictures.of_design(studio.job.design, studio.job.paper)
-    :misses => pictures.of_misses(studio.plan)
+    :unmatched => pictures.of_unmatched(studio.plan)
   }
 }
 
 table caption_for(shown: Shown) -> Str {
-  :print  => "The nearest that these screens come to your design."
-  :design => "Your design, as you painted it."
-  :misses => "Cells whose color can't be matched are marked in red."
+  :print     => "The nearest that these screens come to your design."
+  :design    => "Your design, as you painted it."
+  :unmatched => "Cells whose color can't be matched are marked in red."
 }
 
 view RungButton(rung: Rung) {
@@ -97,27 +97,4 @@ view RungButton(rung: Rung) {
     <b>{rung.limit}</b>
     <small>{outcome}</small>
   </button>
-}
-
-view Verdict() {
-  colors = studio.plan.separation.matches.size.with_noun("color", "colors")
-  screens = studio.screen_count.with_noun("screen", "screens")
-    + if studio.plan.varnish.is_printed() { ", counting the varnish" } else { "" }
-  by_choice = studio.off_by_choice.size
-  is_warning = not studio.misses.is_empty() or studio.lost_count > 0
-  is_all_matched = not is_warning and by_choice == 0
-
-  <p role="status" class="alert" class.warning={is_warning} class.success={is_all_matched}>
-    if studio.plan.separation.matches.is_empty() {
-      "There's nothing to match until you paint something."
-    } else if is_all_matched {
-      "Everything is matched: {colors} from {screens}."
-    } else if studio.misses.is_empty() {
-      "Nothing is unmatched: {colors} from {screens}."
-    } else {
-      "{studio.misses.size} of {colors} can't be matched with {screens}. The nearest mix is printed instead."
-    }
-    if by_choice > 0 { " {pins.describe_off_by_choice(by_choice)}" }
-    if studio.lost_count > 0 { " {describe_lost(studio.lost_count)}" }
-  </p>
 }

@@ -98,7 +98,3 @@ fn explain(wanted: Rgb, reason: Reason) -> Text {
 
   "The pin of {hex(wanted)} to {ink.names_of(inks)} is set aside, since {cause}."
 }
-
-pub fn describe_off_by_choice(colors: Int) -> Text {
-  "{colors.with_noun("pinned color is", "pinned colors are")} beyond the tolerance, by your choice."
-}

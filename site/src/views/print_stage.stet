@@ -4,10 +4,10 @@ import ../pictures
 import ../rules/stencil { Sheet }
 import ../studio
 import ./canvas { Canvas }
-import ./detail_stage { describe_lost }
 import ./parts { Chip, Slider, Workbench }
 import ./pins { PinsSetAside }
 import ./varnishing { VarnishNotice, VarnishSwitch }
+import ./verdict { PrintWarnings }
 
 pub view PrintStage() {
   live sheets = stencil.sheets(studio.plan)
@@ -30,17 +30,7 @@ pub view PrintStage() {
     <PrintSize/>
     <VarnishSwitch/>
     <VarnishNotice/>
-    if not studio.misses.is_empty() {
-      <p class="alert warning">
-        "{studio.misses.size.with_noun("color", "colors")} won't print as painted. The Match stage has the details."
-      </p>
-    }
-    if studio.lost_count > 0 {
-      <p class="alert warning">{describe_lost(studio.lost_count)}</p>
-    }
-    if not studio.off_by_choice.is_empty() {
-      <p class="alert">{pins.describe_off_by_choice(studio.off_by_choice.size)}</p>
-    }
+    <PrintWarnings/>
     <PinsSetAside/>
     <button class="primary" disabled={@sheets.is_empty()} on.click={Window.print()}>
       <Icon name={icons.printer}/>"Print {@sheets.size.with_noun("sheet", "sheets")}"

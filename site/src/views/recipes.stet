@@ -63,7 +63,7 @@ fn rows_without_cells(covered: Set<Rgb>) -> List<Recipe> {
 pub view Recipes(rungs: [Rung]) {
   var merging: Rgb? = none
   var pinning: Rgb? = none
-  live covered = Set.of(studio.covered)
+  live covered = Set.of(studio.troubles.covered)
   live recipes = studio.plan.separation.matches.values()
       .sorted_by(it => (it.is_close, it.is_off_by_choice()))
       .map(it => recipe_for(it, rungs))
