@@ -1,5 +1,6 @@
 import test_tabs { BrowserTab, css }
-import ./rules/color { Rgb }
+import ./rules/color
+import ./rules/helpers { four_rows, starting_grid }
 
 // The color of a picture, at fractions of its width and height.
 pub fn color_in(tab: BrowserTab, picture: Str, across: F64, down: F64) -> Text {
@@ -20,6 +21,13 @@ pub fn go_to(tab: BrowserTab, stage: Str) { tab.click(css("[role=tab] b", text: 
 // What each stage's tab says under its name.
 pub fn summaries(tab: BrowserTab) -> List<Text> { tab.texts(css("[role=tab] small")) }
 
+// Opens a stage, with the job that the page starts with.
+pub fn open_stage(stage: Str) -> BrowserTab {
+  tab = test_tabs.open_tab("/")
+  go_to(tab, stage)
+  tab
+}
+
 // Opens the page with a design that's typed in as a grid.
 pub fn open_with(grid: Str) -> BrowserTab {
   tab = test_tabs.open_tab("/")
@@ -29,15 +37,21 @@ pub fn open_with(grid: Str) -> BrowserTab {
   tab
 }
 
-// Opens Match with rows such as "yyggnn", in the colors of the starting inks, and a finest detail
-// of 2.
+// Opens Match with rows such as "yyggnn", in the colors of `starting_grid`, and a finest detail of
+// 2.
 pub fn open_match_with(rows: Str) -> BrowserTab {
-  legend =
-    "n = #1d2950\ny = #fcd42b\ns = #52bbe8\nr = #d32a2f\ng = #898fa3\nk = #000000\nm = #1d2a52\n"
-  tab = open_with(legend + rows.replace(" ", "\n"))
+  tab = open_with(starting_grid(rows))
   go_to(tab, "Detail")
   tab.type("Finest detail", "2")
   go_to(tab, "Match")
+  tab
+}
+
+// Opens Print with four of this row, in cells of 2 mm.
+pub fn open_print_with(row: Str) -> BrowserTab {
+  tab = open_match_with(four_rows(row))
+  go_to(tab, "Print")
+  tab.type("Size", "2")
   tab
 }
 
@@ -69,6 +83,14 @@ pub fn stencils(tab: BrowserTab) -> Text {
   steps = tab.texts(css(".steps b")).join(", ")
   go_to(tab, "Match")
   steps
+}
+
+// The label of each sheet that Print shows.
+pub fn sheet_labels(tab: BrowserTab) -> List<Text> { tab.texts(css(".sheets text:first-of-type")) }
+
+// The path of a sheet's "shapes" or "marks". The first sheet is number 1.
+pub fn path_of(tab: BrowserTab, sheet: Int, part: Str) -> Text {
+  tab.attribute(css(".sheets svg:nth-child({sheet}) .{part}"), "d") else panic("no such path")
 }
 
 // Opens the page with sky beside midnight, in 7 × 5 cells of 8 mm. The sky's speck of Sunflower is

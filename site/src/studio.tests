@@ -1,5 +1,8 @@
 import test_tabs { BrowserTab, becomes_true, css, open_tab }
-import ./page_helpers { go_to, merge, open_match_with, open_with, overrule, pin, summaries }
+import ./page_helpers {
+  go_to, merge, open_match_with, open_print_with, open_with, overrule, path_of, pin, sheet_labels,
+  summaries,
+}
 
 with test_tabs
 
@@ -36,15 +39,48 @@ test "a saved job that's damaged gives way to the sample, and is kept aside" {
   expect tab.stored(:unsent, "job.unread") == damaged
 }
 
+// Design has to be open.
+fn drop_job(tab: BrowserTab, file: [u8]) {
+  tab.add_file("job.json", "application/json", file)
+  tab.drop_files(css(".surface"), ["job.json"])
+}
+
+// Saves the job, opens its file in another browser, and waits for every stage to agree there.
+fn open_elsewhere(tab: BrowserTab) -> BrowserTab {
+  tab.click("Save job")
+  other = open_tab("/", browser: "other")
+  drop_job(other, tab.downloads()[0].body)
+  expect becomes_true(10s, () => summaries(other) == summaries(tab))
+  other
+}
+
+// Gives the page a job that an older page saved, in a file or in the browser.
+fn bring_older_job(tab: BrowserTab, saved: Str, place: Str) {
+  if place == "file" {
+    go_to(tab, "Design")
+    drop_job(tab, saved)
+  } else {
+    tab.store(:unsent, "job", saved, is_heard: false)
+    tab.reload()
+  }
+}
+
+// `way` is an item of the New menu, or else a grid to paste.
+fn replace_design(tab: BrowserTab, way: Str) {
+  go_to(tab, "Design")
+  if way.starts_with("#") {
+    tab.paste(css(".surface"), way)
+  } else {
+    tab.click("New")
+    tab.click(way)
+  }
+}
+
 test "a job that's saved to a file opens in another browser" {
   tab = open_with("teal gold")
   go_to(tab, "Inks")
   tab.click("Remove Fern")
-  tab.click("Save job")
-  other = open_tab("/", browser: "other")
-  other.add_file("job.json", "application/json", tab.downloads()[0].body)
-  other.drop_files(css(".surface"), ["job.json"])
-  expect becomes_true(10s, () => summaries(other) == summaries(tab))
+  expect summaries(open_elsewhere(tab))[..2] == ["2 colors", "6 in stock"]
 }
 
 test "the largest job opens from a file, with all of its protected cells" {
@@ -52,11 +88,8 @@ test "the largest job opens from a file, with all of its protected cells" {
   grid = List.filled(96, row).join("\n")
   tab = open_tab("/")
   tab.paste(css(".surface"), grid)
-  tab.click("Save job")
-  other = open_tab("/", browser: "other")
-  other.add_file("job.json", "application/json", tab.downloads()[0].body)
-  other.drop_files(css(".surface"), ["job.json"])
-  expect becomes_true(10s, () => summaries(other)[0] == "1 color")
+  other = open_elsewhere(tab)
+  expect summaries(other)[0] == "1 color"
   other.reload()
   other.click("Paste a grid")
   other.click("Fill in my design")
@@ -110,13 +143,10 @@ const all_three: List<Text> = [
 ]
 
 // Each sheet's label and shapes.
-fn sheets_in(tab: BrowserTab) -> List<(Text, Text?)> {
+fn sheets_in(tab: BrowserTab) -> List<(Text, Text)> {
   go_to(tab, "Print")
-  labels = tab.texts(css(".sheets text:first-of-type"))
-  List.filled_by(
-    labels.size,
-    i => (labels[i], tab.attribute(css(".sheets svg:nth-child({i + 1}) .shapes"), "d")),
-  )
+  labels = sheet_labels(tab)
+  List.filled_by(labels.size, i => (labels[i], path_of(tab, i + 1, "shapes")))
 }
 
 test "merges, the line color and pins outlast a reload, and are in a saved job" {
@@ -128,11 +158,7 @@ test "merges, the line color and pins outlast a reload, and are in a saved job" 
   tab.reload()
   expect overrides_in(tab).sorted() == all_three.sorted() and sheets_in(tab) == sheets
 
-  tab.click("Save job")
-  other = open_tab("/", browser: "other")
-  other.add_file("job.json", "application/json", tab.downloads()[0].body)
-  other.drop_files(css(".surface"), ["job.json"])
-  expect becomes_true(10s, () => summaries(other) == summaries(tab))
+  other = open_elsewhere(tab)
   expect overrides_in(other).sorted() == all_three.sorted() and sheets_in(other) == sheets
 }
 
@@ -140,15 +166,8 @@ test "replacing the design clears them, and one Undo brings them all back" {
   set_time_limit(120s)
 
   tab = open_overruled()
-  for way in ["a grid", "Blank paper", "Pears"] {
-    go_to(tab, "Design")
-    if way == "a grid" {
-      tab.paste(css(".surface"), "#898fa3 #1d2950 #d32a2f")
-    } else {
-      tab.click("New")
-      tab.click(way)
-    }
-
+  for way in ["#898fa3 #1d2950 #d32a2f", "Blank paper", "Pears"] {
+    replace_design(tab, way)
     expect overrides_in(tab) == []
     tab.click("Undo")
     expect overrides_in(tab).sorted() == all_three.sorted() and summaries(tab)[0] == "4 colors"
@@ -162,15 +181,7 @@ test "an older job opens with no overrides, and has the stencils that it had" {
   set_time_limit(120s)
 
   tab = open_overruled()
-  if each("file", "browser") == "file" {
-    go_to(tab, "Design")
-    tab.add_file("job.json", "application/json", older_job)
-    tab.drop_files(css(".surface"), ["job.json"])
-  } else {
-    tab.store(:unsent, "job", older_job, is_heard: false)
-    tab.reload()
-  }
-
+  bring_older_job(tab, older_job, each("file", "browser"))
   expect becomes_true(10s, () => summaries(tab)[0] == "3 colors")
   expect overrides_in(tab) == []
   expect sheets_in(tab) == [
@@ -183,20 +194,18 @@ test "an older job opens with no overrides, and has the stencils that it had" {
 
 // Opens Print with yellow beside navy in cells of 2 mm, and switches the varnish on.
 fn open_varnished() -> BrowserTab {
-  tab = open_match_with("yynn.... ".repeat(4))
-  go_to(tab, "Print")
-  tab.type("Size", "2")
+  tab = open_print_with("yynn....")
   tab.click("Varnish")
   tab
 }
 
-const varnished_sheets: List<(Text, Text?)> = [
+const varnished_sheets: List<(Text, Text)> = [
   ("Screen 1 of 3: Sunflower", "M47 14H51.5V22H47Z"),
   ("Screen 2 of 3: Midnight", "M51 14H55V22H51Z"),
   ("Screen 3 of 3: Varnish", "M47 14H57V22H47Z"),
 ]
 
-const unvarnished_sheets: List<(Text, Text?)> = [
+const unvarnished_sheets: List<(Text, Text)> = [
   ("Screen 1 of 2: Sunflower", "M47 14H51.5V22H47Z"),
   ("Screen 2 of 2: Midnight", "M51 14H55V22H51Z"),
 ]
@@ -222,11 +231,7 @@ test "the varnish outlasts a reload, and is in a saved job" {
   tab.reload()
   expect sheets_in(tab) == varnished_sheets and tab.is_checked("Varnish")
 
-  tab.click("Save job")
-  other = open_tab("/", browser: "other")
-  other.add_file("job.json", "application/json", tab.downloads()[0].body)
-  other.drop_files(css(".surface"), ["job.json"])
-  expect becomes_true(10s, () => summaries(other) == summaries(tab))
+  other = open_elsewhere(tab)
   expect sheets_in(other) == varnished_sheets and other.is_checked("Varnish")
 }
 
@@ -234,15 +239,8 @@ test "replacing the design leaves the varnish on" {
   set_time_limit(120s)
 
   tab = open_varnished()
-  for (way, screens) in [("a grid", 2), ("Blank paper", 0), ("Pears", 4)] {
-    go_to(tab, "Design")
-    if way == "a grid" {
-      tab.paste(css(".surface"), "#fcd42b #fcd42b")
-    } else {
-      tab.click("New")
-      tab.click(way)
-    }
-
+  for (way, screens) in [("#fcd42b #fcd42b", 2), ("Blank paper", 0), ("Pears", 4)] {
+    replace_design(tab, way)
     go_to(tab, "Print")
     expect tab.is_checked("Varnish") and summaries(tab)[6] == "{screens} screens"
   }
@@ -255,15 +253,7 @@ test "an older job opens with the varnish off, though it was on, and has the she
   set_time_limit(120s)
 
   tab = open_varnished()
-  if each("file", "browser") == "file" {
-    go_to(tab, "Design")
-    tab.add_file("job.json", "application/json", job_before_varnish)
-    tab.drop_files(css(".surface"), ["job.json"])
-  } else {
-    tab.store(:unsent, "job", job_before_varnish, is_heard: false)
-    tab.reload()
-  }
-
+  bring_older_job(tab, job_before_varnish, each("file", "browser"))
   expect becomes_true(10s, () => summaries(tab)[6] == "2 screens")
   expect sheets_in(tab) == unvarnished_sheets and not tab.is_checked("Varnish")
 }

@@ -1,9 +1,11 @@
 import ../samples
 import ./color { Rgb }
+import ./design { Design }
 import ./grid { Grid }
 import ./grid_text
 import ./ink { Ink, InkSet }
 import ./job { Job, Settings }
+import ./matching { Match }
 import ./plan { Plan }
 import ./plate { Plate }
 
@@ -47,36 +49,63 @@ pub const yellow = Ink { id: 1, name: "Yellow", color: 0xffff00, opacity: 0 }
 pub const cyan = Ink { id: 2, name: "Cyan", color: 0x00ffff, opacity: 0 }
 pub const navy = Ink { id: 3, name: "Navy", color: 0x000080, opacity: 100 }
 
+// A text grid, from a picture whose rows have spaces between them. A picture can name a further
+// color at its start, as in "o=#f9692a noon".
+fn grid_of(legend: Str, picture: Str) -> Text { "{legend} {picture}".replace(" ", "\n") }
+
+fn read_design(grid: Str) -> Design {
+  grid_text.read(grid) catch problem { panic("{problem.explain()}") }
+}
+
 // A job on white paper, whose rows are written as in "yc. gn!".
 pub fn job_of(picture: Str, settings: Settings = Settings { finest: 1 }) -> Job {
-  legend = "y = yellow\nc = cyan\ng = lime\nn = navy\nr = red\n"
-  design = grid_text.read(legend + picture.replace(" ", "\n")) catch problem {
-    panic("{problem.explain()}")
-  }
-
+  design = read_design(grid_of("y=yellow c=cyan g=lime n=navy r=red", picture))
   Job { design, paper: 0xffffff, inks: [navy, cyan, yellow], settings }
 }
 
-// A job with the inks and the paper that the page starts with. Its colors are navy, yellow, sky,
-// pink, red, gray and black.
-pub fn starting_job(picture: Str, settings: Settings = Settings {}) -> Job {
-  legend =
-    "n = #1d2950\ny = #fcd42b\ns = #52bbe8\np = #ff7596\nr = #d32a2f\ng = #898fa3\nk = #000000\n"
-  design = grid_text.read(legend + picture.replace(" ", "\n")) catch problem {
-    panic("{problem.explain()}")
-  }
-
-  Job { ..samples.first_job(), design, settings }
+// A text grid for the inks that the page starts with. Its colors are navy, yellow, sky, pink, red,
+// gray, black and a second navy.
+pub fn starting_grid(picture: Str) -> Text {
+  grid_of(
+    "n=#1d2950 y=#fcd42b s=#52bbe8 p=#ff7596 r=#d32a2f g=#898fa3 k=#000000 m=#1d2a52",
+    picture,
+  )
 }
 
-// The colors of `starting_job` that are written n, y, s, r and g.
+// A job with the inks and the paper that the page starts with.
+pub fn starting_job(picture: Str, settings: Settings = Settings {}) -> Job {
+  Job { ..samples.first_job(), design: read_design(starting_grid(picture)), settings }
+}
+
+// Two yellow hairlines on navy, beside a square of 2 × 2 in the color with this letter.
+pub fn hairlines_and_square(letter: Str) -> Text {
+  (plain, lines) = ("nnnnnnnnnnnn ".repeat(2), "nnynnynnnnnn ".repeat(3))
+  plain + lines + "nnynnynn{letter}{letter}nn ".repeat(2) + lines + plain
+}
+
+pub fn with_varnish(job: Job) -> Job {
+  Job { ..job, settings: Settings { ..job.settings, wants_varnish: true } }
+}
+
+// The colors of `starting_grid` that are written n, y, s, r and g.
 pub const dark: Rgb = 0x1d2950
 pub const sun: Rgb = 0xfcd42b
 pub const sky: Rgb = 0x52bbe8
 pub const red: Rgb = 0xd32a2f
 pub const gray: Rgb = 0x898fa3
 
-pub fn screen_names(plan: Plan) -> Text { plan.screens().map(it => it.ink.name).join(", ") }
+// The inks that get screens, in order. This also checks that those are numbered from 1.
+pub fn screen_names(plan: Plan) -> Text {
+  screens = plan.screens()
+  for i, screen in screens { expect screen.number == i + 1 }
+
+  screens.map(it => it.ink.name).join(", ")
+}
+
+// Each of these colors, and how far off it is.
+pub fn differences(matches: [Match]) -> List<(Rgb, Int)> {
+  matches.map(it => (it.swatch.color, it.difference()))
+}
 
 // The cleaned print, with n for Midnight alone, y for Sunflower alone and ? for any other mix.
 pub fn print_of(plan: Plan) -> Text {

@@ -1,7 +1,8 @@
 import ./artwork { Artwork }
 import ./choosing { ScreenLimit }
 import ./helpers {
-  dark, four_rows, gray, pin, print_of, red, run_out_of, screen_names, sky, starting_job, sun,
+  dark, differences, four_rows, gray, pin, print_of, red, run_out_of, screen_names, sky,
+  starting_job, sun,
 }
 import ./job { Settings }
 import ./ladder
@@ -72,14 +73,6 @@ test "removing an ink, or merging a color, drops just its own pins" {
   expect job.overrides.pins.keys() == [dark]
 }
 
-fn unmatched(plan: Plan) -> List<(Rgb, Int)> {
-  plan.separation.unmatched().map(it => (it.swatch.color, it.difference()))
-}
-
-fn flagged_by_choice(plan: Plan) -> List<(Rgb, Int)> {
-  plan.separation.off_by_choice().map(it => (it.swatch.color, it.difference()))
-}
-
 test "a pinned color gets its mix, though another is nearer and takes fewer screens" {
   green = 0x2f9e5b
   var job = starting_job("f=#2f9e5b " + four_rows("ffff"))
@@ -88,7 +81,8 @@ test "a pinned color gets its mix, though another is nearer and takes fewer scre
   plan = Plan(job)
   expect screen_names(plan) == "Sunflower, Sky" and plan.preview().at(8, 8) == 0x519f3a
   expect plan.separation.matches[green].difference() == 40
-    and unmatched(plan) + flagged_by_choice(plan) == []
+    and differences(plan.separation.unmatched()) + differences(plan.separation.off_by_choice())
+      == []
 }
 
 test "a pinned color that's beyond the tolerance is flagged, but isn't unmatched" {
@@ -97,8 +91,8 @@ test "a pinned color that's beyond the tolerance is flagged, but isn't unmatched
   pin(edit job, 0x000000, mix)
   plan = Plan(job)
   expect screen_names(plan) == mix
-    and flagged_by_choice(plan) == [(0, off)]
-    and unmatched(plan) == []
+    and differences(plan.separation.off_by_choice()) == [(0, off)]
+    and differences(plan.separation.unmatched()) == []
 }
 
 test "pinned inks take their places first, and other colors can use them" {
@@ -106,7 +100,8 @@ test "pinned inks take their places first, and other colors can use them" {
   pin(edit job, red, "Sunflower + Rose")
   plan = Plan(job)
   expect screen_names(plan) == "Sunflower, Rose" and print_of(plan).starts_with("yyyy??")
-  expect flagged_by_choice(plan) == [(red, 134)] and unmatched(plan) == [(dark, 470)]
+  expect differences(plan.separation.off_by_choice()) == [(red, 134)]
+    and differences(plan.separation.unmatched()) == [(dark, 470)]
   expect ladder.limit_to_match(ladder.rungs(job), dark, 2) == 3
 }
 

@@ -1,27 +1,27 @@
 import ../samples { Sample }
 import ./design { Cell }
 import ./grid { Grid }
-import ./helpers { dark, job_of, picture_of, print_of, screen_names, starting_job }
+import ./helpers {
+  dark, differences, hairlines_and_square, job_of, picture_of, print_of, screen_names, starting_job,
+}
 import ./job { Settings }
-
-fn names(plan: Plan) -> List<Text> { plan.screens().map(it => "{it.number} {it.ink.name}") }
 
 test "four colors print from three screens, lightest first" {
   plan = Plan(job_of("yg cn"))
-  expect names(plan) == ["1 Yellow", "2 Cyan", "3 Navy"]
+  expect screen_names(plan) == "Yellow, Cyan, Navy"
   expect picture_of(plan.separation.matched) == "13 24"
   expect plan.separation.unmatched().is_empty()
 }
 
 test "colors are flagged when they need another screen, or an ink that isn't there" {
   plan = Plan(job_of("nnnn nnyr", settings: Settings { screen_limit: 1, finest: 1 }))
-  expect names(plan) == ["1 Navy"]
+  expect screen_names(plan) == "Navy"
   expect plan.separation.unmatched().map(it => it.swatch.color) == [0xffff00, 0xff0000]
 }
 
 test "an ink that's only in a removed speck gets no screen" {
   plan = Plan(job_of("nnnnn nnnnn nnynn nnnnn nnnnn", settings: Settings { finest: 2 }))
-  expect plan.separation.inks.size == 2 and names(plan) == ["1 Navy"]
+  expect plan.separation.inks.size == 2 and screen_names(plan) == "Navy"
 }
 
 test "a design with nothing to print needs no screens" {
@@ -66,7 +66,7 @@ test "shades that need no ink don't crowd out a color that does" {
   (shades, cyan_cells) = each((31, 1), (32, 1), (40, 3), (63, 1), (64, 1), (200, 1))
   plan = cyan_among_whites(shades, cyan_cells)
   expect plan.separation.matches.size == shades + 1
-    and names(plan) == ["1 Cyan"]
+    and screen_names(plan) == "Cyan"
     and plan.separation.unmatched().is_empty()
 }
 
@@ -76,7 +76,7 @@ test "a sun gets its screen in a sky that has a shade for each row" {
   })
 
   plan = Plan(Job { ..job_of("."), design: sky })
-  expect names(plan) == ["1 Yellow", "2 Cyan"] and plan.separation.unmatched().is_empty()
+  expect screen_names(plan) == "Yellow, Cyan" and plan.separation.unmatched().is_empty()
 }
 
 test "the only screen goes to the larger area, even if that's made of many small shades" {
@@ -87,12 +87,12 @@ test "the only screen goes to the larger area, even if that's made of many small
 
   given = job_of(".", settings: Settings { screen_limit: 1, finest: 1 })
   plan = Plan(Job { ..given, design: drawn })
-  expect names(plan) == ["1 Yellow"]
+  expect screen_names(plan) == "Yellow"
 }
 
 test "a speck by a corner doesn't leave the corner bare" {
   plan = Plan(starting_job("ssssss snssss ssssss ssssss"))
-  expect names(plan) == ["1 Sky"]
+  expect screen_names(plan) == "Sky"
     and picture_of(plan.separation.cleaned) == "111111 ".repeat(4).trim()
 }
 
@@ -104,7 +104,7 @@ test "a thin neck between two patches isn't punched out" {
 
 test "a speck on bare paper is removed, and needs no screen" {
   plan = Plan(starting_job("..... ..n.. ....."))
-  expect picture_of(plan.separation.cleaned) == "..... ..... ....." and names(plan) == []
+  expect picture_of(plan.separation.cleaned) == "..... ..... ....." and screen_names(plan) == ""
 }
 
 test "only a speck goes, and not the shape that it's in" {
@@ -160,29 +160,24 @@ test "a small square that touches a large checker doesn't draw an outline round 
   expect plan.separation.cleaned.rows[4..8].all(row => row[8..14].all(mix => mix == scarlet))
 }
 
-// Each color that can't be matched, and how far off it is.
-fn flagged(plan: Plan) -> List<(Rgb, Int)> {
-  plan.separation.unmatched().map(it => (it.swatch.color, it.difference()))
-}
-
 test "black doesn't take three screens to be a little less wrong" {
   plan = Plan(starting_job("kkkkkkkk ".repeat(8)))
-  expect names(plan) == ["1 Midnight"] and flagged(plan) == [(0x000000, 302)]
+  expect screen_names(plan) == "Midnight"
+    and differences(plan.separation.unmatched()) == [(0x000000, 302)]
 }
 
 test "a small square gets the screen that a large black would waste" {
   (black, square) = ("k".repeat(60) + " ", "kkss" + "k".repeat(56) + " ")
   picture = black.repeat(2) + square.repeat(2) + black.repeat(56)
   plan = Plan(starting_job(picture, settings: Settings { screen_limit: 3 }))
-  expect names(plan) == ["1 Sky", "2 Midnight"] and flagged(plan) == [(0x000000, 299)]
+  expect screen_names(plan) == "Sky, Midnight"
+    and differences(plan.separation.unmatched()) == [(0x000000, 299)]
   expect plan.separation.matches[0x52bbe8].difference() == 22
 }
 
 test "hairlines don't win the last screen from a square" {
-  (plain, lines, square) = ("nnnnnnnnnnnn ", "nnynnynnnnnn ", "nnynnynnrrnn ")
-  picture = plain.repeat(2) + lines.repeat(3) + square.repeat(2) + lines.repeat(3) + plain.repeat(2)
-  plan = Plan(starting_job(picture, settings: Settings { screen_limit: each(2, 4) }))
-  expect names(plan) == ["1 Scarlet", "2 Midnight"] and plan.separation.matches[0xd32a2f].is_close
+  plan = Plan(starting_job(hairlines_and_square("r")).with_limit(each(2, 4)))
+  expect screen_names(plan) == "Scarlet, Midnight" and plan.separation.matches[0xd32a2f].is_close
 
   (navy, red) = (plan.separation.matches[0x1d2950].recipe, plan.separation.matches[0xd32a2f].recipe)
   expect plan.separation.cleaned
@@ -191,11 +186,11 @@ test "hairlines don't win the last screen from a square" {
 
 test "the samples keep their screens" {
   (sample, screens) = each(
-    (Sample.lighthouse, "1 Sunflower, 2 Sky, 3 Rose, 4 Midnight"),
-    (Sample.pears, "1 Sunflower, 2 Sky, 3 Rose"),
-    (Sample.moth, "1 Chalk, 2 Sunflower, 3 Sky, 4 Rose"),
+    (Sample.lighthouse, "Sunflower, Sky, Rose, Midnight"),
+    (Sample.pears, "Sunflower, Sky, Rose"),
+    (Sample.moth, "Chalk, Sunflower, Sky, Rose"),
   )
 
   plan = Plan(Job { ..samples.first_job(), design: sample.design(), paper: sample.paper })
-  expect names(plan).join(", ") == screens
+  expect screen_names(plan) == screens
 }

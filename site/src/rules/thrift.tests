@@ -4,7 +4,7 @@ import ../samples
 import ./color { Rgb }
 import ./design { Cell }
 import ./grid { Grid }
-import ./helpers { starting_job }
+import ./helpers { hairlines_and_square, screen_names, starting_job, with_varnish }
 import ./ink { Ink }
 import ./job { Job, Settings }
 import ./ladder
@@ -189,12 +189,10 @@ test "a limit that's said to match a color does so, and one that isn't doesn't" 
   }
 }
 
-fn names(inks: [Ink]) -> List<Text> { inks.map(it => it.name) }
-
 test "when inks are chosen again, a speck doesn't win a screen for black to share" {
   // Black is a shade nearer over Sunflower, so cleaning wouldn't free that.
   plan = Plan(starting_job("kkkkk kkkkk kkykk kkkkk kkkkk"))
-  expect names(plan.separation.inks) == ["Midnight"]
+  expect ink.names_of(plan.separation.inks) == "Midnight"
     and not plan.separation.matches[0xfcd42b].is_close
 }
 
@@ -203,18 +201,17 @@ test "screens that were freed also go to a color that needs two inks" {
   squares = "nnyynnoonnnnnnnn ".repeat(2)
   picture = "o=#f9692a " + plain.repeat(2) + lines + plain.repeat(2) + squares + plain.repeat(2)
   given = starting_job(picture, settings: Settings { screen_limit: 3 })
-  expect names(first_choice(given).inks) == ["Sky", "Scarlet", "Midnight"]
-  expect names(screens_of(given)) == ["Sunflower", "Rose", "Midnight"]
+  expect ink.names_of(first_choice(given).inks) == "Sky + Scarlet + Midnight"
+  expect screen_names(Plan(given)) == "Sunflower, Rose, Midnight"
 }
 
 test "a freed screen goes to a color that one more ink would match just at the tolerance" {
-  (wanted, screens, is_close, apart): (Rgb, List<Text>, Bool, Int) =
-    each((0xb52b2f, ["Scarlet", "Midnight"], true, 60), (0xb52a2f, ["Midnight"], false, 307))
-  (plain, lines, square) = ("nnnnnnnnnnnn ", "nnynnynnnnnn ", "nnynnynnoonn ")
-  rows = plain.repeat(2) + lines.repeat(3) + square.repeat(2) + lines.repeat(3) + plain.repeat(2)
-  given = starting_job("o={color.hex(wanted)} {rows}", settings: Settings { screen_limit: 2 })
-  found = Plan(given).separation.matches[wanted]
-  expect names(screens_of(given)) == screens
+  (wanted, screens, is_close, apart) =
+    each((0xb52b2f, "Scarlet, Midnight", true, 60), (0xb52a2f, "Midnight", false, 307))
+  given = starting_job("o={color.hex(wanted)} " + hairlines_and_square("o")).with_limit(2)
+  plan = Plan(given)
+  found = plan.separation.matches[wanted]
+  expect screen_names(plan) == screens
   expect found.is_close == is_close and found.difference() == apart
   expect off_by(given, wanted, it => it.name == "Scarlet") == if is_close { 60 } else { 61 }
 }
@@ -234,9 +231,8 @@ test "a broad color gets a free screen, though its stand-in is matched without o
   ]
 
   given = Job { design: drawn, paper: 0xffffff, inks, settings: Settings { tolerance: 62 } }
-  expect names(first_choice(given).inks) == ["Gray"]
-  expect names(screens_of(given)) == ["Pale", "Gray"]
-    and Plan(given).separation.unmatched().is_empty()
+  expect ink.names_of(first_choice(given).inks) == "Gray"
+  expect screen_names(Plan(given)) == "Pale, Gray" and Plan(given).separation.unmatched().is_empty()
 }
 
 // A drawn job with some merges, a line color and pins, a few of which can't hold.
@@ -335,10 +331,6 @@ test "each rung follows the pins that would hold at its limit" (seed: u32) {
     expect rung.unmatched.keys() == plan.separation.unmatched().map(it => it.swatch.color)
     expect rung.off_by_choice == plan.separation.off_by_choice().map(it => it.swatch.color)
   }
-}
-
-fn with_varnish(given: Job) -> Job {
-  Job { ..given, settings: Settings { ..given.settings, wants_varnish: true } }
 }
 
 // The plan whose inks go under the varnish, from plans that have none. It's none if the varnish

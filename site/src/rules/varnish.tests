@@ -1,37 +1,31 @@
 import ../samples
-import ./helpers { dark, four_rows, job_of, pin, red, screen_names, starting_job, sun, yellow }
+import ./helpers {
+  dark, four_rows, job_of, pin, red, screen_names, starting_job, sun, with_varnish, yellow,
+}
 import ./ink { Ink }
 import ./job { Settings }
 import ./plan { Plan }
 import ./stencil { Sheet, sheets }
 
-fn varnished(given: Job) -> Plan {
-  Plan(Job { ..given, settings: Settings { ..given.settings, wants_varnish: true } })
-}
-
-fn limited(picture: Str, screen_limit: ScreenLimit) -> Job {
-  starting_job(picture, settings: Settings { screen_limit })
-}
-
 test "the varnish takes a free screen, and the inks stay as they were" {
-  given = limited(four_rows("yynn"), each(3, 6))
-  plan = varnished(given)
+  given = starting_job(four_rows("yynn")).with_limit(each(3, 6))
+  plan = Plan(with_varnish(given))
   expect plan.varnish == :on_a_free_screen and plan.screen_count() == 3
   expect plan.separation.inks == Plan(given).separation.inks and plan.film == Plan(given).film
   expect Plan(given).varnish == :absent and Plan(given).screen_count() == 2
 }
 
 test "it can have the screen of an ink that cleaning frees, even a pinned one" {
-  var given = limited(four_rows("yy...n.."), 2)
+  var given = starting_job(four_rows("yy...n..")).with_limit(2)
   if each(true, false) { pin(edit given, dark, "Midnight") }
-  plan = varnished(given)
+  plan = Plan(with_varnish(given))
   expect plan.separation.inks.map(it => it.name) == ["Sunflower", "Midnight"]
     and plan.separation.unmatched().is_empty()
   expect plan.varnish == :on_a_free_screen and plan.screen_count() == 2
 }
 
 test "inks that fill the limit are chosen again, and what they then miss is flagged" {
-  plan = varnished(limited(four_rows("yynnnn"), 2))
+  plan = Plan(with_varnish(starting_job(four_rows("yynnnn")).with_limit(2)))
   expect plan.varnish == :on_an_inks_screen and plan.screen_count() == 2
   expect screen_names(plan) == "Midnight"
     and plan.separation.unmatched().map(it => it.swatch.color) == [sun]
@@ -39,28 +33,28 @@ test "inks that fill the limit are chosen again, and what they then miss is flag
 
 test "the lighthouse keeps its four inks with a limit of 5" {
   var given = samples.first_job()
-  expect varnished(given).screens().size == 3
+  expect Plan(with_varnish(given)).screens().size == 3
   given.settings.screen_limit = 5
-  expect screen_names(varnished(given)) == "Sunflower, Sky, Rose, Midnight"
+  expect screen_names(Plan(with_varnish(given))) == "Sunflower, Sky, Rose, Midnight"
 }
 
 test "a pinned ink isn't the one that gives up its screen" {
-  var given = limited(four_rows("yynnnn"), 2)
+  var given = starting_job(four_rows("yynnnn")).with_limit(2)
   pin(edit given, sun, "Sunflower")
-  plan = varnished(given)
+  plan = Plan(with_varnish(given))
   expect plan.varnish == :on_an_inks_screen and screen_names(plan) == "Sunflower"
 }
 
 test "a limit of 1 is kept for the ink" {
-  plan = varnished(limited(four_rows("yy"), 1))
+  plan = Plan(with_varnish(starting_job(four_rows("yy")).with_limit(1)))
   expect plan.varnish == :set_aside(:limit_of_one) and plan.screen_count() == 1
   expect screen_names(plan) == "Sunflower"
 }
 
 test "pins that fill the limit still hold" {
-  var given = limited(four_rows("rr"), 2)
+  var given = starting_job(four_rows("rr")).with_limit(2)
   pin(edit given, red, "Sunflower + Rose")
-  plan = varnished(given)
+  plan = Plan(with_varnish(given))
   expect plan.varnish == :set_aside(:pins_fill_the_limit) and plan.screen_count() == 2
   expect screen_names(plan) == "Sunflower, Rose" and plan.pins.set_aside.is_empty()
 }
@@ -71,13 +65,13 @@ test "it doesn't take a screen if that would leave nothing to print" {
   drawn = job_of("yy.r yy..", settings: Settings { screen_limit: 2 })
   var given = Job { ..drawn, paper: 0x000000, inks: [white, yellow] }
   pin(edit given, 0xff0000, "Yellow")
-  plan = varnished(given)
+  plan = Plan(with_varnish(given))
   expect plan.varnish == :set_aside(:nothing_would_print) and plan.film == Plan(given).film
   expect screen_names(plan) == "White, Yellow"
 }
 
 test "there's no varnish if there's no ink" {
-  plan = varnished(limited(each("....", "!!", "... .n. ..."), each(1, 4)))
+  plan = Plan(with_varnish(starting_job(each("....", "!!", "... .n. ...")).with_limit(each(1, 4))))
   expect plan.varnish == :absent and plan.screen_count() == 0
 }
 
@@ -110,7 +104,7 @@ fn coat_of(plan: Plan) -> Text {
 
 test "a square gets a rim of one cell, on a sheet like its own" {
   given = starting_job("........ ".repeat(3) + "...yy... ".repeat(2) + "........ ".repeat(3))
-  (before, after) = (sheets(Plan(given)), sheets(varnished(given)))
+  (before, after) = (sheets(Plan(given)), sheets(Plan(with_varnish(given))))
   expect before.map(it => it.label) == ["Screen 1 of 1: Sunflower"]
   expect after.map(it => it.label) == ["Screen 1 of 2: Sunflower", "Screen 2 of 2: Varnish"]
   expect after[0].shapes() == before[0].shapes()
@@ -121,40 +115,44 @@ test "a square gets a rim of one cell, on a sheet like its own" {
 }
 
 test "the rim stops at the design's edge, and doesn't depend on the border width" {
-  plan = varnished(starting_job(four_rows("yynn...."), settings: Settings { overlap: each(0..=3) }))
+  plan = Plan(with_varnish(starting_job(four_rows("yynn...."), settings: Settings {
+    overlap: each(0..=3),
+  })))
+
   expect labels(plan)
     == ["Screen 1 of 3: Sunflower", "Screen 2 of 3: Midnight", "Screen 3 of 3: Varnish"]
   expect coat_of(plan) == four_rows("#####...") and last_sheet(plan).shapes() == "M47 14H57V22H47Z"
 }
 
-expect coat_of(varnished(starting_job(four_rows("nn..nn...nn")))) == four_rows("#######.###")
+expect coat_of(Plan(with_varnish(starting_job(four_rows("nn..nn...nn")))))
+  == four_rows("#######.###")
 
 test "a line that cleaning removes isn't varnished, and one that's thickened is" {
   var given = starting_job(four_rows("yy...n.."))
-  expect labels(varnished(given)) == ["Screen 1 of 2: Sunflower", "Screen 2 of 2: Varnish"]
-  expect coat_of(varnished(given)) == four_rows("###.....")
+  expect labels(Plan(with_varnish(given))) == ["Screen 1 of 2: Sunflower", "Screen 2 of 2: Varnish"]
+  expect coat_of(Plan(with_varnish(given))) == four_rows("###.....")
   given.overrides.mark_line(dark)
-  expect screen_names(varnished(given)) == "Sunflower, Midnight"
-  expect coat_of(varnished(given)) == four_rows("#######.")
+  expect screen_names(Plan(with_varnish(given))) == "Sunflower, Midnight"
+  expect coat_of(Plan(with_varnish(given))) == four_rows("#######.")
 }
 
 test "white is only varnished if it's printed" {
   var given = starting_job("w=#ffffff " + four_rows("yywwww"))
-  expect coat_of(varnished(given)) == four_rows("###...")
+  expect coat_of(Plan(with_varnish(given))) == four_rows("###...")
   pin(edit given, 0xffffff, "Chalk")
-  expect screen_names(varnished(given)) == "Chalk, Sunflower"
-  expect coat_of(varnished(given)) == four_rows("######")
-  expect labels(varnished(starting_job("w=#ffffff " + four_rows("wwww")))) == []
+  expect screen_names(Plan(with_varnish(given))) == "Chalk, Sunflower"
+  expect coat_of(Plan(with_varnish(given))) == four_rows("######")
+  expect labels(Plan(with_varnish(starting_job("w=#ffffff " + four_rows("wwww"))))) == []
 }
 
 test "the rim leaves out protected paper, and the mask still comes first" {
-  plan = varnished(starting_job("!.... .yy!. .yy!. .!... ....."))
+  plan = Plan(with_varnish(starting_job("!.... .yy!. .yy!. .!... .....")))
   expect coat_of(plan) == ".###. ###.. ###.. #.##. ....."
   expect labels(plan)
     == ["Paper mask (not a screen)", "Screen 1 of 2: Sunflower", "Screen 2 of 2: Varnish"]
 }
 
 test "a varnish that's set aside has no sheet, and isn't counted on the others" {
-  given = limited(four_rows("yy"), 1)
-  expect sheets(varnished(given)) == sheets(Plan(given))
+  given = starting_job(four_rows("yy")).with_limit(1)
+  expect sheets(Plan(with_varnish(given))) == sheets(Plan(given))
 }

@@ -1,13 +1,13 @@
 import test_tabs { css, open_tab }
 import ../page_helpers {
-  color_in, go_to, merge, open_match_with, overrule, point, stencils, summaries,
+  color_in, go_to, merge, open_match_with, open_stage, overrule, point, sheet_labels, stencils,
+  summaries,
 }
 
 with test_tabs
 
 test "a small star is removed, until the finest detail is one cell" {
-  tab = open_tab("/")
-  go_to(tab, "Detail")
+  tab = open_stage("Detail")
   (star, sky) = (4.5 / 72.0, 2.5 / 72.0)
   expect color_in(tab, "Cleaned print", star, star) == color_in(tab, "Cleaned print", sky, sky)
   tab.click("Before")
@@ -45,7 +45,7 @@ test "a speck or a pinhole doesn't erase the small square that it's in, but prot
   go_to(tab, "Detail")
   expect tab.texts(css(".stats dd")) == figures and tab.texts(css(".lost code")) == lost
   go_to(tab, "Print")
-  expect tab.texts(css(".sheets text:first-of-type")) == sheets
+  expect sheet_labels(tab) == sheets
 
   // The cells are 8 mm, so this is all nine of them.
   if not sheets.is_empty() {

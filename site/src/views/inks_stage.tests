@@ -1,18 +1,12 @@
-import test_tabs { BrowserTab, css, open_tab }
-import ../page_helpers { color_in, go_to, open_with_freed_ink, summaries }
+import test_tabs { BrowserTab, css }
+import ../page_helpers { color_in, go_to, open_stage, open_with_freed_ink, summaries }
 
 with test_tabs
-
-fn open_inks() -> BrowserTab {
-  tab = open_tab("/")
-  go_to(tab, "Inks")
-  tab
-}
 
 fn sun(tab: BrowserTab) -> Text { color_in(tab, "Matched print", 0.3, 0.55) }
 
 test "the print follows an ink's opacity and the paper's color" {
-  tab = open_inks()
+  tab = open_stage("Inks")
   expect sun(tab) == "#fcd42b"
   tab.type("Paper color", "#ffffff")
   expect sun(tab) == "#ffd92e"
@@ -27,14 +21,14 @@ test "the print follows an ink's opacity and the paper's color" {
 }
 
 test "the print follows an ink's color" {
-  tab = open_inks()
+  tab = open_stage("Inks")
   tab.type("Paper color", "#ffffff")
   tab.type("Color of Sunflower", "#ffd030")
   expect sun(tab) == "#ffd030"
 }
 
 test "an ink that has run out loses its screen" {
-  tab = open_inks()
+  tab = open_stage("Inks")
   expect tab.count(css(".shelf li:has(#ink-2) .badge", text: "Screen 1")) == 1
   tab.click("Sunflower is in stock")
   expect tab.count(css(".shelf li:has(#ink-2) .badge")) == 0
@@ -42,7 +36,7 @@ test "an ink that has run out loses its screen" {
 }
 
 test "inks can be added until the shelf is full" {
-  tab = open_inks()
+  tab = open_stage("Inks")
   tab.click("Add an ink")
   expect tab.is_focused("Name of ink 8") and tab.value("Color of Ink 8") == "#cf2a30"
   tab.type("Name of ink 8", "Brick")
@@ -52,7 +46,7 @@ test "inks can be added until the shelf is full" {
 }
 
 test "with no inks, the print is bare paper and the page says why" {
-  tab = open_inks()
+  tab = open_stage("Inks")
   for name in ["Chalk", "Sunflower", "Sky", "Rose", "Fern", "Scarlet", "Midnight"] {
     tab.click("Remove {name}")
   }

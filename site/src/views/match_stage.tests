@@ -1,18 +1,13 @@
-import test_tabs { BrowserTab, css, open_tab }
+import test_tabs { css }
 import ../page_helpers {
-  color_in, go_to, open_match_with, open_with, open_with_freed_ink, summaries,
+  color_in, go_to, open_match_with, open_stage, open_with, open_with_freed_ink, summaries,
 }
+import ../rules/helpers { hairlines_and_square }
 
 with test_tabs
 
-fn open_match() -> BrowserTab {
-  tab = open_tab("/")
-  go_to(tab, "Match")
-  tab
-}
-
 test "each color is listed with its inks, and the one that can't be matched comes first" {
-  tab = open_match()
+  tab = open_stage("Match")
   expect tab.texts(css(".recipes code"))[0] == "#cf2a30"
   expect tab.texts(css(".recipes .danger")) == ["Unmatched. A limit of 5 would match it."]
   expect tab.texts(css("tr:has(code) .recipe")).size == 8
@@ -26,29 +21,28 @@ test "each color is listed with its inks, and the one that can't be matched come
 }
 
 test "the unmatched cells are marked on the picture" {
-  tab = open_match()
+  tab = open_stage("Match")
   tab.click("Unmatched")
   expect color_in(tab, "Matched print", 0.75, 0.36) == "#e0005a"
   expect color_in(tab, "Matched print", 0.3, 0.42) != "#e0005a"
 }
 
 test "another screen matches everything, and one more than that isn't used" {
-  tab = open_match()
+  tab = open_stage("Match")
   tab.click(each("At most 5 screens: Matched", "At most 6 screens: Uses 5"))
   expect tab.is_visible("Everything is matched: 8 colors from 5 screens.")
   expect tab.count(css(".recipes .danger")) == 0 and summaries(tab)[2] == "All matched"
 }
 
 test "a wider tolerance saves a screen" {
-  tab = open_match()
+  tab = open_stage("Match")
   tab.type("Tolerance", "200")
   expect tab.is_visible("20.0%")
   expect tab.is_visible("Everything is matched: 8 colors from 3 screens.")
 }
 
 test "a color that no ink can make is flagged at every limit" {
-  tab = open_tab("/")
-  go_to(tab, "Inks")
+  tab = open_stage("Inks")
   tab.click("Remove Scarlet")
   go_to(tab, "Match")
   expect tab.texts(css(".recipes .danger")) == ["Unmatched, and a higher limit won't help."]
@@ -82,19 +76,8 @@ test "a color's inks are named rightly when one of them needs no screen" {
   expect tab.texts(css(".recipe")) == ["Sky", "Midnight", "Sunflower"]
 }
 
-// Opens Match with two yellow hairlines and a small red square, on navy.
-fn open_with_hairlines() -> BrowserTab {
-  (plain, lines, square) = ("nnnnnnnnnnnn\n", "nnynnynnnnnn\n", "nnynnynnrrnn\n")
-  rows = plain.repeat(2) + lines.repeat(3) + square.repeat(2) + lines.repeat(3) + plain.repeat(2)
-  tab = open_with("n = #1d2950\ny = #fcd42b\nr = #d32a2f\n{rows}")
-  go_to(tab, "Detail")
-  tab.type("Finest detail", "2")
-  go_to(tab, "Match")
-  tab
-}
-
 test "a screen that cleaning frees isn't counted, in the sentence or in the choices of limit" {
-  tab = open_with_hairlines()
+  tab = open_match_with(hairlines_and_square("r"))
   expect tab.is_visible(
     "Nothing is unmatched: 3 colors from 2 screens. 1 color won't be printed. The Detail stage says which."
   )
@@ -104,7 +87,7 @@ test "a screen that cleaning frees isn't counted, in the sentence or in the choi
 }
 
 test "a screen that hairlines would win goes to the square, and the advice for them comes true" {
-  tab = open_with_hairlines()
+  tab = open_match_with(hairlines_and_square("r"))
   tab.click("At most 2 screens: 1 off")
   expect tab.texts(css(".recipes code")) == ["#fcd42b", "#1d2950", "#d32a2f"]
   expect tab.texts(css(".recipe")) == ["Bare paper", "Midnight", "Scarlet"]

@@ -1,5 +1,5 @@
-import test_tabs { BrowserTab, css, open_tab }
-import ../page_helpers { color_in, go_to, open_with, open_with_freed_ink, summaries }
+import test_tabs { BrowserTab, css }
+import ../page_helpers { color_in, go_to, open_stage, open_with, open_with_freed_ink, summaries }
 
 with test_tabs
 
@@ -9,8 +9,7 @@ fn is_marked(tab: BrowserTab, dot: Int) -> Bool {
 }
 
 test "the marked overlap is as wide as the border that was chosen" {
-  tab = open_tab("/")
-  go_to(tab, "Overlap")
+  tab = open_stage("Overlap")
   tab.click("Changes")
   tab.type("Border width", "2")
   expect [41, 42, 43, 44].map(dot => is_marked(tab, dot)) == [false, true, true, false]

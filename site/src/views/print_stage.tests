@@ -1,21 +1,13 @@
-import test_tabs { BrowserTab, css, open_tab }
-import ../page_helpers { color_in, go_to, open_with, open_with_freed_ink, summaries }
+import test_tabs { css }
+import ../page_helpers {
+  color_in, go_to, open_stage, open_with, open_with_freed_ink, path_of, sheet_labels, summaries,
+}
 
 with test_tabs
 
-fn open_print() -> BrowserTab {
-  tab = open_tab("/")
-  go_to(tab, "Print")
-  tab
-}
-
-fn path_of(tab: BrowserTab, sheet: Int, part: Str) -> Text {
-  tab.attribute(css(".sheets svg:nth-child({sheet}) .{part}"), "d") else panic("no such path")
-}
-
 test "the sheets are in printing order, and the steps show the print building up" {
-  tab = open_print()
-  expect tab.texts(css(".sheets text:first-of-type")) == [
+  tab = open_stage("Print")
+  expect sheet_labels(tab) == [
     "Paper mask (not a screen)",
     "Screen 1 of 4: Sunflower",
     "Screen 2 of 4: Sky",
@@ -30,7 +22,7 @@ test "the sheets are in printing order, and the steps show the print building up
 }
 
 test "a download has the shapes and marks that are shown, and a trial slip isn't in it" {
-  tab = open_print()
+  tab = open_stage("Print")
   (shapes, marks) = (path_of(tab, 3, "shapes"), path_of(tab, 3, "marks"))
   go_to(tab, "Misalign")
   tab.click("Shake")
@@ -42,7 +34,7 @@ test "a download has the shapes and marks that are shown, and a trial slip isn't
 }
 
 test "on paper, there are only the sheets, at their real size" {
-  tab = open_print()
+  tab = open_stage("Print")
   tab.set_printing(true)
   expect not tab.is_visible("Print 5 sheets") and not tab.is_visible("Overprint")
   widths = tab.bounding_boxes(css(".sheets svg")).map(box => (box.width * 25.4 / 96.0).round())
@@ -50,15 +42,14 @@ test "on paper, there are only the sheets, at their real size" {
 }
 
 test "a size that won't fit the page is warned of" {
-  tab = open_print()
+  tab = open_stage("Print")
   expect tab.is_visible("144 × 144 mm") and not tab.has_text(css("main"), "won't fit")
   tab.type("Size", "3")
   expect tab.has_text(css("main"), "each sheet is 244 × 256 mm, which won't fit")
 }
 
 test "a limit of one screen gives one stencil" {
-  tab = open_tab("/")
-  go_to(tab, "Match")
+  tab = open_stage("Match")
   tab.click(css(".ladder button:first-child"))
   go_to(tab, "Print")
   expect tab.texts(css(".steps b")) == ["Paper mask", "1. Midnight"]
@@ -67,8 +58,7 @@ test "a limit of one screen gives one stencil" {
 test "when an earlier ink needs no screen, each stencil and step still has its own ink" {
   tab = open_with_freed_ink()
   go_to(tab, "Print")
-  expect tab.texts(css(".sheets text:first-of-type"))
-    == ["Screen 1 of 2: Sky", "Screen 2 of 2: Midnight"]
+  expect sheet_labels(tab) == ["Screen 1 of 2: Sky", "Screen 2 of 2: Midnight"]
   expect [1, 2].map(sheet => path_of(tab, sheet, "shapes"))
     == ["M27 14H69V54H27Z", "M67 14H83V54H67Z"]
 
@@ -82,7 +72,7 @@ test "when an earlier ink needs no screen, each stencil and step still has its o
 
 test "a color that can't be matched is warned of before printing" {
   warning = "1 color won't print as painted. The Match stage has the details."
-  tab = open_print()
+  tab = open_stage("Print")
   expect tab.is_visible(warning)
   go_to(tab, "Match")
   tab.click("At most 5 screens: Matched")
@@ -99,6 +89,6 @@ test "the mask's step shows just the protected paper" {
 
 test "a sheet's label is below the design, where it can't let ink through onto the print" {
   // The design ends at 158 mm, and its marks at 170 mm.
-  tab = open_print()
+  tab = open_stage("Print")
   expect tab.attribute(css(".sheets svg:nth-child(2) text:first-of-type"), "y") == "178"
 }

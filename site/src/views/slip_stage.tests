@@ -1,15 +1,9 @@
-import test_tabs { BrowserTab, css, open_tab }
-import ../page_helpers { color_in, go_to, open_with, open_with_freed_ink, summaries }
+import test_tabs { BrowserTab, css }
+import ../page_helpers { color_in, go_to, open_stage, open_with, open_with_freed_ink, summaries }
 
 with test_tabs
 
 const paper = "#fcf8ee"
-
-fn open_slip() -> BrowserTab {
-  tab = open_tab("/")
-  go_to(tab, "Misalign")
-  tab
-}
 
 // This is the first dot of the lighthouse's sea, under its orange sky.
 fn horizon(tab: BrowserTab, picture: Str) -> Text {
@@ -17,7 +11,7 @@ fn horizon(tab: BrowserTab, picture: Str) -> Text {
 }
 
 test "a slip as wide as the border only opens gaps in the print that has no overlaps" {
-  tab = open_slip()
+  tab = open_stage("Misalign")
   expect tab.texts(css(".stats dd")) == ["0 mm²", "0 mm²"]
   tab.type("Slip Rose down", "1")
   gaps = tab.texts(css(".stats dd"))
@@ -26,7 +20,7 @@ test "a slip as wide as the border only opens gaps in the print that has no over
 }
 
 test "a gap shows as paper, and can be marked" {
-  tab = open_slip()
+  tab = open_stage("Misalign")
   tab.type("Slip Sky down", "1")
   expect horizon(tab, "without") == paper and horizon(tab, "with") != paper
   tab.click("Mark gaps")
@@ -34,14 +28,14 @@ test "a gap shows as paper, and can be marked" {
 }
 
 test "protected paper stays bare however far a screen slips" {
-  tab = open_slip()
+  tab = open_stage("Misalign")
   tab.type("Slip Rose across", "4")
   expect color_in(tab, "Slipped print with overlaps", 49.5 / 72.0, 21.5 / 72.0) == paper
   expect tab.has_text(css(".alert"), "The paper mask")
 }
 
 test "shaking moves every screen, and lining up puts them back" {
-  tab = open_slip()
+  tab = open_stage("Misalign")
   tab.click("Shake")
   expect summaries(tab)[5] == "4 slipped"
   expect tab.texts(css(".offset small")).all(it => it.ends_with(" 0 mm") or it.ends_with(" 0.5 mm"))

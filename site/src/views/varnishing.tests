@@ -1,15 +1,10 @@
 import test_tabs { BrowserTab, css }
-import ../page_helpers { color_in, go_to, open_match_with, pin, stencils, summaries }
+import ../page_helpers {
+  color_in, go_to, open_match_with, open_print_with, path_of, pin, sheet_labels, stencils,
+  summaries,
+}
 
 with test_tabs
-
-// Opens Print with four of this row, in cells of 2 mm.
-fn open_print_with(row: Str) -> BrowserTab {
-  tab = open_match_with("{row} ".repeat(4))
-  go_to(tab, "Print")
-  tab.type("Size", "2")
-  tab
-}
 
 fn notices(tab: BrowserTab) -> List<Text> { tab.texts(css(".varnish-notice")) }
 
@@ -17,7 +12,7 @@ test "the switch adds a last sheet, which is counted, listed and downloaded like
   tab = open_print_with("yynn....")
   expect not tab.is_checked("Varnish") and summaries(tab)[6] == "2 screens"
   tab.click("Varnish")
-  expect tab.texts(css(".sheets text:first-of-type"))
+  expect sheet_labels(tab)
     == ["Screen 1 of 3: Sunflower", "Screen 2 of 3: Midnight", "Screen 3 of 3: Varnish"]
   expect summaries(tab)[6] == "3 screens" and tab.is_enabled("Print 3 sheets")
   expect tab.texts(css(".steps b")) == ["1. Sunflower", "2. Midnight", "3. Varnish"]
@@ -89,12 +84,10 @@ test "it takes the screen that a speck frees, with no notice" {
   go_to(tab, "Print")
   tab.type("Size", "2")
   tab.click("Varnish")
-  expect tab.texts(css(".sheets text:first-of-type"))
-    == ["Screen 1 of 2: Sunflower", "Screen 2 of 2: Varnish"]
+  expect sheet_labels(tab) == ["Screen 1 of 2: Sunflower", "Screen 2 of 2: Varnish"]
 
   // The design's corner is at 48, 14, so these are squares of 9 and 25 cells.
-  expect [1, 2].map(n => tab.attribute(css(".sheets svg:nth-child({n}) .shapes"), "d") else "")
-    == ["M52 18H58V24H52Z", "M50 16H60V26H50Z"]
+  expect [1, 2].map(n => path_of(tab, n, "shapes")) == ["M52 18H58V24H52Z", "M50 16H60V26H50Z"]
   expect notices(tab) == [] and summaries(tab)[2] == "1 color lost"
   go_to(tab, "Match")
   expect notices(tab) == []
