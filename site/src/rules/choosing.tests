@@ -1,4 +1,8 @@
-import ./helpers { cyan, yellow }
+import ./design { Cell }
+import ./grid { Grid }
+import ./helpers { cyan, job_of, screen_names, yellow }
+import ./job { Job, Settings }
+import ./plan { Plan }
 
 const green = Ink { id: 3, name: "Green", color: 0x00ff00, opacity: 100 }
 
@@ -123,4 +127,41 @@ test is_a_loss {
   10, 60, 60 => false
   61, 80, 60 => false
   61, 81, 60 => true
+}
+
+// A row that has two cells of each of several shades that need no ink, and then some cyan.
+fn cyan_among_whites(shades: Int, cyan_cells: Int) -> Plan {
+  row = Grid.new(2 * shades + cyan_cells, 1, (x, _) => Cell {
+    paint: if x < 2 * shades { 0xffffff - x / 2 / 16 * 0x100 - x / 2 % 16 } else { 0x00ffff },
+  })
+
+  Plan(Job { ..job_of("."), design: row })
+}
+
+test "shades that need no ink don't crowd out a color that does" {
+  (shades, cyan_cells) = each((31, 1), (32, 1), (40, 3), (63, 1), (64, 1), (200, 1))
+  plan = cyan_among_whites(shades, cyan_cells)
+  expect plan.separation.matches.size == shades + 1
+    and screen_names(plan) == "Cyan"
+    and plan.separation.unmatched().is_empty()
+}
+
+test "a sun gets its screen in a sky that has a shade for each row" {
+  sky = Grid.new(40, 40, (x, y) => Cell {
+    paint: if 10 <= x < 15 and 10 <= y < 15 { 0xffff00 } else { 0x00ffff - y },
+  })
+
+  plan = Plan(Job { ..job_of("."), design: sky })
+  expect screen_names(plan) == "Yellow, Cyan" and plan.separation.unmatched().is_empty()
+}
+
+test "the only screen goes to the larger area, even if that's made of many small shades" {
+  // Three rows have a cyan for each column, and each cell of the other seven is a different yellow.
+  drawn = Grid.new(32, 10, (x, y) => Cell {
+    paint: if y < 3 { 0x00ffff - x } else { 0xffff00 - 0x100 * (y - 3) + x },
+  })
+
+  given = job_of(".", settings: Settings { screen_limit: 1, finest: 1 })
+  plan = Plan(Job { ..given, design: drawn })
+  expect screen_names(plan) == "Yellow"
 }

@@ -1,13 +1,14 @@
 import ../samples
+import ./cleaning { Finest }
 import ./color { Rgb }
-import ./design { Design }
+import ./design { Cell, Design }
 import ./grid { Grid }
 import ./grid_text
-import ./ink { Ink, InkSet }
+import ./ink { Ink, InkSet, no_ink }
 import ./job { Job, Settings }
 import ./matching { Match }
 import ./plan { Plan }
-import ./plate { Plate }
+import ./plate { Plate, inks_at }
 
 // Reads a plate from rows such as "12. 33.", where each digit is a set of inks.
 pub fn plate_of(picture: Str) -> Plate {
@@ -19,27 +20,21 @@ pub fn picture_of(plate: Plate) -> Text {
   plate.rows.map(row => row.map(inks => if inks == 0 { "." } else { "{inks}" }).join("")).join(" ")
 }
 
-pub fn sides_of(plate: Plate, x: Int, y: Int) -> List<(Int, Int)> {
-  [(x - 1, y), (x + 1, y), (x, y - 1), (x, y + 1)].filter(((column, row)) => plate.has(column, row))
+// Cleans a plate that's written as for `plate_of`, in which a ! is a protected cell.
+pub fn cleaned(picture: Str, finest: Finest) -> Text {
+  rows = picture.words().list()
+  drawn = Grid.new(rows[0].size, rows.size, (x, y) => Cell { is_protected: rows[y][x] == '!' })
+  picture_of(cleaning.clean(plate_of(picture), drawn, finest))
 }
 
-// Whether a cell is in a hole, found by walking over the whole of its patch of paper.
-pub fn is_in_hole(matched: Plate, plate: Plate, x: Int, y: Int) -> Bool {
-  if plate.at(x, y) != 0 { return false }
-  var patch: List<(Int, Int)> = [(x, y)], walked = 0, touches_ink = false
-  while walked < patch.size {
-    for side in sides_of(plate, patch[walked].0, patch[walked].1) {
-      if plate.at(side.0, side.1) != 0 {
-        touches_ink = true
-      } else if not patch.has(side) {
-        patch.push(side)
-      }
-    }
-
-    walked += 1
+// All the inks that are no further than `reach` from a cell, across and down.
+pub fn inks_round(plate: Plate, x: Int, y: Int, reach: Int) -> InkSet {
+  var found = no_ink
+  for row in y - reach..=y + reach {
+    for column in x - reach..=x + reach { found |= inks_at(plate, column, row) }
   }
 
-  touches_ink and patch.all(((column, row)) => matched.at(column, row) != 0)
+  found
 }
 
 // With only three inks, neighbors often share one.

@@ -1,4 +1,5 @@
-import ./helpers { ThreeInks, picture_of, plate_of }
+import ./helpers { ThreeInks, job_of, picture_of, plate_of }
+import ./plan { Plan }
 
 fn top_row(picture: Str, width: Width) -> Text {
   picture_of(spread(plate_of(picture), width)).cut(' ').0
@@ -22,6 +23,12 @@ test "both inks of an overprint spread under a darker one" { expect top_row("34"
 test "an overlap turns a corner squarely" {
   expect picture_of(spread(plate_of("12 22"), 1))
     == "11113222 11113222 11113222 11113222 33333222 22222222 22222222 22222222"
+}
+
+test "an overlap shows under a clear ink, and is hidden by an opaque one" {
+  (yellow, green, cyan, navy) = (0xffff00, 0x00ff00, 0x00ffff, 0x000080)
+  expect Plan(job_of("yc")).preview().rows[0][3..6] == [yellow, green, cyan]
+  expect Plan(job_of("yn")).preview().rows[0][3..6] == [yellow, navy, navy]
 }
 
 // This goes dot by dot and ink by ink, where the real one takes whole cells and whole sets.
