@@ -1,8 +1,8 @@
 // The rules that hold of cleaning as a whole. Each step's cases are beside it, in cleaning/.
 import random
 import ./helpers { ThreeInks, cleaned, dark, inks_round, red, starting_job }
-import ./plan { Plan }
 import ./job { Job }
+import ./plan { Plan }
 
 test "a detail of just the finest size is kept" {
   expect cleaned("...... ..22.. ..22.. ......", 2) == "...... ..22.. ..22.. ......"

@@ -9,6 +9,8 @@ import ./job { Job, Settings }
 import ./matching { Match }
 import ./plan { Plan }
 import ./plate { Plate, inks_at }
+import ./separation { Separation, separate }
+import ./setup { Setup }
 
 // Reads a plate from rows such as "12. 33.", where each digit is a set of inks.
 pub fn plate_of(picture: Str) -> Plate {
@@ -95,6 +97,14 @@ pub fn screen_names(plan: Plan) -> Text {
   for i, screen in screens { expect screen.number == i + 1 }
 
   screens.map(it => it.ink.name).join(", ")
+}
+
+pub fn screens_of(job: Job) -> List<Ink> { Plan(job).screens().map(it => it.ink) }
+
+// What the inks would be if they were chosen with no regard to the two rules for screens.
+pub fn first_choice(job: Job) -> Separation {
+  setup = Setup(job)
+  separate(setup, setup.choices.best(setup.limit()))
 }
 
 // Each of these colors, and how far off it is.

@@ -35,7 +35,7 @@ test "merges read back, but not a chain or a ring of them" {
   expect decode(text.replace("[2,3]", each("[2,1]", "[2,2]", "[3,1]"))) is none
 }
 
-fn overruled_job() -> Job {
+fn job_with_overrides() -> Job {
   var given = job_of("ycnr")
   given.overrides.merge(Set.of([0xff0000]), 0xffff00)
   given.overrides.mark_line(0x000080)
@@ -44,7 +44,7 @@ fn overruled_job() -> Job {
   given
 }
 
-expect decode(encode(overruled_job()))?.job() == overruled_job()
+expect decode(encode(job_with_overrides()))?.job() == job_with_overrides()
 
 test "a file isn't read if a pin's inks are unclear, or a merged color has a choice of its own" {
   (from, to) = each(
@@ -54,5 +54,5 @@ test "a file isn't read if a pin's inks are unclear, or a merged color has a cho
     (`"line":128`, `"line":16711680`),
   )
 
-  expect decode(encode(overruled_job()).replace(from, to)) is none
+  expect decode(encode(job_with_overrides()).replace(from, to)) is none
 }

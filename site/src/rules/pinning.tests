@@ -1,11 +1,16 @@
 import ./artwork { Artwork }
 import ./choosing { ScreenLimit }
+import ./design { Cell }
+import ./drawn_jobs { overruled_job }
+import ./grid { Grid }
 import ./helpers {
-  dark, differences, four_rows, gray, pin, print_of, red, run_out_of, screen_names, sky,
-  starting_job, sun,
+  dark, differences, first_choice, four_rows, gray, pin, print_of, red, run_out_of, screen_names,
+  screens_of, sky, starting_job, sun,
 }
 import ./job { Settings }
 import ./ladder
+import ./overrides { Overrides }
+import ./plain_rules { distance, idle_screens, plain_pins, wrongly_unmatched }
 import ./plan { Plan }
 
 fn pins_of(job: Job, limit: ScreenLimit) -> Pins {
@@ -130,10 +135,56 @@ test "a pinned ink that cleaning frees gets no stencil, but keeps its place" {
   expect print_of(Plan(job)) == "yynnyy.. yynnyy.. yyyyyy.. yyyyyy.."
 }
 
-test "a limit that only brings back a pin isn't said to match its color" {
-  var job = starting_job(four_rows("nnnnrr"), settings: Settings { screen_limit: 1 })
-  pin(edit job, red, "Sunflower + Rose")
-  rungs = ladder.rungs(job)
-  expect rungs[0].unmatched.keys() == [red] and rungs[1].off_by_choice == [red]
-  expect ladder.limit_to_match(rungs, red, 1) is none
+fn plain_pinned_inks(given: Job) -> List<Ink> { plain_pins(given).values().flat_map(inks => inks) }
+
+// The job that's left for the rules for screens: merged and thickened, with no pinned color.
+fn without_pinned_colors(given: Job) -> Job {
+  (drawn, held) = (Artwork(given).design, plain_pins(given))
+  rest = Grid.new(drawn.width, drawn.height(), (x, y) => {
+    if drawn.at(x, y).wanted() is some(wanted) and held.has(wanted) {
+      Cell {}
+    } else {
+      drawn.at(x, y)
+    }
+  })
+
+  Job { ..given, design: rest, overrides: Overrides() }
+}
+
+test "each pin gets just its mix or is set aside, and every color that's off is flagged" (
+  seed: u32,
+) {
+  given = overruled_job(seed)
+  (plan, held) = (Plan(given), plain_pins(given))
+  for wanted, found in plan.separation.matches {
+    inks = ink.members(plan.separation.inks, found.recipe)
+    expect found.is_pinned == held.has(wanted) and inks == (held.get(wanted) else inks)
+    expect plan.pins.set_aside.has(wanted)
+      == (given.overrides.pins.has(wanted) and not held.has(wanted))
+
+    is_off = color.difference(wanted, ink.overprints(given.paper, inks)[(1 << inks.size) - 1])
+      > given.settings.tolerance
+    expect plan.separation.unmatched().has(found) == (is_off and not held.has(wanted))
+    expect plan.separation.off_by_choice().has(found) == (is_off and held.has(wanted))
+  }
+}
+
+test "the places that pins leave are spent by both rules, on the unpinned colors" (seed: u32) {
+  given = overruled_job(seed)
+  (rest, pinned, screens) =
+    (without_pinned_colors(given), plain_pinned_inks(given), screens_of(given))
+  places = given.inks.filter(it => pinned.has(it) or screens.has(it))
+  expect places.size <= given.settings.screen_limit
+  expect idle_screens(rest, places).all(it => pinned.has(it))
+  expect wrongly_unmatched(rest, places) == []
+}
+
+test "no choice that has the pinned inks is nearer the unpinned colors than the first" (seed: u32) {
+  given = overruled_job(seed)
+  (rest, pinned, stock) =
+    (without_pinned_colors(given), plain_pinned_inks(given), ink.in_stock(given.inks))
+  allowed = List
+    .filled_by(1 << stock.size, set => ink.members(stock, u16(set)))
+    .filter(inks => inks.size <= given.settings.screen_limit and pinned.all(it => inks.has(it)))
+  expect allowed.min_by(inks => distance(rest, inks)) == first_choice(given).inks
 }

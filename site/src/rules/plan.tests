@@ -1,9 +1,7 @@
 import ../samples { Sample }
 import ./design { Cell }
 import ./grid { Grid }
-import ./helpers {
-  differences, hairlines_and_square, job_of, picture_of, screen_names, starting_job,
-}
+import ./helpers { job_of, picture_of, screen_names }
 import ./job { Settings }
 
 test "four colors print from three screens, lightest first" {
@@ -45,30 +43,6 @@ test "any job makes a plan, whose stencils only use its screens" (
   }
 
   expect used == made
-}
-
-test "black doesn't take three screens to be a little less wrong" {
-  plan = Plan(starting_job("kkkkkkkk ".repeat(8)))
-  expect screen_names(plan) == "Midnight"
-    and differences(plan.separation.unmatched()) == [(0x000000, 302)]
-}
-
-test "a small square gets the screen that a large black would waste" {
-  (black, square) = ("k".repeat(60) + " ", "kkss" + "k".repeat(56) + " ")
-  picture = black.repeat(2) + square.repeat(2) + black.repeat(56)
-  plan = Plan(starting_job(picture, settings: Settings { screen_limit: 3 }))
-  expect screen_names(plan) == "Sky, Midnight"
-    and differences(plan.separation.unmatched()) == [(0x000000, 299)]
-  expect plan.separation.matches[0x52bbe8].difference() == 22
-}
-
-test "hairlines don't win the last screen from a square" {
-  plan = Plan(starting_job(hairlines_and_square("r")).with_limit(each(2, 4)))
-  expect screen_names(plan) == "Scarlet, Midnight" and plan.separation.matches[0xd32a2f].is_close
-
-  (navy, red) = (plan.separation.matches[0x1d2950].recipe, plan.separation.matches[0xd32a2f].recipe)
-  expect plan.separation.cleaned
-    == Grid.new(12, 12, (x, y) => if 8 <= x < 10 and 5 <= y < 7 { red } else { navy })
 }
 
 test "the samples keep their screens" {

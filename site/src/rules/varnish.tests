@@ -1,9 +1,12 @@
 import ../samples
+import ./drawn_jobs { drawn_job, overruled_job }
 import ./helpers {
-  dark, four_rows, job_of, pin, red, screen_names, starting_job, sun, with_varnish, yellow,
+  dark, four_rows, job_of, pin, red, screen_names, screens_of, starting_job, sun, with_varnish,
+  yellow,
 }
 import ./ink { Ink }
 import ./job { Settings }
+import ./plain_rules { plain_pins }
 import ./plan { Plan }
 import ./stencil { Sheet, sheets }
 
@@ -73,6 +76,31 @@ test "it doesn't take a screen if that would leave nothing to print" {
 test "there's no varnish if there's no ink" {
   plan = Plan(with_varnish(starting_job(each("....", "!!", "... .n. ...")).with_limit(each(1, 4))))
   expect plan.varnish == :absent and plan.screen_count() == 0
+}
+
+// The plan whose inks go under the varnish, from plans that have none. It's none if the varnish
+// can't be printed.
+fn plan_under_varnish(given: Job) -> Plan? {
+  var unvarnished = copy given
+  if screens_of(given).size == given.settings.screen_limit {
+    unvarnished.settings.screen_limit = try ScreenLimit.of(given.settings.screen_limit - 1)
+  }
+
+  keeps_its_pins = plain_pins(unvarnished) == plain_pins(given)
+  if keeps_its_pins and not screens_of(unvarnished).is_empty() { Plan(unvarnished) } else { none }
+}
+
+test "varnish only changes the inks if they fill the limit, and then as a lower limit would" (
+  seed: u32,
+) {
+  given = each(drawn_job(seed), overruled_job(seed))
+  (plan, under) = (Plan(with_varnish(given)), plan_under_varnish(given))
+  expect plan.varnish.is_printed() == (under is not none)
+
+  expected = under else Plan(given)
+  expect plan.separation.inks == expected.separation.inks
+    and plan.separation.matches == expected.separation.matches
+  expect plan.film == expected.film and plan.screen_count() <= given.settings.screen_limit
 }
 
 fn labels(plan: Plan) -> List<Text> { sheets(plan).map(it => it.label) }
