@@ -19,9 +19,7 @@ import ./design { Design }
 import ./grid { Grid }
 import ./ink { no_ink }
 import ./plate { Plate, keeps_ink_near, keeps_solid_squares }
-
-// The side of that square, in cells.
-pub type Finest = Int where 1 <= it <= 4
+import ./square { Finest }
 
 // How far an ink may be carried from a cell that it was matched to, across and down.
 fn reach(finest: Finest) -> Size { 2 * finest }

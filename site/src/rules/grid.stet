@@ -1,5 +1,4 @@
-// A rectangle of values, with x counted from the left and y from the top, and the points and
-// squares in it.
+// A rectangle of values, with x counted from the left and y from the top.
 pub type Grid<T> { pub readonly width: Size, pub readonly rows: List<List<T>> }
   claim every row in @rows { row.size == @width }
 
@@ -41,13 +40,6 @@ pub fn Point.sides(self) -> [Point; 4] {
     Point { ..self, y: @y - 1 },
     Point { ..self, y: @y + 1 },
   ]
-}
-
-// Some of its places may be outside the grid.
-pub data Square { left: Int, top: Int, size: Size }
-
-pub spec fn Square.has(self, x: Int, y: Int) -> Bool {
-  @left <= x < @left + @size and @top <= y < @top + @size
 }
 
 test "x runs across, and y runs down" {

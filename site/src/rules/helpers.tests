@@ -1,5 +1,5 @@
 import ../samples
-import ./cleaning { Finest }
+import ./cleaning
 import ./color { Rgb }
 import ./design { Cell, Design }
 import ./grid { Grid }
@@ -11,6 +11,7 @@ import ./plan { Plan }
 import ./plate { Plate, inks_at }
 import ./separation { Separation, separate }
 import ./setup { Setup }
+import ./square { Finest }
 
 // Reads a plate from rows such as "12. 33.", where each digit is a set of inks.
 pub fn plate_of(picture: Str) -> Plate {

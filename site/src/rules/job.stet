@@ -1,12 +1,12 @@
 // Everything that the artist decides. The plan is worked out from this alone.
 import ./choosing { ScreenLimit, most_inks }
-import ./cleaning { Finest }
 import ./color { Rgb }
 import ./design { Design }
 import ./ink { Ink }
 import ./matching { Tolerance }
 import ./overlap
 import ./overrides { Overrides }
+import ./square { Finest }
 
 pub type Shelf = List<Ink> where it.size <= most_inks
 

@@ -31,7 +31,7 @@ pub spec fn Pins.are_right_for(self, job: Job, swatches: [Swatch]) -> Bool {
 }
 
 // Whether each pin that holds has its inks' places, and none is set aside but for the reason given.
-pub spec fn Pins.are_taken_from(self, job: Job) -> Bool {
+spec fn Pins.are_taken_from(self, job: Job) -> Bool {
   stock = ink.in_stock(job.inks)
   (every color, ids in @held {
     job.overrides.pins.get(color) is some(pinned)
@@ -48,7 +48,7 @@ pub spec fn Pins.are_taken_from(self, job: Job) -> Bool {
 }
 
 // Whether each of these inks in stock is in the pin of some color whose pin holds.
-pub spec fn are_all_pinned(inks: InkSet, held: Map<Rgb, InkIds>, job: Job) -> Bool {
+spec fn are_all_pinned(inks: InkSet, held: Map<Rgb, InkIds>, job: Job) -> Bool {
   stock = ink.in_stock(job.inks)
   every position in 0..16 {
     if ink.has(inks, position) {

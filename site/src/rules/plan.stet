@@ -6,7 +6,6 @@ import ./cleaning/holes
 import ./cleaning/specks
 import ./color { Rgb }
 import ./design
-import ./grid { Square }
 import ./ink { Ink, InkSet, Position, no_ink }
 import ./job { Job }
 import ./matching
@@ -15,6 +14,7 @@ import ./pinning { Pins }
 import ./plate { Plate, uses }
 import ./separation { Picture, Separation }
 import ./setup { Setup }
+import ./square { Finest, Square }
 import ./thickening
 import ./thrift
 import ./varnish { Varnish }
@@ -154,42 +154,30 @@ pub type Plan {
     }
   }
 
-pub fn Plan.new(take job: Job) -> Plan {
-  claim identical(result.job, job)
+pub fn Plan.new(take given: Job) -> Plan {
+  claim identical(result.job, given)
 
-  setup = Setup(job)
+  setup = Setup(given)
   (chosen, finish) = varnish.choose_with_inks(setup)
 
   // So all that `separate` claims is known of these inks.
   prove separation.separate(setup, chosen.choice) returns _
   prove identical(chosen, separation.separate(setup, chosen.choice))
-  proof protected_cells_are_bare(setup.job, setup.artwork, chosen.cleaned)
-  film = overlap.spread(chosen.cleaned, setup.job.settings.overlap)
-  prove every _, ids in setup.pins.held { ink.can_make(chosen.inks, ids) } by {
-    pinned_inks_are_chosen(
-      ink.in_stock(setup.job.inks),
-      ids,
-      setup.pins.inks,
-      chosen.choice,
-      chosen.inks,
-    )
+  Setup { job, artwork, pins, .. } = setup
+  proof protected_cells_are_bare(job, artwork, chosen.cleaned)
+  film = overlap.spread(chosen.cleaned, job.settings.overlap)
+  prove every _, ids in pins.held { ink.can_make(chosen.inks, ids) } by {
+    pinned_inks_are_chosen(ink.in_stock(job.inks), ids, pins.inks, chosen.choice, chosen.inks)
   }
 
-  proof if setup.job.overrides.line is some(line) and chosen.matches.get(line) is some(found) {
+  proof if job.overrides.line is some(line) and chosen.matches.get(line) is some(found) {
     thick_lines_are_kept(
-      setup.artwork.merged, setup.artwork.design, line, found.recipe, chosen.matched,
-      chosen.cleaned, setup.job.settings.finest,
+      artwork.merged, artwork.design, line, found.recipe, chosen.matched, chosen.cleaned,
+      job.settings.finest,
     )
   }
 
-  Plan {
-    job: setup.job,
-    artwork: setup.artwork,
-    pins: setup.pins,
-    separation: chosen,
-    film,
-    varnish: finish,
-  }
+  Plan { job, artwork, pins, separation: chosen, film, varnish: finish }
 }
 
 // Whether a dot is in a protected cell.

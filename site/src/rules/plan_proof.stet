@@ -50,7 +50,7 @@ proof fn thick_lines_are_kept(
   recipe: InkSet,
   matched: Plate,
   cleaned: Plate,
-  size: cleaning.Finest,
+  size: Finest,
 ) {
   require thickening.is_thick_where_there_is_room(merged, thick, line, size)
   require matched.width == thick.width and matched.height() == thick.height()

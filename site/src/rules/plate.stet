@@ -1,6 +1,7 @@
 // Which inks land where, for all the screens at once.
-import ./grid { Grid, Point, Square }
+import ./grid { Grid, Point }
 import ./ink { InkSet, Position, has, no_ink }
+import ./square { Finest, Square }
 
 pub type Plate = Grid<InkSet>
 
@@ -19,7 +20,7 @@ pub spec fn is_solid(plate: Plate, inks: InkSet, square: Square) -> Bool {
 }
 
 // Whether every square of this size that's all one mix of inks, or all bare paper, stays that way.
-pub spec fn keeps_solid_squares(before: Plate, after: Plate, size: Size) -> Bool {
+pub spec fn keeps_solid_squares(before: Plate, after: Plate, size: Finest) -> Bool {
   every top in 1 - size..before.height() {
     every left in 1 - size..before.width {
       (square, inks) = (Square { left, top, size }, inks_at(before, left, top))

@@ -1,5 +1,6 @@
 // What a design comes to with some inks, once it's been matched and cleaned.
 import ./cleaning
+import ./cleaning/holes
 import ./cleaning/specks
 import ./color { Rgb }
 import ./design { Design }
@@ -8,17 +9,19 @@ import ./ink { Ink, InkSet }
 import ./matching { Match }
 import ./plate { Plate }
 import ./setup { Setup }
+import ./square { Finest }
 
 pub type Picture = Grid<Rgb>
 
-pub data Separation {
-  choice: InkSet,        // This says which of the inks in stock are in `inks`.
-  inks: List<Ink>,       // These were chosen for screens, and are in printing order.
-  printable: List<Rgb>,  // This has the color of each mix of them.
-  matches: Map<Rgb, Match>,
-  matched: Plate,
-  cleaned: Plate,
+pub type Separation {
+  pub readonly choice: InkSet,        // This says which of the inks in stock are in `inks`.
+  pub readonly inks: List<Ink>,       // These were chosen for screens, and are in printing order.
+  pub readonly printable: List<Rgb>,  // This has the color of each mix of them.
+  pub readonly matches: Map<Rgb, Match>,
+  pub readonly matched: Plate,
+  pub readonly cleaned: Plate,
 }
+  claim every color, found in @matches { found.swatch.color == color }
 
 // Whether the plates are the design's size, and each cell was given the inks of its color's match.
 pub spec fn Separation.is_matched_from(self, design: Design) -> Bool {
@@ -47,6 +50,8 @@ pub fn separate(setup: Setup, choice: InkSet) -> Separation {
   }
 
   claim result.is_matched_from(setup.artwork.design)
+  claim holes.has_no_hole(result.matched, result.cleaned)
+  claim cleaning.is_only_thin_in_holes(result.matched, result.cleaned, setup.job.settings.finest)
   claim plate.keeps_solid_squares(result.matched, result.cleaned, setup.job.settings.finest)
   claim cleaning.keeps_ink_in_reach(result.matched, result.cleaned, setup.job.settings.finest)
   claim specks.keeps_speckled_squares(
@@ -105,12 +110,7 @@ pub fn Separation.matched_picture(self) -> Picture { @picture(@matched) }
 pub fn Separation.cleaned_picture(self) -> Picture { @picture(@cleaned) }
 
 // A recipe is an index into the mixes of the inks, so it has no higher bit.
-proof fn only_chosen_inks_are_used(
-  matched: Plate,
-  cleaned: Plate,
-  finest: cleaning.Finest,
-  ink_count: Int,
-) {
+proof fn only_chosen_inks_are_used(matched: Plate, cleaned: Plate, finest: Finest, ink_count: Int) {
   require cleaning.keeps_ink_in_reach(matched, cleaned, finest) and 0 <= ink_count <= 16
   require every y in 0..matched.height() {
     every x in 0..matched.width { matched.at(x, y) < 1 << ink_count }

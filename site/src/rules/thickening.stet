@@ -1,8 +1,7 @@
 // Widens the line color until it's broad enough to print, so that cleaning leaves it alone.
-import ./cleaning { Finest }
 import ./color { Rgb }
 import ./design { Cell, Design }
-import ./grid { Square }
+import ./square { Finest, Square }
 
 pub fn thicken(design: Design, line: Rgb, size: Finest) -> Design {
   claim only_adds_line(design, result, line)

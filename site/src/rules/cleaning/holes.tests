@@ -1,9 +1,10 @@
 import random
-import ../cleaning { Finest, clean }
+import ../cleaning { clean }
 import ../design
 import ../grid { Grid }
 import ../helpers { ThreeInks, cleaned, inks_round, picture_of, plate_of, starting_job }
 import ../plan { Plan }
+import ../square { Finest }
 
 test "a hole takes its own mix if that's beside it, and otherwise the lightest that is" {
   expect cleaned("44411 44411 11111 11444 11444", 2) == "44411 44411 11111 11444 11444"

@@ -1,10 +1,10 @@
 // Gives each patch of color that's too fine to a neighbor. Just removing it would leave a line or a
 // pinhole of bare paper in its place.
-import ../cleaning { Finest }
 import ../design { Design }
-import ../grid { Grid, Square }
+import ../grid { Grid }
 import ../ink { InkSet, no_ink }
 import ../plate { Plate, inks_at, keeps_solid_squares, stays_within }
+import ../square { Finest, Square }
 
 part patches_proof
 

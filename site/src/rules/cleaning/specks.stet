@@ -1,11 +1,12 @@
 // A speck is a patch of one mix, or of unprotected paper, that's narrower than the finest detail
 // both ways. One that has a single mix of ink all round it takes that mix, so that it can't make
 // the shape that it's in look too fine.
-import ../cleaning { Finest, keeps_ink_in_reach }
+import ../cleaning { keeps_ink_in_reach }
 import ../design { Design }
-import ../grid { Grid, Point, Square }
+import ../grid { Grid, Point }
 import ../ink { InkSet, no_ink }
 import ../plate { Plate, inks_at, is_solid, keeps_ink_near, keeps_solid_squares, inks_at_cell }
+import ../square { Finest, Square }
 
 part specks_proof
 

@@ -1,9 +1,9 @@
 // Drops the ink that's too thin to print. This goes screen by screen, so a cell can lose one of its
 // inks and keep another.
-import ../cleaning { Finest }
-import ../grid { Grid, Square }
+import ../grid { Grid }
 import ../ink { InkSet, Position, has, no_ink }
 import ../plate { Plate, inks_at, is_solid, keeps_solid_squares }
+import ../square { Finest, Square }
 
 part thin_ink_proof
 
