@@ -94,7 +94,8 @@ pub fn Separation.off_by_choice(self) -> List<Match> {
 
   claim every found in result { @matches.get(found.swatch.color) == found }
 
-  @matches.values().filter(found => found.is_off_by_choice())
+  // These are few, so filtering first saves copying all the others.
+  @matches.filter((_, found) => found.is_off_by_choice()).values()
 }
 
 // How many of the inks need a screen. One that cleaning frees doesn't.
