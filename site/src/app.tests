@@ -1,7 +1,20 @@
 import test_tabs { css, open_tab }
-import ./page_helpers { go_to, merge, open_match_with, open_with, overrule, pin }
+import ./page_helpers {
+  go_to, merge, open_match_with, open_with, overrule, path_of, pin, sheet_labels,
+}
 
 with test_tabs
+
+test "the example in README.md runs as shown" {
+  tab = open_with("y = #fcd42b\ng = #519f3a\nb = #51b6da\nyy..bb\nyyggbb\n.yggb.")
+  go_to(tab, "Print")
+  expect sheet_labels(tab) == ["Screen 1 of 2: Sunflower", "Screen 2 of 2: Sky"]
+  expect tab.is_enabled("Print 2 sheets")
+
+  // Cells are 8 mm, the design's corner is at 31, 14, and each row is one rectangle.
+  expect path_of(tab, 1, "shapes") == "M31 14H47V22H31ZM31 22H63V30H31ZM39 30H63V38H39Z"
+  expect path_of(tab, 2, "shapes") == "M63 14H79V22H63ZM47 22H79V30H47ZM47 30H71V38H47Z"
+}
 
 test "a sample replaces the design, and Undo brings that back" {
   tab = open_tab("/")
