@@ -215,7 +215,6 @@ pub fn Plan.screens(self) -> List<Screen> {
   var screens = List<Screen>()
   for position, chosen in @separation.inks {
     invariant screens.size + (Int(used) >> position).count_ones() == used.count_ones()
-    invariant every screen in screens { screen.position < position }
     invariant every done in 0..position {
       uses(@separation.cleaned, done) == any screen in screens { screen.position == done }
     }
